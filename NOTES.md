@@ -1,0 +1,18 @@
+# Notes
+
+## Open questions about the spec
+- **Can a range be open?** Here a range has two ends, both above zero and both included. "More than
+  three miles" can't be entered without choosing an upper end.
+- **Is every impossible loop wanted?** One slip can spoil exponentially many. Here the loops that are
+  printed share no statement, so each needs a mend of its own, and the statements outside them agree.
+- **What's the range between measures whose statements conflict?** A contradiction implies anything,
+  so here none is given if one is linked to both measures by any chain. It's printed instead.
+- **Is a measure that no statement names "unrelated"?** Here it's an error, as it's likely a typo.
+
+## Rules that must always hold
+1. No author is accused wrongly: a contradiction comes with a loop of statements whose exact product
+   shows that they can't all be true.
+2. No mismatch is missed, however small: statements that are said to agree can all be true at once.
+3. A range is the tightest one: the statements rule out all that's outside it, and nothing inside it.
+4. Two measures are called unrelated exactly when no chain of statements links them.
+5. A statement means just what was typed: no number is rounded, and no line is silently skipped.
