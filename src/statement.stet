@@ -1,0 +1,119 @@
+// Reads one statement, such as "2 barrel = 70 to 72 1/2 gallon | Ann, The Salt Road, ch. 2".
+import big { Nat }
+import system
+import unicode
+import ./ratio { Ratio }
+
+const spaces = ascii_set(" \t")
+const ascii_in_names = ascii_set_where(c => c is 'a'..='z' | 'A'..='Z' | '0'..='9' | '\'' | '-')
+
+// Both ends are included, and an exact ratio has them equal.
+pub data Range { low: Ratio, high: Ratio }
+
+// Says that one `left` is some number of `right` that's within the range.
+pub data Parsed { left: Str, right: Str, range: Range }
+
+pub table Problem  | message: Str {
+  not_utf8         | "the line isn't UTF-8"
+  stray_line_break | "the line has a line break inside it: end lines with LF or CR LF"
+  no_source        | "expected \"|\" and a source after the statement"
+  no_equals        | "expected one \"=\", as in \"1 league = 3 mile\""
+  bad_number       | "expected a number, such as 3, 2.75, 7/2 or 3 1/2"
+  zero             | "a number or a denominator can't be zero"
+  backward_range   | "a range has to give its smaller end first"
+  bad_name         | "expected the name of a measure: words that each begin with a letter"
+}
+
+pub fn parse(line: Str) -> Parsed {
+  (equation, some(source)) = line.cut('|') else fail Problem.no_source
+  if source.is_blank() { fail Problem.no_source }
+  (left_side, some(right_side)) = equation.cut('=') else fail Problem.no_equals
+  if right_side.has('=') { fail Problem.no_equals }
+
+  (left_amount, left) = parse_side(left_side)
+  (right_amount, right) = parse_side(right_side)
+  range = Range {
+    low: right_amount.low.times(left_amount.high.inverse()),
+    high: right_amount.high.times(left_amount.low.inverse()),
+  }
+
+  Parsed { left, right, range }
+}
+
+// Reads an amount and a name, such as "3 to 4 sea mile".
+fn parse_side(side: Str) -> (Range, Str) {
+  (low, after_low) = parse_number(side.trim())
+  (word, after_word) = first_word(after_low)
+  if word != "to" { return (Range { low, high: low }, checked_name(after_low)) }
+
+  (high, name) = parse_number(after_word)
+  if low.compare(high) > 0 { fail Problem.backward_range }
+  (Range { low, high }, checked_name(name))
+}
+
+// Returns the number at the start of the text, and what follows it.
+fn parse_number(text: Str) -> (Ratio, Str) {
+  (word, rest) = first_word(text)
+  (next_word, after_next) = first_word(rest)
+  if next_word.has('/') and next_word[0].is_digit() {
+    return (parse_mixed(word, next_word), after_next)
+  }
+
+  if word.cut('/') is (top, some(bottom)) {
+    return (parse_whole(top).times(parse_whole(bottom).inverse()), rest)
+  }
+
+  if word.cut('.') is (whole, some(places)) { return (parse_decimal(whole, places), rest) }
+  (parse_whole(word), rest)
+}
+
+fn parse_whole(text: Str) -> Ratio {
+  if text.to_u64() is some(number) and number > 0 { return :short(number, 1) }
+  ratio.of(parse_digits(text), Nat.from_u64(1)) else fail Problem.zero
+}
+
+fn parse_decimal(whole: Str, places: Str) -> Ratio {
+  if whole.is_empty() or places.is_empty() { fail Problem.bad_number }
+  ratio.of(parse_digits(whole + places), Nat.from_u64(10).pow(places.size)) else fail Problem.zero
+}
+
+fn parse_mixed(whole: Str, fraction: Str) -> Ratio {
+  (top, some(bottom)) = fraction.cut('/') else fail Problem.bad_number
+  numerator = parse_digits(top)
+  denominator = parse_digits(bottom)
+  if numerator.is_zero() or denominator.is_zero() { fail Problem.zero }
+
+  // "1 500/3" is likelier to be 1500/3 with a space for its thousands than a mixed number.
+  if numerator.compare(denominator) >= 0 { fail Problem.bad_number }
+  ratio.of(parse_digits(whole).mul(denominator).add(numerator), denominator)
+    else panic("neither term is zero")
+}
+
+fn parse_digits(text: Str) -> Nat {
+  Nat.parse_decimal(text, system.no_limit) else fail Problem.bad_number
+}
+
+fn first_word(text: Str) -> (Str, Str) {
+  end = text.find_in(spaces) else text.size
+  (text[..end], text[end..].trim_start())
+}
+
+// Names are strict, so that "3 or 4 mile" and "1 crown >= 9 penny" can't pass for exact ratios.
+fn checked_name(name: Str) -> Str {
+  if name.is_empty() or not name.words().all(word => is_word(word)) { fail Problem.bad_name }
+  name
+}
+
+fn is_word(word: Str) -> Bool {
+  if word.bytes.skip(0, ascii_in_names) == word.size { return word[0].is_letter() }
+
+  chars = word.char_list()
+  unicode.is_letter(chars[0])
+    and chars.all(c => c is '\'' | '’' | '-' or is_letter_mark_or_number(c))
+}
+
+fn is_letter_mark_or_number(c: Char) -> Bool {
+  unicode.is_printable(c)
+    and not unicode.is_punctuation_or_symbol(c)
+    and not unicode.is_default_ignorable(c)
+}
