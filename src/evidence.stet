@@ -1,0 +1,118 @@
+// What a chain of statements proves. The search only proposes chains. This module multiplies them
+// out exactly, and nothing else can make a Bound.
+import ./ratio { Ratio }
+import ./world { Measure, Statement }
+
+// One use of a statement. A forward step converts its left measure into its right one.
+pub data Step { statement: u32, is_forward: Bool }
+
+pub fn Step.reversed(self) -> Step { Step { statement: @statement, is_forward: not @is_forward } }
+
+pub fn Step.start(self, statements: [Statement]) -> Measure {
+  if @is_forward { statements[@statement].left } else { statements[@statement].right }
+}
+
+pub fn Step.end(self, statements: [Statement]) -> Measure { @reversed().start(statements) }
+
+// One of the step's start is at most this many of its end.
+pub fn Step.factor(self, statements: [Statement]) -> Ratio {
+  range = statements[@statement].range
+  if @is_forward { range.high } else { range.low.inverse() }
+}
+
+// The steps show that one `start` is at most `factor` of `end`.
+pub type Bound {
+  pub readonly start: Measure,
+  pub readonly end: Measure,
+  pub readonly steps: List<Step>,
+  pub readonly factor: Ratio,
+}
+
+// Returns none unless the steps lead from `start` to `end`.
+pub fn bound(statements: [Statement], start: Measure, end: Measure, steps: [Step]) -> Bound? {
+  claim (result is not none) == is_chain(statements, start, end, steps)
+  claim if result is some(found) {
+    found.start == start
+      and found.end == end
+      and found.steps == steps
+      and found.is_exact(statements)
+  }
+
+  var reached = start, is_linked = true, factors = List<Ratio>()
+  for at, step in steps {
+    invariant every measure: Measure {
+      is_chain(statements, start, measure, steps[..at]) == (is_linked and measure == reached)
+    }
+
+    invariant if is_linked {
+      ratio.product_of_tops(factors) == top_along(statements, steps[..at])
+        and ratio.product_of_bottoms(factors) == bottom_along(statements, steps[..at])
+    }
+
+    is_linked = is_linked and step.statement < statements.size and step.start(statements) == reached
+    if is_linked {
+      factors.push(step.factor(statements))
+      reached = step.end(statements)
+    }
+  }
+
+  if not is_linked or reached != end { return none }
+  Bound { start, end, steps, factor: ratio.product(factors) }
+}
+
+// Returns none unless the steps are a loop that makes `start` smaller than itself.
+pub fn contradiction(statements: [Statement], start: Measure, steps: [Step]) -> Bound? {
+  claim (result is not none)
+    == (is_chain(statements, start, start, steps)
+      and top_along(statements, steps) < bottom_along(statements, steps))
+  claim if result is some(found) { found.is_contradiction(statements) }
+
+  found = try bound(statements, start, start, steps)
+  proof same_side_of_one(
+    found.factor,
+    top_along(statements, steps),
+    bottom_along(statements, steps),
+  )
+  if found.factor.compare(ratio.one) < 0 { found } else { none }
+}
+
+// The steps lead from the start to the end, and the factor is their exact product.
+pub spec fn Bound.is_exact(self, statements: [Statement]) -> Bool {
+  is_chain(statements, @start, @end, @steps)
+    and @factor.top() * bottom_along(statements, @steps)
+      == top_along(statements, @steps) * @factor.bottom()
+}
+
+pub spec fn Bound.is_contradiction(self, statements: [Statement]) -> Bool {
+  @is_exact(statements) and @start == @end and @factor.top() < @factor.bottom()
+}
+
+spec fn is_chain(statements: [Statement], start: Measure, end: Measure, steps: [Step]) -> Bool {
+  last = steps.last() else return start == end
+  used = statements.get(last.statement) else return false
+  (from, to) = if last.is_forward { (used.left, used.right) } else { (used.right, used.left) }
+  to == end and is_chain(statements, start, from, steps[..steps.size - 1])
+}
+
+spec fn top_along(statements: [Statement], steps: [Step]) -> Int {
+  claim result > 0
+
+  last = steps.last() else return 1
+  used = statements.get(last.statement) else return 1
+  top = if last.is_forward { used.range.high.top() } else { used.range.low.bottom() }
+  top_along(statements, steps[..steps.size - 1]) * top
+}
+
+spec fn bottom_along(statements: [Statement], steps: [Step]) -> Int {
+  claim result > 0
+
+  last = steps.last() else return 1
+  used = statements.get(last.statement) else return 1
+  bottom = if last.is_forward { used.range.high.bottom() } else { used.range.low.top() }
+  bottom_along(statements, steps[..steps.size - 1]) * bottom
+}
+
+proof fn same_side_of_one(value: Ratio, top: Int, bottom: Int) {
+  require top > 0, bottom > 0, value.top() * bottom == top * value.bottom()
+  claim (value.top() < value.bottom()) == (top < bottom)
+}
