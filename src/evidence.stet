@@ -1,5 +1,6 @@
 // What a chain of statements proves. The search only proposes chains. This module multiplies them
 // out exactly, and nothing else can make a Bound.
+import big { Nat }
 import ./ratio { Ratio }
 import ./world { Measure, Statement }
 
@@ -115,4 +116,97 @@ spec fn bottom_along(statements: [Statement], steps: [Step]) -> Int {
 proof fn same_side_of_one(value: Ratio, top: Int, bottom: Int) {
   require top > 0, bottom > 0, value.top() * bottom == top * value.bottom()
   claim (value.top() < value.bottom()) == (top < bottom)
+}
+
+// What follows says what a Bound means to an author. `sizes` gives each measure a size, in some
+// unit that's small enough to make them all whole.
+
+// Nobody is accused wrongly: no sizes make all of a contradiction's statements true.
+pub proof fn contradiction_is_real(statements: [Statement], found: Bound, sizes: [Nat]) {
+  require found.is_contradiction(statements)
+  claim not all_hold(statements, found.steps, sizes)
+
+  if all_hold(statements, found.steps, sizes) {
+    bound_is_implied(statements, found, sizes)
+    prove size_of(sizes, found.end) > 0
+  }
+}
+
+// A bound rules out nothing that its statements allow.
+pub proof fn bound_is_implied(statements: [Statement], found: Bound, sizes: [Nat]) {
+  require found.is_exact(statements), all_hold(statements, found.steps, sizes)
+  claim size_of(sizes, found.start) * found.factor.bottom()
+    <= found.factor.top() * size_of(sizes, found.end)
+
+  chain_is_implied(statements, found.start, found.end, found.steps, sizes)
+  equal_factors_agree(
+    size_of(sizes, found.start),
+    size_of(sizes, found.end),
+    found.factor,
+    top_along(statements, found.steps),
+    bottom_along(statements, found.steps),
+  )
+}
+
+spec fn size_of(sizes: [Nat], measure: Measure) -> Int {
+  if sizes.get(measure) is some(size) { size.value() } else { 0 }
+}
+
+spec fn holds(said: Statement, sizes: [Nat]) -> Bool {
+  left = size_of(sizes, said.left)
+  right = size_of(sizes, said.right)
+  left > 0
+    and right > 0
+    and said.range.low.top() * right <= left * said.range.low.bottom()
+    and left * said.range.high.bottom() <= said.range.high.top() * right
+}
+
+spec fn all_hold(statements: [Statement], steps: [Step], sizes: [Nat]) -> Bool {
+  every step in steps {
+    statements.get(step.statement) is some(said) and holds(said, sizes)
+  }
+}
+
+proof fn chain_is_implied(
+  statements: [Statement],
+  start: Measure,
+  end: Measure,
+  steps: [Step],
+  sizes: [Nat],
+) {
+  require is_chain(statements, start, end, steps), all_hold(statements, steps, sizes)
+  claim size_of(sizes, start) * bottom_along(statements, steps)
+    <= top_along(statements, steps) * size_of(sizes, end)
+
+  if steps.last() is some(last) and statements.get(last.statement) is some(used) {
+    earlier = steps[..steps.size - 1]
+    middle = if last.is_forward { used.left } else { used.right }
+    chain_is_implied(statements, start, middle, earlier, sizes)
+    bounds_multiply(
+      size_of(sizes, start),
+      size_of(sizes, middle),
+      size_of(sizes, end),
+      top_along(statements, earlier),
+      bottom_along(statements, earlier),
+      if last.is_forward { used.range.high.top() } else { used.range.low.bottom() },
+      if last.is_forward { used.range.high.bottom() } else { used.range.low.top() },
+    )
+  }
+}
+
+// If x <= (a / b) y and y <= (c / d) z, then x <= (a c / b d) z.
+proof fn bounds_multiply(x: Int, y: Int, z: Int, a: Int, b: Int, c: Int, d: Int) {
+  require a > 0, d > 0, x * b <= a * y, y * d <= c * z
+  claim x * (b * d) <= (a * c) * z
+
+  mul_monotonic(x * b, a * y, d)
+  mul_monotonic(y * d, c * z, a)
+}
+
+proof fn equal_factors_agree(x: Int, y: Int, factor: Ratio, top: Int, bottom: Int) {
+  require bottom > 0, x * bottom <= top * y, factor.top() * bottom == top * factor.bottom()
+  claim x * factor.bottom() <= factor.top() * y
+
+  mul_monotonic(x * bottom, top * y, factor.bottom())
+  prove bottom * (x * factor.bottom()) <= bottom * (factor.top() * y)
 }
