@@ -37,7 +37,7 @@ data Shortcut { ancestor: Measure, factor: Ratio }
 pub type Forest {
   pub readonly nodes: List<Node>,
   shortcuts: List<Shortcut?>,
-  statements: [Statement],
+  pub readonly statements: [Statement],
 }
 
 pub fn Forest.new(measure_count: Size, statements: [Statement]) -> Forest {
@@ -106,10 +106,11 @@ pub fn Forest.is_on_chain(self, measure: Measure, end: Measure) -> Bool {
 
 // The steps from `start`, which is on the chain to `end`, down to `end`.
 pub fn Forest.steps_between(self, start: Measure, end: Measure) -> List<Step> {
-  require @nodes[end].state == :attached, @is_on_chain(start, end)
+  require @nodes[end].state == :attached
 
   var steps = List<Step>(), measure = end
   while measure != start {
+    if @nodes[measure].depth == 0 { panic("the start is on the chain to the end") }
     steps.push(@nodes[measure].step)
     measure = @nodes[measure].parent
   }

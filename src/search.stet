@@ -1,0 +1,149 @@
+// Finds the chains with the smallest products, and the loops whose products are below 1.
+//
+// This is Bellman-Ford with Tarjan's subtree disassembly, which notices an impossible loop as soon
+// as it closes: a measure is offered a better chain that passes through itself.
+import ./evidence { Bound, Step }
+import ./forest { Forest }
+import ./logarithm { Bounds }
+import ./network { Edge, Network }
+import ./world { Measure, Statement, World }
+
+// Returns contradictions that share no statement. The statements that aren't in them agree.
+pub fn contradictions(measures: World) -> List<Bound> {
+  claim every found in result { found.is_contradiction(measures.statements) }
+
+  links = Network.new(measures.names.size, measures.statements)
+  var search = Search.new(measures)
+  for measure in 0..measures.names.size {
+    if search.chains.nodes[measure].state == :unreached { search.explore(links, Measure(measure)) }
+  }
+
+  confirmed(measures.statements, search.loops)
+}
+
+// Multiplies each loop out, starting from its earliest statement, and puts them in that order.
+fn confirmed(statements: [Statement], loops: [List<Step>]) -> List<Bound> {
+  claim every found in result { found.is_contradiction(statements) }
+
+  loops.map(steps => from_earliest(steps)).sorted_by(steps => steps[0].statement).map(steps => {
+    evidence.contradiction(statements, steps[0].start(statements), steps)
+      else panic("the search closes only impossible loops")
+  })
+}
+
+fn from_earliest(steps: [Step]) -> List<Step> {
+  earliest = steps.find_min_by(step => step.statement) else panic("a loop has a step")
+  steps[earliest..] + steps[..earliest]
+}
+
+type Search {
+  chains: Forest,
+  // The measures whose edges have yet to be tried with their present chains.
+  queue: Deque<Measure> = Deque(),
+  is_queued: List<Bool>,
+  // Measures that had a close call with a detached one. None is detached once the queue is empty.
+  postponed: List<Measure> = [],
+  loops: List<List<Step>> = [],
+  is_set_aside: List<Bool>,  // for each statement, whether it's in one of the loops
+}
+
+fn Search.new(measures: World) -> Search {
+  Search {
+    chains: Forest.new(measures.names.size, measures.statements),
+    is_queued: List.filled(measures.names.size, false),
+    is_set_aside: List.filled(measures.statements.size, false),
+  }
+}
+
+// Grows a tree from `root` until no chain in it can be bettered.
+fn Search.explore(edit self, links: Network, root: Measure) {
+  @chains.add_root(root)
+  @enqueue(root)
+  while @queue.pop_front() is some(measure) {
+    @is_queued[measure] = false
+    if @chains.nodes[measure].state == :attached { @try_edges(links, measure) }
+    if @queue.is_empty() {
+      while @postponed.pop() is some(waiting) { @enqueue(waiting) }
+    }
+  }
+}
+
+fn Search.enqueue(edit self, measure: Measure) {
+  if @is_queued[measure] { return }
+  @is_queued[measure] = true
+  @queue.push_back(measure)
+}
+
+fn Search.try_edges(edit self, links: Network, start: Measure) {
+  node = @chains.nodes[start]
+  for edge in links.edges_from(start) {
+    if @is_set_aside[edge.step.statement] { continue }
+
+    // Going there and back by one statement never helps, and would often be a close call.
+    if node.depth > 0 and edge.step == node.step.reversed() { continue }
+
+    log = node.log.plus(edge.log)
+    match @judge(edge, log) {
+      :no_better => {}
+      :undecided => @postponed.push(start)
+      :better if @closes_loop(start, edge.end) => {
+        @set_aside(links, start, edge)
+        if @chains.nodes[start].state != :attached { return }
+      }
+      :better => {
+        @chains.attach(start, edge.step, edge.end, log)
+        @enqueue(edge.end)
+      }
+    }
+  }
+}
+
+type Verdict = better | no_better | undecided
+
+// Compares a chain that ends with `edge`, and whose logarithm is `log`, with the best so far.
+fn Search.judge(edit self, edge: Edge, log: Bounds) -> Verdict {
+  holder = @chains.nodes[edge.end]
+  if holder.state == :unreached { return :better }
+
+  // With the same last step, it's better just if the part before that step has been bettered.
+  if holder.depth > 0 and holder.step == edge.step {
+    return if holder.state == :detached { :better } else { :no_better }
+  }
+
+  match log.compare(holder.log) {
+    :less => :better
+    :not_less => :no_better
+    :too_close if holder.state == :detached => :undecided
+    :too_close => if @chains.is_exactly_better(edge.step) { :better } else { :no_better }
+  }
+}
+
+fn Search.closes_loop(self, start: Measure, end: Measure) -> Bool {
+  @chains.nodes[end].state == :attached and @chains.is_on_chain(end, start)
+}
+
+// Records the loop that `closing` ends, and goes on as if its statements had never been made.
+fn Search.set_aside(edit self, links: Network, start: Measure, closing: Edge) {
+  steps = @chains.steps_between(closing.end, start) + [closing.step]
+  for step in steps { @is_set_aside[step.statement] = true }
+  if steps.size > 1 { @forget_chains(links, steps[0].end(@chains.statements)) }
+  @loops.push(steps)
+}
+
+// Forgets every chain through `top`, and has the measures around those offer theirs again.
+fn Search.forget_chains(edit self, links: Network, top: Measure) {
+  @chains.detach(top)
+  @chains.forget(top)
+  var forgotten: List<Measure> = [top]
+  while forgotten.pop() is some(measure) {
+    for edge in links.edges_from(measure) {
+      neighbor = @chains.nodes[edge.end]
+      if neighbor.state == :detached and neighbor.parent == measure {
+        @chains.forget(edge.end)
+        forgotten.push(edge.end)
+      } else if neighbor.state == :attached and not @is_set_aside[edge.step.statement] {
+        @enqueue(edge.end)
+      }
+    }
+  }
+}

@@ -1,0 +1,46 @@
+import big
+import ./model
+
+test "each loop is impossible, no two share a statement, and the other statements agree" {
+  first_seed = 200 * each(0..10)
+  for seed in first_seed..first_seed + 200 {
+    all_said = model.random_world(seed)
+    text = model.file_of(all_said)
+    var is_blamed = List.filled(all_said.size, false)
+    for found in contradictions(world.parse(text)) {
+      expect model.upper_bounds(found.steps.map(step => all_said[step.statement])) is none
+      for step in found.steps {
+        expect not is_blamed[step.statement]
+        is_blamed[step.statement] = true
+      }
+    }
+
+    var others = List<model.Said>()
+    for index, said in all_said {
+      if not is_blamed[index] { others.push(said) }
+    }
+
+    expect model.upper_bounds(others) is not none
+  }
+}
+
+fn blamed(text: Str) -> List<List<u32>> {
+  contradictions(world.parse(text)).map(found => found.steps.map(step => step.statement))
+}
+
+expect blamed("").is_empty()
+expect blamed("1 a = 1 a | Ann").is_empty()
+expect blamed("1 a = 2 a | Ann\n2 a = 1 a | Bo") == [[0], [1]]
+
+test "ranges that only touch agree, and the least gap between them doesn't" {
+  expect blamed("1 a = 2 to 3 b | Ann\n1 a = 3 to 4 b | Bo").is_empty()
+  expect blamed("1 a = 2 to 3 b | Ann\n1 a = 3.{"0".repeat(9000)}1 to 4 b | Bo") == [[0, 1]]
+}
+
+test "rounding doesn't add up around a long loop" {
+  var text = ""
+  for at in 0..2000 { text.add("1 m{at} = 3 m{at + 1} | Ann\n") }
+  excess = each(-1, 0, 1)
+  text.add("1 m0 = {big.Integer.from_int(3).pow(2000).add_int(excess)} m2000 | Bo\n")
+  expect blamed(text).sum(steps => steps.size) == if excess == 0 { 0 } else { 2001 }
+}
