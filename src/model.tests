@@ -62,6 +62,17 @@ fn tighten(edit most: Map<(Int, Int), Fraction>, pair: (Int, Int), offer: Fracti
   most[pair] = offer
 }
 
+pub fn linked_to(all_said: [Said], start: Int) -> Set<Int> {
+  var group = Set.of([start])
+  for _ in 0..max_measures {
+    for said in all_said {
+      if group.has(said.left) or group.has(said.right) { group.extend([said.left, said.right]) }
+    }
+  }
+
+  group
+}
+
 // Statements about hidden sizes, of which some may be wrong. Slack and slips come in steps that may
 // be coarse, about as fine as the logarithms, or far finer, so ties and close calls are common.
 pub fn random_world(seed: Int) -> List<Said> {

@@ -21,8 +21,56 @@ pub fn contradictions(measures: World) -> List<Bound> {
   confirmed(measures.statements, search.loops)
 }
 
+pub type Relation =
+  | unrelated
+  | conflicting(List<Bound>)
+  // The tightest bound from the first measure to the second, and the tightest one back.
+  | between(there: Bound, back: Bound)
+
+pub fn relate(measures: World, first: Measure, second: Measure) -> Relation {
+  claim if result is :conflicting(loops) {
+    loops.size > 0 and every found in loops { found.is_contradiction(measures.statements) }
+  }
+
+  claim if result is :between(there, back) {
+    there.start == first
+      and there.end == second
+      and there.is_exact(measures.statements)
+      and back.start == second
+      and back.end == first
+      and back.is_exact(measures.statements)
+  }
+
+  leaders = measures.group_leaders()
+  if leaders[first] != leaders[second] { return :unrelated }
+
+  links = Network.new(measures.names.size, measures.statements)
+  Relation.between(
+    tightest(measures, links, first, second),
+    tightest(measures, links, second, first),
+  ) catch conflict {
+    :conflicting(confirmed(measures.statements, conflict.loops))
+  }
+}
+
+data Conflict { loops: List<List<Step>> }
+
+// The two measures have to be related.
+fn tightest(measures: World, links: Network, start: Measure, end: Measure) -> Bound {
+  claim if succeeds {
+    result.start == start and result.end == end and result.is_exact(measures.statements)
+  }
+
+  var search = Search.new(measures)
+  search.explore(links, start)
+  if not search.loops.is_empty() { fail Conflict { loops: search.loops } }
+  evidence.bound(measures.statements, start, end, search.chains.steps_between(start, end))
+    else panic("a tree's steps join up")
+}
+
 // Multiplies each loop out, starting from its earliest statement, and puts them in that order.
 fn confirmed(statements: [Statement], loops: [List<Step>]) -> List<Bound> {
+  claim result.size == loops.size
   claim every found in result { found.is_contradiction(statements) }
 
   loops.map(steps => from_earliest(steps)).sorted_by(steps => steps[0].statement).map(steps => {

@@ -24,6 +24,37 @@ test "each loop is impossible, no two share a statement, and the other statement
   }
 }
 
+fn is_equal(found: Bound, expected: model.Fraction?) -> Bool {
+  factor = model.Fraction { top: found.factor.numerator(), bottom: found.factor.denominator() }
+  expected is some(fraction) and fraction.compare(factor) == 0
+}
+
+test "every pair of measures is related as the model says" {
+  first_seed = 50 * each(0..10)
+  for seed in first_seed..first_seed + 50 {
+    all_said = model.random_world(seed)
+    text = model.file_of(all_said)
+    measures = world.parse(text)
+    for start in 0..model.max_measures {
+      first = measures.find("m{start}") else continue
+      group = model.linked_to(all_said, start)
+      bounds = model.upper_bounds(all_said.filter(said => group.has(said.left)))
+      for end in 0..model.max_measures {
+        second = measures.find("m{end}") else continue
+        match relate(measures, first, second) {
+          :unrelated => { expect not group.has(end) }
+          :conflicting(_) => { expect group.has(end) and bounds is none }
+          :between(there, back) => {
+            most = bounds else panic("the model found a contradiction")
+            expect is_equal(there, most.get((start, end)))
+              and is_equal(back, most.get((end, start)))
+          }
+        }
+      }
+    }
+  }
+}
+
 fn blamed(text: Str) -> List<List<u32>> {
   contradictions(world.parse(text)).map(found => found.steps.map(step => step.statement))
 }

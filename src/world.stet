@@ -1,4 +1,5 @@
 // A file of statements, with its measures numbered in the order that they're first named.
+import graph
 import unicode
 import ./statement { Problem, Range }
 
@@ -77,3 +78,10 @@ fn key_of(name: Str) -> Text {
 }
 
 pub fn World.find(self, name: Str) -> Measure? { @measure_by_key.get(key_of(name)) }
+
+// For each measure, the first of those that some chain links it to, counting itself.
+pub fn World.group_leaders(self) -> List<Size> {
+  var groups = graph.UnionFind.new()
+  for said in @statements { _ = groups.union(said.left, said.right) }
+  groups.labels(@names.size)
+}
