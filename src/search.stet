@@ -68,20 +68,27 @@ fn tightest(measures: World, links: Network, start: Measure, end: Measure) -> Bo
     else panic("a tree's steps join up")
 }
 
-// Multiplies each loop out, starting from its earliest statement, and puts them in that order.
+// Multiplies each loop out, and puts them in the order of their earliest statements.
 fn confirmed(statements: [Statement], loops: [List<Step>]) -> List<Bound> {
   claim result.size == loops.size
   claim every found in result { found.is_contradiction(statements) }
 
-  loops.map(steps => from_earliest(steps)).sorted_by(steps => steps[0].statement).map(steps => {
+  loops.sorted_by(steps => steps[find_earliest(steps)].statement).map(proposed => {
+    steps = from_earliest(proposed)
     evidence.contradiction(statements, steps[0].start(statements), steps)
       else panic("the search closes only impossible loops")
   })
 }
 
+// Rotates a loop so that it starts and ends at the left measure of its earliest statement.
 fn from_earliest(steps: [Step]) -> List<Step> {
-  earliest = steps.find_min_by(step => step.statement) else panic("a loop has a step")
-  steps[earliest..] + steps[..earliest]
+  at = find_earliest(steps)
+  cut = if steps[at].is_forward { at } else { at + 1 }
+  steps[cut..] + steps[..cut]
+}
+
+fn find_earliest(steps: [Step]) -> Int {
+  steps.find_min_by(step => step.statement) else panic("a loop has a step")
 }
 
 type Search {

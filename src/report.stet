@@ -1,0 +1,91 @@
+// Puts findings into words, with enough arithmetic for a reader to check them by hand.
+import printf
+import ./evidence { Bound, Step }
+import ./ratio { Ratio }
+import ./world { Measure, World }
+
+// A bound can be read either way: "1 league is at most 3 mile", or "1 mile is at least 1/3 league".
+table Reading | words: Str {
+  at_most     | "at most"
+  at_least    | "at least"
+}
+
+pub fn of_check(measures: World, contradictions: [Bound]) -> Text {
+  count = measures.statements.size.with_noun("statement", "statements")
+  if contradictions.is_empty() { return "No contradiction in {count}.\n" }
+
+  var out = ""
+  add_contradictions(edit out, measures, contradictions)
+  out.add("{contradictions.size.with_noun("contradiction", "contradictions")} in {count}.\n")
+  out
+}
+
+fn add_contradictions(edit out: Text, measures: World, contradictions: [Bound]) {
+  for index, found in contradictions {
+    out.add("Contradiction {index + 1}:\n")
+
+    // The loop's earliest statement is at one end. It's read first, the way that it was written.
+    earliest = found.steps.min_by(step => step.statement) else panic("a loop has a step")
+    add_chain(edit out, measures, found, if earliest.is_forward { :at_most } else { :at_least })
+    out.add("  That's impossible.\n\n")
+  }
+}
+
+// Adds each passage with what it contributes, and then their product.
+fn add_chain(edit out: Text, measures: World, bound: Bound, reading: Reading) {
+  (start, end, steps) = match reading {
+    :at_most => (bound.start, bound.end, copy bound.steps)
+    :at_least => (bound.end, bound.start, bound.steps.reversed())
+  }
+
+  var factors = "", from = start
+  for step in steps {
+    passage = measures.passages[step.statement]
+    to = if reading == :at_most {
+      step.end(measures.statements)
+    } else {
+      step.start(measures.statements)
+    }
+
+    factor = "{reading.of(step.factor(measures.statements))}"
+    out.add("  line {passage.line_number}: {printable(passage.text)}\n")
+    out.add("    so {sentence(measures, from, qualifier(measures, [step], reading), factor, to)}\n")
+    if not factors.is_empty() { factors.add(" × ") }
+    factors.add(factor)
+    from = to
+  }
+
+  if steps.size > 1 {
+    product = "{factors} = {reading.of(bound.factor)}"
+    out.add(
+      "  Together, {sentence(measures, start, qualifier(measures, steps, reading), product, end)}.\n"
+    )
+  }
+}
+
+fn Reading.of(self, factor: Ratio) -> Ratio {
+  match self {
+    :at_most => factor
+    :at_least => factor.inverse()
+  }
+}
+
+fn sentence(measures: World, from: Measure, words: Str, amount: Str, to: Measure) -> Text {
+  "1 {name(measures, from)} is {words} {amount} {name(measures, to)}"
+}
+
+fn qualifier(measures: World, steps: [Step], reading: Reading) -> Str {
+  if has_no_range(measures, steps) { "exactly" } else { reading.words }
+}
+
+fn has_no_range(measures: World, steps: [Step]) -> Bool {
+  steps.all(step => {
+    range = measures.statements[step.statement].range
+    range.low.compare(range.high) == 0
+  })
+}
+
+fn name(measures: World, measure: Measure) -> Text { printable(measures.names[measure]) }
+
+// Drops the padding that lines up a file's columns, and whatever a terminal would act on.
+fn printable(text: Str) -> Text { printf.replace_control_chars(text.words().list().join(" ")) }
