@@ -13,7 +13,8 @@ import ./world { World }
 //     1 league = 3 mile | Ann, The Salt Road, ch. 2
 //     2 barrel = 63 to 72 1/2 gallon | Bo, Harrow Fair, p. 31
 type Command =
-  | check(file: cli.FileOrDash)  // print the passages that conflict
+  | check(file: cli.FileOrDash)                        // print the passages that conflict
+  | range(file: cli.FileOrDash, from: Text, to: Text)  // print how many TO there are in one FROM
 
 Command is cli.Cli
 
@@ -25,15 +26,27 @@ table Exit      | code: u8 {
 }
 
 data Answer { text: Text, has_contradiction: Bool }
+data UnknownMeasure { name: Text }
 
 fn check(measures: World) -> Answer {
   found = search.contradictions(measures)
   Answer { text: report.of_check(measures, found), has_contradiction: not found.is_empty() }
 }
 
+fn range(measures: World, from: Str, to: Str) -> Answer {
+  first = measures.find(from) else fail UnknownMeasure { name: from }
+  second = measures.find(to) else fail UnknownMeasure { name: to }
+  relation = search.relate(measures, first, second)
+  Answer {
+    text: report.of_range(measures, first, second, relation),
+    has_contradiction: relation is :conflicting(_),
+  }
+}
+
 fn run(command: Command) -> Answer {
   match command {
     :check(file) => check(world.parse(read_input(file)))
+    :range(file, from, to) => range(world.parse(read_input(file)), from, to)
   }
 }
 
@@ -46,6 +59,7 @@ fn main() -> u8 {
   answer = run(command) catch e {
     match e {
       io.Error(failure) => complain("{failure}")
+      UnknownMeasure(unknown) => complain("no statement names \"{unknown.name}\"")
       world.BadLines(bad) => for line in bad.lines {
         complain("line {line.line_number}: {line.problem.message}")
       }

@@ -63,6 +63,65 @@ test "statements that agree, or none at all, pass" with scenarios {
   })
 }
 
+test "range prints both ends and their chains, despite a conflict elsewhere" with scenarios {
+  stdout = """
+    1 league = 3 to 10/3 mile (about 3 to 3.33333)
+
+      line 4: 1 league = 3 to 3 1/2 mile | Ann, The Salt Road, ch. 2
+        so 1 league is at least 3 mile
+
+      line 6: 2 day's ride = 15 to 18 league | Cy, The Courier, ch. 1
+        so 1 league is at most 2/15 day's ride
+      line 7: 1 day's ride = 200 furlong | Ann, The Salt Road, ch. 9
+        so 1 day's ride is exactly 200 furlong
+      line 5: 1 mile = 8 furlong | Bo, Harrow Fair, p. 14
+        so 1 furlong is exactly 1/8 mile
+      Together, 1 league is at most 2/15 × 200 × 1/8 = 10/3 mile.
+
+    """
+  with_tool(() => {
+    expect run_command("range saltmarch League mile") == CommandResult { stdout }
+  })
+}
+
+test "an exact ratio needs one chain, and a measure with itself needs none" with scenarios {
+  stdout = """
+    1 barrel = 1/6 tun (about 0.166667)
+
+      line 10: 1 tun = 6 barrel | Bo, Harrow Fair, p. 31
+        so 1 barrel is exactly 1/6 tun
+
+    """
+  with_tool(() => {
+    expect run_command("range saltmarch barrel tun") == CommandResult { stdout }
+    expect run_command("range saltmarch tun tun") == CommandResult { stdout: "1 tun = 1 tun\n" }
+  })
+}
+
+test "a ratio beyond a float's reach is printed exactly, with no approximation" {
+  huge = "1{"0".repeat(400)}"
+  text = "3 a = {huge} b | Ann"
+  expect range(world.parse(text), "a", "b").text.starts_with("1 a = {huge}/3 b\n")
+  expect range(world.parse(text), "b", "a").text.starts_with("1 b = 3/{huge} a\n")
+}
+
+test "unrelated, conflicting and unknown measures have no range" with scenarios {
+  with_tool(() => {
+    expect run_command("range saltmarch league crown") == CommandResult {
+      stdout: "league and crown are unrelated: no chain of statements links them.\n",
+    }
+
+    expect run_command("range saltmarch league ell")
+      == CommandResult { exit_code: 2, stderr: "measures: no statement names \"ell\"\n" }
+
+    conflict = run_command("range saltmarch penny crown")
+    expect conflict.exit_code == 1 and conflict.stdout.contains("5 × 12 × 2/125 = 24/25 crown")
+    expect conflict.stdout.ends_with(
+      "There's no range between penny and crown while statements linked to them conflict.\n"
+    )
+  })
+}
+
 test "input that can't be read gets no verdict" with scenarios {
   stderr = """
     measures: line 1: expected "|" and a source after the statement

@@ -2,6 +2,7 @@
 import printf
 import ./evidence { Bound, Step }
 import ./ratio { Ratio }
+import ./search { Relation }
 import ./world { Measure, World }
 
 // A bound can be read either way: "1 league is at most 3 mile", or "1 mile is at least 1/3 league".
@@ -18,6 +19,47 @@ pub fn of_check(measures: World, contradictions: [Bound]) -> Text {
   add_contradictions(edit out, measures, contradictions)
   out.add("{contradictions.size.with_noun("contradiction", "contradictions")} in {count}.\n")
   out
+}
+
+pub fn of_range(measures: World, first: Measure, second: Measure, relation: Relation) -> Text {
+  pair = "{name(measures, first)} and {name(measures, second)}"
+  var out = ""
+  match relation {
+    :unrelated => out.add("{pair} are unrelated: no chain of statements links them.\n")
+    :conflicting(contradictions) => {
+      add_contradictions(edit out, measures, contradictions)
+      out.add("There's no range between {pair} while statements linked to them conflict.\n")
+    }
+    :between(there, back) => add_range(edit out, measures, there, back)
+  }
+
+  out
+}
+
+fn add_range(edit out: Text, measures: World, there: Bound, back: Bound) {
+  low = back.factor.inverse()
+  ends: List<Ratio> = if low.compare(there.factor) == 0 { [low] } else { [low, there.factor] }
+  exact = ends.map(end => "{end}").join(" to ")
+  out.add("1 {name(measures, there.start)} = {exact} {name(measures, there.end)}")
+  rough = ends.filter_map(end => approximate(end))
+  if exact.has('/') and rough.size == ends.size { out.add(" (about {rough.join(" to ")})") }
+  out.add("\n")
+  if there.steps.is_empty() { return }
+
+  // A chain of exact statements gives both ends by itself.
+  if not has_no_range(measures, there.steps) {
+    out.add("\n")
+    add_chain(edit out, measures, back, :at_least)
+  }
+
+  out.add("\n")
+  add_chain(edit out, measures, there, :at_most)
+}
+
+// Six digits to read at a glance, or none if a float can't hold them.
+fn approximate(value: Ratio) -> Text? {
+  nearest = try value.numerator().to_integer().divide_to_float(value.denominator().to_integer())
+  if nearest < 1e-307 { none } else { printf.format_double(nearest, 'g', 6) }
 }
 
 fn add_contradictions(edit out: Text, measures: World, contradictions: [Bound]) {

@@ -22,6 +22,9 @@ printf '1 league = 3 mile | Ann\n1 mile = 8 to 10 furlong | Bo\n' > in
 expect_exit 0 "$PROGRAM" check in
 expect_text out 'No contradiction in 2 statements.'
 
+expect_exit 0 "$PROGRAM" range in league furlong
+expect_text out '1 league = 24 to 30 furlong'
+
 echo '1 league = 30.000000000000000000000000000001 furlong | Cy' >> in
 expect_exit 1 "$PROGRAM" check - < in
 expect_text out '1 contradiction in 3 statements.'
