@@ -37,7 +37,8 @@ data Shortcut { ancestor: Measure, factor: Ratio }
 pub type Forest {
   pub readonly nodes: List<Node>,
   shortcuts: List<Shortcut?>,
-  pub readonly statements: [Statement],
+  latest_tree: List<Measure> = [],
+  statements: [Statement],
 }
 
 pub fn Forest.new(measure_count: Size, statements: [Statement]) -> Forest {
@@ -53,11 +54,17 @@ pub fn Forest.add_root(edit self, root: Measure) {
 
   @nodes[root] = Node { state: :attached, previous: root, next: root }
   @shortcuts[root] = Shortcut { ancestor: root, factor: ratio.one }
+  @latest_tree.clear()
+  @latest_tree.push(root)
 }
 
 // Gives `child` the chain to `parent` and one more step, and detaches what was below it.
 pub fn Forest.attach(edit self, parent: Measure, step: Step, child: Measure, log: Bounds) {
-  if @nodes[child].state == :attached { @detach(child) }
+  match @nodes[child].state {
+    :unreached => @latest_tree.push(child)
+    :attached => @detach(child)
+    :detached => {}
+  }
 
   next = @nodes[parent].next
   depth = @nodes[parent].depth + 1
@@ -68,7 +75,7 @@ pub fn Forest.attach(edit self, parent: Measure, step: Step, child: Measure, log
 }
 
 // Detaches a measure and all that's below it.
-pub fn Forest.detach(edit self, top: Measure) {
+fn Forest.detach(edit self, top: Measure) {
   require @nodes[top].state == :attached, @nodes[top].depth > 0
 
   var measure = top
@@ -83,10 +90,8 @@ pub fn Forest.detach(edit self, top: Measure) {
   @nodes[measure].previous = previous
 }
 
-pub fn Forest.forget(edit self, measure: Measure) {
-  require @nodes[measure].state == :detached
-
-  @nodes[measure].state = :unreached
+pub fn Forest.remove_latest_tree(edit self) {
+  while @latest_tree.pop() is some(measure) { @nodes[measure].state = :unreached }
 }
 
 // Whether the chain to `end` passes through `measure`. Both are attached to one tree.

@@ -16,7 +16,11 @@ pub fn of_check(measures: World, contradictions: [Bound]) -> Text {
   if contradictions.is_empty() { return "No contradiction in {count}.\n" }
 
   var out = ""
-  add_contradictions(edit out, measures, contradictions)
+  for index, found in contradictions {
+    out.add("Contradiction {index + 1}:\n")
+    add_contradiction(edit out, measures, found)
+  }
+
   out.add("{contradictions.size.with_noun("contradiction", "contradictions")} in {count}.\n")
   out
 }
@@ -26,8 +30,9 @@ pub fn of_range(measures: World, first: Measure, second: Measure, relation: Rela
   var out = ""
   match relation {
     :unrelated => out.add("{pair} are unrelated: no chain of statements links them.\n")
-    :conflicting(contradictions) => {
-      add_contradictions(edit out, measures, contradictions)
+    :conflicting(found) => {
+      out.add("Contradiction:\n")
+      add_contradiction(edit out, measures, found)
       out.add("There's no range between {pair} while statements linked to them conflict.\n")
     }
     :between(there, back) => add_range(edit out, measures, there, back)
@@ -62,15 +67,11 @@ fn approximate(value: Ratio) -> Text? {
   if nearest < 1e-307 { none } else { printf.format_double(nearest, 'g', 6) }
 }
 
-fn add_contradictions(edit out: Text, measures: World, contradictions: [Bound]) {
-  for index, found in contradictions {
-    out.add("Contradiction {index + 1}:\n")
-
-    // The loop's earliest statement is at one end. It's read first, the way that it was written.
-    earliest = found.steps.min_by(step => step.statement) else panic("a loop has a step")
-    add_chain(edit out, measures, found, if earliest.is_forward { :at_most } else { :at_least })
-    out.add("  That's impossible.\n\n")
-  }
+fn add_contradiction(edit out: Text, measures: World, found: Bound) {
+  // The loop's earliest statement is at one end. It's read first, the way that it was written.
+  earliest = found.steps.min_by(step => step.statement) else panic("a loop has a step")
+  add_chain(edit out, measures, found, if earliest.is_forward { :at_most } else { :at_least })
+  out.add("  That's impossible.\n\n")
 }
 
 // Adds each passage with what it contributes, and then their product.

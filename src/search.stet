@@ -8,37 +8,45 @@ import ./logarithm { Bounds }
 import ./network { Edge, Network }
 import ./world { Measure, Statement, World }
 
-// Returns contradictions that share no statement. The statements that aren't in them agree.
+// Returns contradictions that share no statement, in the order of their earliest statements. The
+// statements that aren't in them agree.
 pub fn contradictions(measures: World) -> List<Bound> {
   claim every found in result { found.is_contradiction(measures.statements) }
 
   links = Network.new(measures.names.size, measures.statements)
-  var search = Search.new(measures)
+  var search = Search.new(measures), loops = List<List<Step>>()
   for measure in 0..measures.names.size {
-    if search.chains.nodes[measure].state == :unreached { search.explore(links, Measure(measure)) }
+    var root = Measure(measure)
+    while search.chains.nodes[measure].state == :unreached {
+      if search.explore(links, root) is some(steps) {
+        // Starting again from the loop spares crossing the part that had none.
+        root = steps[0].start(measures.statements)
+        search.set_aside(steps)
+        loops.push(steps)
+      } else {
+        root = Measure(measure)
+      }
+    }
   }
 
-  confirmed(measures.statements, search.loops)
+  loops.sort_by_int(steps => steps[find_earliest(steps)].statement)
+  loops.map(steps => confirmed(measures.statements, steps))
 }
 
 pub type Relation =
   | unrelated
-  | conflicting(List<Bound>)
+  | conflicting(Bound)
   // The tightest bound from the first measure to the second, and the tightest one back.
   | between(there: Bound, back: Bound)
 
 pub fn relate(measures: World, first: Measure, second: Measure) -> Relation {
-  claim if result is :conflicting(loops) {
-    loops.size > 0 and every found in loops { found.is_contradiction(measures.statements) }
+  claim if result is :conflicting(found) { found.is_contradiction(measures.statements) }
+  claim if result is :between(there, _) {
+    there.start == first and there.end == second and there.is_exact(measures.statements)
   }
 
-  claim if result is :between(there, back) {
-    there.start == first
-      and there.end == second
-      and there.is_exact(measures.statements)
-      and back.start == second
-      and back.end == first
-      and back.is_exact(measures.statements)
+  claim if result is :between(_, back) {
+    back.start == second and back.end == first and back.is_exact(measures.statements)
   }
 
   leaders = measures.group_leaders()
@@ -48,12 +56,12 @@ pub fn relate(measures: World, first: Measure, second: Measure) -> Relation {
   Relation.between(
     tightest(measures, links, first, second),
     tightest(measures, links, second, first),
-  ) catch conflict {
-    :conflicting(confirmed(measures.statements, conflict.loops))
+  ) catch impossible {
+    :conflicting(confirmed(measures.statements, impossible.steps))
   }
 }
 
-data Conflict { loops: List<List<Step>> }
+data ImpossibleLoop { steps: List<Step> }
 
 // The two measures have to be related.
 fn tightest(measures: World, links: Network, start: Measure, end: Measure) -> Bound {
@@ -62,22 +70,17 @@ fn tightest(measures: World, links: Network, start: Measure, end: Measure) -> Bo
   }
 
   var search = Search.new(measures)
-  search.explore(links, start)
-  if not search.loops.is_empty() { fail Conflict { loops: search.loops } }
+  if search.explore(links, start) is some(steps) { fail ImpossibleLoop { steps } }
   evidence.bound(measures.statements, start, end, search.chains.steps_between(start, end))
     else panic("a tree's steps join up")
 }
 
-// Multiplies each loop out, and puts them in the order of their earliest statements.
-fn confirmed(statements: [Statement], loops: [List<Step>]) -> List<Bound> {
-  claim result.size == loops.size
-  claim every found in result { found.is_contradiction(statements) }
+fn confirmed(statements: [Statement], proposed: [Step]) -> Bound {
+  claim result.is_contradiction(statements)
 
-  loops.sorted_by(steps => steps[find_earliest(steps)].statement).map(proposed => {
-    steps = from_earliest(proposed)
-    evidence.contradiction(statements, steps[0].start(statements), steps)
-      else panic("the search closes only impossible loops")
-  })
+  steps = from_earliest(proposed)
+  evidence.contradiction(statements, steps[0].start(statements), steps)
+    else panic("the search closes only impossible loops")
 }
 
 // Rotates a loop so that it starts and ends at the left measure of its earliest statement.
@@ -95,11 +98,12 @@ type Search {
   chains: Forest,
   // The measures whose edges have yet to be tried with their present chains.
   queue: Deque<Measure> = Deque(),
-  is_queued: List<Bool>,
-  // Measures that had a close call with a detached one. None is detached once the queue is empty.
-  postponed: List<Measure> = [],
-  loops: List<List<Step>> = [],
-  is_set_aside: List<Bool>,  // for each statement, whether it's in one of the loops
+  // Those that wait until the queue is empty, when no measure is detached. A close call with a
+  // detached measure has to. So does a newly reached one, so that a loop near the root closes
+  // before the whole world is explored.
+  postponed: Deque<Measure> = Deque(),
+  is_queued: List<Bool>,     // for each measure, whether it's in either queue
+  is_set_aside: List<Bool>,  // for each statement, whether it's in a loop that was found
 }
 
 fn Search.new(measures: World) -> Search {
@@ -110,17 +114,22 @@ fn Search.new(measures: World) -> Search {
   }
 }
 
-// Grows a tree from `root` until no chain in it can be bettered.
-fn Search.explore(edit self, links: Network, root: Measure) {
+// Grows a tree from `root` until no chain in it can be bettered, or returns an impossible loop.
+fn Search.explore(edit self, links: Network, root: Measure) -> List<Step>? {
   @chains.add_root(root)
   @enqueue(root)
-  while @queue.pop_front() is some(measure) {
-    @is_queued[measure] = false
-    if @chains.nodes[measure].state == :attached { @try_edges(links, measure) }
-    if @queue.is_empty() {
-      while @postponed.pop() is some(waiting) { @enqueue(waiting) }
-    }
+  while @dequeue() is some(measure) {
+    if @try_edges(links, measure) is some(steps) { return steps }
   }
+
+  none
+}
+
+// Drops the tree that met this loop, and leaves the loop's statements out of later ones.
+fn Search.set_aside(edit self, steps: [Step]) {
+  for step in steps { @is_set_aside[step.statement] = true }
+  while @dequeue() is not none {}
+  @chains.remove_latest_tree()
 }
 
 fn Search.enqueue(edit self, measure: Measure) {
@@ -129,8 +138,23 @@ fn Search.enqueue(edit self, measure: Measure) {
   @queue.push_back(measure)
 }
 
-fn Search.try_edges(edit self, links: Network, start: Measure) {
+fn Search.postpone(edit self, measure: Measure) {
+  if @is_queued[measure] { return }
+  @is_queued[measure] = true
+  @postponed.push_back(measure)
+}
+
+fn Search.dequeue(edit self) -> Measure? {
+  measure = try (@queue.pop_front() else @postponed.pop_front())
+  @is_queued[measure] = false
+  measure
+}
+
+// Offers the chain to `start` to each of its neighbors. Returns an impossible loop if one closes.
+fn Search.try_edges(edit self, links: Network, start: Measure) -> List<Step>? {
   node = @chains.nodes[start]
+  if node.state != :attached { return none }
+
   for edge in links.edges_from(start) {
     if @is_set_aside[edge.step.statement] { continue }
 
@@ -140,17 +164,20 @@ fn Search.try_edges(edit self, links: Network, start: Measure) {
     log = node.log.plus(edge.log)
     match @judge(edge, log) {
       :no_better => {}
-      :undecided => @postponed.push(start)
-      :better if @closes_loop(start, edge.end) => {
-        @set_aside(links, start, edge)
-        if @chains.nodes[start].state != :attached { return }
-      }
+      :undecided => @postpone(start)
       :better => {
+        state = @chains.nodes[edge.end].state
+        if state == :attached and @chains.is_on_chain(edge.end, start) {
+          return @chains.steps_between(edge.end, start) + [edge.step]
+        }
+
         @chains.attach(start, edge.step, edge.end, log)
-        @enqueue(edge.end)
+        if state == :unreached { @postpone(edge.end) } else { @enqueue(edge.end) }
       }
     }
   }
+
+  none
 }
 
 type Verdict = better | no_better | undecided
@@ -170,35 +197,5 @@ fn Search.judge(edit self, edge: Edge, log: Bounds) -> Verdict {
     :not_less => :no_better
     :too_close if holder.state == :detached => :undecided
     :too_close => if @chains.is_exactly_better(edge.step) { :better } else { :no_better }
-  }
-}
-
-fn Search.closes_loop(self, start: Measure, end: Measure) -> Bool {
-  @chains.nodes[end].state == :attached and @chains.is_on_chain(end, start)
-}
-
-// Records the loop that `closing` ends, and goes on as if its statements had never been made.
-fn Search.set_aside(edit self, links: Network, start: Measure, closing: Edge) {
-  steps = @chains.steps_between(closing.end, start) + [closing.step]
-  for step in steps { @is_set_aside[step.statement] = true }
-  if steps.size > 1 { @forget_chains(links, steps[0].end(@chains.statements)) }
-  @loops.push(steps)
-}
-
-// Forgets every chain through `top`, and has the measures around those offer theirs again.
-fn Search.forget_chains(edit self, links: Network, top: Measure) {
-  @chains.detach(top)
-  @chains.forget(top)
-  var forgotten: List<Measure> = [top]
-  while forgotten.pop() is some(measure) {
-    for edge in links.edges_from(measure) {
-      neighbor = @chains.nodes[edge.end]
-      if neighbor.state == :detached and neighbor.parent == measure {
-        @chains.forget(edge.end)
-        forgotten.push(edge.end)
-      } else if neighbor.state == :attached and not @is_set_aside[edge.step.statement] {
-        @enqueue(edge.end)
-      }
-    }
   }
 }

@@ -1,0 +1,43 @@
+#!/bin/sh
+# Runs the built program, $PROGRAM, on large worlds.
+set -eu
+
+expect_contradictions() {
+  code=0
+  "$PROGRAM" check "$2" > out || code=$?
+  if [ "$code" != 1 ] || ! grep -q "^$1 contradictions\{0,1\} in " out; then
+    echo "$2: expected $1 contradictions, but got exit code $code"
+    exit 1
+  fi
+}
+
+# A million exact statements that agree, so every loop is a close call.
+awk 'BEGIN {
+  for (i = 0; i < 1000000; i++) {
+    a = i % 200000 + 1
+    b = i < 200000 ? a + 1 : int(rand() * 200000) + 1
+    printf "%d m%d = %d m%d | Ann\n", b, a, a, b
+  }
+}' > web
+"$PROGRAM" check web > out
+grep -q '^No contradiction in 1,000,000 statements' out
+"$PROGRAM" range web m150000 m3 > out
+grep -qx '1 m150000 = 50000 m3' out
+
+echo '1 m150000 = 50000.000000000000000000000000000000001 m3 | Bo' >> web
+expect_contradictions 1 web
+
+# One loop of 200,001 statements that climbs to 3^100000, and comes back just short of 1.
+awk 'BEGIN {
+  for (i = 0; i < 200000; i++) printf "1 m%d = %s m%d | Ann\n", i, i < 100000 ? "3" : "1/3", i + 1
+  print "1 m200000 = 0.999999999999999999999999999999 m0 | Bo"
+}' > ring
+expect_contradictions 1 ring
+
+# A long chain with a quarrel at every link.
+awk 'BEGIN {
+  for (i = 0; i < 100000; i++) {
+    for (k = 1; k <= 3; k++) printf "1 m%d = %d m%d | Ann\n", i, k, i + 1
+  }
+}' > quarrels
+expect_contradictions 100,000 quarrels
