@@ -20,6 +20,11 @@ test "check prints the conflicting passages and their product" with scenarios {
       Together, 1 crown is exactly 5 × 12 × 2/125 = 24/25 crown.
       That's impossible.
 
+    These groups of measures are unrelated to each other:
+      league, mile, furlong, day's ride
+      tun, barrel, gallon
+      crown, shilling, penny
+
     1 contradiction in 9 statements.
 
     """
@@ -46,6 +51,10 @@ test "a loop of ranges is read from its first line, in the direction that fails"
         so 1 d is exactly 1/3 c
       Together, 1 c is at least 4 × 1/3 = 4/3 c.
       That's impossible.
+
+    These groups of measures are unrelated to each other:
+      a, b
+      c, d
 
     2 contradictions in 4 statements.
 
@@ -120,6 +129,17 @@ test "unrelated, conflicting and unknown measures have no range" with scenarios 
       "There's no range between penny and crown while statements linked to them conflict.\n"
     )
   })
+}
+
+test "both commands point out a plural, and the advice joins it to its singular" {
+  text = "1 league = 3 miles | Ann\n1 league = 4 mile | Bo\n"
+  advice = "1 miles = 1 mile | spelling\n"
+  note = "Note: mile and miles were taken as two measures. If they're one, add: {advice}"
+  expect check(world.parse(text)).text == "No contradiction in 2 statements.\n{note}"
+  expect range(world.parse(text), "league", "mile").text.ends_with(note)
+
+  mended = text + advice
+  expect check(world.parse(mended)).text.ends_with("\n1 contradiction in 3 statements.\n")
 }
 
 test "input that can't be read gets no verdict" with scenarios {

@@ -12,17 +12,45 @@ table Reading | words: Str {
 }
 
 pub fn of_check(measures: World, contradictions: [Bound]) -> Text {
-  count = measures.statements.size.with_noun("statement", "statements")
-  if contradictions.is_empty() { return "No contradiction in {count}.\n" }
-
   var out = ""
   for index, found in contradictions {
     out.add("Contradiction {index + 1}:\n")
     add_contradiction(edit out, measures, found)
   }
 
-  out.add("{contradictions.size.with_noun("contradiction", "contradictions")} in {count}.\n")
+  add_groups(edit out, measures)
+  verdict = if contradictions.is_empty() {
+    "No contradiction"
+  } else {
+    contradictions.size.with_noun("contradiction", "contradictions")
+  }
+
+  out.add("{verdict} in {measures.statements.size.with_noun("statement", "statements")}.\n")
+  add_plural_notes(edit out, measures)
   out
+}
+
+fn add_groups(edit out: Text, measures: World) {
+  leaders = measures.group_leaders()
+  if leaders.all(leader => leader == 0) { return }
+
+  var groups = Map<Size, List<Text>>()
+  for measure, leader in leaders {
+    groups.get_or_insert(leader, []).push(name(measures, Measure(measure)))
+  }
+
+  out.add("These groups of measures are unrelated to each other:\n")
+  for _, names in groups { out.add("  {names.join(", ")}\n") }
+  out.add("\n")
+}
+
+fn add_plural_notes(edit out: Text, measures: World) {
+  for (singular, plural) in measures.likely_plurals() {
+    one = name(measures, singular)
+    many = name(measures, plural)
+    out.add("Note: {one} and {many} were taken as two measures. ")
+    out.add("If they're one, add: 1 {many} = 1 {one} | spelling\n")
+  }
 }
 
 pub fn of_range(measures: World, first: Measure, second: Measure, relation: Relation) -> Text {
@@ -38,6 +66,7 @@ pub fn of_range(measures: World, first: Measure, second: Measure, relation: Rela
     :between(there, back) => add_range(edit out, measures, there, back)
   }
 
+  add_plural_notes(edit out, measures)
   out
 }
 

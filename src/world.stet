@@ -85,3 +85,23 @@ pub fn World.group_leaders(self) -> List<Size> {
   for said in @statements { _ = groups.union(said.left, said.right) }
   groups.labels(@names.size)
 }
+
+// Pairs such as "mile" and "miles" that no statement compares. If they were meant as one measure,
+// the loops through it go unchecked.
+pub fn World.likely_plurals(self) -> List<(Measure, Measure)> {
+  var pairs = List<(Measure, Measure)>()
+  for key, plural in @measure_by_key {
+    for (plural_ending, ending) in [("s", ""), ("es", ""), ("ies", "y")] {
+      stem = key.strip_suffix(plural_ending) else continue
+      if @measure_by_key.get(stem + ending) is some(singular) { pairs.push((singular, plural)) }
+    }
+  }
+
+  var uncompared = Set.of(pairs)
+  for said in @statements {
+    _ = uncompared.swap_remove((said.left, said.right))
+    _ = uncompared.swap_remove((said.right, said.left))
+  }
+
+  pairs.filter(pair => uncompared.has(pair))
+}

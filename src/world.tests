@@ -25,3 +25,8 @@ test "every bad line is reported" {
     ],
   }
 }
+
+test "a plural is pointed out until a statement compares it with its singular" {
+  text = "1 mile = 2 inches | Ann\n1 Miles = 2 inch | Bo\n1 penny = 1 pennies | Cy"
+  expect parse(text).likely_plurals() == [(3, 1), (0, 2)]
+}
