@@ -5,6 +5,10 @@ import ./world { Measure, Statement }
 
 pub data Edge { step: Step, end: Measure, log: Bounds }
 
+pub fn Edge.new(statements: [Statement], step: Step) -> Edge {
+  Edge { step, end: step.end(statements), log: logarithm.of(step.factor(statements)) }
+}
+
 // A measure's edges run from its start to the next measure's.
 pub type Network { starts: List<u32>, edges: List<Edge> }
 
@@ -25,11 +29,7 @@ pub fn Network.new(measure_count: Size, statements: [Statement]) -> Network {
       step = Step { statement: u32(index), is_forward }
       edit start = starts[step.start(statements)]
       start -= 1
-      edges[start] = Edge {
-        step,
-        end: step.end(statements),
-        log: logarithm.of(step.factor(statements)),
-      }
+      edges[start] = Edge.new(statements, step)
     }
   }
 

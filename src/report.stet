@@ -151,10 +151,7 @@ fn qualifier(measures: World, steps: [Step], reading: Reading) -> Str {
 }
 
 fn has_no_range(measures: World, steps: [Step]) -> Bool {
-  steps.all(step => {
-    range = measures.statements[step.statement].range
-    range.low.compare(range.high) == 0
-  })
+  steps.all(step => measures.statements[step.statement].range.is_exact())
 }
 
 fn name(measures: World, measure: Measure) -> Text { printable(measures.names[measure]) }

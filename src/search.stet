@@ -95,6 +95,7 @@ fn find_earliest(steps: [Step]) -> Int {
 }
 
 type Search {
+  statements: [Statement],
   chains: Forest,
   // The measures whose edges have yet to be tried with their present chains.
   queue: Deque<Measure> = Deque(),
@@ -108,6 +109,7 @@ type Search {
 
 fn Search.new(measures: World) -> Search {
   Search {
+    statements: measures.statements,
     chains: Forest.new(measures.names.size, measures.statements),
     is_queued: List.filled(measures.names.size, false),
     is_set_aside: List.filled(measures.statements.size, false),
@@ -161,23 +163,37 @@ fn Search.try_edges(edit self, links: Network, start: Measure) -> List<Step>? {
     // Going there and back by one statement never helps, and would often be a close call.
     if node.depth > 0 and edge.step == node.step.reversed() { continue }
 
-    log = node.log.plus(edge.log)
-    match @judge(edge, log) {
+    match @judge(edge, node.log.plus(edge.log)) {
       :no_better => {}
       :undecided => @postpone(start)
-      :better => {
-        state = @chains.nodes[edge.end].state
-        if state == :attached and @chains.is_on_chain(edge.end, start) {
-          return @chains.steps_between(edge.end, start) + [edge.step]
-        }
-
-        @chains.attach(start, edge.step, edge.end, log)
-        if state == :unreached { @postpone(edge.end) } else { @enqueue(edge.end) }
-      }
+      :better => if @improve(start, edge) is some(steps) { return steps }
     }
   }
 
   none
+}
+
+// Gives the edge's end its better chain. Returns an impossible loop if one closes.
+fn Search.improve(edit self, first_start: Measure, first_edge: Edge) -> List<Step>? {
+  var start = first_start, edge = first_edge
+  loop {
+    former = @chains.nodes[edge.end]
+    if former.state == :attached and @chains.is_on_chain(edge.end, start) {
+      return @chains.steps_between(edge.end, start) + [edge.step]
+    }
+
+    @chains.attach(start, edge.step, edge.end, @chains.nodes[start].log.plus(edge.log))
+    if former.state == :unreached { @postpone(edge.end) } else { @enqueue(edge.end) }
+
+    // An exact statement passes the whole gain back to the former parent, however small it is.
+    // Leaving that to `judge` would cost a close call at every step of a long loop.
+    if former.state != :attached or not @statements[former.step.statement].range.is_exact() {
+      return none
+    }
+
+    start = edge.end
+    edge = Edge.new(@statements, former.step.reversed())
+  }
 }
 
 type Verdict = better | no_better | undecided

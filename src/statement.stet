@@ -7,8 +7,10 @@ import ./ratio { Ratio }
 const spaces = ascii_set(" \t")
 const ascii_in_names = ascii_set_where(c => c is 'a'..='z' | 'A'..='Z' | '0'..='9' | '\'' | '-')
 
-// Both ends are included, and an exact ratio has them equal.
+// Both ends are included.
 pub data Range { low: Ratio, high: Ratio }
+
+pub fn Range.is_exact(self) -> Bool { @low.compare(@high) == 0 }
 
 // Says that one `left` is some number of `right` that's within the range.
 pub data Parsed { left: Str, right: Str, range: Range }
