@@ -69,11 +69,6 @@ pub fn contradiction(statements: [Statement], start: Measure, steps: [Step]) -> 
   claim if result is some(found) { found.is_contradiction(statements) }
 
   found = try bound(statements, start, start, steps)
-  proof same_side_of_one(
-    found.factor,
-    top_along(statements, steps),
-    bottom_along(statements, steps),
-  )
   if found.factor.compare(ratio.one) < 0 { found } else { none }
 }
 
@@ -113,11 +108,6 @@ spec fn bottom_along(statements: [Statement], steps: [Step]) -> Int {
   bottom_along(statements, steps[..steps.size - 1]) * bottom
 }
 
-proof fn same_side_of_one(value: Ratio, top: Int, bottom: Int) {
-  require top > 0, bottom > 0, value.top() * bottom == top * value.bottom()
-  claim (value.top() < value.bottom()) == (top < bottom)
-}
-
 // What follows says what a Bound means to an author. `sizes` gives each measure a size, in some
 // unit that's small enough to make them all whole.
 
@@ -126,10 +116,7 @@ pub proof fn contradiction_is_real(statements: [Statement], found: Bound, sizes:
   require found.is_contradiction(statements)
   claim not all_hold(statements, found.steps, sizes)
 
-  if all_hold(statements, found.steps, sizes) {
-    bound_is_implied(statements, found, sizes)
-    prove size_of(sizes, found.end) > 0
-  }
+  if all_hold(statements, found.steps, sizes) { bound_is_implied(statements, found, sizes) }
 }
 
 // A bound rules out nothing that its statements allow.
@@ -139,13 +126,6 @@ pub proof fn bound_is_implied(statements: [Statement], found: Bound, sizes: [Nat
     <= found.factor.top() * size_of(sizes, found.end)
 
   chain_is_implied(statements, found.start, found.end, found.steps, sizes)
-  equal_factors_agree(
-    size_of(sizes, found.start),
-    size_of(sizes, found.end),
-    found.factor,
-    top_along(statements, found.steps),
-    bottom_along(statements, found.steps),
-  )
 }
 
 spec fn size_of(sizes: [Nat], measure: Measure) -> Int {
@@ -198,15 +178,4 @@ proof fn chain_is_implied(
 proof fn bounds_multiply(x: Int, y: Int, z: Int, a: Int, b: Int, c: Int, d: Int) {
   require a > 0, d > 0, x * b <= a * y, y * d <= c * z
   claim x * (b * d) <= (a * c) * z
-
-  mul_monotonic(x * b, a * y, d)
-  mul_monotonic(y * d, c * z, a)
-}
-
-proof fn equal_factors_agree(x: Int, y: Int, factor: Ratio, top: Int, bottom: Int) {
-  require bottom > 0, x * bottom <= top * y, factor.top() * bottom == top * factor.bottom()
-  claim x * factor.bottom() <= factor.top() * y
-
-  mul_monotonic(x * bottom, top * y, factor.bottom())
-  prove bottom * (x * factor.bottom()) <= bottom * (factor.top() * y)
 }

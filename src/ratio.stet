@@ -113,7 +113,6 @@ pub fn Ratio.reduced(self) -> Ratio {
     :short(numerator, denominator) => {
       common = numerator.gcd(denominator)
       if numerator % common != 0 or denominator % common != 0 { panic("a gcd divides both terms") }
-      proof cancels(@top(), @bottom(), numerator / common, denominator / common, common)
       :short(numerator / common, denominator / common)
     }
     :long(terms) => {
@@ -122,11 +121,6 @@ pub fn Ratio.reduced(self) -> Ratio {
         else panic("a factor of a positive number is positive")
     }
   }
-}
-
-proof fn cancels(top: Int, bottom: Int, new_top: Int, new_bottom: Int, common: Int) {
-  require top == new_top * common, bottom == new_bottom * common
-  claim new_top * bottom == top * new_bottom
 }
 
 fn divide_exactly(multiple: Nat, factor: Nat) -> Nat {
@@ -163,13 +157,6 @@ pub fn product(factors: [Ratio]) -> Ratio {
   right = product(factors[middle..])
   whole = left.times(right)
   proof products_split(factors, middle)
-  proof equations_multiply(
-    left.top() * product_of_bottoms(factors[..middle]),
-    product_of_tops(factors[..middle]) * left.bottom(),
-    right.top() * product_of_bottoms(factors[middle..]),
-    product_of_tops(factors[middle..]) * right.bottom(),
-  )
-  prove whole.top() * product_of_bottoms(factors) == product_of_tops(factors) * whole.bottom()
   if whole.bit_length() > max_bits_to_cancel { return whole }
 
   lowest = whole.reduced()
@@ -186,17 +173,10 @@ proof fn products_split(factors: [Ratio], at: Int) {
   if at < factors.size { products_split(factors[..factors.size - 1], at) }
 }
 
-proof fn equations_multiply(a: Int, b: Int, c: Int, d: Int) {
-  require a == b, c == d
-  claim a * c == b * d
-}
-
 proof fn equality_is_transitive(first: Ratio, second: Ratio, top: Int, bottom: Int) {
   require first.top() * second.bottom() == second.top() * first.bottom()
   require second.top() * bottom == top * second.bottom()
   claim first.top() * bottom == top * first.bottom()
-
-  prove second.bottom() * (first.top() * bottom) == second.bottom() * (top * first.bottom())
 }
 
 pub Ratio is Shown {
