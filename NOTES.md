@@ -16,3 +16,19 @@
 3. A range is the tightest one: the statements rule out all that's outside it, and nothing inside it.
 4. Two measures are called unrelated exactly when no chain of statements links them.
 5. A statement means just what was typed: no number is rounded, and no line is silently skipped.
+
+## Other rules
+- Every bad line is reported, and a file that has one gets no verdict. A statement needs a source.
+- A file is UTF-8, and its lines end with LF or CR LF. A lone CR or a Unicode line break is refused.
+- Each word of a name begins with a letter, and may go on with letters, digits, hyphens and
+  apostrophes. Spacing and the form of an accent or apostrophe don't matter. A name is printed as it
+  was first spelled.
+- The fraction in a mixed number is below 1. There are no signs, exponents or thousands separators.
+- Two names that differ by a regular English plural ending get a note, until a statement compares
+  them directly. A note doesn't change the exit code.
+- Contradictions are in the order of their earliest lines, and each is read from that line. A loop
+  needn't be the shortest there is. `range` prints only the first that it meets.
+- The groups of measures are listed only if there are several.
+- Fractions are printed in lowest terms. A range with a fraction also gets six rounded digits, marked
+  "about", unless it's beyond a float's reach.
+- In a printed passage, runs of spaces are closed up and control characters are replaced.
