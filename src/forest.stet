@@ -3,6 +3,7 @@
 // The chains share their beginnings, so they form a tree for each root. Every measure has bounds on
 // its chain's logarithm. Exact products are only worked out when a close call asks for them.
 import ./evidence { Step }
+import ./leading
 import ./logarithm { Bounds }
 import ./ratio { Ratio }
 import ./world { Measure, Statement }
@@ -37,6 +38,7 @@ data Shortcut { ancestor: Measure, factor: Ratio }
 pub type Forest {
   pub readonly nodes: List<Node>,
   shortcuts: List<Shortcut?>,
+  estimates: Map<Measure, leading.Fraction> = Map(),
   latest_tree: List<Measure> = [],
   statements: [Statement],
 }
@@ -54,6 +56,7 @@ pub fn Forest.add_root(edit self, root: Measure) {
 
   @nodes[root] = Node { state: :attached, previous: root, next: root }
   @shortcuts[root] = Shortcut { ancestor: root, factor: ratio.one }
+  @estimates[root] = leading.of(ratio.one)
   @latest_tree.clear()
   @latest_tree.push(root)
 }
@@ -72,6 +75,7 @@ pub fn Forest.attach(edit self, parent: Measure, step: Step, child: Measure, log
   @nodes[parent].next = child
   @nodes[next].previous = child
   @shortcuts[child] = none
+  _ = @estimates.swap_remove(child)
 }
 
 // Detaches a measure and all that's below it.
@@ -128,6 +132,13 @@ pub fn Forest.steps_between(self, start: Measure, end: Measure) -> List<Step> {
 // to its end. Both are attached to one tree, and the part that they share isn't multiplied.
 pub fn Forest.is_exactly_better(edit self, step: Step) -> Bool {
   var challenger = step.start(@statements), holder = step.end(@statements)
+  if @shortcuts[challenger] is none
+      or @shortcuts[challenger]?.ancestor != @shortcuts[holder]?.ancestor {
+    offer = @estimate(challenger).times(leading.of(step.factor(@statements)))
+    comparison = offer.compare(@estimate(holder))
+    if comparison != :too_close { return comparison == :less }
+  }
+
   @fill_shortcuts(challenger)
   @fill_shortcuts(holder)
 
@@ -143,6 +154,23 @@ pub fn Forest.is_exactly_better(edit self, step: Step) -> Bool {
   }
 
   ratio.product(challenger_factors).compare(ratio.product(holder_factors)) < 0
+}
+
+// The leading bits of the product of the chain to `end`.
+fn Forest.estimate(edit self, end: Measure) -> leading.Fraction {
+  var lacking = List<Measure>(), climber = end
+  while not @estimates.has(climber) {
+    lacking.push(climber)
+    climber = @nodes[climber].parent
+  }
+
+  var product = @estimates.get(climber) else panic("the climb ended at an estimate")
+  for measure in reverse lacking {
+    product = product.times(leading.of(@nodes[measure].step.factor(@statements)))
+    @estimates[measure] = product
+  }
+
+  product
 }
 
 fn Forest.shortcut(self, measure: Measure) -> read Shortcut {
