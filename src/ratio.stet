@@ -2,6 +2,7 @@
 //
 // Nearly every fraction fits in two machine words, and then nothing here allocates.
 import big { Nat }
+import parallel
 
 pub type Word = u64 where it > 0
 
@@ -15,6 +16,10 @@ pub const one: Ratio = :short(1, 1)
 
 // Finding a common factor takes quadratic time, so `product` doesn't try on longer terms than this.
 const max_bits_to_cancel = 256
+
+// A second core isn't worth waking for less.
+pub const least_factors_to_share = 512
+const least_bits_to_share = 100_000
 
 // The numerator and the denominator, for claims.
 pub spec fn Ratio.top(self) -> Int {
@@ -90,8 +95,16 @@ pub fn Ratio.times(self, other: Ratio) -> Ratio {
     return :short(a * c, b * d)
   }
 
-  of(@numerator().mul(other.numerator()), @denominator().mul(other.denominator()))
-    else panic("a product of positive numbers is positive")
+  (top, bottom) = if min(@bit_length(), other.bit_length()) < least_bits_to_share {
+    (@numerator().mul(other.numerator()), @denominator().mul(other.denominator()))
+  } else {
+    parallel.both_complete(
+      () => @numerator().mul(other.numerator()),
+      () => @denominator().mul(other.denominator()),
+    )
+  }
+
+  of(top, bottom) else panic("a product of positive numbers is positive")
 }
 
 // Returns -1, 0 or 1, as this is less than, equal to or greater than `other`.
@@ -123,7 +136,7 @@ pub fn Ratio.reduced(self) -> Ratio {
   }
 }
 
-fn divide_exactly(multiple: Nat, factor: Nat) -> Nat {
+pub fn divide_exactly(multiple: Nat, factor: Nat) -> Nat {
   claim result.value() * factor.value() == multiple.value()
 
   division = multiple.div_rem(factor) else panic("a common factor isn't zero")
@@ -153,8 +166,12 @@ pub fn product(factors: [Ratio]) -> Ratio {
   if factors.size == 1 { return factors[0] }
 
   middle = factors.size / 2
-  left = product(factors[..middle])
-  right = product(factors[middle..])
+  (left, right) = if factors.size < least_factors_to_share {
+    (product(factors[..middle]), product(factors[middle..]))
+  } else {
+    parallel.both_complete(() => product(factors[..middle]), () => product(factors[middle..]))
+  }
+
   whole = left.times(right)
   proof products_split(factors, middle)
   if whole.bit_length() > max_bits_to_cancel { return whole }

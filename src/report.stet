@@ -1,9 +1,13 @@
 // Puts findings into words, with enough arithmetic for a reader to check them by hand.
+import parallel
 import printf
 import ./evidence { Bound, Step }
+import ./lowest_terms
 import ./ratio { Ratio }
 import ./search { Relation }
 import ./world { Measure, World }
+
+const printable_ascii = ascii_set_where(c => c is ' '..='~')
 
 // A bound can be read either way: "1 league is at most 3 mile", or "1 mile is at least 1/3 league".
 table Reading | words: Str {
@@ -73,7 +77,8 @@ pub fn of_range(measures: World, first: Measure, second: Measure, relation: Rela
 fn add_range(edit out: Text, measures: World, there: Bound, back: Bound) {
   low = back.factor.inverse()
   ends: List<Ratio> = if low.compare(there.factor) == 0 { [low] } else { [low, there.factor] }
-  exact = ends.map(end => "{end}").join(" to ")
+  high = product_text(measures, there, :at_most)
+  exact = if ends.size == 1 { high } else { "{product_text(measures, back, :at_least)} to {high}" }
   out.add("1 {name(measures, there.start)} = {exact} {name(measures, there.end)}")
   rough = ends.filter_map(end => approximate(end))
   if exact.has('/') and rough.size == ends.size { out.add(" (about {rough.join(" to ")})") }
@@ -110,29 +115,31 @@ fn add_chain(edit out: Text, measures: World, bound: Bound, reading: Reading) {
     :at_least => (bound.end, bound.start, bound.steps.reversed())
   }
 
-  var factors = "", from = start
-  for step in steps {
+  amounts = texts_of(steps.map(step => reading.of(step.factor(measures.statements))))
+  for at, step in steps {
     passage = measures.passages[step.statement]
-    to = if reading == :at_most {
-      step.end(measures.statements)
-    } else {
-      step.start(measures.statements)
-    }
-
-    factor = "{reading.of(step.factor(measures.statements))}"
+    as_read = if reading == :at_most { step } else { step.reversed() }
+    (from, to) = (as_read.start(measures.statements), as_read.end(measures.statements))
+    words = qualifier(measures, [step], reading)
     out.add("  line {passage.line_number}: {printable(passage.text)}\n")
-    out.add("    so {sentence(measures, from, qualifier(measures, [step], reading), factor, to)}\n")
-    if not factors.is_empty() { factors.add(" × ") }
-    factors.add(factor)
-    from = to
+    out.add("    so {sentence(measures, from, words, amounts[at], to)}\n")
   }
 
   if steps.size > 1 {
-    product = "{factors} = {reading.of(bound.factor)}"
-    out.add(
-      "  Together, {sentence(measures, start, qualifier(measures, steps, reading), product, end)}.\n"
-    )
+    product = "{amounts.join(" × ")} = {product_text(measures, bound, reading)}"
+    words = qualifier(measures, steps, reading)
+    out.add("  Together, {sentence(measures, start, words, product, end)}.\n")
   }
+}
+
+fn product_text(measures: World, bound: Bound, reading: Reading) -> Text {
+  factors = bound.steps.map(step => reading.of(step.factor(measures.statements)))
+  lowest_terms.text_of(reading.of(bound.factor), factors)
+}
+
+fn texts_of(factors: [Ratio]) -> List<Text> {
+  if factors.size < ratio.least_factors_to_share { return factors.map(factor => "{factor}") }
+  parallel.map(factors, factor => "{factor}")
 }
 
 fn Reading.of(self, factor: Ratio) -> Ratio {
@@ -157,4 +164,10 @@ fn has_no_range(measures: World, steps: [Step]) -> Bool {
 fn name(measures: World, measure: Measure) -> Text { printable(measures.names[measure]) }
 
 // Drops the padding that lines up a file's columns, and whatever a terminal would act on.
-fn printable(text: Str) -> Text { printf.replace_control_chars(text.words().list().join(" ")) }
+fn printable(text: Str) -> Text {
+  if text.bytes.skip(0, printable_ascii) == text.size and not text.contains("  ") {
+    return text.trim()
+  }
+
+  printf.replace_control_chars(text.words().list().join(" "))
+}
