@@ -2,7 +2,7 @@
 // out exactly, and nothing else can make a Bound.
 import big { Nat }
 import ./ratio { Ratio }
-import ./world { Measure, Statement }
+import ./statement { Measure, Statement }
 
 // One use of a statement. A forward step converts its left measure into its right one.
 pub data Step { statement: u32, is_forward: Bool }

@@ -1,3 +1,5 @@
+import ./plain/world
+
 const lengths = """
   1 league = 3 to 4 mile | Ann
   1 mile = 8 furlong | Bo

@@ -6,7 +6,7 @@ import ./evidence { Step }
 import ./leading
 import ./logarithm { Bounds }
 import ./ratio { Ratio }
-import ./world { Measure, Statement }
+import ./statement { Measure, Statement }
 
 // How much longer than its last step a shortcut's factor may be and still be extended. Keeping
 // every whole product instead would take quadratic memory on a long chain.

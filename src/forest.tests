@@ -1,3 +1,5 @@
+import ./plain/world
+
 fn forward(statement: Int) -> Step { Step { statement: u32(statement), is_forward: true } }
 
 // A tree at measure 0, made of the first `count` statements.

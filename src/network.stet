@@ -1,7 +1,7 @@
 // The steps that lead away from each measure, packed in one list. Every statement gives two.
 import ./evidence { Step }
 import ./logarithm { Bounds }
-import ./world { Measure, Statement }
+import ./statement { Measure, Statement }
 
 pub data Edge { step: Step, end: Measure, log: Bounds }
 

@@ -5,7 +5,8 @@ import ./evidence { Bound, Step }
 import ./lowest_terms
 import ./ratio { Ratio }
 import ./search { Relation }
-import ./world { Measure, World }
+import ./statement { Measure }
+import ./world { World }
 
 const printable_ascii = ascii_set_where(c => c is ' '..='~')
 

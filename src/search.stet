@@ -6,7 +6,8 @@ import ./evidence { Bound, Step }
 import ./forest { Forest }
 import ./logarithm { Bounds }
 import ./network { Edge, Network }
-import ./world { Measure, Statement, World }
+import ./statement { Measure, Statement }
+import ./world { World }
 
 // Returns contradictions that share no statement, in the order of their earliest statements. The
 // statements that aren't in them agree.

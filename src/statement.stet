@@ -12,7 +12,13 @@ pub data Range { low: Ratio, high: Ratio }
 
 pub fn Range.is_exact(self) -> Bool { @low.compare(@high) == 0 }
 
+// Measures are numbered in the order that they're first named.
+pub type Measure = u32
+
 // Says that one `left` is some number of `right` that's within the range.
+pub data Statement { left: Measure, right: Measure, range: Range }
+
+// A statement whose measures have yet to be numbered.
 pub data Parsed { left: Str, right: Str, range: Range }
 
 pub table Problem  | message: Str {

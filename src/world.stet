@@ -1,15 +1,9 @@
 // A file of statements, with its measures numbered in the order that they're first named.
 import graph
 import unicode
-import ./statement { Problem, Range }
+import ./statement { Measure, Problem, Statement }
 
 const plain_letters = ascii_set_where(c => c is 'a'..='z' | '0'..='9' | '\'' | '-')
-
-// A position in `World.names`.
-pub type Measure = u32
-
-// Says that one `left` is some number of `right` that's within the range.
-pub data Statement { left: Measure, right: Measure, range: Range }
 
 // A statement's line, as it was typed.
 pub data Passage { line_number: Int, text: Str }
