@@ -162,7 +162,7 @@ fn has_no_range(measures: World, steps: [Step]) -> Bool {
   steps.all(step => measures.statements[step.statement].range.is_exact())
 }
 
-fn name(measures: World, measure: Measure) -> Text { printable(measures.names[measure]) }
+fn name(measures: World, measure: Measure) -> Text { printable(measures.names.spelling(measure)) }
 
 // Drops the padding that lines up a file's columns, and whatever a terminal would act on.
 fn printable(text: Str) -> Text {

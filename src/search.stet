@@ -14,9 +14,9 @@ import ./world { World }
 pub fn contradictions(measures: World) -> List<Bound> {
   claim every found in result { found.is_contradiction(measures.statements) }
 
-  links = Network.new(measures.names.size, measures.statements)
+  links = Network.new(measures.names.count(), measures.statements)
   var search = Search.new(measures), loops = List<List<Step>>()
-  for measure in 0..measures.names.size {
+  for measure in 0..measures.names.count() {
     var root = Measure(measure)
     while search.chains.nodes[measure].state == :unreached {
       if search.explore(links, root) is some(steps) {
@@ -53,7 +53,7 @@ pub fn relate(measures: World, first: Measure, second: Measure) -> Relation {
   leaders = measures.group_leaders()
   if leaders[first] != leaders[second] { return :unrelated }
 
-  links = Network.new(measures.names.size, measures.statements)
+  links = Network.new(measures.names.count(), measures.statements)
   Relation.between(
     tightest(measures, links, first, second),
     tightest(measures, links, second, first),
@@ -111,8 +111,8 @@ type Search {
 fn Search.new(measures: World) -> Search {
   Search {
     statements: measures.statements,
-    chains: Forest.new(measures.names.size, measures.statements),
-    is_queued: List.filled(measures.names.size, false),
+    chains: Forest.new(measures.names.count(), measures.statements),
+    is_queued: List.filled(measures.names.count(), false),
     is_set_aside: List.filled(measures.statements.size, false),
   }
 }

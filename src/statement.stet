@@ -5,7 +5,7 @@ import unicode
 import ./ratio { Ratio }
 
 const spaces = ascii_set(" \t")
-const ascii_in_names = ascii_set_where(c => c is 'a'..='z' | 'A'..='Z' | '0'..='9' | '\'' | '-')
+pub const ascii_in_names = ascii_set_where(c => c is 'a'..='z' | 'A'..='Z' | '0'..='9' | '\'' | '-')
 
 // Both ends are included.
 pub data Range { low: Ratio, high: Ratio }

@@ -1,18 +1,15 @@
 // A file of statements, with its measures numbered in the order that they're first named.
 import graph
-import unicode
+import ./names { Names }
 import ./statement { Measure, Problem, Statement }
-
-const plain_letters = ascii_set_where(c => c is 'a'..='z' | '0'..='9' | '\'' | '-')
 
 // A statement's line, as it was typed.
 pub data Passage { line_number: Int, text: Str }
 
 pub type World {
-  pub readonly names: List<Str> = [],  // as each was first spelled
+  pub readonly names: Names = Names.new(),
   pub readonly statements: List<Statement> = [],
   pub readonly passages: List<Passage> = [],  // one for each statement
-  measure_by_key: Map<Text, Measure> = Map(),
 }
 
 pub data BadLine { line_number: Int, problem: Problem }
@@ -40,8 +37,8 @@ fn World.add_line(edit self, line: [u8], line_number: Int) {
   if text.is_empty() or text.starts_with("#") { return }
 
   parsed = statement.parse(text)
-  left = @intern(parsed.left)
-  right = @intern(parsed.right)
+  left = @names.intern(parsed.left)
+  right = @names.intern(parsed.right)
   @statements.push(Statement { left, right, range: parsed.range })
   @passages.push(Passage { line_number, text })
 }
@@ -52,45 +49,19 @@ fn has_line_break(text: Str) -> Bool {
     or (not text.is_ascii() and text.chars.any(c => c is '\u{85}' | '\u{2028}' | '\u{2029}'))
 }
 
-fn World.intern(edit self, name: Str) -> Measure {
-  from name
-
-  next = Measure(@names.size)
-  is_own_key = name.bytes.skip(0, plain_letters) == name.size
-  measure = if is_own_key {
-    @measure_by_key.get_or_insert(name, next)
-  } else {
-    @measure_by_key.get_or_insert(key_of(name), next)
-  }
-
-  if measure == next { @names.push(name) }
-  measure
-}
-
-fn key_of(name: Str) -> Text {
-  unicode.name_key(name.words().list().join(" ").replace("’", "'"))
-}
-
-pub fn World.find(self, name: Str) -> Measure? { @measure_by_key.get(key_of(name)) }
+pub fn World.find(self, name: Str) -> Measure? { @names.find(name) }
 
 // For each measure, the first of those that some chain links it to, counting itself.
 pub fn World.group_leaders(self) -> List<Size> {
   var groups = graph.UnionFind.new()
   for said in @statements { _ = groups.union(said.left, said.right) }
-  groups.labels(@names.size)
+  groups.labels(@names.count())
 }
 
 // Pairs such as "mile" and "miles" that no statement compares. If they were meant as one measure,
 // the loops through it go unchecked.
 pub fn World.likely_plurals(self) -> List<(Measure, Measure)> {
-  var pairs = List<(Measure, Measure)>()
-  for key, plural in @measure_by_key {
-    for (plural_ending, ending) in [("s", ""), ("es", ""), ("ies", "y")] {
-      stem = key.strip_suffix(plural_ending) else continue
-      if @measure_by_key.get(stem + ending) is some(singular) { pairs.push((singular, plural)) }
-    }
-  }
-
+  pairs = @names.plural_pairs()
   var uncompared = Set.of(pairs)
   for said in @statements {
     _ = uncompared.swap_remove((said.left, said.right))

@@ -1,6 +1,10 @@
+fn spellings(world: World) -> List<Str> {
+  List.filled_by(world.names.count(), measure => world.names.spelling(Measure(measure)))
+}
+
 test "comments, blank lines, CR LF and a byte-order mark are passed over" {
   world = parse("\u{feff}# Lengths\r\n\r\n  1 league = 3 mile | Ann \r\n1 mile = 8 furlong | Bo")
-  expect world.names == ["league", "mile", "furlong"]
+  expect spellings(world) == ["league", "mile", "furlong"]
   expect world.statements.map(each => (each.left, each.right)) == [(0, 1), (1, 2)]
   expect world.passages == [
     Passage { line_number: 3, text: "1 league = 3 mile | Ann" },
@@ -10,7 +14,7 @@ test "comments, blank lines, CR LF and a byte-order mark are passed over" {
 
 test "case, spacing and the form of an accent or an apostrophe don't make a new measure" {
   world = parse("1 King’s  Écu = 2 Sou | Ann\n1 king's e\u{301}cu = 2 sou | Bo")
-  expect world.names == ["King’s  Écu", "Sou"]
+  expect spellings(world) == ["King’s  Écu", "Sou"]
   expect world.find(" KING'S ÉCU") == 0 and world.find("king's ecu") is none
 }
 
