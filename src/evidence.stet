@@ -9,6 +9,11 @@ pub data Step { statement: u32, is_forward: Bool }
 
 pub fn Step.reversed(self) -> Step { Step { statement: @statement, is_forward: not @is_forward } }
 
+// The same use of a statement that's now at another position.
+pub fn Step.using(self, position: u32) -> Step {
+  Step { statement: position, is_forward: @is_forward }
+}
+
 pub fn Step.start(self, statements: [Statement]) -> Measure {
   if @is_forward { statements[@statement].left } else { statements[@statement].right }
 }

@@ -4,9 +4,10 @@
 // its chain's logarithm. Exact products are only worked out when a close call asks for them.
 import ./evidence { Step }
 import ./leading
+import ./ledger { Ledger }
 import ./logarithm { Bounds }
 import ./ratio { Ratio }
-import ./statement { Measure, Statement }
+import ./statement { Measure }
 
 // How much longer than its last step a shortcut's factor may be and still be extended. Keeping
 // every whole product instead would take quadratic memory on a long chain.
@@ -40,10 +41,10 @@ pub type Forest {
   shortcuts: List<Shortcut?>,
   estimates: Map<Measure, leading.Fraction> = Map(),
   latest_tree: List<Measure> = [],
-  statements: [Statement],
+  statements: read Ledger,
 }
 
-pub fn Forest.new(measure_count: Size, statements: [Statement]) -> Forest {
+pub fn Forest.new(measure_count: Size, statements: Ledger) -> Forest {
   Forest {
     nodes: List.filled(measure_count, Node {}),
     shortcuts: List<Shortcut?>.filled(measure_count, none),
@@ -131,10 +132,10 @@ pub fn Forest.steps_between(self, start: Measure, end: Measure) -> List<Step> {
 // Whether the chain to the step's start, followed by the step, has a smaller product than the chain
 // to its end. Both are attached to one tree, and the part that they share isn't multiplied.
 pub fn Forest.is_exactly_better(edit self, step: Step) -> Bool {
-  var challenger = step.start(@statements), holder = step.end(@statements)
+  var challenger = @statements.start(step), holder = @statements.end(step)
   if @shortcuts[challenger] is none
       or @shortcuts[challenger]?.ancestor != @shortcuts[holder]?.ancestor {
-    offer = @estimate(challenger).times(leading.of(step.factor(@statements)))
+    offer = @estimate(challenger).times(leading.of(@statements.factor(step)))
     comparison = offer.compare(@estimate(holder))
     if comparison != :too_close { return comparison == :less }
   }
@@ -142,7 +143,7 @@ pub fn Forest.is_exactly_better(edit self, step: Step) -> Bool {
   @fill_shortcuts(challenger)
   @fill_shortcuts(holder)
 
-  var challenger_factors: List<Ratio> = [step.factor(@statements)], holder_factors = List<Ratio>()
+  var challenger_factors: List<Ratio> = [@statements.factor(step)], holder_factors = List<Ratio>()
   while challenger != holder {
     if @nodes[challenger].depth >= @nodes[holder].depth {
       challenger_factors.push(@shortcut(challenger).factor)
@@ -166,7 +167,7 @@ fn Forest.estimate(edit self, end: Measure) -> leading.Fraction {
 
   var product = @estimates.get(climber) else panic("the climb ended at an estimate")
   for measure in reverse lacking {
-    product = product.times(leading.of(@nodes[measure].step.factor(@statements)))
+    product = product.times(leading.of(@statements.factor(@nodes[measure].step)))
     @estimates[measure] = product
   }
 
@@ -190,7 +191,7 @@ fn Forest.fill_shortcuts(edit self, end: Measure) {
 
 fn Forest.new_shortcut(self, node: Node) -> Shortcut {
   above = @shortcut(node.parent)
-  factor = node.step.factor(@statements)
+  factor = @statements.factor(node.step)
   if above.factor.bit_length() > shortcut_bits + factor.bit_length() {
     return Shortcut { ancestor: node.parent, factor }
   }

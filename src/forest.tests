@@ -1,12 +1,13 @@
-import ./plain/world
+import ./world
 
 fn forward(statement: Int) -> Step { Step { statement: u32(statement), is_forward: true } }
 
 // A tree at measure 0, made of the first `count` statements.
 fn grown(measures: world.World, count: Int) -> Forest {
-  var forest = Forest.new(measures.names.size, measures.statements)
+  var forest = Forest.new(measures.names.count(), measures.statements)
   forest.add_root(0)
-  for index, said in measures.statements[..count] {
+  for index in 0..count {
+    said = measures.statements.statement(u32(index))
     forest.attach(said.left, forward(index), said.right, logarithm.of_one)
   }
 
@@ -49,7 +50,7 @@ test "a close call is exact across many shortcuts, wherever the chains part" {
   }
 
   measures = world.parse(text)
-  count = measures.statements.size - 3
+  count = measures.statements.count() - 3
   var forest = grown(measures, count)
   expect [0, 1, 2].map(at => forest.is_exactly_better(forward(count + at))) == [true, false, false]
 }

@@ -1,20 +1,22 @@
 // The steps that lead away from each measure, packed in one list. Every statement gives two.
 import ./evidence { Step }
+import ./ledger { Ledger }
 import ./logarithm { Bounds }
-import ./statement { Measure, Statement }
+import ./statement { Measure }
 
 pub data Edge { step: Step, end: Measure, log: Bounds }
 
-pub fn Edge.new(statements: [Statement], step: Step) -> Edge {
-  Edge { step, end: step.end(statements), log: logarithm.of(step.factor(statements)) }
+pub fn Edge.new(statements: Ledger, step: Step) -> Edge {
+  Edge { step, end: statements.end(step), log: logarithm.of(statements.factor(step)) }
 }
 
 // A measure's edges run from its start to the next measure's.
 pub type Network { starts: List<u32>, edges: List<Edge> }
 
-pub fn Network.new(measure_count: Size, statements: [Statement]) -> Network {
+pub fn Network.new(measure_count: Size, statements: Ledger) -> Network {
   var starts = List.filled(measure_count + 1, u32(0))
-  for said in statements {
+  for index in 0..statements.count() {
+    said = statements.statement(u32(index))
     starts[said.left] += 1
     starts[said.right] += 1
   }
@@ -23,11 +25,11 @@ pub fn Network.new(measure_count: Size, statements: [Statement]) -> Network {
 
   // Each entry is now at the end of its measure's edges, and moves back as they're filled in.
   blank = Edge { step: Step { statement: 0, is_forward: true }, end: 0, log: logarithm.of_one }
-  var edges = List.filled(2 * statements.size, blank)
-  for index in reverse 0..statements.size {
+  var edges = List.filled(2 * statements.count(), blank)
+  for index in reverse 0..statements.count() {
     for is_forward in [false, true] {
       step = Step { statement: u32(index), is_forward }
-      edit start = starts[step.start(statements)]
+      edit start = starts[statements.start(step)]
       start -= 1
       edges[start] = Edge.new(statements, step)
     }

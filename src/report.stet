@@ -1,11 +1,11 @@
 // Puts findings into words, with enough arithmetic for a reader to check them by hand.
 import parallel
 import printf
-import ./evidence { Bound, Step }
+import ./finding { Finding }
 import ./lowest_terms
 import ./ratio { Ratio }
 import ./search { Relation }
-import ./statement { Measure }
+import ./statement { Measure, Statement }
 import ./world { World }
 
 const printable_ascii = ascii_set_where(c => c is ' '..='~')
@@ -16,7 +16,7 @@ table Reading | words: Str {
   at_least    | "at least"
 }
 
-pub fn of_check(measures: World, contradictions: [Bound]) -> Text {
+pub fn of_check(measures: World, contradictions: [Finding]) -> Text {
   var out = ""
   for index, found in contradictions {
     out.add("Contradiction {index + 1}:\n")
@@ -30,7 +30,7 @@ pub fn of_check(measures: World, contradictions: [Bound]) -> Text {
     contradictions.size.with_noun("contradiction", "contradictions")
   }
 
-  out.add("{verdict} in {measures.statements.size.with_noun("statement", "statements")}.\n")
+  out.add("{verdict} in {measures.statements.count().with_noun("statement", "statements")}.\n")
   add_plural_notes(edit out, measures)
   out
 }
@@ -75,19 +75,24 @@ pub fn of_range(measures: World, first: Measure, second: Measure, relation: Rela
   out
 }
 
-fn add_range(edit out: Text, measures: World, there: Bound, back: Bound) {
-  low = back.factor.inverse()
-  ends: List<Ratio> = if low.compare(there.factor) == 0 { [low] } else { [low, there.factor] }
-  high = product_text(measures, there, :at_most)
-  exact = if ends.size == 1 { high } else { "{product_text(measures, back, :at_least)} to {high}" }
-  out.add("1 {name(measures, there.start)} = {exact} {name(measures, there.end)}")
+fn add_range(edit out: Text, measures: World, there: Finding, back: Finding) {
+  low = back.bound.factor.inverse()
+  ends: List<Ratio> = if low.compare(there.bound.factor) == 0 {
+    [low]
+  } else {
+    [low, there.bound.factor]
+  }
+
+  high = product_text(there, :at_most)
+  exact = if ends.size == 1 { high } else { "{product_text(back, :at_least)} to {high}" }
+  out.add("1 {name(measures, there.bound.start)} = {exact} {name(measures, there.bound.end)}")
   rough = ends.filter_map(end => approximate(end))
   if exact.has('/') and rough.size == ends.size { out.add(" (about {rough.join(" to ")})") }
   out.add("\n")
-  if there.steps.is_empty() { return }
+  if there.statements.is_empty() { return }
 
   // A chain of exact statements gives both ends by itself.
-  if not has_no_range(measures, there.steps) {
+  if not has_no_range(there.statements) {
     out.add("\n")
     add_chain(edit out, measures, back, :at_least)
   }
@@ -102,40 +107,42 @@ fn approximate(value: Ratio) -> Text? {
   if nearest < 1e-307 { none } else { printf.format_double(nearest, 'g', 6) }
 }
 
-fn add_contradiction(edit out: Text, measures: World, found: Bound) {
+fn add_contradiction(edit out: Text, measures: World, found: Finding) {
   // The loop's earliest statement is at one end. It's read first, the way that it was written.
-  earliest = found.steps.min_by(step => step.statement) else panic("a loop has a step")
+  earliest =
+    found.bound.steps[found.indexes.find_min_by(index => index) else panic("a loop has a step")]
   add_chain(edit out, measures, found, if earliest.is_forward { :at_most } else { :at_least })
   out.add("  That's impossible.\n\n")
 }
 
 // Adds each passage with what it contributes, and then their product.
-fn add_chain(edit out: Text, measures: World, bound: Bound, reading: Reading) {
+fn add_chain(edit out: Text, measures: World, found: Finding, reading: Reading) {
+  bound = found.bound
   (start, end, steps) = match reading {
     :at_most => (bound.start, bound.end, copy bound.steps)
     :at_least => (bound.end, bound.start, bound.steps.reversed())
   }
 
-  amounts = texts_of(steps.map(step => reading.of(step.factor(measures.statements))))
+  amounts = texts_of(steps.map(step => reading.of(step.factor(found.statements))))
   for at, step in steps {
-    passage = measures.passages[step.statement]
+    passage = measures.passages[found.indexes[step.statement]]
     as_read = if reading == :at_most { step } else { step.reversed() }
-    (from, to) = (as_read.start(measures.statements), as_read.end(measures.statements))
-    words = qualifier(measures, [step], reading)
+    (from, to) = (as_read.start(found.statements), as_read.end(found.statements))
+    words = qualifier(found.statements[step.statement..][..1], reading)
     out.add("  line {passage.line_number}: {printable(passage.text)}\n")
     out.add("    so {sentence(measures, from, words, amounts[at], to)}\n")
   }
 
   if steps.size > 1 {
-    product = "{amounts.join(" × ")} = {product_text(measures, bound, reading)}"
-    words = qualifier(measures, steps, reading)
+    product = "{amounts.join(" × ")} = {product_text(found, reading)}"
+    words = qualifier(found.statements, reading)
     out.add("  Together, {sentence(measures, start, words, product, end)}.\n")
   }
 }
 
-fn product_text(measures: World, bound: Bound, reading: Reading) -> Text {
-  factors = bound.steps.map(step => reading.of(step.factor(measures.statements)))
-  lowest_terms.text_of(reading.of(bound.factor), factors)
+fn product_text(found: Finding, reading: Reading) -> Text {
+  factors = found.bound.steps.map(step => reading.of(step.factor(found.statements)))
+  lowest_terms.text_of(reading.of(found.bound.factor), factors)
 }
 
 fn texts_of(factors: [Ratio]) -> List<Text> {
@@ -154,13 +161,11 @@ fn sentence(measures: World, from: Measure, words: Str, amount: Str, to: Measure
   "1 {name(measures, from)} is {words} {amount} {name(measures, to)}"
 }
 
-fn qualifier(measures: World, steps: [Step], reading: Reading) -> Str {
-  if has_no_range(measures, steps) { "exactly" } else { reading.words }
+fn qualifier(statements: [Statement], reading: Reading) -> Str {
+  if has_no_range(statements) { "exactly" } else { reading.words }
 }
 
-fn has_no_range(measures: World, steps: [Step]) -> Bool {
-  steps.all(step => measures.statements[step.statement].range.is_exact())
-}
+fn has_no_range(statements: [Statement]) -> Bool { statements.all(said => said.range.is_exact()) }
 
 fn name(measures: World, measure: Measure) -> Text { printable(measures.names.spelling(measure)) }
 

@@ -2,16 +2,18 @@
 //
 // This is Bellman-Ford with Tarjan's subtree disassembly, which notices an impossible loop as soon
 // as it closes: a measure is offered a better chain that passes through itself.
-import ./evidence { Bound, Step }
+import ./evidence { Step }
+import ./finding { Finding }
 import ./forest { Forest }
+import ./ledger { Ledger }
 import ./logarithm { Bounds }
 import ./network { Edge, Network }
-import ./statement { Measure, Statement }
+import ./statement { Measure }
 import ./world { World }
 
 // Returns contradictions that share no statement, in the order of their earliest statements. The
 // statements that aren't in them agree.
-pub fn contradictions(measures: World) -> List<Bound> {
+pub fn contradictions(measures: World) -> List<Finding> {
   claim every found in result { found.is_contradiction(measures.statements) }
 
   links = Network.new(measures.names.count(), measures.statements)
@@ -21,7 +23,7 @@ pub fn contradictions(measures: World) -> List<Bound> {
     while search.chains.nodes[measure].state == :unreached {
       if search.explore(links, root) is some(steps) {
         // Starting again from the loop spares crossing the part that had none.
-        root = steps[0].start(measures.statements)
+        root = measures.statements.start(steps[0])
         search.set_aside(steps)
         loops.push(steps)
       } else {
@@ -30,25 +32,20 @@ pub fn contradictions(measures: World) -> List<Bound> {
     }
   }
 
-  loops.sort_by_int(steps => steps[find_earliest(steps)].statement)
-  loops.map(steps => confirmed(measures.statements, steps))
+  loops.sort_by_int(steps => steps[finding.find_earliest(steps)].statement)
+  loops.map(steps => finding.of_loop(measures.statements, steps))
 }
 
 pub type Relation =
   | unrelated
-  | conflicting(Bound)
+  | conflicting(Finding)
   // The tightest bound from the first measure to the second, and the tightest one back.
-  | between(there: Bound, back: Bound)
+  | between(there: Finding, back: Finding)
 
 pub fn relate(measures: World, first: Measure, second: Measure) -> Relation {
   claim if result is :conflicting(found) { found.is_contradiction(measures.statements) }
-  claim if result is :between(there, _) {
-    there.start == first and there.end == second and there.is_exact(measures.statements)
-  }
-
-  claim if result is :between(_, back) {
-    back.start == second and back.end == first and back.is_exact(measures.statements)
-  }
+  claim if result is :between(there, _) { there.is_bound(measures.statements, first, second) }
+  claim if result is :between(_, back) { back.is_bound(measures.statements, second, first) }
 
   leaders = measures.group_leaders()
   if leaders[first] != leaders[second] { return :unrelated }
@@ -58,45 +55,23 @@ pub fn relate(measures: World, first: Measure, second: Measure) -> Relation {
     tightest(measures, links, first, second),
     tightest(measures, links, second, first),
   ) catch impossible {
-    :conflicting(confirmed(measures.statements, impossible.steps))
+    :conflicting(finding.of_loop(measures.statements, impossible.steps))
   }
 }
 
 data ImpossibleLoop { steps: List<Step> }
 
 // The two measures have to be related.
-fn tightest(measures: World, links: Network, start: Measure, end: Measure) -> Bound {
-  claim if succeeds {
-    result.start == start and result.end == end and result.is_exact(measures.statements)
-  }
+fn tightest(measures: World, links: Network, start: Measure, end: Measure) -> Finding {
+  claim if succeeds { result.is_bound(measures.statements, start, end) }
 
   var search = Search.new(measures)
   if search.explore(links, start) is some(steps) { fail ImpossibleLoop { steps } }
-  evidence.bound(measures.statements, start, end, search.chains.steps_between(start, end))
-    else panic("a tree's steps join up")
-}
-
-fn confirmed(statements: [Statement], proposed: [Step]) -> Bound {
-  claim result.is_contradiction(statements)
-
-  steps = from_earliest(proposed)
-  evidence.contradiction(statements, steps[0].start(statements), steps)
-    else panic("the search closes only impossible loops")
-}
-
-// Rotates a loop so that it starts and ends at the left measure of its earliest statement.
-fn from_earliest(steps: [Step]) -> List<Step> {
-  at = find_earliest(steps)
-  cut = if steps[at].is_forward { at } else { at + 1 }
-  steps[cut..] + steps[..cut]
-}
-
-fn find_earliest(steps: [Step]) -> Int {
-  steps.find_min_by(step => step.statement) else panic("a loop has a step")
+  finding.of_chain(measures.statements, start, end, search.chains.steps_between(start, end))
 }
 
 type Search {
-  statements: [Statement],
+  statements: read Ledger,
   chains: Forest,
   // The measures whose edges have yet to be tried with their present chains.
   queue: Deque<Measure> = Deque(),
@@ -113,7 +88,7 @@ fn Search.new(measures: World) -> Search {
     statements: measures.statements,
     chains: Forest.new(measures.names.count(), measures.statements),
     is_queued: List.filled(measures.names.count(), false),
-    is_set_aside: List.filled(measures.statements.size, false),
+    is_set_aside: List.filled(measures.statements.count(), false),
   }
 }
 
@@ -188,7 +163,8 @@ fn Search.improve(edit self, first_start: Measure, first_edge: Edge) -> List<Ste
 
     // An exact statement passes the whole gain back to the former parent, however small it is.
     // Leaving that to `judge` would cost a close call at every step of a long loop.
-    if former.state != :attached or not @statements[former.step.statement].range.is_exact() {
+    if former.state != :attached
+        or not @statements.statement(former.step.statement).range.is_exact() {
       return none
     }
 

@@ -1,5 +1,8 @@
 import big
+import ./evidence { Bound }
 import ./model
+import ./plain/search as plain_search
+import ./plain/world as plain_world
 
 test "each loop is impossible, no two share a statement, and the other statements agree" {
   first_seed = 200 * each(0..10)
@@ -8,10 +11,10 @@ test "each loop is impossible, no two share a statement, and the other statement
     text = model.file_of(all_said)
     var is_blamed = List.filled(all_said.size, false)
     for found in contradictions(world.parse(text)) {
-      expect model.upper_bounds(found.steps.map(step => all_said[step.statement])) is none
-      for step in found.steps {
-        expect not is_blamed[step.statement]
-        is_blamed[step.statement] = true
+      expect model.upper_bounds(found.indexes.map(index => all_said[index])) is none
+      for index in found.indexes {
+        expect not is_blamed[index]
+        is_blamed[index] = true
       }
     }
 
@@ -24,8 +27,12 @@ test "each loop is impossible, no two share a statement, and the other statement
   }
 }
 
-fn is_equal(found: Bound, expected: model.Fraction?) -> Bool {
-  factor = model.Fraction { top: found.factor.numerator(), bottom: found.factor.denominator() }
+fn is_equal(found: Finding, expected: model.Fraction?) -> Bool {
+  factor = model.Fraction {
+    top: found.bound.factor.numerator(),
+    bottom: found.bound.factor.denominator(),
+  }
+
   expected is some(fraction) and fraction.compare(factor) == 0
 }
 
@@ -55,8 +62,39 @@ test "every pair of measures is related as the model says" {
   }
 }
 
+fn is_same(found: Finding, plain: Bound) -> Bool {
+  steps = found.bound.steps.map(step => step.using(found.indexes[step.statement]))
+  found.bound.start == plain.start and steps == plain.steps
+}
+
+fn expect_as_plain(text: Str) {
+  measures = world.parse(text)
+  plain = plain_world.parse(text)
+  loops = contradictions(measures)
+  plain_loops = plain_search.contradictions(plain)
+  expect loops.size == plain_loops.size
+  for at, found in loops { expect is_same(found, plain_loops[at]) }
+
+  for at in 0..min(plain.names.size, 3) {
+    (first, second) = (Measure(at), Measure(plain.names.size - 1 - at))
+    expect match (relate(measures, first, second), plain_search.relate(plain, first, second)) {
+      (:unrelated, :unrelated) => true
+      (:conflicting(found), :conflicting(expected)) => is_same(found, expected)
+      (:between(there, back), :between(out, home)) => is_same(there, out) and is_same(back, home)
+      else => false
+    }
+  }
+}
+
+test "the loops and chains are the very ones that the plain search finds" {
+  first_seed = 100 * each(0..10)
+  for seed in first_seed..first_seed + 100 {
+    expect_as_plain(model.file_of(model.random_world(seed)))
+  }
+}
+
 fn blamed(text: Str) -> List<List<u32>> {
-  contradictions(world.parse(text)).map(found => found.steps.map(step => step.statement))
+  contradictions(world.parse(text)).map(found => found.indexes)
 }
 
 expect blamed("").is_empty()

@@ -32,6 +32,19 @@ pub table Problem  | message: Str {
   bad_name         | "expected the name of a measure: words that each begin with a letter"
 }
 
+// Returns none for a comment or a blank line.
+pub fn parse_line(line: [u8]) -> Parsed? {
+  text = line.trim().utf8() else fail Problem.not_utf8
+  if has_line_break(text) { fail Problem.stray_line_break }
+  if text.is_empty() or text.starts_with("#") { none } else { parse(text) }
+}
+
+// An editor shows these as new lines, so they could hide a statement in a source or a comment.
+fn has_line_break(text: Str) -> Bool {
+  text.has('\r')
+    or (not text.is_ascii() and text.chars.any(c => c is '\u{85}' | '\u{2028}' | '\u{2029}'))
+}
+
 pub fn parse(line: Str) -> Parsed {
   (equation, some(source)) = line.cut('|') else fail Problem.no_source
   if source.is_blank() { fail Problem.no_source }

@@ -5,7 +5,7 @@ fn spellings(world: World) -> List<Str> {
 test "comments, blank lines, CR LF and a byte-order mark are passed over" {
   world = parse("\u{feff}# Lengths\r\n\r\n  1 league = 3 mile | Ann \r\n1 mile = 8 furlong | Bo")
   expect spellings(world) == ["league", "mile", "furlong"]
-  expect world.statements.map(each => (each.left, each.right)) == [(0, 1), (1, 2)]
+  expect world.statements.pages[0].rows.map(each => (each.left, each.right)) == [(0, 1), (1, 2)]
   expect world.passages == [
     Passage { line_number: 3, text: "1 league = 3 mile | Ann" },
     Passage { line_number: 4, text: "1 mile = 8 furlong | Bo" },

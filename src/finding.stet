@@ -1,0 +1,56 @@
+// Copies a chain's statements out of the ledger, and has them multiplied out.
+import ./evidence { Bound, Step }
+import ./ledger { Ledger }
+import ./statement { Measure, Statement }
+
+// The bound's steps refer to `statements`, and `indexes` says where each of those is in the ledger.
+pub data Finding { indexes: List<u32>, statements: List<Statement>, bound: Bound }
+
+pub spec fn Finding.is_from(self, ledger: Ledger) -> Bool {
+  @statements.size == @indexes.size
+    and every at in 0..@indexes.size { @statements[at] == ledger.statement(@indexes[at]) }
+}
+
+pub spec fn Finding.is_contradiction(self, ledger: Ledger) -> Bool {
+  @is_from(ledger) and @bound.is_contradiction(@statements)
+}
+
+pub spec fn Finding.is_bound(self, ledger: Ledger, start: Measure, end: Measure) -> Bool {
+  @is_from(ledger) and @bound.start == start and @bound.end == end and @bound.is_exact(@statements)
+}
+
+pub fn of_chain(ledger: Ledger, start: Measure, end: Measure, steps: [Step]) -> Finding {
+  claim result.is_bound(ledger, start, end)
+
+  indexes = steps.map(step => step.statement)
+  statements = indexes.map(index => ledger.statement(index))
+  bound =
+    evidence.bound(statements, start, end, renumbered(steps)) else panic("a tree's steps join up")
+  Finding { indexes, statements, bound }
+}
+
+pub fn of_loop(ledger: Ledger, proposed: [Step]) -> Finding {
+  claim result.is_contradiction(ledger)
+
+  steps = from_earliest(proposed)
+  indexes = steps.map(step => step.statement)
+  statements = indexes.map(index => ledger.statement(index))
+  bound = evidence.contradiction(statements, ledger.start(steps[0]), renumbered(steps))
+    else panic("the search closes only impossible loops")
+  Finding { indexes, statements, bound }
+}
+
+fn renumbered(steps: [Step]) -> List<Step> {
+  List.filled_by(steps.size, at => steps[at].using(u32(at)))
+}
+
+// Rotates a loop so that it starts and ends at the left measure of its earliest statement.
+fn from_earliest(steps: [Step]) -> List<Step> {
+  at = find_earliest(steps)
+  cut = if steps[at].is_forward { at } else { at + 1 }
+  steps[cut..] + steps[..cut]
+}
+
+pub fn find_earliest(steps: [Step]) -> Int {
+  steps.find_min_by(step => step.statement) else panic("a loop has a step")
+}

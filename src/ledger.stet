@@ -1,0 +1,83 @@
+// The statements, packed in 24 bytes each. They're in pages, so that each core can fill its own.
+import ./evidence { Step }
+import ./ratio { Ratio }
+import ./statement { Measure, Range, Statement }
+
+const statements_per_entry = 64
+
+// A range whose terms don't fit has 0 for `low_top`, and its position in `outsize` for
+// `low_bottom`.
+pub data Row {
+  left: Measure = 0,
+  right: Measure = 0,
+  low_top: u32,
+  low_bottom: u32,
+  high_top: u32,
+  high_bottom: u32,
+}
+
+pub fn Row.is_outsize(self) -> Bool { @low_top == 0 }
+
+pub data Page { rows: List<Row> = [], outsize: List<Range> = [] }
+
+// Makes a row for this page, whose measures have yet to be filled in.
+pub fn Page.pack(edit self, take range: Range) -> Row {
+  if range.low is :short(a, b) and range.high is :short(c, d) and (a | b | c | d) >> 32 == 0 {
+    return Row { low_top: u32(a), low_bottom: u32(b), high_top: u32(c), high_bottom: u32(d) }
+  }
+
+  @outsize.push(range)
+  Row { low_top: 0, low_bottom: u32(@outsize.size - 1), high_top: 0, high_bottom: 0 }
+}
+
+pub fn Page.add(edit self, said: Statement) {
+  row = @pack(said.range)
+  @rows.push(Row { ..row, left: said.left, right: said.right })
+}
+
+pub fn Page.range_of(self, row: Row) -> Range {
+  if row.is_outsize() { return @outsize[row.low_bottom] }
+  Range { low: :short(row.low_top, row.low_bottom), high: :short(row.high_top, row.high_bottom) }
+}
+
+pub type Ledger {
+  pub readonly pages: List<Page>,
+  pub readonly starts: List<u32>,  // the index of each page's first statement, and then the total
+  directory: List<u32>,            // the page of every 64th statement
+}
+
+pub fn Ledger.new(take pages: List<Page>) -> Ledger {
+  var starts: List<u32> = [0], directory = List<u32>(), total = 0
+  for number, page in pages {
+    total += page.rows.size
+    starts.push(u32(total))
+    directory.grow_to(total.ceil_div(statements_per_entry), u32(number))
+  }
+
+  Ledger { pages, starts, directory }
+}
+
+pub fn Ledger.count(self) -> Size { @starts[@pages.size] }
+
+// The number of a statement's page, and its position there.
+pub inline fn Ledger.locate(self, index: u32) -> (Int, Int) {
+  var page = Int(@directory[index / statements_per_entry])
+  while @starts[page + 1] <= index { page += 1 }
+  (page, index - @starts[page])
+}
+
+pub fn Ledger.statement(self, index: u32) -> Statement {
+  (page, at) = @locate(index)
+  row = @pages[page].rows[at]
+  Statement { left: row.left, right: row.right, range: @pages[page].range_of(row) }
+}
+
+pub fn Ledger.start(self, step: Step) -> Measure {
+  step.using(0).start([@statement(step.statement)])
+}
+
+pub fn Ledger.end(self, step: Step) -> Measure { @start(step.reversed()) }
+
+pub fn Ledger.factor(self, step: Step) -> Ratio {
+  step.using(0).factor([@statement(step.statement)])
+}
