@@ -21,6 +21,9 @@ const header_size = 8
 // A tag is a byte of an entry's hash, or 0 for none. A full bucket spills into the next.
 data Bucket { tags: [u8; 16] = [0; 16], places: [Place; bucket_size] = [0; bucket_size] }
 
+// Where a name is in a text.
+pub data Span { start: Size, end: Size }
+
 pub type Names {
   buckets: List<Bucket> = [Bucket {}, Bucket {}],
   entries: List<u8> = [],

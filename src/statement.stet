@@ -12,6 +12,10 @@ pub data Range { low: Ratio, high: Ratio }
 
 pub fn Range.is_exact(self) -> Bool { @low.compare(@high) == 0 }
 
+pub fn Range.per(self, divisor: Range) -> Range {
+  Range { low: @low.times(divisor.high.inverse()), high: @high.times(divisor.low.inverse()) }
+}
+
 // Measures are numbered in the order that they're first named.
 pub type Measure = u32
 
@@ -53,12 +57,7 @@ pub fn parse(line: Str) -> Parsed {
 
   (left_amount, left) = parse_side(left_side)
   (right_amount, right) = parse_side(right_side)
-  range = Range {
-    low: right_amount.low.times(left_amount.high.inverse()),
-    high: right_amount.high.times(left_amount.low.inverse()),
-  }
-
-  Parsed { left, right, range }
+  Parsed { left, right, range: right_amount.per(left_amount) }
 }
 
 // Reads an amount and a name, such as "3 to 4 sea mile".
@@ -121,8 +120,12 @@ fn first_word(text: Str) -> (Str, Str) {
 
 // Names are strict, so that "3 or 4 mile" and "1 crown >= 9 penny" can't pass for exact ratios.
 fn checked_name(name: Str) -> Str {
-  if name.is_empty() or not name.words().all(word => is_word(word)) { fail Problem.bad_name }
+  if not is_name(name) { fail Problem.bad_name }
   name
+}
+
+pub fn is_name(name: Str) -> Bool {
+  not name.is_empty() and name.trim().size == name.size and name.words().all(word => is_word(word))
 }
 
 fn is_word(word: Str) -> Bool {
