@@ -1,3 +1,4 @@
+import ./samples
 import ./world
 
 fn forward(statement: Int) -> Step { Step { statement: u32(statement), is_forward: true } }
@@ -23,14 +24,14 @@ const fork = """
   """
 
 test "a chain passes through its ancestors alone" {
-  measures = world.parse(fork)
+  measures = samples.parse(fork)
   forest = grown(measures, 4)
   expect [u32(0), 1, 2, 3, 4].filter(measure => forest.is_on_chain(measure, 2)) == [0, 1, 2]
   expect forest.steps_between(1, 3) == [forward(1), forward(2)]
 }
 
 test "a better chain detaches what was below its end" {
-  measures = world.parse(fork)
+  measures = samples.parse(fork)
   var forest = grown(measures, 4)
   expect forest.is_exactly_better(forward(4))
   forest.attach(4, forward(4), 1, logarithm.of_one)
@@ -49,7 +50,7 @@ test "a close call is exact across many shortcuts, wherever the chains part" {
     text.add("1 a{trunk + 60} = {amount} b60 | Cy\n")
   }
 
-  measures = world.parse(text)
+  measures = samples.parse(text)
   count = measures.statements.count() - 3
   var forest = grown(measures, count)
   expect [0, 1, 2].map(at => forest.is_exactly_better(forward(count + at))) == [true, false, false]

@@ -4,6 +4,7 @@ import io
 import system
 import ./report
 import ./search
+import ./source
 import ./world { World }
 
 // Checks that a fictional world's statements about its measures can all be true.
@@ -45,12 +46,10 @@ fn range(measures: World, from: Str, to: Str) -> Answer {
 
 fn run(command: Command) -> Answer {
   match command {
-    :check(file) => check(world.parse(read_input(file)))
-    :range(file, from, to) => range(world.parse(read_input(file)), from, to)
+    :check(file) => check(world.read(source.open(file.path())))
+    :range(file, from, to) => range(world.read(source.open(file.path())), from, to)
   }
 }
-
-fn read_input(file: cli.FileOrDash) -> List<u8> { io.reader_or_stdin(file.path()).read_all() }
 
 fn complain(message: Str) { io.print_error("measures: {system.unquoted_line(message)}") }
 

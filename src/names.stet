@@ -12,6 +12,7 @@ const key_mark = "="
 
 const bucket_size = 12
 const max_load = 9
+const lead = 16  // how many lookups ahead memory is asked for
 const case_bits: u64 = 0x2020_2020_2020_2020
 
 // An entry has its measure, its text's size and then the text. It starts at 4 times its place.
@@ -23,6 +24,8 @@ data Bucket { tags: [u8; 16] = [0; 16], places: [Place; bucket_size] = [0; bucke
 
 // Where a name is in a text.
 pub data Span { start: Size, end: Size }
+
+inline fn Span.of(self, text: [u8]) -> [u8] { text[@start..@end] }
 
 pub type Names {
   buckets: List<Bucket> = [Bucket {}, Bucket {}],
@@ -41,10 +44,114 @@ pub fn Names.spelling(self, measure: Measure) -> Str {
 
 pub fn Names.find(self, name: Str) -> Measure? { @look_up(key_of(name)) }
 
-// Numbers a valid name, unless it has a number.
-pub fn Names.intern(edit self, name: Str) -> Measure {
-  if @look_up(name) is some(measure) { return measure }
-  @add(name, hash_of(name), if is_simple(name) { "" } else { key_of(name) })
+// Valid names that weren't in the table. `text` has each one's spelling, and then its key.
+pub type Strangers { text: List<u8>, all: List<Stranger> }
+data Stranger { mention: u32, name_size: u32, key_size: u32, hash: u64 }
+
+pub fn Strangers.new() -> Strangers { Strangers { text: [], all: [] } }
+
+// Returns the measure of each mention, or none if one isn't a valid name. One that's new gets 0 for
+// now, and joins the strangers. At least 32 bytes of the text follow each mention's start.
+pub simd fn Names.look_up_all(
+  self,
+  text: [u8],
+  mentions: [Span],
+  edit strangers: Strangers,
+) -> List<Measure>? {
+  // A lookup waits for memory twice, so each is done in three stages, some passes apart.
+  var hashes = List.filled(mentions.size, u64(0)), found = List.filled(mentions.size, u32(0))
+  var doubtful = List<u32>()
+  for ahead in 0..mentions.size + 2 * lead {
+    if ahead < mentions.size {
+      hashes[ahead] = hash_of(mentions[ahead].of(text))
+      @buckets.prefetch(@home_of(hashes[ahead]))
+    }
+
+    if hashes.get(ahead - lead) is some(hash) { found[ahead - lead] = @fetch_likely_place(hash) }
+
+    at = ahead - 2 * lead
+    if at < 0 { continue }
+    if @is_surely_at(found[at], text, mentions[at]) {
+      found[at] = @measure_at(found[at])
+    } else {
+      doubtful.push(u32(at))
+    }
+  }
+
+  for at in doubtful {
+    name = mentions[at].of(text)
+    known = @probe(name, hashes[at])
+    found[at] = known else 0
+    if known is not none { continue }
+
+    key = if is_surely_simple(text, mentions[at]) { "" } else { try key_if_valid(name) }
+    strangers.text.extend(name)
+    strangers.text.extend(key)
+    strangers.all.push(Stranger {
+      mention: at,
+      name_size: u32(name.size),
+      key_size: u32(key.size),
+      hash: hashes[at],
+    })
+  }
+
+  found
+}
+
+// Numbers the strangers in order, and tells `assign` the measure of each one's mention.
+pub fn Names.add_all(edit self, strangers: Strangers, assign: fn(u32, Measure)) {
+  var rest = strangers.text[..]
+  for at, stranger in strangers.all {
+    if strangers.all.get(at + lead) is some(later) { @buckets.prefetch(@home_of(later.hash)) }
+    if strangers.all.get(at + lead / 2) is some(later) { _ = @fetch_likely_place(later.hash) }
+
+    name = rest[..stranger.name_size]
+    key = rest[name.size..][..stranger.key_size]
+    assign(stranger.mention, @probe(name, stranger.hash) else @add(name, stranger.hash, key))
+    rest = rest[name.size + key.size..]
+  }
+}
+
+// The first entry with the hash's tag, or any place if there's none.
+inline fn Names.fetch_likely_place(self, hash: u64) -> Place {
+  bucket = @buckets[@home_of(hash)]
+  slot = masks.first_set_bit(bucket.slots_tagged(tag_of(hash)) | (1 << (bucket_size - 1)))
+  place = bucket.places[slot]
+  @entries.prefetch(4 * Int(place))
+  @entries.prefetch(4 * Int(place) + header_size + 31)
+  place
+}
+
+inline fn Names.is_surely_at(self, place: Place, text: [u8], name: Span) -> Bool {
+  start = 4 * Int(place)
+  if start + header_size + 32 > @entries.size { return false }
+
+  entry = @entries[start..start + header_size + 32]
+  block = text[name.start..name.start + 32]
+  size = name.end - name.start
+  differences = masks.bitmask_x32(k => block[k] != entry[header_size + k])
+  entry.load_le32(4) == size and differences.trailing_zeros() >= size
+}
+
+inline fn is_surely_simple(text: [u8], name: Span) -> Bool {
+  size = name.end - name.start
+  if size > 32 { return false }
+
+  block = text[name.start..name.start + 32]
+  all = (u64(1) << size) - 1
+  letters = all & masks.bitmask_x32(k => (block[k] | 0x20) -% 'a' < 26)
+  spaces = all & masks.bitmask_x32(k => block[k] == ' ')
+  others =
+    all & masks.bitmask_x32(k => (block[k] -% '0' < 10) | (block[k] == '\'') | (block[k] == '-'))
+  word_starts = (spaces << 1) | 1
+  letters | spaces | others == all and word_starts & ~letters == 0
+}
+
+// The key is empty for a simple name.
+fn key_if_valid(name: [u8]) -> Text? {
+  if is_simple(name) { return "" }
+  spelling = try name.utf8()
+  if statement.is_name(spelling) { key_of(spelling) } else { none }
 }
 
 // Enters a spelling that's new. The key is empty for a simple one.
@@ -112,7 +219,7 @@ fn Names.probe(self, text: [u8], hash: u64) -> Measure? {
     }
 
     if not bucket.is_full() { return none }
-    at = (at + 1) % @buckets.size
+    at = (at + 1) & (@buckets.size - 1)
   }
 }
 
@@ -140,7 +247,7 @@ fn Names.grow(edit self) {
 
 fn Names.link(edit self, place: Place, hash: u64) {
   var at = @home_of(hash)
-  while @buckets[at].is_full() { at = (at + 1) % @buckets.size }
+  while @buckets[at].is_full() { at = (at + 1) & (@buckets.size - 1) }
   edit bucket = @buckets[at]
   slot = masks.first_set_bit(bucket.slots_tagged(0))
   bucket.tags[slot] = tag_of(hash)

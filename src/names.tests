@@ -1,5 +1,28 @@
 import ./plain/world
 
+fn Names.intern(edit self, name: Str) -> Measure {
+  var strangers = Strangers.new()
+  known = @look_up_all(name + " ".repeat(32), [Span { start: 0, end: name.size }], edit strangers)
+  var measure = (known else panic("the name is valid"))[0]
+  @add_all(strangers, (_, new) => { measure = new })
+  measure
+}
+
+test "any two bytes in a name are accepted just if the plain parser accepts them" {
+  var names = Names.new()
+  for name in ["a-a", "a a", "a1a", "a name to make the table long enough"] {
+    _ = names.intern(name)
+  }
+
+  at = each(0, 1)
+  for pair in 0..1 << 16 {
+    var text = "aaa{" ".repeat(32)}".into_bytes(), strangers = Strangers.new()
+    text.store_le16(at, u16(pair))
+    found = names.look_up_all(text, [Span { start: 0, end: 3 }], edit strangers)
+    expect (found is not none) == (text[..3].utf8() is some(name) and statement.is_name(name))
+  }
+}
+
 test "spellings are told apart, found and paired just as the plain reader does" {
   spellings = [
     "ell",

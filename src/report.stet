@@ -6,7 +6,7 @@ import ./lowest_terms
 import ./ratio { Ratio }
 import ./search { Relation }
 import ./statement { Measure, Statement }
-import ./world { World }
+import ./world { Passage, World }
 
 const printable_ascii = ascii_set_where(c => c is ' '..='~')
 
@@ -16,11 +16,14 @@ table Reading | words: Str {
   at_least    | "at least"
 }
 
+type Passages = Map<u32, Passage>
+
 pub fn of_check(measures: World, contradictions: [Finding]) -> Text {
+  passages = measures.passages(contradictions.flat_map(found => found.indexes))
   var out = ""
   for index, found in contradictions {
     out.add("Contradiction {index + 1}:\n")
-    add_contradiction(edit out, measures, found)
+    add_contradiction(edit out, measures, passages, found)
   }
 
   add_groups(edit out, measures)
@@ -59,23 +62,29 @@ fn add_plural_notes(edit out: Text, measures: World) {
 }
 
 pub fn of_range(measures: World, first: Measure, second: Measure, relation: Relation) -> Text {
+  passages = measures.passages(match relation {
+    :unrelated => List<u32>()
+    :conflicting(found) => found.indexes
+    :between(there, back) => there.indexes + back.indexes
+  })
+
   pair = "{name(measures, first)} and {name(measures, second)}"
   var out = ""
   match relation {
     :unrelated => out.add("{pair} are unrelated: no chain of statements links them.\n")
     :conflicting(found) => {
       out.add("Contradiction:\n")
-      add_contradiction(edit out, measures, found)
+      add_contradiction(edit out, measures, passages, found)
       out.add("There's no range between {pair} while statements linked to them conflict.\n")
     }
-    :between(there, back) => add_range(edit out, measures, there, back)
+    :between(there, back) => add_range(edit out, measures, passages, there, back)
   }
 
   add_plural_notes(edit out, measures)
   out
 }
 
-fn add_range(edit out: Text, measures: World, there: Finding, back: Finding) {
+fn add_range(edit out: Text, measures: World, passages: Passages, there: Finding, back: Finding) {
   low = back.bound.factor.inverse()
   ends: List<Ratio> = if low.compare(there.bound.factor) == 0 {
     [low]
@@ -94,11 +103,11 @@ fn add_range(edit out: Text, measures: World, there: Finding, back: Finding) {
   // A chain of exact statements gives both ends by itself.
   if not has_no_range(there.statements) {
     out.add("\n")
-    add_chain(edit out, measures, back, :at_least)
+    add_chain(edit out, measures, passages, back, :at_least)
   }
 
   out.add("\n")
-  add_chain(edit out, measures, there, :at_most)
+  add_chain(edit out, measures, passages, there, :at_most)
 }
 
 // Six digits to read at a glance, or none if a float can't hold them.
@@ -107,16 +116,28 @@ fn approximate(value: Ratio) -> Text? {
   if nearest < 1e-307 { none } else { printf.format_double(nearest, 'g', 6) }
 }
 
-fn add_contradiction(edit out: Text, measures: World, found: Finding) {
+fn add_contradiction(edit out: Text, measures: World, passages: Passages, found: Finding) {
   // The loop's earliest statement is at one end. It's read first, the way that it was written.
   earliest =
     found.bound.steps[found.indexes.find_min_by(index => index) else panic("a loop has a step")]
-  add_chain(edit out, measures, found, if earliest.is_forward { :at_most } else { :at_least })
+  add_chain(
+    edit out,
+    measures,
+    passages,
+    found,
+    if earliest.is_forward { :at_most } else { :at_least },
+  )
   out.add("  That's impossible.\n\n")
 }
 
 // Adds each passage with what it contributes, and then their product.
-fn add_chain(edit out: Text, measures: World, found: Finding, reading: Reading) {
+fn add_chain(
+  edit out: Text,
+  measures: World,
+  passages: Passages,
+  found: Finding,
+  reading: Reading,
+) {
   bound = found.bound
   (start, end, steps) = match reading {
     :at_most => (bound.start, bound.end, copy bound.steps)
@@ -125,7 +146,7 @@ fn add_chain(edit out: Text, measures: World, found: Finding, reading: Reading) 
 
   amounts = texts_of(steps.map(step => reading.of(step.factor(found.statements))))
   for at, step in steps {
-    passage = measures.passages[found.indexes[step.statement]]
+    passage = passages.get(found.indexes[step.statement]) else panic("each passage was read")
     as_read = if reading == :at_most { step } else { step.reversed() }
     (from, to) = (as_read.start(found.statements), as_read.end(found.statements))
     words = qualifier(found.statements[step.statement..][..1], reading)

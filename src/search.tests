@@ -3,6 +3,7 @@ import ./evidence { Bound }
 import ./model
 import ./plain/search as plain_search
 import ./plain/world as plain_world
+import ./samples
 
 test "each loop is impossible, no two share a statement, and the other statements agree" {
   first_seed = 200 * each(0..10)
@@ -10,7 +11,7 @@ test "each loop is impossible, no two share a statement, and the other statement
     all_said = model.random_world(seed)
     text = model.file_of(all_said)
     var is_blamed = List.filled(all_said.size, false)
-    for found in contradictions(world.parse(text)) {
+    for found in contradictions(samples.parse(text)) {
       expect model.upper_bounds(found.indexes.map(index => all_said[index])) is none
       for index in found.indexes {
         expect not is_blamed[index]
@@ -41,7 +42,7 @@ test "every pair of measures is related as the model says" {
   for seed in first_seed..first_seed + 50 {
     all_said = model.random_world(seed)
     text = model.file_of(all_said)
-    measures = world.parse(text)
+    measures = samples.parse(text)
     for start in 0..model.max_measures {
       first = measures.find("m{start}") else continue
       group = model.linked_to(all_said, start)
@@ -68,7 +69,7 @@ fn is_same(found: Finding, plain: Bound) -> Bool {
 }
 
 fn expect_as_plain(text: Str) {
-  measures = world.parse(text)
+  measures = samples.parse(text)
   plain = plain_world.parse(text)
   loops = contradictions(measures)
   plain_loops = plain_search.contradictions(plain)
@@ -94,7 +95,7 @@ test "the loops and chains are the very ones that the plain search finds" {
 }
 
 fn blamed(text: Str) -> List<List<u32>> {
-  contradictions(world.parse(text)).map(found => found.indexes)
+  contradictions(samples.parse(text)).map(found => found.indexes)
 }
 
 expect blamed("").is_empty()

@@ -40,8 +40,13 @@ pub table Problem  | message: Str {
 pub fn parse_line(line: [u8]) -> Parsed? {
   text = line.trim().utf8() else fail Problem.not_utf8
   if has_line_break(text) { fail Problem.stray_line_break }
-  if text.is_empty() or text.starts_with("#") { none } else { parse(text) }
+  if is_ignored(text) { none } else { parse(text) }
 }
+
+pub fn is_ignored(trimmed_line: [u8]) -> Bool { trimmed_line.is_empty() or trimmed_line[0] == '#' }
+
+// Whether a line may contain these bytes.
+pub fn is_text(bytes: [u8]) -> Bool { bytes.utf8() is some(text) and not has_line_break(text) }
 
 // An editor shows these as new lines, so they could hide a statement in a source or a comment.
 fn has_line_break(text: Str) -> Bool {

@@ -1,3 +1,7 @@
+import random
+import ./plain/world as plain
+import ./samples { parse }
+
 fn spellings(world: World) -> List<Str> {
   List.filled_by(world.names.count(), measure => world.names.spelling(Measure(measure)))
 }
@@ -6,7 +10,7 @@ test "comments, blank lines, CR LF and a byte-order mark are passed over" {
   world = parse("\u{feff}# Lengths\r\n\r\n  1 league = 3 mile | Ann \r\n1 mile = 8 furlong | Bo")
   expect spellings(world) == ["league", "mile", "furlong"]
   expect world.statements.pages[0].rows.map(each => (each.left, each.right)) == [(0, 1), (1, 2)]
-  expect world.passages == [
+  expect world.passages([0, 1]).values() == [
     Passage { line_number: 3, text: "1 league = 3 mile | Ann" },
     Passage { line_number: 4, text: "1 mile = 8 furlong | Bo" },
   ]
@@ -33,4 +37,52 @@ test "every bad line is reported" {
 test "a plural is pointed out until a statement compares it with its singular" {
   text = "1 mile = 2 inches | Ann\n1 Miles = 2 inch | Bo\n1 penny = 1 pennies | Cy"
   expect parse(text).likely_plurals() == [(3, 1), (0, 2)]
+}
+
+fn expect_as_plain(text: [u8], piece_size: Size) {
+  input = source.of_bytes(copy text, piece_size)
+  expected = plain.parse(text) catch bad {
+    lines = bad.lines.map(line => BadLine { line_number: line.line_number, problem: line.problem })
+    _ = read(input) catch BadLines(found) {
+      expect found.lines == lines
+      return
+    }
+
+    panic("the plain reader refused this")
+  }
+
+  world = read(input)
+  indexes = List.filled_by(world.statements.count(), index => u32(index))
+  expect spellings(world) == expected.names
+  expect indexes.map(index => world.statements.statement(index)) == expected.statements
+  for index, passage in world.passages(indexes.filter(index => index % 7 < 3)) {
+    expect passage.line_number == expected.passages[index].line_number
+    expect passage.text == expected.passages[index].text
+  }
+}
+
+const odd_lines: List<Text> = [
+  "",
+  " \t\r",
+  "  # 1 a = 2 b | Ann",
+  "\r1 a\u{c}= 2  b\u{c}c |\u{1} ",
+  "1 King’s  écu = 2.5 to 3 1/2 SOU | Zoë, « Ash » \r",
+  "1 king's écu = 1{"0".repeat(30)} sou | {"Bo, ".repeat(800)}",
+]
+
+test "a file is read as the plain reader reads it, however it's cut up or damaged" {
+  var rng = random.new(each(u64(1), 2, 3, 4))
+  for _ in 0..100 {
+    lines = List.filled_by(rng.below(60), _ => {
+      odd_lines.get(rng.below(30))
+        else "2 M{rng.below(40)} ell = 1 to 7/2 m{rng.below(40)} ell | Ann"
+    })
+
+    var text = concat([["", "\u{feff}"][rng.below(2)], lines.join("\n")])
+    if rng.below(2) == 0 {
+      text.insert(rng.below(text.size + 1), u8(rng.below([33, 256][rng.below(2)])))
+    }
+
+    expect_as_plain(text, [1, 7, 40, 300, 100_000][rng.below(5)])
+  }
 }
