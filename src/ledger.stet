@@ -40,6 +40,22 @@ pub fn Page.range_of(self, row: Row) -> Range {
   Range { low: :short(row.low_top, row.low_bottom), high: :short(row.high_top, row.high_bottom) }
 }
 
+// A page of just the rows at these positions.
+pub fn Page.select(self, positions: [u32]) -> Page {
+  var chosen = Page {}
+  chosen.rows.reserve_exact(positions.size)
+  for at in positions {
+    row = @rows[at]
+    if row.is_outsize() { chosen.add(@statement_of(row)) } else { chosen.rows.push(row) }
+  }
+
+  chosen
+}
+
+pub fn Page.statement_of(self, row: Row) -> Statement {
+  Statement { left: row.left, right: row.right, range: @range_of(row) }
+}
+
 pub type Ledger {
   pub readonly pages: List<Page>,
   pub readonly starts: List<u32>,  // the index of each page's first statement, and then the total
@@ -68,8 +84,7 @@ pub inline fn Ledger.locate(self, index: u32) -> (Int, Int) {
 
 pub fn Ledger.statement(self, index: u32) -> Statement {
   (page, at) = @locate(index)
-  row = @pages[page].rows[at]
-  Statement { left: row.left, right: row.right, range: @pages[page].range_of(row) }
+  @pages[page].statement_of(@pages[page].rows[at])
 }
 
 pub fn Ledger.start(self, step: Step) -> Measure {

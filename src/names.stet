@@ -10,6 +10,8 @@ import ./statement { Measure }
 // Begins each key that isn't a simple name, so that no name in a statement can match it.
 const key_mark = "="
 
+const unnumbered: Measure = 0xffff_ffff
+
 const bucket_size = 12
 const max_load = 9
 const lead = 16  // how many lookups ahead memory is asked for
@@ -50,8 +52,9 @@ data Stranger { mention: u32, name_size: u32, key_size: u32, hash: u64 }
 
 pub fn Strangers.new() -> Strangers { Strangers { text: [], all: [] } }
 
-// Returns the measure of each mention, or none if one isn't a valid name. One that's new gets 0 for
-// now, and joins the strangers. At least 32 bytes of the text follow each mention's start.
+// Returns the measure of each mention, or none if one isn't a valid name. One that's new is
+// `unnumbered` for now, and joins the strangers. At least 32 bytes of the text follow each
+// mention's start.
 pub simd fn Names.look_up_all(
   self,
   text: [u8],
@@ -81,7 +84,7 @@ pub simd fn Names.look_up_all(
   for at in doubtful {
     name = mentions[at].of(text)
     known = @probe(name, hashes[at])
-    found[at] = known else 0
+    found[at] = known else unnumbered
     if known is not none { continue }
 
     key = if is_surely_simple(text, mentions[at]) { "" } else { try key_if_valid(name) }

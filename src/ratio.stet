@@ -111,11 +111,16 @@ pub fn Ratio.times(self, other: Ratio) -> Ratio {
 pub fn Ratio.compare(self, other: Ratio) -> Int {
   claim result == (@top() * other.bottom() - other.top() * @bottom()).sign()
 
-  if self is :short(a, b) and other is :short(c, d) and a.mul_high(d) == 0 and c.mul_high(b) == 0 {
-    return Int(a * d > c * b) - Int(a * d < c * b)
-  }
-
+  if self is :short(a, b) and other is :short(c, d) { return compare_products(a, d, c, b) }
   @numerator().mul(other.denominator()).compare(other.numerator().mul(@denominator()))
+}
+
+pub inline fn compare_products(a: u64, b: u64, c: u64, d: u64) -> Int {
+  claim result == (Int(a) * Int(b) - Int(c) * Int(d)).sign()
+
+  (first, second) = (a.mul_high(b), c.mul_high(d))
+  if first != second { return Int(first > second) - Int(first < second) }
+  Int(a *% b > c *% d) - Int(a *% b < c *% d)
 }
 
 // The same number in lowest terms.

@@ -39,16 +39,17 @@ pub fn of_check(measures: World, contradictions: [Finding]) -> Text {
 }
 
 fn add_groups(edit out: Text, measures: World) {
-  leaders = measures.group_leaders()
-  if leaders.all(leader => leader == 0) { return }
+  if measures.groups.count < 2 { return }
 
-  var groups = Map<Size, List<Text>>()
-  for measure, leader in leaders {
-    groups.get_or_insert(leader, []).push(name(measures, Measure(measure)))
+  var lines = List<Text>.filled(measures.groups.count, "")
+  for measure, group in measures.groups.of_measure {
+    edit line = lines[group]
+    line.add(if line.is_empty() { "  " } else { ", " })
+    line.add(name(measures, Measure(measure)))
   }
 
   out.add("These groups of measures are unrelated to each other:\n")
-  for _, names in groups { out.add("  {names.join(", ")}\n") }
+  for line in lines { out.add("{line}\n") }
   out.add("\n")
 }
 

@@ -47,8 +47,7 @@ pub fn relate(measures: World, first: Measure, second: Measure) -> Relation {
   claim if result is :between(there, _) { there.is_bound(measures.statements, first, second) }
   claim if result is :between(_, back) { back.is_bound(measures.statements, second, first) }
 
-  leaders = measures.group_leaders()
-  if leaders[first] != leaders[second] { return :unrelated }
+  if measures.groups.of_measure[first] != measures.groups.of_measure[second] { return :unrelated }
 
   links = Network.new(measures.names.count(), measures.statements)
   Relation.between(

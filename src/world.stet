@@ -1,9 +1,11 @@
 // A file of statements, with its measures numbered in the order that they're first named.
 import cores
-import graph
+import parallel
+import ./groups { Groups }
 import ./ledger { Ledger, Page }
 import ./names { Names }
 import ./piece { BadLine, Mark }
+import ./sizes { Sizes }
 import ./source { Source }
 import ./statement { Measure }
 
@@ -14,6 +16,9 @@ const first_round = 8
 pub type World {
   pub readonly names: Names,
   pub readonly statements: Ledger,  // with a page for each piece
+  pub readonly sizes: Sizes,
+  pub readonly doubts: Ledger,  // the statements that aren't known to fit the sizes
+  pub readonly groups: Groups,
   input: Source,
   landmarks: List<Landmarks>,  // for each piece
 }
@@ -26,17 +31,22 @@ pub data BadLines { lines: List<BadLine> }
 pub fn read(take input: Source) -> World {
   var names = Names.new(), pages = List<Page>(), landmarks = List<Landmarks>()
   var bad_lines = List<BadLine>(), lines_before: Size = 0
+  var sizes = Sizes.new(), doubted = List<List<u32>>()
   while pages.size < input.piece_count() {
     count = min(max(pages.size, first_round), input.piece_count() - pages.size)
     round = on_all_cores(List.filled_by(count, at => pages.size + at), number => {
       var part = piece.read(input.lines(number), names)
       part.page.rows.shrink_to_fit()
-      part
+      doubts = sizes.find_doubts(part.page)
+      (part, doubts)
     })
 
-    for taken in take round {
+    for (taken, doubts) in take round {
       var part = taken
       part.introduce(edit names)
+      sizes.grow_to(names.count())
+      sizes.learn(part.page.rows, doubts)
+      doubted.push(doubts)
       for bad in part.bad_lines {
         bad_lines.push(BadLine { ..bad, line_number: lines_before + bad.line_number })
       }
@@ -48,7 +58,13 @@ pub fn read(take input: Source) -> World {
   }
 
   if not bad_lines.is_empty() { fail BadLines { lines: bad_lines } }
-  World { names, statements: Ledger.new(pages), input, landmarks }
+  doubts = Ledger.new(parallel.filled_by(pages.size, number => {
+    page = pages[number].select(doubted[number])
+    page.select(sizes.find_doubts(page))
+  }))
+
+  linked = groups.find(sizes, doubts)
+  World { names, statements: Ledger.new(pages), sizes, doubts, groups: linked, input, landmarks }
 }
 
 // A small input starts no threads.
@@ -106,16 +122,6 @@ fn World.passages_in_order(self, indexes: [u32]) -> List<Passage> {
 }
 
 pub fn World.find(self, name: Str) -> Measure? { @names.find(name) }
-
-// For each measure, the first of those that some chain links it to, counting itself.
-pub fn World.group_leaders(self) -> List<Size> {
-  var groups = graph.UnionFind.new()
-  for page in @statements.pages {
-    for said in page.rows { _ = groups.union(said.left, said.right) }
-  }
-
-  groups.labels(@names.count())
-}
 
 // Pairs such as "mile" and "miles" that no statement compares. If they were meant as one measure,
 // the loops through it go unchecked.

@@ -1,0 +1,162 @@
+// The sizes that exact statements give the measures.
+//
+// Measures that they link are in one *class*, and each is a known fraction of its class's unit.
+// Once two measures share a class their ratio never changes, so a statement that fits them always
+// will. No answer rests on the sizes being the true ones: a slip among them only leaves more in
+// doubt.
+import ./ledger { Page, Row }
+import ./ratio { Ratio }
+import ./statement { Measure }
+
+const lead = 8  // how many rows ahead memory is asked for
+
+type Term = u32 where it > 0
+data Fraction { top: Term, bottom: Term }
+
+// A class is named after one of its members.
+data Member { class: Measure, size: Fraction }
+
+// The count of a class that was once too varied to move into another. It isn't tried again.
+const immovable: u32 = 0xffff_ffff
+
+pub type Sizes {
+  members: List<Member> = [],
+  next: List<Measure> = [],  // a class's members form a ring
+  counts: List<u32> = [],    // for each class
+}
+
+pub fn Sizes.new() -> Sizes { Sizes {} }
+
+// Gives each new measure a class of its own.
+pub fn Sizes.grow_to(edit self, count: Size) {
+  for measure in Measure(@members.size)..Measure(count) {
+    @members.push(Member { class: measure, size: Fraction { top: 1, bottom: 1 } })
+    @next.push(measure)
+    @counts.push(1)
+  }
+}
+
+pub fn Sizes.count(self) -> Size { @members.size }
+
+pub fn Sizes.class_of(self, measure: Measure) -> Measure { @members[measure].class }
+
+pub fn Sizes.size_of(self, measure: Measure) -> Ratio {
+  :short(@members[measure].size.top, @members[measure].size.bottom)
+}
+
+pub inline fn Sizes.prefetch(self, row: Row) {
+  @members.prefetch(row.left)
+  @members.prefetch(row.right)
+}
+
+// How much room each end of a range leaves the ratio of two sizes: 1 for some, 0 for none, and -1
+// if the ratio is beyond it.
+pub data Slack { low: Int, high: Int }
+
+pub fn Slack.fits(self) -> Bool { @low | @high >= 0 }
+
+// Returns none unless the row's measures are known, and in one class.
+pub inline fn Sizes.slack(self, page: Page, row: Row) -> Slack? {
+  left = try @members.get(row.left)
+  right = try @members.get(row.right)
+  if left.class != right.class { return none }
+
+  top = u64(left.size.top) * right.size.bottom
+  bottom = u64(left.size.bottom) * right.size.top
+  if row.is_outsize() { return slack_in(page.range_of(row), :short(top, bottom)) }
+  Slack {
+    low: ratio.compare_products(top, row.low_bottom, row.low_top, bottom),
+    high: ratio.compare_products(row.high_top, bottom, top, row.high_bottom),
+  }
+}
+
+fn slack_in(range: statement.Range, value: Ratio) -> Slack {
+  Slack { low: value.compare(range.low), high: range.high.compare(value) }
+}
+
+pub inline fn Sizes.fits(self, page: Page, row: Row) -> Bool {
+  @slack(page, row) is some(slack) and slack.fits()
+}
+
+// The positions of the rows that aren't yet known to fit.
+pub simd fn Sizes.find_doubts(self, page: Page) -> List<u32> {
+  var doubts = List<u32>()
+  for at, row in page.rows {
+    if page.rows.get(at + 2 * lead) is some(later) { @prefetch(later) }
+    if not @fits(page, row) { doubts.push(u32(at)) }
+  }
+
+  doubts
+}
+
+// Merges the classes that the exact statements among these rows link.
+pub fn Sizes.learn(edit self, rows: [Row], positions: [u32]) {
+  exact = positions.filter(at => is_plainly_exact(rows[at]))
+  for turn, at in exact {
+    if exact.get(turn + lead) is some(later) { @prefetch(rows[later]) }
+    row = rows[at]
+    (left, right) = (@class_of(row.left), @class_of(row.right))
+    if left == right { continue }
+
+    stated = Fraction { top: row.low_top, bottom: row.low_bottom }
+    if @counts[left] < @counts[right] {
+      @move_class(row.left, stated, row.right)
+    } else {
+      @move_class(row.right, stated.inverse(), row.left)
+    }
+  }
+}
+
+fn is_plainly_exact(row: Row) -> Bool {
+  (row.low_top == row.high_top) & (row.low_bottom == row.high_bottom) & (not row.is_outsize())
+}
+
+// Moves the class of `mover`, which is `stated` times `host`, unless a size would outgrow its
+// terms.
+fn Sizes.move_class(edit self, mover: Measure, stated: Fraction, host: Measure) {
+  (former, class) = (@class_of(mover), @class_of(host))
+  if @counts[former] == immovable { return }
+  unit = @new_unit(mover, stated, host) else {
+    @counts[former] = immovable
+    return
+  }
+
+  var measure = mover
+  loop {
+    size = unit.times(@members[measure].size) else panic("new_unit has tried every member")
+    @members[measure] = Member { class, size }
+    measure = @next[measure]
+    if measure == mover { break }
+  }
+
+  @next.swap(mover, class)
+  if @counts[class] != immovable { @counts[class] += @counts[former] }
+}
+
+// The unit of the mover's class in terms of the host's, if every member's new size would fit.
+fn Sizes.new_unit(self, mover: Measure, stated: Fraction, host: Measure) -> Fraction? {
+  new_size = try @members[host].size.times(stated)
+  if @next[mover] == mover { return new_size }
+
+  unit = try new_size.times(@members[mover].size.inverse())
+  var measure = mover
+  loop {
+    _ = try unit.times(@members[measure].size)
+    measure = @next[measure]
+    if measure == mover { return unit }
+  }
+}
+
+fn Fraction.inverse(self) -> Fraction { Fraction { top: @bottom, bottom: @top } }
+
+// Cancels only as far as it has to. Along a chain, the first guess is usually enough.
+inline fn Fraction.times(self, other: Fraction) -> Fraction? {
+  (top, bottom) = (u64(@top) * other.top, u64(@bottom) * other.bottom)
+  fitted(top, bottom, 1)
+    else fitted(top, bottom, other.bottom.gcd(@top % other.bottom))
+    else fitted(top, bottom, top.gcd(bottom))
+}
+
+inline fn fitted(top: u64, bottom: u64, common: u64) -> Fraction? {
+  Fraction { top: try Term.of(top / common), bottom: try Term.of(bottom / common) }
+}
