@@ -1,18 +1,30 @@
 import ./samples
-import ./world
 
 fn forward(statement: Int) -> Step { Step { statement: u32(statement), is_forward: true } }
 
-// A tree at measure 0, made of the first `count` statements.
-fn grown(measures: world.World, count: Int) -> Forest {
-  var forest = Forest.new(measures.names.count(), measures.statements)
-  forest.add_root(0)
-  for index in 0..count {
-    said = measures.statements.statement(u32(index))
-    forest.attach(said.left, forward(index), said.right, logarithm.of_one)
-  }
+fn node(measure: Int) -> Node { regions.first_node + Node(measure) }
 
-  forest
+// Looks at a tree at measure 0, made of the first `count` statements.
+fn with_tree(text: Str, count: Int, look: fn(edit Forest, Facts, Network)) {
+  measures = samples.parse(text)
+  found = regions.of(measures.statements, measures.groups, [0])
+  facts = Facts { statements: measures.statements, sizes: measures.sizes, node_of: found.node_of }
+  links = Network.new(facts, found.all[0])
+  var forest = Forest.new(links.node_count())
+  forest.add_root(node(0))
+  for index in 0..count { forest.follow(facts, links, index) }
+  look(edit forest, facts, links)
+}
+
+fn Forest.follow(edit self, facts: Facts, links: Network, statement: Int) {
+  start = node(facts.statements.start(forward(statement)))
+  link = links.find(start, forward(statement))
+  @attach(@stem(start), link, links.edge(facts, link))
+}
+
+fn Forest.would_gain(edit self, facts: Facts, links: Network, statement: Int) -> Bool {
+  start = node(facts.statements.start(forward(statement)))
+  @is_exactly_better(facts, links, start, links.find(start, forward(statement)))
 }
 
 const fork = """
@@ -24,20 +36,21 @@ const fork = """
   """
 
 test "a chain passes through its ancestors alone" {
-  measures = samples.parse(fork)
-  forest = grown(measures, 4)
-  expect [u32(0), 1, 2, 3, 4].filter(measure => forest.is_on_chain(measure, 2)) == [0, 1, 2]
-  expect forest.steps_between(1, 3) == [forward(1), forward(2)]
+  with_tree(fork, 4, (edit forest, _, links) => {
+    expect [0, 1, 2, 3, 4].filter(at => forest.fork_of(node(at), node(2)) == node(at)) == [0, 1, 2]
+    expect forest.steps_between(links, node(1), node(3)) == [forward(1), forward(2)]
+  })
 }
 
 test "a better chain detaches what was below its end" {
-  measures = samples.parse(fork)
-  var forest = grown(measures, 4)
-  expect forest.is_exactly_better(forward(4))
-  forest.attach(4, forward(4), 1, logarithm.of_one)
-  expect forest.nodes.map(node => node.state == :attached) == [true, true, false, false, true]
-  expect forest.steps_between(0, 1) == [forward(3), forward(4)]
-  expect not forest.is_exactly_better(forward(4))
+  with_tree(fork, 4, (edit forest, facts, links) => {
+    expect forest.would_gain(facts, links, 4)
+    forest.detach(facts, links, node(1))
+    forest.follow(facts, links, 4)
+    expect List.filled_by(5, at => forest.is_attached(node(at))) == [true, true, false, false, true]
+    expect forest.steps_between(links, node(0), node(1)) == [forward(3), forward(4)]
+    expect not forest.would_gain(facts, links, 4)
+  })
 }
 
 test "a close call is exact across many shortcuts, wherever the chains part" {
@@ -50,8 +63,8 @@ test "a close call is exact across many shortcuts, wherever the chains part" {
     text.add("1 a{trunk + 60} = {amount} b60 | Cy\n")
   }
 
-  measures = samples.parse(text)
-  count = measures.statements.count() - 3
-  var forest = grown(measures, count)
-  expect [0, 1, 2].map(at => forest.is_exactly_better(forward(count + at))) == [true, false, false]
+  count = text.lines().size - 3
+  with_tree(text, count, (edit forest, facts, links) => {
+    expect [0, 1, 2].map(at => forest.would_gain(facts, links, count + at)) == [true, false, false]
+  })
 }

@@ -21,16 +21,25 @@ const samples: List<u32> = List.filled_by(interval_count + 1, index => sample(in
 // The true logarithm is between these two, or equal to one of them.
 pub data Bounds { low: Int, high: Int }
 
-pub const of_one: Bounds = Bounds { low: 0, high: 0 }
+// How far apart the bounds for one ratio are. Those for a chain are the sums of its steps' bounds.
+pub const step_width = 2 * max_error
 
 pub fn of(value: Ratio) -> Bounds {
-  estimate = match value {
-    :short(numerator, denominator) => estimate_word(numerator) - estimate_word(denominator)
-    :long(terms) => estimate_long(terms.numerator) - estimate_long(terms.denominator)
+  match value {
+    :short(numerator, denominator) => of_words(numerator, denominator)
+    :long(terms) => around(estimate_long(terms.numerator) - estimate_long(terms.denominator))
   }
+}
 
+pub inline fn of_words(numerator: ratio.Word, denominator: ratio.Word) -> Bounds {
+  around(estimate_word(numerator) - estimate_word(denominator))
+}
+
+fn around(estimate: Int) -> Bounds {
   Bounds { low: estimate - max_error, high: estimate + max_error }
 }
+
+pub const of_one: Bounds = Bounds { low: 0, high: 0 }
 
 // The bounds for the product of the two numbers.
 pub fn Bounds.plus(self, other: Bounds) -> Bounds {
@@ -50,7 +59,7 @@ pub fn Bounds.compare(self, other: Bounds) -> Comparison {
   if @high < other.low { :less } else if @low >= other.high { :not_less } else { :too_close }
 }
 
-fn estimate_word(number: ratio.Word) -> Int {
+inline fn estimate_word(number: ratio.Word) -> Int {
   exponent = number.bit_width() - 1
   estimate_scaled(number << (63 - exponent), exponent)
 }
@@ -66,7 +75,7 @@ fn estimate_long(number: Nat) -> Int {
 }
 
 // The mantissa is the number's first 64 bits, and the exponent is the place of the first.
-fn estimate_scaled(mantissa: u64, exponent: Int) -> Int {
+inline fn estimate_scaled(mantissa: u64, exponent: Int) -> Int {
   fraction = mantissa <<% 1
   index = Int(fraction >> (64 - index_bits))
   offset = Int((fraction <<% index_bits) >> (64 - offset_bits))

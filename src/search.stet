@@ -1,39 +1,97 @@
-// Finds the chains with the smallest products, and the loops whose products are below 1.
-//
-// This is Bellman-Ford with Tarjan's subtree disassembly, which notices an impossible loop as soon
-// as it closes: a measure is offered a better chain that passes through itself.
+// Finds the contradictions in a world, or the tightest range between two of its measures.
+import parallel
 import ./evidence { Step }
+import ./explorer { Explorer, ImpossibleLoop }
 import ./finding { Finding }
-import ./forest { Forest }
-import ./ledger { Ledger }
-import ./logarithm { Bounds }
-import ./network { Edge, Network }
+import ./groups { Group }
+import ./network { Facts, Network }
+import ./regions { Node, Region, Regions }
 import ./statement { Measure }
 import ./world { World }
+
+// A core moves to another region once its trees have reached this many nodes, so that five regions
+// keep four cores busy to the end.
+const nodes_per_shift = 100_000
 
 // Returns contradictions that share no statement, in the order of their earliest statements. The
 // statements that aren't in them agree.
 pub fn contradictions(measures: World) -> List<Finding> {
   claim every found in result { found.is_contradiction(measures.statements) }
 
-  links = Network.new(measures.names.count(), measures.statements)
-  var search = Search.new(measures), loops = List<List<Step>>()
-  for measure in 0..measures.names.count() {
-    var root = Measure(measure)
-    while search.chains.nodes[measure].state == :unreached {
-      if search.explore(links, root) is some(steps) {
-        // Starting again from the loop spares crossing the part that had none.
-        root = measures.statements.start(steps[0])
-        search.set_aside(steps)
-        loops.push(steps)
-      } else {
-        root = Measure(measure)
-      }
-    }
-  }
-
+  wanted = List.filled_by(measures.groups.count, group => Group(group))
+  Regions { all, node_of } = regions.of(measures.statements, measures.groups, wanted)
+  var loops =
+    all_loops(Facts { statements: measures.statements, sizes: measures.sizes, node_of }, all)
   loops.sort_by_int(steps => steps[finding.find_earliest(steps)].statement)
   loops.map(steps => finding.of_loop(measures.statements, steps))
+}
+
+type Job = unstarted(Region) | started(Hunt)
+data Agenda { jobs: Deque<Job> = Deque(), loops: List<List<Step>> = [] }
+
+fn all_loops(facts: Facts, take all: List<Region>) -> List<List<Step>> {
+  var agenda = Agenda {}
+  for region in take all { agenda.jobs.push_back(:unstarted(region)) }
+  parallel.work_through(
+    agenda,
+    at_once: regions.max_regions,
+    next: (edit plan) => plan.jobs.pop_front(),
+    run: (take job) => {
+      var hunt = match take job {
+        :unstarted(region) => Hunt.new(Network.new(facts, region))
+        :started(resumed) => resumed
+      }
+
+      hunt.work_a_shift(facts)
+      hunt
+    },
+    finish: (edit plan, take hunt) => {
+      if hunt.is_over() {
+        plan.loops.append(take hunt.loops)
+      } else {
+        plan.jobs.push_back(:started(hunt))
+      }
+    },
+  ).loops
+}
+
+// The search for all of a region's loops.
+type Hunt {
+  links: Network,
+  trees: Explorer,
+  next_root: Node = regions.first_node,
+  first_unreached: Node = regions.first_node,
+  loops: List<List<Step>> = [],
+}
+
+fn Hunt.new(take links: Network) -> Hunt {
+  trees = Explorer.new(links)
+  Hunt { links, trees }
+}
+
+fn Hunt.is_over(self) -> Bool { @first_unreached == @links.node_count() }
+
+fn Hunt.work_a_shift(edit self, facts: Facts) {
+  var reached = 0
+  while reached < nodes_per_shift and not @is_over() { reached += @grow_tree(facts) }
+}
+
+// Returns how many nodes the tree reached.
+fn Hunt.grow_tree(edit self, facts: Facts) -> Size {
+  @trees.explore(facts, @links, @next_root) catch impossible {
+    reached = @trees.chains.latest_tree.size
+    @trees.abandon_tree()
+    for step in impossible.steps { @links.set_aside(facts, step.statement) }
+
+    // Starting again from the loop spares crossing the part that had none.
+    @next_root = facts.node_of[facts.statements.start(impossible.steps[0])]
+    @loops.push(impossible.steps)
+    return reached
+  }
+
+  while not @is_over() and @trees.chains.is_reached(@first_unreached) { @first_unreached += 1 }
+  @next_root = @first_unreached
+  @trees.chains.latest_tree.size
 }
 
 pub type Relation =
@@ -49,145 +107,31 @@ pub fn relate(measures: World, first: Measure, second: Measure) -> Relation {
 
   if measures.groups.of_measure[first] != measures.groups.of_measure[second] { return :unrelated }
 
-  links = Network.new(measures.names.count(), measures.statements)
-  Relation.between(
-    tightest(measures, links, first, second),
-    tightest(measures, links, second, first),
-  ) catch impossible {
-    :conflicting(finding.of_loop(measures.statements, impossible.steps))
-  }
-}
-
-data ImpossibleLoop { steps: List<Step> }
-
-// The two measures have to be related.
-fn tightest(measures: World, links: Network, start: Measure, end: Measure) -> Finding {
-  claim if succeeds { result.is_bound(measures.statements, start, end) }
-
-  var search = Search.new(measures)
-  if search.explore(links, start) is some(steps) { fail ImpossibleLoop { steps } }
-  finding.of_chain(measures.statements, start, end, search.chains.steps_between(start, end))
-}
-
-type Search {
-  statements: read Ledger,
-  chains: Forest,
-  // The measures whose edges have yet to be tried with their present chains.
-  queue: Deque<Measure> = Deque(),
-  // Those that wait until the queue is empty, when no measure is detached. A close call with a
-  // detached measure has to. So does a newly reached one, so that a loop near the root closes
-  // before the whole world is explored.
-  postponed: Deque<Measure> = Deque(),
-  is_queued: List<Bool>,     // for each measure, whether it's in either queue
-  is_set_aside: List<Bool>,  // for each statement, whether it's in a loop that was found
-}
-
-fn Search.new(measures: World) -> Search {
-  Search {
-    statements: measures.statements,
-    chains: Forest.new(measures.names.count(), measures.statements),
-    is_queued: List.filled(measures.names.count(), false),
-    is_set_aside: List.filled(measures.statements.count(), false),
-  }
-}
-
-// Grows a tree from `root` until no chain in it can be bettered, or returns an impossible loop.
-fn Search.explore(edit self, links: Network, root: Measure) -> List<Step>? {
-  @chains.add_root(root)
-  @enqueue(root)
-  while @dequeue() is some(measure) {
-    if @try_edges(links, measure) is some(steps) { return steps }
+  (there, back) = best_chains(measures, first, second) catch impossible {
+    return :conflicting(finding.of_loop(measures.statements, impossible.steps))
   }
 
-  none
+  :between(
+    finding.of_chain(measures.statements, first, second, there),
+    finding.of_chain(measures.statements, second, first, back),
+  )
 }
 
-// Drops the tree that met this loop, and leaves the loop's statements out of later ones.
-fn Search.set_aside(edit self, steps: [Step]) {
-  for step in steps { @is_set_aside[step.statement] = true }
-  while @dequeue() is not none {}
-  @chains.remove_latest_tree()
+// The best chain each way between two measures of one group.
+fn best_chains(measures: World, first: Measure, second: Measure) -> (List<Step>, List<Step>) {
+  group = measures.groups.of_measure[first]
+  Regions { all, node_of } = regions.of(measures.statements, measures.groups, [group])
+  facts = Facts { statements: measures.statements, sizes: measures.sizes, node_of }
+  links = Network.new(facts, all[0])
+  (start, end) = (node_of[first], node_of[second])
+  parallel.both_complete(
+    () => best_chain(facts, links, start, end),
+    () => best_chain(facts, links, end, start),
+  )
 }
 
-fn Search.enqueue(edit self, measure: Measure) {
-  if @is_queued[measure] { return }
-  @is_queued[measure] = true
-  @queue.push_back(measure)
-}
-
-fn Search.postpone(edit self, measure: Measure) {
-  if @is_queued[measure] { return }
-  @is_queued[measure] = true
-  @postponed.push_back(measure)
-}
-
-fn Search.dequeue(edit self) -> Measure? {
-  measure = try (@queue.pop_front() else @postponed.pop_front())
-  @is_queued[measure] = false
-  measure
-}
-
-// Offers the chain to `start` to each of its neighbors. Returns an impossible loop if one closes.
-fn Search.try_edges(edit self, links: Network, start: Measure) -> List<Step>? {
-  node = @chains.nodes[start]
-  if node.state != :attached { return none }
-
-  for edge in links.edges_from(start) {
-    if @is_set_aside[edge.step.statement] { continue }
-
-    // Going there and back by one statement never helps, and would often be a close call.
-    if node.depth > 0 and edge.step == node.step.reversed() { continue }
-
-    match @judge(edge, node.log.plus(edge.log)) {
-      :no_better => {}
-      :undecided => @postpone(start)
-      :better => if @improve(start, edge) is some(steps) { return steps }
-    }
-  }
-
-  none
-}
-
-// Gives the edge's end its better chain. Returns an impossible loop if one closes.
-fn Search.improve(edit self, first_start: Measure, first_edge: Edge) -> List<Step>? {
-  var start = first_start, edge = first_edge
-  loop {
-    former = @chains.nodes[edge.end]
-    if former.state == :attached and @chains.is_on_chain(edge.end, start) {
-      return @chains.steps_between(edge.end, start) + [edge.step]
-    }
-
-    @chains.attach(start, edge.step, edge.end, @chains.nodes[start].log.plus(edge.log))
-    if former.state == :unreached { @postpone(edge.end) } else { @enqueue(edge.end) }
-
-    // An exact statement passes the whole gain back to the former parent, however small it is.
-    // Leaving that to `judge` would cost a close call at every step of a long loop.
-    if former.state != :attached
-        or not @statements.statement(former.step.statement).range.is_exact() {
-      return none
-    }
-
-    start = edge.end
-    edge = Edge.new(@statements, former.step.reversed())
-  }
-}
-
-type Verdict = better | no_better | undecided
-
-// Compares a chain that ends with `edge`, and whose logarithm is `log`, with the best so far.
-fn Search.judge(edit self, edge: Edge, log: Bounds) -> Verdict {
-  holder = @chains.nodes[edge.end]
-  if holder.state == :unreached { return :better }
-
-  // With the same last step, it's better just if the part before that step has been bettered.
-  if holder.depth > 0 and holder.step == edge.step {
-    return if holder.state == :detached { :better } else { :no_better }
-  }
-
-  match log.compare(holder.log) {
-    :less => :better
-    :not_less => :no_better
-    :too_close if holder.state == :detached => :undecided
-    :too_close => if @chains.is_exactly_better(edge.step) { :better } else { :no_better }
-  }
+fn best_chain(facts: Facts, links: Network, start: Node, end: Node) -> List<Step> {
+  var tree = Explorer.new(links)
+  tree.explore(facts, links, start)
+  tree.chains.steps_between(links, start, end)
 }

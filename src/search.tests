@@ -94,6 +94,11 @@ test "the loops and chains are the very ones that the plain search finds" {
   }
 }
 
+test "they're the same in larger worlds too" {
+  first_seed = 40 * each(0..10)
+  for seed in first_seed..first_seed + 40 { expect_as_plain(samples.shared_world(seed)) }
+}
+
 fn blamed(text: Str) -> List<List<u32>> {
   contradictions(samples.parse(text)).map(found => found.indexes)
 }

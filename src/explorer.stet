@@ -1,0 +1,204 @@
+// Grows a tree of the chains with the smallest products, or meets a loop whose product is below 1.
+//
+// This is Bellman-Ford with Tarjan's subtree disassembly, which notices an impossible loop as soon
+// as it closes: a measure is offered a better chain that passes through itself.
+//
+// The order in which edges are tried decides which loops and chains get printed, and the tests hold
+// it to that of plain/search.tests.
+import hint
+import masks
+import ./evidence { Step }
+import ./forest { Forest, Stem }
+import ./network { Edge, Facts, Link, Network }
+import ./regions { Node }
+
+// Up to this depth, it's cheap to look for a loop before detaching anything.
+const shallow_depth = 32
+
+// A node that waits until this many of the tree's nodes have had their first turn.
+data Postponed { node: Node, first_turns: Size }
+
+// A node whose edges have yet to be tried with its present chain waits in one of three lines.
+// - One that's had a turn before is in `queue`, which goes first.
+// - A newly reached one waits in the forest's `latest_tree`, so that a loop near the root closes
+//   before the whole world is explored.
+// - One that's had a close call with a detached node is postponed, and takes its turn among the new
+//   ones. The queue is empty then, so no node is detached.
+pub type Explorer {
+  pub readonly chains: Forest,
+  queue: Deque<Node> = Deque(),
+  first_turns: Size = 0,
+  postponed: Deque<Postponed> = Deque(),
+}
+
+pub data ImpossibleLoop { steps: List<Step> }
+
+pub fn Explorer.new(links: Network) -> Explorer {
+  Explorer { chains: Forest.new(links.node_count()) }
+}
+
+// Grows a tree from `root` until no chain in it can be bettered, or fails with an impossible loop.
+pub simd fn Explorer.explore(edit self, facts: Facts, links: Network, root: Node) {
+  @chains.add_root(root)
+  @first_turns = 0
+  while @next_turn(links) is some(node) {
+    @chains.set_tried(node, true)
+    if @chains.is_attached(node) { @try_edges(facts, links, node) }
+  }
+}
+
+// Drops the tree that met a loop.
+pub fn Explorer.abandon_tree(edit self) {
+  @queue.clear()
+  @postponed.clear()
+  @chains.remove_latest_tree()
+}
+
+inline fn Explorer.next_turn(edit self, links: Network) -> Node? {
+  if @queue.pop_front() is some(node) {
+    if @queue.get(2) is some(later) { @prefetch(links, later) }
+    return node
+  }
+
+  if @postponed.first() is some(waiting) and waiting.first_turns == @first_turns {
+    return @postponed.pop_front()?.node
+  }
+
+  node = try @chains.latest_tree.get(@first_turns)
+  @first_turns += 1
+  if @chains.latest_tree.get(@first_turns + 2) is some(later) { @prefetch(links, later) }
+  node
+}
+
+inline fn Explorer.prefetch(self, links: Network, node: Node) {
+  @chains.tips.prefetch(node)
+  for line in 0..3 { links.edges.prefetch(Int(links.starts[node]) + 8 * line) }
+}
+
+// Offers the chain to `start` to each of its neighbors.
+inline fn Explorer.try_edges(edit self, facts: Facts, links: Network, start: Node) {
+  stem = @chains.stem(start)
+  end = Int(links.starts[start + 1])
+  for first in Int(links.starts[start])..end by 64 {
+    block = links.edges[first..min(first + 64, end)]
+    var promising = @chains.find_promising(stem, block)
+    while promising != 0 {
+      at = masks.first_set_bit(promising)
+      (link, edge) = (Link(first + at), network.unpack(block[at]))
+      if @chains.is_simple_gain(stem, edge) {
+        @enqueue(edge.end)
+        @chains.attach(stem, link, edge)
+      } else if @try_with_care(facts, links, start, link) {
+        // Nodes may have been detached, so the rest of the block has to be judged afresh.
+        promising = (u64.max_value() >> (64 - block.size)) >> at << at
+      }
+
+      promising = masks.clear_first_set_bit(promising)
+    }
+  }
+}
+
+// Call it just before the node gets a better chain.
+inline fn Explorer.enqueue(edit self, node: Node) {
+  if @chains.is_tried(node) { @queue.push_back(node) }
+}
+
+// Returns whether the link was a gain.
+fn Explorer.try_with_care(
+  edit self,
+  facts: Facts,
+  links: Network,
+  start: Node,
+  link: Link,
+) -> Bool {
+  hint.no_inline()
+  (stem, edge) = (@chains.stem(start), links.edge(facts, link))
+  verdict = @judge(facts, links, stem, link, edge)
+  if verdict == :better { @improve(facts, links, stem, link, edge) }
+  if verdict == :undecided and @chains.is_tried(start) {
+    @chains.set_tried(start, false)
+    @postponed.push_back(Postponed { node: start, first_turns: @chains.latest_tree.size })
+  }
+
+  verdict == :better
+}
+
+type Verdict = better | no_better | undecided
+
+// Compares the stem's chain and one more edge with the best chain so far.
+fn Explorer.judge(
+  edit self,
+  facts: Facts,
+  links: Network,
+  stem: Stem,
+  link: Link,
+  edge: Edge,
+) -> Verdict {
+  if edge.end == regions.nowhere { return :no_better }
+  if not @chains.is_reached(edge.end) { return :better }
+
+  // With the same last step, it's better just if the part before that step has been bettered.
+  (holder, is_detached) = (@chains.tips[edge.end], not @chains.is_attached(edge.end))
+  if holder.link == link {
+    return if is_detached { :better } else { :no_better }
+  }
+
+  match stem.log_with(edge).compare(@chains.log(edge.end)) {
+    :less => return :better
+    :not_less => return :no_better
+    :too_close => if is_detached { return :undecided }
+  }
+
+  if holder.anchor == stem.anchor and edge.traits & network.fits != 0 { return :no_better }
+
+  // Going there and back by one statement never helps.
+  own = @chains.tips[stem.node]
+  if own.depth > 0
+      and own.parent == edge.end
+      and links.step(own.link) == links.step(link).reversed() {
+    return :no_better
+  }
+
+  if @chains.is_exactly_better(facts, links, stem.node, link) { :better } else { :no_better }
+}
+
+// Gives the edge's end its better chain, or fails with the impossible loop that it closes.
+fn Explorer.improve(edit self, facts: Facts, links: Network, stem: Stem, link: Link, edge: Edge) {
+  // An exact statement passes the whole gain back to the former parent, however small it is.
+  // Leaving that to `judge` would cost a close call at every step of a long loop.
+  var top = edge.end, steps_back = List<Step>()
+  while @chains.ends_exactly(top) {
+    steps_back.push(links.step(@chains.tips[top].link).reversed())
+    top = @chains.tips[top].parent
+  }
+
+  // There's a loop if the gain reaches the stem's own chain.
+  if @chains.is_attached(top) {
+    is_shallow = @chains.tips[top].depth <= stem.depth <= shallow_depth
+    if is_shallow and @chains.fork_of(top, stem.node) == top {
+      fail @loop_of(links, stem, link, edge)
+    }
+
+    @chains.detach(facts, links, top)
+    if not @chains.is_attached(stem.node) { fail @loop_of(links, stem, link, edge) }
+  }
+
+  @enqueue(edge.end)
+  @chains.attach(stem, link, edge)
+  var gainer = edge.end
+  for step in steps_back {
+    link_back = links.find(gainer, step)
+    edge_back = links.edge(facts, link_back)
+    @enqueue(edge_back.end)
+    @chains.pass_back(@chains.stem(gainer), link_back, edge_back)
+    gainer = edge_back.end
+  }
+}
+
+fn Explorer.loop_of(self, links: Network, stem: Stem, link: Link, edge: Edge) -> ImpossibleLoop {
+  fork = @chains.fork_of(stem.node, edge.end)
+  back = @chains.steps_between(links, fork, edge.end).reversed().map(step => step.reversed())
+  ImpossibleLoop {
+    steps: @chains.steps_between(links, fork, stem.node) + [links.step(link)] + back,
+  }
+}

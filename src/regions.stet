@@ -1,0 +1,46 @@
+// Shares groups of measures out among regions, which can be searched side by side.
+import parallel
+import ./groups { Group, Groups }
+import ./ledger { Ledger }
+
+pub const max_regions = 16
+
+// A region's measures are numbered in order, from `first_node`. The two nodes before that stand for
+// the end of an edge that's been set aside, and of one that's too large to be packed.
+pub type Node = u32
+pub const nowhere: Node = 0
+pub const elsewhere: Node = 1
+pub const first_node: Node = 2
+
+// `statements` has the positions of the region's rows in each page of the ledger.
+pub data Region { node_count: Size = first_node, statements: List<List<u32>> = [] }
+
+// `node_of` means nothing for a measure that's in no region.
+pub data Regions { all: List<Region>, node_of: List<Node> }
+
+pub fn of(statements: Ledger, linked: Groups, wanted: [Group]) -> Regions {
+  count = min(wanted.size, max_regions)
+  var region_of_group = List.filled(linked.count, u8(count))
+  for at, group in wanted { region_of_group[group] = u8(at % count) }
+  region_of = linked.of_measure.map(group => region_of_group[group])
+
+  var all = List.filled(count, Region {}), node_of = List.filled(region_of.size, Node(0))
+  for measure, number in region_of {
+    edit region = all.get(number) else continue
+    node_of[measure] = Node(region.node_count)
+    region.node_count += 1
+  }
+
+  sorted_pages = parallel.map(statements.pages, page => {
+    var lists = List.filled(count + 1, List<u32>())
+    for at, row in page.rows { lists[region_of[row.left]].push(u32(at)) }
+    lists.truncate(count)
+    lists
+  })
+
+  for lists in take sorted_pages {
+    for number, rows in take lists { all[number].statements.push(rows) }
+  }
+
+  Regions { all, node_of }
+}
