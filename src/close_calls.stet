@@ -8,6 +8,9 @@ import ./ratio { Ratio }
 // every whole product instead would take quadratic memory on a long chain.
 const shortcut_bits = 1024
 
+// Chains of up to this many steps aren't worth estimating, as most of their close calls are ties.
+const short_chain = 8
+
 // The exact product of the steps from an ancestor down to a node.
 data Shortcut { ancestor: Node, factor: Ratio }
 
@@ -35,9 +38,11 @@ pub fn Forest.is_exactly_better(
     }
   }
 
-  offer = @estimate(facts, links, challenger).times(leading.of(factor))
-  comparison = offer.compare(@estimate(facts, links, holder))
-  if comparison != :too_close { return comparison == :less }
+  if max(@tips[challenger].depth, @tips[holder].depth) > short_chain {
+    offer = @estimate(facts, links, challenger).times(leading.of(factor))
+    comparison = offer.compare(@estimate(facts, links, holder))
+    if comparison != :too_close { return comparison == :less }
+  }
 
   @fill_shortcuts(facts, links, challenger)
   @fill_shortcuts(facts, links, holder)

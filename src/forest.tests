@@ -8,8 +8,8 @@ fn node(measure: Int) -> Node { regions.first_node + Node(measure) }
 fn with_tree(text: Str, count: Int, look: fn(edit Forest, Facts, Network)) {
   measures = samples.parse(text)
   found = regions.of(measures.statements, measures.groups, [0])
-  facts = Facts { statements: measures.statements, sizes: measures.sizes, node_of: found.node_of }
-  links = Network.new(facts, found.all[0])
+  facts = Facts { statements: measures.statements, node_of: found.node_of }
+  links = Network.new(facts, measures.sizes, found.all[0])
   var forest = Forest.new(links.node_count())
   forest.add_root(node(0))
   for index in 0..count { forest.follow(facts, links, index) }

@@ -2,6 +2,7 @@
 import parallel
 import ./groups { Group, Groups }
 import ./ledger { Ledger }
+import ./statement { Measure }
 
 pub const max_regions = 16
 
@@ -12,8 +13,12 @@ pub const nowhere: Node = 0
 pub const elsewhere: Node = 1
 pub const first_node: Node = 2
 
-// `statements` has the positions of the region's rows in each page of the ledger.
-pub data Region { node_count: Size = first_node, statements: List<List<u32>> = [] }
+// `measures` has each node's measure, and `statements` has the positions of the region's rows in
+// each page of the ledger.
+pub data Region {
+  measures: List<Measure> = List.filled(first_node, Measure(0)),
+  statements: List<List<u32>> = [],
+}
 
 // `node_of` means nothing for a measure that's in no region.
 pub data Regions { all: List<Region>, node_of: List<Node> }
@@ -27,8 +32,8 @@ pub fn of(statements: Ledger, linked: Groups, wanted: [Group]) -> Regions {
   var all = List.filled(count, Region {}), node_of = List.filled(region_of.size, Node(0))
   for measure, number in region_of {
     edit region = all.get(number) else continue
-    node_of[measure] = Node(region.node_count)
-    region.node_count += 1
+    node_of[measure] = Node(region.measures.size)
+    region.measures.push(Measure(measure))
   }
 
   sorted_pages = parallel.map(statements.pages, page => {

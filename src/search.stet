@@ -6,6 +6,7 @@ import ./finding { Finding }
 import ./groups { Group }
 import ./network { Facts, Network }
 import ./regions { Node, Region, Regions }
+import ./sizes { Sizes }
 import ./statement { Measure }
 import ./world { World }
 
@@ -20,8 +21,7 @@ pub fn contradictions(measures: World) -> List<Finding> {
 
   wanted = List.filled_by(measures.groups.count, group => Group(group))
   Regions { all, node_of } = regions.of(measures.statements, measures.groups, wanted)
-  var loops =
-    all_loops(Facts { statements: measures.statements, sizes: measures.sizes, node_of }, all)
+  var loops = all_loops(Facts { statements: measures.statements, node_of }, measures.sizes, all)
   loops.sort_by_int(steps => steps[finding.find_earliest(steps)].statement)
   loops.map(steps => finding.of_loop(measures.statements, steps))
 }
@@ -29,7 +29,7 @@ pub fn contradictions(measures: World) -> List<Finding> {
 type Job = unstarted(Region) | started(Hunt)
 data Agenda { jobs: Deque<Job> = Deque(), loops: List<List<Step>> = [] }
 
-fn all_loops(facts: Facts, take all: List<Region>) -> List<List<Step>> {
+fn all_loops(facts: Facts, sizes: Sizes, take all: List<Region>) -> List<List<Step>> {
   var agenda = Agenda {}
   for region in take all { agenda.jobs.push_back(:unstarted(region)) }
   parallel.work_through(
@@ -38,7 +38,7 @@ fn all_loops(facts: Facts, take all: List<Region>) -> List<List<Step>> {
     next: (edit plan) => plan.jobs.pop_front(),
     run: (take job) => {
       var hunt = match take job {
-        :unstarted(region) => Hunt.new(Network.new(facts, region))
+        :unstarted(region) => Hunt.new(Network.new(facts, sizes, region))
         :started(resumed) => resumed
       }
 
@@ -121,8 +121,8 @@ pub fn relate(measures: World, first: Measure, second: Measure) -> Relation {
 fn best_chains(measures: World, first: Measure, second: Measure) -> (List<Step>, List<Step>) {
   group = measures.groups.of_measure[first]
   Regions { all, node_of } = regions.of(measures.statements, measures.groups, [group])
-  facts = Facts { statements: measures.statements, sizes: measures.sizes, node_of }
-  links = Network.new(facts, all[0])
+  facts = Facts { statements: measures.statements, node_of }
+  links = Network.new(facts, measures.sizes, all[0])
   (start, end) = (node_of[first], node_of[second])
   parallel.both_complete(
     () => best_chain(facts, links, start, end),

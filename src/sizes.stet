@@ -107,6 +107,20 @@ pub fn Sizes.learn(edit self, rows: [Row], positions: [u32]) {
   }
 }
 
+// The sizes of just these measures, which are numbered by their positions. It can't learn any more.
+pub fn Sizes.select(self, measures: [Measure]) -> Sizes {
+  Sizes { members: measures.map(measure => @members[measure]) }
+}
+
+// Resizes the left measure of an exact row to fit it, and returns whether that could be done. Other
+// statements about that measure may no longer fit.
+pub fn Sizes.adopt(edit self, row: Row) -> Bool {
+  host = @members[row.right]
+  size = host.size.times(Fraction { top: row.low_top, bottom: row.low_bottom }) else return false
+  @members[row.left] = Member { class: host.class, size }
+  true
+}
+
 fn is_plainly_exact(row: Row) -> Bool {
   (row.low_top == row.high_top) & (row.low_bottom == row.high_bottom) & (not row.is_outsize())
 }
