@@ -12,6 +12,8 @@ import ./forest { Forest, Stem }
 import ./network { Edge, Facts, Link, Network }
 import ./regions { Node }
 
+const lead = 3  // how many turns ahead memory is asked for
+
 // Up to this depth, it's cheap to look for a loop before detaching anything.
 const shallow_depth = 32
 
@@ -19,17 +21,12 @@ const shallow_depth = 32
 data Postponed { node: Node, first_turns: Size }
 
 // A node whose edges have yet to be tried with its present chain waits in one of three lines.
-// - One that's had a turn before is in `queue`, which goes first.
+// - One that's had a turn before is in the forest's `bettered`, which goes first.
 // - A newly reached one waits in the forest's `latest_tree`, so that a loop near the root closes
 //   before the whole world is explored.
 // - One that's had a close call with a detached node is postponed, and takes its turn among the new
-//   ones. The queue is empty then, so no node is detached.
-pub type Explorer {
-  pub readonly chains: Forest,
-  queue: Deque<Node> = Deque(),
-  first_turns: Size = 0,
-  postponed: Deque<Postponed> = Deque(),
-}
+//   ones. The first line is empty then, so no node is detached.
+pub type Explorer { pub readonly chains: Forest, postponed: Deque<Postponed> = Deque() }
 
 pub data ImpossibleLoop { steps: List<Step> }
 
@@ -40,7 +37,6 @@ pub fn Explorer.new(links: Network) -> Explorer {
 // Grows a tree from `root` until no chain in it can be bettered, or fails with an impossible loop.
 pub simd fn Explorer.explore(edit self, facts: Facts, links: Network, root: Node) {
   @chains.add_root(root)
-  @first_turns = 0
   while @next_turn(links) is some(node) {
     @chains.set_tried(node, true)
     if @chains.is_attached(node) { @try_edges(facts, links, node) }
@@ -49,25 +45,22 @@ pub simd fn Explorer.explore(edit self, facts: Facts, links: Network, root: Node
 
 // Drops the tree that met a loop.
 pub fn Explorer.abandon_tree(edit self) {
-  @queue.clear()
   @postponed.clear()
   @chains.remove_latest_tree()
 }
 
 inline fn Explorer.next_turn(edit self, links: Network) -> Node? {
-  if @queue.pop_front() is some(node) {
-    if @queue.get(2) is some(later) { @prefetch(links, later) }
+  if @chains.bettered.serve() is some(node) {
+    if @chains.bettered.peek(lead) is some(later) { @prefetch(links, later) }
     return node
   }
 
-  if @postponed.first() is some(waiting) and waiting.first_turns == @first_turns {
+  if @postponed.first() is some(waiting) and waiting.first_turns == @chains.latest_tree.served {
     return @postponed.pop_front()?.node
   }
 
-  node = try @chains.latest_tree.get(@first_turns)
-  @first_turns += 1
-  if @chains.latest_tree.get(@first_turns + 2) is some(later) { @prefetch(links, later) }
-  node
+  if @chains.latest_tree.peek(lead) is some(later) { @prefetch(links, later) }
+  @chains.latest_tree.serve()
 }
 
 inline fn Explorer.prefetch(self, links: Network, node: Node) {
@@ -79,28 +72,30 @@ inline fn Explorer.prefetch(self, links: Network, node: Node) {
 inline fn Explorer.try_edges(edit self, facts: Facts, links: Network, start: Node) {
   stem = @chains.stem(start)
   end = Int(links.starts[start + 1])
-  for first in Int(links.starts[start])..end by 64 {
-    block = links.edges[first..min(first + 64, end)]
-    var promising = @chains.find_promising(stem, block)
-    while promising != 0 {
-      at = masks.first_set_bit(promising)
-      (link, edge) = (Link(first + at), network.unpack(block[at]))
-      if @chains.is_simple_gain(stem, edge) {
-        @enqueue(edge.end)
-        @chains.attach(stem, link, edge)
-      } else if @try_with_care(facts, links, start, link) {
-        // Nodes may have been detached, so the rest of the block has to be judged afresh.
-        promising = (u64.max_value() >> (64 - block.size)) >> at << at
-      }
-
-      promising = masks.clear_first_set_bit(promising)
+  var first = Int(links.starts[start])
+  while first < end {
+    var next = min(first + 64, end), promising = u64(0)
+    for row in first..next by network.row_size {
+      promising |= @chains.find_promising(stem, links.edges[row..row + network.row_size])
+        <<% (row - first)
     }
-  }
-}
 
-// Call it just before the node gets a better chain.
-inline fn Explorer.enqueue(edit self, node: Node) {
-  if @chains.is_tried(node) { @queue.push_back(node) }
+    promising &= u64.max_value() >> (64 - (next - first))
+    while promising != 0 {
+      promising = @chains.take_simple_gains(stem, Link(first), links.edges[first..], promising)
+      if promising == 0 { break }
+
+      link = Link(first + masks.first_set_bit(promising))
+      promising = masks.clear_first_set_bit(promising)
+      if @try_with_care(facts, links, start, link) {
+        // Nodes may have been detached, so the later edges have to be looked at afresh.
+        next = Int(link) + 1
+        break
+      }
+    }
+
+    first = next
+  }
 }
 
 // Returns whether the link was a gain.
@@ -117,7 +112,7 @@ fn Explorer.try_with_care(
   if verdict == :better { @improve(facts, links, stem, link, edge) }
   if verdict == :undecided and @chains.is_tried(start) {
     @chains.set_tried(start, false)
-    @postponed.push_back(Postponed { node: start, first_turns: @chains.latest_tree.size })
+    @postponed.push_back(Postponed { node: start, first_turns: @chains.latest_tree.joined })
   }
 
   verdict == :better
@@ -166,10 +161,11 @@ fn Explorer.judge(
 fn Explorer.improve(edit self, facts: Facts, links: Network, stem: Stem, link: Link, edge: Edge) {
   // An exact statement passes the whole gain back to the former parent, however small it is.
   // Leaving that to `judge` would cost a close call at every step of a long loop.
-  var top = edge.end, steps_back = List<Step>()
+  var top = edge.end, links_back = List<Link>()
   while @chains.ends_exactly(top) {
-    steps_back.push(links.step(@chains.tips[top].link).reversed())
-    top = @chains.tips[top].parent
+    tip = @chains.tips[top]
+    links_back.push(links.reverse(tip.link, tip.parent, top))
+    top = tip.parent
   }
 
   // There's a loop if the gain reaches the stem's own chain.
@@ -183,13 +179,10 @@ fn Explorer.improve(edit self, facts: Facts, links: Network, stem: Stem, link: L
     if not @chains.is_attached(stem.node) { fail @loop_of(links, stem, link, edge) }
   }
 
-  @enqueue(edge.end)
   @chains.attach(stem, link, edge)
   var gainer = edge.end
-  for step in steps_back {
-    link_back = links.find(gainer, step)
+  for link_back in links_back {
     edge_back = links.edge(facts, link_back)
-    @enqueue(edge_back.end)
     @chains.pass_back(@chains.stem(gainer), link_back, edge_back)
     gainer = edge_back.end
   }

@@ -4,7 +4,11 @@
 // its chain's logarithm. Exact products are only worked out when a close call asks for them.
 part close_calls
 
+import hint
+import masks
+import cpu/simd
 import ./evidence { Step }
+import ./line { Line }
 import ./logarithm { Bounds }
 import ./network { Edge, Facts, Link, Network, Packed }
 import ./regions { Node }
@@ -32,24 +36,33 @@ const no_link: Link = 0xffff_ffff
 // those.
 pub data Tip { link: Link = no_link, parent: Node = 0, depth: u32 = 0, anchor: Node = 0 }
 
+// It would take over 20 GB to write down a product beyond this.
+type Log = Int where -(1 << 60) <= it <= 1 << 60
+
 // A chain that's about to be extended, with the low bound on its logarithm.
-pub data Stem { node: Node, log: Int, depth: u32, anchor: Node, is_anchored_at_root: Bool }
+pub data Stem { node: Node, log: Log, depth: u32, anchor: Node, is_anchored_at_root: Bool }
 
 pub type Forest {
   bars: List<Int>,
   marks: List<u8>,
   pub readonly tips: List<Tip>,
-  pub readonly latest_tree: List<Node> = [],  // in the order that they were reached
-  max_depth: u32 = 0,                         // no chain in that tree is longer
+  pub latest_tree: Line,  // its nodes, in the order that they were reached
+  pub bettered: Line,     // the nodes that have found a better chain since their edges were tried
+  max_depth: u32 = 0,     // no chain in the latest tree is longer
+  has_earlier_trees: Bool = false,
+  children: List<u32>,  // for a node that has some, a bit for each link to one, modulo 32
   passed_back: Map<Node, Node> = Map(),
   products: Products = Products {},
-}
+} where marks.size == bars.size and tips.size == bars.size
 
 pub fn Forest.new(node_count: Size) -> Forest {
   var forest = Forest {
     bars: List.filled(node_count, unreached_bar),
     marks: List.filled(node_count, u8(0)),
     tips: List.filled(node_count, Tip {}),
+    children: List.filled(node_count, u32(0)),
+    latest_tree: Line.new(node_count),
+    bettered: Line.new(node_count),
   }
 
   // No edge to the first looks like a gain. Every edge to the second does, but not a simple one.
@@ -78,7 +91,7 @@ fn Forest.is_marked(self, node: Node, marks: u8) -> Bool { @marks[node] & marks 
 
 pub fn Forest.log(self, node: Node) -> Bounds {
   high = @bars[node] >> 1
-  Bounds { low: high - logarithm.step_width * @tips[node].depth, high }
+  Bounds { low: high - logarithm.step_width * Int(@tips[node].depth), high }
 }
 
 pub inline fn Forest.stem(edit self, node: Node) -> Stem {
@@ -96,43 +109,82 @@ pub fn Forest.add_root(edit self, root: Node) {
   require not @is_reached(root)
 
   (@bars[root], @tips[root], @max_depth) = (1, Tip { anchor: root }, 0)
+  if @latest_tree.joined > 0 { @has_earlier_trees = true }
   @latest_tree.clear()
-  @latest_tree.push(root)
+  @latest_tree.join_if(true, root)
 }
 
 pub fn Forest.remove_latest_tree(edit self) {
-  for node in @latest_tree { (@bars[node], @marks[node]) = (unreached_bar, 0) }
+  if @has_earlier_trees or 8 * @latest_tree.joined < @bars.size {
+    for node in @latest_tree.all() { (@bars[node], @marks[node]) = (unreached_bar, 0) }
+  } else {
+    @bars[regions.first_node..].fill(unreached_bar)
+    @marks[regions.first_node..].fill(0)
+  }
+
+  @bettered.clear()
   @latest_tree.clear()
 }
 
 // A bit for each edge, which is clear if the edge is surely no gain: either the logarithms say so,
 // or both chains are as the sizes have them and the edge fits those.
 pub inline fn Forest.find_promising(self, stem: Stem, edges: [Packed]) -> u64 {
-  require edges.size <= 64
+  require edges.size == network.row_size
 
+  simd.enable_gathers()
   (bars, trusted) = (@bars[..], network.fits * Int(stem.is_anchored_at_root))
-  var promising = u64(0)
-  for packed in reverse edges {
-    edge = network.unpack(packed)
-    bar = bars[edge.end]
-    is_promising = (stem.log + edge.log < bar >> 1) & (bar & packed & trusted == 0)
-    promising = (promising <<% 1) | u64(is_promising)
+  var ends = [0; network.row_size], held = [0; network.row_size], promising = u64(0)
+  for k in 0..network.row_size { ends[k] = network.end_of(edges[k]) }
+  for k in 0..network.row_size { held[k] = bars[ends[k]] }
+  for k in 0..network.row_size {
+    is_promising =
+      (stem.log < (held[k] >> 1) - network.log_of(edges[k])) & (held[k] & edges[k] & trusted == 0)
+    promising |= if is_promising { u64(1) << k } else { 0 }
   }
 
   promising
 }
 
-// Whether the logarithms show that the edge is a gain, and taking it would affect no other node.
-pub inline fn Forest.is_simple_gain(self, stem: Stem, edge: Edge) -> Bool {
-  stem.log_with(edge).high + logarithm.step_width * @max_depth < @bars[edge.end] >> 1
-    and not @is_marked(edge.end, has_children | has_passed_back | ends_exactly)
-    and edge.end != stem.node
+// Takes the promising edges in order, for as long as the logarithms show that each is a gain, and
+// it affects no node but its end. Returns the bits of those that are left.
+pub simd fn Forest.take_simple_gains(
+  edit self,
+  stem: Stem,
+  first: Link,
+  edges: [Packed],
+  promising: u64,
+) -> u64 {
+  hint.no_inline()
+  worst_log = stem.log + logarithm.step_width * (Int(stem.depth) + 1 + @max_depth)
+  var left = promising
+  while left != 0 {
+    at = masks.first_set_bit(left)
+    edge = network.unpack(edges[at])
+    if worst_log + edge.log >= @bars[edge.end] >> 1 or edge.end == stem.node { break }
+    if @is_marked(edge.end, has_children | has_passed_back | ends_exactly) { break }
+
+    @extend(stem, first + Link(at), edge)
+    left = masks.clear_first_set_bit(left)
+  }
+
+  taken = promising ^ left
+  if taken != 0 {
+    @add_children(stem.node, first, u32.wrap(taken | (taken >> 32)))
+  }
+
+  left
 }
 
 // Gives the edge's end the stem's chain and one more step. Nothing is attached below that end.
-pub inline fn Forest.attach(edit self, stem: Stem, link: Link, edge: Edge) {
+pub fn Forest.attach(edit self, stem: Stem, link: Link, edge: Edge) {
   @extend(stem, link, edge)
-  @marks[stem.node] |= has_children
+  @add_children(stem.node, link, 1)
+}
+
+inline fn Forest.add_children(edit self, node: Node, first: Link, links: u32) {
+  former = @children[node] * u32(@is_marked(node, has_children))
+  @children[node] = former | links.rotate_left(first % 32)
+  @marks[node] |= has_children
 }
 
 // The same, for the one child that a node may gain before its edges are tried. Remembering that
@@ -144,7 +196,8 @@ pub fn Forest.pass_back(edit self, stem: Stem, link: Link, edge: Edge) {
 }
 
 inline fn Forest.extend(edit self, stem: Stem, link: Link, edge: Edge) {
-  if not @is_reached(edge.end) { @latest_tree.push(edge.end) }
+  @latest_tree.join_if(not @is_reached(edge.end), edge.end)
+  @bettered.join_if(@is_tried(edge.end), edge.end)
   is_tight = edge.traits & network.tight != 0
   anchor = edge.end ^ ((edge.end ^ stem.anchor) * u32(is_tight))  // without a branch
   @tips[edge.end] = Tip { link, parent: stem.node, depth: stem.depth + 1, anchor }
@@ -166,9 +219,15 @@ pub fn Forest.detach(edit self, facts: Facts, links: Network, top: Node) {
     }
 
     if marks & has_children == 0 { continue }
-    for link in links.starts[node]..links.starts[node + 1] {
-      end = links.edge(facts, link).end
-      if @tips[end].link == link and @is_reached(end) { waiting.push(end) }
+    (first, last) = (Int(links.starts[node]), Int(links.starts[node + 1]))
+    var offsets = u64(@children[node].rotate_right(first % 32))
+    while offsets != 0 {
+      for link in first + masks.first_set_bit(offsets)..last by 32 {
+        end = links.edge(facts, Link(link)).end
+        if @tips[end].link == link and @is_reached(end) { waiting.push(end) }
+      }
+
+      offsets = masks.clear_first_set_bit(offsets)
     }
   }
 }

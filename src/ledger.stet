@@ -18,20 +18,6 @@ pub data Row {
 
 pub fn Row.is_outsize(self) -> Bool { @low_top == 0 }
 
-// The same statement, with its sides swapped unless `is_forward`. The row mustn't be outsize.
-pub inline fn Row.turned(self, is_forward: Bool) -> Row {
-  (left, right) = in_order(@left, @right, is_forward)
-  (low_top, high_bottom) = in_order(@low_top, @high_bottom, is_forward)
-  (high_top, low_bottom) = in_order(@high_top, @low_bottom, is_forward)
-  Row { left, right, low_top, low_bottom, high_top, high_bottom }
-}
-
-// A branch here couldn't be predicted.
-inline fn in_order(first: u32, second: u32, is_kept: Bool) -> (u32, u32) {
-  change = (first ^ second) * u32(not is_kept)
-  (first ^ change, second ^ change)
-}
-
 pub data Page { rows: List<Row> = [], outsize: List<Range> = [] }
 
 // Makes a row for this page, whose measures have yet to be filled in.

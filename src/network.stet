@@ -1,10 +1,12 @@
 // The steps that lead away from each measure of a region, packed in one list. Every statement gives
 // two, and a measure's are in the order of their statements.
+import hint
+import parallel
 import ./evidence { Step }
 import ./ledger { Ledger, Page, Row }
 import ./logarithm
 import ./regions { Node, Region }
-import ./sizes { Sizes }
+import ./sizes { Sizes, Slack }
 
 // What's known of a step, as bits.
 pub type Traits = Int
@@ -21,9 +23,12 @@ const end_shift = 3
 const log_shift = 29
 const log_limit = 1 << (63 - log_shift)
 
+pub inline fn end_of(edge: Packed) -> Int { (edge & ((1 << log_shift) - 1)) >> end_shift }
+
+pub inline fn log_of(edge: Packed) -> Int { edge >> log_shift }
+
 pub inline fn unpack(edge: Packed) -> Edge {
-  end = Node((edge & ((1 << log_shift) - 1)) >> end_shift)
-  Edge { end, log: edge >> log_shift, traits: edge & ((1 << end_shift) - 1) }
+  Edge { end: Node(end_of(edge)), log: log_of(edge), traits: edge & ((1 << end_shift) - 1) }
 }
 
 inline fn Edge.pack(self) -> Packed {
@@ -42,33 +47,68 @@ inline fn Facts.localized(self, row: Row) -> Row {
   Row { ..row, left: @node_of[row.left], right: @node_of[row.right] }
 }
 
-inline fn Facts.edge(self, sizes: Sizes, step: Step) -> Edge {
+// The edges for a step and for its reverse.
+fn Facts.edges(self, sizes: Sizes, step: Step) -> (Edge, Edge) {
   (number, at) = @statements.locate(step.statement)
   page = @statements.pages[number]
-  row = @localized(page.rows[at])
-  if row.is_outsize() { return outsize_edge(sizes, page, row, step.is_forward) }
-
-  turned = row.turned(step.is_forward)
-  slack = sizes.slack(page, turned)?.high else -1
-  is_exact = u64(row.low_top) * row.high_bottom == u64(row.high_top) * row.low_bottom
-  log = logarithm.of_words(turned.high_top, turned.high_bottom).low
-  Edge { end: turned.right, log, traits: traits_of(slack, is_exact) }
+  (forward, back) = edges_of(sizes, page, @localized(page.rows[at]))
+  if step.is_forward { (forward, back) } else { (back, forward) }
 }
 
-fn outsize_edge(sizes: Sizes, page: Page, row: Row, is_forward: Bool) -> Edge {
-  (step, said) = (Step { statement: 0, is_forward }, [page.statement_of(row)])
-  slack = sizes.slack(page, row).map(both => if is_forward { both.high } else { both.low })
-  Edge {
-    end: step.end(said),
-    log: logarithm.of(step.factor(said)).low,
-    traits: traits_of(slack else -1, said[0].range.is_exact()),
+data Pair { left: Node, right: Node, forward: Packed, back: Packed }
+
+simd fn edge_pairs(facts: Facts, sizes: Sizes, page: Size, positions: [u32]) -> List<Pair> {
+  var pairs = List<Pair>()
+  pairs.reserve_exact(positions.size)
+  for_each_row(facts, page, positions, row => {
+    (forward, back) = edges_of(sizes, facts.statements.pages[page], row)
+    pairs.push(Pair {
+      left: row.left,
+      right: row.right,
+      forward: forward.pack(),
+      back: back.pack(),
+    })
+  })
+
+  pairs
+}
+
+inline fn for_each_row(facts: Facts, page: Size, positions: [u32], visit: fn(Row)) {
+  rows = facts.statements.pages[page].rows[..]
+  for turn, at in positions {
+    if positions.get(turn + lead) is some(later) { rows.prefetch(later) }
+    visit(facts.localized(rows[at]))
   }
+}
+
+inline fn edges_of(sizes: Sizes, page: Page, row: Row) -> (Edge, Edge) {
+  (low, high, is_exact) = if row.is_outsize() {
+    range = page.range_of(row)
+    (logarithm.of(range.low), logarithm.of(range.high), range.is_exact())
+  } else {
+    (
+      logarithm.of_words(row.low_top, row.low_bottom),
+      logarithm.of_words(row.high_top, row.high_bottom),
+      u64(row.low_top) * row.high_bottom == u64(row.high_top) * row.low_bottom,
+    )
+  }
+
+  slack = sizes.slack(page, row) else Slack { low: -1, high: -1 }
+  (
+    Edge { end: row.right, log: high.low, traits: traits_of(slack.high, is_exact) },
+    Edge { end: row.left, log: -low.high, traits: traits_of(slack.low, is_exact) },
+  )
 }
 
 fn traits_of(slack: Int, is_exact: Bool) -> Traits {
   fits * Int(slack >= 0) + tight * Int(slack == 0) + exact * Int(is_exact)
 }
 
+// Edges are read in rows of this many, so the list has a spare row at its end.
+pub const row_size = 8
+
+const lead = 12  // how many statements ahead memory is asked for
+const pages_per_batch = 64
 const mending_rounds = 4
 
 // A position in a network's list.
@@ -89,21 +129,44 @@ fn step_of(number: u32) -> Step { Step { statement: number / 2, is_forward: numb
 pub fn Network.new(facts: Facts, world_sizes: Sizes, region: Region) -> Network {
   sizes = world_sizes.select(region.measures)
   var starts = List.filled(sizes.count() + 1, Link(0))
-  for_each_step_backward(facts, region, (start, _) => { starts[start] += 1 })
+  for page, positions in region.statements {
+    for_each_row(facts, page, positions, row => {
+      starts[row.left] += 1
+      starts[row.right] += 1
+    })
+  }
+
   for node in 0..sizes.count() { starts[node + 1] += starts[node] }
 
   // Each entry is now at the end of its node's links, and moves back as they're filled in.
   var steps = List.filled(starts[sizes.count()], u32(0))
-  for_each_step_backward(facts, region, (start, step) => {
-    starts[start] -= 1
-    steps[starts[start]] = number_of(step)
-  })
+  var edges = List.filled(steps.size + row_size, 0)
+  for batch in reverse 0..region.statements.size.ceil_div(pages_per_batch) {
+    (first, lists) =
+      (batch * pages_per_batch, region.statements.chunk_up_to(batch, pages_per_batch))
+    made = parallel.filled_by(lists.size, at => edge_pairs(facts, sizes, first + at, lists[at]))
+    for page, pairs in reverse made {
+      for at, pair in reverse pairs {
+        if pairs.get(at - lead) is some(later) {
+          for node in [later.left, later.right] {
+            edges.prefetch(Int(starts[node]) - 1)
+            steps.prefetch(Int(starts[node]) - 1)
+          }
+        }
 
-  var edges = List.filled(steps.size, 0)
-  edges.parallel_chunks(
-    1 << 14,
-    (first, edit part) => fill(edit part, steps[first..], facts, sizes),
-  )
+        statement = facts.statements.starts[first + page] + lists[page][at]
+        for (start, edge, is_forward) in [
+          (pair.right, pair.back, false),
+          (pair.left, pair.forward, true),
+        ] {
+          link = starts[start] - 1
+          (starts[start], edges[link], steps[link]) =
+            (link, edge, number_of(Step { statement, is_forward }))
+        }
+      }
+    }
+  }
+
   var links = Network { starts, edges, steps, sizes }
   links.mend_sizes(facts)
   links
@@ -135,29 +198,13 @@ fn Network.resize(edit self, facts: Facts, node: Node) {
     else panic("the node is disputed")
   dissent = @step(first + Link(at))
   row = facts.localized(facts.statements.row(dissent.statement))
-  if row.is_outsize() or not @sizes.adopt(row.turned(dissent.is_forward)) { return }
+  if row.is_outsize() or not @sizes.adopt(row, dissent.is_forward) { return }
 
-  fill(edit @edges[first..end], @steps[first..end], facts, @sizes)
   for link in first..end {
-    back = @step(link).reversed()
-    @edges[@find(@edge(facts, link).end, back)] = facts.edge(@sizes, back).pack()
-  }
-}
-
-inline fn for_each_step_backward(facts: Facts, region: Region, visit: fn(Node, Step)) {
-  for page, positions in reverse region.statements {
-    (rows, first) = (facts.statements.pages[page].rows[..], facts.statements.starts[page])
-    for at in reverse positions {
-      visit(facts.node_of[rows[at].right], Step { statement: first + at, is_forward: false })
-      visit(facts.node_of[rows[at].left], Step { statement: first + at, is_forward: true })
-    }
-  }
-}
-
-simd fn fill(edit edges: [Packed], steps: [u32], facts: Facts, sizes: Sizes) {
-  for at, edit edge in edges {
-    if steps.get(at + 32) is some(later) { facts.statements.prefetch(step_of(later).statement) }
-    edge = facts.edge(sizes, step_of(steps[at])).pack()
+    if link + lead < end { facts.statements.prefetch(@step(link + lead).statement) }
+    (out, back) = facts.edges(@sizes, @step(link))
+    @edges[@reverse(link, node, out.end)] = back.pack()
+    @edges[link] = out.pack()
   }
 }
 
@@ -166,9 +213,31 @@ pub fn Network.node_count(self) -> Size { @starts.size - 1 }
 pub fn Network.step(self, link: Link) -> Step { step_of(@steps[link]) }
 
 // The whole edge, even if it couldn't be packed.
-pub fn Network.edge(self, facts: Facts, link: Link) -> Edge {
+pub inline fn Network.edge(self, facts: Facts, link: Link) -> Edge {
   edge = unpack(@edges[link])
-  if edge.end == regions.elsewhere { facts.edge(@sizes, @step(link)) } else { edge }
+  if edge.end == regions.elsewhere { @remake_edge(facts, link) } else { edge }
+}
+
+fn Network.remake_edge(self, facts: Facts, link: Link) -> Edge {
+  hint.no_inline()
+  facts.edges(@sizes, @step(link)).0
+}
+
+// The link that goes back along one from `start` to `end`.
+pub fn Network.reverse(self, link: Link, start: Node, end: Node) -> Link {
+  // The end's edges are about to be needed anyway, whereas steps are seldom in the cache.
+  edges = @edges[@starts[end]..@starts[end + 1]]
+  if edges.size <= 64 and edges.count(edge => may_end_at(edge, start)) == 1 {
+    if edges.find_where(edge => may_end_at(edge, start)) is some(at) {
+      return @starts[end] + Link(at)
+    }
+  }
+
+  @find(end, @step(link).reversed())
+}
+
+fn may_end_at(edge: Packed, node: Node) -> Bool {
+  (end_of(edge) == node) | (end_of(edge) == regions.elsewhere)
 }
 
 // The link for a step that leaves `start`.

@@ -7,7 +7,7 @@ test "a measure that took its size from a slip gets the size that the other stat
   found = regions.of(measures.statements, measures.groups, [0])
   facts = Facts { statements: measures.statements, node_of: found.node_of }
   links = Network.new(facts, measures.sizes, found.all[0])
-  for link, edge in links.edges {
+  for link, edge in links.edges[..2 * measures.statements.count()] {
     expect (unpack(edge).traits & tight == 0) == (links.step(Link(link)).statement == 0)
   }
 }

@@ -79,7 +79,7 @@ fn Hunt.work_a_shift(edit self, facts: Facts) {
 // Returns how many nodes the tree reached.
 fn Hunt.grow_tree(edit self, facts: Facts) -> Size {
   @trees.explore(facts, @links, @next_root) catch impossible {
-    reached = @trees.chains.latest_tree.size
+    reached = @trees.chains.latest_tree.joined
     @trees.abandon_tree()
     for step in impossible.steps { @links.set_aside(facts, step.statement) }
 
@@ -91,7 +91,7 @@ fn Hunt.grow_tree(edit self, facts: Facts) -> Size {
 
   while not @is_over() and @trees.chains.is_reached(@first_unreached) { @first_unreached += 1 }
   @next_root = @first_unreached
-  @trees.chains.latest_tree.size
+  @trees.chains.latest_tree.joined
 }
 
 pub type Relation =

@@ -112,12 +112,18 @@ pub fn Sizes.select(self, measures: [Measure]) -> Sizes {
   Sizes { members: measures.map(measure => @members[measure]) }
 }
 
-// Resizes the left measure of an exact row to fit it, and returns whether that could be done. Other
+// Resizes one side of an exact row to fit it, and returns whether that could be done. Other
 // statements about that measure may no longer fit.
-pub fn Sizes.adopt(edit self, row: Row) -> Bool {
-  host = @members[row.right]
-  size = host.size.times(Fraction { top: row.low_top, bottom: row.low_bottom }) else return false
-  @members[row.left] = Member { class: host.class, size }
+pub fn Sizes.adopt(edit self, row: Row, is_left: Bool) -> Bool {
+  stated = Fraction { top: row.low_top, bottom: row.low_bottom }
+  (mover, factor, host) = if is_left {
+    (row.left, stated, row.right)
+  } else {
+    (row.right, stated.inverse(), row.left)
+  }
+
+  size = @members[host].size.times(factor) else return false
+  @members[mover] = Member { class: @class_of(host), size }
   true
 }
 
