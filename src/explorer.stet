@@ -35,9 +35,18 @@ pub fn Explorer.new(links: Network) -> Explorer {
 }
 
 // Grows a tree from `root` until no chain in it can be bettered, or fails with an impossible loop.
-pub simd fn Explorer.explore(edit self, facts: Facts, links: Network, root: Node) {
+//
+// If the statements are known to agree, it can stop sooner: once the chain to `goal` has the ratio
+// of the sizes. Exact statements imply that ratio, so no part of the chain could be bettered.
+pub simd fn Explorer.explore(
+  edit self,
+  facts: Facts,
+  links: Network,
+  root: Node,
+  goal: Node = regions.nowhere,
+) {
   @chains.add_root(root)
-  while @next_turn(links) is some(node) {
+  while not @chains.is_anchored_at_root(goal) and @next_turn(links) is some(node) {
     @chains.set_tried(node, true)
     if @chains.is_attached(node) { @try_edges(facts, links, node) }
   }

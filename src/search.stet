@@ -1,97 +1,22 @@
 // Finds the contradictions in a world, or the tightest range between two of its measures.
 import parallel
 import ./evidence { Step }
-import ./explorer { Explorer, ImpossibleLoop }
+import ./explorer { Explorer }
 import ./finding { Finding }
-import ./groups { Group }
+import ./hunt
 import ./network { Facts, Network }
-import ./regions { Node, Region, Regions }
-import ./sizes { Sizes }
+import ./regions { Node, Regions }
 import ./statement { Measure }
 import ./world { World }
-
-// A core moves to another region once its trees have reached this many nodes, so that five regions
-// keep four cores busy to the end.
-const nodes_per_shift = 100_000
 
 // Returns contradictions that share no statement, in the order of their earliest statements. The
 // statements that aren't in them agree.
 pub fn contradictions(measures: World) -> List<Finding> {
   claim every found in result { found.is_contradiction(measures.statements) }
 
-  wanted = List.filled_by(measures.groups.count, group => Group(group))
-  Regions { all, node_of } = regions.of(measures.statements, measures.groups, wanted)
-  var loops = all_loops(Facts { statements: measures.statements, node_of }, measures.sizes, all)
+  var loops = hunt.loops(measures.statements, measures.sizes, measures.groups, measures.suspects)
   loops.sort_by_int(steps => steps[finding.find_earliest(steps)].statement)
   loops.map(steps => finding.of_loop(measures.statements, steps))
-}
-
-type Job = unstarted(Region) | started(Hunt)
-data Agenda { jobs: Deque<Job> = Deque(), loops: List<List<Step>> = [] }
-
-fn all_loops(facts: Facts, sizes: Sizes, take all: List<Region>) -> List<List<Step>> {
-  var agenda = Agenda {}
-  for region in take all { agenda.jobs.push_back(:unstarted(region)) }
-  parallel.work_through(
-    agenda,
-    at_once: regions.max_regions,
-    next: (edit plan) => plan.jobs.pop_front(),
-    run: (take job) => {
-      var hunt = match take job {
-        :unstarted(region) => Hunt.new(Network.new(facts, sizes, region))
-        :started(resumed) => resumed
-      }
-
-      hunt.work_a_shift(facts)
-      hunt
-    },
-    finish: (edit plan, take hunt) => {
-      if hunt.is_over() {
-        plan.loops.append(take hunt.loops)
-      } else {
-        plan.jobs.push_back(:started(hunt))
-      }
-    },
-  ).loops
-}
-
-// The search for all of a region's loops.
-type Hunt {
-  links: Network,
-  trees: Explorer,
-  next_root: Node = regions.first_node,
-  first_unreached: Node = regions.first_node,
-  loops: List<List<Step>> = [],
-}
-
-fn Hunt.new(take links: Network) -> Hunt {
-  trees = Explorer.new(links)
-  Hunt { links, trees }
-}
-
-fn Hunt.is_over(self) -> Bool { @first_unreached == @links.node_count() }
-
-fn Hunt.work_a_shift(edit self, facts: Facts) {
-  var reached = 0
-  while reached < nodes_per_shift and not @is_over() { reached += @grow_tree(facts) }
-}
-
-// Returns how many nodes the tree reached.
-fn Hunt.grow_tree(edit self, facts: Facts) -> Size {
-  @trees.explore(facts, @links, @next_root) catch impossible {
-    reached = @trees.chains.latest_tree.joined
-    @trees.abandon_tree()
-    for step in impossible.steps { @links.set_aside(facts, step.statement) }
-
-    // Starting again from the loop spares crossing the part that had none.
-    @next_root = facts.node_of[facts.statements.start(impossible.steps[0])]
-    @loops.push(impossible.steps)
-    return reached
-  }
-
-  while not @is_over() and @trees.chains.is_reached(@first_unreached) { @first_unreached += 1 }
-  @next_root = @first_unreached
-  @trees.chains.latest_tree.joined
 }
 
 pub type Relation =
@@ -124,14 +49,21 @@ fn best_chains(measures: World, first: Measure, second: Measure) -> (List<Step>,
   facts = Facts { statements: measures.statements, node_of }
   links = Network.new(facts, measures.sizes, all[0])
   (start, end) = (node_of[first], node_of[second])
+  may_conflict = measures.suspects.has(group)
   parallel.both_complete(
-    () => best_chain(facts, links, start, end),
-    () => best_chain(facts, links, end, start),
+    () => best_chain(facts, links, start, end, may_conflict),
+    () => best_chain(facts, links, end, start, may_conflict),
   )
 }
 
-fn best_chain(facts: Facts, links: Network, start: Node, end: Node) -> List<Step> {
+fn best_chain(
+  facts: Facts,
+  links: Network,
+  start: Node,
+  end: Node,
+  may_conflict: Bool,
+) -> List<Step> {
   var tree = Explorer.new(links)
-  tree.explore(facts, links, start)
+  tree.explore(facts, links, start, goal: if may_conflict { regions.nowhere } else { end })
   tree.chains.steps_between(links, start, end)
 }

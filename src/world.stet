@@ -1,7 +1,8 @@
 // A file of statements, with its measures numbered in the order that they're first named.
 import cores
 import parallel
-import ./groups { Groups }
+import ./agreement
+import ./groups { Group, Groups }
 import ./ledger { Ledger, Page }
 import ./names { Names }
 import ./piece { BadLine, Mark }
@@ -17,8 +18,8 @@ pub type World {
   pub readonly names: Names,
   pub readonly statements: Ledger,  // with a page for each piece
   pub readonly sizes: Sizes,
-  pub readonly doubts: Ledger,  // the statements that aren't known to fit the sizes
   pub readonly groups: Groups,
+  pub readonly suspects: List<Group>,  // the other groups have no contradiction
   input: Source,
   landmarks: List<Landmarks>,  // for each piece
 }
@@ -64,7 +65,9 @@ pub fn read(take input: Source) -> World {
   }))
 
   linked = groups.find(sizes, doubts)
-  World { names, statements: Ledger.new(pages), sizes, doubts, groups: linked, input, landmarks }
+  statements = Ledger.new(pages)
+  suspects = agreement.find_suspects(sizes, linked, doubts, statements.count())
+  World { names, statements, sizes, groups: linked, suspects, input, landmarks }
 }
 
 // A small input starts no threads.

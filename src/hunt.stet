@@ -1,0 +1,91 @@
+// Finds impossible loops until the statements outside them agree.
+import parallel
+import ./evidence { Step }
+import ./explorer { Explorer }
+import ./groups { Group, Groups }
+import ./ledger { Ledger }
+import ./network { Facts, Network }
+import ./regions { Node, Region, Regions }
+import ./sizes { Sizes }
+
+// A core moves to another region once its trees have reached this many nodes, so that five regions
+// keep four cores busy to the end.
+const nodes_per_shift = 100_000
+
+type Job = unstarted(Region) | started(Hunt)
+data Agenda { jobs: Deque<Job> = Deque(), loops: List<List<Step>> = [] }
+
+// Returns loops in the wanted groups that share no statement, in no fixed order.
+pub fn loops(
+  statements: Ledger,
+  sizes: Sizes,
+  linked: Groups,
+  wanted: [Group],
+) -> List<List<Step>> {
+  if wanted.is_empty() { return [] }
+
+  Regions { all, node_of } = regions.of(statements, linked, wanted)
+  facts = Facts { statements, node_of }
+  var agenda = Agenda {}
+  for region in take all { agenda.jobs.push_back(:unstarted(region)) }
+  parallel.work_through(
+    agenda,
+    at_once: regions.max_regions,
+    next: (edit plan) => plan.jobs.pop_front(),
+    run: (take job) => {
+      var hunt = match take job {
+        :unstarted(region) => Hunt.new(Network.new(facts, sizes, region))
+        :started(resumed) => resumed
+      }
+
+      hunt.work_a_shift(facts)
+      hunt
+    },
+    finish: (edit plan, take hunt) => {
+      if hunt.is_over() {
+        plan.loops.append(take hunt.loops)
+      } else {
+        plan.jobs.push_back(:started(hunt))
+      }
+    },
+  ).loops
+}
+
+// The search for all of a region's loops.
+type Hunt {
+  links: Network,
+  trees: Explorer,
+  next_root: Node = regions.first_node,
+  first_unreached: Node = regions.first_node,
+  loops: List<List<Step>> = [],
+}
+
+fn Hunt.new(take links: Network) -> Hunt {
+  trees = Explorer.new(links)
+  Hunt { links, trees }
+}
+
+fn Hunt.is_over(self) -> Bool { @first_unreached == @links.node_count() }
+
+fn Hunt.work_a_shift(edit self, facts: Facts) {
+  var reached = 0
+  while reached < nodes_per_shift and not @is_over() { reached += @grow_tree(facts) }
+}
+
+// Returns how many nodes the tree reached.
+fn Hunt.grow_tree(edit self, facts: Facts) -> Size {
+  @trees.explore(facts, @links, @next_root) catch impossible {
+    reached = @trees.chains.latest_tree.joined
+    @trees.abandon_tree()
+    for step in impossible.steps { @links.set_aside(facts, step.statement) }
+
+    // Starting again from the loop spares crossing the part that had none.
+    @next_root = facts.node_of[facts.statements.start(impossible.steps[0])]
+    @loops.push(impossible.steps)
+    return reached
+  }
+
+  while not @is_over() and @trees.chains.is_reached(@first_unreached) { @first_unreached += 1 }
+  @next_root = @first_unreached
+  @trees.chains.latest_tree.joined
+}
