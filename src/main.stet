@@ -6,6 +6,7 @@ import ./report
 import ./search
 import ./source
 import ./world { World }
+import ./reader
 
 // Checks that a fictional world's statements about its measures can all be true.
 //
@@ -46,8 +47,8 @@ fn range(measures: World, from: Str, to: Str) -> Answer {
 
 fn run(command: Command) -> Answer {
   match command {
-    :check(file) => check(world.read(source.open(file.path())))
-    :range(file, from, to) => range(world.read(source.open(file.path())), from, to)
+    :check(file) => check(world.read(source.open(file.path()), :checking))
+    :range(file, from, to) => range(world.read(source.open(file.path()), :relating), from, to)
   }
 }
 
@@ -59,7 +60,7 @@ fn main() -> u8 {
     match e {
       io.Error(failure) => complain("{failure}")
       UnknownMeasure(unknown) => complain("no statement names \"{unknown.name}\"")
-      world.BadLines(bad) => for line in bad.lines {
+      reader.BadLines(bad) => for line in bad.lines {
         complain("line {line.line_number}: {line.problem.message}")
       }
     }

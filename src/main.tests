@@ -2,6 +2,7 @@
 import tasks
 import server/scenarios { CommandResult, run_command, start_command }
 import ./samples
+import ./reader
 
 const saltmarch: [u8] = embed "../examples/saltmarch.txt"
 
@@ -170,7 +171,7 @@ test "damaged input neither hangs nor crashes the program" (position: u16, new_b
   if new_byte is some(byte) { input[index] = byte } else { input.truncate(index) }
   _ = tasks.isolated(
     limits: tasks.Limits { cpu: :total(1s), memory: 1 << 28 },
-    () => (check(samples.parse(input)).text.size) catch world.BadLines(bad) { bad.lines.size },
+    () => (check(samples.parse(input)).text.size) catch reader.BadLines(bad) { bad.lines.size },
   )
 }
 

@@ -89,11 +89,3 @@ fn Piece.parse_plainly(edit self, text: [u8], span: Span, edit mentions: List<Sp
     mentions.push(Span { start: end - name.size, end })
   }
 }
-
-// Numbers the new measures. Call it on each piece in order.
-pub fn Piece.introduce(edit self, edit known: Names) {
-  known.add_all(replace(edit @strangers, Strangers.new()), (mention, measure) => {
-    edit row = @page.rows[mention / 2]
-    if mention % 2 == 0 { row.left = measure } else { row.right = measure }
-  })
-}

@@ -33,7 +33,7 @@ pub fn of_check(measures: World, contradictions: [Finding]) -> Text {
     contradictions.size.with_noun("contradiction", "contradictions")
   }
 
-  out.add("{verdict} in {measures.statements.count().with_noun("statement", "statements")}.\n")
+  out.add("{verdict} in {measures.statement_count.with_noun("statement", "statements")}.\n")
   add_plural_notes(edit out, measures)
   out
 }

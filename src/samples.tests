@@ -3,7 +3,7 @@ import random
 import ./source
 import ./world { World }
 
-pub fn parse(text: [u8]) -> World { world.read(source.of_bytes(copy text)) }
+pub fn parse(text: [u8]) -> World { world.read(source.of_bytes(copy text), :relating) }
 
 // A larger world than the model can check, with common measures, ties, and slips of every size.
 // Some sizes are too varied to share a class, and some ratios too great to be packed.

@@ -4,6 +4,7 @@ import ./model
 import ./plain/search as plain_search
 import ./plain/world as plain_world
 import ./samples
+import ./source
 
 test "each loop is impossible, no two share a statement, and the other statements agree" {
   first_seed = 200 * each(0..10)
@@ -69,9 +70,10 @@ fn is_same(found: Finding, plain: Bound) -> Bool {
 }
 
 fn expect_as_plain(text: Str) {
-  measures = samples.parse(text)
+  piece_size = [50, 400, 100_000][text.size % 3]
+  measures = world.read(source.of_bytes(copy text.bytes, piece_size), :relating)
   plain = plain_world.parse(text)
-  loops = contradictions(measures)
+  loops = contradictions(world.read(source.of_bytes(copy text.bytes, piece_size), :checking))
   plain_loops = plain_search.contradictions(plain)
   expect loops.size == plain_loops.size
   for at, found in loops { expect is_same(found, plain_loops[at]) }

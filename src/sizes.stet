@@ -19,11 +19,10 @@ data Member { class: Measure, size: Fraction }
 // The count of a class that was once too varied to move into another. It isn't tried again.
 const immovable: u32 = 0xffff_ffff
 
-pub type Sizes {
-  members: List<Member> = [],
-  next: List<Measure> = [],  // a class's members form a ring
-  counts: List<u32> = [],    // for each class
-}
+// A class's members form a ring. The one that it's named after has their count.
+data Ring { next: Measure, count: u32 }
+
+pub type Sizes { members: List<Member> = [], rings: List<Ring> = [] }
 
 pub fn Sizes.new() -> Sizes { Sizes {} }
 
@@ -31,8 +30,7 @@ pub fn Sizes.new() -> Sizes { Sizes {} }
 pub fn Sizes.grow_to(edit self, count: Size) {
   for measure in Measure(@members.size)..Measure(count) {
     @members.push(Member { class: measure, size: Fraction { top: 1, bottom: 1 } })
-    @next.push(measure)
-    @counts.push(1)
+    @rings.push(Ring { next: measure, count: 1 })
   }
 }
 
@@ -89,21 +87,34 @@ pub simd fn Sizes.find_doubts(self, page: Page) -> List<u32> {
   doubts
 }
 
-// Merges the classes that the exact statements among these rows link.
-pub fn Sizes.learn(edit self, rows: [Row], positions: [u32]) {
-  exact = positions.filter(at => is_plainly_exact(rows[at]))
-  for turn, at in exact {
-    if exact.get(turn + lead) is some(later) { @prefetch(rows[later]) }
-    row = rows[at]
-    (left, right) = (@class_of(row.left), @class_of(row.right))
-    if left == right { continue }
-
-    stated = Fraction { top: row.low_top, bottom: row.low_bottom }
-    if @counts[left] < @counts[right] {
-      @move_class(row.left, stated, row.right)
-    } else {
-      @move_class(row.right, stated.inverse(), row.left)
+// Merges the classes that the page's exact statements link, and drops the statements that did so.
+pub fn Sizes.learn(edit self, edit page: Page) {
+  var kept = 0
+  for at in 0..page.rows.size {
+    if page.rows.get(at + lead) is some(later) {
+      @prefetch(later)
+      for measure in [later.left, later.right] { @rings.prefetch(measure) }
     }
+
+    row = page.rows[at]
+    if is_plainly_exact(row) and @merge(row) { continue }
+    page.rows[kept] = row
+    kept += 1
+  }
+
+  page.rows.truncate(kept)
+  page.rows.shrink_to_fit()
+}
+
+fn Sizes.merge(edit self, row: Row) -> Bool {
+  (left, right) = (@class_of(row.left), @class_of(row.right))
+  if left == right { return false }
+
+  stated = Fraction { top: row.low_top, bottom: row.low_bottom }
+  if @rings[left].count < @rings[right].count {
+    @move_class(row.left, stated, row.right)
+  } else {
+    @move_class(row.right, stated.inverse(), row.left)
   }
 }
 
@@ -133,36 +144,37 @@ fn is_plainly_exact(row: Row) -> Bool {
 
 // Moves the class of `mover`, which is `stated` times `host`, unless a size would outgrow its
 // terms.
-fn Sizes.move_class(edit self, mover: Measure, stated: Fraction, host: Measure) {
+fn Sizes.move_class(edit self, mover: Measure, stated: Fraction, host: Measure) -> Bool {
   (former, class) = (@class_of(mover), @class_of(host))
-  if @counts[former] == immovable { return }
+  if @rings[former].count == immovable { return false }
   unit = @new_unit(mover, stated, host) else {
-    @counts[former] = immovable
-    return
+    @rings[former].count = immovable
+    return false
   }
 
   var measure = mover
   loop {
     size = unit.times(@members[measure].size) else panic("new_unit has tried every member")
     @members[measure] = Member { class, size }
-    measure = @next[measure]
+    measure = @rings[measure].next
     if measure == mover { break }
   }
 
-  @next.swap(mover, class)
-  if @counts[class] != immovable { @counts[class] += @counts[former] }
+  (@rings[mover].next, @rings[class].next) = (@rings[class].next, @rings[mover].next)
+  if @rings[class].count != immovable { @rings[class].count += @rings[former].count }
+  true
 }
 
 // The unit of the mover's class in terms of the host's, if every member's new size would fit.
 fn Sizes.new_unit(self, mover: Measure, stated: Fraction, host: Measure) -> Fraction? {
   new_size = try @members[host].size.times(stated)
-  if @next[mover] == mover { return new_size }
+  if @rings[mover].next == mover { return new_size }
 
   unit = try new_size.times(@members[mover].size.inverse())
   var measure = mover
   loop {
     _ = try unit.times(@members[measure].size)
-    measure = @next[measure]
+    measure = @rings[measure].next
     if measure == mover { return unit }
   }
 }

@@ -6,7 +6,9 @@ fn doubts_in(text: Str) -> List<u32> {
   var page = Page {}, sizes = Sizes.new()
   for said in measures.statements { page.add(said) }
   sizes.grow_to(measures.names.size)
-  sizes.learn(page.rows, sizes.find_doubts(page))
+  var unused = copy page
+  sizes.learn(edit unused)
+  expect sizes.find_doubts(unused).size == sizes.find_doubts(page).size
   sizes.find_doubts(page)
 }
 

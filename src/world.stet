@@ -1,81 +1,53 @@
 // A file of statements, with its measures numbered in the order that they're first named.
-import cores
 import parallel
 import ./agreement
 import ./groups { Group, Groups }
-import ./ledger { Ledger, Page }
+import ./ledger { Ledger }
 import ./names { Names }
-import ./piece { BadLine, Mark }
+import ./piece
+import ./reader { Landmarks, Reader }
 import ./sizes { Sizes }
 import ./source { Source }
 import ./statement { Measure }
 
-// Pieces are read in rounds, and new names are numbered between rounds. Each round is as long as
-// all before it, because new names get rarer.
-const first_round = 8
+pub type Purpose = checking | relating
 
 pub type World {
   pub readonly names: Names,
-  pub readonly statements: Ledger,  // with a page for each piece
   pub readonly sizes: Sizes,
   pub readonly groups: Groups,
   pub readonly suspects: List<Group>,  // the other groups have no contradiction
+  pub readonly statement_count: Size,
+  // It has a page for each piece, or none at all if a check turned out not to need them.
+  pub readonly statements: Ledger,
+  plural_pairs: List<(Measure, Measure)>,
   input: Source,
-  landmarks: List<Landmarks>,  // for each piece
+  landmarks: List<Landmarks>,
 }
-
-data Landmarks { lines_before: Size, marks: List<Mark> }
-
-pub data BadLines { lines: List<BadLine> }
 
 // Fails with every line that's neither a statement, a comment nor blank.
-pub fn read(take input: Source) -> World {
-  var names = Names.new(), pages = List<Page>(), landmarks = List<Landmarks>()
-  var bad_lines = List<BadLine>(), lines_before: Size = 0
-  var sizes = Sizes.new(), doubted = List<List<u32>>()
-  while pages.size < input.piece_count() {
-    count = min(max(pages.size, first_round), input.piece_count() - pages.size)
-    round = on_all_cores(List.filled_by(count, at => pages.size + at), number => {
-      var part = piece.read(input.lines(number), names)
-      part.page.rows.shrink_to_fit()
-      doubts = sizes.find_doubts(part.page)
-      (part, doubts)
-    })
+pub fn read(take input: Source, purpose: Purpose) -> World {
+  var found = Reader { is_keeping: purpose == :relating }
+  found.read_all(input)
+  doubts = found.take_doubts()
+  (plural_pairs, linked) =
+    parallel.both_complete(() => found.names.plural_pairs(), () => groups.find(found.sizes, doubts))
 
-    for (taken, doubts) in take round {
-      var part = taken
-      part.introduce(edit names)
-      sizes.grow_to(names.count())
-      sizes.learn(part.page.rows, doubts)
-      doubted.push(doubts)
-      for bad in part.bad_lines {
-        bad_lines.push(BadLine { ..bad, line_number: lines_before + bad.line_number })
-      }
-
-      landmarks.push(Landmarks { lines_before, marks: take part.marks })
-      lines_before += part.line_count
-      pages.push(take part.page)
-    }
+  suspects = agreement.find_suspects(found.sizes, linked, doubts, found.statement_count)
+  is_settled = purpose == :checking and suspects.is_empty() and plural_pairs.is_empty()
+  statements = if is_settled { Ledger.new([]) } else { found.take_statements(input) }
+  Reader { names, sizes, statement_count, landmarks, .. } = take found
+  World {
+    names,
+    sizes,
+    groups: linked,
+    suspects,
+    statement_count,
+    statements,
+    plural_pairs,
+    input,
+    landmarks,
   }
-
-  if not bad_lines.is_empty() { fail BadLines { lines: bad_lines } }
-  doubts = Ledger.new(parallel.filled_by(pages.size, number => {
-    page = pages[number].select(doubted[number])
-    page.select(sizes.find_doubts(page))
-  }))
-
-  linked = groups.find(sizes, doubts)
-  statements = Ledger.new(pages)
-  suspects = agreement.find_suspects(sizes, linked, doubts, statements.count())
-  World { names, statements, sizes, groups: linked, suspects, input, landmarks }
-}
-
-// A small input starts no threads.
-inline fn on_all_cores<T: Any, R: Copy + Owned, E: Copy>(
-  items: [T],
-  work: concurrent fn(T) -> R fails E,
-) -> List<R> {
-  if items.size > 1 { cores.map(items, work) } else { items.map(item => work(item)) }
 }
 
 // A statement's line, as it was typed.
@@ -86,7 +58,8 @@ pub fn World.passages(self, indexes: [u32]) -> Map<u32, Passage> {
   var sorted = copy indexes
   sorted.sort_by_int(index => index)
   sorted.dedup()
-  found = on_all_cores(sorted.chunks(512).list(), some_indexes => @passages_in_order(some_indexes))
+  found =
+    reader.on_all_cores(sorted.chunks(512).list(), some_indexes => @passages_in_order(some_indexes))
   @input.fail_if_changed()
 
   var passages = Map<u32, Passage>()
@@ -129,8 +102,7 @@ pub fn World.find(self, name: Str) -> Measure? { @names.find(name) }
 // Pairs such as "mile" and "miles" that no statement compares. If they were meant as one measure,
 // the loops through it go unchecked.
 pub fn World.likely_plurals(self) -> List<(Measure, Measure)> {
-  pairs = @names.plural_pairs()
-  var uncompared = Set.of(pairs)
+  var uncompared = Set.of(@plural_pairs)
   for page in @statements.pages {
     if uncompared.is_empty() { break }
     for said in page.rows {
@@ -139,5 +111,5 @@ pub fn World.likely_plurals(self) -> List<(Measure, Measure)> {
     }
   }
 
-  pairs.filter(pair => uncompared.has(pair))
+  @plural_pairs.filter(pair => uncompared.has(pair))
 }

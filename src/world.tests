@@ -1,5 +1,7 @@
 import random
+import ./piece { BadLine }
 import ./plain/world as plain
+import ./reader { BadLines }
 import ./samples { parse }
 
 fn spellings(world: World) -> List<Str> {
@@ -43,7 +45,7 @@ fn expect_as_plain(text: [u8], piece_size: Size) {
   input = source.of_bytes(copy text, piece_size)
   expected = plain.parse(text) catch bad {
     lines = bad.lines.map(line => BadLine { line_number: line.line_number, problem: line.problem })
-    _ = read(input) catch BadLines(found) {
+    _ = read(input, :relating) catch BadLines(found) {
       expect found.lines == lines
       return
     }
@@ -51,7 +53,7 @@ fn expect_as_plain(text: [u8], piece_size: Size) {
     panic("the plain reader refused this")
   }
 
-  world = read(input)
+  world = read(input, :relating)
   indexes = List.filled_by(world.statements.count(), index => u32(index))
   expect spellings(world) == expected.names
   expect indexes.map(index => world.statements.statement(index)) == expected.statements

@@ -1,0 +1,117 @@
+// Reads the input in rounds. In a round, every core reads pieces with the names and sizes that are
+// known so far. Between rounds, one core takes in what was new, in the order of the input.
+import cores
+import ./ledger { Ledger, Page }
+import ./names { Names }
+import ./piece { BadLine, Mark, Piece }
+import ./sizes { Sizes }
+import ./source { Source }
+
+// Each later round is as long as all before it, because there's less and less that's new.
+const first_round = 8
+
+pub data Landmarks { lines_before: Size, marks: List<Mark> }
+
+// Each list has an item for each piece.
+pub data Reader {
+  // Until this is set, only the statements that are in doubt are kept.
+  is_keeping: Bool,
+  names: Names = Names.new(),
+  sizes: Sizes = Sizes.new(),
+  pages: List<Page?> = [],
+  doubts: List<Page> = [],
+  landmarks: List<Landmarks> = [],
+  line_count: Size = 0,
+  statement_count: Size = 0,
+}
+
+pub data BadLines { lines: List<BadLine> }
+
+// Fails with every line that's neither a statement, a comment nor blank.
+pub fn Reader.read_all(edit self, input: Source) {
+  var bad_lines = List<BadLine>()
+  if input.piece_count() <= first_round { @is_keeping = true }
+  while @pages.size < input.piece_count() {
+    count = min(max(@pages.size, first_round), input.piece_count() - @pages.size)
+    round = on_all_cores(List.filled_by(count, at => @pages.size + at), at => @sift(input, at))
+    for sifted in take round {
+      for bad in sifted.part.bad_lines {
+        bad_lines.push(BadLine { ..bad, line_number: @line_count + bad.line_number })
+      }
+
+      @take_in(sifted)
+    }
+  }
+
+  if not bad_lines.is_empty() { fail BadLines { lines: bad_lines } }
+}
+
+// A piece, with a copy of the rows that aren't known to fit the sizes, and their positions.
+data Sifted { part: Piece, row_count: Size, doubts: Page, positions: List<u32>, has_conflict: Bool }
+
+fn Reader.sift(self, input: Source, number: Size) -> Sifted {
+  var part = piece.read(input.lines(number), @names)
+  row_count = part.page.rows.size
+  positions = @sizes.find_doubts(part.page)
+  doubts = part.page.select(positions)
+  has_conflict = doubts.rows.any(row => @sizes.slack(doubts, row) is not none)
+  if @is_keeping { part.page.rows.shrink_to_fit() } else { part.page = Page {} }
+  Sifted { part, row_count, doubts, positions, has_conflict }
+}
+
+fn Reader.take_in(edit self, take sifted: Sifted) {
+  var page = take sifted.part.page, doubts = take sifted.doubts, at = 0
+  @names.add_all(sifted.part.strangers, (mention, measure) => {
+    while sifted.positions[at] < mention / 2 { at += 1 }
+    if mention % 2 == 0 { doubts.rows[at].left = measure } else { doubts.rows[at].right = measure }
+  })
+
+  is_whole = page.rows.size == sifted.row_count
+  if is_whole {
+    for turn, row in doubts.rows {
+      edit kept = page.rows[sifted.positions[turn]]
+      (kept.left, kept.right) = (row.left, row.right)
+    }
+  }
+
+  @sizes.grow_to(@names.count())
+  @sizes.learn(edit doubts)
+  @pages.push(if is_whole { page } else { none })
+  @doubts.push(doubts)
+  @landmarks.push(Landmarks { lines_before: @line_count, marks: take sifted.part.marks })
+  @line_count += sifted.part.line_count
+  @statement_count += sifted.row_count
+  if sifted.has_conflict { @is_keeping = true }
+}
+
+// The statements that don't fit the final sizes.
+pub fn Reader.take_doubts(edit self) -> Ledger {
+  var pages = @doubts.take()
+  sizes = @sizes
+  pages.parallel_each((_, edit page) => { page = page.select(sizes.find_doubts(page)) })
+  Ledger.new(pages)
+}
+
+// Every statement. The pieces that weren't kept are read again.
+pub fn Reader.take_statements(edit self, input: Source) -> Ledger {
+  missing = List.filled_by(@pages.size, at => at).filter(at => @pages[at] is none)
+  found = on_all_cores(missing, at => {
+    var page = piece.read(input.lines(at), @names).page
+    page.rows.shrink_to_fit()
+    page
+  })
+
+  input.fail_if_changed()
+  for turn, page in take found { @pages[missing[turn]] = page }
+  var pages = List<Page>()
+  for page in take @pages.take() { pages.push(page else panic("each has now been read")) }
+  Ledger.new(pages)
+}
+
+// A small input starts no threads.
+pub inline fn on_all_cores<T: Any, R: Copy + Owned, E: Copy>(
+  items: [T],
+  work: concurrent fn(T) -> R fails E,
+) -> List<R> {
+  if items.size > 1 { cores.map(items, work) } else { items.map(item => work(item)) }
+}
