@@ -27,12 +27,12 @@ table Exit      | code: u8 {
   lost_output   | 3
 }
 
-data Answer { text: Text, has_contradiction: Bool }
+data Answer { parts: List<Text>, has_contradiction: Bool }
 data UnknownMeasure { name: Text }
 
 fn check(measures: World) -> Answer {
   found = search.contradictions(measures)
-  Answer { text: report.of_check(measures, found), has_contradiction: not found.is_empty() }
+  Answer { parts: report.of_check(measures, found), has_contradiction: not found.is_empty() }
 }
 
 fn range(measures: World, from: Str, to: Str) -> Answer {
@@ -40,7 +40,7 @@ fn range(measures: World, from: Str, to: Str) -> Answer {
   second = measures.find(to) else fail UnknownMeasure { name: to }
   relation = search.relate(measures, first, second)
   Answer {
-    text: report.of_range(measures, first, second, relation),
+    parts: [report.of_range(measures, first, second, relation)],
     has_contradiction: relation is :conflicting(_),
   }
 }
@@ -68,7 +68,7 @@ fn main() -> u8 {
     return Exit.bad_input.code
   }
 
-  io.with_stdout(add => add(answer.text)) catch e {
+  io.with_stdout(add => for part in answer.parts { add(part) }) catch e {
     complain("the output is incomplete: {e}")
     return Exit.lost_output.code
   }

@@ -6,6 +6,8 @@ import ./reader
 
 const saltmarch: [u8] = embed "../examples/saltmarch.txt"
 
+fn Answer.text(self) -> Text { @parts.join("") }
+
 fn with_tool(scene: fn()) {
   scenarios.run(main, autostart: false, files: [("saltmarch", saltmarch.utf8_lossy())], scene)
 }
@@ -112,8 +114,8 @@ test "an exact ratio needs one chain, and a measure with itself needs none" with
 test "a ratio beyond a float's reach is printed exactly, with no approximation" {
   huge = "1{"0".repeat(400)}"
   text = "3 a = {huge} b | Ann"
-  expect range(samples.parse(text), "a", "b").text.starts_with("1 a = {huge}/3 b\n")
-  expect range(samples.parse(text), "b", "a").text.starts_with("1 b = 3/{huge} a\n")
+  expect range(samples.parse(text), "a", "b").text().starts_with("1 a = {huge}/3 b\n")
+  expect range(samples.parse(text), "b", "a").text().starts_with("1 b = 3/{huge} a\n")
 }
 
 test "unrelated, conflicting and unknown measures have no range" with scenarios {
@@ -137,11 +139,11 @@ test "both commands point out a plural, and the advice joins it to its singular"
   text = "1 league = 3 miles | Ann\n1 league = 4 mile | Bo\n"
   advice = "1 miles = 1 mile | spelling\n"
   note = "Note: mile and miles were taken as two measures. If they're one, add: {advice}"
-  expect check(samples.parse(text)).text == "No contradiction in 2 statements.\n{note}"
-  expect range(samples.parse(text), "league", "mile").text.ends_with(note)
+  expect check(samples.parse(text)).text() == "No contradiction in 2 statements.\n{note}"
+  expect range(samples.parse(text), "league", "mile").text().ends_with(note)
 
   mended = text + advice
-  expect check(samples.parse(mended)).text.ends_with("\n1 contradiction in 3 statements.\n")
+  expect check(samples.parse(mended)).text().ends_with("\n1 contradiction in 3 statements.\n")
 }
 
 test "input that can't be read gets no verdict" with scenarios {
@@ -171,7 +173,7 @@ test "damaged input neither hangs nor crashes the program" (position: u16, new_b
   if new_byte is some(byte) { input[index] = byte } else { input.truncate(index) }
   _ = tasks.isolated(
     limits: tasks.Limits { cpu: :total(1s), memory: 1 << 28 },
-    () => (check(samples.parse(input)).text.size) catch reader.BadLines(bad) { bad.lines.size },
+    () => (check(samples.parse(input)).text().size) catch reader.BadLines(bad) { bad.lines.size },
   )
 }
 

@@ -10,7 +10,7 @@ import ./statement { Measure }
 // Begins each key that isn't a simple name, so that no name in a statement can match it.
 const key_mark = "="
 
-const unnumbered: Measure = 0xffff_ffff
+pub const unnumbered: Measure = 0xffff_ffff
 
 const bucket_size = 12
 const max_load = 9
@@ -44,11 +44,15 @@ pub fn Names.spelling(self, measure: Measure) -> Str {
   @text_at(@first_spellings[measure]).utf8() else panic("only text is entered")
 }
 
+pub fn Names.add_spelling(self, edit out: List<u8>, measure: Measure) {
+  out.extend(@text_at(@first_spellings[measure]))
+}
+
 pub fn Names.find(self, name: Str) -> Measure? { @look_up(key_of(name)) }
 
 // Valid names that weren't in the table. `text` has each one's spelling, and then its key.
 pub type Strangers { text: List<u8>, all: List<Stranger> }
-data Stranger { mention: u32, name_size: u32, key_size: u32, hash: u64 }
+data Stranger { name_size: u32, key_size: u32, hash: u64 }
 
 pub fn Strangers.new() -> Strangers { Strangers { text: [], all: [] } }
 
@@ -91,7 +95,6 @@ pub simd fn Names.look_up_all(
     strangers.text.extend(name)
     strangers.text.extend(key)
     strangers.all.push(Stranger {
-      mention: at,
       name_size: u32(name.size),
       key_size: u32(key.size),
       hash: hashes[at],
@@ -101,18 +104,20 @@ pub simd fn Names.look_up_all(
   found
 }
 
-// Numbers the strangers in order, and tells `assign` the measure of each one's mention.
-pub fn Names.add_all(edit self, strangers: Strangers, assign: fn(u32, Measure)) {
-  var rest = strangers.text[..]
+// Numbers the strangers in order, and returns their measures.
+pub fn Names.add_all(edit self, strangers: Strangers) -> List<Measure> {
+  var rest = strangers.text[..], measures = List<Measure>()
   for at, stranger in strangers.all {
     if strangers.all.get(at + lead) is some(later) { @buckets.prefetch(@home_of(later.hash)) }
     if strangers.all.get(at + lead / 2) is some(later) { _ = @fetch_likely_place(later.hash) }
 
     name = rest[..stranger.name_size]
     key = rest[name.size..][..stranger.key_size]
-    assign(stranger.mention, @probe(name, stranger.hash) else @add(name, stranger.hash, key))
+    measures.push(@probe(name, stranger.hash) else @add(name, stranger.hash, key))
     rest = rest[name.size + key.size..]
   }
+
+  measures
 }
 
 // The first entry with the hash's tag, or any place if there's none.
@@ -206,7 +211,7 @@ fn is_simple(name: [u8]) -> Bool {
 
 fn Names.look_up(self, text: [u8]) -> Measure? { @probe(text, hash_of(text)) }
 
-fn Names.probe(self, text: [u8], hash: u64) -> Measure? {
+inline fn Names.probe(self, text: [u8], hash: u64) -> Measure? {
   var at = @home_of(hash)
   loop {
     bucket = @buckets[at]
@@ -229,10 +234,11 @@ fn Names.probe(self, text: [u8], hash: u64) -> Measure? {
 fn Names.enter(edit self, text: [u8], hash: u64, measure: Measure) -> Place {
   if @entry_count == max_load * @buckets.size { @grow() }
   start = @entries.size
-  @entries.grow_by(header_size + text.size.round_up(4), 0)
-  @entries.store_le32(start, measure)
-  @entries.store_le32(start + 4, u32(text.size))
-  @entries[start + header_size..][..text.size].copy_from(text)
+  @entries.put_le32(measure)
+  @entries.put_le32(u32(text.size))
+  @entries.extend(text)
+  @entries.put_le32(0)
+  @entries.truncate(start + header_size + text.size.round_up(4))
   @entry_count += 1
   @link(Place(start / 4), hash)
   Place(start / 4)
@@ -240,11 +246,17 @@ fn Names.enter(edit self, text: [u8], hash: u64, measure: Measure) -> Place {
 
 fn Names.grow(edit self) {
   @buckets = List.filled(4 * @buckets.size, Bucket {})
-  var place: Place = 0
-  for _ in 0..@entry_count {
-    (hash, size) = (hash_of(@text_at(place)), @text_at(place).size)
-    @link(place, hash)
-    place += Place((header_size + size).ceil_div(4))
+  var place: Place = 0, batch = List<(Place, u64)>()
+  for done in 0..@entry_count by 64 {
+    batch.clear()
+    for _ in 0..min(@entry_count - done, 64) {
+      hash = hash_of(@text_at(place))
+      @buckets.prefetch(@home_of(hash))
+      batch.push((place, hash))
+      place += Place((header_size + @text_at(place).size).ceil_div(4))
+    }
+
+    for (entry, hash) in batch { @link(entry, hash) }
   }
 }
 

@@ -3,9 +3,7 @@ import ./plain/world
 fn Names.intern(edit self, name: Str) -> Measure {
   var strangers = Strangers.new()
   known = @look_up_all(name + " ".repeat(32), [Span { start: 0, end: name.size }], edit strangers)
-  var measure = (known else panic("the name is valid"))[0]
-  @add_all(strangers, (_, new) => { measure = new })
-  measure
+  @add_all(strangers).first() else (known else panic("the name is valid"))[0]
 }
 
 test "any two bytes in a name are accepted just if the plain parser accepts them" {

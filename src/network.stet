@@ -100,7 +100,7 @@ inline fn edges_of(sizes: Sizes, page: Page, row: Row) -> (Edge, Edge) {
   )
 }
 
-fn traits_of(slack: Int, is_exact: Bool) -> Traits {
+fn traits_of(slack: i128, is_exact: Bool) -> Traits {
   fits * Int(slack >= 0) + tight * Int(slack == 0) + exact * Int(is_exact)
 }
 

@@ -1,10 +1,10 @@
 // Reads one piece of the input. It changes nothing that's shared, so pieces can be read side by
 // side.
 import hint
-import ./ledger { Page }
+import ./ledger { Page, Row }
 import ./names { Names, Span, Strangers }
 import ./scanner
-import ./statement { Problem }
+import ./statement { Measure, Problem }
 
 // The piece's lines are those that begin in `start..end`. Each has an LF, and the scanner's padding
 // follows the last.
@@ -88,4 +88,21 @@ fn Piece.parse_plainly(edit self, text: [u8], span: Span, edit mentions: List<Sp
     end = span.start + line.cut(sign).0.trim_end().size
     mentions.push(Span { start: end - name.size, end })
   }
+}
+
+// Gives the rows' unnumbered measures these numbers, in order.
+pub fn fill_in(edit rows: [Row], measures: [Measure]) {
+  var used = 0
+  for edit row in rows {
+    fill_if_unnumbered(edit row.left, measures, edit used)
+    fill_if_unnumbered(edit row.right, measures, edit used)
+  }
+}
+
+// Every bit of `unnumbered` is set, which spares a branch that couldn't be predicted.
+inline fn fill_if_unnumbered(edit measure: Measure, measures: [Measure], edit used: Int) {
+  next = measures.get(used) else return
+  is_unnumbered = measure == names.unnumbered
+  measure &= next | (u32(is_unnumbered) -% 1)
+  used += Int(is_unnumbered)
 }

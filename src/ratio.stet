@@ -115,7 +115,7 @@ pub fn Ratio.compare(self, other: Ratio) -> Int {
   @numerator().mul(other.denominator()).compare(other.numerator().mul(@denominator()))
 }
 
-pub inline fn compare_products(a: u64, b: u64, c: u64, d: u64) -> Int {
+fn compare_products(a: u64, b: u64, c: u64, d: u64) -> Int {
   claim result == (Int(a) * Int(b) - Int(c) * Int(d)).sign()
 
   (first, second) = (a.mul_high(b), c.mul_high(d))

@@ -2,7 +2,7 @@
 // known so far. Between rounds, one core takes in what was new, in the order of the input.
 import cores
 import ./ledger { Ledger, Page }
-import ./names { Names }
+import ./names { Names, Strangers }
 import ./piece { BadLine, Mark, Piece }
 import ./sizes { Sizes }
 import ./source { Source }
@@ -33,7 +33,8 @@ pub fn Reader.read_all(edit self, input: Source) {
   if input.piece_count() <= first_round { @is_keeping = true }
   while @pages.size < input.piece_count() {
     count = min(max(@pages.size, first_round), input.piece_count() - @pages.size)
-    round = on_all_cores(List.filled_by(count, at => @pages.size + at), at => @sift(input, at))
+    var round = on_all_cores(List.filled_by(count, at => @pages.size + at), at => @sift(input, at))
+    @doubts.append(learn_from(edit round, edit @names, edit @sizes))
     for sifted in take round {
       for bad in sifted.part.bad_lines {
         bad_lines.push(BadLine { ..bad, line_number: @line_count + bad.line_number })
@@ -59,25 +60,44 @@ fn Reader.sift(self, input: Source, number: Size) -> Sifted {
   Sifted { part, row_count, doubts, positions, has_conflict }
 }
 
-fn Reader.take_in(edit self, take sifted: Sifted) {
-  var page = take sifted.part.page, doubts = take sifted.doubts, at = 0
-  @names.add_all(sifted.part.strangers, (mention, measure) => {
-    while sifted.positions[at] < mention / 2 { at += 1 }
-    if mention % 2 == 0 { doubts.rows[at].left = measure } else { doubts.rows[at].right = measure }
-  })
+fn Sifted.is_whole(self) -> Bool { @part.page.rows.size == @row_count }
 
-  is_whole = page.rows.size == sifted.row_count
-  if is_whole {
+// One core numbers the new measures while another follows it with their sizes. Returns the rows
+// that are still in doubt.
+fn learn_from(edit round: [Sifted], edit names: Names, edit sizes: Sizes) -> List<Page> {
+  var doubts = List<Page>(), handovers = List.filled(4, (Page {}, 0))
+  _ = handovers.pipeline(
+    round.size,
+    (at, edit handover) => {
+      page = round[at].take_numbered_doubts(edit names)
+      handover = (page, names.count())
+      true
+    },
+    (_, edit handover) => {
+      sizes.grow_to(handover.1)
+      sizes.learn(edit handover.0)
+      doubts.push(replace(edit handover.0, Page {}))
+    },
+  )
+
+  doubts
+}
+
+fn Sifted.take_numbered_doubts(edit self, edit names: Names) -> Page {
+  var doubts = replace(edit @doubts, Page {})
+  piece.fill_in(edit doubts.rows, names.add_all(replace(edit @part.strangers, Strangers.new())))
+  if @is_whole() {
     for turn, row in doubts.rows {
-      edit kept = page.rows[sifted.positions[turn]]
+      edit kept = @part.page.rows[@positions[turn]]
       (kept.left, kept.right) = (row.left, row.right)
     }
   }
 
-  @sizes.grow_to(@names.count())
-  @sizes.learn(edit doubts)
-  @pages.push(if is_whole { page } else { none })
-  @doubts.push(doubts)
+  doubts
+}
+
+fn Reader.take_in(edit self, take sifted: Sifted) {
+  @pages.push(if sifted.is_whole() { take sifted.part.page } else { none })
   @landmarks.push(Landmarks { lines_before: @line_count, marks: take sifted.part.marks })
   @line_count += sifted.part.line_count
   @statement_count += sifted.row_count

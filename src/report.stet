@@ -8,8 +8,6 @@ import ./search { Relation }
 import ./statement { Measure, Statement }
 import ./world { Passage, World }
 
-const printable_ascii = ascii_set_where(c => c is ' '..='~')
-
 // A bound can be read either way: "1 league is at most 3 mile", or "1 mile is at least 1/3 league".
 table Reading | words: Str {
   at_most     | "at most"
@@ -18,15 +16,15 @@ table Reading | words: Str {
 
 type Passages = Map<u32, Passage>
 
-pub fn of_check(measures: World, contradictions: [Finding]) -> Text {
+// The text is in parts, since some are too long to be worth joining.
+pub fn of_check(measures: World, contradictions: [Finding]) -> List<Text> {
   passages = measures.passages(contradictions.flat_map(found => found.indexes))
-  var out = ""
+  var loops = "", out = ""
   for index, found in contradictions {
-    out.add("Contradiction {index + 1}:\n")
-    add_contradiction(edit out, measures, passages, found)
+    loops.add("Contradiction {index + 1}:\n")
+    add_contradiction(edit loops, measures, passages, found)
   }
 
-  add_groups(edit out, measures)
   verdict = if contradictions.is_empty() {
     "No contradiction"
   } else {
@@ -35,22 +33,30 @@ pub fn of_check(measures: World, contradictions: [Finding]) -> Text {
 
   out.add("{verdict} in {measures.statement_count.with_noun("statement", "statements")}.\n")
   add_plural_notes(edit out, measures)
-  out
+  var parts: List<Text> = [loops]
+  parts.append(list_groups(measures))
+  parts.push(out)
+  parts
 }
 
-fn add_groups(edit out: Text, measures: World) {
-  if measures.groups.count < 2 { return }
+fn list_groups(measures: World) -> List<Text> {
+  if measures.groups.count < 2 { return [] }
 
-  var lines = List<Text>.filled(measures.groups.count, "")
+  var lists = List.filled(measures.groups.count, List<u8>())
   for measure, group in measures.groups.of_measure {
-    edit line = lines[group]
-    line.add(if line.is_empty() { "  " } else { ", " })
-    line.add(name(measures, Measure(measure)))
+    edit list = lists[group]
+    if not list.is_empty() { list.extend(", ") }
+    measures.names.add_spelling(edit list, Measure(measure))
   }
 
-  out.add("These groups of measures are unrelated to each other:\n")
-  for line in lines { out.add("{line}\n") }
-  out.add("\n")
+  var parts: List<Text> = ["These groups of measures are unrelated to each other:"]
+  for list in take lists {
+    parts.push("\n  ")
+    parts.push(printable(list.into_text() else panic("names are text")))
+  }
+
+  parts.push("\n\n")
+  parts
 }
 
 fn add_plural_notes(edit out: Text, measures: World) {
@@ -192,10 +198,19 @@ fn has_no_range(statements: [Statement]) -> Bool { statements.all(said => said.r
 fn name(measures: World, measure: Measure) -> Text { printable(measures.names.spelling(measure)) }
 
 // Drops the padding that lines up a file's columns, and whatever a terminal would act on.
-fn printable(text: Str) -> Text {
-  if text.bytes.skip(0, printable_ascii) == text.size and not text.contains("  ") {
-    return text.trim()
+fn printable(take text: Text) -> Text {
+  if is_tidy_ascii(text) {
+    text
+  } else {
+    printf.replace_control_chars(text.words().list().join(" "))
+  }
+}
+
+simd fn is_tidy_ascii(text: [u8]) -> Bool {
+  var flaws = u8(0)
+  for at in 1..text.size {
+    flaws |= u8((text[at] -% ' ' >= 95) | ((text[at] == ' ') & (text[at - 1] == ' ')))
   }
 
-  printf.replace_control_chars(text.words().list().join(" "))
+  flaws == 0 and text.first() is some('!'..='~') and text.last() is some('!'..='~')
 }

@@ -47,9 +47,9 @@ pub inline fn Sizes.prefetch(self, row: Row) {
   @members.prefetch(row.right)
 }
 
-// How much room each end of a range leaves the ratio of two sizes: 1 for some, 0 for none, and -1
-// if the ratio is beyond it.
-pub data Slack { low: Int, high: Int }
+// The room that each end of a range leaves the ratio of two sizes. Only the sign matters: it's 0 if
+// the ratio is at that end, and negative if it's beyond.
+pub data Slack { low: i128, high: i128 }
 
 pub fn Slack.fits(self) -> Bool { @low | @high >= 0 }
 
@@ -63,10 +63,12 @@ pub inline fn Sizes.slack(self, page: Page, row: Row) -> Slack? {
   bottom = u64(left.size.bottom) * right.size.top
   if row.is_outsize() { return slack_in(page.range_of(row), :short(top, bottom)) }
   Slack {
-    low: ratio.compare_products(top, row.low_bottom, row.low_top, bottom),
-    high: ratio.compare_products(row.high_top, bottom, top, row.high_bottom),
+    low: excess(top, row.low_bottom, bottom, row.low_top),
+    high: excess(bottom, row.high_top, top, row.high_bottom),
   }
 }
+
+inline fn excess(a: u64, b: u32, c: u64, d: u32) -> i128 { i128(a) * b - i128(c) * d }
 
 fn slack_in(range: statement.Range, value: Ratio) -> Slack {
   Slack { low: value.compare(range.low), high: range.high.compare(value) }
@@ -184,11 +186,17 @@ fn Fraction.inverse(self) -> Fraction { Fraction { top: @bottom, bottom: @top } 
 // Cancels only as far as it has to. Along a chain, the first guess is usually enough.
 inline fn Fraction.times(self, other: Fraction) -> Fraction? {
   (top, bottom) = (u64(@top) * other.top, u64(@bottom) * other.bottom)
-  fitted(top, bottom, 1)
-    else fitted(top, bottom, other.bottom.gcd(@top % other.bottom))
-    else fitted(top, bottom, top.gcd(bottom))
+  if fitted(top, bottom) is some(product) { return product }
+
+  guess = if @top % other.bottom == 0 { other.bottom } else { u32(u64(@top).gcd(other.bottom)) }
+  if fitted(u64(@top / guess) * other.top, u64(other.bottom / guess) * @bottom) is some(product) {
+    return product
+  }
+
+  common = top.gcd(bottom)
+  fitted(top / common, bottom / common)
 }
 
-inline fn fitted(top: u64, bottom: u64, common: u64) -> Fraction? {
-  Fraction { top: try Term.of(top / common), bottom: try Term.of(bottom / common) }
+inline fn fitted(top: u64, bottom: u64) -> Fraction? {
+  if (top | bottom) >> 32 == 0 { Fraction { top: u32(top), bottom: u32(bottom) } } else { none }
 }
