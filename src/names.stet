@@ -291,12 +291,14 @@ inline fn hash_of(text: [u8]) -> u64 {
   if text.size < 8 { return mix(text.load_le64_padded(), 0, 0) }
 
   last = text.size - 8
-  var hash = mix(text.load_le64(0), text.load_le64(last), u64(last)), at = 8
-  loop {
-    hash = mix(text.load_le64(min(at, last)), text.load_le64(min(at + 8, last)), hash)
-    at += 16
-    if at >= last { return hash }
+  var hash = (text.load_le64(last / 2) | case_bits) *% 0x9e37_79b9_7f4a_7c15
+  if last > 16 {
+    for at in 8..last by 16 {
+      hash = mix(text.load_le64(at), text.load_le64(min(at + 8, last)), hash)
+    }
   }
+
+  mix(text.load_le64(0), text.load_le64(last), hash +% u64(last))
 }
 
 inline fn mix(first: u64, second: u64, hash: u64) -> u64 {

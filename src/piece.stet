@@ -1,6 +1,7 @@
 // Reads one piece of the input. It changes nothing that's shared, so pieces can be read side by
 // side.
 import hint
+import cpu/simd512
 import ./ledger { Page, Row }
 import ./names { Names, Span, Strangers }
 import ./scanner
@@ -35,6 +36,7 @@ pub fn read(lines: Lines, known: Names) -> Piece {
 
 // Returns none if the scanner took something for a name that isn't one.
 simd fn read_with(lines: Lines, known: Names, may_scan: Bool) -> Piece? {
+  simd512.enable()
   text = lines.text[..]
   var piece = Piece {}, mentions = List<Span>(), start = lines.start
   likely_count = max(lines.end - lines.start, 0) / 64
@@ -47,6 +49,7 @@ simd fn read_with(lines: Lines, known: Names, may_scan: Bool) -> Piece? {
 
     var end = scanner.find_unusual(text, start), is_text = true
     if text[end] != '\n' {
+      hint.cold_path()
       unusual = end
       end += text[end..].find_or_end('\n')
       is_text = statement.is_text(text[unusual..end].trim_end())
@@ -59,6 +62,7 @@ simd fn read_with(lines: Lines, known: Names, may_scan: Bool) -> Piece? {
       mentions.push(scanned.left)
       mentions.push(scanned.right)
     } else {
+      hint.cold_path()
       piece.parse_plainly(text, Span { start, end }, edit mentions)
     }
 

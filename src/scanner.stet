@@ -1,5 +1,6 @@
 // Reads the usual kind of line quickly. It gives up on any other, bad or not, and leaves that to
 // statement.stet. It finds where the names are, but its caller has to check that they're valid.
+import hint
 import masks
 import ./ledger { Page, Row }
 import ./names { Span }
@@ -35,24 +36,26 @@ pub inline fn find_unusual(text: [u8], start: Size) -> Size {
 
 // The line is text with no stray line break, and its LF is at `end`.
 pub inline fn scan(text: [u8], start: Size, end: Size) -> Scanned? {
-  left_amount = try scan_amount(text, skip_blanks(text, start))
-  (left, equals) = try scan_name(text, left_amount.high.end, '=', end)
-  right_amount = try scan_amount(text, skip_blanks(text, equals + 1))
-  (right, bar) = try scan_name(text, right_amount.high.end, '|', end)
-  if text[skip_blanks(text, bar + 1)] <= ' ' { return none }
+  left_amount =
+    try scan_amount(text, if text[start] > ' ' { start } else { skip_blanks(text, start) })
+  (left, after_equals) = try scan_name(text, left_amount.high.end, '=', end)
+  right_amount = try scan_amount(text, after_equals)
+  (right, _) = try scan_name(text, right_amount.high.end, '|', end)
   Scanned { left, right, left_amount, right_amount }
 }
 
 pub inline fn Scanned.pack(self, edit page: Page) -> Row {
   (left, right) = (@left_amount, @right_amount)
-  if (left.all_bits() | right.all_bits()) >> 31 == 0 {
-    (a, b) = (right.low.top * left.high.bottom, right.low.bottom * left.high.top)
+  if left.low.end == left.high.end
+      and (left.low.top | left.low.bottom | right.all_bits()) >> 31 == 0 {
+    (a, b) = (right.low.top * left.low.bottom, right.low.bottom * left.low.top)
     (c, d) = (right.high.top * left.low.bottom, right.high.bottom * left.low.top)
     if (a | b | c | d) >> 32 == 0 {
       return Row { low_top: u32(a), low_bottom: u32(b), high_top: u32(c), high_bottom: u32(d) }
     }
   }
 
+  hint.cold_path()
   page.pack(right.range().per(left.range()))
 }
 
@@ -65,9 +68,9 @@ inline fn Amount.range(self) -> Range {
   }
 }
 
-// Returns what's before the sign, and where the sign is.
+// Returns what's before the sign, and where the text after it begins. There has to be some.
 inline fn scan_name(text: [u8], start: Size, sign: u8, line_end: Size) -> (Span, Size)? {
-  if text[start] < 'A' or text[start] == sign { return none }
+  if text[start] < 'A' { return none }
 
   var at = start
   loop {
@@ -78,9 +81,17 @@ inline fn scan_name(text: [u8], start: Size, sign: u8, line_end: Size) -> (Span,
     if found != 0 { break }
   }
 
+  if at == start { return none }
+  around = text[at - 2..at + 3]
+  if around[0] > ' ' and around[1] == ' ' and around[3] == ' ' and around[4] > ' ' {
+    return (Span { start, end: at - 1 }, at + 2)
+  }
+
+  hint.cold_path()
   var end = at
   while is_blank(text[end - 1]) { end -= 1 }
-  (Span { start, end }, at)
+  next = skip_blanks(text, at + 1)
+  if text[next] > ' ' { (Span { start, end }, next) } else { none }
 }
 
 inline fn scan_amount(text: [u8], start: Size) -> Amount? {
@@ -139,6 +150,7 @@ inline fn scan_digits(text: [u8], start: Size) -> Digits? {
 }
 
 inline fn scan_many_digits(text: [u8], start: Size) -> Digits? {
+  hint.cold_path()
   var value = 0, end = start
   while text[end].is_digit() {
     if end - start == max_digits { return none }
