@@ -27,16 +27,17 @@ pub fn find_suspects(
     }
   }
 
-  var between_units = Page {}, units = Map<Measure, Measure>(), owners = List<Group>()
+  var between_units = List<Page>(), units = Map<Measure, Measure>(), owners = List<Group>()
   for page in doubts.pages {
     for row in page.rows {
       if suspects.has(linked.of_measure[row.left]) { continue }
-      between_units.add(in_units(page.statement_of(row), sizes, edit units))
+      if owners.size % ledger.max_rows == 0 { between_units.push(Page {}) }
+      between_units[between_units.size - 1].add(in_units(page.statement_of(row), sizes, edit units))
       owners.push(linked.of_measure[row.left])
     }
   }
 
-  for index in blamed(Ledger.new([between_units]), units.size) { suspects.add(owners[index]) }
+  for index in blamed(Ledger.new(between_units), units.size) { suspects.add(owners[index]) }
   suspects.keys()
 }
 

@@ -8,17 +8,17 @@
 import hint
 import masks
 import ./evidence { Step }
-import ./forest { Forest, Stem }
+import ./forest { Forest, Stem, Tip }
 import ./network { Edge, Facts, Link, Network }
 import ./regions { Node }
 
-const lead = 3  // how many turns ahead memory is asked for
+const lead: u32 = 4  // how many turns ahead memory is asked for
 
 // Up to this depth, it's cheap to look for a loop before detaching anything.
 const shallow_depth = 32
 
 // A node that waits until this many of the tree's nodes have had their first turn.
-data Postponed { node: Node, first_turns: Size }
+data Postponed { node: Node, first_turns: u32 }
 
 // A node whose edges have yet to be tried with its present chain waits in one of three lines.
 // - One that's had a turn before is in the forest's `bettered`, which goes first.
@@ -73,8 +73,8 @@ inline fn Explorer.next_turn(edit self, links: Network) -> Node? {
 }
 
 inline fn Explorer.prefetch(self, links: Network, node: Node) {
-  @chains.tips.prefetch(node)
-  for line in 0..3 { links.edges.prefetch(Int(links.starts[node]) + 8 * line) }
+  @chains.prefetch(node)
+  links.prefetch(node)
 }
 
 // Offers the chain to `start` to each of its neighbors.
@@ -170,10 +170,11 @@ fn Explorer.judge(
 fn Explorer.improve(edit self, facts: Facts, links: Network, stem: Stem, link: Link, edge: Edge) {
   // An exact statement passes the whole gain back to the former parent, however small it is.
   // Leaving that to `judge` would cost a close call at every step of a long loop.
-  var top = edge.end, links_back = List<Link>()
+  var top = edge.end, climbed = List<Tip>()
   while @chains.ends_exactly(top) {
     tip = @chains.tips[top]
-    links_back.push(links.reverse(tip.link, tip.parent, top))
+    @prefetch(links, top)
+    climbed.push(tip)
     top = tip.parent
   }
 
@@ -190,7 +191,8 @@ fn Explorer.improve(edit self, facts: Facts, links: Network, stem: Stem, link: L
 
   @chains.attach(stem, link, edge)
   var gainer = edge.end
-  for link_back in links_back {
+  for former in climbed {
+    link_back = links.reverse(former.link, former.parent, gainer)
     edge_back = links.edge(facts, link_back)
     @chains.pass_back(@chains.stem(gainer), link_back, edge_back)
     gainer = edge_back.end

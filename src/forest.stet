@@ -71,6 +71,11 @@ pub fn Forest.new(node_count: Size) -> Forest {
   forest
 }
 
+pub inline fn Forest.prefetch(self, node: Node) {
+  @tips.prefetch(node)
+  @children.prefetch(node)
+}
+
 pub fn Forest.is_reached(self, node: Node) -> Bool { @bars[node] != unreached_bar }
 
 pub fn Forest.is_attached(self, node: Node) -> Bool {

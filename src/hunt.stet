@@ -13,7 +13,13 @@ import ./sizes { Sizes }
 const nodes_per_shift = 100_000
 
 type Job = unstarted(Region) | started(Hunt)
-data Agenda { jobs: Deque<Job> = Deque(), loops: List<List<Step>> = [] }
+data Agenda { unstarted: List<Region>, paused: List<Hunt> = [], loops: List<List<Step>> = [] }
+
+// The hunt that's furthest behind goes first, so that a slow one never waits.
+fn Agenda.next(edit self) -> Job? {
+  if @unstarted.pop() is some(region) { return :unstarted(region) }
+  :started(@paused.swap_remove(try @paused.find_min_by(hunt => hunt.loops.size)))
+}
 
 // Returns loops in the wanted groups that share no statement, in no fixed order.
 pub fn loops(
@@ -26,12 +32,10 @@ pub fn loops(
 
   Regions { all, node_of } = regions.of(statements, linked, wanted)
   facts = Facts { statements, node_of }
-  var agenda = Agenda {}
-  for region in take all { agenda.jobs.push_back(:unstarted(region)) }
   parallel.work_through(
-    agenda,
+    Agenda { unstarted: all },
     at_once: regions.max_regions,
-    next: (edit plan) => plan.jobs.pop_front(),
+    next: (edit plan) => plan.next(),
     run: (take job) => {
       var hunt = match take job {
         :unstarted(region) => Hunt.new(Network.new(facts, sizes, region))
@@ -42,11 +46,7 @@ pub fn loops(
       hunt
     },
     finish: (edit plan, take hunt) => {
-      if hunt.is_over() {
-        plan.loops.append(take hunt.loops)
-      } else {
-        plan.jobs.push_back(:started(hunt))
-      }
+      if hunt.is_over() { plan.loops.append(take hunt.loops) } else { plan.paused.push(hunt) }
     },
   ).loops
 }

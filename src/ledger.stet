@@ -18,6 +18,10 @@ pub data Row {
 
 pub fn Row.is_outsize(self) -> Bool { @low_top == 0 }
 
+// A row's position in its page.
+pub type Position = u16
+pub const max_rows = 1 << 16
+
 pub data Page { rows: List<Row> = [], outsize: List<Range> = [] }
 
 // Makes a row for this page, whose measures have yet to be filled in.
@@ -41,7 +45,7 @@ pub fn Page.range_of(self, row: Row) -> Range {
 }
 
 // A page of just the rows at these positions.
-pub fn Page.select(self, positions: [u32]) -> Page {
+pub fn Page.select(self, positions: [Position]) -> Page {
   var chosen = Page {}
   chosen.rows.reserve_exact(positions.size)
   for at in positions {

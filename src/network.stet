@@ -3,7 +3,7 @@
 import hint
 import parallel
 import ./evidence { Step }
-import ./ledger { Ledger, Page, Row }
+import ./ledger { Ledger, Page, Position, Row }
 import ./logarithm
 import ./regions { Node, Region }
 import ./sizes { Sizes, Slack }
@@ -57,7 +57,7 @@ fn Facts.edges(self, sizes: Sizes, step: Step) -> (Edge, Edge) {
 
 data Pair { left: Node, right: Node, forward: Packed, back: Packed }
 
-simd fn edge_pairs(facts: Facts, sizes: Sizes, page: Size, positions: [u32]) -> List<Pair> {
+simd fn edge_pairs(facts: Facts, sizes: Sizes, page: Size, positions: [Position]) -> List<Pair> {
   var pairs = List<Pair>()
   pairs.reserve_exact(positions.size)
   for_each_row(facts, page, positions, row => {
@@ -73,8 +73,9 @@ simd fn edge_pairs(facts: Facts, sizes: Sizes, page: Size, positions: [u32]) -> 
   pairs
 }
 
-inline fn for_each_row(facts: Facts, page: Size, positions: [u32], visit: fn(Row)) {
+inline fn for_each_row(facts: Facts, page: Size, positions: [Position], visit: fn(Row)) {
   rows = facts.statements.pages[page].rows[..]
+  for at in positions.first_items(lead) { rows.prefetch(at) }
   for turn, at in positions {
     if positions.get(turn + lead) is some(later) { rows.prefetch(later) }
     visit(facts.localized(rows[at]))
@@ -107,7 +108,7 @@ fn traits_of(slack: i128, is_exact: Bool) -> Traits {
 // Edges are read in rows of this many, so the list has a spare row at its end.
 pub const row_size = 8
 
-const lead = 12  // how many statements ahead memory is asked for
+const lead = 16  // how many statements ahead memory is asked for
 const pages_per_batch = 64
 const mending_rounds = 4
 
@@ -128,13 +129,20 @@ fn step_of(number: u32) -> Step { Step { statement: number / 2, is_forward: numb
 
 pub fn Network.new(facts: Facts, world_sizes: Sizes, region: Region) -> Network {
   sizes = world_sizes.select(region.measures)
-  var starts = List.filled(sizes.count() + 1, Link(0))
-  for page, positions in region.statements {
-    for_each_row(facts, page, positions, row => {
-      starts[row.left] += 1
-      starts[row.right] += 1
-    })
-  }
+  var starts = parallel.fold(
+    region.statements.size,
+    parts: min(region.statements.size.ceil_div(pages_per_batch), 4),
+    identity: List.filled(sizes.count() + 1, Link(0)),
+    add: (edit counts, page) => {
+      for_each_row(facts, page, region.statements[page], row => {
+        counts[row.left] += 1
+        counts[row.right] += 1
+      })
+    },
+    join: (edit counts, take more) => {
+      for node, count in more { counts[node] += count }
+    },
+  )
 
   for node in 0..sizes.count() { starts[node + 1] += starts[node] }
 
@@ -200,12 +208,23 @@ fn Network.resize(edit self, facts: Facts, node: Node) {
   row = facts.localized(facts.statements.row(dissent.statement))
   if row.is_outsize() or not @sizes.adopt(row, dissent.is_forward) { return }
 
+  for link in first..min(first + lead, end) { @prefetch_behind(facts, link) }
   for link in first..end {
-    if link + lead < end { facts.statements.prefetch(@step(link + lead).statement) }
+    if link + lead < end { @prefetch_behind(facts, link + lead) }
     (out, back) = facts.edges(@sizes, @step(link))
     @edges[@reverse(link, node, out.end)] = back.pack()
     @edges[link] = out.pack()
   }
+}
+
+// Asks for a link's statement, and the edges of its end.
+fn Network.prefetch_behind(self, facts: Facts, link: Link) {
+  facts.statements.prefetch(@step(link).statement)
+  @prefetch(unpack(@edges[link]).end)
+}
+
+pub inline fn Network.prefetch(self, node: Node) {
+  for line in 0..3 { @edges.prefetch(Int(@starts[node]) + row_size * line) }
 }
 
 pub fn Network.node_count(self) -> Size { @starts.size - 1 }

@@ -1,7 +1,7 @@
 // Reads the input in rounds. In a round, every core reads pieces with the names and sizes that are
 // known so far. Between rounds, one core takes in what was new, in the order of the input.
 import cores
-import ./ledger { Ledger, Page }
+import ./ledger { Ledger, Page, Position }
 import ./names { Names, Strangers }
 import ./piece { BadLine, Mark, Piece }
 import ./sizes { Sizes }
@@ -48,7 +48,13 @@ pub fn Reader.read_all(edit self, input: Source) {
 }
 
 // A piece, with a copy of the rows that aren't known to fit the sizes, and their positions.
-data Sifted { part: Piece, row_count: Size, doubts: Page, positions: List<u32>, has_conflict: Bool }
+data Sifted {
+  part: Piece,
+  row_count: Size,
+  doubts: Page,
+  positions: List<Position>,
+  has_conflict: Bool,
+}
 
 fn Reader.sift(self, input: Source, number: Size) -> Sifted {
   var part = piece.read(input.lines(number), @names)

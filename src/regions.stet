@@ -1,7 +1,7 @@
 // Shares groups of measures out among regions, which can be searched side by side.
 import parallel
 import ./groups { Group, Groups }
-import ./ledger { Ledger }
+import ./ledger { Ledger, Position }
 import ./statement { Measure }
 
 pub const max_regions = 16
@@ -17,7 +17,7 @@ pub const first_node: Node = 2
 // each page of the ledger.
 pub data Region {
   measures: List<Measure> = List.filled(first_node, Measure(0)),
-  statements: List<List<u32>> = [],
+  statements: List<List<Position>> = [],
 }
 
 // `node_of` means nothing for a measure that's in no region.
@@ -37,10 +37,16 @@ pub fn of(statements: Ledger, linked: Groups, wanted: [Group]) -> Regions {
   }
 
   sorted_pages = parallel.map(statements.pages, page => {
-    var lists = List.filled(count + 1, List<u32>())
-    for at, row in page.rows { lists[region_of[row.left]].push(u32(at)) }
-    lists.truncate(count)
-    lists
+    // Each region has a stretch of `sorted`, and so do the rows that are in none.
+    size = page.rows.size
+    var sorted = List.filled((count + 1) * size, Position(0))
+    var ends = List.filled_by(count + 1, number => number * size)
+    for at, number in page.rows.map(row => region_of[row.left]) {
+      sorted[ends[number]] = Position(at)
+      ends[number] += 1
+    }
+
+    List.filled_by(count, number => copy sorted[number * size..ends[number]])
   })
 
   for lists in take sorted_pages {

@@ -151,7 +151,8 @@ fn add_chain(
     :at_least => (bound.end, bound.start, bound.steps.reversed())
   }
 
-  amounts = texts_of(steps.map(step => reading.of(step.factor(found.statements))))
+  (amounts, total) =
+    texts_of(steps.map(step => reading.of(step.factor(found.statements))), reading.of(bound.factor))
   for at, step in steps {
     passage = passages.get(found.indexes[step.statement]) else panic("each passage was read")
     as_read = if reading == :at_most { step } else { step.reversed() }
@@ -162,7 +163,7 @@ fn add_chain(
   }
 
   if steps.size > 1 {
-    product = "{amounts.join(" × ")} = {product_text(found, reading)}"
+    product = "{amounts.join(" × ")} = {total}"
     words = qualifier(found.statements, reading)
     out.add("  Together, {sentence(measures, start, words, product, end)}.\n")
   }
@@ -173,9 +174,15 @@ fn product_text(found: Finding, reading: Reading) -> Text {
   lowest_terms.text_of(reading.of(found.bound.factor), factors)
 }
 
-fn texts_of(factors: [Ratio]) -> List<Text> {
-  if factors.size < ratio.least_factors_to_share { return factors.map(factor => "{factor}") }
-  parallel.map(factors, factor => "{factor}")
+fn texts_of(factors: [Ratio], product: Ratio) -> (List<Text>, Text) {
+  if factors.size < ratio.least_factors_to_share {
+    return (factors.map(factor => "{factor}"), lowest_terms.text_of(product, factors))
+  }
+
+  parallel.both_complete(
+    () => parallel.map(factors, factor => "{factor}"),
+    () => lowest_terms.text_of(product, factors),
+  )
 }
 
 fn Reading.of(self, factor: Ratio) -> Ratio {

@@ -4,7 +4,7 @@
 // Once two measures share a class their ratio never changes, so a statement that fits them always
 // will. No answer rests on the sizes being the true ones: a slip among them only leaves more in
 // doubt.
-import ./ledger { Page, Row }
+import ./ledger { Page, Position, Row }
 import ./ratio { Ratio }
 import ./statement { Measure }
 
@@ -79,11 +79,11 @@ pub inline fn Sizes.fits(self, page: Page, row: Row) -> Bool {
 }
 
 // The positions of the rows that aren't yet known to fit.
-pub simd fn Sizes.find_doubts(self, page: Page) -> List<u32> {
-  var doubts = List<u32>()
+pub simd fn Sizes.find_doubts(self, page: Page) -> List<Position> {
+  var doubts = List<Position>()
   for at, row in page.rows {
     if page.rows.get(at + 2 * lead) is some(later) { @prefetch(later) }
-    if not @fits(page, row) { doubts.push(u32(at)) }
+    if not @fits(page, row) { doubts.push(Position(at)) }
   }
 
   doubts

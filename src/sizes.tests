@@ -1,7 +1,7 @@
 import ./plain/world
 
 // The statements that are still in doubt once the sizes have been learned from all of them.
-fn doubts_in(text: Str) -> List<u32> {
+fn doubts_in(text: Str) -> List<Position> {
   measures = world.parse(text)
   var page = Page {}, sizes = Sizes.new()
   for said in measures.statements { page.add(said) }

@@ -3,7 +3,7 @@ import io
 import ./piece { Lines }
 import ./scanner
 
-// A piece fits in a core's own cache.
+// A piece fits in a core's own cache, and its statements fit in a page of the ledger.
 const usual_piece_size = 1 << 17
 
 // How far past a piece's end its last line is first looked for.
