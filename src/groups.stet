@@ -8,6 +8,10 @@ pub type Group = u32
 
 pub data Groups { count: Size, of_measure: List<Group> }
 
+pub fn Groups.are_related(self, first: Measure, second: Measure) -> Bool {
+  @of_measure[first] == @of_measure[second]
+}
+
 // Only a statement that's in doubt can link two classes.
 pub fn find(sizes: Sizes, doubts: Ledger) -> Groups {
   var linked = graph.UnionFind.new()

@@ -48,7 +48,7 @@ fn range(measures: World, from: Str, to: Str) -> Answer {
 fn run(command: Command) -> Answer {
   match command {
     :check(file) => check(world.read(source.open(file.path()), :checking))
-    :range(file, from, to) => range(world.read(source.open(file.path()), :relating), from, to)
+    :range(file, from, to) => range(world.read(source.open(file.path()), :relating(from)), from, to)
   }
 }
 

@@ -6,16 +6,25 @@ import ./names { Names, Strangers }
 import ./piece { BadLine, Mark, Piece }
 import ./sizes { Sizes }
 import ./source { Source }
+import ./statement { Measure }
 
 // Each later round is as long as all before it, because there's less and less that's new.
 const first_round = 8
 
-pub data Landmarks { lines_before: Size, marks: List<Mark> }
+pub data Landmarks { lines_before: Size, marks: List<Mark>, thinning: Thinning? }
+
+// A page that lacks the rows of some classes, and where its other rows were in their piece.
+pub data Thinning { classes: List<Measure>, positions: List<Position> }
+
+pub fn Landmarks.position_in_piece(self, row: Int) -> Int {
+  if @thinning is some(thinned) { thinned.positions[row] } else { row }
+}
 
 // Each list has an item for each piece.
 pub data Reader {
   // Until this is set, only the statements that are in doubt are kept.
   is_keeping: Bool,
+  focus: Text? = none,  // the name of a measure, if only its group will be searched
   names: Names = Names.new(),
   sizes: Sizes = Sizes.new(),
   pages: List<Page?> = [],
@@ -33,7 +42,9 @@ pub fn Reader.read_all(edit self, input: Source) {
   if input.piece_count() <= first_round { @is_keeping = true }
   while @pages.size < input.piece_count() {
     count = min(max(@pages.size, first_round), input.piece_count() - @pages.size)
-    var round = on_all_cores(List.filled_by(count, at => @pages.size + at), at => @sift(input, at))
+    aside = @likely_unrelated()
+    var round =
+      on_all_cores(List.filled_by(count, at => @pages.size + at), at => @sift(input, at, aside))
     @doubts.append(learn_from(edit round, edit @names, edit @sizes))
     for sifted in take round {
       for bad in sifted.part.bad_lines {
@@ -47,6 +58,14 @@ pub fn Reader.read_all(edit self, input: Source) {
   if not bad_lines.is_empty() { fail BadLines { lines: bad_lines } }
 }
 
+// Once the focus is in a large class, the other large ones are probably in other groups.
+fn Reader.likely_unrelated(self) -> List<Measure> {
+  name = @focus else return []
+  home = @sizes.class_of(@names.find(name) else return [])
+  large = @sizes.large_classes()
+  if large.has(home) { large.filter(class => class != home) } else { [] }
+}
+
 // A piece, with a copy of the rows that aren't known to fit the sizes, and their positions.
 data Sifted {
   part: Piece,
@@ -54,19 +73,27 @@ data Sifted {
   doubts: Page,
   positions: List<Position>,
   has_conflict: Bool,
+  thinning: Thinning?,
 }
 
-fn Reader.sift(self, input: Source, number: Size) -> Sifted {
+fn Reader.sift(self, input: Source, number: Size, aside: [Measure]) -> Sifted {
   var part = piece.read(input.lines(number), @names)
   row_count = part.page.rows.size
-  positions = @sizes.find_doubts(part.page)
+  var positions = @sizes.find_doubts(part.page), thinning: Thinning? = none
   doubts = part.page.select(positions)
   has_conflict = doubts.rows.any(row => @sizes.slack(doubts, row) is not none)
+  if not aside.is_empty() {
+    kept = @sizes.find_outside(aside, part.page.rows, positions)
+    part.page = part.page.select(kept)
+    positions = positions.map(at => Position(kept.partition_point(each => each < at)))
+    thinning = Thinning { classes: aside, positions: kept }
+  }
+
   if @is_keeping { part.page.rows.shrink_to_fit() } else { part.page = Page {} }
-  Sifted { part, row_count, doubts, positions, has_conflict }
+  Sifted { part, row_count, doubts, positions, has_conflict, thinning }
 }
 
-fn Sifted.is_whole(self) -> Bool { @part.page.rows.size == @row_count }
+fn Sifted.is_kept(self) -> Bool { @part.page.rows.size == @row_count or @thinning is not none }
 
 // One core numbers the new measures while another follows it with their sizes. Returns the rows
 // that are still in doubt.
@@ -92,7 +119,7 @@ fn learn_from(edit round: [Sifted], edit names: Names, edit sizes: Sizes) -> Lis
 fn Sifted.take_numbered_doubts(edit self, edit names: Names) -> Page {
   var doubts = replace(edit @doubts, Page {})
   piece.fill_in(edit doubts.rows, names.add_all(replace(edit @part.strangers, Strangers.new())))
-  if @is_whole() {
+  if @is_kept() {
     for turn, row in doubts.rows {
       edit kept = @part.page.rows[@positions[turn]]
       (kept.left, kept.right) = (row.left, row.right)
@@ -103,8 +130,13 @@ fn Sifted.take_numbered_doubts(edit self, edit names: Names) -> Page {
 }
 
 fn Reader.take_in(edit self, take sifted: Sifted) {
-  @pages.push(if sifted.is_whole() { take sifted.part.page } else { none })
-  @landmarks.push(Landmarks { lines_before: @line_count, marks: take sifted.part.marks })
+  @pages.push(if sifted.is_kept() { take sifted.part.page } else { none })
+  @landmarks.push(Landmarks {
+    lines_before: @line_count,
+    marks: take sifted.part.marks,
+    thinning: take sifted.thinning,
+  })
+
   @line_count += sifted.part.line_count
   @statement_count += sifted.row_count
   if sifted.has_conflict { @is_keeping = true }
@@ -118,8 +150,15 @@ pub fn Reader.take_doubts(edit self) -> Ledger {
   Ledger.new(pages)
 }
 
-// Every statement. The pieces that weren't kept are read again.
-pub fn Reader.take_statements(edit self, input: Source) -> Ledger {
+// Has at least the statements of the classes that are needed. Pieces that lack any are read again.
+pub fn Reader.take_statements(edit self, input: Source, is_needed: fn(Measure) -> Bool) -> Ledger {
+  for at in 0..@pages.size {
+    if @landmarks[at].thinning is some(thinned) and thinned.classes.any(class => is_needed(class)) {
+      @pages[at] = none
+      @landmarks[at].thinning = none
+    }
+  }
+
   missing = List.filled_by(@pages.size, at => at).filter(at => @pages[at] is none)
   found = on_all_cores(missing, at => {
     var page = piece.read(input.lines(at), @names).page

@@ -3,7 +3,8 @@ import random
 import ./source
 import ./world { World }
 
-pub fn parse(text: [u8]) -> World { world.read(source.of_bytes(copy text), :relating) }
+// It has every statement, since no measure has that name.
+pub fn parse(text: [u8]) -> World { world.read(source.of_bytes(copy text), :relating("")) }
 
 // A larger world than the model can check, with common measures, ties, and slips of every size.
 // Some sizes are too varied to share a class, and some ratios too great to be packed.

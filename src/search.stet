@@ -30,7 +30,7 @@ pub fn relate(measures: World, first: Measure, second: Measure) -> Relation {
   claim if result is :between(there, _) { there.is_bound(measures.statements, first, second) }
   claim if result is :between(_, back) { back.is_bound(measures.statements, second, first) }
 
-  if measures.groups.of_measure[first] != measures.groups.of_measure[second] { return :unrelated }
+  if not measures.groups.are_related(first, second) { return :unrelated }
 
   (there, back) = best_chains(measures, first, second) catch impossible {
     return :conflicting(finding.of_loop(measures.statements, impossible.steps))

@@ -64,26 +64,38 @@ test "every pair of measures is related as the model says" {
   }
 }
 
-fn is_same(found: Finding, plain: Bound) -> Bool {
-  steps = found.bound.steps.map(step => step.using(found.indexes[step.statement]))
-  found.bound.start == plain.start and steps == plain.steps
+fn is_same(measures: World, found: Finding, plain: plain_world.World, expected: Bound) -> Bool {
+  passages = measures.passages(found.indexes)
+  found.bound.start == expected.start
+    and found.bound.steps.map(step => step.is_forward)
+      == expected.steps.map(step => step.is_forward)
+    and found.indexes.filter_map(index => passages.get(index)?.line_number)
+      == expected.steps.map(step => plain.passages[step.statement].line_number)
+}
+
+fn read_in_pieces(text: Str, purpose: world.Purpose) -> World {
+  world.read(source.of_bytes(copy text.bytes, [50, 400, 100_000][text.size % 3]), purpose)
 }
 
 fn expect_as_plain(text: Str) {
-  piece_size = [50, 400, 100_000][text.size % 3]
-  measures = world.read(source.of_bytes(copy text.bytes, piece_size), :relating)
-  plain = plain_world.parse(text)
-  loops = contradictions(world.read(source.of_bytes(copy text.bytes, piece_size), :checking))
-  plain_loops = plain_search.contradictions(plain)
-  expect loops.size == plain_loops.size
-  for at, found in loops { expect is_same(found, plain_loops[at]) }
+  (checked, plain) = (read_in_pieces(text, :checking), plain_world.parse(text))
+  (loops, plain_loops) = (contradictions(checked), plain_search.contradictions(plain))
+  expect loops.size == plain_loops.size and checked.statement_count == plain.statements.size
+  for at, found in loops { expect is_same(checked, found, plain, plain_loops[at]) }
+
+  leaders = plain.group_leaders()
+  firsts = Set.of(leaders).keys()
+  expect checked.groups.of_measure.map(group => firsts[group]) == leaders
 
   for at in 0..min(plain.names.size, 3) {
     (first, second) = (Measure(at), Measure(plain.names.size - 1 - at))
+    measures = read_in_pieces(text, :relating(plain.names[at]))
     expect match (relate(measures, first, second), plain_search.relate(plain, first, second)) {
       (:unrelated, :unrelated) => true
-      (:conflicting(found), :conflicting(expected)) => is_same(found, expected)
-      (:between(there, back), :between(out, home)) => is_same(there, out) and is_same(back, home)
+      (:conflicting(found), :conflicting(expected)) => is_same(measures, found, plain, expected)
+      (:between(there, back), :between(out, home)) => {
+        is_same(measures, there, plain, out) and is_same(measures, back, plain, home)
+      }
       else => false
     }
   }

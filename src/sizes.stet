@@ -89,6 +89,41 @@ pub simd fn Sizes.find_doubts(self, page: Page) -> List<Position> {
   doubts
 }
 
+// Those among the first measures' classes that have over one measure in 16.
+pub fn Sizes.large_classes(self) -> List<Measure> {
+  var large = List<Measure>()
+  for member in @members.first_items(256) {
+    count = @rings[member.class].count
+    if count != immovable and count > @count() / 16 { large.push_unique(member.class) }
+  }
+
+  large
+}
+
+// The positions of the rows that are in doubt, or in none of the classes.
+pub simd fn Sizes.find_outside(
+  self,
+  classes: [Measure],
+  rows: [Row],
+  doubts: [Position],
+) -> List<Position> {
+  // A row that's in doubt may have a measure with no number yet.
+  owners = rows.map(row => @members.get(row.left)?.class else row.left)
+  var is_outside = List.filled(rows.size, true), positions = List.filled(rows.size, Position(0))
+  for class in classes {
+    for at, edit is_kept in is_outside { is_kept = is_kept & (owners[at] != class) }
+  }
+
+  for at in doubts { is_outside[at] = true }
+  var count = 0
+  for at, is_kept in is_outside {
+    positions[count] = Position(at)
+    count += Int(is_kept)
+  }
+
+  copy positions[..count]
+}
+
 // Merges the classes that the page's exact statements link, and drops the statements that did so.
 pub fn Sizes.learn(edit self, edit page: Page) {
   var kept = 0

@@ -10,7 +10,7 @@ import ./sizes { Sizes }
 import ./source { Source }
 import ./statement { Measure }
 
-pub type Purpose = checking | relating
+pub type Purpose = checking | relating(from: Text)
 
 pub type World {
   pub readonly names: Names,
@@ -18,7 +18,8 @@ pub type World {
   pub readonly groups: Groups,
   pub readonly suspects: List<Group>,  // the other groups have no contradiction
   pub readonly statement_count: Size,
-  // It has a page for each piece, or none at all if a check turned out not to need them.
+  // It has a page for each piece, or none at all if a check turned out not to need them. For a
+  // range, it may lack statements of other groups.
   pub readonly statements: Ledger,
   plural_pairs: List<(Measure, Measure)>,
   input: Source,
@@ -27,7 +28,8 @@ pub type World {
 
 // Fails with every line that's neither a statement, a comment nor blank.
 pub fn read(take input: Source, purpose: Purpose) -> World {
-  var found = Reader { is_keeping: purpose == :relating }
+  focus: Text? = if purpose is :relating(name) { name } else { none }
+  var found = Reader { is_keeping: purpose != :checking, focus }
   found.read_all(input)
   doubts = found.take_doubts()
   (plural_pairs, linked) =
@@ -35,7 +37,13 @@ pub fn read(take input: Source, purpose: Purpose) -> World {
 
   suspects = agreement.find_suspects(found.sizes, linked, doubts, found.statement_count)
   is_settled = purpose == :checking and suspects.is_empty() and plural_pairs.is_empty()
-  statements = if is_settled { Ledger.new([]) } else { found.take_statements(input) }
+  home = if focus is some(name) and plural_pairs.is_empty() { found.names.find(name) } else { none }
+  statements = if is_settled {
+    Ledger.new([])
+  } else {
+    found.take_statements(input, class => linked.are_related(class, home else class))
+  }
+
   Reader { names, sizes, statement_count, landmarks, .. } = take found
   World {
     names,
@@ -72,7 +80,11 @@ pub fn World.passages(self, indexes: [u32]) -> Map<u32, Passage> {
 
 fn World.passages_in_order(self, indexes: [u32]) -> List<Passage> {
   var passages = List<Passage>()
-  places = indexes.map(index => @statements.locate(index))
+  places = indexes.map(index => {
+    (page, row) = @statements.locate(index)
+    (page, @landmarks[page].position_in_piece(row))
+  })
+
   for run in places.chunks_by(((page, row)) => (page, row / piece.statements_per_mark)) {
     (page, first_row) = run[0]
     mark = @landmarks[page].marks[first_row / piece.statements_per_mark]

@@ -45,7 +45,7 @@ fn expect_as_plain(text: [u8], piece_size: Size) {
   input = source.of_bytes(copy text, piece_size)
   expected = plain.parse(text) catch bad {
     lines = bad.lines.map(line => BadLine { line_number: line.line_number, problem: line.problem })
-    _ = read(input, :relating) catch BadLines(found) {
+    _ = read(input, :relating("")) catch BadLines(found) {
       expect found.lines == lines
       return
     }
@@ -53,7 +53,7 @@ fn expect_as_plain(text: [u8], piece_size: Size) {
     panic("the plain reader refused this")
   }
 
-  world = read(input, :relating)
+  world = read(input, :relating(""))
   indexes = List.filled_by(world.statements.count(), index => u32(index))
   expect spellings(world) == expected.names
   expect indexes.map(index => world.statements.statement(index)) == expected.statements
@@ -87,4 +87,10 @@ test "a file is read as the plain reader reads it, however it's cut up or damage
 
     expect_as_plain(text, [1, 7, 40, 300, 100_000][rng.below(5)])
   }
+}
+
+test "a statement that fits still counts as comparing a plural" {
+  text = "1 mile = 1 x | A\n1 miles = 1 x | A\n{"1 a = 2 b | A\n".repeat(40)}1 miles = 1 mile | A"
+  purpose = each(Purpose.checking, :relating("a"))
+  expect read(source.of_bytes(copy text.bytes, 20), purpose).likely_plurals().is_empty()
 }
