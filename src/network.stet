@@ -188,11 +188,17 @@ fn Network.mend_sizes(edit self, facts: Facts) {
     if @count_with(node, exact) > 0 { disputed.push(node) }
   }
 
+  // Where most nodes are outvoted, the statements have no consensus to follow.
+  if 2 * disputed.count(node => @is_outvoted(node)) > @node_count() { return }
   for _ in 0..mending_rounds {
     for node in disputed {
-      if @count_with(node, exact | tight) < @count_with(node, exact) { @resize(facts, node) }
+      if @is_outvoted(node) { @resize(facts, node) }
     }
   }
+}
+
+fn Network.is_outvoted(self, node: Node) -> Bool {
+  @count_with(node, exact | tight) < @count_with(node, exact)
 }
 
 // Counts a node's edges that have just these traits, apart from `fits`.

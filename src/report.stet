@@ -3,6 +3,7 @@ import parallel
 import printf
 import ./finding { Finding }
 import ./lowest_terms
+import ./names { Names }
 import ./ratio { Ratio }
 import ./search { Relation }
 import ./statement { Measure, Statement }
@@ -14,17 +15,27 @@ table Reading | words: Str {
   at_least    | "at least"
 }
 
-type Passages = Map<u32, Passage>
+// The authors' own words.
+data Quotes { names: read Names, passages: Map<u32, Passage> }
+
+// Each core words this many contradictions at a time.
+const batch_size = 128
 
 // The text is in parts, since some are too long to be worth joining.
 pub fn of_check(measures: World, contradictions: [Finding]) -> List<Text> {
   passages = measures.passages(contradictions.flat_map(found => found.indexes))
-  var loops = "", out = ""
-  for index, found in contradictions {
-    loops.add("Contradiction {index + 1}:\n")
-    add_contradiction(edit loops, measures, passages, found)
-  }
+  quotes = Quotes { names: measures.names, passages }
+  var parts = parallel.filled_by(contradictions.size.ceil_div(batch_size), batch => {
+    var text = ""
+    for at, found in contradictions.chunk_up_to(batch, batch_size) {
+      text.add("Contradiction {batch * batch_size + at + 1}:\n")
+      add_contradiction(edit text, quotes, found)
+    }
 
+    text
+  })
+
+  var out = ""
   verdict = if contradictions.is_empty() {
     "No contradiction"
   } else {
@@ -33,7 +44,6 @@ pub fn of_check(measures: World, contradictions: [Finding]) -> List<Text> {
 
   out.add("{verdict} in {measures.statement_count.with_noun("statement", "statements")}.\n")
   add_plural_notes(edit out, measures)
-  var parts: List<Text> = [loops]
   parts.append(list_groups(measures))
   parts.push(out)
   parts
@@ -61,8 +71,8 @@ fn list_groups(measures: World) -> List<Text> {
 
 fn add_plural_notes(edit out: Text, measures: World) {
   for (singular, plural) in measures.likely_plurals() {
-    one = name(measures, singular)
-    many = name(measures, plural)
+    one = name(measures.names, singular)
+    many = name(measures.names, plural)
     out.add("Note: {one} and {many} were taken as two measures. ")
     out.add("If they're one, add: 1 {many} = 1 {one} | spelling\n")
   }
@@ -75,23 +85,24 @@ pub fn of_range(measures: World, first: Measure, second: Measure, relation: Rela
     :between(there, back) => there.indexes + back.indexes
   })
 
-  pair = "{name(measures, first)} and {name(measures, second)}"
+  quotes = Quotes { names: measures.names, passages }
+  pair = "{name(measures.names, first)} and {name(measures.names, second)}"
   var out = ""
   match relation {
     :unrelated => out.add("{pair} are unrelated: no chain of statements links them.\n")
     :conflicting(found) => {
       out.add("Contradiction:\n")
-      add_contradiction(edit out, measures, passages, found)
+      add_contradiction(edit out, quotes, found)
       out.add("There's no range between {pair} while statements linked to them conflict.\n")
     }
-    :between(there, back) => add_range(edit out, measures, passages, there, back)
+    :between(there, back) => add_range(edit out, quotes, there, back)
   }
 
   add_plural_notes(edit out, measures)
   out
 }
 
-fn add_range(edit out: Text, measures: World, passages: Passages, there: Finding, back: Finding) {
+fn add_range(edit out: Text, quotes: Quotes, there: Finding, back: Finding) {
   low = back.bound.factor.inverse()
   ends: List<Ratio> = if low.compare(there.bound.factor) == 0 {
     [low]
@@ -101,7 +112,9 @@ fn add_range(edit out: Text, measures: World, passages: Passages, there: Finding
 
   high = product_text(there, :at_most)
   exact = if ends.size == 1 { high } else { "{product_text(back, :at_least)} to {high}" }
-  out.add("1 {name(measures, there.bound.start)} = {exact} {name(measures, there.bound.end)}")
+  out.add(
+    "1 {name(quotes.names, there.bound.start)} = {exact} {name(quotes.names, there.bound.end)}"
+  )
   rough = ends.filter_map(end => approximate(end))
   if exact.has('/') and rough.size == ends.size { out.add(" (about {rough.join(" to ")})") }
   out.add("\n")
@@ -110,11 +123,11 @@ fn add_range(edit out: Text, measures: World, passages: Passages, there: Finding
   // A chain of exact statements gives both ends by itself.
   if not has_no_range(there.statements) {
     out.add("\n")
-    add_chain(edit out, measures, passages, back, :at_least)
+    add_chain(edit out, quotes, back, :at_least)
   }
 
   out.add("\n")
-  add_chain(edit out, measures, passages, there, :at_most)
+  add_chain(edit out, quotes, there, :at_most)
 }
 
 // Six digits to read at a glance, or none if a float can't hold them.
@@ -123,28 +136,16 @@ fn approximate(value: Ratio) -> Text? {
   if nearest < 1e-307 { none } else { printf.format_double(nearest, 'g', 6) }
 }
 
-fn add_contradiction(edit out: Text, measures: World, passages: Passages, found: Finding) {
+fn add_contradiction(edit out: Text, quotes: Quotes, found: Finding) {
   // The loop's earliest statement is at one end. It's read first, the way that it was written.
   earliest =
     found.bound.steps[found.indexes.find_min_by(index => index) else panic("a loop has a step")]
-  add_chain(
-    edit out,
-    measures,
-    passages,
-    found,
-    if earliest.is_forward { :at_most } else { :at_least },
-  )
+  add_chain(edit out, quotes, found, if earliest.is_forward { :at_most } else { :at_least })
   out.add("  That's impossible.\n\n")
 }
 
 // Adds each passage with what it contributes, and then their product.
-fn add_chain(
-  edit out: Text,
-  measures: World,
-  passages: Passages,
-  found: Finding,
-  reading: Reading,
-) {
+fn add_chain(edit out: Text, quotes: Quotes, found: Finding, reading: Reading) {
   bound = found.bound
   (start, end, steps) = match reading {
     :at_most => (bound.start, bound.end, copy bound.steps)
@@ -154,18 +155,18 @@ fn add_chain(
   (amounts, total) =
     texts_of(steps.map(step => reading.of(step.factor(found.statements))), reading.of(bound.factor))
   for at, step in steps {
-    passage = passages.get(found.indexes[step.statement]) else panic("each passage was read")
+    passage = quotes.passages.get(found.indexes[step.statement]) else panic("each passage was read")
     as_read = if reading == :at_most { step } else { step.reversed() }
     (from, to) = (as_read.start(found.statements), as_read.end(found.statements))
     words = qualifier(found.statements[step.statement..][..1], reading)
     out.add("  line {passage.line_number}: {printable(passage.text)}\n")
-    out.add("    so {sentence(measures, from, words, amounts[at], to)}\n")
+    out.add("    so {sentence(quotes.names, from, words, amounts[at], to)}\n")
   }
 
   if steps.size > 1 {
     product = "{amounts.join(" × ")} = {total}"
     words = qualifier(found.statements, reading)
-    out.add("  Together, {sentence(measures, start, words, product, end)}.\n")
+    out.add("  Together, {sentence(quotes.names, start, words, product, end)}.\n")
   }
 }
 
@@ -192,8 +193,8 @@ fn Reading.of(self, factor: Ratio) -> Ratio {
   }
 }
 
-fn sentence(measures: World, from: Measure, words: Str, amount: Str, to: Measure) -> Text {
-  "1 {name(measures, from)} is {words} {amount} {name(measures, to)}"
+fn sentence(known: Names, from: Measure, words: Str, amount: Str, to: Measure) -> Text {
+  "1 {name(known, from)} is {words} {amount} {name(known, to)}"
 }
 
 fn qualifier(statements: [Statement], reading: Reading) -> Str {
@@ -202,7 +203,7 @@ fn qualifier(statements: [Statement], reading: Reading) -> Str {
 
 fn has_no_range(statements: [Statement]) -> Bool { statements.all(said => said.range.is_exact()) }
 
-fn name(measures: World, measure: Measure) -> Text { printable(measures.names.spelling(measure)) }
+fn name(known: Names, measure: Measure) -> Text { printable(known.spelling(measure)) }
 
 // Drops the padding that lines up a file's columns, and whatever a terminal would act on.
 fn printable(take text: Text) -> Text {
