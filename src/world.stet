@@ -93,6 +93,7 @@ fn World.passages_in_order(self, indexes: [u32]) -> List<Passage> {
     var line_number = @landmarks[page].lines_before + mark.lines_before
     for (_, wanted) in run {
       while row <= wanted {
+        if start > text.size { @input.fail_if_changed() }  // The lines ran out too soon.
         end = @input.find_line_end(edit text, offset, start)
         line = text[start..end].trim()
         (start, line_number) = (end + 1, line_number + 1)

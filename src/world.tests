@@ -1,4 +1,6 @@
+import io
 import random
+import system { FakeDisk }
 import ./piece { BadLine }
 import ./plain/world as plain
 import ./reader { BadLines }
@@ -93,4 +95,20 @@ test "a statement that fits still counts as comparing a plural" {
   text = "1 mile = 1 x | A\n1 miles = 1 x | A\n{"1 a = 2 b | A\n".repeat(40)}1 miles = 1 mile | A"
   purpose = each(Purpose.checking, :relating("a"))
   expect read(source.of_bytes(copy text.bytes, 20), purpose).likely_plurals().is_empty()
+}
+
+with Fs, Disk, FileInfo, FileControl = FakeDisk.new()
+
+test "a passage is quoted from the file on disk, unless that has changed"
+    with Stdin = system.FakeStdin.new("") {
+  original = "1 a = 2 b | Ann\n\n1 b = 3 c | Bo"
+  io.save("world", original)
+  world = read(source.open("world", piece_size: 10), :relating("a"))
+  expect world.passages([1]).values() == [Passage { line_number: 3, text: "1 b = 3 c | Bo" }]
+
+  edited = each("1 a = 2 b | Ann\n\n1 b = 30 c | Bo", "# {original.replace("\n", " ")}", "")
+  file = io.open_to_write("world")
+  file.resize(0)
+  file.add(edited)
+  expect world.passages([1]) fails io.Error { reason: :changed, .. }
 }

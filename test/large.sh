@@ -41,3 +41,26 @@ awk 'BEGIN {
   }
 }' > quarrels
 expect_contradictions 100,000 quarrels
+
+# Five families with 90 slips. Cores share this work, and none of that may show in the output.
+awk 'BEGIN {
+  for (i = 0; i < 300000; i++) {
+    a = int(rand() * 30000) + 5
+    b = 5 * (int(rand() * (i % 2 ? 10 : 6000)) + 1) + a % 5
+    amount = rand() < 0.5 ? a : a " to " a " 1/2"
+    if (i % 3333 == 3332) amount = i % 2 ? 2 * a : a ".000000000000000000000000000001"
+    printf "%d Realm%d ell = %s Realm%d ell | Ann\n", b, a, amount, b
+    if (i % 3333 == 3332) printf "%d Realm%d ell = %d Realm%d ell | Bo\n", b, a, a, b
+  }
+}' > families
+expect_contradictions 90 families
+STET_CORES=1 "$PROGRAM" check families | cmp - out
+cat families | "$PROGRAM" check - | cmp - out
+
+# A loop of 4,000 ranges that are one part in 10^30 wide, which just fails to close.
+awk 'BEGIN {
+  for (i = 1; i < 4000; i++) printf "1 m%d = 1 to 1.%030d m%d | Ann\n", i, 1, i + 1
+  printf "1 m1 = 1.%030d to 1.%030d m4000 | Bo\n", 4000, 4001
+}' > hairs
+expect_contradictions 1 hairs
+sed 's/4000 to/3999 to/' hairs | "$PROGRAM" check - | grep -q '^No contradiction'
