@@ -36,8 +36,8 @@ const no_link: Link = 0xffff_ffff
 // those.
 pub data Tip { link: Link = no_link, parent: Node = 0, depth: u32 = 0, anchor: Node = 0 }
 
-// It would take over 20 GB to write down a product beyond this.
-type Log = Int where -(1 << 60) <= it <= 1 << 60
+// It would take over 40 GB to write down a product beyond this.
+type Log = Int where -(1 << 61) <= it <= 1 << 61
 
 // A chain that's about to be extended, with the low bound on its logarithm.
 pub data Stem { node: Node, log: Log, depth: u32, anchor: Node, is_anchored_at_root: Bool }

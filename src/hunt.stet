@@ -8,8 +8,8 @@ import ./network { Facts, Network }
 import ./regions { Node, Region, Regions }
 import ./sizes { Sizes }
 
-// A core moves to another region once its trees have reached this many nodes, so that five regions
-// keep four cores busy to the end.
+// A core moves to another region once its trees have reached this many nodes, so that the regions
+// finish together even if they outnumber the cores.
 const nodes_per_shift = 100_000
 
 type Job = unstarted(Region) | started(Hunt)

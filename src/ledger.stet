@@ -105,8 +105,6 @@ pub fn Ledger.start(self, step: Step) -> Measure {
   step.using(0).start([@statement(step.statement)])
 }
 
-pub fn Ledger.end(self, step: Step) -> Measure { @start(step.reversed()) }
-
 pub fn Ledger.factor(self, step: Step) -> Ratio {
   step.using(0).factor([@statement(step.statement)])
 }

@@ -2,8 +2,8 @@
 import big { Nat }
 import ./ratio { Ratio }
 
-// A logarithm is counted in units of 2^-24. That leaves an Int room for a product of 2^39 bits,
-// which would take over 100 GB to write down.
+// A logarithm is counted in units of 2^-24. That leaves the search room for a product of 2^37 bits,
+// which would take over 40 GB to write down.
 const fraction_bits = 24
 
 const index_bits = 12

@@ -17,7 +17,8 @@ pub const exact = 4  // its statement has no range
 // `log` is the low bound on the logarithm of the step's factor.
 pub data Edge { end: Node, log: Int, traits: Traits }
 
-// From the lowest bit up, this has an edge's traits, its end and its logarithm.
+// From the lowest bit up, this has an edge's traits, its end and its logarithm. One that doesn't
+// fit is packed as an edge to `regions.elsewhere`.
 pub type Packed = Int
 const end_shift = 3
 const log_shift = 29
@@ -129,10 +130,38 @@ fn step_of(number: u32) -> Step { Step { statement: number / 2, is_forward: numb
 
 pub fn Network.new(facts: Facts, world_sizes: Sizes, region: Region) -> Network {
   sizes = world_sizes.select(region.measures)
-  var starts = parallel.fold(
+  var starts = count_links(facts, region)
+  for node in 0..sizes.count() { starts[node + 1] += starts[node] }
+
+  // Each start is now at the end of its node's links, and moves back as they're filled in.
+  total = Int(starts[sizes.count()])
+  var links = Network {
+    starts,
+    edges: List.filled(total + row_size, 0),
+    steps: List.filled(total, u32(0)),
+    sizes,
+  }
+
+  for batch in reverse 0..region.statements.size.ceil_div(pages_per_batch) {
+    first = batch * pages_per_batch
+    lists = region.statements.chunk_up_to(batch, pages_per_batch)
+    made =
+      parallel.filled_by(lists.size, at => edge_pairs(facts, links.sizes, first + at, lists[at]))
+    for at, pairs in reverse made {
+      links.prepend_all(pairs, facts.statements.starts[first + at], lists[at])
+    }
+  }
+
+  links.mend_sizes(facts)
+  links
+}
+
+// How many links each node has, and then a 0.
+fn count_links(facts: Facts, region: Region) -> List<Link> {
+  parallel.fold(
     region.statements.size,
     parts: min(region.statements.size.ceil_div(pages_per_batch), 4),
-    identity: List.filled(sizes.count() + 1, Link(0)),
+    identity: List.filled(region.measures.size + 1, Link(0)),
     add: (edit counts, page) => {
       for_each_row(facts, page, region.statements[page], row => {
         counts[row.left] += 1
@@ -143,41 +172,26 @@ pub fn Network.new(facts: Facts, world_sizes: Sizes, region: Region) -> Network 
       for node, count in more { counts[node] += count }
     },
   )
+}
 
-  for node in 0..sizes.count() { starts[node + 1] += starts[node] }
-
-  // Each entry is now at the end of its node's links, and moves back as they're filled in.
-  var steps = List.filled(starts[sizes.count()], u32(0))
-  var edges = List.filled(steps.size + row_size, 0)
-  for batch in reverse 0..region.statements.size.ceil_div(pages_per_batch) {
-    (first, lists) =
-      (batch * pages_per_batch, region.statements.chunk_up_to(batch, pages_per_batch))
-    made = parallel.filled_by(lists.size, at => edge_pairs(facts, sizes, first + at, lists[at]))
-    for page, pairs in reverse made {
-      for at, pair in reverse pairs {
-        if pairs.get(at - lead) is some(later) {
-          for node in [later.left, later.right] {
-            edges.prefetch(Int(starts[node]) - 1)
-            steps.prefetch(Int(starts[node]) - 1)
-          }
-        }
-
-        statement = facts.statements.starts[first + page] + lists[page][at]
-        for (start, edge, is_forward) in [
-          (pair.right, pair.back, false),
-          (pair.left, pair.forward, true),
-        ] {
-          link = starts[start] - 1
-          (starts[start], edges[link], steps[link]) =
-            (link, edge, number_of(Step { statement, is_forward }))
-        }
+fn Network.prepend_all(edit self, pairs: [Pair], page_start: u32, positions: [Position]) {
+  for at, pair in reverse pairs {
+    if pairs.get(at - lead) is some(later) {
+      for node in [later.left, later.right] {
+        @edges.prefetch(Int(@starts[node]) - 1)
+        @steps.prefetch(Int(@starts[node]) - 1)
       }
     }
-  }
 
-  var links = Network { starts, edges, steps, sizes }
-  links.mend_sizes(facts)
-  links
+    step = Step { statement: page_start + positions[at], is_forward: true }
+    @prepend(pair.right, pair.back, step.reversed())
+    @prepend(pair.left, pair.forward, step)
+  }
+}
+
+inline fn Network.prepend(edit self, start: Node, edge: Packed, step: Step) {
+  link = @starts[start] - 1
+  (@starts[start], @edges[link], @steps[link]) = (link, edge, number_of(step))
 }
 
 // If a common measure took its size from a slip, the sizes would settle few of the ties around it.

@@ -1,5 +1,5 @@
 // Reads the input in rounds. In a round, every core reads pieces with the names and sizes that are
-// known so far. Between rounds, one core takes in what was new, in the order of the input.
+// known so far. Between rounds, what was new is taken in, in the order of the input.
 import cores
 import ./ledger { Ledger, Page, Position }
 import ./names { Names, Strangers }
