@@ -5,7 +5,6 @@
 //
 // The order in which edges are tried decides which loops and chains get printed, and the tests hold
 // it to that of plain/search.tests.
-import hint
 import masks
 import ./evidence { Step }
 import ./forest { Forest, Stem, Tip }
@@ -115,7 +114,6 @@ fn Explorer.try_with_care(
   start: Node,
   link: Link,
 ) -> Bool {
-  hint.no_inline()
   (stem, edge) = (@chains.stem(start), links.edge(facts, link))
   verdict = @judge(facts, links, stem, link, edge)
   if verdict == :better { @improve(facts, links, stem, link, edge) }

@@ -4,7 +4,6 @@
 // its chain's logarithm. Exact products are only worked out when a close call asks for them.
 part close_calls
 
-import hint
 import masks
 import cpu/simd
 import ./evidence { Step }
@@ -159,7 +158,6 @@ pub simd fn Forest.take_simple_gains(
   edges: [Packed],
   promising: u64,
 ) -> u64 {
-  hint.no_inline()
   worst_log = stem.log + logarithm.step_width * (Int(stem.depth) + 1 + @max_depth)
   var left = promising
   while left != 0 {

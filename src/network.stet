@@ -1,6 +1,5 @@
 // The steps that lead away from each measure of a region, packed in one list. Every statement gives
 // two, and a measure's are in the order of their statements.
-import hint
 import parallel
 import ./evidence { Step }
 import ./ledger { Ledger, Page, Position, Row }
@@ -258,7 +257,6 @@ pub inline fn Network.edge(self, facts: Facts, link: Link) -> Edge {
 }
 
 fn Network.remake_edge(self, facts: Facts, link: Link) -> Edge {
-  hint.no_inline()
   facts.edges(@sizes, @step(link)).0
 }
 

@@ -1,6 +1,5 @@
 // Reads one piece of the input. It changes nothing that's shared, so pieces can be read side by
 // side.
-import hint
 import cpu/simd512
 import ./ledger { Page, Row }
 import ./names { Names, Span, Strangers }
@@ -49,7 +48,6 @@ simd fn read_with(lines: Lines, known: Names, may_scan: Bool) -> Piece? {
 
     var end = scanner.find_unusual(text, start), is_text = true
     if text[end] != '\n' {
-      hint.cold_path()
       unusual = end
       end += text[end..].find_or_end('\n')
       is_text = statement.is_text(text[unusual..end].trim_end())
@@ -62,7 +60,6 @@ simd fn read_with(lines: Lines, known: Names, may_scan: Bool) -> Piece? {
       mentions.push(scanned.left)
       mentions.push(scanned.right)
     } else {
-      hint.cold_path()
       piece.parse_plainly(text, Span { start, end }, edit mentions)
     }
 
@@ -78,7 +75,6 @@ simd fn read_with(lines: Lines, known: Names, may_scan: Bool) -> Piece? {
 }
 
 fn Piece.parse_plainly(edit self, text: [u8], span: Span, edit mentions: List<Span>) {
-  hint.no_inline()
   line = text[span.start..span.end]
   said = statement.parse_line(line) catch problem {
     @bad_lines.push(BadLine { line_number: @line_count, problem })

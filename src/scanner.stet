@@ -1,6 +1,5 @@
 // Reads the usual kind of line quickly. It gives up on any other, bad or not, and leaves that to
 // statement.stet. It finds where the names are, but its caller has to check that they're valid.
-import hint
 import masks
 import ./ledger { Page, Row }
 import ./names { Span }
@@ -55,7 +54,6 @@ pub inline fn Scanned.pack(self, edit page: Page) -> Row {
     }
   }
 
-  hint.cold_path()
   page.pack(right.range().per(left.range()))
 }
 
@@ -87,7 +85,6 @@ inline fn scan_name(text: [u8], start: Size, sign: u8, line_end: Size) -> (Span,
     return (Span { start, end: at - 1 }, at + 2)
   }
 
-  hint.cold_path()
   var end = at
   while is_blank(text[end - 1]) { end -= 1 }
   next = skip_blanks(text, at + 1)
@@ -150,7 +147,6 @@ inline fn scan_digits(text: [u8], start: Size) -> Digits? {
 }
 
 inline fn scan_many_digits(text: [u8], start: Size) -> Digits? {
-  hint.cold_path()
   var value = 0, end = start
   while text[end].is_digit() {
     if end - start == max_digits { return none }
