@@ -349,21 +349,22 @@
 =List_followed_by#41f04cb6 00000000 1024 000080
 =List_put_le#ddc501f7 3d5c67f1 2097152 b9ee80
 =List_shrink_to_fit#7a8f365e 00000000 4096 000080
-=Map_find#52249df6 eb2b450b 8192 1b74800001671b746810dd68000167bb346500010100006778a58010dd80585b8043af01000180abc301585b0143af0178a501abc30100010100010100000124e780cad980c93b80000101a3b86f00016f00010100048000008000000182516f00016f00010100006f000001
-=Map_find#7c544f92 eb2b450b 524288 1b748000016d1b747010dd7000016dbb346f00010100006d78a58010dd80585b8043af01000180abc301585b0143af0178a501abc30100010100010100000124e780cad980c93b80000101a3b86f00016f00010100048000008000000182516f00016f00010100006f000001
+=Map_find#52249df6 eb2b450b 8192 1b74800001671b746810dd68000167bb346500010100006778a58010dd80585b8043af01000180abc301585b0143af0178a501abc30100010100010100000124e780cad980c93b80000101a3b870000170000101000480000080000001825170000170000101000070000001
+=Map_find#7c544f92 eb2b450b 524288 1b748000016d1b747010dd7000016dbb346f00010100006d78a58010dd80585b8043af01000180abc301585b0143af0178a501abc30100010100010100000124e780cad980c93b80000101a3b870000170000101000480000080000001825170000170000101000070000001
 =Map_find#7c583b03 eb2b450b 16384 1b748000016f1b747310dd7300016fbb347200010100006f78a58010dd80585b8043af01000180abc301585b0143af0178a501abc30100010100010100000124e780cad980c93b80000101a3b870000170000101000480000080000001825170000170000101000070000001
-=Map_find#ae6784f2 eb2b450b 65536 1b748000016a1b746e10dd6e000168bb346d00016800006a78a58010dd80585b8043af01000180abc301585b0143af0178a501abc30100010100010100000124e780cad980c93b80000101a3b87100016f00016f00048000008000006f82516f00016f00016200006f000001
+=Map_find#ae6784f2 eb2b450b 65536 1b748000016a1b746e10dd6e000168bb346d00016800006a78a58010dd80585b8043af01000180abc301585b0143af0178a501abc30100010100010100000124e780cad980c93b80000101a3b87000016e00016f00048000008000006f82516e00016e00016100006e000001
 =Map_find#fb2a54ad eb2b450b 1048576 1b74800001801b748310dd83000180bb348100016d00008078a50110dd01585b0143af01000101abc301585b0143af0178a501abc30100010100010100000124e701cad901c93b01000101a3b801000101000101000401000001000001825101000101000101000001000001
-=Map_find_room_by_probing#5a6e1c87 83fbf4f0 512 0f7880585b7b78a580585b8043af014a6d8078a57646ba76000076abc380abc301585b0143af01585b0100048000007c00007f2a3201000001
+=Map_find_room_by_probing#5a6e1c87 83fbf4f0 512 0f7880585b7a78a580585b8043af014a6d8078a57546ba75000075abc380abc301585b0143af01585b0100048000007c00007f2a3201000001
+=Map_find_room_by_probing#636a0871 83fbf4f0 128 0f7880585b7d78a580585b8043af014a6d8078a57746ba77000077abc380abc301585b0143af01585b010004800000010000802a3201000001
 =Map_find_room_by_probing#c8b92b62 83fbf4f0 512 0f7880585b7878a580585b8043af014a6d8078a57346ba73000073abc380abc301585b0143af01585b0100048000007f00007b2a3201000001
 =Map_position_or_insert#a01a4164 3e30ce52 2048 abc380000080733c78
 =Map_probe#6ccfad1b 0bb2b497 2048 43af801b7480aad68078a57b00010110307b1b747b00007b000001cad97f3f527f3f7e01000001
-=Map_probe#a0255963 0bb2b497 128 43af801b7480aad68078a57e00010110307e1b747e00007e000001cad97d3f527d3f7e01000001
-=Map_probe#d43b090d 0bb2b497 1024 43af801b7480aad68078a57a00010110307a1b747a00007a000001cad9803f52803f7e01000001
-=Map_put#2bc1cd58 cbac47ef 256 cb10802a32011b74800001791b747e10dd7d000101bb347d00017910dd790001011b747900017978a58010dd80585b8043af0124e780cad901c93b01000101a3b88000017300018010dd8000010110dd801b7480000201c45380645201000280000180a38f770001010001770005800001018cf58000bd77000180000080000001000001
-=Map_set#7dc5b3d3 cbac47ef 8192 cb10802a32011b74800001711b747510dd75000101bb347500017110dd710001011b747100017078a58010dd80585b8043af0124e780cad97cc93b7c000101a3b87f00017100017f10dd8000017c10dd7f1b747f000201c4537f64520100027f00017fa38f7200010100017200058000017c8cf57f00bd7200017f000080000001000001
-=Map_set#8e17eaff cbac47ef 65536 cb10802a32011b748000016e1b747310dd7200016abb347200016e10dd6e00016a1b746e00016d78a58010dd80585b8043af0124e780cad97ec93b7e000101a3b87d00017100017d10dd8000017e10dd7d1b747d000276c4537d64527600027d00017da38f7100016d00017000058000017e8cf57d00bd7000017d000080000001000001
-=Map_set#b8e13ae8 cbac47ef 262144 cb10802a32011b74800001671b746c10dd6b000160bb346b00016710dd670001601b746700016778a58010dd80585b8043af0124e780cad980c93b80000101a3b87700016f00017710dd8000018010dd771b7477000201c45377645201000277000177a38f6f00016e00016a0005800001808cf57700bd6a000177000080000001000001
+=Map_probe#a0255963 0bb2b497 128 43af801b7480aad68078a57e00010110307e1b747e00007e000001cad97e3f527e3f7e01000001
+=Map_probe#d43b090d 0bb2b497 1024 43af801b7480aad68078a57b00010110307b1b747b00007b000001cad9803f52803f7e01000001
+=Map_put#2bc1cd58 cbac47ef 256 cb10802a32011b74800001791b747e10dd7d000101bb347d00017910dd790001011b747900017978a58010dd80585b8043af0124e780cad901c93b01000101a3b88000017200018010dd8000010110dd801b7480000201c45380645201000280000180a38f770001010001770005800001018cf58000bd77000180000080000001000001
+=Map_set#7dc5b3d3 cbac47ef 8192 cb10802a32011b74800001711b747510dd75000101bb347500017110dd710001011b747100017078a58010dd80585b8043af0124e780cad97cc93b7c000101a3b87f00017200017f10dd8000017c10dd7f1b747f000201c4537f64520100027f00017fa38f7300010100017300058000017c8cf57f00bd7300017f000080000001000001
+=Map_set#8e17eaff cbac47ef 65536 cb10802a32011b748000016e1b747310dd7200016abb347200016e10dd6e00016a1b746e00016d78a58010dd80585b8043af0124e780cad97ec93b7e000101a3b87d00017100017d10dd8000017e10dd7d1b747d000276c4537d64527600027d00017da38f7200016d00017100058000017e8cf57d00bd7100017d000080000001000001
+=Map_set#b8e13ae8 cbac47ef 262144 cb10802a32011b74800001671b746c10dd6b000160bb346b00016710dd670001601b746700016778a58010dd80585b8043af0124e780cad980c93b80000101a3b87700016e00017710dd8000018010dd771b7477000201c45377645201000277000177a38f6e00016e00016a0005800001808cf57700bd6a000177000080000001000001
 =Map_set#c4a62570 cbac47ef 8192 cb10802a32011b74800001701b747410dd74000101bb347400017010dd700001011b747000016f78a58010dd80585b8043af0124e780cad901c93b01000101a3b88000017200018010dd8000010110dd801b7480000201c45380645201000280000180a38f730001010001730005800001018cf58000bd73000180000080000001000001
 =Set_add#9ed68e37 28170a05 524288 abc3800000802a3261
 =Size_where#7fc29975 ab021bcf 8192 cb1080cdcb80000080
@@ -404,24 +405,24 @@
 =Text_add_u#534ab635 9a3eb060 4096 cb1080baeb8026fe01
 =Text_push_char#36f18d59 bf7107e5 1048576 af20803f52809e7b7aff737a1b7401ff7301609c0100010100007a
 =WordParts_list#fbe7c2b9 1abea02a 65536 0001800001841b748610dd8510dd8410dd8410dd84253e84000285bb348310dd8400018054c884bb34801b748410dd8410dd8310dd8310dd83253e8300028400017abb3483000180bb34838644845a6484bb34829def8210dd0110dd0110dd01253e01000282000182bb3401000182abc37dbb347c00017a00018410dd84000184000080
-=add_cell#e222fd5b f94887c0 131072 00bd8046ba801886808251692a3269000001
+=add_cell#e222fd5b f94887c0 131072 00bd8046ba8018868082516a2a326a000001
 =ascii_prefix_size#0c0b6378 aeaa3175 2097152 cb108030fd731b74801b747710dd01000101ee00017fbb770001771b747fcb107f38b975e0407fcad977000176a8bc7371fc01ae9273000177bb34801b7488cb108838b982e040885f7b80310580f5787a000178bc7f7870270100010100010110dd80000180000179000080
 =build_table#049d14a0 59939b62 64 43af801b748010dd8010dd8000010110dd801b747f585b7b1b748210dd81585b8143af01bb3481585b801b749312e3933f7e9310dd80f43580bb34012a3201
 =build_table#0b2ad01d 59939b62 64 43af801b748010dd8010dd8000010110dd801b7480585b7b1b748110dd81585b8143af01bb3481585b801b749112e3913f7e9110dd80f43580bb34012a3201
 =build_table#0c91c934 59939b62 16 43af801b748010dd8010dd8000010110dd801b7480585b7a1b748110dd80585b8043af01bb3480585b801b749112e3913f7e9110dd80f43580bb34012a3201
 =build_table#5558a295 59939b62 32 43af801b748010dd8010dd8000010110dd801b747f585b7b1b748110dd81585b8143af01bb3481585b801b749012e3903f7e9010dd80f43580bb34012a3201
-=cell_of_entry#2c7c7fca 3885f9b4 32 3e80803bab0120c1800002800001011030800001801b74856a558500008000028499c701fc4784bb3483345080bb34803c80010001800001847a0284000001
+=cell_of_entry#2c7c7fca 3885f9b4 32 3e80803bab0120c1800002800001011030800001801b74856a558500008000028499c701fc4784bb3484345080bb34803c80010001800001847a0284000001
 =cells_for#2e12c130 18dfdc31 128 585b801b74841b7484000275c45384645275000284bc9384000080
 =count_first_bytes#ed483580 6053d2a7 8 0001801b749e909d9ebb349ebb349e000080
 =digits_to_ascii#dd655fda 268d4c75 4096 e8a1801b7486719c86000080
 =eight_digits#3a62d901 e686137c 4096 0e9c80
 =either#b5b41935 00000000 1048576 000080
-=fill_cell#cae1a22a 3f90226a 512 3e808000000115bd80
+=fill_cell#cae1a22a 3f90226a 1024 3e808000000115bd80
 =first_index_in_long#efe429f4 64989482 16384 f080801b7480bb347c1b7487b1178600027c00017cbb3401bb347f1b7489b1178900027f00017d00017d10dd8000007dbb34831b748b10dd8b38b97fe0408b5f7b83d5e67ff57883000001319983
 =first_index_in_long#f26f7ff3 7cfafb2c 16384 f080801b7485bb34841b748e74618e000284000169bb3484bb34801b748a74618a00028000010100018010dd80000080bb34691b7472af207138b96be040715f7b69d5e669f57801000001319901
 =four_digits_to_ascii#121f4ab4 35a24ced 8192 71f8801b7485719c84000080
-=needs_larger_table#a3ba8fd3 87bdb215 1024 19798000026dc4538064526d000080
-=next_lead#27c4a160 08711906 2048 e17b8000010110308010dd800002803bab0120c180000180e76b0199c701fc4701bb3401345001bb34013c8001000101000101cb1d010001801b7485a3b885e8658500028499c701fc4784bb3483345080bb34803c80010001800001847a02841b74804e748000028013757f000080
+=needs_larger_table#a3ba8fd3 87bdb215 1024 197980000271c45380645271000080
+=next_lead#27c4a160 08711906 4096 e17b8000010110308010dd800002803bab0120c180000180e76b0199c701fc4701bb3401345001bb34013c8001000101000101cb1d010001801b7485a3b885e8658500028499c701fc4784bb3483345080bb34803c806a0001800001847a02841b74804e748000028013757f000080
 =plan_table#f67f095b 57e6c10a 128 98d48000000100000178a58000018058f580253e80000080000001
 =pow_by_squaring#8b2e9ff5 36e93b64 32768 1b7480000001035a80f5be801b74859f7f8495b88400010110dd84035a849f7f8495b88400010110dd84f5be84000001000001000080
 =quick_hash_native#942c3ba1 dfc4f138 1048576 a0c58055c50165e501000101331480779b80779b01aeb080cb1080c99c807c990165e5011cd301000080

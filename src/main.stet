@@ -1,5 +1,6 @@
 // The command line, the input and the exit codes.
 import cli
+import cores
 import io
 import system
 import ./report
@@ -47,9 +48,15 @@ fn range(measures: World, from: Str, to: Str) -> Answer {
 
 fn run(command: Command) -> Answer {
   match command {
-    :check(file) => check(world.read(source.open(file.path()), :checking))
-    :range(file, from, to) => range(world.read(source.open(file.path()), :relating(from)), from, to)
+    :check(file) => check(read_world(file, :checking))
+    :range(file, from, to) => range(read_world(file, :relating(from)), from, to)
   }
+}
+
+fn read_world(file: cli.FileOrDash, purpose: world.Purpose) -> World {
+  input = source.open(file.path())
+  if input.piece_count() <= 1 { cores.at_most(1) }  // Starting threads would take longer.
+  world.read(input, purpose)
 }
 
 fn complain(message: Str) { io.print_error("measures: {system.unquoted_line(message)}") }
