@@ -19,6 +19,9 @@
 
 ## Other rules
 - Every bad line is reported, and a file that has one gets no verdict. A statement needs a source.
+- A file of over 128 KB gets no verdict if it's edited in place during the run, since its passages
+  are read again to be quoted.
+- The output doesn't depend on the number of cores.
 - A file is UTF-8, and its lines end with LF or CR LF. A lone CR or a Unicode line break is refused.
 - Each word of a name begins with a letter, and may go on with letters, digits, hyphens and
   apostrophes. Spacing and the form of an accent or apostrophe don't matter. A name is printed as it

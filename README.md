@@ -69,16 +69,33 @@ arguments or input, 3 if output was lost, and otherwise 0.
 
 ## How it works
 
-A statement gives an upper bound in each direction. src/search.stet looks for the chains with the
+A statement gives an upper bound in each direction. src/explorer.stet looks for the chains with the
 smallest products, and for loops whose product is below 1. It compares chains by bounds on their
 logarithms, with 24 bits after the point (src/logarithm.stet). Where the bounds overlap,
-src/forest.stet compares exact fractions. src/evidence.stet multiplies out every chain to be printed.
+src/close_calls.stet compares long fractions: their leading 320 bits if those settle it, and otherwise
+the whole. src/evidence.stet multiplies out every chain to be printed.
 
-On one core, a million statements take about a second and under 350 MB. Two things cost more:
-- Each contradiction can take another pass over the statements linked to it. A thousand among a
-  million statements took 10 s in a random web, and a minute with all of them around one measure.
-- A close call between long chains multiplies long fractions. 33,000 of those, with thousands of
-  digits each, took 11 s.
+Most of that work is spared. The file is read in pieces on all cores (src/reader.stet), and its exact
+statements give the measures sizes (src/sizes.stet). Those settle most ties at once, and `check`
+doesn't search a group that they show to agree (src/agreement.stet). Unrelated groups are searched side
+by side (src/hunt.stet).
+
+## Speed
+
+On four cores, with 2,000,000 statements (160 MB) about 200,000 measures in five families:
+
+| | Time | Memory |
+|-|-|-|
+| `check`, when all agree | 0.14 s | 35 MB |
+| `range`, when all agree | 0.17 s | 72 MB |
+| `check`, with 500 slips | 0.65 s | 140 MB |
+| `check` on a loop of 4,000 ranges, each one part in 10^30 wide | 0.04 s | 13 MB |
+
+bench/worlds.py writes those worlds, and bench/time.sh times a build on them. After a change to the
+busiest code, renew the build's profile as bench/train.sh says. Three things cost more:
+- Each contradiction can take another pass over the statements linked to it, on one core.
+- A tie between long chains, or a close call within about one part in 10^77, multiplies them in full.
+- Standard input and pipes are held in memory. A large file isn't, and parts of it are read again.
 
 ## What's proved
 
@@ -95,5 +112,9 @@ The rest is **only tested**:
 - That no contradiction is missed, that none share a statement, that a range is the tightest, and that
   "unrelated" is right. These are compared with a plain model, on random worlds full of ties and near
   misses. Nor is the search proved to end.
-- That the logarithm bounds hold. They're compared with a 128-bit series.
-- Reading the file, and wording the output.
+- That the tuned reader and search find the very same statements, loops and chains as the plain ones in
+  src/plain/.
+- That the logarithm bounds hold, and that leading bits never misjudge a close call. The first are
+  compared with a 128-bit series, and the second with exact fractions.
+- Reading the file and packing its statements, finding the passages to quote, and wording the output,
+  which includes putting a long product in lowest terms.
