@@ -1,8 +1,8 @@
 // What a chain of statements proves. The search only proposes chains. This module multiplies them
 // out exactly, and nothing else can make a Bound.
-import big { Nat }
+import ./quantity { Quantity }
 import ./ratio { Ratio }
-import ./statement { Measure, Statement }
+import ./statement { Measure, Statement, ratio_in, size_in }
 
 // One use of a statement. A forward step converts its left measure into its right one.
 pub data Step { statement: u32, is_forward: Bool }
@@ -113,11 +113,10 @@ spec fn bottom_along(statements: [Statement], steps: [Step]) -> Int {
   bottom_along(statements, steps[..steps.size - 1]) * bottom
 }
 
-// What follows says what a Bound means to an author. `sizes` gives each measure a size, in some
-// unit that's small enough to make them all whole.
+// What follows says what a Bound means to an author. `sizes` gives each measure a size.
 
 // Nobody is accused wrongly: no sizes make all of a contradiction's statements true.
-pub proof fn contradiction_is_real(statements: [Statement], found: Bound, sizes: [Nat]) {
+pub proof fn contradiction_is_real(statements: [Statement], found: Bound, sizes: [Quantity]) {
   require found.is_contradiction(statements)
   claim not all_hold(statements, found.steps, sizes)
 
@@ -125,30 +124,25 @@ pub proof fn contradiction_is_real(statements: [Statement], found: Bound, sizes:
 }
 
 // A bound rules out nothing that its statements allow.
-pub proof fn bound_is_implied(statements: [Statement], found: Bound, sizes: [Nat]) {
+pub proof fn bound_is_implied(statements: [Statement], found: Bound, sizes: [Quantity]) {
   require found.is_exact(statements), all_hold(statements, found.steps, sizes)
-  claim size_of(sizes, found.start) * found.factor.bottom()
-    <= found.factor.top() * size_of(sizes, found.end)
+  claim ratio_in(sizes, found.start, found.end).is_at_most(found.factor.value())
 
   chain_is_implied(statements, found.start, found.end, found.steps, sizes)
+  quantity.order_is_transitive(
+    ratio_in(sizes, found.start, found.end),
+    product_along(statements, found.steps),
+    found.factor.value(),
+  )
 }
 
-spec fn size_of(sizes: [Nat], measure: Measure) -> Int {
-  if sizes.get(measure) is some(size) { size.value() } else { 0 }
+spec fn product_along(statements: [Statement], steps: [Step]) -> Quantity {
+  Quantity { top: top_along(statements, steps), bottom: bottom_along(statements, steps) }
 }
 
-spec fn holds(said: Statement, sizes: [Nat]) -> Bool {
-  left = size_of(sizes, said.left)
-  right = size_of(sizes, said.right)
-  left > 0
-    and right > 0
-    and said.range.low.top() * right <= left * said.range.low.bottom()
-    and left * said.range.high.bottom() <= said.range.high.top() * right
-}
-
-spec fn all_hold(statements: [Statement], steps: [Step], sizes: [Nat]) -> Bool {
+spec fn all_hold(statements: [Statement], steps: [Step], sizes: [Quantity]) -> Bool {
   every step in steps {
-    statements.get(step.statement) is some(said) and holds(said, sizes)
+    statements.get(step.statement) is some(said) and said.holds(sizes)
   }
 }
 
@@ -157,30 +151,21 @@ proof fn chain_is_implied(
   start: Measure,
   end: Measure,
   steps: [Step],
-  sizes: [Nat],
+  sizes: [Quantity],
 ) {
   require is_chain(statements, start, end, steps), all_hold(statements, steps, sizes)
-  claim size_of(sizes, start) * bottom_along(statements, steps)
-    <= top_along(statements, steps) * size_of(sizes, end)
+  claim ratio_in(sizes, start, end).is_at_most(product_along(statements, steps))
 
   if steps.last() is some(last) and statements.get(last.statement) is some(used) {
     earlier = steps[..steps.size - 1]
     middle = if last.is_forward { used.left } else { used.right }
     chain_is_implied(statements, start, middle, earlier, sizes)
-    bounds_multiply(
-      size_of(sizes, start),
-      size_of(sizes, middle),
-      size_of(sizes, end),
-      top_along(statements, earlier),
-      bottom_along(statements, earlier),
-      if last.is_forward { used.range.high.top() } else { used.range.low.bottom() },
-      if last.is_forward { used.range.high.bottom() } else { used.range.low.top() },
+    quantity.bounds_multiply(
+      size_in(sizes, start),
+      size_in(sizes, middle),
+      size_in(sizes, end),
+      product_along(statements, earlier),
+      if last.is_forward { used.range.high.value() } else { used.range.low.value().inverse() },
     )
   }
-}
-
-// If x <= (a / b) y and y <= (c / d) z, then x <= (a c / b d) z.
-proof fn bounds_multiply(x: Int, y: Int, z: Int, a: Int, b: Int, c: Int, d: Int) {
-  require a > 0, d > 0, x * b <= a * y, y * d <= c * z
-  claim x * (b * d) <= (a * c) * z
 }

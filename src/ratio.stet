@@ -3,6 +3,7 @@
 // Nearly every fraction fits in two machine words, and then nothing here allocates.
 import big { Nat }
 import parallel
+import ./quantity { Quantity }
 
 pub type Word = u64 where it > 0
 
@@ -35,6 +36,8 @@ pub spec fn Ratio.bottom(self) -> Int {
     :long(terms) => terms.denominator.value()
   }
 }
+
+pub spec fn Ratio.value(self) -> Quantity { Quantity { top: @top(), bottom: @bottom() } }
 
 // Returns none if either term is zero.
 pub fn of(take numerator: Nat, take denominator: Nat) -> Ratio? {

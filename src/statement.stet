@@ -2,6 +2,7 @@
 import big { Nat }
 import system
 import unicode
+import ./quantity { Quantity }
 import ./ratio { Ratio }
 
 const spaces = ascii_set(" \t")
@@ -9,6 +10,10 @@ pub const ascii_in_names = ascii_set_where(c => c is 'a'..='z' | 'A'..='Z' | '0'
 
 // Both ends are included.
 pub data Range { low: Ratio, high: Ratio }
+
+pub spec fn Range.has(self, value: Quantity) -> Bool {
+  @low.value().is_at_most(value) and value.is_at_most(@high.value())
+}
 
 pub fn Range.is_exact(self) -> Bool { @low.compare(@high) == 0 }
 
@@ -21,6 +26,20 @@ pub type Measure = u32
 
 // Says that one `left` is some number of `right` that's within the range.
 pub data Statement { left: Measure, right: Measure, range: Range }
+
+// Whether it's true in a world where each measure has the size that's listed for it.
+pub spec fn Statement.holds(self, sizes: [Quantity]) -> Bool {
+  @range.has(ratio_in(sizes, @left, @right))
+}
+
+// How many of `to` make one `from`.
+pub spec fn ratio_in(sizes: [Quantity], from: Measure, to: Measure) -> Quantity {
+  size_in(sizes, from).per(size_in(sizes, to))
+}
+
+pub spec fn size_in(sizes: [Quantity], measure: Measure) -> Quantity {
+  sizes.get(measure) else quantity.one()
+}
 
 // A statement whose measures have yet to be numbered.
 pub data Parsed { left: Str, right: Str, range: Range }
