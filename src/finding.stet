@@ -8,7 +8,7 @@ pub data Finding { indexes: List<u32>, statements: List<Statement>, bound: Bound
 
 pub spec fn Finding.is_from(self, ledger: Ledger) -> Bool {
   @statements.size == @indexes.size
-    and every at in 0..@indexes.size { @statements[at] == ledger.statement(@indexes[at]) }
+    and every at in 0..@indexes.size { ledger.has_at(@indexes[at], @statements[at]) }
 }
 
 pub spec fn Finding.is_contradiction(self, ledger: Ledger) -> Bool {

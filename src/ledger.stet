@@ -14,7 +14,7 @@ pub data Row {
   low_bottom: u32,
   high_top: u32,
   high_bottom: u32,
-}
+} where low_top == 0 or (low_bottom > 0 and high_top > 0 and high_bottom > 0)
 
 pub fn Row.is_outsize(self) -> Bool { @low_top == 0 }
 
@@ -24,8 +24,26 @@ pub const max_rows = 1 << 16
 
 pub data Page { rows: List<Row> = [], outsize: List<Range> = [] }
 
+// The range that a row stands for, if it was made for this page.
+pub spec fn Page.packed(self, row: Row) -> Range? {
+  if row.low_top == 0 { return @outsize.get(row.low_bottom) }
+  Range { low: :short(row.low_top, row.low_bottom), high: :short(row.high_top, row.high_bottom) }
+}
+
+pub spec fn Page.said(self, row: Row) -> Statement? {
+  Statement { left: row.left, right: row.right, range: try @packed(row) }
+}
+
+// Every row that was made for `earlier` means the same here.
+pub spec fn Page.keeps_ranges(self, earlier: Page) -> Bool {
+  earlier.outsize.is_prefix_of(@outsize)
+}
+
 // Makes a row for this page, whose measures have yet to be filled in.
 pub fn Page.pack(edit self, take range: Range) -> Row {
+  claim @packed(result) == old range
+  claim @rows == old @rows and @keeps_ranges(old self)
+
   if range.low is :short(a, b) and range.high is :short(c, d) and (a | b | c | d) >> 32 == 0 {
     return Row { low_top: u32(a), low_bottom: u32(b), high_top: u32(c), high_bottom: u32(d) }
   }
@@ -35,20 +53,37 @@ pub fn Page.pack(edit self, take range: Range) -> Row {
 }
 
 pub fn Page.add(edit self, said: Statement) {
+  claim @rows.size == old @rows.size + 1 and @said(@rows[@rows.size - 1]) == said
+  claim (old @rows).is_prefix_of(@rows) and @keeps_ranges(old self)
+
   row = @pack(said.range)
   @rows.push(Row { ..row, left: said.left, right: said.right })
 }
 
 pub fn Page.range_of(self, row: Row) -> Range {
+  claim @packed(row) == result
+
   if row.is_outsize() { return @outsize[row.low_bottom] }
   Range { low: :short(row.low_top, row.low_bottom), high: :short(row.high_top, row.high_bottom) }
 }
 
 // A page of just the rows at these positions.
 pub fn Page.select(self, positions: [Position]) -> Page {
+  claim result.rows.size == positions.size
+  claim every turn, at in positions {
+    at < @rows.size and result.said(result.rows[turn]) == @said(@rows[at])
+  }
+
   var chosen = Page {}
   chosen.rows.reserve_exact(positions.size)
-  for at in positions {
+  for turn, at in positions {
+    invariant chosen.rows.size == turn
+    invariant every done in 0..turn {
+      positions[done] < @rows.size
+        and @said(@rows[positions[done]]) is some(said)
+        and chosen.said(chosen.rows[done]) == said
+    }
+
     row = @rows[at]
     if row.is_outsize() { chosen.add(@statement_of(row)) } else { chosen.rows.push(row) }
   }
@@ -57,6 +92,8 @@ pub fn Page.select(self, positions: [Position]) -> Page {
 }
 
 pub fn Page.statement_of(self, row: Row) -> Statement {
+  claim @said(row) == result
+
   Statement { left: row.left, right: row.right, range: @range_of(row) }
 }
 
@@ -65,10 +102,21 @@ pub type Ledger {
   pub readonly starts: List<u32>,  // the index of each page's first statement, and then the total
   directory: List<u32>,            // the page of every 64th statement
 }
+  claim are_starts(@starts, @pages)
+
+spec fn are_starts(starts: [u32], pages: [Page]) -> Bool {
+  starts.size == pages.size + 1
+    and starts[0] == 0
+    and every number, page in pages { starts[number + 1] == starts[number] + page.rows.size }
+}
 
 pub fn Ledger.new(take pages: List<Page>) -> Ledger {
+  claim result.pages == old pages
+
   var starts: List<u32> = [0], directory = List<u32>(), total = 0
   for number, page in pages {
+    invariant are_starts(starts, pages[..number]) and total == starts[number]
+
     total += page.rows.size
     starts.push(u32(total))
     directory.grow_to(total.ceil_div(statements_per_entry), u32(number))
@@ -79,8 +127,17 @@ pub fn Ledger.new(take pages: List<Page>) -> Ledger {
 
 pub fn Ledger.count(self) -> Size { @starts[@pages.size] }
 
+// Whether a statement has this index, when the pages' rows are counted in order.
+pub spec fn Ledger.has_at(self, index: Int, said: Statement) -> Bool {
+  any number, page in @pages {
+    page.rows.get(index - @starts[number]) is some(row) and page.said(row) == said
+  }
+}
+
 // The number of a statement's page, and its position there.
 pub inline fn Ledger.locate(self, index: u32) -> (Int, Int) {
+  claim 0 <= result.0 < @pages.size and @starts[result.0] + result.1 == index
+
   var page = Int(@directory[index / statements_per_entry])
   while @starts[page + 1] <= index { page += 1 }
   (page, index - @starts[page])
@@ -97,6 +154,8 @@ pub inline fn Ledger.row(self, index: u32) -> Row {
 }
 
 pub fn Ledger.statement(self, index: u32) -> Statement {
+  claim @has_at(index, result)
+
   (page, at) = @locate(index)
   @pages[page].statement_of(@pages[page].rows[at])
 }
