@@ -40,3 +40,14 @@ pub proof fn bounds_multiply(x: Quantity, y: Quantity, z: Quantity, a: Quantity,
   order_multiplies(x.per(y), a, y.per(z), b)
   order_is_transitive(x.per(z), x.per(y).times(y.per(z)), a.times(b))
 }
+
+pub proof fn equals_divide(a: Quantity, b: Quantity, c: Quantity, d: Quantity) {
+  require a.equals(b), c.equals(d)
+  claim a.per(c).equals(b.per(d))
+}
+
+// If a = b / c and b = d, then a c = d.
+pub proof fn division_undoes(a: Quantity, b: Quantity, c: Quantity, d: Quantity) {
+  require a.equals(b.per(c)), b.equals(d)
+  claim a.times(c).equals(d)
+}

@@ -5,13 +5,16 @@
 // will. No answer rests on the sizes being the true ones: a slip among them only leaves more in
 // doubt.
 import ./ledger { Page, Position, Row }
+import ./quantity { Quantity }
 import ./ratio { Ratio }
-import ./statement { Measure }
+import ./statement { Measure, Statement }
 
 const lead = 8  // how many rows ahead memory is asked for
 
 type Term = u32 where it > 0
 data Fraction { top: Term, bottom: Term }
+
+const whole_unit = Fraction { top: 1, bottom: 1 }
 
 // A class is named after one of its members.
 data Member { class: Measure, size: Fraction }
@@ -23,13 +26,60 @@ const immovable: u32 = 0xffff_ffff
 data Ring { next: Measure, count: u32 }
 
 pub type Sizes { members: List<Member> = [], rings: List<Ring> = [] }
+  claim are_counted(@rings, @members)
+
+spec fn are_counted(rings: [Ring], members: [Member]) -> Bool {
+  (rings.size != members.size or every member in members { member.class < rings.size })
+    and (rings.size == members.size or rings.is_empty())
+    and every class, ring in rings {
+      ring.count == immovable or ring.count == count_in(members, class)
+    }
+}
+
+spec fn count_in(members: [Member], class: Int) -> Int {
+  members.count(member => member.class == class)
+}
+
+spec fn Fraction.value(self) -> Quantity { Quantity { top: @top, bottom: @bottom } }
+
+// A measure's size in its class's unit.
+pub spec fn Sizes.value_of(self, measure: Measure) -> Quantity {
+  if @members.get(measure) is some(member) { member.size.value() } else { quantity.one() }
+}
+
+pub spec fn Sizes.are_classmates(self, first: Measure, second: Measure) -> Bool {
+  first < @count() and second < @count() and @class_of(first) == @class_of(second)
+}
+
+// Whether the statement is true whatever the classes' units are.
+pub spec fn Sizes.imply(self, said: Statement) -> Bool {
+  @are_classmates(said.left, said.right)
+    and said.range.has(@value_of(said.left).per(@value_of(said.right)))
+}
+
+pub spec fn Sizes.imply_row(self, page: Page, row: Row) -> Bool {
+  page.said(row) is some(said) and @imply(said)
+}
+
+// A statement that fitted the earlier sizes fits these, so it was safe to drop.
+pub spec fn Sizes.imply_all_of(self, earlier: Sizes) -> Bool {
+  every said: Statement {
+    if earlier.imply(said) { @imply(said) }
+  }
+}
 
 pub fn Sizes.new() -> Sizes { Sizes {} }
 
 // Gives each new measure a class of its own.
 pub fn Sizes.grow_to(edit self, count: Size) {
+  require @rings.size == @members.size
+  claim @imply_all_of(old self)
+
   for measure in Measure(@members.size)..Measure(count) {
-    @members.push(Member { class: measure, size: Fraction { top: 1, bottom: 1 } })
+    invariant @rings.size == @members.size == measure and are_counted(@rings, @members)
+    invariant (old @members).is_prefix_of(@members)
+
+    @members.push(Member { class: measure, size: whole_unit })
     @rings.push(Ring { next: measure, count: 1 })
   }
 }
@@ -39,6 +89,8 @@ pub fn Sizes.count(self) -> Size { @members.size }
 pub fn Sizes.class_of(self, measure: Measure) -> Measure { @members[measure].class }
 
 pub fn Sizes.size_of(self, measure: Measure) -> Ratio {
+  claim result.value() == @value_of(measure)
+
   :short(@members[measure].size.top, @members[measure].size.bottom)
 }
 
@@ -51,10 +103,12 @@ pub inline fn Sizes.prefetch(self, row: Row) {
 // the ratio is at that end, and negative if it's beyond.
 pub data Slack { low: i128, high: i128 }
 
-pub fn Slack.fits(self) -> Bool { @low | @high >= 0 }
+pub fn Slack.fits(self) -> Bool { (@low >= 0) & (@high >= 0) }
 
 // Returns none unless the row's measures are known, and in one class.
 pub inline fn Sizes.slack(self, page: Page, row: Row) -> Slack? {
+  claim (result is some(slack) and slack.low >= 0 and slack.high >= 0) == @imply_row(page, row)
+
   left = try @members.get(row.left)
   right = try @members.get(row.right)
   if left.class != right.class { return none }
@@ -75,11 +129,15 @@ fn slack_in(range: statement.Range, value: Ratio) -> Slack {
 }
 
 pub inline fn Sizes.fits(self, page: Page, row: Row) -> Bool {
+  claim result == @imply_row(page, row)
+
   @slack(page, row) is some(slack) and slack.fits()
 }
 
 // The positions of the rows that aren't yet known to fit.
 pub simd fn Sizes.find_doubts(self, page: Page) -> List<Position> {
+  claim every at, row in page.rows { result.any(doubt => doubt == at) or @imply_row(page, row) }
+
   var doubts = List<Position>()
   for at, row in page.rows {
     if page.rows.get(at + 2 * lead) is some(later) { @prefetch(later) }
@@ -126,8 +184,18 @@ pub simd fn Sizes.find_outside(
 
 // Merges the classes that the page's exact statements link, and drops the statements that did so.
 pub fn Sizes.learn(edit self, edit page: Page) {
+  claim @imply_all_of(old self)
+  claim page.outsize == old page.outsize
+  claim every row in old page.rows { page.rows.has(row) or @imply_row(old page, row) }
+
   var kept = 0
   for at in 0..page.rows.size {
+    invariant @imply_all_of(old self)
+    invariant 0 <= kept <= at and page.rows[at..] == (old page.rows)[at..]
+    invariant every row in (old page.rows)[..at] {
+      page.rows[..kept].has(row) or @imply_row(old page, row)
+    }
+
     if page.rows.get(at + lead) is some(later) {
       @prefetch(later)
       for measure in [later.left, later.right] { @rings.prefetch(measure) }
@@ -144,6 +212,10 @@ pub fn Sizes.learn(edit self, edit page: Page) {
 }
 
 fn Sizes.merge(edit self, row: Row) -> Bool {
+  proved require is_plainly_exact(row)
+  claim @imply_all_of(old self)
+  claim if result { @imply_row(Page {}, row) }
+
   (left, right) = (@class_of(row.left), @class_of(row.right))
   if left == right { return false }
 
@@ -163,6 +235,8 @@ pub fn Sizes.select(self, measures: [Measure]) -> Sizes {
 // Resizes one side of an exact row to fit it, and returns whether that could be done. Other
 // statements about that measure may no longer fit.
 pub fn Sizes.adopt(edit self, row: Row, is_left: Bool) -> Bool {
+  require @rings.is_empty()
+
   stated = Fraction { top: row.low_top, bottom: row.low_bottom }
   (mover, factor, host) = if is_left {
     (row.left, stated, row.right)
@@ -182,6 +256,12 @@ fn is_plainly_exact(row: Row) -> Bool {
 // Moves the class of `mover`, which is `stated` times `host`, unless a size would outgrow its
 // terms.
 fn Sizes.move_class(edit self, mover: Measure, stated: Fraction, host: Measure) -> Bool {
+  proved require mover < @count() and host < @count() and not @are_classmates(mover, host)
+  claim @imply_all_of(old self)
+  claim if result {
+    @are_classmates(mover, host) and @value_of(mover).per(@value_of(host)).equals(stated.value())
+  }
+
   (former, class) = (@class_of(mover), @class_of(host))
   if @rings[former].count == immovable { return false }
   unit = @new_unit(mover, stated, host) else {
@@ -189,25 +269,119 @@ fn Sizes.move_class(edit self, mover: Measure, stated: Fraction, host: Measure) 
     return false
   }
 
-  var measure = mover
-  loop {
-    size = unit.times(@members[measure].size) else panic("new_unit has tried every member")
-    @members[measure] = Member { class, size }
-    measure = @rings[measure].next
-    if measure == mover { break }
-  }
-
+  move_ring(edit @members, @rings, mover, class, unit)
   (@rings[mover].next, @rings[class].next) = (@rings[class].next, @rings[mover].next)
   if @rings[class].count != immovable { @rings[class].count += @rings[former].count }
+  @rings[former].count = 0
+  prove every said: Statement {
+    if (old self).imply(said) { @imply(said) }
+  } by {
+    if (old self).class_of(said.left) == former {
+      scaling_keeps_range(
+        said.range,
+        unit.value(),
+        (old self).value_of(said.left),
+        (old self).value_of(said.right),
+        @value_of(said.left),
+        @value_of(said.right),
+      )
+    }
+  }
+
+  proof quantity.order_is_transitive(
+    @value_of(mover),
+    unit.value().times((old self).value_of(mover)),
+    @value_of(host).times(stated.value()),
+  )
+  proof quantity.order_is_transitive(
+    @value_of(host).times(stated.value()),
+    unit.value().times((old self).value_of(mover)),
+    @value_of(mover),
+  )
   true
+}
+
+// Puts all of the mover's class into another, in which its old unit is `unit`.
+fn move_ring(
+  edit members: [Member],
+  rings: [Ring],
+  mover: Measure,
+  class: Measure,
+  unit: Fraction,
+) {
+  spec former = (old members)[mover].class
+  proved require mover < members.size and former < rings.size and former != class
+  proved require rings[former].count == count_in(members, former)
+  claim every measure, was in old members {
+    if was.class == former {
+      members[measure].is_moved(was, class, unit)
+    } else {
+      members[measure] == was
+    }
+  }
+
+  claim count_in(members, class) == count_in(old members, class) + rings[former].count
+  claim every other: Measure {
+    other == former or other == class or count_in(members, other) == count_in(old members, other)
+  }
+
+  leaving = members[mover].class
+  var measure = mover
+  for moved in 0..rings[leaving].count {
+    invariant count_in(members, former) == rings[former].count - moved
+    invariant count_in(members, class) == count_in(old members, class) + moved
+    invariant every other: Measure {
+      other == former or other == class or count_in(members, other) == count_in(old members, other)
+    }
+
+    invariant every at, was in old members {
+      members[at] == was or (was.class == former and members[at].is_moved(was, class, unit))
+    }
+
+    if members[measure].class != leaving { panic("a ring has each member of its class once") }
+    size = unit.times(members[measure].size) else panic("new_unit has tried every member")
+    members[measure] = Member { class, size }
+    measure = rings[measure].next
+  }
+}
+
+spec fn Member.is_moved(self, was: Member, class: Measure, unit: Fraction) -> Bool {
+  @class == class and @size.value().equals(unit.value().times(was.size.value()))
+}
+
+proof fn scaling_keeps_range(
+  range: statement.Range,
+  unit: Quantity,
+  left: Quantity,
+  right: Quantity,
+  new_left: Quantity,
+  new_right: Quantity,
+) {
+  require new_left.equals(unit.times(left)), new_right.equals(unit.times(right))
+  claim range.has(new_left.per(new_right)) == range.has(left.per(right))
+
+  quantity.equals_divide(new_left, unit.times(left), new_right, unit.times(right))
+  range.has_either(new_left.per(new_right), unit.times(left).per(unit.times(right)))
+  range.has_either(unit.times(left).per(unit.times(right)), left.per(right))
 }
 
 // The unit of the mover's class in terms of the host's, if every member's new size would fit.
 fn Sizes.new_unit(self, mover: Measure, stated: Fraction, host: Measure) -> Fraction? {
+  claim if result is some(unit) {
+    unit.value().times(@value_of(mover)).equals(@value_of(host).times(stated.value()))
+  }
+
   new_size = try @members[host].size.times(stated)
-  if @rings[mover].next == mover { return new_size }
+  if @rings[mover].next == mover and @members[mover].size == whole_unit { return new_size }
 
   unit = try new_size.times(@members[mover].size.inverse())
+  proof quantity.division_undoes(
+    unit.value(),
+    new_size.value(),
+    @value_of(mover),
+    @value_of(host).times(stated.value()),
+  )
+
   var measure = mover
   loop {
     _ = try unit.times(@members[measure].size)
@@ -220,16 +394,24 @@ fn Fraction.inverse(self) -> Fraction { Fraction { top: @bottom, bottom: @top } 
 
 // Cancels only as far as it has to. Along a chain, the first guess is usually enough.
 inline fn Fraction.times(self, other: Fraction) -> Fraction? {
+  claim if result is some(product) { product.value().equals(@value().times(other.value())) }
+
   (top, bottom) = (u64(@top) * other.top, u64(@bottom) * other.bottom)
   if fitted(top, bottom) is some(product) { return product }
 
   guess = if @top % other.bottom == 0 { other.bottom } else { u32(u64(@top).gcd(other.bottom)) }
-  if fitted(u64(@top / guess) * other.top, u64(other.bottom / guess) * @bottom) is some(product) {
-    return product
-  }
+  (own, theirs) = cancel(@top, other.bottom, guess)
+  if fitted(own * other.top, theirs * @bottom) is some(product) { return product }
 
-  common = top.gcd(bottom)
-  fitted(top / common, bottom / common)
+  lowest = cancel(top, bottom, top.gcd(bottom))
+  fitted(lowest.0, lowest.1)
+}
+
+inline fn cancel(top: u64, bottom: u64, common: u64) -> (u64, u64) {
+  claim result.0 * bottom == top * result.1
+
+  if top % common != 0 or bottom % common != 0 { panic("a gcd divides both terms") }
+  (top / common, bottom / common)
 }
 
 inline fn fitted(top: u64, bottom: u64) -> Fraction? {

@@ -15,6 +15,16 @@ pub spec fn Range.has(self, value: Quantity) -> Bool {
   @low.value().is_at_most(value) and value.is_at_most(@high.value())
 }
 
+pub proof fn Range.has_either(self, value: Quantity, same: Quantity) {
+  require value.equals(same)
+  claim @has(value) == @has(same)
+
+  quantity.order_is_transitive(@low.value(), value, same)
+  quantity.order_is_transitive(@low.value(), same, value)
+  quantity.order_is_transitive(value, same, @high.value())
+  quantity.order_is_transitive(same, value, @high.value())
+}
+
 pub fn Range.is_exact(self) -> Bool { @low.compare(@high) == 0 }
 
 pub fn Range.per(self, divisor: Range) -> Range {
