@@ -88,7 +88,7 @@ pub spec fn Bound.is_contradiction(self, statements: [Statement]) -> Bool {
   @is_exact(statements) and @start == @end and @factor.top() < @factor.bottom()
 }
 
-spec fn is_chain(statements: [Statement], start: Measure, end: Measure, steps: [Step]) -> Bool {
+pub spec fn is_chain(statements: [Statement], start: Measure, end: Measure, steps: [Step]) -> Bool {
   last = steps.last() else return start == end
   used = statements.get(last.statement) else return false
   (from, to) = if last.is_forward { (used.left, used.right) } else { (used.right, used.left) }

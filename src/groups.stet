@@ -1,8 +1,8 @@
 // The groups of measures that chains link, numbered in the order of their first measures.
 import graph
-import ./ledger { Ledger }
+import ./ledger { Ledger, Row }
 import ./sizes { Sizes }
-import ./statement { Measure }
+import ./statement { Measure, Statement }
 
 pub type Group = u32
 
@@ -12,27 +12,66 @@ pub fn Groups.are_related(self, first: Measure, second: Measure) -> Bool {
   @of_measure[first] == @of_measure[second]
 }
 
+pub spec fn Groups.has_together(self, first: Measure, second: Measure) -> Bool {
+  @of_measure.get(first) is some(group) and @of_measure.get(second) == group
+}
+
+// The statements that a world was read from are among these: those that fit its sizes, and those
+// that were kept because they're in doubt.
+pub spec fn is_known(said: Statement, sizes: Sizes, doubts: Ledger) -> Bool {
+  sizes.imply(said) or doubts.has(said)
+}
+
+// No statement links two groups.
+pub spec fn Groups.are_closed(self, sizes: Sizes, doubts: Ledger) -> Bool {
+  every said: Statement {
+    if is_known(said, sizes, doubts) { @has_together(said.left, said.right) }
+  }
+}
+
 // Only a statement that's in doubt can link two classes.
 pub fn find(sizes: Sizes, doubts: Ledger) -> Groups {
+  claim result.are_closed(sizes, doubts)
+
   var linked = graph.UnionFind.new()
-  for page in doubts.pages {
-    for row in page.rows {
+  for number, page in doubts.pages {
+    invariant every done in doubts.pages[..number] { are_linked(done.rows, sizes, linked) }
+
+    for at, row in page.rows {
+      invariant every done in doubts.pages[..number] { are_linked(done.rows, sizes, linked) }
+      invariant are_linked(page.rows[..at], sizes, linked)
+
       _ = linked.union(sizes.class_of(row.left), sizes.class_of(row.right))
     }
   }
 
-  // A group's number is first kept under the measure that `linked` knows the group by.
-  unnumbered = Group.max_value()
-  var of_measure = List.filled(sizes.count(), unnumbered), count: Size = 0
+  spec sets = linked
+  var of_leader: List<Group?> = List.filled(sizes.count(), none), count: Size = 0
+  var of_measure = List<Group>()
+  of_measure.reserve_exact(sizes.count())
   for measure in 0..sizes.count() {
-    leader = linked.find(sizes.class_of(Measure(measure)))
-    if of_measure[leader] == unnumbered {
-      of_measure[leader] = Group(count)
-      count += 1
+    invariant of_measure.size == measure
+    invariant every class: Int { linked.smallest_in_set(class) == sets.smallest_in_set(class) }
+    invariant every done, group in of_measure {
+      of_leader.get(sets.smallest_in_set(sizes.class_of(Measure(done)))) is some(known)
+        and known == group
     }
 
-    of_measure[measure] = of_measure[leader]
+    leader = linked.find(sizes.class_of(Measure(measure)))
+    group = of_leader[leader] else Group(count)
+    count += Int(of_leader[leader] is none)
+    of_leader[leader] = group
+    of_measure.push(group)
   }
 
   Groups { count, of_measure }
+}
+
+spec fn are_linked(rows: [Row], sizes: Sizes, linked: graph.UnionFind) -> Bool {
+  every row in rows {
+    row.left < sizes.count()
+      and row.right < sizes.count()
+      and linked.smallest_in_set(sizes.class_of(row.left))
+        == linked.smallest_in_set(sizes.class_of(row.right))
+  }
 }

@@ -127,6 +127,12 @@ pub fn Ledger.new(take pages: List<Page>) -> Ledger {
 
 pub fn Ledger.count(self) -> Size { @starts[@pages.size] }
 
+pub spec fn Ledger.has(self, said: Statement) -> Bool {
+  any page in @pages {
+    any row in page.rows { page.said(row) == said }
+  }
+}
+
 // Whether a statement has this index, when the pages' rows are counted in order.
 pub spec fn Ledger.has_at(self, index: Int, said: Statement) -> Bool {
   any number, page in @pages {

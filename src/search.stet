@@ -6,7 +6,7 @@ import ./finding { Finding }
 import ./hunt
 import ./network { Facts, Network }
 import ./regions { Node, Regions }
-import ./statement { Measure }
+import ./statement { Measure, Statement }
 import ./world { World }
 
 // Returns contradictions that share no statement, in the order of their earliest statements. The
@@ -30,7 +30,28 @@ pub fn relate(measures: World, first: Measure, second: Measure) -> Relation {
   claim if result is :between(there, _) { there.is_bound(measures.statements, first, second) }
   claim if result is :between(_, back) { back.is_bound(measures.statements, second, first) }
 
-  if not measures.groups.are_related(first, second) { return :unrelated }
+  // If they're called unrelated, no chain of known statements links them.
+  claim every statements: List<Statement> {
+    every steps: List<Step> {
+      if result is :unrelated and (every said in statements { measures.knows(said) }) {
+        not evidence.is_chain(statements, first, second, steps)
+      }
+    }
+  }
+
+  if not measures.groups.are_related(first, second) {
+    prove every statements: List<Statement> {
+      every steps: List<Step> {
+        if (every said in statements { measures.knows(said) }) {
+          not evidence.is_chain(statements, first, second, steps)
+        }
+      }
+    } by {
+      chain_stays_in_group(measures, statements, first, second, steps)
+    }
+
+    return :unrelated
+  }
 
   (there, back) = best_chains(measures, first, second) catch impossible {
     return :conflicting(finding.of_loop(measures.statements, impossible.steps))
@@ -40,6 +61,24 @@ pub fn relate(measures: World, first: Measure, second: Measure) -> Relation {
     finding.of_chain(measures.statements, first, second, there),
     finding.of_chain(measures.statements, second, first, back),
   )
+}
+
+proof fn chain_stays_in_group(
+  measures: World,
+  statements: [Statement],
+  start: Measure,
+  end: Measure,
+  steps: [Step],
+) {
+  require every said in statements { measures.knows(said) }
+  claim if evidence.is_chain(statements, start, end, steps) {
+    start == end or measures.groups.has_together(start, end)
+  }
+
+  if steps.last() is some(last) and statements.get(last.statement) is some(used) {
+    middle = if last.is_forward { used.left } else { used.right }
+    chain_stays_in_group(measures, statements, start, middle, steps[..steps.size - 1])
+  }
 }
 
 // The best chain each way between two measures of one group.

@@ -8,7 +8,7 @@ import ./piece
 import ./reader { Landmarks, Reader }
 import ./sizes { Sizes }
 import ./source { Source }
-import ./statement { Measure }
+import ./statement { Measure, Statement }
 
 pub type Purpose = checking | relating(from: Text)
 
@@ -21,10 +21,15 @@ pub type World {
   // It has a page for each piece, or none at all if a check turned out not to need them. For a
   // range, it may lack statements of other groups.
   pub readonly statements: Ledger,
+  pub readonly doubts: ProofOnly<Ledger>,  // the statements that don't fit the sizes
   plural_pairs: List<(Measure, Measure)>,
   input: Source,
   landmarks: List<Landmarks>,
 }
+  claim @groups.are_closed(@sizes, @doubts)
+
+// Each statement in the file is known, even if it wasn't kept. That much is only tested.
+pub spec fn World.knows(self, said: Statement) -> Bool { groups.is_known(said, @sizes, @doubts) }
 
 // Fails with every line that's neither a statement, a comment nor blank.
 pub fn read(take input: Source, purpose: Purpose) -> World {
@@ -52,6 +57,7 @@ pub fn read(take input: Source, purpose: Purpose) -> World {
     suspects,
     statement_count,
     statements,
+    doubts: proof_only(doubts),
     plural_pairs,
     input,
     landmarks,
