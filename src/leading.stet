@@ -5,6 +5,7 @@
 part proofs/leading
 
 import big { limbs_value, place_value, power }
+import ./limbs { head_is_close, head_of, leading_bit_moves_up, limb_of, shift_splits, shifted }
 import ./logarithm { Comparison }
 import ./quantity { Quantity }
 import ./ratio { Ratio }
@@ -98,14 +99,6 @@ fn term_of(number: [u64]) -> Term {
   term = Term { limbs, bit_length: 64 * number.size - spare_bits }
   proof cut_is_near(number, spare_bits, term)
   term
-}
-
-// Counts down from the highest limb, and goes on with zeros.
-inline fn limb_of(number: [u64], down: Int) -> u64 { number.get(number.size - 1 - down) else 0 }
-
-// The high word of two that are shifted left together.
-inline fn shifted(high: u64, low: u64, bits: Int) -> u64 {
-  (high <<% bits) | if bits > 0 { low >> (64 - bits) } else { 0 }
 }
 
 fn Term.times(self, other: Term) -> Term {

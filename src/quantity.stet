@@ -14,6 +14,15 @@ pub spec fn Quantity.per(self, other: Quantity) -> Quantity {
 
 pub spec fn Quantity.inverse(self) -> Quantity { Quantity { top: @bottom, bottom: @top } }
 
+pub spec fn Quantity.power(self, exponent: Int) -> Quantity {
+  Quantity { top: @top.power(exponent), bottom: @bottom.power(exponent) }
+}
+
+// The exponent may be negative.
+pub spec fn two_to(exponent: Int) -> Quantity {
+  Quantity { top: 2.power(exponent), bottom: 2.power(-exponent) }
+}
+
 pub spec fn Quantity.is_at_most(self, other: Quantity) -> Bool {
   @top * other.bottom <= other.top * @bottom
 }
@@ -50,4 +59,71 @@ pub proof fn equals_divide(a: Quantity, b: Quantity, c: Quantity, d: Quantity) {
 pub proof fn division_undoes(a: Quantity, b: Quantity, c: Quantity, d: Quantity) {
   require a.equals(b.per(c)), b.equals(d)
   claim a.times(c).equals(d)
+}
+
+pub proof fn power_keeps_order(a: Quantity, b: Quantity, exponent: Int) {
+  require exponent >= 0
+  claim if a.is_at_most(b) { a.power(exponent).is_at_most(b.power(exponent)) }
+  claim if exponent > 0 and a.power(exponent).is_at_most(b.power(exponent)) { a.is_at_most(b) }
+
+  power_of_product(a.top, b.bottom, exponent)
+  power_of_product(b.top, a.bottom, exponent)
+  if a.is_at_most(b) {
+    power_grows_with_base(a.top * b.bottom, b.top * a.bottom, exponent)
+  } else if exponent > 0 {
+    power_grows_strictly(b.top * a.bottom, a.top * b.bottom, exponent)
+  }
+}
+
+proof fn power_grows_strictly(low: Int, high: Int, exponent: Int) {
+  require 0 < low < high, exponent > 0
+  claim low.power(exponent) < high.power(exponent)
+
+  power_grows_with_base(low, high, exponent - 1)
+}
+
+pub proof fn powers_multiply(a: Quantity, b: Quantity, exponent: Int) {
+  claim a.times(b).power(exponent) == a.power(exponent).times(b.power(exponent))
+
+  power_of_product(a.top, b.top, exponent)
+  power_of_product(a.bottom, b.bottom, exponent)
+}
+
+pub proof fn exponents_add(base: Quantity, m: Int, n: Int) {
+  require m >= 0, n >= 0
+  claim base.power(m + n) == base.power(m).times(base.power(n))
+
+  power_of_sum(base.top, m, n)
+  power_of_sum(base.bottom, m, n)
+}
+
+pub proof fn exponents_multiply(base: Quantity, m: Int, n: Int) {
+  require m >= 0, n >= 0
+  claim base.power(m).power(n) == base.power(m * n)
+
+  power_of_power(base.top, m, n)
+  power_of_power(base.bottom, m, n)
+}
+
+pub proof fn twos_multiply(m: Int, n: Int) {
+  claim two_to(m).times(two_to(n)).equals(two_to(m + n))
+
+  (up, down) = (max(m, 0) + max(n, 0), max(-m, 0) + max(-n, 0))
+  power_of_sum(2, max(m, 0), max(n, 0))
+  power_of_sum(2, max(-m, 0), max(-n, 0))
+  power_of_sum(2, up, max(-m - n, 0))
+  power_of_sum(2, down, max(m + n, 0))
+}
+
+pub proof fn twos_keep_order(m: Int, n: Int) {
+  claim two_to(m).is_at_most(two_to(n)) == (m <= n)
+
+  power_of_sum(2, max(m, 0), max(-n, 0))
+  power_of_sum(2, max(n, 0), max(-m, 0))
+  twos_grow(max(m, 0) + max(-n, 0), max(n, 0) + max(-m, 0))
+  twos_grow(max(n, 0) + max(-m, 0), max(m, 0) + max(-n, 0))
+}
+
+proof fn twos_grow(m: Int, n: Int) {
+  claim if 0 <= m < n { 2.power(m) < 2.power(n) }
 }
