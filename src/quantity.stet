@@ -36,6 +36,20 @@ pub proof fn order_is_transitive(a: Quantity, b: Quantity, c: Quantity) {
   claim if a.is_at_most(b) and b.is_at_most(c) { a.is_at_most(c) }
 }
 
+pub proof fn equals_keep_order(a: Quantity, like_a: Quantity, b: Quantity, like_b: Quantity) {
+  require a.equals(like_a), b.equals(like_b)
+  claim a.is_at_most(b) == like_a.is_at_most(like_b)
+
+  order_is_transitive(like_a, a, b)
+  order_is_transitive(like_a, b, like_b)
+  order_is_transitive(a, like_a, like_b)
+  order_is_transitive(a, like_b, b)
+}
+
+pub proof fn scaling_keeps_order(scale: Quantity, a: Quantity, b: Quantity) {
+  claim scale.times(a).is_at_most(scale.times(b)) == a.is_at_most(b)
+}
+
 pub proof fn order_multiplies(a: Quantity, b: Quantity, c: Quantity, d: Quantity) {
   require a.is_at_most(b), c.is_at_most(d)
   claim a.times(c).is_at_most(b.times(d))

@@ -166,6 +166,10 @@ pub spec fn product_of_bottoms(factors: [Ratio]) -> Int {
   product_of_bottoms(factors[..factors.size - 1]) * last.bottom()
 }
 
+pub spec fn product_of(factors: [Ratio]) -> Quantity {
+  Quantity { top: product_of_tops(factors), bottom: product_of_bottoms(factors) }
+}
+
 // Multiplies by halves, so that long terms meet only near the end.
 pub fn product(factors: [Ratio]) -> Ratio {
   claim result.top() * product_of_bottoms(factors) == product_of_tops(factors) * result.bottom()

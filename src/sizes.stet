@@ -47,8 +47,12 @@ pub spec fn Sizes.value_of(self, measure: Measure) -> Quantity {
   if @members.get(measure) is some(member) { member.size.value() } else { quantity.one() }
 }
 
+pub spec fn Sizes.class_in(self, measure: Measure) -> Measure {
+  if @members.get(measure) is some(member) { member.class } else { measure }
+}
+
 pub spec fn Sizes.are_classmates(self, first: Measure, second: Measure) -> Bool {
-  first < @count() and second < @count() and @class_of(first) == @class_of(second)
+  first < @count() and second < @count() and @class_in(first) == @class_in(second)
 }
 
 // Whether the statement is true whatever the classes' units are.
