@@ -60,6 +60,13 @@ pub fn Forest.is_exactly_better(
   ratio.product(challenger_factors).compare(ratio.product(holder_factors)) < 0
 }
 
+// A node above this one, and the product of the steps from there. It takes a shortcut if a close
+// call has made one, as the same tie will have to be settled again when a solution is checked.
+pub fn Forest.known_stretch(self, facts: Facts, links: Network, node: Node) -> (Node, Ratio) {
+  if @is_marked(node, has_shortcut) { return (@shortcut(node).ancestor, @shortcut(node).factor) }
+  (@tips[node].parent, facts.statements.factor(links.step(@tips[node].link)))
+}
+
 // The leading bits of the product of the chain to `end`.
 fn Forest.estimate(edit self, facts: Facts, links: Network, end: Node) -> leading.Fraction {
   for node in reverse @mark_chain(end, has_estimate) {

@@ -7,13 +7,20 @@ import ./ledger { Ledger }
 import ./network { Facts, Network }
 import ./regions { Node, Region, Regions }
 import ./sizes { Sizes }
+import ./sketch { Sketch }
+import ./solution { Solution }
+import ./statement { Measure }
 
 // A core moves to another region once its trees have reached this many nodes, so that the regions
 // finish together even if they outnumber the cores.
 const nodes_per_shift = 100_000
 
+// The solution is meant to satisfy the wanted statements that are in none of the loops.
+pub data Haul { loops: List<List<Step>> = [], solution: Solution }
+
 type Job = unstarted(Region) | started(Hunt)
-data Agenda { unstarted: List<Region>, paused: List<Hunt> = [], loops: List<List<Step>> = [] }
+type Progress = paused(Hunt) | over(List<List<Step>>, Sketch)
+data Agenda { unstarted: List<Region>, paused: List<Hunt> = [], haul: Haul }
 
 // The hunt that's furthest behind goes first, so that a slow one never waits.
 fn Agenda.next(edit self) -> Job? {
@@ -22,50 +29,55 @@ fn Agenda.next(edit self) -> Job? {
 }
 
 // Returns loops in the wanted groups that share no statement, in no fixed order.
-pub fn loops(
-  statements: Ledger,
-  sizes: Sizes,
-  linked: Groups,
-  wanted: [Group],
-) -> List<List<Step>> {
-  if wanted.is_empty() { return [] }
+pub fn loops(statements: Ledger, sizes: Sizes, linked: Groups, wanted: [Group]) -> Haul {
+  if wanted.is_empty() { return Haul { solution: Solution.new(sizes) } }
 
   Regions { all, node_of } = regions.of(statements, linked, wanted)
   facts = Facts { statements, node_of }
   parallel.work_through(
-    Agenda { unstarted: all },
+    Agenda { unstarted: all, haul: Haul { solution: Solution.new(sizes) } },
     at_once: regions.max_regions,
     next: (edit plan) => plan.next(),
     run: (take job) => {
       var hunt = match take job {
-        :unstarted(region) => Hunt.new(Network.new(facts, sizes, region))
+        :unstarted(region) => Hunt.new(Network.new(facts, sizes, region), region.measures)
         :started(resumed) => resumed
       }
 
       hunt.work_a_shift(facts)
-      hunt
+      hunt.progress(facts)
     },
-    finish: (edit plan, take hunt) => {
-      if hunt.is_over() { plan.loops.append(take hunt.loops) } else { plan.paused.push(hunt) }
+    finish: (edit plan, take progress) => match take progress {
+      :paused(hunt) => plan.paused.push(hunt)
+      :over(found, sizing) => {
+        plan.haul.loops.append(found)
+        sizing.add_to(edit plan.haul.solution)
+      }
     },
-  ).loops
+  ).haul
 }
 
 // The search for all of a region's loops.
 type Hunt {
   links: Network,
+  measures: List<Measure>,  // by node
   trees: Explorer,
   next_root: Node = regions.first_node,
   first_unreached: Node = regions.first_node,
   loops: List<List<Step>> = [],
 }
 
-fn Hunt.new(take links: Network) -> Hunt {
+fn Hunt.new(take links: Network, take measures: List<Measure>) -> Hunt {
   trees = Explorer.new(links)
-  Hunt { links, trees }
+  Hunt { links, measures, trees }
 }
 
 fn Hunt.is_over(self) -> Bool { @first_unreached == @links.node_count() }
+
+fn Hunt.progress(take self, facts: Facts) -> Progress {
+  if not @is_over() { return :paused(self) }
+  :over(take @loops, sketch.of(facts, @links, @trees.chains, take @measures))
+}
 
 fn Hunt.work_a_shift(edit self, facts: Facts) {
   var reached = 0

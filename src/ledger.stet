@@ -140,6 +140,18 @@ pub spec fn Ledger.has_at(self, index: Int, said: Statement) -> Bool {
   }
 }
 
+pub proof fn Ledger.has_an_index(self, said: Statement) {
+  require @has(said)
+  claim any index: u32 { @has_at(index, said) }
+
+  if @pages.find_where(page => page.rows.any(row => page.said(row) == said)) is some(number) {
+    page = @pages[number]
+    if page.rows.find_where(row => page.said(row) == said) is some(at) {
+      prove @has_at(u32(@starts[number] + at), said)
+    }
+  }
+}
+
 // The number of a statement's page, and its position there.
 pub inline fn Ledger.locate(self, index: u32) -> (Int, Int) {
   claim 0 <= result.0 < @pages.size and @starts[result.0] + result.1 == index

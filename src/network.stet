@@ -119,8 +119,8 @@ pub type Link = u32
 pub type Network {
   pub readonly starts: List<Link>,
   pub readonly edges: List<Packed>,
-  steps: List<u32>,  // by `number_of`
-  sizes: Sizes,      // by node
+  steps: List<u32>,           // by `number_of`
+  pub readonly sizes: Sizes,  // by node
 }
 
 fn number_of(step: Step) -> u32 { 2 * step.statement + u32(not step.is_forward) }

@@ -14,7 +14,9 @@ import ./world { World }
 pub fn contradictions(measures: World) -> List<Finding> {
   claim every found in result { found.is_contradiction(measures.statements) }
 
-  var loops = hunt.loops(measures.statements, measures.sizes, measures.groups, measures.suspects)
+  var loops = hunt.loops(
+    measures.statements, measures.sizes, measures.groups, measures.clearance.suspects,
+  ).loops
   loops.sort_by_int(steps => steps[finding.find_earliest(steps)].statement)
   loops.map(steps => finding.of_loop(measures.statements, steps))
 }
@@ -88,7 +90,7 @@ fn best_chains(measures: World, first: Measure, second: Measure) -> (List<Step>,
   facts = Facts { statements: measures.statements, node_of }
   links = Network.new(facts, measures.sizes, all[0])
   (start, end) = (node_of[first], node_of[second])
-  may_conflict = measures.suspects.has(group)
+  may_conflict = measures.clearance.suspects.has(group)
   parallel.both_complete(
     () => best_chain(facts, links, start, end, may_conflict),
     () => best_chain(facts, links, end, start, may_conflict),

@@ -236,6 +236,22 @@ pub fn Sizes.select(self, measures: [Measure]) -> Sizes {
   Sizes { members: measures.map(measure => @members[measure]) }
 }
 
+// The same sizes, with each class renamed. It can't learn any more.
+pub fn Sizes.renamed(self, names: [Measure]) -> Sizes {
+  claim result.imply_all_of(self)
+
+  Sizes {
+    members: @members.map(member => Member { class: names[member.class], size: member.size }),
+  }
+}
+
+// Puts a measure in a class, with the size that another has in `other`.
+pub fn Sizes.place(edit self, measure: Measure, class: Measure, other: Sizes, model: Measure) {
+  require @rings.is_empty()
+
+  @members[measure] = Member { class, size: other.members[model].size }
+}
+
 // Resizes one side of an exact row to fit it, and returns whether that could be done. Other
 // statements about that measure may no longer fit.
 pub fn Sizes.adopt(edit self, row: Row, is_left: Bool) -> Bool {

@@ -14,13 +14,26 @@ import ./units { Units }
 // Each class of `sizes` is named after its unit.
 pub data Solution { sizes: Sizes, units: Units }
 
+// A place to start, where every class has the base for its unit.
+pub fn Solution.new(sizes: Sizes) -> Solution {
+  Solution { sizes: sizes.renamed(List.filled(sizes.count(), units.base)), units: Units.new() }
+}
+
 // The statements of some groups, less those at some indexes.
-pub data Scope { groups: Set<Group>, left_out: Set<u32> = Set() }
+pub data Scope { groups: Choice, left_out: Set<u32> = Set() }
+pub type Choice = only(Set<Group>) | all_but(Set<Group>)
 
 pub spec fn Scope.has(self, linked: Groups, index: u32, said: Statement) -> Bool {
   linked.of_measure.get(said.left) is some(group)
     and @groups.has(group)
     and not @left_out.has(index)
+}
+
+pub fn Choice.has(self, group: Group) -> Bool {
+  match self {
+    :only(chosen) => chosen.has(group)
+    :all_but(others) => not others.has(group)
+  }
 }
 
 // The size of each measure.

@@ -16,7 +16,7 @@ fn are_true(sizes: [ratio.Word], scope: Scope) -> Bool {
 }
 
 test "sizes pass up to each end of a range, and not beyond" {
-  everything = Scope { groups: Set.of([0, 1]) }
+  everything = Scope { groups: :only(Set.of([0, 1])) }
   expect are_true([each(24, 25, 32), 8, 1, 5, 1], everything)
   expect not are_true([each(23, 33), 8, 1, 5, 1], everything)
   expect not are_true([27, 9, 1, 5, 1], everything)
@@ -24,7 +24,9 @@ test "sizes pass up to each end of a range, and not beyond" {
 
 test "only what's outside the scope may be false" {
   sizes: List<ratio.Word> = [24, 8, 1, 6, 1]
-  expect are_true(sizes, Scope { groups: Set.of([0]) })
-  expect are_true(sizes, Scope { groups: Set.of([0, 1]), left_out: Set.of([2]) })
-  expect not are_true(sizes, Scope { groups: Set.of([1]), left_out: Set.of([0, 1]) })
+  expect are_true(sizes, Scope { groups: :only(Set.of([0])) })
+  expect are_true(sizes, Scope { groups: :only(Set.of([0, 1])), left_out: Set.of([2]) })
+  expect are_true(sizes, Scope { groups: :all_but(Set.of([1])) })
+  expect not are_true(sizes, Scope { groups: :all_but(Set.of([0])) })
+  expect not are_true(sizes, Scope { groups: :only(Set.of([1])), left_out: Set.of([0, 1]) })
 }

@@ -1,7 +1,7 @@
 // A file of statements, with its measures numbered in the order that they're first named.
 import parallel
-import ./agreement
-import ./groups { Group, Groups }
+import ./agreement { Clearance }
+import ./groups { Groups }
 import ./ledger { Ledger }
 import ./names { Names }
 import ./piece
@@ -16,7 +16,7 @@ pub type World {
   pub readonly names: Names,
   pub readonly sizes: Sizes,
   pub readonly groups: Groups,
-  pub readonly suspects: List<Group>,  // the other groups have no contradiction
+  pub readonly clearance: Clearance,
   pub readonly statement_count: Size,
   // It has a page for each piece, or none at all if a check turned out not to need them. For a
   // range, it may lack statements of other groups.
@@ -27,6 +27,7 @@ pub type World {
   landmarks: List<Landmarks>,
 }
   claim @groups.are_closed(@sizes, @doubts)
+  claim @clearance.is_sound(@sizes, @groups, @doubts)
 
 // Each statement in the file is known, even if it wasn't kept. That much is only tested.
 pub spec fn World.knows(self, said: Statement) -> Bool { groups.is_known(said, @sizes, @doubts) }
@@ -40,8 +41,8 @@ pub fn read(take input: Source, purpose: Purpose) -> World {
   (plural_pairs, linked) =
     parallel.both_complete(() => found.names.plural_pairs(), () => groups.find(found.sizes, doubts))
 
-  suspects = agreement.find_suspects(found.sizes, linked, doubts, found.statement_count)
-  is_settled = purpose == :checking and suspects.is_empty() and plural_pairs.is_empty()
+  clearance = agreement.clear(found.sizes, linked, doubts, found.statement_count)
+  is_settled = purpose == :checking and clearance.suspects.is_empty() and plural_pairs.is_empty()
   home = if focus is some(name) and plural_pairs.is_empty() { found.names.find(name) } else { none }
   statements = if is_settled {
     Ledger.new([])
@@ -54,7 +55,7 @@ pub fn read(take input: Source, purpose: Purpose) -> World {
     names,
     sizes,
     groups: linked,
-    suspects,
+    clearance,
     statement_count,
     statements,
     doubts: proof_only(doubts),
