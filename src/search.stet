@@ -1,24 +1,82 @@
 // Finds the contradictions in a world, or the tightest range between two of its measures.
+part proofs/search
+
 import parallel
 import ./evidence { Step }
 import ./explorer { Explorer }
 import ./finding { Finding }
 import ./hunt
 import ./network { Facts, Network }
+import ./quantity { Quantity }
 import ./regions { Node, Regions }
-import ./statement { Measure, Statement }
+import ./solution { Scope }
+import ./statement { Measure, Statement, size_in }
 import ./world { World }
 
 // Returns contradictions that share no statement, in the order of their earliest statements. The
 // statements that aren't in them agree.
 pub fn contradictions(measures: World) -> List<Finding> {
   claim every found in result { found.is_contradiction(measures.statements) }
+  claim share_nothing(result)
 
-  var loops = hunt.loops(
-    measures.statements, measures.sizes, measures.groups, measures.clearance.suspects,
-  ).loops
-  loops.sort_by_int(steps => steps[finding.find_earliest(steps)].statement)
-  loops.map(steps => finding.of_loop(measures.statements, steps))
+  // No mismatch is missed: the other statements can all be true at once.
+  claim any sizes: List<Quantity> { others_hold(measures, result, sizes) }
+
+  suspects = measures.clearance.suspects
+  if suspects.is_empty() {
+    prove others_hold(measures, [], measures.clearance.solution.values())
+    return []
+  }
+
+  var haul = hunt.loops(measures.statements, measures.sizes, measures.groups, suspects)
+  haul.loops.sort_by_int(steps => steps[finding.find_earliest(steps)].statement)
+  found = haul.loops.map(steps => finding.of_loop(measures.statements, steps))
+  scope = Scope { groups: :only(Set.of(suspects)), left_out: blamed_in(found) }
+  if not haul.solution.satisfies(measures.statements, measures.groups, scope) {
+    panic("the statements outside the loops have a solution")
+  }
+
+  proof solutions_combine(measures, found, scope, haul.solution.values())
+  found
+}
+
+pub spec fn share_nothing(findings: [Finding]) -> Bool {
+  every later in 0..findings.size {
+    every index in findings[later].indexes { not is_blamed(findings[..later], index) }
+  }
+}
+
+spec fn is_blamed(findings: [Finding], index: u32) -> Bool {
+  any found in findings { found.indexes.has(index) }
+}
+
+// The sizes make each statement true, unless it's in one of the findings. Where a group had to be
+// searched, that's about the statements that were kept, which should be all of them.
+pub spec fn others_hold(measures: World, findings: [Finding], sizes: [Quantity]) -> Bool {
+  every said: Statement {
+    every index: u32 {
+      if measures.knows(said) {
+        is_kept = measures.statements.has_at(index, said) and not is_blamed(findings, index)
+        said.holds(sizes) or (measures.is_suspect(said.left) and not is_kept)
+      }
+    }
+  }
+}
+
+fn blamed_in(findings: [Finding]) -> Set<u32> {
+  claim share_nothing(findings)
+  claim every index: u32 { result.has(index) == is_blamed(findings, index) }
+
+  var indexes = Set<u32>()
+  for at, found in findings {
+    invariant share_nothing(findings[..at])
+    invariant every index: u32 { indexes.has(index) == is_blamed(findings[..at], index) }
+
+    if found.indexes.any(index => indexes.has(index)) { panic("a loop's statements are set aside") }
+    indexes.extend(found.indexes)
+  }
+
+  indexes
 }
 
 pub type Relation =
@@ -63,24 +121,6 @@ pub fn relate(measures: World, first: Measure, second: Measure) -> Relation {
     finding.of_chain(measures.statements, first, second, there),
     finding.of_chain(measures.statements, second, first, back),
   )
-}
-
-proof fn chain_stays_in_group(
-  measures: World,
-  statements: [Statement],
-  start: Measure,
-  end: Measure,
-  steps: [Step],
-) {
-  require every said in statements { measures.knows(said) }
-  claim if evidence.is_chain(statements, start, end, steps) {
-    start == end or measures.groups.has_together(start, end)
-  }
-
-  if steps.last() is some(last) and statements.get(last.statement) is some(used) {
-    middle = if last.is_forward { used.left } else { used.right }
-    chain_stays_in_group(measures, statements, start, middle, steps[..steps.size - 1])
-  }
 }
 
 // The best chain each way between two measures of one group.

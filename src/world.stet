@@ -32,6 +32,10 @@ pub type World {
 // Each statement in the file is known, even if it wasn't kept. That much is only tested.
 pub spec fn World.knows(self, said: Statement) -> Bool { groups.is_known(said, @sizes, @doubts) }
 
+pub spec fn World.is_suspect(self, measure: Measure) -> Bool {
+  @groups.of_measure.get(measure) is some(group) and @clearance.suspects.has(group)
+}
+
 // Fails with every line that's neither a statement, a comment nor blank.
 pub fn read(take input: Source, purpose: Purpose) -> World {
   focus: Text? = if purpose is :relating(name) { name } else { none }
