@@ -9,7 +9,6 @@ import ./regions { Node, Region, Regions }
 import ./sizes { Sizes }
 import ./sketch { Sketch }
 import ./solution { Solution }
-import ./statement { Measure }
 
 // A core moves to another region once its trees have reached this many nodes, so that the regions
 // finish together even if they outnumber the cores.
@@ -40,7 +39,7 @@ pub fn loops(statements: Ledger, sizes: Sizes, linked: Groups, wanted: [Group]) 
     next: (edit plan) => plan.next(),
     run: (take job) => {
       var hunt = match take job {
-        :unstarted(region) => Hunt.new(Network.new(facts, sizes, region), region.measures)
+        :unstarted(region) => Hunt.new(Network.new(facts, sizes, region))
         :started(resumed) => resumed
       }
 
@@ -60,23 +59,22 @@ pub fn loops(statements: Ledger, sizes: Sizes, linked: Groups, wanted: [Group]) 
 // The search for all of a region's loops.
 type Hunt {
   links: Network,
-  measures: List<Measure>,  // by node
   trees: Explorer,
   next_root: Node = regions.first_node,
   first_unreached: Node = regions.first_node,
   loops: List<List<Step>> = [],
 }
 
-fn Hunt.new(take links: Network, take measures: List<Measure>) -> Hunt {
+fn Hunt.new(take links: Network) -> Hunt {
   trees = Explorer.new(links)
-  Hunt { links, measures, trees }
+  Hunt { links, trees }
 }
 
 fn Hunt.is_over(self) -> Bool { @first_unreached == @links.node_count() }
 
 fn Hunt.progress(take self, facts: Facts) -> Progress {
   if not @is_over() { return :paused(self) }
-  :over(take @loops, sketch.of(facts, @links, @trees.chains, take @measures))
+  :over(take @loops, sketch.of(facts, @links, @trees.chains))
 }
 
 fn Hunt.work_a_shift(edit self, facts: Facts) {

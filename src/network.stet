@@ -6,6 +6,7 @@ import ./ledger { Ledger, Page, Position, Row }
 import ./logarithm
 import ./regions { Node, Region }
 import ./sizes { Sizes, Slack }
+import ./statement { Measure }
 
 // What's known of a step, as bits.
 pub type Traits = Int
@@ -119,8 +120,9 @@ pub type Link = u32
 pub type Network {
   pub readonly starts: List<Link>,
   pub readonly edges: List<Packed>,
-  steps: List<u32>,           // by `number_of`
-  pub readonly sizes: Sizes,  // by node
+  steps: List<u32>,                      // by `number_of`
+  pub readonly measures: List<Measure>,  // by node
+  pub readonly sizes: Sizes,             // by node
 }
 
 fn number_of(step: Step) -> u32 { 2 * step.statement + u32(not step.is_forward) }
@@ -138,6 +140,7 @@ pub fn Network.new(facts: Facts, world_sizes: Sizes, region: Region) -> Network 
     starts,
     edges: List.filled(total + row_size, 0),
     steps: List.filled(total, u32(0)),
+    measures: region.measures,
     sizes,
   }
 

@@ -2,15 +2,17 @@
 part proofs/search
 
 import parallel
-import ./evidence { Step }
+import ./evidence { Bound, Step }
 import ./explorer { Explorer }
 import ./finding { Finding }
+import ./groups { Group }
 import ./hunt
 import ./network { Facts, Network }
 import ./quantity { Quantity }
 import ./regions { Node, Regions }
-import ./solution { Scope }
-import ./statement { Measure, Statement, size_in }
+import ./sketch { Sketch }
+import ./solution { Scope, Solution }
+import ./statement { Measure, Statement, ratio_in, size_in }
 import ./world { World }
 
 // Returns contradictions that share no statement, in the order of their earliest statements. The
@@ -90,6 +92,13 @@ pub fn relate(measures: World, first: Measure, second: Measure) -> Relation {
   claim if result is :between(there, _) { there.is_bound(measures.statements, first, second) }
   claim if result is :between(_, back) { back.is_bound(measures.statements, second, first) }
 
+  // The range is the tightest: the statements allow every value that's in it.
+  claim every value: Quantity {
+    if result is :between(there, back) and is_between(back, value, there) {
+      any sizes: List<Quantity> { allow(measures, first, second, value, sizes) }
+    }
+  }
+
   // If they're called unrelated, no chain of known statements links them.
   claim every statements: List<Statement> {
     every steps: List<Step> {
@@ -113,18 +122,81 @@ pub fn relate(measures: World, first: Measure, second: Measure) -> Relation {
     return :unrelated
   }
 
-  (there, back) = best_chains(measures, first, second) catch impossible {
+  (out, home) = best_chains(measures, first, second) catch impossible {
     return :conflicting(finding.of_loop(measures.statements, impossible.steps))
   }
 
-  :between(
-    finding.of_chain(measures.statements, first, second, there),
-    finding.of_chain(measures.statements, second, first, back),
-  )
+  there = finding.of_chain(measures.statements, first, second, out.steps)
+  back = finding.of_chain(measures.statements, second, first, home.steps)
+  group = measures.groups.of_measure[first]
+  highest = confirm_reached(measures, group, there.bound, out.sizing)
+  lowest = confirm_reached(measures, group, back.bound, home.sizing)
+  prove every value: Quantity {
+    if is_between(back, value, there) {
+      any sizes: List<Quantity> { allow(measures, first, second, value, sizes) }
+    }
+  } by {
+    solutions_blend(measures, first, second, value, there, back, highest, lowest)
+  }
+
+  :between(there, back)
 }
 
+pub spec fn is_between(back: Finding, value: Quantity, there: Finding) -> Bool {
+  back.bound.factor.value().inverse().is_at_most(value)
+    and value.is_at_most(there.bound.factor.value())
+}
+
+// The sizes make one `first` just `value` of `second`, and all of their group's statements true.
+pub spec fn allow(
+  measures: World,
+  first: Measure,
+  second: Measure,
+  value: Quantity,
+  sizes: [Quantity],
+) -> Bool {
+  ratio_in(sizes, first, second).equals(value)
+    and measures.groups.of_measure.get(first) is some(group)
+    and group_holds(measures, group, sizes)
+}
+
+spec fn group_holds(measures: World, group: Group, sizes: [Quantity]) -> Bool {
+  every index: u32 {
+    every said: Statement {
+      if measures.statements.has_at(index, said)
+          and measures.groups.of_measure.get(said.left) == group {
+        said.holds(sizes)
+      }
+    }
+  }
+}
+
+// Checks that the group's statements can all be true with the bound at its limit.
+fn confirm_reached(
+  measures: World,
+  group: Group,
+  bound: Bound,
+  sizing: Sketch?,
+) -> ProofOnly<List<Quantity>> {
+  claim group_holds(measures, group, result)
+  claim bound.factor.value().is_at_most(ratio_in(result, bound.start, bound.end))
+
+  var proposed = copy measures.clearance.solution
+  if sizing is some(tree) { tree.add_to(edit proposed) }
+  is_reached = proposed.is_at_most(bound.end, bound.factor.inverse(), bound.start)
+    and proposed.satisfies(measures.statements, measures.groups, Scope {
+      groups: :only(Set.of([group])),
+    })
+
+  if not is_reached { panic("no chain is better than the best") }
+  proof_only(proposed.values())
+}
+
+// There's no sketch if exact statements fix the ratio, since then any solution reaches it.
+data Best { steps: List<Step>, sizing: Sketch? }
+
 // The best chain each way between two measures of one group.
-fn best_chains(measures: World, first: Measure, second: Measure) -> (List<Step>, List<Step>) {
+fn best_chains(measures: World, first: Measure, second: Measure) -> (Best, Best) {
   group = measures.groups.of_measure[first]
   Regions { all, node_of } = regions.of(measures.statements, measures.groups, [group])
   facts = Facts { statements: measures.statements, node_of }
@@ -137,14 +209,16 @@ fn best_chains(measures: World, first: Measure, second: Measure) -> (List<Step>,
   )
 }
 
-fn best_chain(
-  facts: Facts,
-  links: Network,
-  start: Node,
-  end: Node,
-  may_conflict: Bool,
-) -> List<Step> {
+fn best_chain(facts: Facts, links: Network, start: Node, end: Node, may_conflict: Bool) -> Best {
+  goal = if may_conflict { regions.nowhere } else { end }
   var tree = Explorer.new(links)
-  tree.explore(facts, links, start, goal: if may_conflict { regions.nowhere } else { end })
-  tree.chains.steps_between(links, start, end)
+  tree.explore(facts, links, start, goal)
+  Best {
+    steps: tree.chains.steps_between(links, start, end),
+    sizing: if tree.chains.is_anchored_at_root(goal) {
+      none
+    } else {
+      sketch.of(facts, links, tree.chains)
+    },
+  }
 }

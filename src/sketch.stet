@@ -22,7 +22,7 @@ pub type Sketch {
   definitions: List<Definition>,
 }
 
-pub fn of(facts: Facts, links: Network, chains: Forest, take measures: List<Measure>) -> Sketch {
+pub fn of(facts: Facts, links: Network, chains: Forest) -> Sketch {
   var anchors = List<Node>()
   for node, tip in chains.tips {
     if tip.anchor == node and tip.depth > 0 { anchors.push(Node(node)) }
@@ -35,7 +35,12 @@ pub fn of(facts: Facts, links: Network, chains: Forest, take measures: List<Meas
     Definition { anchor, parent: chains.tips[above].anchor, factor }
   })
 
-  Sketch { measures, sizes: links.sizes, anchors: chains.tips.map(tip => tip.anchor), definitions }
+  Sketch {
+    measures: links.measures,
+    sizes: links.sizes,
+    anchors: chains.tips.map(tip => tip.anchor),
+    definitions,
+  }
 }
 
 // Gives these measures their sizes, and leaves the others alone.
