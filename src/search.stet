@@ -5,8 +5,9 @@ import parallel
 import ./evidence { Bound, Step }
 import ./explorer { Explorer }
 import ./finding { Finding }
-import ./groups { Group }
+import ./groups { Group, Groups }
 import ./hunt
+import ./ledger { Ledger }
 import ./network { Facts, Network }
 import ./quantity { Quantity }
 import ./regions { Node, Regions }
@@ -129,8 +130,12 @@ pub fn relate(measures: World, first: Measure, second: Measure) -> Relation {
   there = finding.of_chain(measures.statements, first, second, out.steps)
   back = finding.of_chain(measures.statements, second, first, home.steps)
   group = measures.groups.of_measure[first]
-  highest = confirm_reached(measures, group, there.bound, out.sizing)
-  lowest = confirm_reached(measures, group, back.bound, home.sizing)
+  (kept, linked, agreed) = (measures.statements, measures.groups, measures.clearance.solution)
+  (highest, lowest) = parallel.both_complete(
+    () => confirm_reached(kept, linked, group, there.bound, out.solution(agreed)),
+    () => confirm_reached(kept, linked, group, back.bound, home.solution(agreed)),
+  )
+
   prove every value: Quantity {
     if is_between(back, value, there) {
       any sizes: List<Quantity> { allow(measures, first, second, value, sizes) }
@@ -157,14 +162,13 @@ pub spec fn allow(
 ) -> Bool {
   ratio_in(sizes, first, second).equals(value)
     and measures.groups.of_measure.get(first) is some(group)
-    and group_holds(measures, group, sizes)
+    and group_holds(measures.statements, measures.groups, group, sizes)
 }
 
-spec fn group_holds(measures: World, group: Group, sizes: [Quantity]) -> Bool {
+spec fn group_holds(statements: Ledger, linked: Groups, group: Group, sizes: [Quantity]) -> Bool {
   every index: u32 {
     every said: Statement {
-      if measures.statements.has_at(index, said)
-          and measures.groups.of_measure.get(said.left) == group {
+      if statements.has_at(index, said) and linked.of_measure.get(said.left) == group {
         said.holds(sizes)
       }
     }
@@ -173,27 +177,29 @@ spec fn group_holds(measures: World, group: Group, sizes: [Quantity]) -> Bool {
 
 // Checks that the group's statements can all be true with the bound at its limit.
 fn confirm_reached(
-  measures: World,
+  statements: Ledger,
+  linked: Groups,
   group: Group,
   bound: Bound,
-  sizing: Sketch?,
+  proposed: Solution,
 ) -> ProofOnly<List<Quantity>> {
-  claim group_holds(measures, group, result)
+  claim group_holds(statements, linked, group, result)
   claim bound.factor.value().is_at_most(ratio_in(result, bound.start, bound.end))
 
-  var proposed = copy measures.clearance.solution
-  if sizing is some(tree) { tree.add_to(edit proposed) }
   is_reached = proposed.is_at_most(bound.end, bound.factor.inverse(), bound.start)
-    and proposed.satisfies(measures.statements, measures.groups, Scope {
-      groups: :only(Set.of([group])),
-    })
-
+    and proposed.satisfies(statements, linked, Scope { groups: :only(Set.of([group])) })
   if not is_reached { panic("no chain is better than the best") }
   proof_only(proposed.values())
 }
 
 // There's no sketch if exact statements fix the ratio, since then any solution reaches it.
 data Best { steps: List<Step>, sizing: Sketch? }
+
+fn Best.solution(self, agreed: Solution) -> Solution {
+  var proposed = copy agreed
+  if @sizing is some(tree) { tree.add_to(edit proposed) }
+  proposed
+}
 
 // The best chain each way between two measures of one group.
 fn best_chains(measures: World, first: Measure, second: Measure) -> (Best, Best) {

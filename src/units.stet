@@ -52,6 +52,25 @@ pub fn Units.is_at_most(self, first: Unit, factor: Ratio, second: Unit) -> Bool 
   by_logs = @logs[second].plus(logarithm.of(factor)).compare(@logs[first])
   if by_logs != :too_close { return by_logs == :not_less }
 
+  // Each step of a search's tree is a tie between a unit and its parent.
+  if first != base and @all[first].parent == second {
+    proof quantity.scaling_keeps_order(
+      @value_of(second),
+      @all[first].factor.value(),
+      factor.value(),
+    )
+    return @all[first].factor.compare(factor) <= 0
+  }
+
+  if second != base and @all[second].parent == first {
+    proof quantity.scaling_keeps_order(
+      @value_of(first),
+      quantity.one(),
+      @all[second].factor.value().times(factor.value()),
+    )
+    return @all[second].factor.inverse().compare(factor) <= 0
+  }
+
   by_bits = @all[second].estimate.times(leading.of(factor)).compare(@all[first].estimate)
   if by_bits != :too_close { return by_bits == :not_less }
 

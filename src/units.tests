@@ -20,3 +20,16 @@ test "a tie holds both ways, and a gap of any size only one way" {
   gap = hair(each(1, 30, 200))
   expect all.is_at_most(first, gap, second) and not all.is_at_most(first, gap.inverse(), second)
 }
+
+test "a unit ties with its parent both ways" {
+  var all = Units.new()
+  parent = all.add(base, :short(5, 3))
+  child = all.add(parent, :short(7, 2))
+  for (first, tie, second) in [
+    (child, Ratio.short(7, 2), parent),
+    (parent, Ratio.short(2, 7), child),
+  ] {
+    expect all.is_at_most(first, tie, second)
+    expect not all.is_at_most(first, tie.times(hair(200).inverse()), second)
+  }
+}

@@ -62,8 +62,8 @@ proof fn solutions_blend(
   lowest: [Quantity],
 ) {
   require measures.groups.of_measure.get(first) is some(group)
-    and group_holds(measures, group, highest)
-    and group_holds(measures, group, lowest)
+    and group_holds(measures.statements, measures.groups, group, highest)
+    and group_holds(measures.statements, measures.groups, group, lowest)
   require there.bound.factor.value().is_at_most(ratio_in(highest, first, second))
   require back.bound.factor.value().is_at_most(ratio_in(lowest, second, first))
   require is_between(back, value, there)
