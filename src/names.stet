@@ -50,6 +50,9 @@ pub fn Names.add_spelling(self, edit out: List<u8>, measure: Measure) {
 
 pub fn Names.find(self, name: Str) -> Measure? { @look_up(key_of(name)) }
 
+// This is quicker, but may only find a name as some statement spells it.
+pub fn Names.find_spelling(self, name: Str) -> Measure? { @look_up(name) }
+
 // Valid names that weren't in the table. `text` has each one's spelling, and then its key.
 pub type Strangers { text: List<u8>, all: List<Stranger> }
 data Stranger { name_size: u32, key_size: u32, hash: u64 }

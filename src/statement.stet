@@ -42,6 +42,12 @@ pub spec fn Statement.holds(self, sizes: [Quantity]) -> Bool {
   @range.has(ratio_in(sizes, @left, @right))
 }
 
+pub spec fn Statement.is_same_as(self, other: Statement) -> Bool {
+  (@left, @right) == (other.left, other.right)
+    and @range.low.value().equals(other.range.low.value())
+    and @range.high.value().equals(other.range.high.value())
+}
+
 // How many of `to` make one `from`.
 pub spec fn ratio_in(sizes: [Quantity], from: Measure, to: Measure) -> Quantity {
   size_in(sizes, from).per(size_in(sizes, to))

@@ -74,19 +74,61 @@ pub data Passage { line_number: Int, text: Text }
 
 // Reads these statements' lines again.
 pub fn World.passages(self, indexes: [u32]) -> Map<u32, Passage> {
+  // Nobody is misquoted: each passage says just what the statement at its index does.
+  claim if succeeds {
+    every index, passage in result { is_quoted(passage.text, index, @statements, @names) }
+  }
+
   var sorted = copy indexes
   sorted.sort_by_int(index => index)
   sorted.dedup()
-  found =
+  batches =
     reader.on_all_cores(sorted.chunks(512).list(), some_indexes => @passages_in_order(some_indexes))
   @input.fail_if_changed()
 
+  var found = List<Passage>()
+  for batch in take batches { found.append(batch) }
+  (statements, known) = (@statements, @names)
+  verdicts =
+    parallel.filled_by(sorted.size, at => says(found[at].text, sorted[at], statements, known))
+  if verdicts.has(false) { panic("a passage is found where its statement was read") }
+
   var passages = Map<u32, Passage>()
-  for batch in take found {
-    for passage in take batch { passages[sorted[passages.size]] = passage }
+  for at, passage in take found {
+    invariant every index, quoted in passages { is_quoted(quoted.text, index, @statements, @names) }
+
+    passages[sorted[at]] = passage
   }
 
   passages
+}
+
+// The plain parser finds the statement's measures in the text, and the same ends to its range.
+pub spec fn is_quoted(text: Str, index: u32, statements: Ledger, known: Names) -> Bool {
+  any said: Statement {
+    statements.has_at(index, said)
+      and restated(text, known) is some(again)
+      and again.is_same_as(said)
+  }
+}
+
+fn says(text: Str, index: u32, statements: Ledger, known: Names) -> Bool {
+  claim if result { is_quoted(text, index, statements, known) }
+
+  said = statements.statement(index)
+  restated(text, known) is some(again)
+    and (again.left, again.right) == (said.left, said.right)
+    and again.range.low.compare(said.range.low) == 0
+    and again.range.high.compare(said.range.high) == 0
+}
+
+fn restated(text: Str, known: Names) -> Statement? {
+  parsed = statement.parse(text) catch _ { return none }
+  Statement {
+    left: try known.find_spelling(parsed.left),
+    right: try known.find_spelling(parsed.right),
+    range: parsed.range,
+  }
 }
 
 fn World.passages_in_order(self, indexes: [u32]) -> List<Passage> {

@@ -97,6 +97,15 @@ test "a statement that fits still counts as comparing a plural" {
   expect read(source.of_bytes(copy text.bytes, 20), purpose).likely_plurals().is_empty()
 }
 
+test "a passage has to give its statement's measures, in order, and both ends of its range" {
+  world = parse("1 a = 2 to 3 b | Ann\n1 c = 2 b | Bo")
+  expect says("2 A = 4 to 6 b | Cy", 0, world.statements, world.names)
+
+  other =
+    each("1 c = 2 to 3 b", "1 a = 2 to 3 c", "1 b = 2 to 3 a", "1 a = 2 b", "1 a = 3 b", "# a")
+  expect not says("{other} | Ann", 0, world.statements, world.names)
+}
+
 with Fs, Disk, FileInfo, FileControl = FakeDisk.new()
 
 test "a passage is quoted from the file on disk, unless that has changed"
