@@ -4,6 +4,8 @@
 // quicker to ask which of those have anything in common with the other term.
 import big { Nat }
 import parallel
+import ./numeral
+import ./quantity { Quantity }
 import ./ratio { Ratio }
 
 // Shorter numbers than this are left to the library, on one core.
@@ -11,10 +13,13 @@ const long_bits = 16_384
 
 const fives_in_word = 27
 
-// The terms of `product` have to divide those that multiplying the factors out would give.
+// It's only in lowest terms if the terms of `product` divide those that multiplying the factors out
+// would give. But it always has the product's value.
 pub fn text_of(product: Ratio, factors: [Ratio], least_bits: Int = long_bits) -> Text {
-  :long(terms) = product else return "{product}"
-  if product.bit_length() < least_bits { return "{product}" }
+  claim numeral.spells(result, product.value())
+
+  :long(terms) = product else return product.written()
+  if product.bit_length() < least_bits { return product.written() }
 
   common = common_factor(terms, factors, least_bits)
   (top, bottom) = parallel.both_complete(
@@ -22,7 +27,9 @@ pub fn text_of(product: Ratio, factors: [Ratio], least_bits: Int = long_bits) ->
     () => decimal(ratio.divide_exactly(terms.denominator, common), least_bits),
   )
 
-  if bottom == "1" { top } else { "{top}/{bottom}" }
+  spec (above, below) = (value_of_digits(top, 10), value_of_digits(bottom, 10))
+  prove above * common.value() == product.top() and below * common.value() == product.bottom()
+  ratio.join_terms(top, bottom, proof_only(Quantity { top: above, bottom: below }))
 }
 
 fn common_factor(terms: ratio.Terms, factors: [Ratio], least_bits: Int) -> Nat {
@@ -114,6 +121,9 @@ fn remainder(number: Nat, divisor: Nat) -> Nat {
 
 // Writes the two halves of a long number on two cores.
 fn decimal(number: Nat, least_bits: Int) -> Text {
+  claim numeral.spells_whole(result, number.value())
+
+  proof numeral.decimal_spells(number.value())
   if number.bit_length() < 8 * least_bits { return number.decimal() }
 
   places = number.bit_length() * 3 / 20
@@ -123,5 +133,29 @@ fn decimal(number: Nat, least_bits: Int) -> Text {
     () => decimal(halves.remainder.shl(places).add(number.low_bits(places)), least_bits),
   )
 
-  high + low.pad_start(places, '0')
+  if low.size > places {
+    panic("a remainder has no more digits than its divisor has zeros")
+  }
+
+  zeros = "0".repeat(places - low.size)
+  proof halves_join(number.value(), places, high, zeros, low)
+  high + zeros + low
+}
+
+proof fn halves_join(number: Int, places: Int, high: [u8], zeros: [u8], low: [u8]) {
+  spec (twos, fives) = (big.power(2, places), big.power(5, places))
+
+  require number >= 0, zeros.size + low.size == places, every c in zeros { c == '0' }
+  require numeral.spells_whole(high, number / twos / fives)
+  require numeral.spells_whole(low, number / twos % fives * twos + number % twos)
+
+  claim numeral.spells_whole(high + zeros + low, number)
+
+  numeral.zeros_are_zero(zeros)
+  numeral.digits_join(zeros, low)
+  numeral.digits_join(high, zeros + low)
+  numeral.tens_are_powers(places)
+  prove number / twos / fives * (fives * twos) + number / twos % fives * twos + number % twos
+    == number
+  prove high + zeros + low == high + (zeros + low)
 }

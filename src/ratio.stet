@@ -3,6 +3,7 @@
 // Nearly every fraction fits in two machine words, and then nothing here allocates.
 import big { Nat }
 import parallel
+import ./numeral
 import ./quantity { Quantity }
 
 pub type Word = u64 where it > 0
@@ -209,13 +210,27 @@ proof fn equality_is_transitive(first: Ratio, second: Ratio, top: Int, bottom: I
 }
 
 pub Ratio is Shown {
-  fn text(self) -> Text {
-    lowest = @reduced()
-    denominator = lowest.denominator()
-    if denominator.to_u64() == 1 {
-      "{lowest.numerator()}"
-    } else {
-      "{lowest.numerator()}/{denominator}"
-    }
-  }
+  fn text(self) -> Text { @written() }
+}
+
+// In lowest terms, as "3" or "7/2".
+pub fn Ratio.written(self) -> Text {
+  claim numeral.spells(result, @value())
+
+  lowest = @reduced()
+  proof numeral.decimal_spells(lowest.top())
+  proof numeral.decimal_spells(lowest.bottom())
+  join_terms(
+    lowest.numerator().decimal(),
+    lowest.denominator().decimal(),
+    proof_only(lowest.value()),
+  )
+}
+
+pub fn join_terms(take top: Text, bottom: Str, value: ProofOnly<Quantity>) -> Text {
+  proved require numeral.spells_whole(top, value.top) and numeral.spells_whole(bottom, value.bottom)
+  claim numeral.value_of(result) == value
+
+  proof numeral.fraction_reads_back(top, bottom, value)
+  if bottom == "1" { top } else { top + "/" + bottom }
 }
