@@ -39,7 +39,8 @@ pub inline fn scan(text: [u8], start: Size, end: Size) -> Scanned? {
     try scan_amount(text, if text[start] > ' ' { start } else { skip_blanks(text, start) })
   (left, after_equals) = try scan_name(text, left_amount.high.end, '=', end)
   right_amount = try scan_amount(text, after_equals)
-  (right, _) = try scan_name(text, right_amount.high.end, '|', end)
+  (right, source) = try scan_name(text, right_amount.high.end, '|', end)
+  if text[source] >= 0x80 and is_only_space(text[source..end]) { return none }
   Scanned { left, right, left_amount, right_amount }
 }
 
@@ -164,3 +165,6 @@ inline fn skip_blanks(text: [u8], start: Size) -> Size {
 }
 
 fn is_blank(byte: u8) -> Bool { byte == ' ' or byte == '\t' }
+
+// Unicode has other spaces, and those are no source either.
+fn is_only_space(source: [u8]) -> Bool { source.utf8()?.is_blank() != false }

@@ -48,8 +48,9 @@ fn random_side(edit rng: random.Rng) -> Text {
 
 test "a line that's scanned means just what the plain parser says, term for term" {
   var rng = random.new(each(u64(1), 2, 3, 4)), taken = 0
-  for _ in 0..10_000 {
-    var chars = "{random_side(edit rng)} = {random_side(edit rng)} | A".char_list()
+  for _ in 0..14_000 {
+    source = ["A", "A", "É", "\u{a0}"][rng.below(4)]
+    var chars = "{random_side(edit rng)} = {random_side(edit rng)} | {source}".char_list()
     for _ in 0..rng.below(3) {
       at = rng.below(chars.size)
       if rng.below(2) == 0 { chars.remove(at) }

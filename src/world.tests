@@ -38,6 +38,15 @@ test "every bad line is reported" {
   }
 }
 
+test "a source that only looks like one is refused, whichever reader meets it" {
+  source = each("\u{a0}", "\u{3000} \u{200b}", "\u{feff}")
+  expect parse("1 a = 2{each(" ", "  ")}b | {source}") fails BadLines {
+    lines: [BadLine { line_number: 1, problem: :no_source }],
+  }
+
+  expect parse("1 a = 2 b | {source}Zoë").statement_count == 1
+}
+
 test "a plural is pointed out until a statement compares it with its singular" {
   text = "1 mile = 2 inches | Ann\n1 Miles = 2 inch | Bo\n1 penny = 1 pennies | Cy"
   expect parse(text).likely_plurals() == [(3, 1), (0, 2)]
