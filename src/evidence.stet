@@ -136,6 +136,69 @@ pub proof fn bound_is_implied(statements: [Statement], found: Bound, sizes: [Qua
   )
 }
 
+// The same where all the statements hold. If they're all exact, the ratio is the bound itself.
+pub proof fn whole_chain_is_implied(statements: [Statement], found: Bound, sizes: [Quantity]) {
+  require found.is_exact(statements), every said in statements { said.holds(sizes) }
+
+  spec truth = ratio_in(sizes, found.start, found.end)
+  claim truth.is_at_most(found.factor.value())
+  claim if have_no_range(statements) { found.factor.value().is_at_most(truth) }
+
+  steps_are_listed(statements, found.start, found.end, found.steps)
+  bound_is_implied(statements, found, sizes)
+  if have_no_range(statements) {
+    exact_chain_is_reached(statements, found.start, found.end, found.steps, sizes)
+    quantity.order_is_transitive(
+      found.factor.value(),
+      product_along(statements, found.steps),
+      truth,
+    )
+  }
+}
+
+spec fn have_no_range(statements: [Statement]) -> Bool {
+  every said in statements { said.range.low.value().equals(said.range.high.value()) }
+}
+
+proof fn steps_are_listed(statements: [Statement], start: Measure, end: Measure, steps: [Step]) {
+  require is_chain(statements, start, end, steps)
+  claim every step in steps { step.statement < statements.size }
+
+  if steps.last() is some(last) and statements.get(last.statement) is some(used) {
+    middle = if last.is_forward { used.left } else { used.right }
+    steps_are_listed(statements, start, middle, steps[..steps.size - 1])
+  }
+}
+
+proof fn exact_chain_is_reached(
+  statements: [Statement],
+  start: Measure,
+  end: Measure,
+  steps: [Step],
+  sizes: [Quantity],
+) {
+  require is_chain(statements, start, end, steps), have_no_range(statements)
+  require every said in statements { said.holds(sizes) }
+  claim ratio_in(sizes, end, start).is_at_most(product_along(statements, steps).inverse())
+
+  if steps.last() is some(last) and statements.get(last.statement) is some(used) {
+    earlier = steps[..steps.size - 1]
+    middle = if last.is_forward { used.left } else { used.right }
+    (low, high, truth) =
+      (used.range.low.value(), used.range.high.value(), ratio_in(sizes, used.left, used.right))
+    exact_chain_is_reached(statements, start, middle, earlier, sizes)
+    quantity.order_is_transitive(high, low, truth)
+    quantity.order_is_transitive(truth, high, low)
+    quantity.bounds_multiply(
+      size_in(sizes, end),
+      size_in(sizes, middle),
+      size_in(sizes, start),
+      if last.is_forward { high.inverse() } else { low },
+      product_along(statements, earlier).inverse(),
+    )
+  }
+}
+
 spec fn product_along(statements: [Statement], steps: [Step]) -> Quantity {
   Quantity { top: top_along(statements, steps), bottom: bottom_along(statements, steps) }
 }

@@ -4,7 +4,12 @@ import ./ledger { Ledger }
 import ./statement { Measure, Statement }
 
 // The bound's steps refer to `statements`, and `indexes` says where each of those is in the ledger.
-pub data Finding { indexes: List<u32>, statements: List<Statement>, bound: Bound }
+pub type Finding {
+  pub readonly indexes: List<u32>,
+  pub readonly statements: List<Statement>,
+  pub readonly bound: Bound,
+}
+  claim @bound.is_exact(@statements)
 
 pub spec fn Finding.is_from(self, ledger: Ledger) -> Bool {
   @statements.size == @indexes.size

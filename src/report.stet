@@ -1,19 +1,13 @@
 // Puts findings into words, with enough arithmetic for a reader to check them by hand.
 import parallel
 import printf
+import ./argument { Premise, Reading, Sentence }
 import ./finding { Finding }
-import ./lowest_terms
 import ./names { Names }
 import ./ratio { Ratio }
 import ./search { Relation }
-import ./statement { Measure, Statement }
+import ./statement { Measure }
 import ./world { Passage, World }
-
-// A bound can be read either way: "1 league is at most 3 mile", or "1 mile is at least 1/3 league".
-table Reading | words: Str {
-  at_most     | "at most"
-  at_least    | "at least"
-}
 
 // The authors' own words.
 data Quotes { names: read Names, passages: Map<u32, Passage> }
@@ -110,24 +104,23 @@ fn add_range(edit out: Text, quotes: Quotes, there: Finding, back: Finding) {
     [low, there.bound.factor]
   }
 
-  high = product_text(there, :at_most)
-  exact = if ends.size == 1 { high } else { "{product_text(back, :at_least)} to {high}" }
-  out.add(
-    "1 {name(quotes.names, there.bound.start)} = {exact} {name(quotes.names, there.bound.end)}"
-  )
+  high = argument.conclusion(there, :at_most)
+  least = argument.conclusion(back, :at_least)
+  exact = if ends.size == 1 { high.amount } else { "{least.amount} to {high.amount}" }
+  out.add("1 {name(quotes.names, high.from)} = {exact} {name(quotes.names, high.to)}")
   rough = ends.filter_map(end => approximate(end))
   if exact.has('/') and rough.size == ends.size { out.add(" (about {rough.join(" to ")})") }
   out.add("\n")
   if there.statements.is_empty() { return }
 
   // A chain of exact statements gives both ends by itself.
-  if not has_no_range(there.statements) {
+  if high.qualifier != :exactly {
     out.add("\n")
-    add_chain(edit out, quotes, back, :at_least)
+    add_chain(edit out, quotes, argument.premises(back, :at_least), least)
   }
 
   out.add("\n")
-  add_chain(edit out, quotes, there, :at_most)
+  add_chain(edit out, quotes, argument.premises(there, :at_most), high)
 }
 
 // Six digits to read at a glance, or none if a float can't hold them.
@@ -140,68 +133,37 @@ fn add_contradiction(edit out: Text, quotes: Quotes, found: Finding) {
   // The loop's earliest statement is at one end. It's read first, the way that it was written.
   earliest =
     found.bound.steps[found.indexes.find_min_by(index => index) else panic("a loop has a step")]
-  add_chain(edit out, quotes, found, if earliest.is_forward { :at_most } else { :at_least })
+  reading: Reading = if earliest.is_forward { :at_most } else { :at_least }
+  (premises, conclusion) = if found.indexes.size < ratio.least_factors_to_share {
+    (argument.premises(found, reading), argument.conclusion(found, reading))
+  } else {
+    parallel.both_complete(
+      () => argument.premises(found, reading),
+      () => argument.conclusion(found, reading),
+    )
+  }
+
+  add_chain(edit out, quotes, premises, conclusion)
   out.add("  That's impossible.\n\n")
 }
 
 // Adds each passage with what it contributes, and then their product.
-fn add_chain(edit out: Text, quotes: Quotes, found: Finding, reading: Reading) {
-  bound = found.bound
-  (start, end, steps) = match reading {
-    :at_most => (bound.start, bound.end, copy bound.steps)
-    :at_least => (bound.end, bound.start, bound.steps.reversed())
-  }
-
-  (amounts, total) =
-    texts_of(steps.map(step => reading.of(step.factor(found.statements))), reading.of(bound.factor))
-  for at, step in steps {
-    passage = quotes.passages.get(found.indexes[step.statement]) else panic("each passage was read")
-    as_read = if reading == :at_most { step } else { step.reversed() }
-    (from, to) = (as_read.start(found.statements), as_read.end(found.statements))
-    words = qualifier(found.statements[step.statement..][..1], reading)
+fn add_chain(edit out: Text, quotes: Quotes, premises: [Premise], conclusion: Sentence) {
+  for premise in premises {
+    passage = quotes.passages.get(premise.index) else panic("each passage was read")
     out.add("  line {passage.line_number}: {printable(passage.text)}\n")
-    out.add("    so {sentence(quotes.names, from, words, amounts[at], to)}\n")
+    out.add("    so {text_of(quotes.names, premise.sentence, working: "")}\n")
   }
 
-  if steps.size > 1 {
-    product = "{amounts.join(" × ")} = {total}"
-    words = qualifier(found.statements, reading)
-    out.add("  Together, {sentence(quotes.names, start, words, product, end)}.\n")
-  }
-}
-
-fn product_text(found: Finding, reading: Reading) -> Text {
-  factors = found.bound.steps.map(step => reading.of(step.factor(found.statements)))
-  lowest_terms.text_of(reading.of(found.bound.factor), factors)
-}
-
-fn texts_of(factors: [Ratio], product: Ratio) -> (List<Text>, Text) {
-  if factors.size < ratio.least_factors_to_share {
-    return (factors.map(factor => "{factor}"), lowest_terms.text_of(product, factors))
-  }
-
-  parallel.both_complete(
-    () => parallel.map(factors, factor => "{factor}"),
-    () => lowest_terms.text_of(product, factors),
-  )
-}
-
-fn Reading.of(self, factor: Ratio) -> Ratio {
-  match self {
-    :at_most => factor
-    :at_least => factor.inverse()
+  if premises.size > 1 {
+    working = "{premises.map(premise => premise.sentence.amount[..]).join(" × ")} = "
+    out.add("  Together, {text_of(quotes.names, conclusion, working)}.\n")
   }
 }
 
-fn sentence(known: Names, from: Measure, words: Str, amount: Str, to: Measure) -> Text {
-  "1 {name(known, from)} is {words} {amount} {name(known, to)}"
+fn text_of(known: Names, said: Sentence, working: Str) -> Text {
+  "1 {name(known, said.from)} is {said.qualifier.words} {working}{said.amount} {name(known, said.to)}"
 }
-
-fn qualifier(statements: [Statement], reading: Reading) -> Str {
-  if has_no_range(statements) { "exactly" } else { reading.words }
-}
-
-fn has_no_range(statements: [Statement]) -> Bool { statements.all(said => said.range.is_exact()) }
 
 fn name(known: Names, measure: Measure) -> Text { printable(known.spelling(measure)) }
 
