@@ -5,7 +5,6 @@
 import big { Nat }
 import parallel
 import ./numeral
-import ./quantity { Quantity }
 import ./ratio { Ratio }
 
 // Shorter numbers than this are left to the library, on one core.
@@ -29,7 +28,7 @@ pub fn text_of(product: Ratio, factors: [Ratio], least_bits: Int = long_bits) ->
 
   spec (above, below) = (value_of_digits(top, 10), value_of_digits(bottom, 10))
   prove above * common.value() == product.top() and below * common.value() == product.bottom()
-  ratio.join_terms(top, bottom, proof_only(Quantity { top: above, bottom: below }))
+  ratio.join_terms(top, bottom)
 }
 
 fn common_factor(terms: ratio.Terms, factors: [Ratio], least_bits: Int) -> Nat {

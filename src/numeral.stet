@@ -52,8 +52,21 @@ pub spec fn spells(text: [u8], value: Quantity) -> Bool {
   value_of(text) is some(written) and written.equals(value)
 }
 
+pub spec fn are_digits(text: [u8]) -> Bool {
+  text.size > 0 and every c in text { digits.has(c) }
+}
+
 pub spec fn spells_whole(text: [u8], value: Int) -> Bool {
-  text.size > 0 and (every c in text { digits.has(c) }) and value_of_digits(text, 10) == value
+  are_digits(text) and value_of_digits(text, 10) == value
+}
+
+// The word is there, and a blank or the end of the text follows it.
+pub spec fn is_word_at(text: [u8], start: Int, word: [u8]) -> Bool {
+  end = start + word.size
+  0 <= start
+    and end <= text.size
+    and text[start..end] == word
+    and (end == text.size or blanks.has(text[end]))
 }
 
 pub proof fn decimal_spells(value: Int) {
@@ -70,6 +83,22 @@ pub proof fn whole_is_found(text: [u8], start: Int, end: Int, value: Int) {
 
   prove every at in start..end { text[at] == text[start..end][at - start] }
   prove text.skip(start, digits) == end
+}
+
+// A word that's two runs of digits, with one sign between them.
+pub proof fn pair_is_found(text: [u8], start: Int, word: [u8], first: [u8], second: [u8]) {
+  require is_word_at(text, start, word), are_digits(first), are_digits(second)
+  require word.size == first.size + 1 + second.size, not digits.has(word[first.size])
+  require word[..first.size] == first, word[first.size + 1..] == second
+
+  spec (middle, end) = (start + first.size, start + word.size)
+  claim whole_at(text, start) == Numeral { top: value_of_digits(first, 10), bottom: 1, end: middle }
+  claim whole_at(text, middle + 1) == Numeral { top: value_of_digits(second, 10), bottom: 1, end }
+  claim text[middle] == word[first.size]
+
+  prove text[start..middle] == first and text[middle + 1..end] == second
+  whole_is_found(text, start, middle, value_of_digits(first, 10))
+  whole_is_found(text, middle + 1, end, value_of_digits(second, 10))
 }
 
 pub proof fn fraction_reads_back(above: [u8], below: [u8], value: Quantity) {
@@ -104,4 +133,9 @@ pub proof fn tens_are_powers(count: Int) {
   claim pow10(count) == big.power(5, count) * big.power(2, count)
 
   if count > 0 { tens_are_powers(count - 1) }
+}
+
+pub proof fn skip_moves(text: [u8], start: Int, from: Int) {
+  require 0 <= start, 0 <= from, start + from <= text.size
+  claim start + text[start..].skip(from, blanks) == text.skip(start + from, blanks)
 }

@@ -220,17 +220,17 @@ pub fn Ratio.written(self) -> Text {
   lowest = @reduced()
   proof numeral.decimal_spells(lowest.top())
   proof numeral.decimal_spells(lowest.bottom())
-  join_terms(
-    lowest.numerator().decimal(),
-    lowest.denominator().decimal(),
-    proof_only(lowest.value()),
-  )
+  join_terms(lowest.numerator().decimal(), lowest.denominator().decimal())
 }
 
-pub fn join_terms(take top: Text, bottom: Str, value: ProofOnly<Quantity>) -> Text {
-  proved require numeral.spells_whole(top, value.top) and numeral.spells_whole(bottom, value.bottom)
-  claim numeral.value_of(result) == value
+pub fn join_terms(top: Str, bottom: Str) -> Text {
+  spec above = value_of_digits(top, 10)
+  spec below = value_of_digits(bottom, 10)
+  claim if numeral.are_digits(top) and numeral.are_digits(bottom) and above > 0 and below > 0 {
+    numeral.value_of(result) == Quantity { top: above, bottom: below }
+  } by {
+    numeral.fraction_reads_back(top, bottom, Quantity { top: above, bottom: below })
+  }
 
-  proof numeral.fraction_reads_back(top, bottom, value)
   if bottom == "1" { top } else { top + "/" + bottom }
 }

@@ -2,6 +2,7 @@
 import big { Nat }
 import system
 import unicode
+import ./numeral { number_at }
 import ./quantity { Quantity }
 import ./ratio { Ratio }
 
@@ -28,6 +29,19 @@ pub proof fn Range.has_either(self, value: Quantity, same: Quantity) {
 pub fn Range.is_exact(self) -> Bool { @low.compare(@high) == 0 }
 
 pub fn Range.per(self, divisor: Range) -> Range {
+  claim result.low.value() == @low.value().per(divisor.high.value())
+  claim result.high.value() == @high.value().per(divisor.low.value())
+
+  // Whichever amounts an author had in mind on the two sides, their ratio is allowed.
+  claim every mine: Quantity {
+    every theirs: Quantity {
+      if @has(mine) and divisor.has(theirs) { result.has(mine.per(theirs)) }
+    }
+  } by {
+    quantity.order_multiplies(@low.value(), mine, divisor.high.value().inverse(), theirs.inverse())
+    quantity.order_multiplies(mine, @high.value(), theirs.inverse(), divisor.low.value().inverse())
+  }
+
   Range { low: @low.times(divisor.high.inverse()), high: @high.times(divisor.low.inverse()) }
 }
 
@@ -102,6 +116,15 @@ pub fn parse(line: Str) -> Parsed {
 
 // Reads an amount and a name, such as "3 to 4 sea mile".
 fn parse_side(side: Str) -> (Range, Str) {
+  claim if succeeds {
+    after_number(side.trim(), result.0.low) is some(rest)
+      and if rest.starts_with("to") and (rest.size == 2 or spaces.has(rest[2])) {
+        after_number(rest[rest.skip(2, numeral.blanks)..], result.0.high) == result.1.bytes
+      } else {
+        result.0.high == result.0.low and result.1.bytes == rest
+      }
+  }
+
   (low, after_low) = parse_number(side.trim())
   (word, after_word) = first_word(after_low)
   if word != "to" { return (Range { low, high: low }, checked_name(after_low)) }
@@ -111,33 +134,86 @@ fn parse_side(side: Str) -> (Range, Str) {
   (Range { low, high }, checked_name(name))
 }
 
+// What follows the number that the text begins with, or none if that isn't just this number.
+spec fn after_number(text: [u8], value: Ratio) -> [u8]? {
+  typed = try number_at(text, 0)
+  if not typed.has_terms_of(value.value()) { return none }
+  text[text.skip(typed.end, numeral.blanks)..]
+}
+
 // Returns the number at the start of the text, and what follows it.
 fn parse_number(text: Str) -> (Ratio, Str) {
+  claim if succeeds { after_number(text, result.0) == result.1.bytes }
+
   (word, rest) = first_word(text)
   (next_word, after_next) = first_word(rest)
   if next_word.has('/') and next_word[0].is_digit() {
-    return (parse_mixed(word, next_word), after_next)
+    value = parse_mixed(word, next_word)
+    proof numeral.whole_is_found(text, 0, word.size, value_of_digits(word, 10))
+    proof if next_word.bytes.cut('/') is (above, some(below)) {
+      numeral.pair_is_found(text, text.size - rest.size, next_word, above, below)
+    }
+
+    proof numeral.skip_moves(text, text.size - rest.size, next_word.size)
+    return (value, after_next)
   }
 
   if word.cut('/') is (top, some(bottom)) {
-    return (parse_whole(top).times(parse_whole(bottom).inverse()), rest)
+    value = parse_whole(top).times(parse_whole(bottom).inverse())
+    proof numeral.pair_is_found(text, 0, word, top, bottom)
+    return (value, rest)
   }
 
-  if word.cut('.') is (whole, some(places)) { return (parse_decimal(whole, places), rest) }
-  (parse_whole(word), rest)
+  if word.cut('.') is (whole, some(places)) {
+    value = parse_decimal(whole, places)
+    proof numeral.pair_is_found(text, 0, word, whole, places)
+    return (value, rest)
+  }
+
+  value = parse_whole(word)
+  proof numeral.whole_is_found(text, 0, word.size, value.top())
+  prove if numeral.whole_at(text, text.size - rest.size) is some(above)
+      and text.bytes.get(above.end) == '/' {
+    next_word.size > above.end - (text.size - rest.size)
+      and next_word[above.end - (text.size - rest.size)] == '/'
+  }
+
+  (value, rest)
 }
 
 fn parse_whole(text: Str) -> Ratio {
+  claim if succeeds {
+    numeral.spells_whole(text, result.top()) and result.bottom() == 1
+  }
+
   if text.to_u64() is some(number) and number > 0 { return :short(number, 1) }
   ratio.of(parse_digits(text), Nat.from_u64(1)) else fail Problem.zero
 }
 
 fn parse_decimal(whole: Str, places: Str) -> Ratio {
+  claim if succeeds {
+    numeral.are_digits(whole)
+      and numeral.are_digits(places)
+      and result.bottom() == pow10(places.size)
+      and result.top()
+        == value_of_digits(whole, 10) * pow10(places.size) + value_of_digits(places, 10)
+  }
+
   if whole.is_empty() or places.is_empty() { fail Problem.bad_number }
+  proof numeral.digits_join(whole, places)
+  proof numeral.tens_are_powers(places.size)
   ratio.of(parse_digits(whole + places), Nat.from_u64(10).pow(places.size)) else fail Problem.zero
 }
 
 fn parse_mixed(whole: Str, fraction: Str) -> Ratio {
+  claim if succeeds {
+    numeral.are_digits(whole)
+      and fraction.bytes.cut('/') is (above, some(below))
+      and numeral.are_digits(above)
+      and numeral.spells_whole(below, result.bottom())
+      and result.top() == value_of_digits(whole, 10) * result.bottom() + value_of_digits(above, 10)
+  }
+
   (top, some(bottom)) = fraction.cut('/') else fail Problem.bad_number
   numerator = parse_digits(top)
   denominator = parse_digits(bottom)
@@ -150,10 +226,17 @@ fn parse_mixed(whole: Str, fraction: Str) -> Ratio {
 }
 
 fn parse_digits(text: Str) -> Nat {
+  claim if succeeds { numeral.spells_whole(text, result.value()) }
+
   Nat.parse_decimal(text, system.no_limit) else fail Problem.bad_number
 }
 
 fn first_word(text: Str) -> (Str, Str) {
+  claim numeral.is_word_at(text, 0, result.0)
+  claim every c in result.0.bytes { not spaces.has(c) }
+  claim result.0.size == text.size or spaces.has(text[result.0.size])
+  claim result.1.bytes == text.bytes[text.bytes.skip(result.0.size, numeral.blanks)..]
+
   end = text.find_in(spaces) else text.size
   (text[..end], text[end..].trim_start())
 }
