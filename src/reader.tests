@@ -1,0 +1,51 @@
+// The claims about a world take these two things for granted.
+import ./plain/world as plain
+import ./samples
+import ./source
+import ./statement { Statement }
+import ./world
+
+fn in_pieces(text: Str) -> Source { source.of_bytes(copy text.bytes, [60, 500][text.size % 2]) }
+
+fn all_in(statements: Ledger) -> List<Statement> {
+  List.filled_by(statements.count(), index => statements.statement(u32(index)))
+}
+
+fn fits(said: Statement, sizes: Sizes) -> Bool {
+  value = sizes.size_of(said.left).times(sizes.size_of(said.right).inverse())
+  sizes.class_of(said.left) == sizes.class_of(said.right)
+    and said.range.low.compare(value) <= 0
+    and value.compare(said.range.high) <= 0
+}
+
+test "the statements in doubt are just those that don't fit the final sizes" {
+  first_seed = 40 * each(0..5)
+  for seed in first_seed..first_seed + 40 {
+    text = samples.shared_world(seed)
+    expected = plain.parse(text)
+    for focus in [none, expected.names.first().map(name => "{name}")] {
+      var found = Reader { is_keeping: focus is not none, focus }
+      found.read_all(in_pieces(text))
+      doubts = found.take_doubts()
+      expect all_in(doubts) == expected.statements.filter(said => not fits(said, found.sizes))
+    }
+  }
+}
+
+test "every statement of a group that may be searched is kept" {
+  first_seed = 40 * each(0..5)
+  for seed in first_seed..first_seed + 40 {
+    text = samples.shared_world(seed)
+    expected = plain.parse(text)
+    checked = world.read(in_pieces(text), :checking)
+    expect checked.clearance.suspects.is_empty()
+      or all_in(checked.statements) == expected.statements
+
+    leaders = expected.group_leaders()
+    for home, name in expected.names.first_items(3) {
+      kept = all_in(world.read(in_pieces(text), :relating(name)).statements)
+      expect kept.filter(said => leaders[said.left] == leaders[home])
+        == expected.statements.filter(said => leaders[said.left] == leaders[home])
+    }
+  }
+}
