@@ -100,7 +100,6 @@ fn premise_at(found: Finding, reading: Reading, turn: Int) -> Premise {
       said.range.high.value(),
       said.range.low.value(),
     )
-    wording_is_true(sentence, start, end, reading, is_exact, factor.value(), sizes)
   }
 
   Premise { index: found.indexes[step.statement], sentence }
@@ -136,15 +135,6 @@ pub fn conclusion(found: Finding, reading: Reading) -> Sentence {
     if every said in found.statements { said.holds(sizes) } { sentence.is_true(sizes) }
   } by {
     evidence.whole_chain_is_implied(found.statements, bound, sizes)
-    wording_is_true(
-      sentence,
-      bound.start,
-      bound.end,
-      reading,
-      is_exact,
-      bound.factor.value(),
-      sizes,
-    )
   }
 
   prove every sizes: List<Quantity> {
@@ -158,11 +148,6 @@ pub fn conclusion(found: Finding, reading: Reading) -> Sentence {
       is_exact,
       bound.factor.value(),
       sizes,
-    )
-    quantity.order_is_transitive(
-      quantity.one(),
-      ratio_in(sizes, bound.start, bound.end),
-      bound.factor.value(),
     )
   }
 
@@ -223,6 +208,5 @@ proof fn wording_is_true(
   if numeral.value_of(sentence.amount) is some(amount) {
     as_read = reading.value_of(truth)
     quantity.equals_keep_order(as_read, as_read, amount, reading.value_of(bound))
-    quantity.equals_keep_order(amount, reading.value_of(bound), as_read, as_read)
   }
 }

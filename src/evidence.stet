@@ -129,11 +129,6 @@ pub proof fn bound_is_implied(statements: [Statement], found: Bound, sizes: [Qua
   claim ratio_in(sizes, found.start, found.end).is_at_most(found.factor.value())
 
   chain_is_implied(statements, found.start, found.end, found.steps, sizes)
-  quantity.order_is_transitive(
-    ratio_in(sizes, found.start, found.end),
-    product_along(statements, found.steps),
-    found.factor.value(),
-  )
 }
 
 // The same where all the statements hold. If they're all exact, the ratio is the bound itself.
@@ -188,7 +183,6 @@ proof fn exact_chain_is_reached(
       (used.range.low.value(), used.range.high.value(), ratio_in(sizes, used.left, used.right))
     exact_chain_is_reached(statements, start, middle, earlier, sizes)
     quantity.order_is_transitive(high, low, truth)
-    quantity.order_is_transitive(truth, high, low)
     quantity.bounds_multiply(
       size_in(sizes, end),
       size_in(sizes, middle),

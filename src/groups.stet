@@ -35,11 +35,8 @@ pub fn find(sizes: Sizes, doubts: Ledger) -> Groups {
 
   var linked = graph.UnionFind.new()
   for number, page in doubts.pages {
-    invariant every done in doubts.pages[..number] { are_linked(done.rows, sizes, linked) }
-
-    for at, row in page.rows {
+    for row in page.rows {
       invariant every done in doubts.pages[..number] { are_linked(done.rows, sizes, linked) }
-      invariant are_linked(page.rows[..at], sizes, linked)
 
       _ = linked.union(sizes.class_of(row.left), sizes.class_of(row.right))
     }

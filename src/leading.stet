@@ -129,7 +129,6 @@ inline fn multiply(first: [u64; limb_count], second: [u64; limb_count]) -> [u64;
     for k in 0..limb_count {
       invariant limbs_value(whole) + place_value(2 * (i + k)) * carry
         == before + place_value(2 * i) * first[i] * limbs_value(second[..k])
-      invariant every at in i + limb_count..2 * limb_count { whole[at] == 0 }
 
       (sum, high) = multiply_add(first[i], second[k], whole[i + k], carry)
       proof limb_is_added(whole, second, i, k, first[i], carry, sum, high, before)
@@ -189,23 +188,14 @@ fn Term.raised(self) -> Term {
 
   var limbs = @limbs
   for at in 1..limb_count {
-    invariant every k in 0..limb_count {
-      if 1 <= k < at {
-        limbs[k] == 0 and @limbs[k] == u64.max_value()
-      } else {
-        limbs[k] == @limbs[k]
-      }
-    }
-
     limbs[at] +%= 1
     if limbs[at] != 0 {
-      prove value_of(limbs) == @mantissa() + (1 << 64) by { cases at }
+      prove value_of(limbs) == @mantissa() + (1 << 64)
       return Term { limbs, bit_length: @bit_length }
     }
   }
 
   limbs[limb_count - 1] = 1 << 63
   prove 2 * value_of(limbs) >= @mantissa() + (1 << 64)
-  prove power(2, @bit_length + 1) == 2 * power(2, @bit_length)
   Term { limbs, bit_length: @bit_length + 1 }
 }

@@ -115,8 +115,6 @@ pub fn Ledger.new(take pages: List<Page>) -> Ledger {
 
   var starts: List<u32> = [0], directory = List<u32>(), total = 0
   for number, page in pages {
-    invariant are_starts(starts, pages[..number]) and total == starts[number]
-
     total += page.rows.size
     starts.push(u32(total))
     directory.grow_to(total.ceil_div(statements_per_entry), u32(number))

@@ -26,19 +26,15 @@ pub proof fn head_is_close(number: [u64], count: Int) {
   if count > 0 and not number.is_empty() {
     head_is_close(number[..number.size - 1], count - 1)
     big.prefix_value_step(number, number.size - 1)
-    big.limb_place_value(number.size - 1)
-    big.limb_place_value(count - 1)
   }
 }
 
 pub proof fn shift_splits(high: u64, low: u64, bits: Int) {
   require 0 <= bits < 64
   claim shifted(high, low, bits)
-      == Int(high) * (1 << bits) % (1 << 64) + Int(low) * (1 << bits) / (1 << 64) by {
-    cases bits
-  }
+    == Int(high) * (1 << bits) % (1 << 64) + Int(low) * (1 << bits) / (1 << 64)
 
-  claim Int(low) * (1 << bits) % (1 << 64) + (1 << bits) <= 1 << 64 by { cases bits }
+  claim Int(low) * (1 << bits) % (1 << 64) + (1 << bits) <= 1 << 64
 }
 
 pub proof fn leading_bit_moves_up(limb: u64) {

@@ -140,9 +140,6 @@ inline fn estimate_scaled(mantissa: u64, exponent: Int) -> Int {
   start = Int(samples[index])
   rise = Int(samples[index + 1]) - start
   gain = (rise * offset) >> offset_bits
-  prove if mantissa >= 1 << 63 {
-    mantissa >> 19 == (interval_count + index) * (1 << 32) + offset
-  }
 
   prove every number: Whole {
     if begins_with(number.value, mantissa, exponent) {

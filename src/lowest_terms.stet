@@ -26,8 +26,6 @@ pub fn text_of(product: Ratio, factors: [Ratio], least_bits: Int = long_bits) ->
     () => decimal(ratio.divide_exactly(terms.denominator, common), least_bits),
   )
 
-  spec (above, below) = (value_of_digits(top, 10), value_of_digits(bottom, 10))
-  prove above * common.value() == product.top() and below * common.value() == product.bottom()
   ratio.join_terms(top, bottom)
 }
 
@@ -122,7 +120,6 @@ fn remainder(number: Nat, divisor: Nat) -> Nat {
 fn decimal(number: Nat, least_bits: Int) -> Text {
   claim numeral.spells_whole(result, number.value())
 
-  proof numeral.decimal_spells(number.value())
   if number.bit_length() < 8 * least_bits { return number.decimal() }
 
   places = number.bit_length() * 3 / 20
@@ -154,7 +151,4 @@ proof fn halves_join(number: Int, places: Int, high: [u8], zeros: [u8], low: [u8
   numeral.digits_join(zeros, low)
   numeral.digits_join(high, zeros + low)
   numeral.tens_are_powers(places)
-  prove number / twos / fives * (fives * twos) + number / twos % fives * twos + number % twos
-    == number
-  prove high + zeros + low == high + (zeros + low)
 }

@@ -69,20 +69,10 @@ pub spec fn is_word_at(text: [u8], start: Int, word: [u8]) -> Bool {
     and (end == text.size or blanks.has(text[end]))
 }
 
-pub proof fn decimal_spells(value: Int) {
-  require value >= 0
-  claim spells_whole(decimal(value), value)
-
-  decimal_back(value)
-}
-
 pub proof fn whole_is_found(text: [u8], start: Int, end: Int, value: Int) {
   require 0 <= start <= end <= text.size, spells_whole(text[start..end], value)
   require end == text.size or not digits.has(text[end])
   claim whole_at(text, start) == Numeral { top: value, bottom: 1, end }
-
-  prove every at in start..end { text[at] == text[start..end][at - start] }
-  prove text.skip(start, digits) == end
 }
 
 // A word that's two runs of digits, with one sign between them.
@@ -95,32 +85,13 @@ pub proof fn pair_is_found(text: [u8], start: Int, word: [u8], first: [u8], seco
   claim whole_at(text, start) == Numeral { top: value_of_digits(first, 10), bottom: 1, end: middle }
   claim whole_at(text, middle + 1) == Numeral { top: value_of_digits(second, 10), bottom: 1, end }
   claim text[middle] == word[first.size]
-
-  prove text[start..middle] == first and text[middle + 1..end] == second
-  whole_is_found(text, start, middle, value_of_digits(first, 10))
-  whole_is_found(text, middle + 1, end, value_of_digits(second, 10))
-}
-
-pub proof fn fraction_reads_back(above: [u8], below: [u8], value: Quantity) {
-  require spells_whole(above, value.top), spells_whole(below, value.bottom)
-  claim value_of(above + "/" + below) == value
-  claim if value.bottom == 1 { value_of(above) == value }
-
-  text = above + "/" + below
-  prove text[0..above.size] == above and text[above.size + 1..text.size] == below
-  whole_is_found(text, 0, above.size, value.top)
-  whole_is_found(text, above.size + 1, text.size, value.bottom)
-  whole_is_found(above, 0, above.size, value.top)
 }
 
 pub proof fn digits_join(high: [u8], low: [u8]) {
   claim value_of_digits(high + low, 10)
     == value_of_digits(high, 10) * pow10(low.size) + value_of_digits(low, 10)
 
-  if low.size > 0 {
-    digits_join(high, low[..low.size - 1])
-    prove (high + low)[..high.size + low.size - 1] == high + low[..low.size - 1]
-  }
+  if low.size > 0 { digits_join(high, low[..low.size - 1]) }
 }
 
 pub proof fn zeros_are_zero(zeros: [u8]) {

@@ -39,11 +39,6 @@ pub proof fn order_is_transitive(a: Quantity, b: Quantity, c: Quantity) {
 pub proof fn equals_keep_order(a: Quantity, like_a: Quantity, b: Quantity, like_b: Quantity) {
   require a.equals(like_a), b.equals(like_b)
   claim a.is_at_most(b) == like_a.is_at_most(like_b)
-
-  order_is_transitive(like_a, a, b)
-  order_is_transitive(like_a, b, like_b)
-  order_is_transitive(a, like_a, like_b)
-  order_is_transitive(a, like_b, b)
 }
 
 pub proof fn scaling_keeps_order(scale: Quantity, a: Quantity, b: Quantity) {
@@ -61,12 +56,6 @@ pub proof fn bounds_multiply(x: Quantity, y: Quantity, z: Quantity, a: Quantity,
   claim x.per(z).is_at_most(a.times(b))
 
   order_multiplies(x.per(y), a, y.per(z), b)
-  order_is_transitive(x.per(z), x.per(y).times(y.per(z)), a.times(b))
-}
-
-pub proof fn equals_divide(a: Quantity, b: Quantity, c: Quantity, d: Quantity) {
-  require a.equals(b), c.equals(d)
-  claim a.per(c).equals(b.per(d))
 }
 
 // If a = b / c and b = d, then a c = d.
@@ -81,7 +70,6 @@ pub proof fn power_keeps_order(a: Quantity, b: Quantity, exponent: Int) {
   claim if exponent > 0 and a.power(exponent).is_at_most(b.power(exponent)) { a.is_at_most(b) }
 
   power_of_product(a.top, b.bottom, exponent)
-  power_of_product(b.top, a.bottom, exponent)
   if a.is_at_most(b) {
     power_grows_with_base(a.top * b.bottom, b.top * a.bottom, exponent)
   } else if exponent > 0 {
@@ -92,8 +80,6 @@ pub proof fn power_keeps_order(a: Quantity, b: Quantity, exponent: Int) {
 proof fn power_grows_strictly(low: Int, high: Int, exponent: Int) {
   require 0 < low < high, exponent > 0
   claim low.power(exponent) < high.power(exponent)
-
-  power_grows_with_base(low, high, exponent - 1)
 }
 
 pub proof fn powers_multiply(a: Quantity, b: Quantity, exponent: Int) {
@@ -116,7 +102,6 @@ pub proof fn exponents_multiply(base: Quantity, m: Int, n: Int) {
   claim base.power(m).power(n) == base.power(m * n)
 
   power_of_power(base.top, m, n)
-  power_of_power(base.bottom, m, n)
 }
 
 pub proof fn twos_multiply(m: Int, n: Int) {
@@ -132,8 +117,6 @@ pub proof fn twos_multiply(m: Int, n: Int) {
 pub proof fn twos_keep_order(m: Int, n: Int) {
   claim two_to(m).is_at_most(two_to(n)) == (m <= n)
 
-  power_of_sum(2, max(m, 0), max(-n, 0))
-  power_of_sum(2, max(n, 0), max(-m, 0))
   twos_grow(max(m, 0) + max(-n, 0), max(n, 0) + max(-m, 0))
   twos_grow(max(n, 0) + max(-m, 0), max(m, 0) + max(-n, 0))
 }

@@ -218,8 +218,6 @@ pub fn Ratio.written(self) -> Text {
   claim numeral.spells(result, @value())
 
   lowest = @reduced()
-  proof numeral.decimal_spells(lowest.top())
-  proof numeral.decimal_spells(lowest.bottom())
   join_terms(lowest.numerator().decimal(), lowest.denominator().decimal())
 }
 
@@ -228,8 +226,6 @@ pub fn join_terms(top: Str, bottom: Str) -> Text {
   spec below = value_of_digits(bottom, 10)
   claim if numeral.are_digits(top) and numeral.are_digits(bottom) and above > 0 and below > 0 {
     numeral.value_of(result) == Quantity { top: above, bottom: below }
-  } by {
-    numeral.fraction_reads_back(top, bottom, Quantity { top: above, bottom: below })
   }
 
   if bottom == "1" { top } else { top + "/" + bottom }

@@ -143,11 +143,7 @@ inline fn scan_name(text: [u8], start: Size, sign: u8, line_end: Size) -> (Span,
   }
 
   var end = at
-  while is_blank(text[end - 1]) {
-    invariant end <= at and every later in end..at { is_blank(text[later]) }
-
-    end -= 1
-  }
+  while is_blank(text[end - 1]) { end -= 1 }
 
   next = skip_blanks(text, at + 1)
   if text[next] > ' ' { (Span { start, end }, next) } else { none }
@@ -212,7 +208,7 @@ inline fn scan_number(text: [u8], start: Size) -> Number? {
 
 proof fn table_has_powers(places: Int) {
   require 0 <= places <= max_digits
-  claim powers_of_ten[places] == pow10(places) by { cases places }
+  claim powers_of_ten[places] == pow10(places)
 }
 
 spec fn Digits.are_at(self, text: [u8], start: Int) -> Bool {
@@ -248,7 +244,7 @@ inline fn count_digits(word: u64) -> Int {
 
 inline fn join_digits(word: u64, count: Int) -> Int {
   proved require 0 < count < 8 and every at in 0..8 { at >= count or byte_of(word, at).is_digit() }
-  claim result == leading_value(word, count) by { cases count }
+  claim result == leading_value(word, count)
 
   digits = (word ^ 0x3030_3030_3030_3030) <<% (64 - 8 * count)
   pairs = ((digits *% (1 + (10 << 8))) >> 8) & 0x00ff_00ff_00ff_00ff
@@ -275,7 +271,7 @@ proof fn word_has_digits(text: [u8], start: Int, count: Int, value: Int) {
   claim numeral.whole_at(text, start)
     == numeral.Numeral { top: value, bottom: 1, end: start + count }
 
-  prove every at in 0..8 { byte_of(word, at) == text[start + at] } by { cases at }
+  prove every at in 0..8 { byte_of(word, at) == text[start + at] }
   prove every done in 0..count + 1 {
     leading_value(word, done) == value_of_digits(text[start..start + done], 10)
   }
@@ -291,9 +287,7 @@ inline fn scan_many_digits(text: [u8], start: Size) -> Digits? {
 
   var value = 0, end = start
   while text[end].is_digit() {
-    invariant start <= end <= start + max_digits and end <= text.size
     invariant value == value_of_digits(text[start..end], 10)
-    invariant every at in start..end { text[at].is_digit() }
 
     if end - start == max_digits { return none }
     value = 10 * value + Int(text[end] - '0')
@@ -301,7 +295,6 @@ inline fn scan_many_digits(text: [u8], start: Size) -> Digits? {
   }
 
   if end == start { return none }
-  proof numeral.whole_is_found(text, start, end, value)
   Digits { value, end }
 }
 

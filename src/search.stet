@@ -72,7 +72,6 @@ fn blamed_in(findings: [Finding]) -> Set<u32> {
 
   var indexes = Set<u32>()
   for at, found in findings {
-    invariant share_nothing(findings[..at])
     invariant every index: u32 { indexes.has(index) == is_blamed(findings[..at], index) }
 
     if found.indexes.any(index => indexes.has(index)) { panic("a loop's statements are set aside") }

@@ -80,9 +80,6 @@ pub fn Sizes.grow_to(edit self, count: Size) {
   claim @imply_all_of(old self)
 
   for measure in Measure(@members.size)..Measure(count) {
-    invariant @rings.size == @members.size == measure and are_counted(@rings, @members)
-    invariant (old @members).is_prefix_of(@members)
-
     @members.push(Member { class: measure, size: whole_unit })
     @rings.push(Ring { next: measure, count: 1 })
   }
@@ -194,7 +191,6 @@ pub fn Sizes.learn(edit self, edit page: Page) {
 
   var kept = 0
   for at in 0..page.rows.size {
-    invariant @imply_all_of(old self)
     invariant 0 <= kept <= at and page.rows[at..] == (old page.rows)[at..]
     invariant every row in (old page.rows)[..at] {
       page.rows[..kept].has(row) or @imply_row(old page, row)
@@ -349,10 +345,6 @@ fn move_ring(
   var measure = mover
   for moved in 0..rings[leaving].count {
     invariant count_in(members, former) == rings[former].count - moved
-    invariant count_in(members, class) == count_in(old members, class) + moved
-    invariant every other: Measure {
-      other == former or other == class or count_in(members, other) == count_in(old members, other)
-    }
 
     invariant every at, was in old members {
       members[at] == was or (was.class == former and members[at].is_moved(was, class, unit))
@@ -380,9 +372,7 @@ proof fn scaling_keeps_range(
   require new_left.equals(unit.times(left)), new_right.equals(unit.times(right))
   claim range.has(new_left.per(new_right)) == range.has(left.per(right))
 
-  quantity.equals_divide(new_left, unit.times(left), new_right, unit.times(right))
   range.has_either(new_left.per(new_right), unit.times(left).per(unit.times(right)))
-  range.has_either(unit.times(left).per(unit.times(right)), left.per(right))
 }
 
 // The unit of the mover's class in terms of the host's, if every member's new size would fit.

@@ -59,7 +59,6 @@ pub fn Solution.is_at_most(self, from: Measure, factor: Ratio, to: Measure) -> B
   in_units = factor.times(@sizes.size_of(to).times(@sizes.size_of(from).inverse()))
   (first, second) = (@sizes.class_of(from), @sizes.class_of(to))
   prove ratio_in(@values(), from, to) == @value_of(from).per(@value_of(to))
-  prove in_units.value() == factor.value().times(@sizes.value_of(to).per(@sizes.value_of(from)))
   proof sizes_move_across(
     @units.value_of(first),
     @sizes.value_of(from),

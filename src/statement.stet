@@ -19,11 +19,6 @@ pub spec fn Range.has(self, value: Quantity) -> Bool {
 pub proof fn Range.has_either(self, value: Quantity, same: Quantity) {
   require value.equals(same)
   claim @has(value) == @has(same)
-
-  quantity.order_is_transitive(@low.value(), value, same)
-  quantity.order_is_transitive(@low.value(), same, value)
-  quantity.order_is_transitive(value, same, @high.value())
-  quantity.order_is_transitive(same, value, @high.value())
 }
 
 pub fn Range.is_exact(self) -> Bool { @low.compare(@high) == 0 }
@@ -171,12 +166,6 @@ fn parse_number(text: Str) -> (Ratio, Str) {
   }
 
   value = parse_whole(word)
-  proof numeral.whole_is_found(text, 0, word.size, value.top())
-  prove if numeral.whole_at(text, text.size - rest.size) is some(above)
-      and text.bytes.get(above.end) == '/' {
-    next_word.size > above.end - (text.size - rest.size)
-      and next_word[above.end - (text.size - rest.size)] == '/'
-  }
 
   (value, rest)
 }

@@ -25,17 +25,12 @@ spec fn Term.is_near(self, exact: Int, roundings: Int) -> Bool {
   @is_normal() and is_within(@scaled(), exact * (1 << 320), roundings)
 }
 
-proof fn value_is_of_limbs(limbs: [u64; limb_count]) {
-  claim limbs_value(limbs) == value_of(limbs) by { unfold limbs_value(limbs) 6 }
-}
+proof fn value_is_of_limbs(limbs: [u64; limb_count]) { claim limbs_value(limbs) == value_of(limbs) }
 
 proof fn errors_add(a: Int, b: Int, c: Int, first: Int, second: Int) {
   require is_within(a, b, first), is_within(b, c, second)
   require 0 <= first <= 1 << 64, 0 <= second <= 1 << 64
   claim is_within(a, c, first + second)
-
-  prove b - a >= 0 and (b - a) * (1 << 319) <= b * first
-  prove b * first <= c * first
 }
 
 proof fn errors_scale(rounded: Int, exact: Int, roundings: Int, factor: Int) {
@@ -53,13 +48,6 @@ proof fn product_is_near(product: Term, a: Term, b: Term, x: Int, y: Int, first:
   errors_scale(a.scaled(), wide_x, first, b.scaled())
   errors_scale(b.scaled(), wide_y, second, wide_x)
   errors_add(a.scaled() * b.scaled(), wide_x * b.scaled(), wide_x * wide_y, first, second)
-  errors_add(
-    product.scaled() * (1 << 320),
-    a.scaled() * b.scaled(),
-    wide_x * wide_y,
-    1,
-    first + second,
-  )
 }
 
 proof fn well_below_is_below(a: Term, b: Term, x: Int, y: Int, roundings: Int) {
@@ -111,7 +99,6 @@ proof fn cut_is_near(number: [u64], bits: Int, term: Term) {
   shift_splits(e, f, bits)
   prove term.is_normal()
   prove term.mantissa() * (1 << 64) <= head * (1 << bits)
-  prove (head + 1) * (1 << bits) <= (term.mantissa() + 1) * (1 << 64)
 
   head_is_close(number, 6)
   big.limb_place_value(number.size)
@@ -125,9 +112,6 @@ proof fn cut_is_within(mantissa: Int, head: Int, exact: Int, shift: Int, unit: I
   require mantissa * (1 << 64) <= head * shift, (head + 1) * shift <= (mantissa + 1) * (1 << 64)
   require head * (shift * unit) <= exact * (1 << 384) < (head + 1) * (shift * unit)
   claim is_within(mantissa * unit, exact * (1 << 320), 1)
-
-  prove mantissa * unit <= exact * (1 << 320) < mantissa * unit + unit
-  prove (1 << 319) * unit <= mantissa * unit
 }
 
 proof fn limb_is_added(
@@ -150,7 +134,6 @@ proof fn limb_is_added(
 
   big.value_after_store(whole, i + k, sum)
   big.prefix_value_step(second, k)
-  big.limb_and_carry_value(i + k, sum, high, Int(limb) * second[k] + whole[i + k] + carry)
   places_multiply(2 * i, 2 * k)
 }
 
@@ -167,8 +150,6 @@ proof fn highest_limb_is_used(a: Term, b: Term, whole: [u64; 2 * limb_count]) {
   value_is_of_limbs(a.limbs)
   value_is_of_limbs(b.limbs)
   prove limbs_value(whole) >= 1 << 638
-  big.value_split_at_limb(whole, 9)
-  prove place_value(18) == 1 << 576
 }
 
 proof fn product_is_within(a: Term, b: Term, cut: Term, product: Term) {
@@ -189,5 +170,4 @@ proof fn product_is_within(a: Term, b: Term, cut: Term, product: Term) {
   prove power(2, cut.bit_length) * units == power(2, product.bit_length) * (1 << 640)
   prove cut.scaled() * units == product.scaled() * (1 << 640)
   prove exact * (1 << 320) * units == a.scaled() * b.scaled() * (1 << 320)
-  errors_scale(cut.scaled(), exact * (1 << 320), 1, units)
 }

@@ -18,6 +18,7 @@ const knot_gap: i128 = skew << 22
 // The most that a mantissa's bits after its offset can add.
 const dropped: i128 = 1 << 19
 
+// The build works out `audit`, and its type's claim carries the outcome into the proofs.
 type Audit { has_passed: Bool }
   claim if @has_passed { is_table_sound() }
 
@@ -68,7 +69,6 @@ fn is_power_at_most(base: i128, exponent: Int, limit: i128) -> Bool {
   claim if result { fixed(base).power(exponent).is_at_most(fixed(limit)) }
 
   bound = power_bound(base, exponent, is_upper: true)
-  proof quantity.order_is_transitive(fixed(base).power(exponent), fixed(bound), fixed(limit))
   bound <= limit
 }
 
@@ -95,13 +95,11 @@ fn power_bound(base: i128, exponent: Int, is_upper: Bool) -> i128 {
   half = power_bound(base, exponent / 2, is_upper)
   spec root = fixed(base).power(exponent / 2)
   square = product_bound(half, half, is_upper)
-  proof bounds_multiply(half, half, square, root, root, is_upper)
   proof quantity.exponents_add(fixed(base), exponent / 2, exponent / 2)
   if exponent % 2 == 0 { return square }
 
   whole = product_bound(square, base, is_upper)
   proof bounds_multiply(square, base, whole, root.times(root), fixed(base), is_upper)
-  proof quantity.exponents_add(fixed(base), exponent - 1, 1)
   whole
 }
 
@@ -131,6 +129,7 @@ proof fn bounds_multiply(a: Int, b: Int, product: Int, x: Quantity, y: Quantity,
     quantity.order_multiplies(x, fixed(a), y, fixed(b))
     quantity.order_is_transitive(x.times(y), fixed(a).times(fixed(b)), fixed(product))
   } else {
+    // Lower bounds multiply in the same way.
     quantity.order_multiplies(fixed(a), x, fixed(b), y)
     quantity.order_is_transitive(fixed(product), fixed(a).times(fixed(b)), x.times(y))
   }
@@ -176,7 +175,6 @@ proof fn powers_top_tangent(a: Int, b: Int, n: Int) {
     powers_top_tangent(a, b, n - 1)
     prove a * (b + (n - 1) * (a - b)) >= b * (b + n * (a - b))
     prove b.power(n - 1) * (a * (b + (n - 1) * (a - b))) >= b.power(n - 1) * (b * (b + n * (a - b)))
-    prove a * (b.power(n - 1) * (b + (n - 1) * (a - b))) <= a * (a.power(n - 1) * b)
   }
 }
 
@@ -208,9 +206,7 @@ proof fn chord_extends(a: Int, b: Int, n: Int, end: Int, point: Int, x: Int, y: 
   claim end * point * b <= (end - n) * (b * y) + n * (a * x)
 
   prove x * (a + end * (b - a)) <= b * y
-  prove n * (x * (a + end * (b - a))) <= n * (b * y)
   prove (end * b) * ((end - 1) * point) <= (end * b) * ((end - 1 - n) * y + n * x)
-  prove (end - 1) * (end * point * b) <= (end - 1) * ((end - n) * (b * y) + n * (a * x))
 }
 
 // A number that's `gain / rise` of the way from one knot to the next.
@@ -226,7 +222,6 @@ proof fn estimate_is_not_high(base: Quantity, start: Int, rise: Int, gain: Int, 
 
   powers_under_chord(base.top, base.bottom, gain, rise)
   quantity.exponents_add(base, start, gain)
-  quantity.exponents_add(base, start, rise)
   power_of_sum(base.bottom, gain, rise - gain)
   chord_is_below(
     base.power(start),
@@ -277,11 +272,6 @@ proof fn estimate_is_not_low(base: Int, start: Int, rise: Int, gain: Int, knot: 
   powers_top_tangent(base, fixed_one, gain + max_error)
   quantity.order_multiplies(first, first, tangent, fixed(base).power(gain + max_error))
   quantity.exponents_add(fixed(base), start, gain + max_error)
-  quantity.order_is_transitive(
-    between(knot, gain + 1, rise),
-    first.times(tangent),
-    fixed(base).power(start + gain + max_error),
-  )
 }
 
 proof fn tangent_is_above(first: Quantity, slope: Int, rise: Int, gain: Int, knot: Int) {
@@ -333,6 +323,7 @@ proof fn interpolation_is_estimate(
   require gain == ((sample_at(index + 1) - sample_at(index)) * offset) >> 32
   claim is_estimate(exponent * (1 << fraction_bits) + sample_at(index) + gain, number)
 
+  // This is the step that fails if a sample is wrong.
   prove audit.has_passed
   prove are_roots() and is_sound(index)
 
@@ -340,8 +331,6 @@ proof fn interpolation_is_estimate(
   knot = knot_gap * (interval_count + index)
   scale = quantity.two_to(exponent)
   value = skewed(number).per(scale)
-  prove gain * (1 << 32) <= rise * offset < (gain + 1) * (1 << 32)
-  prove 0 <= gain < rise
   estimate_is_not_high(fixed(root_above), start, rise, gain, knot)
   estimate_is_not_low(root_below, start, rise, gain, knot + dropped)
   number_is_between(number, 2.power(exponent), mantissa, interval_count + index, offset, gain, rise)
@@ -377,7 +366,6 @@ proof fn interpolation_is_estimate(
     value.times(scale),
     skewed(number),
   )
-  prove units_per_bit() == 1 << fraction_bits
 }
 
 proof fn number_is_between(
@@ -402,14 +390,9 @@ proof fn number_is_between(
 
   low = Quantity { top: skew * (knot * (1 << 32) + offset), bottom: 1 << 72 }
   high = Quantity { top: skew * (knot * (1 << 32) + offset + 1), bottom: 1 << 72 }
-  prove (knot * (1 << 32) + offset) * (1 << 19) * scale <= number * (1 << 63)
-  prove number * (1 << 63) <= (knot * (1 << 32) + offset + 1) * (1 << 19) * scale
-  prove number > 0
-  prove between(knot_gap * knot, gain, rise).is_at_most(low) and low.is_at_most(value)
   prove value.is_at_most(high)
     and high.is_at_most(between(knot_gap * knot + dropped, gain + 1, rise))
   quantity.order_is_transitive(between(knot_gap * knot, gain, rise), low, value)
-  quantity.order_is_transitive(value, high, between(knot_gap * knot + dropped, gain + 1, rise))
 }
 
 proof fn roots_give_bounds(below: Quantity, above: Quantity, low: Int, high: Int, value: Quantity) {
@@ -428,13 +411,8 @@ proof fn roots_give_bounds(below: Quantity, above: Quantity, low: Int, high: Int
   quantity.power_keeps_order(two, above.power(n), low)
   quantity.power_keeps_order(above.power(low), value, n)
   quantity.exponents_multiply(above, n, low)
-  quantity.exponents_multiply(above, low, n)
-  quantity.order_is_transitive(two.power(low), above.power(n * low), value.power(n))
   quantity.power_keeps_order(below.power(n), two, high)
   quantity.power_keeps_order(value, below.power(high), n)
-  quantity.exponents_multiply(below, n, high)
-  quantity.exponents_multiply(below, high, n)
-  quantity.order_is_transitive(value.power(n), below.power(n * high), two.power(high))
 }
 
 proof fn doubling_is_exact(exponent: Int) {
@@ -456,8 +434,6 @@ proof fn equals_are_between(low: Int, high: Int, value: Quantity, same: Quantity
   n = units_per_bit()
   quantity.power_keeps_order(value, same, n)
   quantity.power_keeps_order(same, value, n)
-  quantity.order_is_transitive(quantity.two_to(low), value.power(n), same.power(n))
-  quantity.order_is_transitive(same.power(n), value.power(n), quantity.two_to(high))
 }
 
 proof fn products_are_between(a: Int, b: Int, x: Quantity, c: Int, d: Int, y: Quantity) {
@@ -468,18 +444,10 @@ proof fn products_are_between(a: Int, b: Int, x: Quantity, c: Int, d: Int, y: Qu
   quantity.powers_multiply(x, y, n)
   quantity.twos_multiply(a, c)
   quantity.twos_multiply(b, d)
+
+  // The low bounds multiply, and so do the high ones.
   quantity.order_multiplies(quantity.two_to(a), x.power(n), quantity.two_to(c), y.power(n))
   quantity.order_multiplies(x.power(n), quantity.two_to(b), y.power(n), quantity.two_to(d))
-  quantity.order_is_transitive(
-    quantity.two_to(a + c),
-    quantity.two_to(a).times(quantity.two_to(c)),
-    x.times(y).power(n),
-  )
-  quantity.order_is_transitive(
-    x.times(y).power(n),
-    quantity.two_to(b).times(quantity.two_to(d)),
-    quantity.two_to(b + d),
-  )
 }
 
 proof fn difference_holds(top: Int, bottom: Int, value: Quantity) {
@@ -518,24 +486,16 @@ proof fn order_is_kept(lower: Bounds, higher: Bounds, x: Quantity, y: Quantity) 
   claim if both_hold and lower.high < higher.low { not y.is_at_most(x) }
 
   n = units_per_bit()
-  (ceiling, floor) = (quantity.two_to(lower.high), quantity.two_to(higher.low))
-  quantity.twos_keep_order(lower.high, higher.low)
   quantity.twos_keep_order(higher.low, lower.high)
   quantity.power_keeps_order(x, y, n)
   quantity.power_keeps_order(y, x, n)
-  quantity.order_is_transitive(x.power(n), ceiling, floor)
-  quantity.order_is_transitive(x.power(n), floor, y.power(n))
-  quantity.order_is_transitive(floor, y.power(n), x.power(n))
-  quantity.order_is_transitive(floor, x.power(n), ceiling)
 }
 
 proof fn word_begins_with(number: u64) {
   require number != 0
   claim begins_with(number, number << number.leading_zeros(), 63 - number.leading_zeros())
 
-  limbs.leading_bit_moves_up(number)
   shift_is_power(63 - number.leading_zeros())
-  shift_of_sum(number.leading_zeros(), 63 - number.leading_zeros())
 }
 
 proof fn long_begins_with(number: [u64], mantissa: u64) {

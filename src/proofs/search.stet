@@ -69,7 +69,6 @@ proof fn solutions_blend(
   require is_between(back, value, there)
   claim any sizes: List<Quantity> { allow(measures, first, second, value, sizes) }
 
-  quantity.order_is_transitive(value, there.bound.factor.value(), ratio_in(highest, first, second))
   quantity.order_is_transitive(
     ratio_in(lowest, first, second),
     back.bound.factor.value().inverse(),
@@ -130,17 +129,9 @@ proof fn blend_has_value(value: Quantity, a: Quantity, b: Quantity, c: Quantity,
   spec (up, down) = (value.per(a), d.inverse())
   claim larger(up.times(a), down.times(c)).per(larger(up.times(b), down.times(d))).equals(value)
 
-  quantity.equals_keep_order(down.times(c), c.per(d), up.times(a), value)
   quantity.equals_keep_order(up.times(a), value, down.times(c), c.per(d))
-  prove larger(up.times(a), down.times(c)).equals(value)
   quantity.equals_keep_order(up.times(b), up.times(b), down.times(d), quantity.one())
   prove larger(up.times(b), down.times(d)).equals(quantity.one())
-  quantity.equals_divide(
-    larger(up.times(a), down.times(c)),
-    value,
-    larger(up.times(b), down.times(d)),
-    quantity.one(),
-  )
 }
 
 proof fn blend_keeps_range(
@@ -157,6 +148,8 @@ proof fn blend_keeps_range(
 
   range.has_either(a.per(b), up.times(a).per(up.times(b)))
   range.has_either(c.per(d), down.times(c).per(down.times(d)))
+
+  // The high end bounds the ratio, and the low end bounds its inverse.
   larger_keeps_bound(up.times(a), up.times(b), down.times(c), down.times(d), range.high.value())
   larger_keeps_bound(
     up.times(b),
@@ -174,5 +167,4 @@ proof fn larger_keeps_bound(a: Quantity, b: Quantity, c: Quantity, d: Quantity, 
   quantity.order_multiplies(a, a, larger(b, d).inverse(), b.inverse())
   quantity.order_multiplies(c, c, larger(b, d).inverse(), d.inverse())
   quantity.order_is_transitive(a.per(larger(b, d)), a.per(b), bound)
-  quantity.order_is_transitive(c.per(larger(b, d)), c.per(d), bound)
 }
