@@ -99,6 +99,18 @@ fn has_line_break(text: Str) -> Bool {
 }
 
 pub fn parse(line: Str) -> Parsed {
+  // The range is the right side's amount divided by the left's.
+  claim if succeeds {
+    line.bytes.cut('|').0.cut('=') is (before, some(after)) and any divisor: Range {
+      any dividend: Range {
+        is_side(before, divisor, result.left)
+          and is_side(after, dividend, result.right)
+          and result.range.low.value() == dividend.low.value().per(divisor.high.value())
+          and result.range.high.value() == dividend.high.value().per(divisor.low.value())
+      }
+    }
+  }
+
   (equation, some(source)) = line.cut('|') else fail Problem.no_source
   if source.is_blank() { fail Problem.no_source }
   (left_side, some(right_side)) = equation.cut('=') else fail Problem.no_equals
@@ -109,16 +121,19 @@ pub fn parse(line: Str) -> Parsed {
   Parsed { left, right, range: right_amount.per(left_amount) }
 }
 
+// The side is this amount, and then this name.
+spec fn is_side(side: [u8], amount: Range, name: [u8]) -> Bool {
+  rest = after_number(side.trim(), amount.low) else return false
+  if rest.starts_with("to") and (rest.size == 2 or spaces.has(rest[2])) {
+    after_number(rest[rest.skip(2, numeral.blanks)..], amount.high) == name
+  } else {
+    amount.high == amount.low and rest == name
+  }
+}
+
 // Reads an amount and a name, such as "3 to 4 sea mile".
 fn parse_side(side: Str) -> (Range, Str) {
-  claim if succeeds {
-    after_number(side.trim(), result.0.low) is some(rest)
-      and if rest.starts_with("to") and (rest.size == 2 or spaces.has(rest[2])) {
-        after_number(rest[rest.skip(2, numeral.blanks)..], result.0.high) == result.1.bytes
-      } else {
-        result.0.high == result.0.low and result.1.bytes == rest
-      }
-  }
+  claim if succeeds { is_side(side, result.0, result.1) }
 
   (low, after_low) = parse_number(side.trim())
   (word, after_word) = first_word(after_low)
