@@ -18,7 +18,8 @@
 5. A statement means just what was typed: no number is rounded, and no line is silently skipped.
 
 ## Other rules
-- Every bad line is reported, and a file that has one gets no verdict. A statement needs a source.
+- Every bad line is reported, and a file that has one gets no verdict. A statement needs a source,
+  and spaces of any kind aren't one.
 - A file of over 128 KB gets no verdict if it's edited in place during the run, since its passages
   are read again to be quoted.
 - The output doesn't depend on the number of cores.

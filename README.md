@@ -65,7 +65,8 @@ mending them, since their statements may be in other loops too.
     day's ride and barrel are unrelated: no chain of statements links them.
 
 FILE may be `-` for standard input. The exit code is 1 if a contradiction was printed, 2 for bad
-arguments or input, 3 if output was lost, and otherwise 0.
+arguments or input, 3 if output was lost, and otherwise 0. If one of the program's checks on itself
+fails, it prints no verdict and exits with 101.
 
 ## How it works
 
@@ -80,41 +81,71 @@ statements give the measures sizes (src/sizes.stet). Those settle most ties at o
 doesn't search a group that they show to agree (src/agreement.stet). Unrelated groups are searched side
 by side (src/hunt.stet).
 
+The search isn't trusted to say that statements agree. It has to leave a *solution* behind
+(src/sketch.stet), which is a size for each measure, and src/solution.stet checks the statements
+against that. Each end of a range needs a solution that reaches it.
+
 ## Speed
 
 On four cores, with 2,000,000 statements (160 MB) about 200,000 measures in five families:
 
 | | Time | Memory |
 |-|-|-|
-| `check`, when all agree | 0.14 s | 35 MB |
-| `range`, when all agree | 0.17 s | 72 MB |
-| `check`, with 500 slips | 0.65 s | 140 MB |
+| `check`, when all agree | 0.14 s | 36 MB |
+| `range`, when all agree | 0.17 s | 74 MB |
+| `check`, with 500 slips | 0.67 s | 148 MB |
 | `check` on a loop of 4,000 ranges, each one part in 10^30 wide | 0.04 s | 13 MB |
 
 bench/worlds.py writes those worlds, and bench/time.sh times a build on them. After a change to the
-busiest code, renew the build's profile as bench/train.sh says. Three things cost more:
+busiest code, renew the build's profile as bench/train.sh says. Four things cost more:
+- Where few statements are exact, checking a solution can take half of the run.
 - Each contradiction can take another pass over the statements linked to it, on one core.
 - A tie between long chains, or a close call within about one part in 10^77, multiplies them in full.
 - Standard input and pipes are held in memory. A large file isn't, and parts of it are read again.
 
 ## What's proved
 
-These are about the statements once they've been read, and the findings before they're put in words.
-- Every contradiction is a loop whose exact product is below 1, and no sizes for the measures could
-  make all of its statements true.
-- Each end of a range is the exact product of a chain between the two measures, and the statements
-  rule out everything beyond it.
+The search itself isn't proved, nor that it ends. Its answers are **checked on every run**, at any
+size, and a wrong one would stop the program. It's proved that an answer that gets past those checks
+has these properties:
+- **Nobody is accused wrongly.** A contradiction is a loop whose exact product is below 1, and no sizes
+  for the measures could make all of its statements true. No two share a statement.
+- **No mismatch is missed.** There are sizes that make all the other statements true at once. That
+  goes for the groups that `check` clears without a search too.
+- **A range is the tightest.** Each end is the exact product of a chain between the two measures. The
+  statements rule out everything beyond the ends, and allow every fraction between them.
+- **Nobody is misquoted.** The plain parser reads each quoted passage again, and has to find in it the
+  measures and the range of the statement that was used.
 
-Both hold because each chain that the search proposes is **checked on every run**, and a bad one would
-stop the program. That check is proved to accept exactly the valid chains and impossible loops.
+These are proved of the code itself. At most they rely on a check that a division is exact, that a
+class's list of members is whole, or that some digits fit their place.
+- No chain of statements links two measures that are called unrelated.
+- A statement that fits the sizes goes on fitting as more are learned, so `check` may drop it.
+- Both readers give each amount that they accept the exact value that was typed. Dividing one side by
+  the other, packing the range, copying rows and looking them up all keep that value.
+- The logarithm bounds hold for every ratio. Neither they nor the leading bits ever misjudge a
+  comparison, though they may leave it open. How the search keeps track of them is left to the checks.
+- Each "so" sentence is true if its statement is, and each "Together" sentence if its chain is, be it
+  "at most", "at least" or "exactly". Their amounts, and the ends of a range, read back as the exact
+  factors and products, or for "at least", as their inverses.
 
-The rest is **only tested**:
-- That no contradiction is missed, that none share a statement, that a range is the tightest, and that
-  "unrelated" is right. These are compared with a plain model, on random worlds full of ties and near
-  misses. Nor is the search proved to end.
-- That the tuned reader and search find the very same statements, loops and chains as the plain ones in
-  src/plain/.
-- That the logarithm bounds hold, and that leading bits never misjudge a close call. The first are
-  compared with a 128-bit series, and the second with exact fractions.
-- Reading the file and packing its statements, finding the passages to quote, and wording the output,
-  which includes putting a long product in lowest terms.
+The proofs stop at the following, which is **only tested**:
+- **That the statements in those claims are the file's.** That takes in cutting the file into lines,
+  refusing the bad ones, and checking and numbering the names. It also takes in the reader's
+  bookkeeping: that each statement gets a row and reaches the sizes, and that all those of a group
+  that's searched are kept. The tests compare these with the plain reader in src/plain/.
+- That no check ever stops the program, and that no good line is refused.
+- That a contradiction which `range` prints is linked to both measures, and that the groups that
+  `check` lists are no larger than they should be.
+- A passage's line number, and that it's the very line and not another that says the same.
+- Putting the sentences, names and passages on the page, the exit code, that fractions are in lowest
+  terms, the six rounded digits and the notes on plurals.
+- That the tuned search finds the very same loops and chains as the plain one in src/plain/.
+
+Small worlds full of ties and near misses are compared with a plain model. For worlds of hundreds of
+measures, test/audit.py reads the built program's output, compares each quotation with the file, and
+works each answer out again by itself. It needs Python 3.
+
+The claims to read first are in src/search.stet, src/world.stet and src/argument.stet. They rest on
+`Statement.holds`, which says what a statement means, and src/numeral.stet, which says what a written
+number means.
