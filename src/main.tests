@@ -161,6 +161,14 @@ test "input that can't be read gets no verdict" with scenarios {
   })
 }
 
+test "a word processor's line break or page break can't hide a statement" with scenarios {
+  input = "1 a = 2 b | Ann{each("\u{b}", "\u{c}")}1 a = 3 b | Bo"
+  stderr = "measures: line 1: the line has a line break inside it: end lines with LF or CR LF\n"
+  with_tool(() => {
+    expect run_command("check -", input: input) == CommandResult { exit_code: 2, stderr }
+  })
+}
+
 test "a source can't send commands to the terminal" with scenarios {
   with_tool(() => {
     expect run_command("check -", input: "1 a = 2 a |\t\u{1b}[2J").stdout.contains("| \u{fffd}[2J")
