@@ -1,6 +1,7 @@
 import io
 import random
 import system { FakeDisk }
+import unicode
 import ./piece { BadLine }
 import ./plain/world as plain
 import ./reader { BadLines }
@@ -36,6 +37,35 @@ test "every bad line is reported" {
       BadLine { line_number: 5, problem: :stray_line_break },
     ],
   }
+}
+
+// White space that isn't a gap in a line ends it, by Unicode's own tables.
+fn ends_a_line(c: Char) -> Bool {
+  c.is_space() and c != '\t' and unicode.category(c) != :space_separator
+}
+
+test "a source or a comment is refused just if it has a character that ends a line" {
+  start = each("1 a = 2 b | Ann", "1 a = 2 b | Zoë", "# A note")
+  var text = "", expected = List<BadLine>(), line_number = 0
+  for code in 0..0x1_0000 {
+    c = Char.of(u32(code)) else continue
+    if c == '\n' { continue }
+
+    text.add("{start}{c}1 a = 3 b | Bo\n")
+    line_number += 1
+    if ends_a_line(c) {
+      expected.push(BadLine { line_number, problem: :stray_line_break })
+    }
+  }
+
+  refused = {
+    _ = parse(text)
+    List<BadLine>()
+  } catch BadLines(bad) {
+    bad.lines
+  }
+
+  expect refused == expected
 }
 
 test "a source that only looks like one is refused, whichever reader meets it" {
