@@ -23,7 +23,8 @@
 - A file of over 128 KB gets no verdict if it's edited in place during the run, since its passages
   are read again to be quoted.
 - The output doesn't depend on the number of cores.
-- A file is UTF-8, and its lines end with LF or CR LF. A lone CR or a Unicode line break is refused.
+- A file is UTF-8, and its lines end with LF or CR LF. Any other line break inside a line is refused:
+  a lone CR, a vertical tab, a form feed or one of Unicode's.
 - Each word of a name begins with a letter, and may go on with letters, digits, hyphens and
   apostrophes. Spacing and the form of an accent or apostrophe don't matter. A name is printed as it
   was first spelled.

@@ -10,7 +10,7 @@ fn expect_as_plain(line: Str) -> Bool {
 
   var page = Page {}
   row = scanned.pack(edit page)
-  expect statement.parse_line(line) == statement.Parsed { left, right, range: page.range_of(row) }
+  expect statement.parse(line.trim()) == statement.Parsed { left, right, range: page.range_of(row) }
   true
 }
 

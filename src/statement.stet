@@ -7,6 +7,7 @@ import ./quantity { Quantity }
 import ./ratio { Ratio }
 
 const spaces = ascii_set(" \t")
+const ascii_line_breaks = ascii_set("\r\u{b}\u{c}")
 pub const ascii_in_names = ascii_set_where(c => c is 'a'..='z' | 'A'..='Z' | '0'..='9' | '\'' | '-')
 
 // Both ends are included.
@@ -94,7 +95,7 @@ pub fn is_text(bytes: [u8]) -> Bool { bytes.utf8() is some(text) and not has_lin
 
 // An editor shows these as new lines, so they could hide a statement in a source or a comment.
 fn has_line_break(text: Str) -> Bool {
-  text.has('\r')
+  text.find_in(ascii_line_breaks) is not none
     or (not text.is_ascii() and text.chars.any(c => c is '\u{85}' | '\u{2028}' | '\u{2029}'))
 }
 

@@ -108,7 +108,7 @@ const odd_lines: List<Text> = [
   "",
   " \t\r",
   "  # 1 a = 2 b | Ann",
-  "\r1 a\u{c}= 2  b\u{c}c |\u{1} ",
+  "\r\u{c}1 a\t= 2  b\tc |\u{1} \u{c}",
   "1 King’s  écu = 2.5 to 3 1/2 SOU | Zoë, « Ash » \r",
   "1 king's écu = 1{"0".repeat(30)} sou | {"Bo, ".repeat(800)}",
 ]

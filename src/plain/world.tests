@@ -51,8 +51,7 @@ fn World.add_line(edit self, line: [u8], line_number: Int) {
 
 // An editor shows these as new lines, so they could hide a statement in a source or a comment.
 fn has_line_break(text: Str) -> Bool {
-  text.has('\r')
-    or (not text.is_ascii() and text.chars.any(c => c is '\u{85}' | '\u{2028}' | '\u{2029}'))
+  text.chars.any(c => c is '\r' | '\u{b}' | '\u{c}' | '\u{85}' | '\u{2028}' | '\u{2029}')
 }
 
 fn World.intern(edit self, name: Str) -> Measure {
