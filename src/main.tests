@@ -146,6 +146,11 @@ test "both commands point out a plural, and the advice joins it to its singular"
   expect check(samples.parse(mended)).text().ends_with("\n1 contradiction in 3 statements.\n")
 }
 
+test "a conflict is found when one author's keyboard types the apostrophe as a letter" {
+  text = "1 day's ride = 8 league | Ann\n1 day\u{2bc}s ride = 9 league | Bo"
+  expect check(samples.parse(text)).has_contradiction
+}
+
 test "input that can't be read gets no verdict" with scenarios {
   stderr = """
     measures: line 1: expected "|" and a source after the statement
