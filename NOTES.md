@@ -8,6 +8,9 @@
 - **What's the range between measures whose statements conflict?** A contradiction implies anything,
   so here none is given if one is linked to both measures by any chain. It's printed instead.
 - **Is a measure that no statement names "unrelated"?** Here it's an error, as it's likely a typo.
+- **Should names that only look alike be one measure?** Here they're two, and get no note, so a
+  conflict between them is missed: `m2` and `m²`, `mile` with a Cyrillic `і`, an ʻokina in place of an
+  apostrophe, or the Turkish `ılık` and `Ilık`. Joining them could accuse an author who meant two.
 
 ## Rules that must always hold
 1. No author is accused wrongly: a contradiction comes with a loop of statements whose exact product

@@ -27,6 +27,36 @@ test "case, spacing and the form of an accent or an apostrophe don't make a new 
   expect world.find(" KING'S ÉCU") == 0 and world.find("king's ecu") is none
 }
 
+// A spelling that's refused can't split a measure in two, since the editor is told of it.
+fn expect_one_measure(spellings: [Text]) {
+  accepted = spellings.filter(name => statement.is_name(name))
+  if accepted.is_empty() { return }
+
+  world = parse(accepted.map(name => "1 {name} = 1 {name} | Ann\n").join(""))
+  expect world.names.count() == 1
+  expect accepted.all(name => world.find(name) == 0)
+}
+
+test "no form of an apostrophe makes a new measure" {
+  // Those that Unicode calls an apostrophe or a single quote, and what's typed in place of one.
+  forms = "'\u{2bc}\u{55a}\u{ff07}\u{2018}\u{2019}\u{201b}`\u{b4}\u{2032}".char_list()
+  (before, after) = each(("day", "s ride"), ("Days", " ride"), ("l", "écu"), ("м", "яра"))
+  expect_one_measure(forms.map(form => "{before}{form}{after}"))
+}
+
+test "no letter's other case or other form makes a new measure" {
+  for code in 0..0x2_0000 {
+    letter = Char.of(u32(code)) else continue
+    if letter == 'ı' { continue }  // Its capital is also that of "i". NOTES.md asks about that.
+
+    own = "{letter}"
+    forms = [own, unicode.lower(own), unicode.upper(own), unicode.nfd(own)]
+    if forms.any(form => form != own) {
+      expect_one_measure(forms.flat_map(form => ["Ba{form}N", "bA{form}n"]))
+    }
+  }
+}
+
 test "every bad line is reported" {
   input = concat(["1 a = 2 b\n1 a = 2 b | Ann\n", [0xff], "\n# c\r1 a = 3 b | Bo\n# c\u{2028}d"])
   expect parse(input) fails BadLines {
