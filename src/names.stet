@@ -202,7 +202,8 @@ pub fn Names.plural_pairs(self) -> List<(Measure, Measure)> {
 }
 
 fn key_of(name: Str) -> Text {
-  key = unicode.name_key(name.words().list().join(" ").replace("’", "'"))
+  // Unicode counts the second of these apostrophes as a letter, so a name may have it.
+  key = unicode.name_key(name.words().list().join(" ")).replace("’", "'").replace("\u{2bc}", "'")
   if is_simple(key) { key } else { key_mark + key }
 }
 

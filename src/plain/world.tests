@@ -70,7 +70,7 @@ fn World.intern(edit self, name: Str) -> Measure {
 }
 
 fn key_of(name: Str) -> Text {
-  unicode.name_key(name.words().list().join(" ").replace("’", "'"))
+  unicode.name_key(name.words().list().join(" ")).replace("’", "'").replace("\u{2bc}", "'")
 }
 
 pub fn World.find(self, name: Str) -> Measure? { @measure_by_key.get(key_of(name)) }
