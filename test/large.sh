@@ -57,6 +57,23 @@ expect_contradictions 90 families
 STET_CORES=1 "$PROGRAM" check families | cmp - out
 cat families | "$PROGRAM" check - | cmp - out
 
+# Names that are much alike: 262,144 that are spelled with two characters which differ in one bit,
+# and as many spellings of one name. Each takes under a second, or minutes if their hashes collide.
+spell_with() {
+  awk -v clear="$1" -v set="$2" 'BEGIN {
+    for (i = 0; i < 2 ^ 18; i++) {
+      name = "é"
+      for (bit = 1; bit < 2 ^ 18; bit *= 2) name = name (int(i / bit) % 2 ? set : clear)
+      print "1 " name " = 1 ell | Ann"
+    }
+  }' > alike
+  timeout 30 "$PROGRAM" check alike > out || { echo "names of $1 and $2: exit code $?"; exit 1; }
+  grep -q '^No contradiction in 262,144 statements' out
+}
+
+spell_with 一 丠
+spell_with a A
+
 # A loop of 4,000 ranges that are one part in 10^30 wide, which just fails to close.
 awk 'BEGIN {
   for (i = 1; i < 4000; i++) printf "1 m%d = 1 to 1.%030d m%d | Ann\n", i, 1, i + 1
