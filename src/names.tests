@@ -66,3 +66,26 @@ test "the table keeps every name as it grows" {
   for number in 0..3000 { expect names.intern("Realm{number} ell") == Measure(number) }
   for number in 0..3000 { expect names.find("realm{number} ELL") == Measure(number) }
 }
+
+test "no two entries share a hash, whichever bit of a name they differ in" {
+  (first, filler) = (each("a", "é"), each("b", "c d", "д", "一"))
+  var names = Names.new()
+  for length in 0..24 {
+    name = "{first}{filler.repeat(length)}"
+    _ = names.intern(name)
+    for bit in 0..8 * name.size {
+      var bytes = copy name.bytes
+      bytes[bit / 8] ^= u8(1) << (bit % 8)
+      if bytes.utf8() is some(other) and statement.is_name(other) { _ = names.intern(other) }
+    }
+  }
+
+  var hashes = Set<u64>()
+  for bucket in names.buckets {
+    for slot, place in bucket.places {
+      if bucket.tags[slot] != 0 { hashes.add(hash_of(names.text_at(place))) }
+    }
+  }
+
+  expect hashes.size == names.entry_count
+}
