@@ -223,9 +223,7 @@ inline fn Names.probe(self, text: [u8], hash: u64) -> Measure? {
     while slots != 0 {
       place = bucket.places[masks.first_set_bit(slots)]
       entered = @text_at(place)
-      if entered == text or (text.is_ascii() and entered.equals_no_case_ascii(text)) {
-        return @measure_at(place)
-      }
+      if entered == text or entered.equals_no_case_ascii(text) { return @measure_at(place) }
 
       slots = masks.clear_first_set_bit(slots)
     }
@@ -290,23 +288,26 @@ inline fn Bucket.slots_tagged(self, tag: u8) -> u64 {
   masks.bitmask_x16(slot => @tags[slot] == tag)
 }
 
-// It ignores the case of ASCII letters.
+// It ignores the case of ASCII letters, just as `probe` does.
 inline fn hash_of(text: [u8]) -> u64 {
   if text.size < 8 { return mix(text.load_le64_padded(), 0, 0) }
 
   last = text.size - 8
-  var hash = (text.load_le64(last / 2) | case_bits) *% 0x9e37_79b9_7f4a_7c15
+  var hash = mix(text.load_le64(last / 2), 0, u64(last))
   if last > 16 {
     for at in 8..last by 16 {
       hash = mix(text.load_le64(at), text.load_le64(min(at + 8, last)), hash)
     }
   }
 
-  mix(text.load_le64(0), text.load_le64(last), hash +% u64(last))
+  mix(text.load_le64(0), text.load_le64(last), hash)
 }
 
 inline fn mix(first: u64, second: u64, hash: u64) -> u64 {
-  a = (first | case_bits) ^ 0xa076_1d64_78bd_642f
-  b = (second | case_bits) ^ 0xe703_7ed1_a0b4_28db ^ hash
+  a = without_case(first) ^ 0xa076_1d64_78bd_642f
+  b = without_case(second) ^ 0xe703_7ed1_a0b4_28db ^ hash
   (a *% b) ^ a.mul_high(b)
 }
+
+// Sets the case bit of each byte that's in ASCII. In any other, that bit tells letters apart.
+inline fn without_case(word: u64) -> u64 { word | ((~word >> 2) & case_bits) }
