@@ -71,7 +71,7 @@ pub fn contradiction(statements: [Statement], start: Measure, steps: [Step]) -> 
   claim (result is not none)
     == (is_chain(statements, start, start, steps)
       and top_along(statements, steps) < bottom_along(statements, steps))
-  claim if result is some(found) { found.is_contradiction(statements) }
+  claim if result is some(found) { found.is_contradiction(statements) and found.steps == steps }
 
   found = try bound(statements, start, start, steps)
   if found.factor.compare(ratio.one) < 0 { found } else { none }

@@ -10,6 +10,9 @@ pub type Finding {
   pub readonly bound: Bound,
 }
   claim @bound.is_exact(@statements)
+  // It has no statement but those of its steps, so none is excused without being printed.
+  claim @bound.steps.size == @statements.size
+    and every at, step in @bound.steps { step.statement == at }
 
 pub spec fn Finding.is_from(self, ledger: Ledger) -> Bool {
   @statements.size == @indexes.size
