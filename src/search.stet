@@ -92,6 +92,13 @@ pub fn relate(measures: World, first: Measure, second: Measure) -> Relation {
   claim if result is :between(there, _) { there.is_bound(measures.statements, first, second) }
   claim if result is :between(_, back) { back.is_bound(measures.statements, second, first) }
 
+  // Statements that conflict never get a range, not even one that's empty.
+  claim if result is :between(_, _) {
+    measures.groups.of_measure.get(first) is some(group) and any sizes: List<Quantity> {
+      group_holds(measures.statements, measures.groups, group, sizes)
+    }
+  }
+
   // The range is the tightest: the statements allow every value that's in it.
   claim every value: Quantity {
     if result is :between(there, back) and is_between(back, value, there) {
