@@ -11,6 +11,13 @@
 - **Should names that only look alike be one measure?** Here they're two, and get no note, so a
   conflict between them is missed: `m2` and `m²`, `mile` with a Cyrillic `і`, an ʻokina in place of an
   apostrophe, or the Turkish `ılık` and `Ilık`. Joining them could accuse an author who meant two.
+- **Should a name that hides a plural or part of an amount get a note?** Here only a name's last word
+  is tried as a plural, so `barrel of ale` and `barrels of ale` are two measures with no note. And
+  `3 and a half mile` or `3 to4 mile` is exactly 3 of a new measure. Either can hide a conflict.
+- **Can a source look like a statement?** Here it can, so two lines that were run together, as by `cat`
+  on a file with no final LF, are read as the first alone. Refusing that would refuse some real sources.
+- **How large can a world be?** README.md lists four shapes that take quadratic time. Each needs tens
+  of thousands of slips, steps or digits before that shows, so here they're left as they are.
 
 ## Rules that must always hold
 1. No author is accused wrongly: a contradiction comes with a loop of statements whose exact product
@@ -29,11 +36,11 @@
 - A file is UTF-8, and its lines end with LF or CR LF. Any other line break inside a line is refused:
   a lone CR, a vertical tab, a form feed or one of Unicode's.
 - Each word of a name begins with a letter, and may go on with letters, digits, hyphens and
-  apostrophes. Spacing and the form of an accent or apostrophe don't matter. A name is printed as it
-  was first spelled.
+  apostrophes. Spacing and the form of an accent or apostrophe (', ’ or ʼ) don't matter. A name is
+  printed as it was first spelled.
 - The fraction in a mixed number is below 1. There are no signs, exponents or thousands separators.
-- Two names that differ by a regular English plural ending get a note, until a statement compares
-  them directly. A note doesn't change the exit code.
+- Two names that differ by a regular English plural ending on their last word get a note, until a
+  statement compares them directly. A note doesn't change the exit code.
 - Contradictions are in the order of their earliest lines, and each is read from that line. A loop
   needn't be the shortest there is. `range` prints only the first that it meets.
 - The groups of measures are listed only if there are several.

@@ -65,8 +65,9 @@ mending them, since their statements may be in other loops too.
     day's ride and barrel are unrelated: no chain of statements links them.
 
 FILE may be `-` for standard input. The exit code is 1 if a contradiction was printed, 2 for bad
-arguments or input, 3 if output was lost, and otherwise 0. If one of the program's checks on itself
-fails, it prints no verdict and exits with 101.
+arguments or input, 3 if output was lost, and otherwise 0. A pipe that's closed early, as by `| head`,
+ends it with 141. If one of the program's checks on itself fails, it prints no verdict and exits with
+101.
 
 ## How it works
 
@@ -97,11 +98,18 @@ On four cores, with 2,000,000 statements (160 MB) about 200,000 measures in five
 | `check` on a loop of 4,000 ranges, each one part in 10^30 wide | 0.04 s | 13 MB |
 
 bench/worlds.py writes those worlds, and bench/time.sh times a build on them. After a change to the
-busiest code, renew the build's profile as bench/train.sh says. Four things cost more:
+busiest code, renew the build's profile as bench/train.sh says. Two things cost a little more:
 - Where few statements are exact, checking a solution can take half of the run.
-- Each contradiction can take another pass over the statements linked to it, on one core.
-- A tie between long chains, or a close call within about one part in 10^77, multiplies them in full.
 - Standard input and pipes are held in memory. A large file isn't, and parts of it are read again.
+
+Four can take quadratic time, or somewhat worse:
+- Each contradiction can take another pass over the statements linked to it, on one core. 10,000 in a
+  million statements take 20 s, and 20,000 that are all about one measure take 3 s.
+- A tie between long chains, or a close call within about one part in 10^77, multiplies them in full.
+  Two equal chains of 27,000 steps, which are compared at each step, take 14 s.
+- Ranges that agree, but are in an unlucky order, tighten a long chain one step at a time. A chain of
+  10,000 can take 3 s.
+- A long number is slow to put in lowest terms. A fraction with 200,000 digits in each term takes 2 s.
 
 ## What's proved
 
@@ -110,8 +118,9 @@ size, and a wrong one would stop the program. It's proved that an answer that ge
 has these properties:
 - **Nobody is accused wrongly.** A contradiction is a loop whose exact product is below 1, and no sizes
   for the measures could make all of its statements true. No two share a statement.
-- **No mismatch is missed.** There are sizes that make all the other statements true at once. That
-  goes for the groups that `check` clears without a search too.
+- **No mismatch is missed.** There are sizes that make all the statements outside those loops true at
+  once. That goes for the groups that `check` clears without a search too. A range is only given if
+  all the statements of its group can be true at once.
 - **A range is the tightest.** Each end is the exact product of a chain between the two measures. The
   statements rule out everything beyond the ends, and allow every fraction between them.
 - **Nobody is misquoted.** The plain parser reads each quoted passage again, and has to find in it the
