@@ -174,6 +174,46 @@ test "a word processor's line break or page break can't hide a statement" with s
   })
 }
 
+fn expect_refused(input: Str, line_number: Int, message: Str) {
+  refusal = CommandResult { exit_code: 2, stderr: "measures: line {line_number}: {message}\n" }
+  with_tool(() => {
+    expect run_command("check -", input: input) == refusal
+    expect run_command("range - crown shilling", input: input) == refusal
+  })
+}
+
+test "part of an amount can't become a new measure" with scenarios {
+  (input, line_number) = each(
+    ("1 league = 3 and a half mile | Ann\n1 league = 3 mile | Bo\n", 1),
+    ("1 crown = 4 or more shilling | Ann\n1 crown = 3 shilling | Bo\n", 1),
+    ("1 crown = 3 shilling | Bo\n4 shilling OR more = 1 crown | Ann\n", 2),
+    ("1 league = 3 to4 mile | Ann\n1 league = 5 mile | Bo\n", 1),
+  )
+  message = `a name can't have the word "and", "or" or "to": `
+    + "write the amount in figures, or join the words with hyphens"
+  expect_refused(input, line_number, message)
+}
+
+test "a source may have \"and\", \"or\" or \"to\", and so may part of a word" with scenarios {
+  input = """
+    1 dawn-to-dusk ride = 8 to 9 league | Ann and Bo, To Sea or Not
+    1 andiron = 2 ore | Bo
+    1 ton = 3 to 4 ore | Cy
+
+    """
+  stdout = """
+    These groups of measures are unrelated to each other:
+      dawn-to-dusk ride, league
+      andiron, ore, ton
+
+    No contradiction in 3 statements.
+
+    """
+  with_tool(() => {
+    expect run_command("check -", input: input) == CommandResult { stdout }
+  })
+}
+
 test "a source can't send commands to the terminal" with scenarios {
   with_tool(() => {
     expect run_command("check -", input: "1 a = 2 a |\t\u{1b}[2J").stdout.contains("| \u{fffd}[2J")
