@@ -88,14 +88,53 @@ test "a source or a comment is refused just if it has a character that ends a li
     }
   }
 
-  refused = {
-    _ = parse(text)
-    List<BadLine>()
-  } catch BadLines(bad) {
-    bad.lines
-  }
+  expect bad_lines_in(source.of_bytes(text.into_bytes())) == expected
+}
 
-  expect refused == expected
+fn bad_lines_in(take input: Source) -> List<BadLine> {
+  _ = read(input, :checking) catch BadLines(bad) { return bad.lines }
+  []
+}
+
+// Whether the line is refused, at some place in a file that's cut up in some way. It's the only odd
+// one there, since a bad name sends its whole piece to the plain parser.
+fn is_refused(line: Str, edit rng: random.Rng) -> Bool {
+  (usual, before) = ("1 ore = 2 ton | Ann\n", rng.below(12))
+  after = ["", "\n", "\r\n", "\n{usual}", "\n1 a = 2 b | Ann = Bo\n"][rng.below(5)]
+  text = "{usual.repeat(before)}{line}{after}"
+  refused = bad_lines_in(source.of_bytes(text.into_bytes(), [9, 100, 100_000][rng.below(3)]))
+  expect refused.all(bad => bad.line_number == before + 1)
+  not refused.is_empty()
+}
+
+fn random_gap(edit rng: random.Rng) -> Str { [" ", " ", " ", " ", "  ", "\t"][rng.below(6)] }
+
+const words_of_amounts = "and or to to4 to0th to9-ish to12é to٤ to４".words().list()
+
+const words_of_names = "a o t an andiron and1 band ore or2 for ton into auto4 t4 to-4 to's to-do or-else dawn-to-dusk".words()
+    .list()
+  + ["tö", "to\u{301}4", "oré", "écu", "里", "long".repeat(9)]
+
+test "a name is refused just if it has a word of an amount, however and wherever it's typed" {
+  var rng = random.new(each(u64(1), 2, 3, 4))
+  for _ in 0..1000 {
+    var words = List.filled_by(rng.below(4), _ => words_of_names[rng.below(words_of_names.size)])
+    is_bad = words.is_empty() or rng.below(2) == 0
+    if is_bad {
+      words.insert(rng.below(words.size + 1), words_of_amounts[rng.below(words_of_amounts.size)])
+    }
+
+    var side = copy ["3", "3 1/2", "2.5 to 4", "1{"0".repeat(20)}"][rng.below(4)]
+    for word in words {
+      side.add(random_gap(edit rng))
+      for c in word.chars {
+        side.add(if rng.below(3) == 0 { unicode.upper("{c}") } else { "{c}" })
+      }
+    }
+
+    line = ["{side} = 1 ton | Bo", "1 ton = {side} | Bo", "1 ton={side}|Bo"][rng.below(3)]
+    expect (line, is_refused(line, edit rng)) == (line, is_bad)
+  }
 }
 
 test "a source that only looks like one is refused, whichever reader meets it" {
