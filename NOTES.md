@@ -11,9 +11,8 @@
 - **Should names that only look alike be one measure?** Here they're two, and get no note, so a
   conflict between them is missed: `m2` and `m²`, `mile` with a Cyrillic `і`, an ʻokina in place of an
   apostrophe, or the Turkish `ılık` and `Ilık`. Joining them could accuse an author who meant two.
-- **Should a name that hides a plural or part of an amount get a note?** Here only a name's last word
-  is tried as a plural, so `barrel of ale` and `barrels of ale` are two measures with no note. And
-  `3 and a half mile` or `3 to4 mile` is exactly 3 of a new measure. Either can hide a conflict.
+- **Should a name that hides a plural get a note?** Here only a name's last word is tried as a plural,
+  so `barrel of ale` and `barrels of ale` are two measures with no note. That can hide a conflict.
 - **Can a source look like a statement?** Here it can, so two lines that were run together, as by `cat`
   on a file with no final LF, are read as the first alone. Refusing that would refuse some real sources.
 - **How large can a world be?** README.md lists four shapes that take quadratic time. Each needs tens
@@ -26,6 +25,8 @@
 3. A range is the tightest one: the statements rule out all that's outside it, and nothing inside it.
 4. Two measures are called unrelated exactly when no chain of statements links them.
 5. A statement means just what was typed: no number is rounded, and no line is silently skipped.
+6. A line is accepted or refused alike wherever it stands, in a file of any size, and however it's
+   spaced.
 
 ## Other rules
 - Every bad line is reported, and a file that has one gets no verdict. A statement needs a source,
@@ -38,6 +39,7 @@
 - Each word of a name begins with a letter, and may go on with letters, digits, hyphens and
   apostrophes. Spacing and the form of an accent or apostrophe (', ’ or ʼ) don't matter. A name is
   printed as it was first spelled.
+- A word that begins with `to` and a digit is refused whatever the digit's script, as in `to４`.
 - The fraction in a mixed number is below 1. There are no signs, exponents or thousands separators.
 - Two names that differ by a regular English plural ending on their last word get a note, until a
   statement compares them directly. A note doesn't change the exit code.

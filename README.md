@@ -19,6 +19,9 @@ that begin with `#`.
   `0.333` conflicts with `1/3`. Where an author meant "about", enter a range.
 - A measure is one or more words, in any case. Keep to the singular, as `mile` and `miles` are two
   measures.
+- A name can't have the word `and`, `or` or `to`, or one that begins with `to` and a digit. So
+  `3 and a half mile` and `3 to4 mile` are refused, while `dawn-to-dusk ride` is a name. Any other word
+  after an amount, as in `2 hundred rod`, is part of the name.
 
 ## Commands
 

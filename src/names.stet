@@ -94,6 +94,7 @@ pub simd fn Names.look_up_all(
     found[at] = known else unnumbered
     if known is not none { continue }
 
+    if statement.has_word_of_amount(name) { return none }
     key = if is_surely_simple(text, mentions[at]) { "" } else { try key_if_valid(name) }
     strangers.text.extend(name)
     strangers.text.extend(key)

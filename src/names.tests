@@ -8,7 +8,7 @@ fn Names.intern(edit self, name: Str) -> Measure {
 
 test "any two bytes in a name are accepted just if the plain parser accepts them" {
   var names = Names.new()
-  for name in ["a-a", "a a", "a1a", "a name to make the table long enough"] {
+  for name in ["a-a", "a a", "a1a", "a name that makes the table long enough"] {
     _ = names.intern(name)
   }
 

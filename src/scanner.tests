@@ -43,7 +43,11 @@ fn random_number(edit rng: random.Rng) -> Text {
 fn random_side(edit rng: random.Rng) -> Text {
   var side = random_number(edit rng)
   if rng.below(3) == 0 { side.add(" to {random_number(edit rng)}") }
-  "{side} {["a", "Sea mile", "ton", "to", "To b", "to b", "to-do", "écu"][rng.below(8)]}"
+  names = [
+    "a", "Sea mile", "ton", "to", "To b", "to b", "to4 b", "to-do", "écu", "Tor b", "t o", "ore",
+    "To-do b", "and1",
+  ]
+  "{side} {names[rng.below(names.size)]}"
 }
 
 test "a line that's scanned means just what the plain parser says, term for term" {

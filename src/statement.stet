@@ -79,6 +79,7 @@ pub table Problem  | message: Str {
   zero             | "a number or a denominator can't be zero"
   backward_range   | "a range has to give its smaller end first"
   bad_name         | "expected the name of a measure: words that each begin with a letter"
+  amount_in_name   | "a name can't have the word \"and\", \"or\" or \"to\": write the amount in figures, or join the words with hyphens"
 }
 
 // Returns none for a comment or a blank line.
@@ -248,12 +249,26 @@ fn first_word(text: Str) -> (Str, Str) {
 
 // Names are strict, so that "3 or 4 mile" and "1 crown >= 9 penny" can't pass for exact ratios.
 fn checked_name(name: Str) -> Str {
-  if not is_name(name) { fail Problem.bad_name }
+  if not is_words(name) { fail Problem.bad_name }
+  if has_word_of_amount(name) { fail Problem.amount_in_name }
   name
 }
 
-pub fn is_name(name: Str) -> Bool {
+pub fn is_name(name: Str) -> Bool { is_words(name) and not has_word_of_amount(name) }
+
+fn is_words(name: Str) -> Bool {
   not name.is_empty() and name.trim().size == name.size and name.words().all(word => is_word(word))
+}
+
+// As in "3 and a half mile", "4 shilling or more" and "3 to4 mile".
+pub fn has_word_of_amount(name: [u8]) -> Bool {
+  name.words().any(word => {
+    if word.first_items(2).equals_no_case_ascii("to") {
+      word.size == 2 or (word.decode_char(2) is some((next, _)) and unicode.is_digit(next))
+    } else {
+      word.equals_no_case_ascii("and") or word.equals_no_case_ascii("or")
+    }
+  })
 }
 
 fn is_word(word: Str) -> Bool {
