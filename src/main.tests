@@ -214,6 +214,29 @@ test "a source may have \"and\", \"or\" or \"to\", and so may part of a word" wi
   })
 }
 
+test "joining two files can't lose a statement" with scenarios {
+  input = "1 crown = 5 shilling | Ann, ch. 3" + "1 crown = 6 shilling | Bo, p. 8\n"
+  expect_refused(
+    input,
+    1,
+    "the source looks like a second statement: put each on a line of its own",
+  )
+}
+
+test "a source may have a \"|\" and then an \"=\", and a comment may have anything" with scenarios {
+  input = """
+    1 crown = 5 shilling | Ann | vol. 2
+    # 1 crown = 7 shilling | Cy1 crown = 8 shilling | Di
+    1 crown = 5 to 6 shilling | wiki.example/coins?id=3
+    1 shilling = 12 penny | Bo | wiki.example/coins?id=4
+
+    """
+  with_tool(() => {
+    expect run_command("check -", input: input)
+      == CommandResult { stdout: "No contradiction in 3 statements.\n" }
+  })
+}
+
 test "a source can't send commands to the terminal" with scenarios {
   with_tool(() => {
     expect run_command("check -", input: "1 a = 2 a |\t\u{1b}[2J").stdout.contains("| \u{fffd}[2J")
