@@ -137,6 +137,44 @@ test "a name is refused just if it has a word of an amount, however and wherever
   }
 }
 
+test "two statements that are each good are refused when they're run together" {
+  var rng = random.new(each(u64(1), 2))
+  for _ in 0..500 {
+    lines = List.filled_by(2, _ => {
+      gap = ["", " ", " ", " ", "\t", " ".repeat(70)][rng.below(6)]
+      name = words_of_names[rng.below(words_of_names.size)]
+      amount = ["3", "2.5 to 4", "1{"0".repeat(rng.below(150))}"][rng.below(3)]
+      author = ["Ann", "Zoë", "Bo | vol. 2", "coins?id=3", "# 4", "|", "="][rng.below(7)]
+      "1 {name}{gap}={gap}{amount} ton{gap}|{gap}{author}{".".repeat(rng.below(3) * rng.below(70))}"
+    })
+
+    expect not is_refused(lines[0], edit rng) and not is_refused(lines[1], edit rng)
+    expect is_refused(lines[0] + lines[1], edit rng)
+  }
+}
+
+test "a source is refused just if it has an \"=\" and a later \"|\", at any distance" {
+  (signs, is_bad) = each(
+    ("=|", true),
+    ("|=|", true),
+    ("=|=", true),
+    ("==|", true),
+    ("=", false),
+    ("|", false),
+    ("|=", false),
+    ("||=", false),
+    ("|==", false),
+  )
+  var rng = random.new(1)
+  for distance in 0..140 {
+    for padded in 0..=signs.size {
+      filler = ["x", "x", " ", "é"][rng.below(4)].repeat(distance)
+      line = "1 a = 2 b |{["", " "][rng.below(2)]}{signs[..padded]}{filler}{signs[padded..]}"
+      expect is_refused(line, edit rng) == is_bad
+    }
+  }
+}
+
 test "a source that only looks like one is refused, whichever reader meets it" {
   source = each("\u{a0}", "\u{3000} \u{200b}", "\u{feff}")
   expect parse("1 a = 2{each(" ", "  ")}b | {source}") fails BadLines {
