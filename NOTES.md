@@ -13,8 +13,6 @@
   apostrophe, or the Turkish `ılık` and `Ilık`. Joining them could accuse an author who meant two.
 - **Should a name that hides a plural get a note?** Here only a name's last word is tried as a plural,
   so `barrel of ale` and `barrels of ale` are two measures with no note. That can hide a conflict.
-- **Can a source look like a statement?** Here it can, so two lines that were run together, as by `cat`
-  on a file with no final LF, are read as the first alone. Refusing that would refuse some real sources.
 - **How large can a world be?** README.md lists four shapes that take quadratic time. Each needs tens
   of thousands of slips, steps or digits before that shows, so here they're left as they are.
 

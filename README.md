@@ -22,6 +22,9 @@ that begin with `#`.
 - A name can't have the word `and`, `or` or `to`, or one that begins with `to` and a digit. So
   `3 and a half mile` and `3 to4 mile` are refused, while `dawn-to-dusk ride` is a name. Any other word
   after an amount, as in `2 hundred rod`, is part of the name.
+- A source can't have an `=` with a `|` anywhere after it. That's how two lines look when they're run
+  together, as by `cat` on a file with no final line break. A comment is ignored whatever it says, so a
+  statement that's run on to a comment is part of it.
 
 ## Commands
 

@@ -82,7 +82,17 @@ pub inline fn scan(text: [u8], start: Size, end: Size) -> Scanned? {
   right_amount = try scan_amount(text, after_equals)
   (right, source) = try scan_name(text, right_amount.high.end, '|', end)
   if text[source] >= 0x80 and is_only_space(text[source..end]) { return none }
+  if may_have_equals(text, source, end) and statement.looks_like_statement(text[source..end]) {
+    return none
+  }
+
   Scanned { left, right, left_amount, right_amount }
+}
+
+// One look clears the usual source, which fits in a block.
+inline fn may_have_equals(text: [u8], start: Size, end: Size) -> Bool {
+  block = text[start..start + 64]
+  start + masks.bitmask_x64(k => block[k] == '=').trailing_zeros() < end
 }
 
 pub inline fn Scanned.pack(self, edit page: Page) -> Row {

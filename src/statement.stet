@@ -80,6 +80,7 @@ pub table Problem  | message: Str {
   backward_range   | "a range has to give its smaller end first"
   bad_name         | "expected the name of a measure: words that each begin with a letter"
   amount_in_name   | "a name can't have the word \"and\", \"or\" or \"to\": write the amount in figures, or join the words with hyphens"
+  second_statement | "the source looks like a second statement: put each on a line of its own"
 }
 
 // Returns none for a comment or a blank line.
@@ -120,7 +121,13 @@ pub fn parse(line: Str) -> Parsed {
 
   (left_amount, left) = parse_side(left_side)
   (right_amount, right) = parse_side(right_side)
+  if looks_like_statement(source) { fail Problem.second_statement }
   Parsed { left, right, range: right_amount.per(left_amount) }
+}
+
+// A source does if the next line has been run on to it.
+pub fn looks_like_statement(source: [u8]) -> Bool {
+  source.cut('=').1 is some(rest) and rest.has('|')
 }
 
 // The side is this amount, and then this name.

@@ -15,7 +15,8 @@ expect meaning("1 कोस = 2 里") == "कोस: 2..2 里"
 
 expect parse("1 league = 3 mile") fails :no_source
 expect parse("1 league = 3 mile | ") fails :no_source
-expect parse("1 league = 3 mile | a = b | # c").right == "mile"
+expect parse("1 league = 3 mile | a | b = # c").right == "mile"
+expect parse("1 league = 3 mile | a = b | # c") fails :second_statement
 expect meaning("1 league is 3 mile") fails :no_equals
 expect meaning("1 league = 3 mile = 24 furlong") fails :no_equals
 expect meaning("1 league = 4 to 3 mile") fails :backward_range

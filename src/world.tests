@@ -81,7 +81,7 @@ test "a source or a comment is refused just if it has a character that ends a li
     c = Char.of(u32(code)) else continue
     if c == '\n' { continue }
 
-    text.add("{start}{c}1 a = 3 b | Bo\n")
+    text.add("{start}{c}1 a = 3 b\n")
     line_number += 1
     if ends_a_line(c) {
       expected.push(BadLine { line_number, problem: :stray_line_break })
