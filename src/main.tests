@@ -146,6 +146,56 @@ test "both commands point out a plural, and the advice joins it to its singular"
   expect check(samples.parse(mended)).text().ends_with("\n1 contradiction in 3 statements.\n")
 }
 
+test "a plural before a name's last word gets a note" with scenarios {
+  input = """
+    1 tun = 6 barrels of ale | Ann
+    1 tun = 8 barrel of ale | Bo
+    2 days' ride = 16 league | Cy
+    1 day's ride = 9 league | Di
+
+    """
+  stdout = """
+    These groups of measures are unrelated to each other:
+      tun, barrels of ale, barrel of ale
+      days' ride, league, day's ride
+
+    No contradiction in 4 statements.
+    Note: barrel of ale and barrels of ale were taken as two measures. If they're one, add: 1 barrels of ale = 1 barrel of ale | spelling
+    Note: day's ride and days' ride were taken as two measures. If they're one, add: 1 days' ride = 1 day's ride | spelling
+
+    """
+  with_tool(() => {
+    expect run_command("check -", input: input) == CommandResult { stdout }
+  })
+}
+
+test "range gives that note too, unless a statement compares the two names" with scenarios {
+  input = """
+    1 tun = 6 barrels of ale | Ann
+    1 barrels of ale = 1 barrel of ale | spelling
+    1 barrel of ale = 36 gallon | Bo
+    1 cart = 4 Boxes of salt | Cy
+    1 box of salt = 9 pound | Cy
+
+    """
+  stdout = """
+    1 tun = 216 gallon
+
+      line 1: 1 tun = 6 barrels of ale | Ann
+        so 1 tun is exactly 6 barrels of ale
+      line 2: 1 barrels of ale = 1 barrel of ale | spelling
+        so 1 barrels of ale is exactly 1 barrel of ale
+      line 3: 1 barrel of ale = 36 gallon | Bo
+        so 1 barrel of ale is exactly 36 gallon
+      Together, 1 tun is exactly 6 × 1 × 36 = 216 gallon.
+    Note: box of salt and Boxes of salt were taken as two measures. If they're one, add: 1 Boxes of salt = 1 box of salt | spelling
+
+    """
+  with_tool(() => {
+    expect run_command("range - tun gallon", input: input) == CommandResult { stdout }
+  })
+}
+
 test "a conflict is found when one author's keyboard types the apostrophe as a letter" {
   text = "1 day's ride = 8 league | Ann\n1 day\u{2bc}s ride = 9 league | Bo"
   expect check(samples.parse(text)).has_contradiction
