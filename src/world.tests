@@ -189,6 +189,58 @@ test "a plural is pointed out until a statement compares it with its singular" {
   expect parse(text).likely_plurals() == [(3, 1), (0, 2)]
 }
 
+test "a word's plural gets a note wherever it stands, but not before a hyphen or with another" {
+  (one, many) = each(
+    ("barrel", "Barrels"),
+    ("box", "BOXES"),
+    ("penny", "pennies"),
+    ("day's", "days’"),
+    ("Écu", "e\u{301}cus"),
+    ("half-mark", "half-marks"),
+  )
+  around: List<Text> = ["", "old ", "King’s\tglass  ", "ells ".repeat(100)]
+  (before, after) = (each(around), " {each(around)}")
+  pairs_in = [
+    (one, many),
+    ("{one}-full", "{many}-full"),
+    ("{one} {one}", "{many} {many}"),
+    ("foot", "feet"),
+  ].map(((first, second)) => {
+    parse("1 {before}{first}{after} = 1 x | A\n1 {before}{second}{after} = 1 x | B")
+      .likely_plurals()
+  })
+
+  expect pairs_in == [[(0, 2)], [], [], []]
+}
+
+test "the notes are the plain reader's, in its order, whatever the names' length and spelling" {
+  families = [
+    "box boxe boxes Boxs",
+    "y ie ies IES s es",
+    "day day's days days' day’s DAYS\u{2bc} day'",
+    "s' \u{2bc}s \u{2bc} s",
+    "écu ÉCUS ma\u{df} mas keg \u{212a}eg\u{17f}",
+  ].map(family => family.words().list())
+  var rng = random.new(each(u64(1), 2, 3, 4)), note_count = 0
+  for _ in 0..150 {
+    slots = List.filled_by(1 + rng.below(3), _ => families[rng.below(families.size)])
+    start = "as ".repeat(rng.below(2) * rng.below(120))
+    names = List.filled_by(30, _ => {
+      words = slots.filter_map(family => if rng.below(9) > 0 { rng.choice(family) } else { none })
+      start + (if words.is_empty() { "x" } else { words.join(random_gap(edit rng)) })
+    })
+
+    text = names.chunks(2).map(pair => "1 {pair[0]} = 1 {pair[1]} | Ann\n").join("")
+    expected = plain.parse(text).likely_plurals()
+    input = source.of_bytes(copy text.bytes, [50, 100_000][rng.below(2)])
+    purpose = if rng.below(2) == 0 { Purpose.checking } else { :relating(names[0]) }
+    expect read(input, purpose).likely_plurals() == expected
+    note_count += expected.size
+  }
+
+  expect note_count > 500
+}
+
 fn expect_as_plain(text: [u8], piece_size: Size) {
   input = source.of_bytes(copy text, piece_size)
   expected = plain.parse(text) catch bad {

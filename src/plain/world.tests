@@ -87,9 +87,13 @@ pub fn World.group_leaders(self) -> List<Size> {
 pub fn World.likely_plurals(self) -> List<(Measure, Measure)> {
   var pairs = List<(Measure, Measure)>()
   for key, plural in @measure_by_key {
-    for (plural_ending, ending) in [("s", ""), ("es", ""), ("ies", "y")] {
-      stem = key.strip_suffix(plural_ending) else continue
-      if @measure_by_key.get(stem + ending) is some(singular) { pairs.push((singular, plural)) }
+    words = key.words().list()
+    for at, word in words {
+      for (plural_ending, ending) in [("s", ""), ("es", ""), ("ies", "y"), ("s'", "'s")] {
+        var changed: List<Text> = words.map(each => "{each}")
+        changed[at] = (word.strip_suffix(plural_ending) else continue) + ending
+        if @measure_by_key.get(changed.join(" ")) is some(singular) { pairs.push((singular, plural)) }
+      }
     }
   }
 
