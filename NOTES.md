@@ -11,8 +11,6 @@
 - **Should names that only look alike be one measure?** Here they're two, and get no note, so a
   conflict between them is missed: `m2` and `m²`, `mile` with a Cyrillic `і`, an ʻokina in place of an
   apostrophe, or the Turkish `ılık` and `Ilık`. Joining them could accuse an author who meant two.
-- **Should a name that hides a plural get a note?** Here only a name's last word is tried as a plural,
-  so `barrel of ale` and `barrels of ale` are two measures with no note. That can hide a conflict.
 - **How large can a world be?** README.md lists four shapes that take quadratic time. Each needs tens
   of thousands of slips, steps or digits before that shows, so here they're left as they are.
 
@@ -39,8 +37,8 @@
   printed as it was first spelled.
 - A word that begins with `to` and a digit is refused whatever the digit's script, as in `to４`.
 - The fraction in a mixed number is below 1. There are no signs, exponents or thousands separators.
-- Two names that differ by a regular English plural ending on their last word get a note, until a
-  statement compares them directly. A note doesn't change the exit code.
+- Notes on plurals come last, in the order that the plurals are first named. Those for one plural go by
+  its words, from the left. A note doesn't change the exit code.
 - Contradictions are in the order of their earliest lines, and each is read from that line. A loop
   needn't be the shortest there is. `range` prints only the first that it meets.
 - The groups of measures are listed only if there are several.

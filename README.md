@@ -17,8 +17,11 @@ that begin with `#`.
 - Each side has an amount and a measure. An amount is a number, or `LOW to HIGH`, ends included.
 - A number is above zero, of any length, and written as `3`, `2.75`, `7/2` or `3 1/2`. It's exact, so
   `0.333` conflicts with `1/3`. Where an author meant "about", enter a range.
-- A measure is one or more words, in any case. Keep to the singular, as `mile` and `miles` are two
-  measures.
+- A measure is one or more words, in any case. Spaces separate words, and hyphens don't.
+- Keep to the singular, as `mile` and `miles` are two measures. Two names that are alike but for a
+  regular plural ending on just one word get a note, until a statement compares them directly. The
+  endings are `s`, `es`, `ies` for `y`, and `s'` for `'s`, as in `barrels of ale` and `days' ride`. An
+  irregular plural, such as `feet`, gets no note.
 - A name can't have the word `and`, `or` or `to`, or one that begins with `to` and a digit. So
   `3 and a half mile` and `3 to4 mile` are refused, while `dawn-to-dusk ride` is a name. Any other word
   after an amount, as in `2 hundred rod`, is part of the name.

@@ -34,6 +34,7 @@ pub type Names {
   entries: List<u8> = [],
   entry_count: Size = 0,
   first_spellings: List<Place> = [],
+  keys: List<Place> = [],  // for each measure
 }
 
 pub fn Names.new() -> Names { Names {} }
@@ -175,31 +176,23 @@ fn Names.add(edit self, name: [u8], hash: u64, key: [u8]) -> Measure {
       return measure
     }
 
-    _ = @enter(key, hash_of(key), next)
+    @keys.push(@enter(key, hash_of(key), next))
   }
 
-  @first_spellings.push(@enter(name, hash, next))
+  place = @enter(name, hash, next)
+  @first_spellings.push(place)
+  if key.is_empty() { @keys.push(place) }
   next
 }
 
-// Pairs such as "mile" and "miles", in the order of the plurals.
-pub fn Names.plural_pairs(self) -> List<(Measure, Measure)> {
-  var pairs = List<(Measure, Measure)>(), singular = List<u8>()
-  for plural, place in @first_spellings {
-    name = @text_at(place)
-    last = name[name.size - 1]
-    if last < 0x80 and last.lower_ascii() != 's' { continue }
+// A measure's key without its mark, though ASCII letters may be in either case.
+pub fn Names.key(self, measure: Measure) -> [u8] {
+  key = @text_at(@keys[measure])
+  key.strip_prefix(key_mark) else key
+}
 
-    key = if is_simple(name) { name.lower_ascii() } else { key_of(name.utf8_lossy()).into_bytes() }
-    for (plural_ending, ending) in [("s", ""), ("es", ""), ("ies", "y")] {
-      singular.clear()
-      singular.extend(key.strip_suffix(plural_ending) else continue)
-      singular.extend(ending)
-      if @look_up(singular) is some(measure) { pairs.push((measure, Measure(plural))) }
-    }
-  }
-
-  pairs
+pub fn Names.find_key(self, key: [u8]) -> Measure? {
+  if is_simple(key) { @look_up(key) } else { @look_up(concat([key_mark, key])) }
 }
 
 fn key_of(name: Str) -> Text {
@@ -303,6 +296,9 @@ inline fn hash_of(text: [u8]) -> u64 {
 
   mix(text.load_le64(0), text.load_le64(last), hash)
 }
+
+// A hash of a word and its position in a name.
+pub fn hash_of_word(word: [u8], position: Size) -> u64 { mix(0, 0, hash_of(word) +% u64(position)) }
 
 inline fn mix(first: u64, second: u64, hash: u64) -> u64 {
   a = without_case(first) ^ 0xa076_1d64_78bd_642f

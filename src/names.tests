@@ -1,4 +1,5 @@
 import ./plain/world
+import ./plurals
 
 fn Names.intern(edit self, name: Str) -> Measure {
   var strangers = Strangers.new()
@@ -55,7 +56,7 @@ test "spellings are told apart, found and paired just as the plain reader does" 
   }
 
   expect List.filled_by(names.count(), measure => names.spelling(Measure(measure))) == plain.names
-  expect names.plural_pairs() == plain.likely_plurals()
+  expect plurals.find_pairs(names) == plain.likely_plurals()
   for name in turned + ["", " Ell ", "=écu", "ecu", "sea\u{0}mile"] {
     expect names.find(name) == plain.find(name)
   }

@@ -5,6 +5,7 @@ import ./groups { Groups }
 import ./ledger { Ledger }
 import ./names { Names }
 import ./piece
+import ./plurals
 import ./reader { Landmarks, Reader }
 import ./sizes { Sizes }
 import ./source { Source }
@@ -42,8 +43,10 @@ pub fn read(take input: Source, purpose: Purpose) -> World {
   var found = Reader { is_keeping: purpose != :checking, focus }
   found.read_all(input)
   doubts = found.take_doubts()
-  (plural_pairs, linked) =
-    parallel.both_complete(() => found.names.plural_pairs(), () => groups.find(found.sizes, doubts))
+  (plural_pairs, linked) = parallel.both_complete(
+    () => plurals.find_pairs(found.names),
+    () => groups.find(found.sizes, doubts),
+  )
 
   clearance = agreement.clear(found.sizes, linked, doubts, found.statement_count)
   is_settled = purpose == :checking and clearance.suspects.is_empty() and plural_pairs.is_empty()

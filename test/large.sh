@@ -74,6 +74,18 @@ spell_with() {
 spell_with 一 丠
 spell_with a A
 
+# Two names of a million words that could each be a plural, and one is. They take under a second, or
+# hours if the whole name is looked up for each word.
+awk 'BEGIN {
+  for (line = 0; line < 2; line++) {
+    printf "1"
+    for (i = 0; i < 1000000; i++) printf (line && i == 500000 ? " ell" : " ells")
+    print " = 1 rod | Ann"
+  }
+}' > wordy
+timeout 30 "$PROGRAM" check wordy > out || { echo "long names: exit code $?"; exit 1; }
+[ "$(grep -c '^Note: ' out)" = 1 ]
+
 # A loop of 4,000 ranges that are one part in 10^30 wide, which just fails to close.
 awk 'BEGIN {
   for (i = 1; i < 4000; i++) printf "1 m%d = 1 to 1.%030d m%d | Ann\n", i, 1, i + 1

@@ -92,7 +92,9 @@ pub fn World.likely_plurals(self) -> List<(Measure, Measure)> {
       for (plural_ending, ending) in [("s", ""), ("es", ""), ("ies", "y"), ("s'", "'s")] {
         var changed: List<Text> = words.map(each => "{each}")
         changed[at] = (word.strip_suffix(plural_ending) else continue) + ending
-        if @measure_by_key.get(changed.join(" ")) is some(singular) { pairs.push((singular, plural)) }
+        if @measure_by_key.get(changed.join(" ")) is some(singular) {
+          pairs.push((singular, plural))
+        }
       }
     }
   }
