@@ -95,7 +95,6 @@ pub simd fn Names.look_up_all(
     found[at] = known else unnumbered
     if known is not none { continue }
 
-    if statement.has_word_of_amount(name) { return none }
     key = if is_surely_simple(text, mentions[at]) { "" } else { try key_if_valid(name) }
     strangers.text.extend(name)
     strangers.text.extend(key)
@@ -157,12 +156,25 @@ inline fn is_surely_simple(text: [u8], name: Span) -> Bool {
   others =
     all & masks.bitmask_x32(k => (block[k] -% '0' < 10) | (block[k] == '\'') | (block[k] == '-'))
   word_starts = (spaces << 1) | 1
-  letters | spaces | others == all and word_starts & ~letters == 0
+  letters | spaces | others == all and word_starts & (~letters | may_begin_amount(block)) == 0
+}
+
+// The places in a block that have the first two letters of "and", "or" or "to".
+inline fn may_begin_amount(block: [u8]) -> u64 {
+  pair_mask(block, 'a', 'n') | pair_mask(block, 'o', 'r') | pair_mask(block, 't', 'o')
+}
+
+inline fn pair_mask(block: [u8], first: u8, second: u8) -> u64 {
+  masks.bitmask_x32(k => block[k] | 0x20 == first)
+    & (masks.bitmask_x32(k => block[k] | 0x20 == second) >> 1)
 }
 
 // The key is empty for a simple name.
 fn key_if_valid(name: [u8]) -> Text? {
-  if is_simple(name) { return "" }
+  if is_simple(name) {
+    return if statement.has_word_of_amount(name) { none } else { "" }
+  }
+
   spelling = try name.utf8()
   if statement.is_name(spelling) { key_of(spelling) } else { none }
 }

@@ -1,4 +1,5 @@
 // Finds the names that are alike but for a regular plural ending on one word.
+import parallel
 import ./names { Names, hash_of_word }
 import ./statement { Measure }
 
@@ -10,16 +11,27 @@ const most_bytes_added = 2
 // singular is only looked up if some key has its fingerprint.
 const long_key = 64
 
+// Each core tries this many names at a time.
+const batch_size = 4096
+
 // Pairs such as "barrel of ale" and "barrels of ale", in the order of the plurals.
 pub fn find_pairs(known: Names) -> List<(Measure, Measure)> {
-  var fingerprints = Set<u64>(), pairs = List<(Measure, Measure)>()
+  var fingerprints = Set<u64>()
   for measure in 0..known.count() {
     key = known.key(Measure(measure))
     if key.size >= long_key - most_bytes_added { fingerprints.add(fingerprint_of(key)) }
   }
 
-  for measure in 0..known.count() { add_pairs(edit pairs, known, Measure(measure), fingerprints) }
-  pairs
+  batches = parallel.filled_by(known.count().ceil_div(batch_size), batch => {
+    var pairs = List<(Measure, Measure)>()
+    for measure in batch * batch_size..min((batch + 1) * batch_size, known.count()) {
+      add_pairs(edit pairs, known, Measure(measure), fingerprints)
+    }
+
+    pairs
+  })
+
+  batches.join([])
 }
 
 fn add_pairs(

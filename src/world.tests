@@ -241,6 +241,12 @@ test "the notes are the plain reader's, in its order, whatever the names' length
   expect note_count > 500
 }
 
+test "no note is lost or out of order among many names" {
+  text = List.filled_by(5000, at => "1 ells of m{at} = 1 ell of m{4999 - at} | Ann\n").join("")
+  notes = parse(text).likely_plurals()
+  expect notes.size == 5000 and notes == plain.parse(text).likely_plurals()
+}
+
 fn expect_as_plain(text: [u8], piece_size: Size) {
   input = source.of_bytes(copy text, piece_size)
   expected = plain.parse(text) catch bad {
