@@ -1,18 +1,7 @@
 # Notes
 
 ## Open questions about the spec
-- **Can a range be open?** Here a range has two ends, both above zero and both included. "More than
-  three miles" can't be entered without choosing an upper end.
-- **Is every impossible loop wanted?** One slip can spoil exponentially many. Here the loops that are
-  printed share no statement, so each needs a mend of its own, and the statements outside them agree.
-- **What's the range between measures whose statements conflict?** A contradiction implies anything,
-  so here none is given if one is linked to both measures by any chain. It's printed instead.
-- **Is a measure that no statement names "unrelated"?** Here it's an error, as it's likely a typo.
-- **Should names that only look alike be one measure?** Here they're two, and get no note, so a
-  conflict between them is missed: `m2` and `m²`, `mile` with a Cyrillic `і`, an ʻokina in place of an
-  apostrophe, or the Turkish `ılık` and `Ilık`. Joining them could accuse an author who meant two.
-- **How large can a world be?** README.md lists four shapes that take quadratic time. Each needs tens
-  of thousands of slips, steps or digits before that shows, so here they're left as they are.
+None.
 
 ## Rules that must always hold
 1. No author is accused wrongly: a contradiction comes with a loop of statements whose exact product
@@ -29,13 +18,17 @@
   and spaces of any kind aren't one.
 - A file of over 128 KB gets no verdict if it's edited in place during the run, since its passages
   are read again to be quoted.
-- The output doesn't depend on the number of cores.
+- Any valid loops and chains will do, and they needn't be those of src/plain/. But the output is the
+  same on every run, and on any number of cores.
+- A range has two ends, so "more than three miles" can't be entered without choosing an upper one.
+- `range` gives no range if a contradiction is linked to both measures by any chain, and prints that
+  instead. A measure that no statement names is an error, and isn't called unrelated.
 - A file is UTF-8, and its lines end with LF or CR LF. Any other line break inside a line is refused:
   a lone CR, a vertical tab, a form feed or one of Unicode's.
 - Each word of a name begins with a letter, and may go on with letters, digits, hyphens and
   apostrophes. Spacing and the form of an accent or apostrophe (', ’ or ʼ) don't matter. A name is
   printed as it was first spelled.
-- A word that begins with `to` and a digit is refused whatever the digit's script, as in `to４`.
+- A name with `to` and a digit at the start of a word is refused in any script, as in `to４`.
 - The fraction in a mixed number is below 1. There are no signs, exponents or thousands separators.
 - Notes on plurals come last, in the order that the plurals are first named. Those for one plural go by
   its words, from the left. A note doesn't change the exit code.

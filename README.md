@@ -18,10 +18,11 @@ that begin with `#`.
 - A number is above zero, of any length, and written as `3`, `2.75`, `7/2` or `3 1/2`. It's exact, so
   `0.333` conflicts with `1/3`. Where an author meant "about", enter a range.
 - A measure is one or more words, in any case. Spaces separate words, and hyphens don't.
+  Names that only look alike, such as `m2` and `m²`, are two measures, and get no note.
 - Keep to the singular, as `mile` and `miles` are two measures. Two names that are alike but for a
   regular plural ending on just one word get a note, until a statement compares them directly. The
   endings are `s`, `es`, `ies` for `y`, and `s'` for `'s`, as in `barrels of ale` and `days' ride`. An
-  irregular plural, such as `feet`, gets no note.
+  irregular plural, such as `feet`, gets no note, and nor does `ladies'` for `lady's`.
 - A name can't have the word `and`, `or` or `to`, or one that begins with `to` and a digit. So
   `3 and a half mile` and `3 to4 mile` are refused, while `dawn-to-dusk ride` is a name. Any other word
   after an amount, as in `2 hundred rod`, is part of the name.
@@ -111,7 +112,7 @@ busiest code, renew the build's profile as bench/train.sh says. Two things cost 
 - Where few statements are exact, checking a solution can take half of the run.
 - Standard input and pipes are held in memory. A large file isn't, and parts of it are read again.
 
-Four can take quadratic time, or somewhat worse:
+Four can take quadratic time, or somewhat worse, though only far beyond the size of an editor's world:
 - Each contradiction can take another pass over the statements linked to it, on one core. 10,000 in a
   million statements take 20 s, and 20,000 that are all about one measure take 3 s.
 - A tie between long chains, or a close call within about one part in 10^77, multiplies them in full.

@@ -47,7 +47,7 @@ test "no form of an apostrophe makes a new measure" {
 test "no letter's other case or other form makes a new measure" {
   for code in 0..0x2_0000 {
     letter = Char.of(u32(code)) else continue
-    if letter == 'ı' { continue }  // Its capital is also that of "i". NOTES.md asks about that.
+    if letter == 'ı' { continue }  // Its capital is also that of "i", which is another letter.
 
     own = "{letter}"
     forms = [own, unicode.lower(own), unicode.upper(own), unicode.nfd(own)]
