@@ -12,6 +12,10 @@ None.
 5. A statement means just what was typed: no number is rounded, and no line is silently skipped.
 6. A line is accepted or refused alike wherever it stands, in a file of any size, and however it's
    spaced.
+7. The statements that are kept in settling can all be true at once. One is set aside only by an exact
+   loop of itself and kept statements that come before it in the order of trust.
+8. If any or all of the set-aside lines are rewritten as advised, those and the kept ones have no
+   contradiction.
 
 ## Other rules
 - Every bad line is reported, and a file that has one gets no verdict. A statement needs a source,
@@ -21,8 +25,9 @@ None.
 - Any valid loops and chains will do, and they needn't be those of src/plain/. But the output is the
   same on every run, and on any number of cores.
 - A range has two ends, so "more than three miles" can't be entered without choosing an upper one.
-- `range` gives no range if a contradiction is linked to both measures by any chain, and prints that
-  instead. A measure that no statement names is an error, and isn't called unrelated.
+- Unless it's settled, `range` gives no range if a contradiction is linked to both measures by any
+  chain, and prints that instead. A measure that no statement names is an error, and isn't called
+  unrelated.
 - A file is UTF-8, and its lines end with LF or CR LF. Any other line break inside a line is refused:
   a lone CR, a vertical tab, a form feed or one of Unicode's.
 - Each word of a name begins with a letter, and may go on with letters, digits, hyphens and
@@ -38,3 +43,11 @@ None.
 - Fractions are printed in lowest terms. A range with a fraction also gets six rounded digits, marked
   "about", unless it's beyond a float's reach.
 - In a printed passage, runs of spaces are closed up and control characters are replaced.
+- A source is all that follows a line's first `|`. In it and in a SOURCE, a run of spaces of any kind
+  is one space, and those at the ends don't count. So `ch.2` isn't `ch. 2`.
+- In matching a source, letters and decimal digits are those of any script, and an accent or other
+  mark is part of its letter. So `Rene` doesn't match `René`, however that's typed.
+- A SOURCE isn't an error just because its statements all have a better rank. Only the first bad SOURCE
+  is reported, and only if the file has no bad line and both measures are known.
+- A left amount with equal ends, such as `2 to 2`, is a single value, so the advice keeps it as `2`.
+- Counts have commas, as in `Kept 19,980 of 20,000 statements.` Line numbers and amounts don't.
