@@ -9,6 +9,10 @@ pub data Step { statement: u32, is_forward: Bool }
 
 pub fn Step.reversed(self) -> Step { Step { statement: @statement, is_forward: not @is_forward } }
 
+pub fn both_steps(statement: u32) -> [Step; 2] {
+  [Step { statement, is_forward: true }, Step { statement, is_forward: false }]
+}
+
 // The same use of a statement that's now at another position.
 pub fn Step.using(self, position: u32) -> Step {
   Step { statement: position, is_forward: @is_forward }

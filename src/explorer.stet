@@ -37,7 +37,7 @@ pub fn Explorer.new(links: Network) -> Explorer {
 //
 // If the statements are known to agree, it can stop sooner: once the chain to `goal` has the ratio
 // of the sizes. Exact statements imply that ratio, so no part of the chain could be bettered.
-pub simd fn Explorer.explore(
+pub fn Explorer.explore(
   edit self,
   facts: Facts,
   links: Network,
@@ -45,6 +45,26 @@ pub simd fn Explorer.explore(
   goal: Node = regions.nowhere,
 ) {
   @chains.add_root(root)
+  @grow(facts, links, goal)
+}
+
+// Whether a step that's new to the network would better a chain of the latest tree, which has to be
+// fully grown.
+pub fn Explorer.is_gain(edit self, facts: Facts, links: Network, step: Step) -> Bool {
+  start = facts.start(step)
+  (stem, link) = (@chains.stem(start), links.find(start, step))
+  @judge(facts, links, stem, link, links.edge(facts, link)) == :better
+}
+
+// Grows that tree again with such a step. If it fails with an impossible loop, the tree is spoiled.
+pub fn Explorer.take_gain(edit self, facts: Facts, links: Network, step: Step) {
+  start = facts.start(step)
+  (stem, link) = (@chains.stem(start), links.find(start, step))
+  @improve(facts, links, stem, link, links.edge(facts, link))
+  @grow(facts, links, regions.nowhere)
+}
+
+simd fn Explorer.grow(edit self, facts: Facts, links: Network, goal: Node) {
   while not @chains.is_anchored_at_root(goal) and @next_turn(links) is some(node) {
     @chains.set_tried(node, true)
     if @chains.is_attached(node) { @try_edges(facts, links, node) }

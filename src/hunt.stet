@@ -90,7 +90,7 @@ fn Hunt.grow_tree(edit self, facts: Facts) -> Size {
     for step in impossible.steps { @links.set_aside(facts, step.statement) }
 
     // Starting again from the loop spares crossing the part that had none.
-    @next_root = facts.node_of[facts.statements.start(impossible.steps[0])]
+    @next_root = facts.start(impossible.steps[0])
     @loops.push(impossible.steps)
     return reached
   }

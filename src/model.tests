@@ -62,6 +62,17 @@ fn tighten(edit most: Map<(Int, Int), Fraction>, pair: (Int, Int), offer: Fracti
   most[pair] = offer
 }
 
+// Goes down the order, and keeps each statement that can be true along with those kept so far.
+// Returns the positions of those, in that order.
+pub fn kept(all_said: [Said], order: [Int]) -> List<Int> {
+  var chosen = List<Int>()
+  for at in order {
+    if upper_bounds((chosen + [at]).map(each => all_said[each])) is not none { chosen.push(at) }
+  }
+
+  chosen
+}
+
 pub fn linked_to(all_said: [Said], start: Int) -> Set<Int> {
   var group = Set.of([start])
   for _ in 0..max_measures {

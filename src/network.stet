@@ -43,6 +43,8 @@ inline fn Edge.pack(self) -> Packed {
 // The statements, and each measure's node in its region.
 pub data Facts { statements: read Ledger, node_of: [Node] }
 
+pub fn Facts.start(self, step: Step) -> Node { @node_of[@statements.start(step)] }
+
 // A statement's row, with nodes in place of its measures.
 inline fn Facts.localized(self, row: Row) -> Row {
   Row { ..row, left: @node_of[row.left], right: @node_of[row.right] }
@@ -288,9 +290,14 @@ pub fn Network.find(self, start: Node, step: Step) -> Link {
 
 // Leaves a statement out of later searches.
 pub fn Network.set_aside(edit self, facts: Facts, statement: u32) {
-  for is_forward in [false, true] {
-    step = Step { statement, is_forward }
-    link = @find(facts.node_of[facts.statements.start(step)], step)
-    @edges[link] = Edge { end: regions.nowhere, log: 0, traits: 0 }.pack()
+  for step in evidence.both_steps(statement) {
+    @edges[@find(facts.start(step), step)] = Edge { end: regions.nowhere, log: 0, traits: 0 }.pack()
+  }
+}
+
+// Undoes `set_aside`.
+pub fn Network.restore(edit self, facts: Facts, statement: u32) {
+  for step in evidence.both_steps(statement) {
+    @edges[@find(facts.start(step), step)] = facts.edges(@sizes, step).0.pack()
   }
 }

@@ -1,0 +1,52 @@
+// Settles which statements stand. Going down an order, each is kept if it and all those kept so far
+// can be true at once, and is otherwise set aside.
+import parallel
+import ./finding { Finding }
+import ./ledger { Ledger }
+import ./solution { Scope }
+import ./triage { Proposal, Rejection }
+import ./world { World }
+
+// A statement that's set aside, and the loop that it closes.
+pub data Exclusion { index: u32, found: Finding }
+
+// The exclusions are in the order of their lines, and `left_out` has their indexes.
+pub data Canon { exclusions: List<Exclusion>, left_out: Set<u32> }
+
+// `ranks` has a rank for each statement. A lower one comes first, and then an earlier line.
+pub fn settle(measures: World, ranks: [Size]) -> Canon {
+  var order = List.filled_by(ranks.size, index => u32(index))
+  order.sort_by_int(index => ranks[index])
+  Proposal { rejections, solution: proposed } = triage.propose(measures, order)
+
+  sorted = rejections.sorted_by(rejection => rejection.index)
+  left_out = Set.of(sorted.map(rejection => rejection.index))
+  scope = Scope { groups: :all_but(Set()), left_out }
+  if not proposed.satisfies(measures.statements, measures.groups, scope) {
+    panic("the kept statements have a solution")
+  }
+
+  statements = measures.statements
+  exclusions = parallel.map(sorted, rejection => confirm(statements, ranks, left_out, rejection))
+  Canon { exclusions, left_out }
+}
+
+fn confirm(
+  statements: Ledger,
+  ranks: [Size],
+  left_out: Set<u32>,
+  rejection: Rejection,
+) -> Exclusion {
+  found = finding.of_loop(statements, rejection.steps)
+  if not is_fair(rejection.index, found.indexes, ranks, left_out) {
+    panic("the rest of a statement's loop was kept before it")
+  }
+
+  Exclusion { index: rejection.index, found }
+}
+
+fn is_fair(index: u32, in_loop: [u32], ranks: [Size], left_out: Set<u32>) -> Bool {
+  in_loop.has(index) and in_loop.all(other => {
+    other == index or (not left_out.has(other) and (ranks[other], other) < (ranks[index], index))
+  })
+}
