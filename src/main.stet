@@ -3,6 +3,7 @@ import cli
 import cores
 import io
 import system
+import ./canon
 import ./report
 import ./search
 import ./source
@@ -18,6 +19,7 @@ import ./reader
 type Command =
   | check(file: cli.FileOrDash)                        // print the passages that conflict
   | range(file: cli.FileOrDash, from: Text, to: Text)  // print how many TO there are in one FROM
+  | settle(file: cli.FileOrDash)                       // print which statements to set aside
 
 Command is cli.Cli
 
@@ -46,10 +48,19 @@ fn range(measures: World, from: Str, to: Str) -> Answer {
   }
 }
 
+fn settle(measures: World) -> Answer {
+  settled = canon.settle(measures, List.filled(measures.statement_count, 0))
+  Answer {
+    parts: report.of_settle(measures, settled),
+    has_contradiction: not settled.exclusions.is_empty(),
+  }
+}
+
 fn run(command: Command) -> Answer {
   match command {
     :check(file) => check(read_world(file, :checking))
     :range(file, from, to) => range(read_world(file, :relating(from)), from, to)
+    :settle(file) => settle(read_world(file, :settling))
   }
 }
 

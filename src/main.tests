@@ -229,6 +229,7 @@ fn expect_refused(input: Str, line_number: Int, message: Str) {
   with_tool(() => {
     expect run_command("check -", input: input) == refusal
     expect run_command("range - crown shilling", input: input) == refusal
+    expect run_command("settle -", input: input) == refusal
   })
 }
 
@@ -308,5 +309,42 @@ test "a reader that goes away ends the tool with 141" with scenarios {
     process = start_command("check saltmarch")
     process.close_output()
     expect process.wait_for_exit(1m) == 141
+  })
+}
+
+const coins = """
+  1 crown = 6 shilling | Anna, The Courier, ch. 7
+  1 shilling = 12 penny | Bo, Harrow Fair, p. 8
+  2 crown = 120 penny | ANN, The Salt Road, ch. 3
+  1 penny = 4 farthing | Bo, Harrow Fair, p. 9
+
+  """
+
+const coins_loop = """
+    line 1: 1 crown = 6 shilling | Anna, The Courier, ch. 7
+      so 1 crown is exactly 6 shilling
+    line 2: 1 shilling = 12 penny | Bo, Harrow Fair, p. 8
+      so 1 shilling is exactly 12 penny
+    line 3: 2 crown = 120 penny | ANN, The Salt Road, ch. 3
+      so 1 penny is exactly 1/60 crown
+    Together, 1 crown is exactly 6 × 12 × 1/60 = 6/5 crown.
+    That's impossible.
+  """
+
+test "settle sets aside the last line of a loop" with scenarios {
+  stdout = "Set aside line 3:\n{coins_loop}\n\nKept 3 of 4 statements.\n"
+  with_tool(() => {
+    expect run_command("settle -", input: coins) == CommandResult { exit_code: 1, stdout }
+  })
+}
+
+test "settle gives just the count if all agree, and lists no groups" with scenarios {
+  (input, count) = each(
+    ("", "0 of 0 statements"),
+    ("1 a = 2 b | Ann", "1 of 1 statement"),
+    ("1 a = 2 b | Ann\n1 c = 2 d | Bo\n".repeat(500), "1,000 of 1,000 statements"),
+  )
+  with_tool(() => {
+    expect run_command("settle -", input: input) == CommandResult { stdout: "Kept {count}.\n" }
   })
 }

@@ -2,6 +2,7 @@
 import parallel
 import printf
 import ./argument { Premise, Reading, Sentence }
+import ./canon { Canon }
 import ./finding { Finding }
 import ./names { Names }
 import ./ratio { Ratio }
@@ -12,6 +13,10 @@ import ./world { Passage, World }
 // The authors' own words.
 data Quotes { names: read Names, passages: Map<u32, Passage> }
 
+fn Quotes.passage(self, index: u32) -> read Passage {
+  @passages.get(index) else panic("each passage was read")
+}
+
 // Each core words this many contradictions at a time.
 const batch_size = 128
 
@@ -19,14 +24,9 @@ const batch_size = 128
 pub fn of_check(measures: World, contradictions: [Finding]) -> List<Text> {
   passages = measures.passages(contradictions.flat_map(found => found.indexes))
   quotes = Quotes { names: measures.names, passages }
-  var parts = parallel.filled_by(contradictions.size.ceil_div(batch_size), batch => {
-    var text = ""
-    for at, found in contradictions.chunk_up_to(batch, batch_size) {
-      text.add("Contradiction {batch * batch_size + at + 1}:\n")
-      add_contradiction(edit text, quotes, found)
-    }
-
-    text
+  var parts = in_blocks(contradictions.size, (at, edit text) => {
+    text.add("Contradiction {at + 1}:\n")
+    add_contradiction(edit text, quotes, contradictions[at])
   })
 
   var out = ""
@@ -41,6 +41,36 @@ pub fn of_check(measures: World, contradictions: [Finding]) -> List<Text> {
   parts.append(list_groups(measures))
   parts.push(out)
   parts
+}
+
+pub fn of_settle(measures: World, settled: Canon) -> List<Text> {
+  exclusions = settled.exclusions
+  passages = measures.passages(exclusions.flat_map(each => each.found.indexes))
+  quotes = Quotes { names: measures.names, passages }
+  var parts = in_blocks(exclusions.size, (at, edit text) => {
+    text.add("Set aside line {quotes.passage(exclusions[at].index).line_number}:\n")
+    add_contradiction(edit text, quotes, exclusions[at].found)
+  })
+
+  count = measures.statement_count
+  kept = count - exclusions.size
+  var out = "Kept {kept.with_commas()} of {count.with_noun("statement", "statements")}.\n"
+  add_plural_notes(edit out, measures)
+  parts.push(out)
+  parts
+}
+
+// Each block is followed by a blank line.
+fn in_blocks(count: Size, add_block: pure fn(Size, edit Text)) -> List<Text> {
+  parallel.filled_by(count.ceil_div(batch_size), batch => {
+    var text = ""
+    for at in batch * batch_size..min((batch + 1) * batch_size, count) {
+      add_block(at, edit text)
+      text.add("\n")
+    }
+
+    text
+  })
 }
 
 fn list_groups(measures: World) -> List<Text> {
@@ -87,7 +117,7 @@ pub fn of_range(measures: World, first: Measure, second: Measure, relation: Rela
     :conflicting(found) => {
       out.add("Contradiction:\n")
       add_contradiction(edit out, quotes, found)
-      out.add("There's no range between {pair} while statements linked to them conflict.\n")
+      out.add("\nThere's no range between {pair} while statements linked to them conflict.\n")
     }
     :between(there, back) => add_range(edit out, quotes, there, back)
   }
@@ -144,13 +174,13 @@ fn add_contradiction(edit out: Text, quotes: Quotes, found: Finding) {
   }
 
   add_chain(edit out, quotes, premises, conclusion)
-  out.add("  That's impossible.\n\n")
+  out.add("  That's impossible.\n")
 }
 
 // Adds each passage with what it contributes, and then their product.
 fn add_chain(edit out: Text, quotes: Quotes, premises: [Premise], conclusion: Sentence) {
   for premise in premises {
-    passage = quotes.passages.get(premise.index) else panic("each passage was read")
+    passage = quotes.passage(premise.index)
     out.add("  line {passage.line_number}: {printable(passage.text)}\n")
     out.add("    so {text_of(quotes.names, premise.sentence, working: "")}\n")
   }

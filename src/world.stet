@@ -11,7 +11,7 @@ import ./sizes { Sizes }
 import ./source { Source }
 import ./statement { Measure, Statement }
 
-pub type Purpose = checking | relating(from: Text)
+pub type Purpose = checking | relating(from: Text) | settling
 
 pub type World {
   pub readonly names: Names,
