@@ -259,3 +259,10 @@ pub fn Forest.steps_between(self, links: Network, start: Node, end: Node) -> Lis
   steps.reverse()
   steps
 }
+
+// The steps up from `start` to its fork with `end`, and down from there.
+pub fn Forest.steps_across(self, links: Network, start: Node, end: Node) -> List<Step> {
+  fork = @fork_of(start, end)
+  up = @steps_between(links, fork, start).reversed().map(step => step.reversed())
+  up + @steps_between(links, fork, end)
+}

@@ -23,8 +23,13 @@ pub data Region {
 // `node_of` means nothing for a measure that's in no region.
 pub data Regions { all: List<Region>, node_of: List<Node> }
 
-pub fn of(statements: Ledger, linked: Groups, wanted: [Group]) -> Regions {
-  count = min(wanted.size, max_regions)
+pub fn of(
+  statements: Ledger,
+  linked: Groups,
+  wanted: [Group],
+  most: Size = max_regions,
+) -> Regions {
+  count = min(wanted.size, most)
   var region_of_group = List.filled(linked.count, u8(count))
   for at, group in wanted { region_of_group[group] = u8(at % count) }
   region_of = linked.of_measure.map(group => region_of_group[group])

@@ -1,0 +1,69 @@
+// Finds the best chains of kept statements between many pairs of measures. Nothing here is trusted:
+// ceilings.stet checks what it proposes.
+//
+// Measures that exact statements link have fixed ratios, so one search does for all of them. It
+// starts from the first, which is their *head*.
+import ./evidence { Step }
+import ./explorer { Explorer }
+import ./forest { Forest }
+import ./network { Facts, Network }
+import ./regions { Node, Regions }
+import ./sketch { Sketch }
+import ./ledger { Ledger }
+import ./statement { Measure }
+import ./world { World }
+
+pub data Pair { from: Measure, to: Measure }
+
+// `exact` has a tree of exact statements for each head.
+pub type Survey { node_of: List<Node>, links: Network, exact: Forest, heads: List<Node> }
+
+// It covers the groups that may have had a conflict, of which there has to be one.
+pub fn Survey.new(measures: World, left_out: Set<u32>) -> Survey {
+  (statements, suspects) = (measures.statements, measures.clearance.suspects)
+  Regions { all, node_of } = regions.of(statements, measures.groups, suspects, most: 1)
+  facts = Facts { statements, node_of }
+  var links = Network.new(facts, measures.sizes, all[0])
+  for index in left_out { links.set_aside(facts, index) }
+
+  var exact_links = copy links
+  for page, positions in all[0].statements {
+    for at in positions {
+      index = statements.starts[page] + at
+      if not statements.statement(index).range.is_exact() { exact_links.set_aside(facts, index) }
+    }
+  }
+
+  var trees = Explorer.new(links), heads = List.filled(links.node_count(), regions.nowhere)
+  for root in regions.first_node..Node(links.node_count()) {
+    if trees.chains.is_reached(root) { continue }
+
+    trees.explore(facts, exact_links, root) catch _ { panic("the kept statements agree") }
+    for node in trees.chains.latest_tree.all() { heads[node] = root }
+  }
+
+  Survey { node_of, links, exact: trees.chains, heads }
+}
+
+// Puts together the pairs that start from measures with one head.
+pub fn Survey.batches(self, pairs: [Pair]) -> List<List<Pair>> {
+  pairs.group_by(pair => @heads[@node_of[pair.from]]).values()
+}
+
+// A chain for each pair of a batch, and sizes that are meant to put them all at their limits.
+pub fn Survey.best_chains(self, statements: Ledger, batch: [Pair]) -> (List<List<Step>>, Sketch) {
+  facts = Facts { statements, node_of: @node_of }
+  head = @heads[@node_of[batch[0].from]]
+  var tree = Explorer.new(@links)
+  tree.explore(facts, @links, head) catch _ { panic("the kept statements agree") }
+  chains = batch.map(pair => {
+    (start, end) = (@node_of[pair.from], @node_of[pair.to])
+    if @heads[end] == head {
+      @exact.steps_across(@links, start, end)
+    } else {
+      @exact.steps_across(@links, start, head) + tree.chains.steps_between(@links, head, end)
+    }
+  })
+
+  (chains, sketch.of(facts, @links, tree.chains))
+}
