@@ -3,6 +3,7 @@ import cli
 import cores
 import io
 import system
+import ./advice
 import ./canon
 import ./report
 import ./search
@@ -17,9 +18,9 @@ import ./reader
 //     1 league = 3 mile | Ann, The Salt Road, ch. 2
 //     2 barrel = 63 to 72 1/2 gallon | Bo, Harrow Fair, p. 31
 type Command =
-  | check(file: cli.FileOrDash)                        // print the passages that conflict
+  | check(file: cli.FileOrDash)  // print the passages that conflict
   | range(file: cli.FileOrDash, from: Text, to: Text)  // print how many TO there are in one FROM
-  | settle(file: cli.FileOrDash)                       // print which statements to set aside
+  | settle(file: cli.FileOrDash)  // print what to set aside, and how to mend it
 
 Command is cli.Cli
 
@@ -51,7 +52,7 @@ fn range(measures: World, from: Str, to: Str) -> Answer {
 fn settle(measures: World) -> Answer {
   settled = canon.settle(measures, List.filled(measures.statement_count, 0))
   Answer {
-    parts: report.of_settle(measures, settled),
+    parts: report.of_settle(measures, settled, advice.mend_all(measures, settled)),
     has_contradiction: not settled.exclusions.is_empty(),
   }
 }

@@ -1,13 +1,14 @@
 // Puts findings into words, with enough arithmetic for a reader to check them by hand.
 import parallel
 import printf
+import ./advice { Amounts }
 import ./argument { Premise, Reading, Sentence }
 import ./canon { Canon }
 import ./finding { Finding }
 import ./names { Names }
 import ./ratio { Ratio }
 import ./search { Relation }
-import ./statement { Measure }
+import ./statement { Measure, Statement }
 import ./world { Passage, World }
 
 // The authors' own words.
@@ -43,13 +44,16 @@ pub fn of_check(measures: World, contradictions: [Finding]) -> List<Text> {
   parts
 }
 
-pub fn of_settle(measures: World, settled: Canon) -> List<Text> {
+// `mended` has a statement for each exclusion.
+pub fn of_settle(measures: World, settled: Canon, mended: [Statement]) -> List<Text> {
   exclusions = settled.exclusions
   passages = measures.passages(exclusions.flat_map(each => each.found.indexes))
   quotes = Quotes { names: measures.names, passages }
   var parts = in_blocks(exclusions.size, (at, edit text) => {
-    text.add("Set aside line {quotes.passage(exclusions[at].index).line_number}:\n")
+    passage = quotes.passage(exclusions[at].index)
+    text.add("Set aside line {passage.line_number}:\n")
     add_contradiction(edit text, quotes, exclusions[at].found)
+    text.add("  It would fit as: {rewritten(quotes.names, passage, mended[at])}\n")
   })
 
   count = measures.statement_count
@@ -58,6 +62,12 @@ pub fn of_settle(measures: World, settled: Canon) -> List<Text> {
   add_plural_notes(edit out, measures)
   parts.push(out)
   parts
+}
+
+fn rewritten(known: Names, passage: Passage, mended: Statement) -> Text {
+  Amounts { count, low, high } = advice.amounts(mended.range, statement.left_amount(passage.text))
+  amount = if high is some(end) { "{low} to {end}" } else { low }
+  "{count} {name(known, mended.left)} = {amount} {name(known, mended.right)}"
 }
 
 // Each block is followed by a blank line.

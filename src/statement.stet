@@ -125,6 +125,11 @@ pub fn parse(line: Str) -> Parsed {
   Parsed { left, right, range: right_amount.per(left_amount) }
 }
 
+// The amount before the first name, in a line that `parse` accepts.
+pub fn left_amount(line: Str) -> Range {
+  (parse_side(line.cut('=').0) catch _ { panic("the line is a statement") }).0
+}
+
 // A source does if the next line has been run on to it.
 pub fn looks_like_statement(source: [u8]) -> Bool {
   source.cut('=').1 is some(rest) and rest.has('|')
