@@ -8,6 +8,7 @@ import ./canon
 import ./report
 import ./search
 import ./source
+import ./trust
 import ./world { World }
 import ./reader
 
@@ -20,9 +21,15 @@ import ./reader
 type Command =
   | check(file: cli.FileOrDash)  // print the passages that conflict
   | range(file: cli.FileOrDash, from: Text, to: Text)  // print how many TO there are in one FROM
-  | settle(file: cli.FileOrDash)  // print what to set aside, and how to mend it
+  | settle(file: cli.FileOrDash, SettleOptions)  // print what to set aside, and how to mend it
+
+data SettleOptions {
+  // prefer the statements whose source begins with SOURCE; repeat it to rank others next
+  trust: List<Text>,
+}
 
 Command is cli.Cli
+SettleOptions is cli.Cli { trust as "--trust SOURCE" }
 
 table Exit      | code: u8 {
   ok            | 0
@@ -49,8 +56,8 @@ fn range(measures: World, from: Str, to: Str) -> Answer {
   }
 }
 
-fn settle(measures: World) -> Answer {
-  settled = canon.settle(measures, List.filled(measures.statement_count, 0))
+fn settle(measures: World, trusted: [Text] = []) -> Answer {
+  settled = canon.settle(measures, trust.ranks(measures, trusted))
   Answer {
     parts: report.of_settle(measures, settled, advice.mend_all(measures, settled)),
     has_contradiction: not settled.exclusions.is_empty(),
@@ -61,7 +68,7 @@ fn run(command: Command) -> Answer {
   match command {
     :check(file) => check(read_world(file, :checking))
     :range(file, from, to) => range(read_world(file, :relating(from)), from, to)
-    :settle(file) => settle(read_world(file, :settling))
+    :settle(file, options) => settle(read_world(file, :settling), options.trust)
   }
 }
 
@@ -79,6 +86,7 @@ fn main() -> u8 {
     match e {
       io.Error(failure) => complain("{failure}")
       UnknownMeasure(unknown) => complain("no statement names \"{unknown.name}\"")
+      trust.UnknownSource(unknown) => complain("no source begins with \"{unknown.name}\"")
       reader.BadLines(bad) => for line in bad.lines {
         complain("line {line.line_number}: {line.problem.message}")
       }

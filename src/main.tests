@@ -1,7 +1,7 @@
 // These tests run the real main on a simulated machine.
 import random
 import tasks
-import server/scenarios { CommandResult, run_command, start_command }
+import server/scenarios { CommandResult, run_command, start_command, write_file }
 import ./model
 import ./samples
 import ./reader
@@ -341,6 +341,16 @@ test "settle sets aside the last line of a loop" with scenarios {
   })
 }
 
+test "a trusted source stands against an earlier line" with scenarios {
+  fit = "  It would fit as: 1 crown = 5 shilling"
+  stdout = "Set aside line 1:\n{coins_loop}\n{fit}\n\nKept 3 of 4 statements.\n"
+  with_tool(() => {
+    write_file("world.txt", coins)
+    expect run_command("settle world.txt --trust ann --trust Bo")
+      == CommandResult { exit_code: 1, stdout }
+  })
+}
+
 test "settle gives just the count if all agree, and lists no groups" with scenarios {
   (input, count) = each(
     ("", "0 of 0 statements"),
@@ -430,4 +440,71 @@ test "any or all of the set-aside lines can be rewritten as advised" {
 
     expect not check(samples.parse(lines.join("\n"))).has_contradiction
   }
+}
+
+test "a line about spelling outranks a trusted source, and notes come last" with scenarios {
+  input = """
+    1 league = 3 mile | Ann
+    1 league = 4 miles | Bo
+    1 miles = 1 mile | spelling
+    1 tun = 6 barrels | Bo
+    1 barrel = 36 gallon | Cy
+
+    """
+  stdout = """
+    Set aside line 1:
+      line 1: 1 league = 3 mile | Ann
+        so 1 league is exactly 3 mile
+      line 3: 1 miles = 1 mile | spelling
+        so 1 mile is exactly 1 miles
+      line 2: 1 league = 4 miles | Bo
+        so 1 miles is exactly 1/4 league
+      Together, 1 league is exactly 3 × 1 × 1/4 = 3/4 league.
+      That's impossible.
+      It would fit as: 1 league = 4 mile
+
+    Kept 4 of 5 statements.
+    Note: barrel and barrels were taken as two measures. If they're one, add: 1 barrels = 1 barrel | spelling
+
+    """
+  with_tool(() => {
+    expect run_command("settle - --trust Bo", input: input)
+      == CommandResult { exit_code: 1, stdout }
+  })
+}
+
+test "a chapter can be trusted above the rest of its author" with scenarios {
+  input = """
+    1 rod = 1/3 chain | Ann
+    1 rod = 0.333333333333333333333333333333 chain | O’Day, ch. 12
+    3 rod = 1 chain | O’Day, ch. 1, p. 4
+
+    """
+  stdout = """
+    Set aside line 2:
+      line 2: 1 rod = 0.333333333333333333333333333333 chain | O’Day, ch. 12
+        so 1 rod is exactly 333333333333333333333333333333/1000000000000000000000000000000 chain
+      line 3: 3 rod = 1 chain | O’Day, ch. 1, p. 4
+        so 1 chain is exactly 3 rod
+      Together, 1 rod is exactly 333333333333333333333333333333/1000000000000000000000000000000 × 3 = 999999999999999999999999999999/1000000000000000000000000000000 rod.
+      That's impossible.
+      It would fit as: 1 rod = 1/3 chain
+
+    Kept 2 of 3 statements.
+
+    """
+  with_tool(() => {
+    expect run_command(`settle - --trust "o'day,  ch. 1" --trust "O'Day"`, input: input)
+      == CommandResult { exit_code: 1, stdout }
+  })
+}
+
+test "a source that's blank or matches nothing is an error" with scenarios {
+  input = "1 crown = 5 shilling | Ann\n1 crown = 5 shilling | Bo, letter to An\n"
+  name = each("An", "", " ")
+  stderr = "measures: no source begins with \"{name}\"\n"
+  with_tool(() => {
+    expect run_command("settle - --trust Bo --trust '{name}'", input: input)
+      == CommandResult { exit_code: 2, stderr }
+  })
 }

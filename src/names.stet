@@ -208,9 +208,14 @@ pub fn Names.find_key(self, key: [u8]) -> Measure? {
 }
 
 fn key_of(name: Str) -> Text {
-  // Unicode counts the second of these apostrophes as a letter, so a name may have it.
-  key = unicode.name_key(name.words().list().join(" ")).replace("’", "'").replace("\u{2bc}", "'")
+  key = folded(name.words().list().join(" "))
   if is_simple(key) { key } else { key_mark + key }
+}
+
+// It's the same for any case, and any form of an accent or apostrophe.
+pub fn folded(text: Str) -> Text {
+  // Unicode counts the second of these apostrophes as a letter, so a name may have it.
+  unicode.name_key(text).replace("’", "'").replace("\u{2bc}", "'")
 }
 
 fn is_simple(name: [u8]) -> Bool {
