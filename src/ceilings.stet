@@ -45,7 +45,7 @@ fn find_batch(
   parallel.filled_by(batch.size, at => {
     Pair { from, to } = batch[at]
     chain = finding.of_chain(statements, from, to, chains[at])
-    if chain.indexes.any(index => left_out.has(index)) { panic("a chain has only kept statements") }
+    if not chain.avoids(left_out) { panic("a search takes only kept statements") }
     if not proposed.is_at_most(to, chain.bound.factor.inverse(), from) {
       panic("a solution reaches its own chains")
     }

@@ -27,6 +27,10 @@ pub spec fn Finding.is_bound(self, ledger: Ledger, start: Measure, end: Measure)
   @is_from(ledger) and @bound.start == start and @bound.end == end and @bound.is_exact(@statements)
 }
 
+pub fn Finding.avoids(self, left_out: Set<u32>) -> Bool {
+  @indexes.all(index => not left_out.has(index))
+}
+
 pub fn of_chain(ledger: Ledger, start: Measure, end: Measure, steps: [Step]) -> Finding {
   claim result.is_bound(ledger, start, end)
 

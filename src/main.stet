@@ -18,17 +18,29 @@ import ./reader
 //
 //     1 league = 3 mile | Ann, The Salt Road, ch. 2
 //     2 barrel = 63 to 72 1/2 gallon | Bo, Harrow Fair, p. 31
+//
+// To settle conflicts, statements are taken in order: those whose source is "spelling", those of
+// each --trust in turn, and then the rest by line. Each is kept if it can be true along with those
+// kept so far. `range --settled` answers from the kept ones.
 type Command =
-  | check(file: cli.FileOrDash)  // print the passages that conflict
-  | range(file: cli.FileOrDash, from: Text, to: Text)  // print how many TO there are in one FROM
-  | settle(file: cli.FileOrDash, SettleOptions)  // print what to set aside, and how to mend it
+  // print the passages that conflict
+  | check(file: cli.FileOrDash)
+  // print how many TO there are in one FROM
+  | range(file: cli.FileOrDash, from: Text, to: Text, RangeOptions)
+  // print which statements to set aside, and how each would fit
+  | settle(file: cli.FileOrDash, SettleOptions)
+
+data RangeOptions {
+  settled: Bool,      // use only the statements that settle keeps
+  trust: List<Text>,  // the same, with SOURCE trusted as in settle
+}
 
 data SettleOptions {
-  // prefer the statements whose source begins with SOURCE; repeat it to rank others next
-  trust: List<Text>,
+  trust: List<Text>,  // prefer sources that begin with SOURCE, after any earlier --trust
 }
 
 Command is cli.Cli
+RangeOptions is cli.Cli { trust as "--trust SOURCE" }
 SettleOptions is cli.Cli { trust as "--trust SOURCE" }
 
 table Exit      | code: u8 {
@@ -46,12 +58,19 @@ fn check(measures: World) -> Answer {
   Answer { parts: report.of_check(measures, found), has_contradiction: not found.is_empty() }
 }
 
-fn range(measures: World, from: Str, to: Str) -> Answer {
+// With a list of trusted sources, even an empty one, the statements are settled first.
+fn range(measures: World, from: Str, to: Str, trusted: [Text]? = none) -> Answer {
   first = measures.find(from) else fail UnknownMeasure { name: from }
   second = measures.find(to) else fail UnknownMeasure { name: to }
-  relation = search.relate(measures, first, second)
+  left_out = if trusted is some(sources) {
+    canon.settle(measures, trust.ranks(measures, sources)).left_out
+  } else {
+    Set<u32>()
+  }
+
+  relation = search.relate(measures, first, second, left_out)
   Answer {
-    parts: [report.of_range(measures, first, second, relation)],
+    parts: [report.of_range(measures, first, second, relation, left_out)],
     has_contradiction: relation is :conflicting(_),
   }
 }
@@ -67,7 +86,10 @@ fn settle(measures: World, trusted: [Text] = []) -> Answer {
 fn run(command: Command) -> Answer {
   match command {
     :check(file) => check(read_world(file, :checking))
-    :range(file, from, to) => range(read_world(file, :relating(from)), from, to)
+    :range(file, from, to, options) if options.settled or not options.trust.is_empty() => {
+      range(read_world(file, :settling), from, to, options.trust[..])
+    }
+    :range(file, from, to, _) => range(read_world(file, :relating(from)), from, to)
     :settle(file, options) => settle(read_world(file, :settling), options.trust)
   }
 }

@@ -232,6 +232,7 @@ fn expect_refused(input: Str, line_number: Int, message: Str) {
     expect run_command("check -", input: input) == refusal
     expect run_command("range - crown shilling", input: input) == refusal
     expect run_command("settle -", input: input) == refusal
+    expect run_command("range - crown shilling --settled", input: input) == refusal
   })
 }
 
@@ -501,10 +502,85 @@ test "a chapter can be trusted above the rest of its author" with scenarios {
 
 test "a source that's blank or matches nothing is an error" with scenarios {
   input = "1 crown = 5 shilling | Ann\n1 crown = 5 shilling | Bo, letter to An\n"
-  name = each("An", "", " ")
+  (command, name) = (each("settle -", "range - crown shilling"), each("An", "", " "))
   stderr = "measures: no source begins with \"{name}\"\n"
   with_tool(() => {
-    expect run_command("settle - --trust Bo --trust '{name}'", input: input)
+    expect run_command("{command} --trust Bo --trust '{name}'", input: input)
       == CommandResult { exit_code: 2, stderr }
   })
+}
+
+test "--trust settles a range, which lists the linked lines that were set aside" with scenarios {
+  input = """
+    # Coin
+    1 crown = 6 shilling | Anna, The Courier, ch. 7
+    1 shilling = 12 penny | Bo, Harrow Fair, p. 8
+    2 crown = 120 penny | ANN, The Salt Road, ch. 3
+    1 penny = 4 farthing | Bo, Harrow Fair, p. 9
+    1 penny = 5 farthing | Cy
+    # Drink
+    1 tun = 6 barrel | Bo
+    1 tun = 7 barrel | Cy
+    1 cart = 2 tuns | Cy
+
+    """
+  stdout = """
+    1 crown = 240 farthing
+
+      line 4: 2 crown = 120 penny | ANN, The Salt Road, ch. 3
+        so 1 crown is exactly 60 penny
+      line 5: 1 penny = 4 farthing | Bo, Harrow Fair, p. 9
+        so 1 penny is exactly 4 farthing
+      Together, 1 crown is exactly 60 × 4 = 240 farthing.
+    Set aside: line 2, line 6.
+    Note: tun and tuns were taken as two measures. If they're one, add: 1 tuns = 1 tun | spelling
+
+    """
+  with_tool(() => {
+    expect run_command("range - crown farthing --trust Ann --trust Bo", input: input)
+      == CommandResult { stdout }
+  })
+}
+
+test "--settled gives a range from the kept statements" with scenarios {
+  input = """
+    1 league = 3 to 4 mile | Ann
+    1 league = 5 mile | Bo
+    2 league = 5 to 7 mile | Cy
+
+    """
+  stdout = """
+    1 league = 3 to 7/2 mile (about 3 to 3.5)
+
+      line 1: 1 league = 3 to 4 mile | Ann
+        so 1 league is at least 3 mile
+
+      line 3: 2 league = 5 to 7 mile | Cy
+        so 1 league is at most 7/2 mile
+    Set aside: line 2.
+
+    """
+  with_tool(() => {
+    expect run_command("range - league mile --settled", input: input) == CommandResult { stdout }
+  })
+}
+
+test "the whole file says which measures are known, unrelated or in need of a note" with scenarios {
+  input = "2 ell = 3 ell | Ann\n1 mile = 1 miles | Bo\n1 rod = 2 rods | Cy\n1 rod = 3 rods | Di"
+  (pair, stdout) = each(
+    ("ell ell", "1 ell = 1 ell\nSet aside: line 1.\n"),
+    ("mile mile", "1 mile = 1 mile\n"),
+    ("ell rod", "ell and rod are unrelated: no chain of statements links them.\n"),
+  )
+  with_tool(() => {
+    expect run_command("range - {pair} --settled", input: input) == CommandResult { stdout }
+    expect run_command("range - ell yard --settled", input: input)
+      == CommandResult { exit_code: 2, stderr: "measures: no statement names \"yard\"\n" }
+  })
+}
+
+test "a statement that's set aside still compares a plural with its singular" {
+  text = "1 a = 1 mile | Ann\n1 a = 2 miles | Bo\n1 miles = 1 mile | Cy"
+  expect settle(samples.parse(text)).text().ends_with("Kept 2 of 3 statements.\n")
+  expect range(samples.parse(text), "a", "mile", []).text().ends_with("Set aside: line 3.\n")
 }

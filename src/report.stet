@@ -112,7 +112,13 @@ fn add_plural_notes(edit out: Text, measures: World) {
   }
 }
 
-pub fn of_range(measures: World, first: Measure, second: Measure, relation: Relation) -> Text {
+pub fn of_range(
+  measures: World,
+  first: Measure,
+  second: Measure,
+  relation: Relation,
+  left_out: Set<u32>,
+) -> Text {
   passages = measures.passages(match relation {
     :unrelated => List<u32>()
     :conflicting(found) => found.indexes
@@ -130,6 +136,13 @@ pub fn of_range(measures: World, first: Measure, second: Measure, relation: Rela
       out.add("\nThere's no range between {pair} while statements linked to them conflict.\n")
     }
     :between(there, back) => add_range(edit out, quotes, there, back)
+  }
+
+  set_aside = left_out.keys()
+    .filter(index => measures.is_linked(index, first) and measures.is_linked(index, second))
+  if not set_aside.is_empty() {
+    numbers = measures.passages(set_aside).map((_, passage) => passage.line_number).sorted()
+    out.add("Set aside: {numbers.map(number => "line {number}").join(", ")}.\n")
   }
 
   add_plural_notes(edit out, measures)

@@ -87,7 +87,13 @@ pub type Relation =
   // The tightest bound from the first measure to the second, and the tightest one back.
   | between(there: Finding, back: Finding)
 
-pub fn relate(measures: World, first: Measure, second: Measure) -> Relation {
+// Goes by all the statements but those that are left out. That mustn't break up a group.
+pub fn relate(
+  measures: World,
+  first: Measure,
+  second: Measure,
+  left_out: Set<u32> = Set(),
+) -> Relation {
   claim if result is :conflicting(found) { found.is_contradiction(measures.statements) }
   claim if result is :between(there, _) { there.is_bound(measures.statements, first, second) }
   claim if result is :between(_, back) { back.is_bound(measures.statements, second, first) }
@@ -129,17 +135,21 @@ pub fn relate(measures: World, first: Measure, second: Measure) -> Relation {
     return :unrelated
   }
 
-  (out, home) = best_chains(measures, first, second) catch impossible {
+  (out, home) = best_chains(measures, first, second, left_out) catch impossible {
     return :conflicting(finding.of_loop(measures.statements, impossible.steps))
   }
 
   there = finding.of_chain(measures.statements, first, second, out.steps)
   back = finding.of_chain(measures.statements, second, first, home.steps)
+  if not (there.avoids(left_out) and back.avoids(left_out)) {
+    panic("a search takes only kept statements")
+  }
+
   group = measures.groups.of_measure[first]
   (kept, linked, agreed) = (measures.statements, measures.groups, measures.clearance.solution)
   (highest, lowest) = parallel.both_complete(
-    () => confirm_reached(kept, linked, group, there.bound, out.solution(agreed)),
-    () => confirm_reached(kept, linked, group, back.bound, home.solution(agreed)),
+    () => confirm_reached(kept, linked, group, left_out, there.bound, out.solution(agreed)),
+    () => confirm_reached(kept, linked, group, left_out, back.bound, home.solution(agreed)),
   )
 
   prove every value: Quantity {
@@ -186,6 +196,7 @@ fn confirm_reached(
   statements: Ledger,
   linked: Groups,
   group: Group,
+  left_out: Set<u32>,
   bound: Bound,
   proposed: Solution,
 ) -> ProofOnly<List<Quantity>> {
@@ -193,7 +204,7 @@ fn confirm_reached(
   claim bound.factor.value().is_at_most(ratio_in(result, bound.start, bound.end))
 
   is_reached = proposed.is_at_most(bound.end, bound.factor.inverse(), bound.start)
-    and proposed.satisfies(statements, linked, Scope { groups: :only(Set.of([group])) })
+    and proposed.satisfies(statements, linked, Scope { groups: :only(Set.of([group])), left_out })
   if not is_reached { panic("no chain is better than the best") }
   proof_only(proposed.values())
 }
@@ -208,11 +219,20 @@ fn Best.solution(self, agreed: Solution) -> Solution {
 }
 
 // The best chain each way between two measures of one group.
-fn best_chains(measures: World, first: Measure, second: Measure) -> (Best, Best) {
+fn best_chains(
+  measures: World,
+  first: Measure,
+  second: Measure,
+  left_out: Set<u32>,
+) -> (Best, Best) {
   group = measures.groups.of_measure[first]
   Regions { all, node_of } = regions.of(measures.statements, measures.groups, [group])
   facts = Facts { statements: measures.statements, node_of }
-  links = Network.new(facts, measures.sizes, all[0])
+  var links = Network.new(facts, measures.sizes, all[0])
+  for index in left_out {
+    if measures.is_linked(index, first) { links.set_aside(facts, index) }
+  }
+
   (start, end) = (node_of[first], node_of[second])
   may_conflict = measures.clearance.suspects.has(group)
   parallel.both_complete(

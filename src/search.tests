@@ -1,4 +1,5 @@
 import big
+import ./canon
 import ./evidence { Bound }
 import ./model
 import ./plain/search as plain_search
@@ -57,6 +58,30 @@ test "every pair of measures is related as the model says" {
             most = bounds else panic("the model found a contradiction")
             expect is_equal(there, most.get((start, end)))
               and is_equal(back, most.get((end, start)))
+          }
+        }
+      }
+    }
+  }
+}
+
+test "once they're settled, each pair is related as the model says of the kept statements" {
+  first_seed = 20 * each(0..10)
+  for seed in first_seed..first_seed + 20 {
+    all_said = model.random_world(seed)
+    measures = samples.parse(model.file_of(all_said))
+    left_out = canon.settle(measures, List.filled(all_said.size, 0)).left_out
+    kept = model.kept(all_said, List.filled_by(all_said.size, at => at))
+    most = model.upper_bounds(kept.map(at => all_said[at])) else panic("those agree")
+    for start in 0..model.max_measures {
+      first = measures.find("m{start}") else continue
+      for end in 0..model.max_measures {
+        second = measures.find("m{end}") else continue
+        expect match relate(measures, first, second, left_out) {
+          :unrelated => not model.linked_to(all_said, start).has(end)
+          :conflicting(_) => false
+          :between(there, back) => {
+            is_equal(there, most.get((start, end))) and is_equal(back, most.get((end, start)))
           }
         }
       }

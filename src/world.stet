@@ -168,6 +168,11 @@ fn World.passages_in_order(self, indexes: [u32]) -> List<Passage> {
 
 pub fn World.find(self, name: Str) -> Measure? { @names.find(name) }
 
+// Whether some chain links a statement's measures to this one.
+pub fn World.is_linked(self, index: u32, measure: Measure) -> Bool {
+  @groups.are_related(@statements.row(index).left, measure)
+}
+
 // Pairs such as "mile" and "miles" that no statement compares. If they were meant as one measure,
 // the loops through it go unchecked.
 pub fn World.likely_plurals(self) -> List<(Measure, Measure)> {
