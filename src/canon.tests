@@ -57,6 +57,12 @@ test "ranges that only touch are kept, and the least gap sets one aside" {
   expect loops_in("1 a = 2 to 3 b | Ann\n1 a = 3.{"0".repeat(9000)}1 to 4 b | Bo") == [(1, [0, 1])]
 }
 
+test "many loops don't all go the long way round, once a short cut is kept" {
+  chain = List.filled_by(50, at => "1 m{at} = 1 m{at + 1} | Ann\n").join("")
+  loops = loops_in("{chain}1 m0 = 1 m50 | Bo\n{"1 m0 = 2 m49 | Cy\n".repeat(100)}")
+  expect loops.size == 100 and loops.count(((_, indexes)) => indexes.size == 3) >= 95
+}
+
 test "a loop needs its statement, and can't have one that comes later or was set aside" {
   expect is_fair(1, [0, 1], [0, 0], Set.of([1]))
   expect not is_fair(1, [0], [0, 0], Set.of([1]))

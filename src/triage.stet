@@ -68,11 +68,21 @@ fn sift(
     waiting = closers[linked.of_measure[links.measures[root]]]
     for index in waiting { links.set_aside(facts, index) }
     trees.explore(facts, links, root) catch _ { panic("only a closer makes a loop") }
+    var steps_since_growing = 0
     for index in waiting {
       links.restore(facts, index)
       admit(edit trees, facts, links, index) catch impossible {
         links.set_aside(facts, index)
+        steps_since_growing += impossible.steps.size
         rejections.push(Rejection { index, steps: impossible.steps })
+      }
+
+      // A tree keeps its chain in a tie, however many steps a later statement could save. A new
+      // tree takes those short cuts, and costs less than printing this many steps did.
+      if steps_since_growing > waiting.size {
+        trees.abandon_tree()
+        trees.explore(facts, links, root) catch _ { panic("the kept statements agree") }
+        steps_since_growing = 0
       }
     }
   }
