@@ -6,8 +6,9 @@
 import graph
 import parallel
 import ./evidence { Step }
-import ./explorer { Explorer }
+import ./explorer { Explorer, ImpossibleLoop }
 import ./groups { Groups }
+import ./logarithm
 import ./network { Facts, Network }
 import ./regions { Node, Regions }
 import ./sketch { Sketch }
@@ -95,9 +96,18 @@ fn admit(edit trees: Explorer, facts: Facts, links: Network, index: u32) {
   for step in evidence.both_steps(index) {
     if not trees.is_gain(facts, links, step) { continue }
 
+    // The tree itself shows most slips, which spares copying it to try the step.
+    way_back = trees.chains.steps_across(links, facts.start(step.reversed()), facts.start(step))
+    steps = [step] + way_back
+    if is_plainly_impossible(facts, steps) { fail ImpossibleLoop { steps } }
+
     var trial = copy trees
     trial.take_gain(facts, links, step)
     trees = trial
     return
   }
+}
+
+fn is_plainly_impossible(facts: Facts, steps: [Step]) -> Bool {
+  steps.sum(step => logarithm.of(facts.statements.factor(step)).high) < 0
 }
