@@ -18,6 +18,8 @@ from fractions import Fraction
 Said = namedtuple("Said", "left right low high text")
 SENTENCE = r"1 (\w+ ell) is (exactly|at most|at least) (?:(.*) = )?(\S+) (\w+ ell)"
 CHAIN = r"(?:  line .*\n    so .*\n)+(?:  Together, .*\n)?"
+FIT = r"  It would fit as: (\d+) (\w+ ell) = (\S+)(?: to (\S+))? (\w+ ell)\n"
+BLOCK = rf"Set aside line (\d+):\n({CHAIN})  That's impossible\.\n{FIT}\n"
 
 
 def written(rng, value):
@@ -164,8 +166,43 @@ def audit_check(statements, groups):
     return "contradictions" if loops else "agreement"
 
 
-def audit_range(statements, edges, groups, first, second):
-    code, printed = run("range", "world", first, second)
+def audit_settle(rng, statements, trusted):
+    """Returns the kept statements. A loop for each other, and their agreeing, show them right."""
+    code, printed = run("settle", "world", *(f"--trust={name}" for name in trusted))
+
+    def place(number):
+        source = statements[number].text.split("| ")[1].rstrip(".")
+        return trusted.index(source) if source in trusted else len(trusted), number
+
+    blocks = re.findall(BLOCK, printed)
+    numbers = [int(block[0]) for block in blocks]
+    kept = {number: statements[number] for number in statements.keys() - set(numbers)}
+    assert numbers == sorted(set(numbers)) and code == bool(numbers)
+    assert re.sub(BLOCK, "", printed) == f"Kept {len(kept):,} of {len(statements):,} statements.\n"
+
+    mended = []
+    for number, (_, chain, count, left, low, high, right) in zip(numbers, blocks):
+        others = audit_loop(chain, statements)
+        others.remove(number)
+        assert all(other in kept and place(other) < place(number) for other in others)
+        said = statements[number]
+        assert (count, left, right) == (said.text.split()[0], said.left, said.right) and low != high
+        assert all(str(Fraction(end)) == end for end in [low, high or low])
+        ends = [Fraction(end) / int(count) for end in [low, high or low]]
+        mended.append(Said(left, right, *ends, text=None))
+
+    edges = edges_of(kept.values())
+    for said in rng.sample(mended, min(len(mended), 5)):
+        assert said.high == upper_bounds(edges, said.left)[said.right]
+        assert 1 / said.low == upper_bounds(edges, said.right)[said.left]
+
+    edges = edges_of([*kept.values(), *mended])
+    assert all(upper_bounds(edges, min(group)) for group in groups_of(edges))
+    return kept
+
+
+def audit_range(statements, edges, groups, first, second, options=(), set_aside=()):
+    code, printed = run("range", "world", first, second, *options)
     (group,) = [group for group in groups if first in group]
     if second not in group:
         expected = f"{first} and {second} are unrelated: no chain of statements links them.\n"
@@ -181,6 +218,8 @@ def audit_range(statements, edges, groups, first, second):
     low, high = 1 / upper_bounds(edges, second)[first], most[second]
     amount = f"{low}" if low == high else f"{low} to {high}"
     assert code == 0 and printed.startswith(f"1 {first} = {amount} {second}")
+    linked = ", ".join(f"line {number}" for number, said in set_aside if said.left in group)
+    assert re.findall(r"^Set aside: (.*)\.$", printed, re.M) == ([linked] if linked else [])
     shown = [audit_chain(chain, statements)[1] for chain in chains]
     for limit, words, chain in [(low, "at least", shown[0]), (high, "at most", shown[-1])]:
         assert chain in [(first, words, limit, second), (first, "exactly", limit, second)]
@@ -201,5 +240,13 @@ for seed in range(*map(int, sys.argv[1:] or [40])):
     for _ in range(3):
         outcomes[audit_range(statements, edges, groups, *rng.sample(list(edges), 2))] += 1
 
+    trusted = [f"Ann {at}" for at in rng.sample(range(len(statements)), rng.choice([0, 1, 300]))]
+    kept = audit_settle(rng, statements, trusted)
+    outcomes["all kept" if kept == statements else "some set aside"] += 1
+    options = [f"--trust={name}" for name in trusted] or ["--settled"]
+    set_aside = [(number, said) for number, said in statements.items() if number not in kept]
+    pair = rng.sample(sorted(max(groups, key=len)), 2)
+    audit_range(kept, edges_of(kept.values()), groups, *pair, options, set_aside)
+
 print(dict(outcomes))
-assert len(outcomes) == 6, "each kind of answer was audited"
+assert len(outcomes) == 8, "each kind of answer was audited"

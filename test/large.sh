@@ -93,3 +93,32 @@ awk 'BEGIN {
 }' > hairs
 expect_contradictions 1 hairs
 sed 's/4000 to/3999 to/' hairs | "$PROGRAM" check - | grep -q '^No contradiction'
+
+# Settling 20,000 statements about 2,000 measures has to take under ten seconds. The 20 slips are
+# spread out, or first, or last. One that comes early is kept, and thousands are set aside for it.
+settle_with() {
+  awk -v exact_share="$1" -v first="$2" -v gap="$3" 'BEGIN {
+    for (i = 0; i < 20000; i++) {
+      a = 1000 + (i < 2000 ? i : int(rand() * 2000))
+      b = 1000 + int(rand() * (i < 2000 ? i : 2000))
+      amount = rand() < exact_share ? a : a - int(rand() * 20) " to " a + int(rand() * 20)
+      if (i >= first && i < first + 20 * gap && (i - first) % gap == 0) amount = 2 * a
+      printf "%d m%d = %s m%d | Ann\n", b, a, amount, b
+    }
+  }' > canon
+  code=0
+  timeout 10 "$PROGRAM" settle canon > out || code=$?
+  [ "$code" = 1 ] || { echo "settling $*: exit code $code"; exit 1; }
+}
+
+for exact_share in 0 0.5 1; do
+  settle_with $exact_share 500 1000
+  settle_with $exact_share 10 1
+  settle_with $exact_share 19980 1
+  grep -qx 'Kept 19,980 of 20,000 statements.' out
+done
+
+"$PROGRAM" settle families > out || [ $? = 1 ]
+STET_CORES=1 "$PROGRAM" settle - < families | cmp - out
+
+"$PROGRAM" settle quarrels | tail -n 1 | grep -qx 'Kept 100,000 of 300,000 statements.'
