@@ -12,7 +12,7 @@ import ./network { Facts, Network }
 import ./quantity { Quantity }
 import ./regions { Node, Regions }
 import ./sketch { Sketch }
-import ./solution { Scope, Solution }
+import ./solution { Scope, Solution, group_holds }
 import ./statement { Measure, Statement, ratio_in, size_in }
 import ./world { World }
 
@@ -97,18 +97,21 @@ pub fn relate(
   claim if result is :conflicting(found) { found.is_contradiction(measures.statements) }
   claim if result is :between(there, _) { there.is_bound(measures.statements, first, second) }
   claim if result is :between(_, back) { back.is_bound(measures.statements, second, first) }
+  claim if result is :between(there, back) {
+    every index in there.indexes + back.indexes { not left_out.has(index) }
+  }
 
   // Statements that conflict never get a range, not even one that's empty.
   claim if result is :between(_, _) {
     measures.groups.of_measure.get(first) is some(group) and any sizes: List<Quantity> {
-      group_holds(measures.statements, measures.groups, group, sizes)
+      group_holds(measures.statements, measures.groups, group, left_out, sizes)
     }
   }
 
   // The range is the tightest: the statements allow every value that's in it.
   claim every value: Quantity {
     if result is :between(there, back) and is_between(back, value, there) {
-      any sizes: List<Quantity> { allow(measures, first, second, value, sizes) }
+      any sizes: List<Quantity> { allow(measures, left_out, first, second, value, sizes) }
     }
   }
 
@@ -154,10 +157,10 @@ pub fn relate(
 
   prove every value: Quantity {
     if is_between(back, value, there) {
-      any sizes: List<Quantity> { allow(measures, first, second, value, sizes) }
+      any sizes: List<Quantity> { allow(measures, left_out, first, second, value, sizes) }
     }
   } by {
-    solutions_blend(measures, first, second, value, there, back, highest, lowest)
+    solutions_blend(measures, left_out, first, second, value, there, back, highest, lowest)
   }
 
   :between(there, back)
@@ -168,9 +171,10 @@ pub spec fn is_between(back: Finding, value: Quantity, there: Finding) -> Bool {
     and value.is_at_most(there.bound.factor.value())
 }
 
-// The sizes make one `first` just `value` of `second`, and all of their group's statements true.
+// The sizes make one `first` just `value` of `second`, and their group's kept statements true.
 pub spec fn allow(
   measures: World,
+  left_out: Set<u32>,
   first: Measure,
   second: Measure,
   value: Quantity,
@@ -178,17 +182,7 @@ pub spec fn allow(
 ) -> Bool {
   ratio_in(sizes, first, second).equals(value)
     and measures.groups.of_measure.get(first) is some(group)
-    and group_holds(measures.statements, measures.groups, group, sizes)
-}
-
-spec fn group_holds(statements: Ledger, linked: Groups, group: Group, sizes: [Quantity]) -> Bool {
-  every index: u32 {
-    every said: Statement {
-      if statements.has_at(index, said) and linked.of_measure.get(said.left) == group {
-        said.holds(sizes)
-      }
-    }
-  }
+    and group_holds(measures.statements, measures.groups, group, left_out, sizes)
 }
 
 // Checks that the group's statements can all be true with the bound at its limit.
@@ -200,7 +194,7 @@ fn confirm_reached(
   bound: Bound,
   proposed: Solution,
 ) -> ProofOnly<List<Quantity>> {
-  claim group_holds(statements, linked, group, result)
+  claim group_holds(statements, linked, group, left_out, result)
   claim bound.factor.value().is_at_most(ratio_in(result, bound.start, bound.end))
 
   is_reached = proposed.is_at_most(bound.end, bound.factor.inverse(), bound.start)

@@ -106,6 +106,23 @@ pub spec fn hold_in(sizes: [Quantity], statements: Ledger, linked: Groups, scope
   }
 }
 
+// The sizes make each of the group's statements true, unless it's left out.
+pub spec fn group_holds(
+  statements: Ledger,
+  linked: Groups,
+  group: Group,
+  left_out: Set<u32>,
+  sizes: [Quantity],
+) -> Bool {
+  every index: u32 {
+    every said: Statement {
+      if statements.has_at(index, said) and linked.of_measure.get(said.left) == group {
+        said.holds(sizes) or left_out.has(index)
+      }
+    }
+  }
+}
+
 // Whether every statement in the scope is true.
 pub fn Solution.satisfies(self, statements: Ledger, linked: Groups, scope: Scope) -> Bool {
   claim if result { hold_in(@values(), statements, linked, scope) }

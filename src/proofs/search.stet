@@ -53,6 +53,7 @@ proof fn solutions_combine(
 // That reaches any value between the two ends of a range.
 proof fn solutions_blend(
   measures: World,
+  left_out: Set<u32>,
   first: Measure,
   second: Measure,
   value: Quantity,
@@ -62,12 +63,12 @@ proof fn solutions_blend(
   lowest: [Quantity],
 ) {
   require measures.groups.of_measure.get(first) is some(group)
-    and group_holds(measures.statements, measures.groups, group, highest)
-    and group_holds(measures.statements, measures.groups, group, lowest)
+    and group_holds(measures.statements, measures.groups, group, left_out, highest)
+    and group_holds(measures.statements, measures.groups, group, left_out, lowest)
   require there.bound.factor.value().is_at_most(ratio_in(highest, first, second))
   require back.bound.factor.value().is_at_most(ratio_in(lowest, second, first))
   require is_between(back, value, there)
-  claim any sizes: List<Quantity> { allow(measures, first, second, value, sizes) }
+  claim any sizes: List<Quantity> { allow(measures, left_out, first, second, value, sizes) }
 
   quantity.order_is_transitive(
     ratio_in(lowest, first, second),
@@ -97,7 +98,7 @@ proof fn solutions_blend(
     )
   }
 
-  prove allow(measures, first, second, value, sizes)
+  prove allow(measures, left_out, first, second, value, sizes)
 }
 
 spec fn blended(
