@@ -25,7 +25,9 @@ pub fn settle(measures: World, ranks: [Size]) -> Canon {
     result.left_out.has(index) == any each in result.exclusions { each.index == index }
   }
 
-  claim every each in result.exclusions { each.is_justified(measures.statements, ranks, result.left_out) }
+  claim every each in result.exclusions {
+    each.is_justified(measures.statements, ranks, result.left_out)
+  }
 
   var order = List.filled_by(ranks.size, index => u32(index))
   order.sort_by_int(index => ranks[index])
@@ -45,11 +47,18 @@ pub fn settle(measures: World, ranks: [Size]) -> Canon {
 }
 
 pub spec fn kept_hold(measures: World, left_out: Set<u32>, sizes: [Quantity]) -> Bool {
-  every group: Group { group_holds(measures.statements, measures.groups, group, left_out, sizes) }
+  every group: Group {
+    group_holds(measures.statements, measures.groups, group, left_out, sizes)
+  }
 }
 
 // Its loop is impossible, and has only itself and kept statements that come before it.
-pub spec fn Exclusion.is_justified(self, statements: Ledger, ranks: [Size], left_out: Set<u32>) -> Bool {
+pub spec fn Exclusion.is_justified(
+  self,
+  statements: Ledger,
+  ranks: [Size],
+  left_out: Set<u32>,
+) -> Bool {
   @found.is_contradiction(statements)
     and @found.indexes.has(@index)
     and every other in @found.indexes {
