@@ -79,6 +79,9 @@ WORLDS = {
     "ragged": ragged_loop(4000),
     "ranges": shared_world(500_000, 50_000, slips=0, exact_share=0),
     "accents": (text.replace("Realm", "Région") for text in shared_world(500_000, 50_000, slips=5)),
+    # These are for settling.
+    "canon": shared_world(20_000, 2000, slips=20),
+    "loose": shared_world(20_000, 2000, slips=20, exact_share=0),
 }
 
 for title, lines in WORLDS.items():
