@@ -1,7 +1,8 @@
 # measures
 
 Checks that what several authors have said about a fictional world's leagues, barrels and coins can
-all be true. It prints the passages that conflict, or the tightest range between two measures.
+all be true. It prints the passages that conflict, or the tightest range between two measures. Told
+whom to trust, it settles which statements stand, and how to mend the rest.
 
 Build it with `stet build -o tmp/measures`.
 
@@ -74,10 +75,57 @@ mending them, since their statements may be in other loops too.
     $ tmp/measures range examples/saltmarch.txt "day's ride" barrel
     day's ride and barrel are unrelated: no chain of statements links them.
 
-FILE may be `-` for standard input. The exit code is 1 if a contradiction was printed, 2 for bad
-arguments or input, 3 if output was lost, and otherwise 0. A pipe that's closed early, as by `| head`,
-ends it with 141. If one of the program's checks on itself fails, it prints no verdict and exits with
-101.
+`settle FILE` decides which statements stand. It takes any number of `--trust SOURCE`, and puts the
+statements in this order:
+1. Those whose source is just `spelling`, as the notes on plurals advise.
+2. Those that match the first `--trust`, then the second, and so on.
+3. The rest.
+
+Each takes its best rank, and within a rank the earlier line comes first. A source matches if it begins
+with SOURCE and doesn't go on with a letter or digit, so `Ann` matches `Ann, ch. 2` but not `Anna`. As
+in names, case, spacing and the form of an accent or apostrophe don't matter. A SOURCE that's blank, or
+that no statement matches, is an error.
+
+Going down that order, a statement is kept if it and all those kept so far can be true at once.
+Otherwise it's set aside, and printed with a loop of itself and kept statements that come before it.
+
+    $ tmp/measures settle examples/saltmarch.txt --trust Cy
+    Set aside line 15:
+      line 14: 1 crown = 5 shilling | Ann, The Salt Road, ch. 3
+        so 1 crown is exactly 5 shilling
+      line 15: 1 shilling = 12 penny | Bo, Harrow Fair, p. 8
+        so 1 shilling is exactly 12 penny
+      line 16: 2 crown = 125 penny | Cy, The Courier, ch. 7
+        so 1 penny is exactly 2/125 crown
+      Together, 1 crown is exactly 5 × 12 × 2/125 = 24/25 crown.
+      That's impossible.
+      It would fit as: 1 shilling = 25/2 penny
+
+    Kept 8 of 9 statements.
+
+The advice is the tightest range that all the kept statements allow, including later ones. It keeps the
+left amount if that's a single value, and otherwise has 1. Any or all of the lines can be rewritten as
+advised, with no contradiction among those and the kept ones. Narrowing several of the advised ranges
+can cause one, so check again after that.
+
+A slip that comes early in the order is kept, and then every sound statement that conflicts with it is
+set aside. If one line turns up in loop after loop, suspect that line.
+
+`range` takes `--settled`, or `--trust`, which implies it. It then answers from the kept statements
+alone, and lists those set aside that are linked to both measures. Which measures are known, which are
+unrelated and which get notes still go by the whole file.
+
+    $ tmp/measures range examples/saltmarch.txt crown penny --trust Cy
+    1 crown = 125/2 penny (about 62.5)
+
+      line 16: 2 crown = 125 penny | Cy, The Courier, ch. 7
+        so 1 crown is exactly 125/2 penny
+    Set aside: line 15.
+
+FILE may be `-` for standard input. The exit code is 1 if a contradiction was printed, as it is when
+`settle` sets anything aside, 2 for bad arguments or input, 3 if output was lost, and otherwise 0. A
+pipe that's closed early, as by `| head`, ends it with 141. If one of the program's checks on itself
+fails, it prints no verdict and exits with 101.
 
 ## How it works
 
@@ -95,6 +143,10 @@ by side (src/hunt.stet).
 The search isn't trusted to say that statements agree. It has to leave a *solution* behind
 (src/sketch.stet), which is a size for each measure, and src/solution.stet checks the statements
 against that. Each end of a range needs a solution that reaches it.
+
+To settle, src/trust.stet ranks the statements, and src/triage.stet adds them to the search one at a
+time. src/canon.stet checks its loops and its solution. For the advice, src/survey.stet finds the best
+chains, and src/ceilings.stet checks those.
 
 ## Speed
 
@@ -121,6 +173,15 @@ Four can take quadratic time, or somewhat worse, though only far beyond the size
   10,000 can take 3 s.
 - A long number is slow to put in lowest terms. A fraction with 200,000 digits in each term takes 2 s.
 
+Settling 20,000 statements about 2,000 measures, with 20 slips, usually takes well under a second. If
+the slips come early and thousands of statements are set aside for them, it takes up to about 5 s,
+since the advice needs a search from each of their measures. The largest world above takes 3 s, or 20 s
+with its 500 slips. Two kinds of world take over ten seconds even at 20,000 statements:
+- Nearly every statement is a range narrower than about one part in 100,000, so that most comparisons
+  are close calls. That takes from 8 s to a few minutes.
+- The slips are in a long chain of ranges that comes first. 17,000 loops of hundreds of steps each make
+  800 MB of output, and take 12 s.
+
 ## What's proved
 
 The search itself isn't proved, nor that it ends. Its answers are **checked on every run**, at any
@@ -130,9 +191,14 @@ has these properties:
   for the measures could make all of its statements true. No two share a statement.
 - **No mismatch is missed.** There are sizes that make all the statements outside those loops true at
   once. That goes for the groups that `check` clears without a search too. A range is only given if
-  all the statements of its group can be true at once.
+  all the statements of its group can be true at once, less any that were set aside.
 - **A range is the tightest.** Each end is the exact product of a chain between the two measures. The
-  statements rule out everything beyond the ends, and allow every fraction between them.
+  statements rule out everything beyond the ends, and allow every fraction between them. In a settled
+  range, that's said of the kept statements, and the chains have no others.
+- **A canon is fair.** The kept statements can all be true at once. Each of the others is in an
+  impossible loop, whose other statements are all kept and come before it by rank and line.
+- **The advice is safe.** It's about the same two measures, and any sizes that make the kept statements
+  true make all of the advice true too. The kept statements can reach each end of it.
 - **Nobody is misquoted.** The plain parser reads each quoted passage again, and has to find in it the
   measures and the range of the statement that was used.
 
@@ -147,6 +213,7 @@ class's list of members is whole, or that some digits fit their place.
 - Each "so" sentence is true if its statement is, and each "Together" sentence if its chain is, be it
   "at most", "at least" or "exactly". Their amounts, and the ends of a range, read back as the exact
   factors and products, or for "at least", as their inverses.
+- The amounts in a line of advice read back as its exact range, times its left amount.
 
 The proofs stop at the following, which is **only tested**:
 - **That the statements in those claims are the file's.** That takes in cutting the file into lines,
@@ -156,6 +223,8 @@ The proofs stop at the following, which is **only tested**:
 - That no check ever stops the program, and that no good line is refused.
 - That a contradiction which `range` prints is linked to both measures, and that the groups that
   `check` lists are no larger than they should be.
+- Which rank a source gets, and finding the left amount that a line of advice keeps.
+- The count of kept statements, the order of the blocks, and the lines that a settled range lists.
 - A passage's line number, and that it's the very line and not another that says the same.
 - Putting the sentences, names and passages on the page, the exit code, that fractions are in lowest
   terms, the six rounded digits and the notes on plurals.
@@ -165,6 +234,6 @@ Small worlds full of ties and near misses are compared with a plain model. For w
 measures, test/audit.py reads the built program's output, compares each quotation with the file, and
 works each answer out again by itself. It needs Python 3.
 
-The claims to read first are in src/search.stet, src/world.stet and src/argument.stet. They rest on
-`Statement.holds`, which says what a statement means, and src/numeral.stet, which says what a written
-number means.
+The claims to read first are in src/search.stet, src/canon.stet, src/advice.stet, src/world.stet and
+src/argument.stet. They rest on `Statement.holds`, which says what a statement means, and
+src/numeral.stet, which says what a written number means.

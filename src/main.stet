@@ -19,9 +19,9 @@ import ./reader
 //     1 league = 3 mile | Ann, The Salt Road, ch. 2
 //     2 barrel = 63 to 72 1/2 gallon | Bo, Harrow Fair, p. 31
 //
-// To settle conflicts, statements are taken in order: those whose source is "spelling", those of
-// each --trust in turn, and then the rest by line. Each is kept if it can be true along with those
-// kept so far. `range --settled` answers from the kept ones.
+// To settle conflicts, statements are taken in order: those whose source is "spelling", those whose
+// source begins with each `--trust SOURCE` in turn, and then the rest. Each is kept if it can be
+// true along with those kept so far. `range --settled` answers from the kept ones.
 type Command =
   // print the passages that conflict
   | check(file: cli.FileOrDash)

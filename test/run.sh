@@ -29,8 +29,15 @@ echo '1 league = 30.000000000000000000000000000001 furlong | Cy' >> in
 expect_exit 1 "$PROGRAM" check - < in
 expect_text out '1 contradiction in 3 statements.'
 
+expect_exit 1 "$PROGRAM" settle in --trust Cy
+expect_text out 'Set aside line 2:'
+
+expect_exit 0 "$PROGRAM" range in league mile --settled
+expect_text out 'Set aside: line 3.'
+
 expect_exit 2 "$PROGRAM" check missing
 expect_text err 'no such file or folder'
 
 expect_exit 0 "$PROGRAM" --help
 expect_text out usage
+expect_text out '--trust SOURCE'
