@@ -1,7 +1,9 @@
 # Notes
 
 ## Open questions about the spec
-None.
+- With `--places`, what should the advice be for a single value that the places can't hold, such as
+  1/3? "Equal ends are one number" suggests `0.33`, but pasting that in is a contradiction, which rule 8
+  forbids. So it's `0.33 to 0.34`, and ends are one number only if they're equal once rounded.
 
 ## Rules that must always hold
 1. No author is accused wrongly: a contradiction comes with a loop of statements whose exact product
@@ -15,7 +17,12 @@ None.
 7. The statements that are kept in settling can all be true at once. One is set aside only by an exact
    loop of itself and kept statements that come before it in the order of trust.
 8. If any or all of the set-aside lines are rewritten as advised, those and the kept ones have no
-   contradiction.
+   contradiction. That holds with `--places` too, so a low end is rounded down and a high end up, even
+   where the other way is nearer.
+9. With `--places N`, an amount that N places can hold is printed exactly. Any other is off by less
+   than 1 in its last place.
+10. `--places` changes only the advice. The same statements are kept, with the same loops, count, notes
+    and exit code.
 
 ## Other rules
 - Every bad line is reported, and a file that has one gets no verdict. A statement needs a source,
@@ -50,4 +57,6 @@ None.
 - A SOURCE isn't an error just because its statements all have a better rank. Only the first bad SOURCE
   is reported, and only if the file has no bad line and both measures are known.
 - A left amount with equal ends, such as `2 to 2`, is a single value, so the advice keeps it as `2`.
+- With `--places`, each end that's less than 1 in the last place gets its own extra places, and is
+  rounded there. So with `--places 0`, `1/300 to 1/4` is `0.003 to 0.3`.
 - Counts have commas, as in `Kept 19,980 of 20,000 statements.` Line numbers and amounts don't.
