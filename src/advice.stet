@@ -1,6 +1,7 @@
 // How to mend the statements that were set aside.
 import ./canon { Canon }
 import ./ceilings
+import ./decimals
 import ./numeral
 import ./quantity { Quantity }
 import ./ratio { Ratio }
@@ -86,10 +87,23 @@ pub fn amounts(range: Range, typed: Range) -> Amounts {
     range.low.value().equals(range.high.value())
   }
 
-  count = if typed.is_exact() { typed.low } else { ratio.one }
+  count = count_for(typed)
   Amounts {
     count: count.written(),
     low: range.low.times(count).written(),
     high: if range.is_exact() { none } else { range.high.times(count).written() },
   }
+}
+
+// The same in decimals. The ends are rounded outward, even those of a single value, since a range
+// that lost any of its values could contradict the kept statements or the other advice.
+pub fn decimal_amounts(range: Range, typed: Range, places: Size) -> Amounts {
+  count = count_for(typed)
+  low = decimals.rounded(range.low.times(count), places, :down)
+  high = decimals.rounded(range.high.times(count), places, :up)
+  Amounts { count: decimals.exact(count), low, high: if high == low { none } else { high } }
+}
+
+fn count_for(typed: Range) -> Ratio {
+  if typed.is_exact() { typed.low } else { ratio.one }
 }

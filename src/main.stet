@@ -37,11 +37,14 @@ data RangeOptions {
 
 data SettleOptions {
   trust: List<Text>,  // prefer sources that begin with SOURCE, after any earlier --trust
+  places: Places?,    // give the advice in decimals, rounded outward to N places (0 to 12)
 }
+
+type Places = Int where 0 <= it <= 12
 
 Command is cli.Cli
 RangeOptions is cli.Cli { trust as "--trust SOURCE" }
-SettleOptions is cli.Cli { trust as "--trust SOURCE" }
+SettleOptions is cli.Cli { trust as "--trust SOURCE", places as "--places N" }
 
 table Exit      | code: u8 {
   ok            | 0
@@ -75,10 +78,10 @@ fn range(measures: World, from: Str, to: Str, trusted: [Text]? = none) -> Answer
   }
 }
 
-fn settle(measures: World, trusted: [Text] = []) -> Answer {
+fn settle(measures: World, trusted: [Text] = [], places: Size? = none) -> Answer {
   settled = canon.settle(measures, trust.ranks(measures, trusted))
   Answer {
-    parts: report.of_settle(measures, settled, advice.mend_all(measures, settled)),
+    parts: report.of_settle(measures, settled, advice.mend_all(measures, settled), places),
     has_contradiction: not settled.exclusions.is_empty(),
   }
 }
@@ -90,7 +93,7 @@ fn run(command: Command) -> Answer {
       range(read_world(file, :settling), from, to, options.trust[..])
     }
     :range(file, from, to, _) => range(read_world(file, :relating(from)), from, to)
-    :settle(file, options) => settle(read_world(file, :settling), options.trust)
+    :settle(file, options) => settle(read_world(file, :settling), options.trust, options.places)
   }
 }
 

@@ -408,8 +408,8 @@ test "the advice goes by all the kept statements, and keeps a single left amount
   })
 }
 
-fn advice_for(text: Str) -> List<Text> {
-  report = settle(samples.parse(text)).text()
+fn advice_for(text: Str, places: Size? = none) -> List<Text> {
+  report = settle(samples.parse(text), places: places).text()
   report.lines().filter_map(line => line.strip_prefix("  It would fit as: ").map(fit => "{fit}"))
 }
 
@@ -423,6 +423,7 @@ test "the advice has names as first spelled, and amounts in lowest terms" {
 
 test "any or all of the set-aside lines can be rewritten as advised" {
   first_seed = 20 * each(0..10)
+  places: Size? = each(none, 0, 2, 12)
   for seed in first_seed..first_seed + 20 {
     text = if seed % 2 == 0 {
       samples.shared_world(seed)
@@ -435,7 +436,7 @@ test "any or all of the set-aside lines can be rewritten as advised" {
     })
 
     var lines = text.lines().map(line => "{line}"), rng = random.new(u64(seed))
-    for at, fit in advice_for(text) {
+    for at, fit in advice_for(text, places) {
       lines[numbers[at] - 1] = if seed % 3 == 0 and rng.below(2) == 0 { "" } else { "{fit} | Ed" }
     }
 
@@ -583,4 +584,213 @@ test "a statement that's set aside still compares a plural with its singular" {
   text = "1 a = 1 mile | Ann\n1 a = 2 miles | Bo\n1 miles = 1 mile | Cy"
   expect settle(samples.parse(text)).text().ends_with("Kept 2 of 3 statements.\n")
   expect range(samples.parse(text), "a", "mile", []).text().ends_with("Set aside: line 3.\n")
+}
+
+test "--places gives the advice in decimals, and the loops keep their fractions" with scenarios {
+  input = """
+    1 league = 3 to 4 mile | Ann
+    2 1/2 league = 12 to 13 mile | Bo
+    2 league = 7 to 9 mile | Cy
+    3 rod = 1 to 2 chain | Ann
+    1 rod = 1 chain | Bo
+
+    """
+  stdout = """
+    Set aside line 2:
+      line 1: 1 league = 3 to 4 mile | Ann
+        so 1 league is at most 4 mile
+      line 2: 2 1/2 league = 12 to 13 mile | Bo
+        so 1 mile is at most 5/24 league
+      Together, 1 league is at most 4 × 5/24 = 5/6 league.
+      That's impossible.
+      It would fit as: 2.5 league = 8.75 to 10 mile
+
+    Set aside line 5:
+      line 4: 3 rod = 1 to 2 chain | Ann
+        so 1 rod is at most 2/3 chain
+      line 5: 1 rod = 1 chain | Bo
+        so 1 chain is exactly 1 rod
+      Together, 1 rod is at most 2/3 × 1 = 2/3 rod.
+      That's impossible.
+      It would fit as: 1 rod = 0.33 to 0.67 chain
+
+    Kept 3 of 5 statements.
+
+    """
+  with_tool(() => {
+    expect run_command("settle - --places 2", input: input)
+      == CommandResult { exit_code: 1, stdout }
+  })
+}
+
+test "--places goes with --trust, and leaves the notes" with scenarios {
+  input = """
+    1 crown = 5 shilling | Ann
+    1 shilling = 12 penny | Bo
+    2 crown = 125 penny | Cy
+    1 purse = 20 crowns | Bo
+
+    """
+  stdout = """
+    Set aside line 2:
+      line 1: 1 crown = 5 shilling | Ann
+        so 1 crown is exactly 5 shilling
+      line 2: 1 shilling = 12 penny | Bo
+        so 1 shilling is exactly 12 penny
+      line 3: 2 crown = 125 penny | Cy
+        so 1 penny is exactly 2/125 crown
+      Together, 1 crown is exactly 5 × 12 × 2/125 = 24/25 crown.
+      That's impossible.
+      It would fit as: 1 shilling = 12.5 penny
+
+    Kept 3 of 4 statements.
+    Note: crown and crowns were taken as two measures. If they're one, add: 1 crowns = 1 crown | spelling
+
+    """
+  with_tool(() => {
+    write_file("world.txt", input)
+    expect run_command("settle world.txt --places 3 --trust Cy")
+      == CommandResult { exit_code: 1, stdout }
+  })
+}
+
+test "with no places, the advice is whole unless it's less than 1" with scenarios {
+  input = """
+    3 league = 10 to 14 mile | Ann
+    1 league = 6 mile | Bo
+    1 ounce = 250 grain | Ann
+    1 grain = 1/200 ounce | Bo
+
+    """
+  stdout = """
+    Set aside line 2:
+      line 1: 3 league = 10 to 14 mile | Ann
+        so 1 league is at most 14/3 mile
+      line 2: 1 league = 6 mile | Bo
+        so 1 mile is exactly 1/6 league
+      Together, 1 league is at most 14/3 × 1/6 = 7/9 league.
+      That's impossible.
+      It would fit as: 1 league = 3 to 5 mile
+
+    Set aside line 4:
+      line 3: 1 ounce = 250 grain | Ann
+        so 1 ounce is exactly 250 grain
+      line 4: 1 grain = 1/200 ounce | Bo
+        so 1 grain is exactly 1/200 ounce
+      Together, 1 ounce is exactly 250 × 1/200 = 5/4 ounce.
+      That's impossible.
+      It would fit as: 1 grain = 0.004 ounce
+
+    Kept 2 of 4 statements.
+
+    """
+  with_tool(() => {
+    expect run_command("settle - --places 0", input: input)
+      == CommandResult { exit_code: 1, stdout }
+  })
+}
+
+test "the left amount isn't rounded" with scenarios {
+  input = """
+    1 yard = 3 foot | Ann
+    1/3 yard = 2 foot | Bo
+    1 mile = 8 furlong | Ann
+    1/16 mile = 1 furlong | Bo
+
+    """
+  stdout = """
+    Set aside line 2:
+      line 1: 1 yard = 3 foot | Ann
+        so 1 yard is exactly 3 foot
+      line 2: 1/3 yard = 2 foot | Bo
+        so 1 foot is exactly 1/6 yard
+      Together, 1 yard is exactly 3 × 1/6 = 1/2 yard.
+      That's impossible.
+      It would fit as: 1/3 yard = 1 foot
+
+    Set aside line 4:
+      line 3: 1 mile = 8 furlong | Ann
+        so 1 mile is exactly 8 furlong
+      line 4: 1/16 mile = 1 furlong | Bo
+        so 1 furlong is exactly 1/16 mile
+      Together, 1 mile is exactly 8 × 1/16 = 1/2 mile.
+      That's impossible.
+      It would fit as: 0.0625 mile = 0.5 furlong
+
+    Kept 2 of 4 statements.
+
+    """
+  with_tool(() => {
+    expect run_command("settle - --places 1", input: input)
+      == CommandResult { exit_code: 1, stdout }
+  })
+}
+
+test "a long decimal has no exponent or commas" with scenarios {
+  input = """
+    4 hoard = 100000000000000000000001 penny | Ann
+    1 hoard = 7 penny | Bo
+
+    """
+  stdout = """
+    Set aside line 2:
+      line 1: 4 hoard = 100000000000000000000001 penny | Ann
+        so 1 hoard is exactly 100000000000000000000001/4 penny
+      line 2: 1 hoard = 7 penny | Bo
+        so 1 penny is exactly 1/7 hoard
+      Together, 1 hoard is exactly 100000000000000000000001/4 × 1/7 = 100000000000000000000001/28 hoard.
+      That's impossible.
+      It would fit as: 1 hoard = 25000000000000000000000.25 penny
+
+    Kept 1 of 2 statements.
+
+    """
+  with_tool(() => {
+    expect run_command("settle - --places 12", input: input)
+      == CommandResult { exit_code: 1, stdout }
+  })
+}
+
+test "--places is only for settle, and needs a whole number from 0 to 12" with scenarios {
+  input = "1 crown = 5 shilling | Ann\n1 crown = 6 shilling | Bo\n"
+  command = each(
+    "settle - --places 13",
+    "settle - --places 1.5",
+    "settle - --places -1",
+    "settle - --places two",
+    "settle - --places 99999999999999999999",
+    "settle - --places=",
+    "settle - --places",
+    "settle - --places --trust Ann",
+    "check - --places 2",
+    "range - crown shilling --places 2",
+    "range - crown shilling --settled --places 2",
+  )
+  with_tool(() => {
+    result = run_command(command, input: input)
+    expect result.exit_code == 2 and result.stdout == "" and result.stderr.contains("--places")
+  })
+}
+
+test "a single value that the places can't hold becomes a range around it" {
+  expect advice_for("3 rod = 1 chain | Ann\n1 rod = 1 chain | Bo", 2)
+    == ["1 rod = 0.33 to 0.34 chain"]
+  expect advice_for("1/3 ell = 1 ell | Ann", 1) == ["1/3 ell = 0.3 to 0.4 ell"]
+}
+
+test "the ends are rounded outward, even where inward is nearer" {
+  text = "1 a = 1.26 to 1.34 b | Ann\n1 a = 9 b | Bo\n10 to 20 b = 90 a | Cy"
+  expect advice_for(text, 1) == ["1 a = 1.2 to 1.4 b", "1 b = 0.7 to 0.8 a"]
+}
+
+fn without_advice(report: Str) -> List<Text> {
+  report.lines().map(line => "{line.cut_text("It would fit as:").0}")
+}
+
+test "--places changes only the advice" {
+  (seed, places) = (each(0..40), each(0, 12))
+  measures = samples.parse(samples.shared_world(seed))
+  (plain, rounded) = (settle(measures), settle(measures, places: places))
+  expect without_advice(rounded.text()) == without_advice(plain.text())
+  expect rounded.has_contradiction == plain.has_contradiction
 }

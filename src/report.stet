@@ -44,8 +44,13 @@ pub fn of_check(measures: World, contradictions: [Finding]) -> List<Text> {
   parts
 }
 
-// `mended` has a statement for each exclusion.
-pub fn of_settle(measures: World, settled: Canon, mended: [Statement]) -> List<Text> {
+// `mended` has a statement for each exclusion. With `places`, those are written in decimals.
+pub fn of_settle(
+  measures: World,
+  settled: Canon,
+  mended: [Statement],
+  places: Size?,
+) -> List<Text> {
   exclusions = settled.exclusions
   passages = measures.passages(exclusions.flat_map(each => each.found.indexes))
   quotes = Quotes { names: measures.names, passages }
@@ -53,7 +58,7 @@ pub fn of_settle(measures: World, settled: Canon, mended: [Statement]) -> List<T
     passage = quotes.passage(exclusions[at].index)
     text.add("Set aside line {passage.line_number}:\n")
     add_contradiction(edit text, quotes, exclusions[at].found)
-    text.add("  It would fit as: {rewritten(quotes.names, passage, mended[at])}\n")
+    text.add("  It would fit as: {rewritten(quotes.names, passage, mended[at], places)}\n")
   })
 
   count = measures.statement_count
@@ -64,8 +69,13 @@ pub fn of_settle(measures: World, settled: Canon, mended: [Statement]) -> List<T
   parts
 }
 
-fn rewritten(known: Names, passage: Passage, mended: Statement) -> Text {
-  Amounts { count, low, high } = advice.amounts(mended.range, statement.left_amount(passage.text))
+fn rewritten(known: Names, passage: Passage, mended: Statement, places: Size?) -> Text {
+  typed = statement.left_amount(passage.text)
+  Amounts { count, low, high } = match places {
+    some(wanted) => advice.decimal_amounts(mended.range, typed, wanted)
+    none => advice.amounts(mended.range, typed)
+  }
+
   amount = if high is some(end) { "{low} to {end}" } else { low }
   "{count} {name(known, mended.left)} = {amount} {name(known, mended.right)}"
 }
