@@ -37,7 +37,7 @@ data RangeOptions {
 
 data SettleOptions {
   trust: List<Text>,  // prefer sources that begin with SOURCE, after any earlier --trust
-  places: Places?,    // give the advice in decimals, rounded outward to N places (0 to 12)
+  places: Places?,    // give the advice in decimals, rounded outward to N places
 }
 
 type Places = Int where 0 <= it <= 12
