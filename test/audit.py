@@ -7,6 +7,7 @@ of measures, and most are large enough for the program to drop statements and re
 
 Give it two numbers to try another range of seeds.
 """
+import math
 import os
 import random
 import re
@@ -166,9 +167,31 @@ def audit_check(statements, groups):
     return "contradictions" if loops else "agreement"
 
 
-def audit_settle(rng, statements, trusted):
+def rounded(amount, places, way):
+    while amount * 10**places < 1:
+        places += 1
+    whole, part = divmod(way(amount * 10**places), 10**places)
+    return f"{whole}.{part:0{places}}".rstrip("0").rstrip(".")
+
+
+def in_decimals(printed, places):
+    """What `settle` should print with --places, given what it prints without."""
+
+    def fit(match):
+        count, left, low, high, right = match.groups()
+        low, high = Fraction(low), Fraction(high or low)
+        low, high = rounded(low, places, math.floor), rounded(high, places, math.ceil)
+        amount = low if low == high else f"{low} to {high}"
+        return f"  It would fit as: {count} {left} = {amount} {right}\n"
+
+    return re.sub(FIT, fit, printed)
+
+
+def audit_settle(rng, statements, trusted, places):
     """Returns the kept statements. A loop for each other, and their agreeing, show them right."""
-    code, printed = run("settle", "world", *(f"--trust={name}" for name in trusted))
+    command = ["settle", "world", *(f"--trust={name}" for name in trusted)]
+    code, printed = run(*command)
+    assert run(*command, f"--places={places}") == (code, in_decimals(printed, places))
 
     def place(number):
         source = statements[number].text.split("| ")[1].rstrip(".")
@@ -241,7 +264,7 @@ for seed in range(*map(int, sys.argv[1:] or [40])):
         outcomes[audit_range(statements, edges, groups, *rng.sample(list(edges), 2))] += 1
 
     trusted = [f"Ann {at}" for at in rng.sample(range(len(statements)), rng.choice([0, 1, 300]))]
-    kept = audit_settle(rng, statements, trusted)
+    kept = audit_settle(rng, statements, trusted, places=seed % 13)
     outcomes["all kept" if kept == statements else "some set aside"] += 1
     options = [f"--trust={name}" for name in trusted] or ["--settled"]
     set_aside = [(number, said) for number, said in statements.items() if number not in kept]

@@ -122,3 +122,11 @@ done
 STET_CORES=1 "$PROGRAM" settle - < families | cmp - out
 
 "$PROGRAM" settle quarrels | tail -n 1 | grep -qx 'Kept 100,000 of 300,000 statements.'
+
+# Advice that's 200,000 places long on each side.
+awk 'BEGIN { printf "3 a = 1 b | Ann\n0.%0200000d a = 1 b | Bo\n", 1 }' > tiny
+timeout 30 "$PROGRAM" settle tiny --places 2 > out || [ $? = 1 ]
+awk 'BEGIN {
+  printf "  It would fit as: 0.%0200000d a = 0.%0200001d to 0.%0200001d b\n", 1, 3, 4
+}' > expected
+grep 'would fit' out | cmp - expected
