@@ -70,15 +70,18 @@ fn mend(said: Statement, found: Map<Pair, Ratio>) -> Statement {
 // The amounts in "`count` league = `low` to `high` mile". There's no `high` if it equals `low`.
 pub data Amounts { count: Text, low: Text, high: Text? }
 
+// This much of the right measure is between the ends, as they read back.
+spec fn Amounts.allow(self, amount: Quantity) -> Bool {
+  numeral.value_of(@low) is some(least)
+    and numeral.value_of(@high else @low) is some(most)
+    and least.is_at_most(amount)
+    and amount.is_at_most(most)
+}
+
 // Writes a range with the left amount that was typed, or with 1 if that wasn't a single value.
 pub fn amounts(range: Range, typed: Range) -> Amounts {
   // They read back as the very range, scaled by the count.
-  spec scale = if typed.low.value().equals(typed.high.value()) {
-    typed.low.value()
-  } else {
-    quantity.one()
-  }
-
+  spec scale = scale_of(typed)
   claim numeral.spells(result.count, scale)
   claim numeral.spells(result.low, range.low.value().times(scale))
   claim if result.high is some(high) {
@@ -98,10 +101,55 @@ pub fn amounts(range: Range, typed: Range) -> Amounts {
 // The same in decimals. The ends are rounded outward, even those of a single value, since a range
 // that lost any of its values could contradict the kept statements or the other advice.
 pub fn decimal_amounts(range: Range, typed: Range, places: Size) -> Amounts {
+  spec scale = scale_of(typed)
+  claim numeral.spells(result.count, scale)
+  claim decimals.is_rounded(result.low, range.low.value().times(scale), places, :down)
+  claim decimals.is_rounded(
+    result.high else result.low,
+    range.high.value().times(scale),
+    places,
+    :up,
+  )
+
+  // Rounding can't cause a contradiction: what's printed allows all that the exact range does.
+  claim every value: Quantity {
+    if range.has(value) { result.allow(value.times(scale)) }
+  }
+
   count = count_for(typed)
   low = decimals.rounded(range.low.times(count), places, :down)
   high = decimals.rounded(range.high.times(count), places, :up)
-  Amounts { count: decimals.exact(count), low, high: if high == low { none } else { high } }
+  fit = Amounts { count: decimals.exact(count), low, high: if high == low { none } else { high } }
+  prove every value: Quantity {
+    if range.has(value) { fit.allow(value.times(scale)) }
+  } by {
+    wider_ends_allow(fit, range, scale, value)
+  }
+
+  fit
+}
+
+proof fn wider_ends_allow(fit: Amounts, range: Range, scale: Quantity, value: Quantity) {
+  spec (low, high) = (range.low.value().times(scale), range.high.value().times(scale))
+
+  require numeral.value_of(fit.low) is some(least) and least.is_at_most(low)
+  require numeral.value_of(fit.high else fit.low) is some(most) and high.is_at_most(most)
+
+  claim if range.has(value) { fit.allow(value.times(scale)) }
+
+  quantity.scaling_keeps_order(scale, range.low.value(), value)
+  quantity.scaling_keeps_order(scale, value, range.high.value())
+  if numeral.value_of(fit.low) is some(start) {
+    quantity.order_is_transitive(start, low, value.times(scale))
+  }
+
+  if numeral.value_of(fit.high else fit.low) is some(end) {
+    quantity.order_is_transitive(value.times(scale), high, end)
+  }
+}
+
+spec fn scale_of(typed: Range) -> Quantity {
+  if typed.low.value().equals(typed.high.value()) { typed.low.value() } else { quantity.one() }
 }
 
 fn count_for(typed: Range) -> Ratio {
