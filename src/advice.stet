@@ -139,13 +139,6 @@ proof fn wider_ends_allow(fit: Amounts, range: Range, scale: Quantity, value: Qu
 
   quantity.scaling_keeps_order(scale, range.low.value(), value)
   quantity.scaling_keeps_order(scale, value, range.high.value())
-  if numeral.value_of(fit.low) is some(start) {
-    quantity.order_is_transitive(start, low, value.times(scale))
-  }
-
-  if numeral.value_of(fit.high else fit.low) is some(end) {
-    quantity.order_is_transitive(value.times(scale), high, end)
-  }
 }
 
 spec fn scale_of(typed: Range) -> Quantity {

@@ -61,13 +61,9 @@ pub fn rounded(amount: Ratio, places: Size, direction: Direction) -> Text {
   is_raised = direction == :up and not remainder.is_zero()
   units = if is_raised { quotient.add(Nat.from_u64(1)) } else { quotient }
   proof last_place_is_later(amount.value(), first, places)
-  prove units.value() > 0
   spec near = Fixed { units: units.value(), places: last }
-  prove near.is_next_to(amount.value(), direction)
-  text = with_point(units, last)
-  prove numeral.spells(text, near.value())
   proof nothing_is_lost(near, amount.value(), places, direction)
-  text
+  with_point(units, last)
 }
 
 // The fewest places that reach a digit other than 0.
@@ -117,8 +113,6 @@ proof fn digits_are_counted(number: Int) {
 proof fn last_place_is_later(amount: Quantity, first: Int, places: Int) {
   require is_last_place(first, amount, 0), places >= 0
   claim is_last_place(max(places, first), amount, places)
-
-  pow10_grows(first, max(places, first))
 }
 
 // If the places that were asked for can hold the amount, the decimal next to it is the amount.
@@ -126,11 +120,8 @@ proof fn nothing_is_lost(near: Fixed, amount: Quantity, places: Int, direction: 
   require is_last_place(near.places, amount, places), near.is_next_to(amount, direction)
   claim if amount.top * pow10(places) % amount.bottom == 0 { near.value().equals(amount) }
 
-  if amount.top * pow10(places) % amount.bottom == 0 {
-    prove reaches(amount, places)
-    if near.places > places { pow10_grows(places, near.places - 1) }
-    prove near.places == places
-  }
+  // An amount that they hold is at least 1 in the last of them, so it was given no more.
+  if near.places > places { pow10_grows(places, near.places - 1) }
 }
 
 proof fn padding_adds_nothing(number: Int, width: Int) {
@@ -140,8 +131,6 @@ proof fn padding_adds_nothing(number: Int, width: Int) {
   claim numeral.spells_whole(padded, number)
 
   zeros = padded[..padded.size - decimal(number).size]
-  prove padded == zeros + decimal(number)
-  decimal_back(number)
   numeral.zeros_are_zero(zeros)
   numeral.digits_join(zeros, decimal(number))
 }
@@ -157,9 +146,7 @@ proof fn point_divides(digits: [u8], whole: [u8], fraction: [u8], places: Int) {
   claim if units > 0 { numeral.spells(text, Fixed { units, places }.value()) }
 
   zeros = digits[whole.size + fraction.size..]
-  prove digits == whole + fraction + zeros
   numeral.zeros_are_zero(zeros)
-  numeral.digits_join(whole, fraction)
   numeral.digits_join(whole + fraction, zeros)
   pow10_of_sum(fraction.size, zeros.size)
   top = value_of_digits(whole + fraction, 10)
@@ -170,7 +157,5 @@ proof fn point_divides(digits: [u8], whole: [u8], fraction: [u8], places: Int) {
     } else {
       numeral.pair_is_found(text, 0, text, whole, fraction)
     }
-
-    prove numeral.value_of(text) == Quantity { top, bottom: pow10(fraction.size) }
   }
 }
