@@ -108,6 +108,24 @@ left amount if that's a single value, and otherwise has 1. Any or all of the lin
 advised, with no contradiction among those and the kept ones. Narrowing several of the advised ranges
 can cause one, so check again after that.
 
+With `--places N`, from 0 to 12, the advice is in decimals, and nothing else changes. Its low end is
+rounded down to N places and its high end up, so it can be a little wider than the tightest range, and
+is as safe to paste in.
+
+| Without the option | With `--places 2` |
+|-|-|
+| `5/2 league = 35/4 to 10 mile` | `2.5 league = 8.75 to 10 mile` |
+| `1 rod = 1/3 to 2/3 chain` | `1 rod = 0.33 to 0.67 chain` |
+| `1 rod = 1/3 chain` | `1 rod = 0.33 to 0.34 chain` |
+| `1 grain = 1/250 ounce` | `1 grain = 0.004 ounce` |
+| `1/3 yard = 1 foot` | `1/3 yard = 1 foot` |
+
+- A single value that has to be rounded becomes a range, since `0.33` alone would conflict with `1/3`.
+  So keep both ends: one that was rounded doesn't fit by itself.
+- An amount that's less than 1 in the last place takes the fewest more places that reach its first
+  digit other than 0.
+- The left amount isn't rounded. It's a decimal if it has one that ends, and otherwise a fraction.
+
 A slip that comes early in the order is kept, and then every sound statement that conflicts with it is
 set aside. If one line turns up in loop after loop, suspect that line.
 
@@ -146,7 +164,7 @@ against that. Each end of a range needs a solution that reaches it.
 
 To settle, src/trust.stet ranks the statements, and src/triage.stet adds them to the search one at a
 time. src/canon.stet checks its loops and its solution. For the advice, src/survey.stet finds the best
-chains, and src/ceilings.stet checks those.
+chains, and src/ceilings.stet checks those. src/decimals.stet rounds it for `--places`.
 
 ## Speed
 
@@ -198,7 +216,7 @@ has these properties:
 - **A canon is fair.** The kept statements can all be true at once. Each of the others is in an
   impossible loop, whose other statements are all kept and come before it by rank and line.
 - **The advice is safe.** It's about the same two measures, and any sizes that make the kept statements
-  true make all of the advice true too. The kept statements can reach each end of it.
+  true make all of the advice true too. The kept statements can reach each end of it, before any rounding.
 - **Nobody is misquoted.** The plain parser reads each quoted passage again, and has to find in it the
   measures and the range of the statement that was used.
 
@@ -214,6 +232,9 @@ class's list of members is whole, or that some digits fit their place.
   "at most", "at least" or "exactly". Their amounts, and the ends of a range, read back as the exact
   factors and products, or for "at least", as their inverses.
 - The amounts in a line of advice read back as its exact range, times its left amount.
+- With `--places`, the left amount still reads back exactly, and the right ones allow all that the exact
+  advice does. Each is exact if N places can hold it. Otherwise it's rounded outward by less than 1 in
+  the Nth place, or for a smaller amount, in the place of its first digit other than 0.
 
 The proofs stop at the following, which is **only tested**:
 - **That the statements in those claims are the file's.** That takes in cutting the file into lines,
@@ -224,6 +245,8 @@ The proofs stop at the following, which is **only tested**:
 - That a contradiction which `range` prints is linked to both measures, and that the groups that
   `check` lists are no larger than they should be.
 - Which rank a source gets, and finding the left amount that a line of advice keeps.
+- That `--places` changes nothing but the advice, that a decimal has no spare zeros, that equal ends
+  are one number, and that a left amount is a decimal whenever it can be.
 - The count of kept statements, the order of the blocks, and the lines that a settled range lists.
 - A passage's line number, and that it's the very line and not another that says the same.
 - Putting the sentences, names and passages on the page, the exit code, that fractions are in lowest

@@ -22,6 +22,9 @@ import ./reader
 // To settle conflicts, statements are taken in order: those whose source is "spelling", those whose
 // source begins with each `--trust SOURCE` in turn, and then the rest. Each is kept if it can be
 // true along with those kept so far. `range --settled` answers from the kept ones.
+//
+// `settle --places N` gives its advice in decimals. Low ends are rounded down and high ends up, so
+// that it still fits: with 2 places, exactly 1/3 becomes 0.33 to 0.34.
 type Command =
   // print the passages that conflict
   | check(file: cli.FileOrDash)
