@@ -205,53 +205,52 @@ with its 500 slips. Two kinds of world take over ten seconds even at 20,000 stat
 The search itself isn't proved, nor that it ends. Its answers are **checked on every run**, at any
 size, and a wrong one would stop the program. It's proved that an answer that gets past those checks
 has these properties:
-- **Nobody is accused wrongly.** A contradiction is a loop whose exact product is below 1, and no sizes
-  for the measures could make all of its statements true. No two share a statement.
-- **No mismatch is missed.** There are sizes that make all the statements outside those loops true at
-  once. That goes for the groups that `check` clears without a search too. A range is only given if
-  all the statements of its group can be true at once, less any that were set aside.
+- **Nobody is accused wrongly.** A contradiction is a loop whose exact product shows that its statements
+  can't all be true. No two that `check` prints share a statement, though those of `settle` may.
+- **No mismatch is missed.** The statements outside the loops that `check` prints can all be true at
+  once. A range is only given if all the statements of its group can be, less any that were set aside.
 - **A range is the tightest.** Each end is the exact product of a chain between the two measures. The
-  statements rule out everything beyond the ends, and allow every fraction between them. In a settled
-  range, that's said of the kept statements, and the chains have no others.
-- **A canon is fair.** The kept statements can all be true at once. Each of the others is in an
+  statements rule out everything beyond the ends, and allow every fraction between them. A settled
+  range goes by the kept statements alone.
+- **Settling is fair.** The kept statements can all be true at once. Each of the others is in an
   impossible loop, whose other statements are all kept and come before it by rank and line.
-- **The advice is safe.** It's about the same two measures, and any sizes that make the kept statements
-  true make all of the advice true too. The kept statements can reach each end of it, before any rounding.
-- **Nobody is misquoted.** The plain parser reads each quoted passage again, and has to find in it the
-  measures and the range of the statement that was used.
+- **The advice is safe.** It's about the same two measures, and all of it is true whenever the kept
+  statements are. Before any rounding, it's the tightest range that they allow.
+- **A passage says what was used.** Each quoted line is read again, and has to give the same measures
+  and the same range as the statement that was used. Its source and line number are only tested.
 
-These are proved of the code itself. At most they rely on a check that a division is exact, that a
-class's list of members is whole, or that some digits fit their place.
+These are proved of the code itself, apart from a few small checks as it runs, such as that a division
+leaves no remainder:
 - No chain of statements links two measures that are called unrelated.
-- A statement that fits the sizes goes on fitting as more are learned, so `check` may drop it.
-- Both readers give each amount that they accept the exact value that was typed. Dividing one side by
-  the other, packing the range, copying rows and looking them up all keep that value.
-- The logarithm bounds hold for every ratio. Neither they nor the leading bits ever misjudge a
-  comparison, though they may leave it open. How the search keeps track of them is left to the checks.
-- Each "so" sentence is true if its statement is, and each "Together" sentence if its chain is, be it
-  "at most", "at least" or "exactly". Their amounts, and the ends of a range, read back as the exact
-  factors and products, or for "at least", as their inverses.
-- The amounts in a line of advice read back as its exact range, times its left amount.
-- With `--places`, the left amount still reads back exactly, and the right ones allow all that the exact
-  advice does. Each is exact if N places can hold it. Otherwise it's rounded outward by less than 1 in
-  the Nth place, or for a smaller amount, in the place of its first digit other than 0.
+- Each amount that's accepted gets the exact value that was typed, and a statement's range is exactly
+  its right side divided by its left. Storing a statement and looking it up don't change it.
+- Exact statements give the measures sizes as the file is read. A statement that fits those sizes goes
+  on fitting as more is read, so `check` needn't keep it.
+- The quick comparisons, by logarithms and by leading bits, are never wrong, though they may leave a
+  close call open. The search's use of them is left to the checks above.
+- Each "so" sentence is true if its statement is, and each "Together" sentence if its chain is. Their
+  amounts, and the ends of a range, are written with their exact values.
+- Without `--places`, the amounts in a line of advice are written with their exact values.
+- With `--places N`, the left amount is still exact, and the right ones allow all that the exact advice
+  does. Each is exact if N places can hold it. Otherwise it's rounded outward by less than 1 in the Nth
+  place, or for a smaller amount, in the place of its first digit other than 0.
 
 The proofs stop at the following, which is **only tested**:
-- **That the statements in those claims are the file's.** That takes in cutting the file into lines,
-  refusing the bad ones, and checking and numbering the names. It also takes in the reader's
-  bookkeeping: that each statement gets a row and reaches the sizes, and that all those of a group
-  that's searched are kept. The tests compare these with the plain reader in src/plain/.
+- **That the statements above are the file's, and all of them.** That takes in cutting the file into
+  lines, refusing the bad ones, telling which names are one measure, and losing no statement on the way
+  to the checks. The tests compare these with a simpler reader, in src/plain/.
+- That the measures and options on the command line are the ones that are used.
 - That no check ever stops the program, and that no good line is refused.
-- That a contradiction which `range` prints is linked to both measures, and that the groups that
-  `check` lists are no larger than they should be.
+- That a contradiction which `range` prints is linked to both measures, and that the measures which
+  `check` lists as one group are all linked.
 - Which rank a source gets, and finding the left amount that a line of advice keeps.
-- That `--places` changes nothing but the advice, that a decimal has no spare zeros, that equal ends
-  are one number, and that a left amount is a decimal whenever it can be.
+- That `--places` changes nothing but the advice, and the form of its amounts: that the right ones are
+  decimals, that the left one is whenever it can be, that there are no spare zeros, and that equal ends
+  are one number.
 - The count of kept statements, the order of the blocks, and the lines that a settled range lists.
-- A passage's line number, and that it's the very line and not another that says the same.
-- Putting the sentences, names and passages on the page, the exit code, that fractions are in lowest
-  terms, the six rounded digits and the notes on plurals.
-- That the tuned search finds the very same loops and chains as the plain one in src/plain/.
+- Putting the sentences, ranges, names and passages on the page, the exit code, that fractions are in
+  lowest terms, the six rounded digits and the notes on plurals.
+- That the tuned search finds the very same loops and chains as the simpler one in src/plain/.
 
 Small worlds full of ties and near misses are compared with a plain model. For worlds of hundreds of
 measures, test/audit.py reads the built program's output, compares each quotation with the file, and
