@@ -794,3 +794,64 @@ test "--places changes only the advice" {
   expect without_advice(rounded.text()) == without_advice(plain.text())
   expect rounded.has_contradiction == plain.has_contradiction
 }
+
+test "a pasted source keeps its trust, and is quoted as it was typed" with scenarios {
+  line = "1 crown = 5 shilling | \u{200b}Ann, ch. 2"
+  input = "1 crown = 6 shilling | Bo\n{line}\n1 mile = 8 furlong | Ann, ch. 3\n"
+  stdout = """
+    1 crown = 5 shilling
+
+      line 2: {line}
+        so 1 crown is exactly 5 shilling
+    Set aside: line 1.
+
+    """
+  with_tool(() => {
+    expect run_command("range - crown shilling --trust Ann", input: input)
+      == CommandResult { stdout }
+  })
+}
+
+test "a line about spelling keeps its rank with a direction mark after it" with scenarios {
+  input = "1 league = 3 miles | Ann\n1 league = 4 mile | Bo\n1 miles = 1 mile | spelling \u{200e}\n"
+  stdout = """
+    1 league = 3 mile
+
+      line 1: 1 league = 3 miles | Ann
+        so 1 league is exactly 3 miles
+      line 3: 1 miles = 1 mile | spelling \u{fffd}
+        so 1 miles is exactly 1 mile
+      Together, 1 league is exactly 3 × 1 = 3 mile.
+    Set aside: line 2.
+
+    """
+  with_tool(() => {
+    expect run_command("range - league mile --settled", input: input) == CommandResult { stdout }
+  })
+}
+
+test "a format character neither spoils a SOURCE nor ends a source's word" with scenarios {
+  input = "1 crown = 6 shilling | Ann\u{ad}a\n1 crown = 5 shilling | Ann, ch. 2\n"
+  stdout = """
+    Set aside line 1:
+      line 1: 1 crown = 6 shilling | Ann\u{ad}a
+        so 1 crown is exactly 6 shilling
+      line 2: 1 crown = 5 shilling | Ann, ch. 2
+        so 1 shilling is exactly 1/5 crown
+      Together, 1 crown is exactly 6 × 1/5 = 6/5 crown.
+      That's impossible.
+      It would fit as: 1 crown = 5 shilling
+
+    Kept 1 of 2 statements.
+
+    """
+  with_tool(() => {
+    expect run_command("settle - --trust A\u{2060}nn", input: input)
+      == CommandResult { exit_code: 1, stdout }
+  })
+}
+
+test "format characters and spaces aren't a source" with scenarios {
+  input = "1 crown = 5 shilling | Ann\n1 mile = 8 furlong | \u{200e} \u{ad}\n"
+  expect_refused(input, 2, `expected "|" and a source after the statement`)
+}
