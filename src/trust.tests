@@ -1,3 +1,4 @@
+import random
 import ./samples
 
 fn ranks_of(sources: [Str], trusted: [Text]) -> List<Size> {
@@ -52,4 +53,57 @@ test "it doesn't if it goes on with a letter, a digit or an accent, or begins ot
     ("(Ann)", " \u{a0}"),
   )
   expect ranks_of([source, "Zed"], ["Zed", "{name}"]) fails UnknownSource { .. }
+}
+
+fn format_characters() -> List<Char> {
+  var found = List<Char>()
+  for code in 0..0xf_0000 {
+    if Char.of(u32(code)) is some(c) and unicode.category(c) == :format { found.push(c) }
+  }
+
+  found
+}
+
+fn sprinkled(text: Str, extras: [Char], edit rng: random.Rng) -> Text {
+  var chars = text.char_list()
+  for _ in 0..rng.below(4) {
+    chars.insert(rng.below(chars.size + 1), extras[rng.below(extras.size)])
+  }
+
+  Text.from_chars(chars)
+}
+
+// It's none if a source or a name is refused.
+fn outcome_of(sources: [Text], trusted: [Text]) -> List<Size>? {
+  ranks_of(sources.map(source => source[..]), trusted) catch _ { none }
+}
+
+test "no format character changes a rank or a refusal, wherever it stands" {
+  texts = "Ann;Anna;Ann, ch. 2;ann  lee;Ann\u{a0}Lee;O’Day;O;; \u{3000}".split(';').list()
+    + ["Rene", "René", "Rene\u{301}", "spelling", " Spelling ", "spelling (Ed)"]
+  extras = format_characters()
+  var rng = random.new(each(u64(1), 2, 3, 4)), ranked = 0
+  for _ in 0..500 {
+    sources: List<Text> = List.filled_by(6, _ => "{texts[rng.below(texts.size)]}")
+    trusted: List<Text> = List.filled_by(rng.below(3), _ => "{texts[rng.below(texts.size)]}")
+    expected = outcome_of(sources, trusted)
+    pasted = [sources, trusted].map(all => all.map(text => sprinkled(text, extras, edit rng)))
+    expect (pasted, outcome_of(pasted[0], pasted[1])) == (pasted, expected)
+    ranked += Int(expected is not none)
+  }
+
+  expect ranked > 100
+}
+
+test "a character is ignored just if it's a format character" {
+  for code in 0..0xf_0000 {
+    c = Char.of(u32(code)) else continue
+    if unicode.category(c) is :unassigned | :private_use | :other_letter
+        and not unicode.is_default_ignorable(c) {
+      continue
+    }
+
+    is_format = unicode.category(c) == :format
+    expect (c, key_of("A{c}nn") == key_of("Ann")) == (c, is_format)
+  }
 }
