@@ -23,10 +23,11 @@
    than 1 in its last place.
 10. `--places` changes only the advice. The same statements are kept, with the same loops, count, notes
     and exit code.
+11. Adding format characters to sources or to a SOURCE never changes which statements are kept.
 
 ## Other rules
 - Every bad line is reported, and a file that has one gets no verdict. A statement needs a source,
-  and spaces of any kind aren't one.
+  and spaces of any kind or format characters aren't one.
 - A file of over 128 KB gets no verdict if it's edited in place during the run, since its passages
   are read again to be quoted.
 - Any valid loops and chains will do, and they needn't be those of src/plain/. But the output is the

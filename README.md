@@ -85,6 +85,9 @@ Each takes its best rank, and within a rank the earlier line comes first. A sour
 with SOURCE and doesn't go on with a letter or digit, so `Ann` matches `Ann, ch. 2` but not `Anna`. As
 in names, case, spacing and the form of an accent or apostrophe don't matter. A SOURCE that's blank, or
 that no statement matches, is an error.
+- Unicode's format characters (category Cf), such as a zero-width space, a direction mark or a soft
+  hyphen, are ignored wherever they stand in a source or a SOURCE. One with only those and spaces is
+  blank. No other invisible character is ignored, so a variation selector still counts.
 
 Going down that order, a statement is kept if it and all those kept so far can be true at once.
 Otherwise it's set aside, and printed with a loop of itself and kept statements that come before it.

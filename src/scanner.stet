@@ -81,7 +81,7 @@ pub inline fn scan(text: [u8], start: Size, end: Size) -> Scanned? {
   (left, after_equals) = try scan_name(text, left_amount.high.end, '=', end)
   right_amount = try scan_amount(text, after_equals)
   (right, source) = try scan_name(text, right_amount.high.end, '|', end)
-  if text[source] >= 0x80 and is_only_space(text[source..end]) { return none }
+  if text[source] >= 0x80 and is_no_source(text[source..end]) { return none }
   if may_have_equals(text, source, end) and statement.looks_like_statement(text[source..end]) {
     return none
   }
@@ -318,5 +318,4 @@ inline fn skip_blanks(text: [u8], start: Size) -> Size {
 
 fn is_blank(byte: u8) -> Bool { byte == ' ' or byte == '\t' }
 
-// Unicode has other spaces, and those are no source either.
-fn is_only_space(source: [u8]) -> Bool { source.utf8()?.is_blank() != false }
+fn is_no_source(source: [u8]) -> Bool { statement.is_blank_source(source.utf8() else return true) }

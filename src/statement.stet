@@ -115,7 +115,7 @@ pub fn parse(line: Str) -> Parsed {
   }
 
   (equation, some(source)) = line.cut('|') else fail Problem.no_source
-  if source.is_blank() { fail Problem.no_source }
+  if is_blank_source(source) { fail Problem.no_source }
   (left_side, some(right_side)) = equation.cut('=') else fail Problem.no_equals
   if right_side.has('=') { fail Problem.no_equals }
 
@@ -129,6 +129,11 @@ pub fn parse(line: Str) -> Parsed {
 pub fn left_amount(line: Str) -> Range {
   (parse_side(line.cut('=').0) catch _ { panic("the line is a statement") }).0
 }
+
+// Pasted text can carry these unseen, as a zero-width space or a soft hyphen. Sources ignore them.
+pub fn is_format(c: Char) -> Bool { unicode.category(c) == :format }
+
+pub fn is_blank_source(source: Str) -> Bool { source.chars.all(c => c.is_space() or is_format(c)) }
 
 // A source does if the next line has been run on to it.
 pub fn looks_like_statement(source: [u8]) -> Bool {

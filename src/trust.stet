@@ -2,6 +2,7 @@
 import parallel
 import unicode
 import ./names
+import ./statement
 import ./world { World }
 
 // The source that the notes on plurals advise.
@@ -30,8 +31,15 @@ fn rank_of(source: Str, trusted: [Text]) -> Size {
   1 + (trusted.find_where(key => matches(source, key)) else trusted.size)
 }
 
-// A source, unlike a name, may have spaces of any kind.
-fn key_of(source: Str) -> Text { names.folded(unicode.words(source).join(" ")) }
+// A source, unlike a name, may have format characters and spaces of any kind. The former go first,
+// since one could stand between two spaces, or between a letter and its accent.
+fn key_of(source: Str) -> Text {
+  if not source.is_ascii() and source.chars.any(c => statement.is_format(c)) {
+    return key_of(Text.from_chars(source.char_list().filter(c => not statement.is_format(c))))
+  }
+
+  names.folded(unicode.words(source).join(" "))
+}
 
 // Both are keys. A blank one matches nothing.
 fn matches(source: Str, key: Str) -> Bool {
