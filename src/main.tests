@@ -855,3 +855,27 @@ test "format characters and spaces aren't a source" with scenarios {
   input = "1 crown = 5 shilling | Ann\n1 mile = 8 furlong | \u{200e} \u{ad}\n"
   expect_refused(input, 2, `expected "|" and a source after the statement`)
 }
+
+test "files that each begin with a byte order mark can be joined" with scenarios {
+  first = "\u{feff}# Ann's books\n1 crown = 5 shilling | Ann\n"
+  second = "\u{feff}# Bo's books\n\u{feff}\r\n\u{feff} \u{feff}1 shilling = 12 penny | Bo\n"
+  stdout = """
+    1 crown = 60 penny
+
+      line 2: 1 crown = 5 shilling | Ann
+        so 1 crown is exactly 5 shilling
+      line 5: 1 shilling = 12 penny | Bo
+        so 1 shilling is exactly 12 penny
+      Together, 1 crown is exactly 5 × 12 = 60 penny.
+
+    """
+  with_tool(() => {
+    write_file("world.txt", first + second)
+    expect run_command("range world.txt crown penny") == CommandResult { stdout }
+  })
+}
+
+test "a name still can't have a byte order mark" with scenarios {
+  input = "1 crown = 5 shilling | Ann\n\u{feff}1 mile = 8 fur\u{feff}long | Bo\n"
+  expect_refused(input, 2, "expected the name of a measure: words that each begin with a letter")
+}
