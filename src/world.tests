@@ -295,6 +295,39 @@ test "a file is read as the plain reader reads it, however it's cut up or damage
   }
 }
 
+// Each statement's passage, or each refusal, with its line number.
+fn lines_read(text: Str, piece_size: Size) -> List<(Int, Text)> {
+  world = read(source.of_bytes(copy text.bytes, piece_size), :settling) catch BadLines(bad) {
+    return bad.lines.map(line => (line.line_number, "{line.problem.message}"))
+  }
+
+  indexes = List.filled_by(world.statement_count, index => u32(index))
+  world.passages(indexes).map((_, passage) => (passage.line_number, passage.text))
+}
+
+test "before the text of any line, a byte order mark is read just as a space is" {
+  bad_lines: List<Text> = ["1 a = 2 b", "1 \u{feff}a = 2 b | Ann", "\u{200b}# a", "\u{b}"]
+  var rng = random.new(each(u64(1), 2)), accepted = 0
+  for _ in 0..150 {
+    var marked = "", spaced = ""
+    for _ in 0..rng.below(40) {
+      margin = List.filled_by(rng.below(4), _ => ["\u{feff}", " ", "\t"][rng.below(3)]).join("")
+      line = bad_lines.get(rng.below(200))
+        else odd_lines.get(rng.below(12))
+        else "1 m{rng.below(9)} = 2 m{rng.below(9)} | Ann"
+      marked.add("{margin}{line}\n")
+      spaced.add("{margin.replace("\u{feff}", " ")}{line}\n")
+    }
+
+    piece_size = [2, 7, 40, 300, 100_000][rng.below(5)]
+    expect lines_read(marked, piece_size) == lines_read(spaced, piece_size)
+    expect_as_plain(marked, piece_size)
+    accepted += Int(bad_lines_in(source.of_bytes(marked.into_bytes())).is_empty())
+  }
+
+  expect accepted > 50
+}
+
 test "a statement that fits still counts as comparing a plural" {
   text = "1 mile = 1 x | A\n1 miles = 1 x | A\n{"1 a = 2 b | A\n".repeat(40)}1 miles = 1 mile | A"
   purpose = each(Purpose.checking, :relating("a"))

@@ -24,15 +24,20 @@ pub data BadLines { lines: List<BadLine> }
 // Fails with every line that's neither a statement, a comment nor blank.
 pub fn parse(input: [u8]) -> World {
   var world = World {}, bad_lines = List<BadLine>(), line_number = 0
-  for line in (input.strip_prefix("\u{feff}") else input).split('\n') {
+  for line in input.split('\n') {
     line_number += 1
-    world.add_line(line.trim(), line_number) catch problem {
+    world.add_line(text_of(line), line_number) catch problem {
       bad_lines.push(BadLine { line_number, problem })
     }
   }
 
   if not bad_lines.is_empty() { fail BadLines { lines: bad_lines } }
   world
+}
+
+// Before the text of a line, a byte order mark counts as a space.
+fn text_of(line: [u8]) -> [u8] {
+  if line.trim().strip_prefix("\u{feff}") is some(rest) { text_of(rest) } else { line.trim() }
 }
 
 fn World.add_line(edit self, line: [u8], line_number: Int) {
