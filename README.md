@@ -9,7 +9,8 @@ Build it with `stet build -o tmp/measures`.
 ## Statements
 
 Each line of a file has a statement, a `|` and its source. Blank lines are ignored, and so are those
-that begin with `#`.
+that begin with `#`. Before the text of any line, a byte order mark counts as a space, so files that
+begin with one can be joined.
 
     1 league = 3 to 3 1/2 mile      | Ann, The Salt Road, ch. 2
     2 day's ride = 15 to 18 league  | Cy, The Courier, ch. 1

@@ -9,8 +9,6 @@ const usual_piece_size = 1 << 17
 // How far past a piece's end its last line is first looked for.
 const overlap = 512
 
-const byte_order_mark = "\u{feff}"
-
 type Contents = in_memory(List<u8>) | on_disk(io.File, opened: io.Stat)
 
 pub type Source { contents: Contents, size: Size, pub readonly piece_size: Size }
@@ -70,11 +68,8 @@ pub fn Source.find_line_end(self, edit text: List<u8>, offset: Size, from: Size)
 
 fn Source.read(self, offset: Size, most: Size) -> List<u8> {
   size = min(most, @size - offset)
-  var text = match @contents {
+  match @contents {
     :in_memory(bytes) => copy bytes[offset..offset + size]
     :on_disk(file, _) => file.read_exact(offset, size) else fail file.error(:changed)
   }
-
-  if offset == 0 and text.starts_with(byte_order_mark) { text[..byte_order_mark.size].fill(' ') }
-  text
 }

@@ -7,6 +7,7 @@ import ./quantity { Quantity }
 import ./ratio { Ratio }
 
 const spaces = ascii_set(" \t")
+const byte_order_mark = "\u{feff}"
 const ascii_line_breaks = ascii_set("\r\u{b}\u{c}")
 pub const ascii_in_names = ascii_set_where(c => c is 'a'..='z' | 'A'..='Z' | '0'..='9' | '\'' | '-')
 
@@ -85,9 +86,16 @@ pub table Problem  | message: Str {
 
 // Returns none for a comment or a blank line.
 pub fn parse_line(line: [u8]) -> Parsed? {
-  text = line.trim().utf8() else fail Problem.not_utf8
+  text = trim_line(line).utf8() else fail Problem.not_utf8
   if has_line_break(text) { fail Problem.stray_line_break }
   if is_ignored(text) { none } else { parse(text) }
+}
+
+// Joining files can put a byte order mark before the text of any line, where it counts as a space.
+pub fn trim_line(line: [u8]) -> [u8] {
+  var text = line.trim()
+  while text.strip_prefix(byte_order_mark) is some(rest) { text = rest.trim_start() }
+  text
 }
 
 pub fn is_ignored(trimmed_line: [u8]) -> Bool { trimmed_line.is_empty() or trimmed_line[0] == '#' }

@@ -151,7 +151,7 @@ fn World.passages_in_order(self, indexes: [u32]) -> List<Passage> {
       while row <= wanted {
         if start > text.size { @input.fail_if_changed() }  // The lines ran out too soon.
         end = @input.find_line_end(edit text, offset, start)
-        line = text[start..end].trim()
+        line = statement.trim_line(text[start..end])
         (start, line_number) = (end + 1, line_number + 1)
         if statement.is_ignored(line) { continue }
         if row == wanted {
