@@ -613,6 +613,7 @@ test "--places gives the advice in decimals, and the loops keep their fractions"
       Together, 1 rod is at most 2/3 × 1 = 2/3 rod.
       That's impossible.
       It would fit as: 1 rod = 0.33 to 0.67 chain
+      Rounded outward from: 1 rod = 1/3 to 2/3 chain
 
     Kept 3 of 5 statements.
 
@@ -671,6 +672,7 @@ test "with no places, the advice is whole unless it's less than 1" with scenario
       Together, 1 league is at most 14/3 × 1/6 = 7/9 league.
       That's impossible.
       It would fit as: 1 league = 3 to 5 mile
+      Rounded outward from: 1 league = 10/3 to 14/3 mile
 
     Set aside line 4:
       line 3: 1 ounce = 250 grain | Ann
@@ -686,6 +688,50 @@ test "with no places, the advice is whole unless it's less than 1" with scenario
     """
   with_tool(() => {
     expect run_command("settle - --places 0", input: input)
+      == CommandResult { exit_code: 1, stdout }
+  })
+}
+
+test "a single value that's rounded doesn't look like a choice" with scenarios {
+  input = "2 rod = 3 chain | Ann\n1 rod = 2 chain | Bo\n"
+  stdout = """
+    Set aside line 2:
+      line 1: 2 rod = 3 chain | Ann
+        so 1 rod is exactly 3/2 chain
+      line 2: 1 rod = 2 chain | Bo
+        so 1 chain is exactly 1/2 rod
+      Together, 1 rod is exactly 3/2 × 1/2 = 3/4 rod.
+      That's impossible.
+      It would fit as: 1 rod = 1 to 2 chain
+      Rounded outward from: 1 rod = 3/2 chain
+
+    Kept 1 of 2 statements.
+
+    """
+  with_tool(() => {
+    expect run_command("settle - --places 0", input: input)
+      == CommandResult { exit_code: 1, stdout }
+  })
+}
+
+test "if just one end is rounded, the exact advice follows, all in fractions" with scenarios {
+  input = "3 league = 9 to 10 mile | Ann\n2.5 league = 9 mile | Bo\n"
+  stdout = """
+    Set aside line 2:
+      line 1: 3 league = 9 to 10 mile | Ann
+        so 1 league is at most 10/3 mile
+      line 2: 2.5 league = 9 mile | Bo
+        so 1 mile is exactly 5/18 league
+      Together, 1 league is at most 10/3 × 5/18 = 25/27 league.
+      That's impossible.
+      It would fit as: 2.5 league = 7.5 to 8.4 mile
+      Rounded outward from: 5/2 league = 15/2 to 25/3 mile
+
+    Kept 1 of 2 statements.
+
+    """
+  with_tool(() => {
+    expect run_command("settle - --places 1", input: input)
       == CommandResult { exit_code: 1, stdout }
   })
 }
