@@ -78,8 +78,29 @@ spec fn Amounts.allow(self, amount: Quantity) -> Bool {
     and amount.is_at_most(most)
 }
 
+// They read back as the very range, scaled by the count.
+spec fn Amounts.are_exact(self, range: Range, scale: Quantity) -> Bool {
+  numeral.spells(@count, scale)
+    and numeral.spells(@low, range.low.value().times(scale))
+    and numeral.spells(@high else @low, range.high.value().times(scale))
+}
+
+// What would fit, and the exact amounts that it was rounded from, if it was.
+pub data Advice { fit: Amounts, unrounded: Amounts? }
+
+// The amounts are in decimals if there are `places`.
+pub fn write(range: Range, typed: Range, places: Size?) -> Advice {
+  // Rounded advice never passes for exact advice, and the exact advice is never given twice.
+  spec scale = scale_of(typed)
+  claim (result.unrounded is none) == result.fit.are_exact(range, scale)
+  claim if result.unrounded is some(exact) { exact.are_exact(range, scale) }
+
+  wanted = places else return Advice { fit: amounts(range, typed), unrounded: none }
+  Advice { fit: decimal_amounts(range, typed, wanted), unrounded: none }
+}
+
 // Writes a range with the left amount that was typed, or with 1 if that wasn't a single value.
-pub fn amounts(range: Range, typed: Range) -> Amounts {
+fn amounts(range: Range, typed: Range) -> Amounts {
   // They read back as the very range, scaled by the count.
   spec scale = scale_of(typed)
   claim numeral.spells(result.count, scale)
@@ -100,7 +121,7 @@ pub fn amounts(range: Range, typed: Range) -> Amounts {
 
 // The same in decimals. The ends are rounded outward, even those of a single value, since a range
 // that lost any of its values could contradict the kept statements or the other advice.
-pub fn decimal_amounts(range: Range, typed: Range, places: Size) -> Amounts {
+fn decimal_amounts(range: Range, typed: Range, places: Size) -> Amounts {
   spec scale = scale_of(typed)
   claim numeral.spells(result.count, scale)
   claim decimals.is_rounded(result.low, range.low.value().times(scale), places, :down)

@@ -5,6 +5,7 @@ import server/scenarios { CommandResult, run_command, start_command, write_file 
 import ./model
 import ./samples
 import ./reader
+import ./statement
 
 const saltmarch: [u8] = embed "../examples/saltmarch.txt"
 
@@ -830,7 +831,9 @@ test "the ends are rounded outward, even where inward is nearer" {
 }
 
 fn without_advice(report: Str) -> List<Text> {
-  report.lines().map(line => "{line.cut_text("It would fit as:").0}")
+  report.lines()
+    .filter(line => not line.starts_with("  Rounded outward from: "))
+    .map(line => "{line.cut_text("It would fit as:").0}")
 }
 
 test "--places changes only the advice" {
@@ -839,6 +842,37 @@ test "--places changes only the advice" {
   (plain, rounded) = (settle(measures), settle(measures, places: places))
   expect without_advice(rounded.text()) == without_advice(plain.text())
   expect rounded.has_contradiction == plain.has_contradiction
+}
+
+fn is_same_statement(first: Str, second: Str) -> Bool {
+  (one, other) = (first + " | Ann", second + " | Ann")
+  (mine, theirs) = (statement.parse(one).range, statement.parse(other).range)
+  mine.low.compare(theirs.low) == 0 and mine.high.compare(theirs.high) == 0
+}
+
+test "the exact advice follows just the advice that says something else" {
+  places = each(0, 2, 12)
+  var followed = 0, alone = 0
+  for seed in 0..40 {
+    text = samples.shared_world(seed)
+    (exact, report) = (advice_for(text), settle(samples.parse(text), places: places).text())
+    lines = report.lines()
+    var turn = 0
+    for at, line in lines {
+      fit = line.strip_prefix("  It would fit as: ") else continue
+      if is_same_statement(fit, exact[turn]) {
+        expect lines[at + 1] == ""
+        alone += 1
+      } else {
+        expect lines[at + 1] == "  Rounded outward from: {exact[turn]}" and lines[at + 2] == ""
+        followed += 1
+      }
+
+      turn += 1
+    }
+  }
+
+  expect followed > 10 and alone > 10
 }
 
 test "a pasted source keeps its trust, and is quoted as it was typed" with scenarios {

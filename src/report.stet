@@ -58,7 +58,7 @@ pub fn of_settle(
     passage = quotes.passage(exclusions[at].index)
     text.add("Set aside line {passage.line_number}:\n")
     add_contradiction(edit text, quotes, exclusions[at].found)
-    text.add("  It would fit as: {rewritten(quotes.names, passage, mended[at], places)}\n")
+    add_advice(edit text, quotes.names, passage, mended[at], places)
   })
 
   count = measures.statement_count
@@ -69,13 +69,13 @@ pub fn of_settle(
   parts
 }
 
-fn rewritten(known: Names, passage: Passage, mended: Statement, places: Size?) -> Text {
-  typed = statement.left_amount(passage.text)
-  Amounts { count, low, high } = match places {
-    some(wanted) => advice.decimal_amounts(mended.range, typed, wanted)
-    none => advice.amounts(mended.range, typed)
-  }
+fn add_advice(edit out: Text, known: Names, passage: Passage, mended: Statement, places: Size?) {
+  written = advice.write(mended.range, statement.left_amount(passage.text), places)
+  out.add("  It would fit as: {equation(known, mended, written.fit)}\n")
+}
 
+fn equation(known: Names, mended: Statement, amounts: Amounts) -> Text {
+  Amounts { count, low, high } = amounts
   amount = if high is some(end) { "{low} to {end}" } else { low }
   "{count} {name(known, mended.left)} = {amount} {name(known, mended.right)}"
 }

@@ -179,10 +179,13 @@ def in_decimals(printed, places):
 
     def fit(match):
         count, left, low, high, right = match.groups()
-        low, high = Fraction(low), Fraction(high or low)
-        low, high = rounded(low, places, math.floor), rounded(high, places, math.ceil)
+        ends = Fraction(low), Fraction(high or low)
+        low, high = rounded(ends[0], places, math.floor), rounded(ends[1], places, math.ceil)
         amount = low if low == high else f"{low} to {high}"
-        return f"  It would fit as: {count} {left} = {amount} {right}\n"
+        advice = f"  It would fit as: {count} {left} = {amount} {right}\n"
+        if (Fraction(low), Fraction(high)) == ends:
+            return advice
+        return advice + match[0].replace("It would fit as", "Rounded outward from")
 
     return re.sub(FIT, fit, printed)
 
