@@ -1,9 +1,7 @@
 # Notes
 
 ## Open questions about the spec
-- With `--places`, what should the advice be for a single value that the places can't hold, such as
-  1/3? "Equal ends are one number" suggests `0.33`, but pasting that in is a contradiction, which rule 8
-  forbids. So it's `0.33 to 0.34`, and ends are one number only if they're equal once rounded.
+None.
 
 ## Rules that must always hold
 1. No author is accused wrongly: a contradiction comes with a loop of statements whose exact product
@@ -24,6 +22,7 @@
 10. `--places` changes only the advice. The same statements are kept, with the same loops, count, notes
     and exit code.
 11. Adding format characters to sources or to a SOURCE never changes which statements are kept.
+12. Whenever advice isn't exact, the exact advice follows it.
 
 ## Other rules
 - Every bad line is reported, and a file that has one gets no verdict. A statement needs a source,

@@ -114,7 +114,11 @@ can cause one, so check again after that.
 
 With `--places N`, from 0 to 12, the advice is in decimals, and nothing else changes. Its low end is
 rounded down to N places and its high end up, so it can be a little wider than the tightest range, and
-is as safe to paste in.
+is as safe to paste in. When either end was rounded, and only then, the exact advice follows, just as
+it's written without the option:
+
+      It would fit as: 1 rod = 0.33 to 0.34 chain
+      Rounded outward from: 1 rod = 1/3 chain
 
 | Without the option | With `--places 2` |
 |-|-|
@@ -238,6 +242,7 @@ leaves no remainder:
 - With `--places N`, the left amount is still exact, and the right ones allow all that the exact advice
   does. Each is exact if N places can hold it. Otherwise it's rounded outward by less than 1 in the Nth
   place, or for a smaller amount, in the place of its first digit other than 0.
+- Advice comes with a second set of amounts just if it isn't exact itself, and those are exact.
 
 The proofs stop at the following, which is **only tested**:
 - **That the statements above are the file's, and all of them.** That takes in cutting the file into

@@ -94,24 +94,22 @@ pub fn write(range: Range, typed: Range, places: Size?) -> Advice {
   spec scale = scale_of(typed)
   claim (result.unrounded is none) == result.fit.are_exact(range, scale)
   claim if result.unrounded is some(exact) { exact.are_exact(range, scale) }
+  claim places is not none or result.unrounded is none
 
   wanted = places else return Advice { fit: amounts(range, typed), unrounded: none }
-  Advice { fit: decimal_amounts(range, typed, wanted), unrounded: none }
+  (fit, is_exact) = decimal_amounts(range, typed, wanted)
+  Advice { fit, unrounded: if is_exact { none } else { amounts(range, typed) } }
 }
 
 // Writes a range with the left amount that was typed, or with 1 if that wasn't a single value.
 fn amounts(range: Range, typed: Range) -> Amounts {
-  // They read back as the very range, scaled by the count.
-  spec scale = scale_of(typed)
-  claim numeral.spells(result.count, scale)
-  claim numeral.spells(result.low, range.low.value().times(scale))
-  claim if result.high is some(high) {
-    numeral.spells(high, range.high.value().times(scale))
-  } else {
-    range.low.value().equals(range.high.value())
-  }
+  claim result.are_exact(range, scale_of(typed))
 
   count = count_for(typed)
+  prove if range.low.value().equals(range.high.value()) {
+    range.low.value().times(count.value()).equals(range.high.value().times(count.value()))
+  }
+
   Amounts {
     count: count.written(),
     low: range.low.times(count).written(),
@@ -120,34 +118,41 @@ fn amounts(range: Range, typed: Range) -> Amounts {
 }
 
 // The same in decimals. The ends are rounded outward, even those of a single value, since a range
-// that lost any of its values could contradict the kept statements or the other advice.
-fn decimal_amounts(range: Range, typed: Range, places: Size) -> Amounts {
+// that lost any of its values could contradict the kept statements or the other advice. It also
+// returns whether they're exact.
+fn decimal_amounts(range: Range, typed: Range, places: Size) -> (Amounts, Bool) {
   spec scale = scale_of(typed)
-  claim numeral.spells(result.count, scale)
-  claim decimals.is_rounded(result.low, range.low.value().times(scale), places, :down)
+  claim numeral.spells(result.0.count, scale)
+  claim decimals.is_rounded(result.0.low, range.low.value().times(scale), places, :down)
   claim decimals.is_rounded(
-    result.high else result.low,
+    result.0.high else result.0.low,
     range.high.value().times(scale),
     places,
     :up,
   )
+  claim result.1 == result.0.are_exact(range, scale)
 
   // Rounding can't cause a contradiction: what's printed allows all that the exact range does.
   claim every value: Quantity {
-    if range.has(value) { result.allow(value.times(scale)) }
+    if range.has(value) { result.0.allow(value.times(scale)) }
   }
 
   count = count_for(typed)
   low = decimals.rounded(range.low.times(count), places, :down)
   high = decimals.rounded(range.high.times(count), places, :up)
-  fit = Amounts { count: decimals.exact(count), low, high: if high == low { none } else { high } }
+  fit = Amounts {
+    count: decimals.exact(count),
+    low: low.text,
+    high: if high.text == low.text { none } else { high.text },
+  }
+
   prove every value: Quantity {
     if range.has(value) { fit.allow(value.times(scale)) }
   } by {
     wider_ends_allow(fit, range, scale, value)
   }
 
-  fit
+  (fit, low.is_exact and high.is_exact)
 }
 
 proof fn wider_ends_allow(fit: Amounts, range: Range, scale: Quantity, value: Quantity) {

@@ -43,14 +43,17 @@ pub spec fn is_rounded(text: [u8], amount: Quantity, places: Int, direction: Dir
   }
 }
 
+pub data Rounded { text: Text, is_exact: Bool }
+
 // An amount that's less than 1 in the last place takes more places, so it's never rounded to zero.
-pub fn rounded(amount: Ratio, places: Size, direction: Direction) -> Text {
-  claim is_rounded(result, amount.value(), places, direction)
+pub fn rounded(amount: Ratio, places: Size, direction: Direction) -> Rounded {
+  claim is_rounded(result.text, amount.value(), places, direction)
+  claim result.is_exact == numeral.spells(result.text, amount.value())
   claim if amount.top() * pow10(places) % amount.bottom() == 0 {
-    numeral.spells(result, amount.value())
+    numeral.spells(result.text, amount.value())
   }
 
-  claim numeral.value_of(result) is some(written) and match direction {
+  claim numeral.value_of(result.text) is some(written) and match direction {
     :down => written.is_at_most(amount.value())
     :up => amount.value().is_at_most(written)
   }
@@ -63,7 +66,7 @@ pub fn rounded(amount: Ratio, places: Size, direction: Direction) -> Text {
   proof last_place_is_later(amount.value(), first, places)
   spec near = Fixed { units: units.value(), places: last }
   proof nothing_is_lost(near, amount.value(), places, direction)
-  with_point(units, last)
+  Rounded { text: with_point(units, last), is_exact: remainder.is_zero() }
 }
 
 // The fewest places that reach a digit other than 0.

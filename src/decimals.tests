@@ -30,7 +30,7 @@ test "a decimal has as many places as its denominator has twos or fives" {
 }
 
 fn both_ways(amount: Str, places: Size) -> (Text, Text) {
-  (rounded(number(amount), places, :down), rounded(number(amount), places, :up))
+  (rounded(number(amount), places, :down).text, rounded(number(amount), places, :up).text)
 }
 
 test "an amount that the places can hold isn't rounded" {
@@ -74,5 +74,6 @@ test "rounding down gives the digits of long division" (top: u32, bottom: u32) {
     (rest, count, has_digit) = (10 * rest % below, count + 1, has_digit or digit > 0)
   }
 
-  expect rounded(amount, places, :down) == "{text}0".without_trailing_zeros()
+  expect rounded(amount, places, :down)
+    == Rounded { text: "{text}0".without_trailing_zeros(), is_exact: rest == 0 }
 }

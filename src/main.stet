@@ -24,7 +24,8 @@ import ./reader
 // true along with those kept so far. `range --settled` answers from the kept ones.
 //
 // `settle --places N` gives its advice in decimals. Low ends are rounded down and high ends up, so
-// that it still fits: with 2 places, exactly 1/3 becomes 0.33 to 0.34.
+// that it still fits: with 2 places, exactly 1/3 becomes 0.33 to 0.34. The exact advice follows any
+// that was rounded.
 type Command =
   // print the passages that conflict
   | check(file: cli.FileOrDash)

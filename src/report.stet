@@ -72,6 +72,9 @@ pub fn of_settle(
 fn add_advice(edit out: Text, known: Names, passage: Passage, mended: Statement, places: Size?) {
   written = advice.write(mended.range, statement.left_amount(passage.text), places)
   out.add("  It would fit as: {equation(known, mended, written.fit)}\n")
+  if written.unrounded is some(exact) {
+    out.add("  Rounded outward from: {equation(known, mended, exact)}\n")
+  }
 }
 
 fn equation(known: Names, mended: Statement, amounts: Amounts) -> Text {
