@@ -123,6 +123,18 @@ STET_CORES=1 "$PROGRAM" settle - < families | cmp - out
 
 "$PROGRAM" settle quarrels | tail -n 1 | grep -qx 'Kept 100,000 of 300,000 statements.'
 
+# 50,000 disputes, each with its own measures.
+awk 'BEGIN {
+  for (i = 0; i < 50000; i++) {
+    printf "1 crown%d = 4 to 5 penny%d | Ann\n", i, i
+    printf "1 crown%d = 6 to 7 penny%d | Bo\n", i, i
+  }
+}' > disputes
+code=0
+timeout 10 "$PROGRAM" settle disputes > out || code=$?
+[ "$code" = 1 ] || { echo "settling disputes: exit code $code"; exit 1; }
+grep -qx 'Kept 50,000 of 100,000 statements.' out
+
 # Advice that's 200,000 places long on each side.
 awk 'BEGIN { printf "3 a = 1 b | Ann\n0.%0200000d a = 1 b | Bo\n", 1 }' > tiny
 timeout 30 "$PROGRAM" settle tiny --places 2 > out || [ $? = 1 ]
