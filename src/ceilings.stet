@@ -41,7 +41,7 @@ pub fn find(measures: World, left_out: Set<u32>, pairs: [Pair]) -> Map<Pair, Rat
   if pairs.is_empty() { return found }
 
   surveyed = Survey.new(measures, left_out)
-  batches = surveyed.batches(Set.of(pairs).keys())
+  batches = surveyed.batches(measures.groups, Set.of(pairs).keys())
   (statements, linked, agreed) = (measures.statements, measures.groups, measures.clearance.solution)
   answers = parallel.map(
     batches,
@@ -76,18 +76,13 @@ fn find_batch(
   (chains, sizing) = surveyed.best_chains(statements, batch)
   var proposed = copy agreed
   sizing.add_to(edit proposed)
-  group = linked.of_measure[batch[0].from]
-  if not proposed.satisfies(statements, linked, Scope {
-    groups: :only(Set.of([group])),
-    left_out,
-  }) {
-    panic("no chain is better than the best")
-  }
+  scope = Scope { groups: :only(Set.of(batch.map(pair => linked.of_measure[pair.from]))), left_out }
+  if not proposed.satisfies(statements, linked, scope) { panic("no chain is better than the best") }
 
-  parallel.filled_by(
-    batch.size,
-    at => confirm(statements, linked, group, left_out, proposed, batch[at], chains[at]),
-  )
+  parallel.filled_by(batch.size, at => {
+    group = linked.of_measure[batch[at].from]
+    confirm(statements, linked, group, left_out, proposed, batch[at], chains[at])
+  })
 }
 
 // Multiplies a chain out, and checks that it's of kept statements and that the solution reaches it.

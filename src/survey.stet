@@ -6,6 +6,7 @@
 import ./evidence { Step }
 import ./explorer { Explorer }
 import ./forest { Forest }
+import ./groups { Groups }
 import ./network { Facts, Network }
 import ./regions { Node, Regions }
 import ./sketch { Sketch }
@@ -45,25 +46,39 @@ pub fn Survey.new(measures: World, left_out: Set<u32>) -> Survey {
   Survey { node_of, links, exact: trees.chains, heads }
 }
 
-// Puts together the pairs that start from measures with one head.
-pub fn Survey.batches(self, pairs: [Pair]) -> List<List<Pair>> {
-  pairs.group_by(pair => @heads[@node_of[pair.from]]).values()
+// Puts together the pairs that start from measures with one head. Checking a batch takes a pass
+// over the whole world, so each has a head from every group that has any left.
+pub fn Survey.batches(self, linked: Groups, pairs: [Pair]) -> List<List<Pair>> {
+  var batches = List<List<Pair>>(), heads_taken = List.filled(linked.count, 0)
+  for _, same_head in pairs.group_by(pair => @heads[@node_of[pair.from]]) {
+    edit taken = heads_taken[linked.of_measure[same_head[0].from]]
+    if taken == batches.size { batches.push([]) }
+    batches[taken].extend(same_head)
+    taken += 1
+  }
+
+  batches
 }
 
 // A chain for each pair of a batch, and sizes that are meant to put them all at their limits.
 pub fn Survey.best_chains(self, statements: Ledger, batch: [Pair]) -> (List<List<Step>>, Sketch) {
   facts = Facts { statements, node_of: @node_of }
-  head = @heads[@node_of[batch[0].from]]
-  var tree = Explorer.new(@links)
-  tree.explore(facts, @links, head) catch _ { panic("the kept statements agree") }
-  chains = batch.map(pair => {
+  var trees = Explorer.new(@links), chains = List<List<Step>>()
+  for pair in batch {
     (start, end) = (@node_of[pair.from], @node_of[pair.to])
-    if @heads[end] == head {
-      @exact.steps_across(@links, start, end)
-    } else {
-      @exact.steps_across(@links, start, head) + tree.chains.steps_between(@links, head, end)
+    head = @heads[start]
+    if not trees.chains.is_reached(head) {
+      trees.explore(facts, @links, head) catch _ { panic("the kept statements agree") }
     }
-  })
 
-  (chains, sketch.of(facts, @links, tree.chains))
+    chains.push(
+      if @heads[end] == head {
+        @exact.steps_across(@links, start, end)
+      } else {
+        @exact.steps_across(@links, start, head) + trees.chains.steps_between(@links, head, end)
+      }
+    )
+  }
+
+  (chains, sketch.of(facts, @links, trees.chains))
 }
