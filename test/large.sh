@@ -123,6 +123,19 @@ STET_CORES=1 "$PROGRAM" settle - < families | cmp - out
 
 "$PROGRAM" settle quarrels | tail -n 1 | grep -qx 'Kept 100,000 of 300,000 statements.'
 
+# Ranges that agree, each between a measure and one just before it.
+awk 'BEGIN {
+  for (a = 0; a < 10000; a++) size[a] = 1000 + int(rand() * 9000)
+  for (i = 1; i <= 20000; i++) {
+    a = i < 10000 ? i : 4 + int(rand() * 9996)
+    b = i < 10000 ? a - 1 : a - 2 - int(rand() * 3)
+    low = int(100 * size[a] / size[b])
+    printf "100 m%d = %d to %d m%d | Ann\n", a, low, low + 1, b
+  }
+}' > band
+timeout 10 "$PROGRAM" settle band > out || { echo "settling a band: exit code $?"; exit 1; }
+grep -qx 'Kept 20,000 of 20,000 statements.' out
+
 # 50,000 disputes, each with its own measures.
 awk 'BEGIN {
   for (i = 0; i < 50000; i++) {
