@@ -4,6 +4,7 @@ import os
 import random
 import subprocess
 import time
+from fractions import Fraction
 
 
 def settle(title, lines):
@@ -39,3 +40,51 @@ rng = random.Random(1)
 disputes = [rng.choice(DISPUTES) for _ in range(150_000)]
 lines = [line.replace("#", str(at)) for at, dispute in enumerate(disputes) for line in dispute]
 assert settle("unrelated disputes", lines) == len(lines) - len(disputes)
+
+
+# Each shape is a list of about 20,000 pairs of measures.
+def band(reach):
+    later = [rng.randrange(reach, 10_000) for _ in range(10_001)]
+    return [(a, a - 1) for a in range(1, 10_000)] + [(a, a - rng.randint(2, reach)) for a in later]
+
+
+SHAPES = {
+    "band": band(4),
+    "wide band": band(30),
+    "ladder": [(a, b) for a in range(10_000) for b in [a - 1, a - 2] if b >= 0],
+    "grid": [(a, b) for a in range(10_000) for b in [a - 1] * (a % 100 > 0) + [a - 100] if b >= 0],
+    "web": [(a % 10_000, rng.randrange(10_000)) for a in range(20_000)],
+}
+
+sizes = [rng.randint(1000, 9999) for _ in range(10_000)]
+
+
+def compared(a, b, error=1, is_exact=False):
+    ratio = Fraction(sizes[a], sizes[b]) * error
+    amount = 100 * ratio if is_exact else f"{int(100 * ratio)} to {int(100 * ratio) + 1}"
+    return f"100 m{a} = {amount} m{b}"
+
+
+# Statements that agree should cost little, whatever their shape and order, and so should a few slips.
+# The slight ones only show once other statements have narrowed the ranges around them.
+for shape, pairs in SHAPES.items():
+    for order, ordered in [("in order", pairs), ("shuffled", rng.sample(pairs, len(pairs)))]:
+        for error, exact_share in [(1, 0), (2, 0), (2, 0.5), (Fraction(102, 100), 0)]:
+            if shape == "grid" and error == 2:
+                continue  # An early slip there has thousands of statements set aside.
+
+            slips = set(rng.sample(range(len(pairs)), 20))
+            lines = [
+                compared(a, b, error if at in slips else 1, rng.random() < exact_share)
+                for at, (a, b) in enumerate(ordered)
+            ]
+            kept = settle(f"{shape}, {order}, slips of {error}, {exact_share} exact", lines)
+            assert kept == len(lines) or error != 1
+
+lines = []
+for slack in range(10, 0, -1):
+    for a in range(1, 2000):
+        whole = 1000 * sizes[a] // sizes[a - 1]
+        low, high = whole - rng.randrange(slack), whole + 1 + rng.randrange(slack)
+        lines.append(f"1000 m{a} = {low} to {high} m{a - 1}")
+assert settle("a chain that narrows", lines) == len(lines)
