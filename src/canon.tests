@@ -57,10 +57,23 @@ test "ranges that only touch are kept, and the least gap sets one aside" {
   expect loops_in("1 a = 2 to 3 b | Ann\n1 a = 3.{"0".repeat(9000)}1 to 4 b | Bo") == [(1, [0, 1])]
 }
 
+// Wherever the batches are cut, one of them has the last three lines for some count.
+test "a line isn't set aside for a loop with an earlier one that's set aside too" {
+  count = each(1..30)
+  narrowing = List.filled_by(count, at => "1 a = 1 to {99 - at} b | Ann\n").join("")
+  text = "{narrowing}1 a = 1 to 50 b | Ann\n1 a = 60 to 70 b | Bo\n1 a = 1 to 40 b | Cy\n"
+  expect loops_in(text) == [(u32(count + 1), [u32(count), u32(count + 1)])]
+}
+
 test "many loops don't all go the long way round, once a short cut is kept" {
   chain = List.filled_by(50, at => "1 m{at} = 1 m{at + 1} | Ann\n").join("")
   loops = loops_in("{chain}1 m0 = 1 m50 | Bo\n{"1 m0 = 2 m49 | Cy\n".repeat(100)}")
   expect loops.size == 100 and loops.count(((_, indexes)) => indexes.size == 3) >= 95
+}
+
+test "a tree can be grown afresh hundreds of times" {
+  chain = List.filled_by(300, at => "1 m{at} = 1 m{at + 1} | Ann\n").join("")
+  expect loops_in("{chain}{"1 m0 = 2 m300 | Bo\n".repeat(200)}").size == 200
 }
 
 test "a loop needs its statement, and can't have one that comes later or was set aside" {

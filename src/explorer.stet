@@ -56,11 +56,16 @@ pub fn Explorer.is_gain(edit self, facts: Facts, links: Network, step: Step) -> 
   @judge(facts, links, stem, link, links.edge(facts, link)) == :better
 }
 
-// Grows that tree again with such a step. If it fails with an impossible loop, the tree is spoiled.
-pub fn Explorer.take_gain(edit self, facts: Facts, links: Network, step: Step) {
-  start = facts.start(step)
-  (stem, link) = (@chains.stem(start), links.find(start, step))
-  @improve(facts, links, stem, link, links.edge(facts, link))
+// Grows that tree again with such steps. If it fails with an impossible loop, the tree is spoiled.
+pub fn Explorer.take_gains(edit self, facts: Facts, links: Network, steps: [Step]) {
+  // A gain near the root detaches the starts of many others, which then get their turn anyway.
+  for step in steps.sorted_by(step => @chains.tips[facts.start(step)].depth) {
+    start = facts.start(step)
+    if @chains.is_attached(start) and @chains.is_tried(start) {
+      _ = @try_with_care(facts, links, start, links.find(start, step))
+    }
+  }
+
   @grow(facts, links, regions.nowhere)
 }
 

@@ -445,6 +445,16 @@ test "any or all of the set-aside lines can be rewritten as advised" {
   }
 }
 
+// Among so many, a group is searched in another way, and gets its advice along with the others.
+test "unrelated worlds get the same advice together as apart" {
+  texts = List
+    .filled_by(2000, seed => {
+      model.file_of(model.random_world(seed)).replace(" m", " world{seed} m")
+    })
+    .filter(text => text.size < 4000)
+  expect advice_for(texts.join("")) == texts.flat_map(text => advice_for(text))
+}
+
 test "a line about spelling outranks a trusted source, and notes come last" with scenarios {
   input = """
     1 league = 3 mile | Ann
