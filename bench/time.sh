@@ -11,4 +11,4 @@ run() {
 
 run range "$folder/agree" "Realm812 day's ride" "Realm20812 day's ride"
 for world in agree slips loop ragged ranges accents; do run check "$folder/$world"; done
-for world in canon loose; do run settle "$folder/$world"; done
+for world in canon loose band; do run settle "$folder/$world"; done

@@ -71,6 +71,16 @@ def ragged_loop(count):
         yield line(1, left, f"{top - 1}/{bottom} to {top}/{bottom}", right)
 
 
+def band(count):
+    """Each measure is compared with the one before it, and some with others just before that."""
+    sizes = [rng.randint(1000, 9999) for _ in range(count)]
+    later = [rng.randrange(4, count) for _ in range(count + 1)]
+    pairs = [(at, at - 1) for at in range(1, count)] + [(at, at - rng.randint(2, 4)) for at in later]
+    for left, right in pairs:
+        low = 100 * sizes[left] // sizes[right]
+        yield line(100, left, f"{low} to {low + 1}", right)
+
+
 WORLDS = {
     "agree": shared_world(2_000_000, 200_000, slips=0),
     "slips": shared_world(2_000_000, 200_000, slips=500),
@@ -82,6 +92,7 @@ WORLDS = {
     # These are for settling.
     "canon": shared_world(20_000, 2000, slips=20),
     "loose": shared_world(20_000, 2000, slips=20, exact_share=0),
+    "band": band(10_000),
 }
 
 for title, lines in WORLDS.items():
