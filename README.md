@@ -18,9 +18,11 @@ begin with one can be joined.
 
 - Each side has an amount and a measure. An amount is a number, or `LOW to HIGH`, ends included.
 - A number is above zero, of any length, and written as `3`, `2.75`, `7/2` or `3 1/2`. It's exact, so
-  `0.333` conflicts with `1/3`. Where an author meant "about", enter a range.
+  `0.333` conflicts with `1/3`. Where an author meant "about", enter a range. A point is always a
+  decimal point, so `1.000` is one, and not a thousand.
 - A measure is one or more words, in any case. Spaces separate words, and hyphens don't.
-  Names that only look alike, such as `m2` and `m²`, are two measures, and get no note.
+  Names that only look alike, such as `m2` and `m²`, are two measures, and get no note. The Turkish `I`
+  and `ı` don't match, in a name or a source, so `Işık` and `ışık` are two as well.
 - Keep to the singular, as `mile` and `miles` are two measures. Two names that are alike but for a
   regular plural ending on just one word get a note, until a statement compares them directly. The
   endings are `s`, `es`, `ies` for `y`, and `s'` for `'s`, as in `barrels of ale` and `days' ride`. An
@@ -89,6 +91,8 @@ that no statement matches, is an error.
 - Unicode's format characters (category Cf), such as a zero-width space, a direction mark or a soft
   hyphen, are ignored wherever they stand in a source or a SOURCE. One with only those and spaces is
   blank. No other invisible character is ignored, so a variation selector still counts.
+- Punctuation ends a word, so `Ann` also matches `Ann-Marie`, and `ch. 1` matches `ch. 1.5`.
+- `spelling (Ed)` has no special rank, since it isn't just `spelling`.
 
 Going down that order, a statement is kept if it and all those kept so far can be true at once.
 Otherwise it's set aside, and printed with a loop of itself and kept statements that come before it.
@@ -170,9 +174,10 @@ The search isn't trusted to say that statements agree. It has to leave a *soluti
 (src/sketch.stet), which is a size for each measure, and src/solution.stet checks the statements
 against that. Each end of a range needs a solution that reaches it.
 
-To settle, src/trust.stet ranks the statements, and src/triage.stet adds them to the search one at a
-time. src/canon.stet checks its loops and its solution. For the advice, src/survey.stet finds the best
-chains, and src/ceilings.stet checks those. src/decimals.stet rounds it for `--places`.
+To settle, src/trust.stet ranks the statements, and src/triage.stet adds them to the search in order,
+in batches that grow while they meet no loop. src/canon.stet checks its loops and its solution. For the
+advice, src/survey.stet finds the best chains, and src/ceilings.stet checks those, for unrelated groups
+together. src/decimals.stet rounds it for `--places`.
 
 ## Speed
 
@@ -199,14 +204,26 @@ Four can take quadratic time, or somewhat worse, though only far beyond the size
   10,000 can take 3 s.
 - A long number is slow to put in lowest terms. A fraction with 200,000 digits in each term takes 2 s.
 
-Settling 20,000 statements about 2,000 measures, with 20 slips, usually takes well under a second. If
-the slips come early and thousands of statements are set aside for them, it takes up to about 5 s,
-since the advice needs a search from each of their measures. The largest world above takes 3 s, or 20 s
-with its 500 slips. Two kinds of world take over ten seconds even at 20,000 statements:
+Settling takes about this long:
+
+| | Time |
+|-|-|
+| 20,000 statements about 2,000 measures, compared at random, with 20 slips | 0.1 s |
+| The same, if the slips come early and thousands are set aside for them | up to 5 s |
+| 20,000 ranges about 10,000 measures, each compared with a few just before it | 0.6 s |
+| The same, with 20 slips | 1 to 2 s |
+| A chain of 2,000 measures, with each link stated ten times | 0.2 s |
+| 50,000 unrelated disputes | 0.3 s |
+| The largest world above | 1.5 s, or 5 s with its 500 slips |
+
+Three kinds of world can take over ten seconds even at 20,000 statements:
 - Nearly every statement is a range narrower than about one part in 100,000, so that most comparisons
-  are close calls. That takes from 8 s to a few minutes.
+  are close calls. That takes from 3 s to a few minutes.
 - The slips are in a long chain of ranges that comes first. 17,000 loops of hundreds of steps each make
-  800 MB of output, and take 12 s.
+  700 MB of output, and take 15 to 20 s.
+- Many hundreds of statements are set aside where the chains are long, since the advice needs a search
+  from each of their measures. With 1,000 among 10,000 measures in a band, that takes 20 s, or 50 s if
+  the mismatches are slight. 20 slips in a grid of that size can set aside as many, and take 20 s too.
 
 ## What's proved
 
@@ -252,10 +269,11 @@ The proofs stop at the following, which is **only tested**:
 - That no check ever stops the program, and that no good line is refused.
 - That a contradiction which `range` prints is linked to both measures, and that the measures which
   `check` lists as one group are all linked.
-- Which rank a source gets, and finding the left amount that a line of advice keeps.
+- Which rank a source gets, that format characters don't change it, and finding the left amount that a
+  line of advice keeps.
 - That `--places` changes nothing but the advice, and the form of its amounts: that the right ones are
   decimals, that the left one is whenever it can be, that there are no spare zeros, and that equal ends
-  are one number.
+  are one number. Also that the second set of amounts is printed, as `Rounded outward from`.
 - The count of kept statements, the order of the blocks, and the lines that a settled range lists.
 - Putting the sentences, ranges, names and passages on the page, the exit code, that fractions are in
   lowest terms, the six rounded digits and the notes on plurals.
@@ -263,7 +281,8 @@ The proofs stop at the following, which is **only tested**:
 
 Small worlds full of ties and near misses are compared with a plain model. For worlds of hundreds of
 measures, test/audit.py reads the built program's output, compares each quotation with the file, and
-works each answer out again by itself. It needs Python 3.
+works each answer out again by itself. test/settling.py times large worlds of many shapes. Both need
+Python 3.
 
 The claims to read first are in src/search.stet, src/canon.stet, src/advice.stet, src/world.stet and
 src/argument.stet. They rest on `Statement.holds`, which says what a statement means, and
