@@ -1,7 +1,7 @@
-// These tests run the real main on a simulated machine.
+// Runs the real main on a simulated machine.
 import random
 import tasks
-import server/scenarios { CommandResult, run_command, start_command, write_file }
+import server/scenarios { CommandResult, run_command, start_command }
 import ./model
 import ./samples
 import ./reader
@@ -11,8 +11,23 @@ const saltmarch: [u8] = embed "../examples/saltmarch.txt"
 
 fn Answer.text(self) -> Text { @parts.join("") }
 
-fn with_tool(scene: fn()) {
-  scenarios.run(main, autostart: false, files: [("saltmarch", saltmarch.utf8_lossy())], scene)
+// `input` is in world.txt if the arguments name that, and otherwise on standard input.
+fn run_tool(arguments: Str, input: [u8] = []) -> CommandResult {
+  stdin: [u8] = if arguments.contains("world.txt") { [] } else { input }
+  var outcome = CommandResult {}
+  scenarios.run(main, autostart: false, files: [("world.txt", input)], () => {
+    outcome = run_command(arguments, input: stdin)
+  })
+
+  outcome
+}
+
+fn expect_output(arguments: Str, input: [u8], stdout: Str, exit_code: Int = 0) {
+  expect run_tool(arguments, input) == CommandResult { exit_code, stdout }
+}
+
+fn expect_error(arguments: Str, input: [u8], stderr: Str) {
+  expect run_tool(arguments, input) == CommandResult { exit_code: 2, stderr }
 }
 
 test "check prints the conflicting passages and their product" with scenarios {
@@ -35,9 +50,7 @@ test "check prints the conflicting passages and their product" with scenarios {
     1 contradiction in 9 statements.
 
     """
-  with_tool(() => {
-    expect run_command("check saltmarch") == CommandResult { exit_code: 1, stdout }
-  })
+  expect_output("check world.txt", saltmarch, stdout, exit_code: 1)
 }
 
 test "a loop of ranges is read from its first line, in the direction that fails" with scenarios {
@@ -66,17 +79,16 @@ test "a loop of ranges is read from its first line, in the direction that fails"
     2 contradictions in 4 statements.
 
     """
-  with_tool(() => {
-    expect run_command("check -", input: input) == CommandResult { exit_code: 1, stdout }
-  })
+  expect_output("check -", input, stdout, exit_code: 1)
 }
 
 test "statements that agree, or none at all, pass" with scenarios {
-  with_tool(() => {
-    expect run_command("check -", input: "1 a = 2 b | Ann\n1 b = 0.5 a | Bo")
-      == CommandResult { stdout: "No contradiction in 2 statements.\n" }
-    expect run_command("check -") == CommandResult { stdout: "No contradiction in 0 statements.\n" }
-  })
+  expect_output(
+    "check -",
+    "1 a = 2 b | Ann\n1 b = 0.5 a | Bo",
+    "No contradiction in 2 statements.\n",
+  )
+  expect_output("check -", "", "No contradiction in 0 statements.\n")
 }
 
 test "range prints both ends and their chains, despite a conflict elsewhere" with scenarios {
@@ -95,9 +107,7 @@ test "range prints both ends and their chains, despite a conflict elsewhere" wit
       Together, 1 league is at most 2/15 × 200 × 1/8 = 10/3 mile.
 
     """
-  with_tool(() => {
-    expect run_command("range saltmarch League mile") == CommandResult { stdout }
-  })
+  expect_output("range world.txt League mile", saltmarch, stdout)
 }
 
 test "an exact ratio needs one chain, and a measure with itself needs none" with scenarios {
@@ -108,10 +118,8 @@ test "an exact ratio needs one chain, and a measure with itself needs none" with
         so 1 barrel is exactly 1/6 tun
 
     """
-  with_tool(() => {
-    expect run_command("range saltmarch barrel tun") == CommandResult { stdout }
-    expect run_command("range saltmarch tun tun") == CommandResult { stdout: "1 tun = 1 tun\n" }
-  })
+  expect_output("range world.txt barrel tun", saltmarch, stdout)
+  expect_output("range world.txt tun tun", saltmarch, "1 tun = 1 tun\n")
 }
 
 test "a ratio beyond a float's reach is printed exactly, with no approximation" {
@@ -122,20 +130,19 @@ test "a ratio beyond a float's reach is printed exactly, with no approximation" 
 }
 
 test "unrelated, conflicting and unknown measures have no range" with scenarios {
-  with_tool(() => {
-    expect run_command("range saltmarch league crown") == CommandResult {
-      stdout: "league and crown are unrelated: no chain of statements links them.\n",
-    }
+  expect_output(
+    "range world.txt league crown",
+    saltmarch,
+    "league and crown are unrelated: no chain of statements links them.\n",
+  )
 
-    expect run_command("range saltmarch league ell")
-      == CommandResult { exit_code: 2, stderr: "measures: no statement names \"ell\"\n" }
+  expect_error("range world.txt league ell", saltmarch, "measures: no statement names \"ell\"\n")
 
-    conflict = run_command("range saltmarch penny crown")
-    expect conflict.exit_code == 1 and conflict.stdout.contains("5 × 12 × 2/125 = 24/25 crown")
-    expect conflict.stdout.ends_with(
-      "There's no range between penny and crown while statements linked to them conflict.\n"
-    )
-  })
+  conflict = run_tool("range world.txt penny crown", saltmarch)
+  expect conflict.exit_code == 1 and conflict.stdout.contains("5 × 12 × 2/125 = 24/25 crown")
+  expect conflict.stdout.ends_with(
+    "There's no range between penny and crown while statements linked to them conflict.\n"
+  )
 }
 
 test "both commands point out a plural, and the advice joins it to its singular" {
@@ -167,9 +174,7 @@ test "a plural before a name's last word gets a note" with scenarios {
     Note: day's ride and days' ride were taken as two measures. If they're one, add: 1 days' ride = 1 day's ride | spelling
 
     """
-  with_tool(() => {
-    expect run_command("check -", input: input) == CommandResult { stdout }
-  })
+  expect_output("check -", input, stdout)
 }
 
 test "range gives that note too, unless a statement compares the two names" with scenarios {
@@ -194,9 +199,7 @@ test "range gives that note too, unless a statement compares the two names" with
     Note: box of salt and Boxes of salt were taken as two measures. If they're one, add: 1 Boxes of salt = 1 box of salt | spelling
 
     """
-  with_tool(() => {
-    expect run_command("range - tun gallon", input: input) == CommandResult { stdout }
-  })
+  expect_output("range - tun gallon", input, stdout)
 }
 
 test "a conflict is found when one author's keyboard types the apostrophe as a letter" {
@@ -210,31 +213,22 @@ test "input that can't be read gets no verdict" with scenarios {
     measures: line 3: a number or a denominator can't be zero
 
     """
-  with_tool(() => {
-    expect run_command("check -", input: "1 a = 2 b\n1 a = 2 a | Ann\n1 a = 0 b | Bo")
-      == CommandResult { exit_code: 2, stderr }
-    expect run_command("check x")
-      == CommandResult { exit_code: 2, stderr: "measures: \"x\": no such file or folder\n" }
-    expect run_command("check").exit_code == 2
-  })
+  expect_error("check -", "1 a = 2 b\n1 a = 2 a | Ann\n1 a = 0 b | Bo", stderr)
+  expect_error("check x", "", "measures: \"x\": no such file or folder\n")
+  expect run_tool("check").exit_code == 2
 }
 
 test "a word processor's line break or page break can't hide a statement" with scenarios {
   input = "1 a = 2 b | Ann{each("\u{b}", "\u{c}")}1 a = 3 b | Bo"
   stderr = "measures: line 1: the line has a line break inside it: end lines with LF or CR LF\n"
-  with_tool(() => {
-    expect run_command("check -", input: input) == CommandResult { exit_code: 2, stderr }
-  })
+  expect_error("check -", input, stderr)
 }
 
+// Every command refuses the input for this one line.
 fn expect_refused(input: Str, line_number: Int, message: Str) {
-  refusal = CommandResult { exit_code: 2, stderr: "measures: line {line_number}: {message}\n" }
-  with_tool(() => {
-    expect run_command("check -", input: input) == refusal
-    expect run_command("range - crown shilling", input: input) == refusal
-    expect run_command("settle -", input: input) == refusal
-    expect run_command("range - crown shilling --settled", input: input) == refusal
-  })
+  command =
+    each("check -", "range - crown shilling", "settle -", "range - crown shilling --settled")
+  expect_error(command, input, "measures: line {line_number}: {message}\n")
 }
 
 test "part of an amount can't become a new measure" with scenarios {
@@ -264,9 +258,7 @@ test "a source may have \"and\", \"or\" or \"to\", and so may part of a word" wi
     No contradiction in 3 statements.
 
     """
-  with_tool(() => {
-    expect run_command("check -", input: input) == CommandResult { stdout }
-  })
+  expect_output("check -", input, stdout)
 }
 
 test "joining two files can't lose a statement" with scenarios {
@@ -286,16 +278,11 @@ test "a source may have a \"|\" and then an \"=\", and a comment may have anythi
     1 shilling = 12 penny | Bo | wiki.example/coins?id=4
 
     """
-  with_tool(() => {
-    expect run_command("check -", input: input)
-      == CommandResult { stdout: "No contradiction in 3 statements.\n" }
-  })
+  expect_output("check -", input, "No contradiction in 3 statements.\n")
 }
 
 test "a source can't send commands to the terminal" with scenarios {
-  with_tool(() => {
-    expect run_command("check -", input: "1 a = 2 a |\t\u{1b}[2J").stdout.contains("| \u{fffd}[2J")
-  })
+  expect run_tool("check -", "1 a = 2 a |\t\u{1b}[2J").stdout.contains("| \u{fffd}[2J")
 }
 
 test "damaged input neither hangs nor crashes the program" (position: u16, new_byte: u8?) {
@@ -309,8 +296,8 @@ test "damaged input neither hangs nor crashes the program" (position: u16, new_b
 }
 
 test "a reader that goes away ends the tool with 141" with scenarios {
-  with_tool(() => {
-    process = start_command("check saltmarch")
+  scenarios.run(main, autostart: false, files: [("world.txt", saltmarch)], () => {
+    process = start_command("check world.txt")
     process.close_output()
     expect process.wait_for_exit(1m) == 141
   })
@@ -338,19 +325,13 @@ const coins_loop = """
 test "settle sets aside the last line of a loop" with scenarios {
   fit = "  It would fit as: 2 crown = 144 penny"
   stdout = "Set aside line 3:\n{coins_loop}\n{fit}\n\nKept 3 of 4 statements.\n"
-  with_tool(() => {
-    expect run_command("settle -", input: coins) == CommandResult { exit_code: 1, stdout }
-  })
+  expect_output("settle -", coins, stdout, exit_code: 1)
 }
 
 test "a trusted source stands against an earlier line" with scenarios {
   fit = "  It would fit as: 1 crown = 5 shilling"
   stdout = "Set aside line 1:\n{coins_loop}\n{fit}\n\nKept 3 of 4 statements.\n"
-  with_tool(() => {
-    write_file("world.txt", coins)
-    expect run_command("settle world.txt --trust ann --trust Bo")
-      == CommandResult { exit_code: 1, stdout }
-  })
+  expect_output("settle world.txt --trust ann --trust Bo", coins, stdout, exit_code: 1)
 }
 
 test "settle gives just the count if all agree, and lists no groups" with scenarios {
@@ -359,9 +340,7 @@ test "settle gives just the count if all agree, and lists no groups" with scenar
     ("1 a = 2 b | Ann", "1 of 1 statement"),
     ("1 a = 2 b | Ann\n1 c = 2 d | Bo\n".repeat(500), "1,000 of 1,000 statements"),
   )
-  with_tool(() => {
-    expect run_command("settle -", input: input) == CommandResult { stdout: "Kept {count}.\n" }
-  })
+  expect_output("settle -", input, "Kept {count}.\n")
 }
 
 test "the advice goes by all the kept statements, and keeps a single left amount" with scenarios {
@@ -404,9 +383,7 @@ test "the advice goes by all the kept statements, and keeps a single left amount
     Kept 5 of 8 statements.
 
     """
-  with_tool(() => {
-    expect run_command("settle -", input: input) == CommandResult { exit_code: 1, stdout }
-  })
+  expect_output("settle -", input, stdout, exit_code: 1)
 }
 
 fn advice_for(text: Str, places: Size? = none) -> List<Text> {
@@ -480,10 +457,7 @@ test "a line about spelling outranks a trusted source, and notes come last" with
     Note: barrel and barrels were taken as two measures. If they're one, add: 1 barrels = 1 barrel | spelling
 
     """
-  with_tool(() => {
-    expect run_command("settle - --trust Bo", input: input)
-      == CommandResult { exit_code: 1, stdout }
-  })
+  expect_output("settle - --trust Bo", input, stdout, exit_code: 1)
 }
 
 test "a chapter can be trusted above the rest of its author" with scenarios {
@@ -506,20 +480,14 @@ test "a chapter can be trusted above the rest of its author" with scenarios {
     Kept 2 of 3 statements.
 
     """
-  with_tool(() => {
-    expect run_command(`settle - --trust "o'day,  ch. 1" --trust "O'Day"`, input: input)
-      == CommandResult { exit_code: 1, stdout }
-  })
+  expect_output(`settle - --trust "o'day,  ch. 1" --trust "O'Day"`, input, stdout, exit_code: 1)
 }
 
 test "a source that's blank or matches nothing is an error" with scenarios {
   input = "1 crown = 5 shilling | Ann\n1 crown = 5 shilling | Bo, letter to An\n"
   (command, name) = (each("settle -", "range - crown shilling"), each("An", "", " "))
   stderr = "measures: no source begins with \"{name}\"\n"
-  with_tool(() => {
-    expect run_command("{command} --trust Bo --trust '{name}'", input: input)
-      == CommandResult { exit_code: 2, stderr }
-  })
+  expect_error("{command} --trust Bo --trust '{name}'", input, stderr)
 }
 
 test "--trust settles a range, which lists the linked lines that were set aside" with scenarios {
@@ -548,10 +516,7 @@ test "--trust settles a range, which lists the linked lines that were set aside"
     Note: tun and tuns were taken as two measures. If they're one, add: 1 tuns = 1 tun | spelling
 
     """
-  with_tool(() => {
-    expect run_command("range - crown farthing --trust Ann --trust Bo", input: input)
-      == CommandResult { stdout }
-  })
+  expect_output("range - crown farthing --trust Ann --trust Bo", input, stdout)
 }
 
 test "--settled gives a range from the kept statements" with scenarios {
@@ -572,9 +537,7 @@ test "--settled gives a range from the kept statements" with scenarios {
     Set aside: line 2.
 
     """
-  with_tool(() => {
-    expect run_command("range - league mile --settled", input: input) == CommandResult { stdout }
-  })
+  expect_output("range - league mile --settled", input, stdout)
 }
 
 test "the whole file says which measures are known, unrelated or in need of a note" with scenarios {
@@ -584,11 +547,8 @@ test "the whole file says which measures are known, unrelated or in need of a no
     ("mile mile", "1 mile = 1 mile\n"),
     ("ell rod", "ell and rod are unrelated: no chain of statements links them.\n"),
   )
-  with_tool(() => {
-    expect run_command("range - {pair} --settled", input: input) == CommandResult { stdout }
-    expect run_command("range - ell yard --settled", input: input)
-      == CommandResult { exit_code: 2, stderr: "measures: no statement names \"yard\"\n" }
-  })
+  expect_output("range - {pair} --settled", input, stdout)
+  expect_error("range - ell yard --settled", input, "measures: no statement names \"yard\"\n")
 }
 
 test "a statement that's set aside still compares a plural with its singular" {
@@ -629,10 +589,7 @@ test "--places gives the advice in decimals, and the loops keep their fractions"
     Kept 3 of 5 statements.
 
     """
-  with_tool(() => {
-    expect run_command("settle - --places 2", input: input)
-      == CommandResult { exit_code: 1, stdout }
-  })
+  expect_output("settle - --places 2", input, stdout, exit_code: 1)
 }
 
 test "--places goes with --trust, and leaves the notes" with scenarios {
@@ -659,11 +616,7 @@ test "--places goes with --trust, and leaves the notes" with scenarios {
     Note: crown and crowns were taken as two measures. If they're one, add: 1 crowns = 1 crown | spelling
 
     """
-  with_tool(() => {
-    write_file("world.txt", input)
-    expect run_command("settle world.txt --places 3 --trust Cy")
-      == CommandResult { exit_code: 1, stdout }
-  })
+  expect_output("settle world.txt --places 3 --trust Cy", input, stdout, exit_code: 1)
 }
 
 test "with no places, the advice is whole unless it's less than 1" with scenarios {
@@ -697,10 +650,7 @@ test "with no places, the advice is whole unless it's less than 1" with scenario
     Kept 2 of 4 statements.
 
     """
-  with_tool(() => {
-    expect run_command("settle - --places 0", input: input)
-      == CommandResult { exit_code: 1, stdout }
-  })
+  expect_output("settle - --places 0", input, stdout, exit_code: 1)
 }
 
 test "a single value that's rounded doesn't look like a choice" with scenarios {
@@ -719,10 +669,7 @@ test "a single value that's rounded doesn't look like a choice" with scenarios {
     Kept 1 of 2 statements.
 
     """
-  with_tool(() => {
-    expect run_command("settle - --places 0", input: input)
-      == CommandResult { exit_code: 1, stdout }
-  })
+  expect_output("settle - --places 0", input, stdout, exit_code: 1)
 }
 
 test "if just one end is rounded, the exact advice follows, all in fractions" with scenarios {
@@ -741,10 +688,7 @@ test "if just one end is rounded, the exact advice follows, all in fractions" wi
     Kept 1 of 2 statements.
 
     """
-  with_tool(() => {
-    expect run_command("settle - --places 1", input: input)
-      == CommandResult { exit_code: 1, stdout }
-  })
+  expect_output("settle - --places 1", input, stdout, exit_code: 1)
 }
 
 test "the left amount isn't rounded" with scenarios {
@@ -777,10 +721,7 @@ test "the left amount isn't rounded" with scenarios {
     Kept 2 of 4 statements.
 
     """
-  with_tool(() => {
-    expect run_command("settle - --places 1", input: input)
-      == CommandResult { exit_code: 1, stdout }
-  })
+  expect_output("settle - --places 1", input, stdout, exit_code: 1)
 }
 
 test "a long decimal has no exponent or commas" with scenarios {
@@ -802,10 +743,7 @@ test "a long decimal has no exponent or commas" with scenarios {
     Kept 1 of 2 statements.
 
     """
-  with_tool(() => {
-    expect run_command("settle - --places 12", input: input)
-      == CommandResult { exit_code: 1, stdout }
-  })
+  expect_output("settle - --places 12", input, stdout, exit_code: 1)
 }
 
 test "--places is only for settle, and needs a whole number from 0 to 12" with scenarios {
@@ -823,10 +761,8 @@ test "--places is only for settle, and needs a whole number from 0 to 12" with s
     "range - crown shilling --places 2",
     "range - crown shilling --settled --places 2",
   )
-  with_tool(() => {
-    result = run_command(command, input: input)
-    expect result.exit_code == 2 and result.stdout == "" and result.stderr.contains("--places")
-  })
+  result = run_tool(command, input)
+  expect result.exit_code == 2 and result.stdout == "" and result.stderr.contains("--places")
 }
 
 test "a single value that the places can't hold becomes a range around it" {
@@ -896,10 +832,7 @@ test "a pasted source keeps its trust, and is quoted as it was typed" with scena
     Set aside: line 1.
 
     """
-  with_tool(() => {
-    expect run_command("range - crown shilling --trust Ann", input: input)
-      == CommandResult { stdout }
-  })
+  expect_output("range - crown shilling --trust Ann", input, stdout)
 }
 
 test "a line about spelling keeps its rank with a direction mark after it" with scenarios {
@@ -915,9 +848,7 @@ test "a line about spelling keeps its rank with a direction mark after it" with 
     Set aside: line 2.
 
     """
-  with_tool(() => {
-    expect run_command("range - league mile --settled", input: input) == CommandResult { stdout }
-  })
+  expect_output("range - league mile --settled", input, stdout)
 }
 
 test "a format character neither spoils a SOURCE nor ends a source's word" with scenarios {
@@ -935,10 +866,7 @@ test "a format character neither spoils a SOURCE nor ends a source's word" with 
     Kept 1 of 2 statements.
 
     """
-  with_tool(() => {
-    expect run_command("settle - --trust A\u{2060}nn", input: input)
-      == CommandResult { exit_code: 1, stdout }
-  })
+  expect_output("settle - --trust A\u{2060}nn", input, stdout, exit_code: 1)
 }
 
 test "format characters and spaces aren't a source" with scenarios {
@@ -959,10 +887,7 @@ test "files that each begin with a byte order mark can be joined" with scenarios
       Together, 1 crown is exactly 5 × 12 = 60 penny.
 
     """
-  with_tool(() => {
-    write_file("world.txt", first + second)
-    expect run_command("range world.txt crown penny") == CommandResult { stdout }
-  })
+  expect_output("range world.txt crown penny", first + second, stdout)
 }
 
 test "a name still can't have a byte order mark" with scenarios {
