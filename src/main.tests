@@ -894,3 +894,166 @@ test "a name still can't have a byte order mark" with scenarios {
   input = "1 crown = 5 shilling | Ann\n\u{feff}1 mile = 8 fur\u{feff}long | Bo\n"
   expect_refused(input, 2, "expected the name of a measure: words that each begin with a letter")
 }
+
+test "a gap of one part in 10^22 is a contradiction, and ranges that only touch aren't"
+    with scenarios {
+  input = """
+    1 league = 3 to 4 mile | Ann
+    1 mile = 8 furlong | Bo
+    1 league = 32.000000000000000000001 to 40 furlong | Cy
+    1 tun = 5 to 6 barrel | Ann
+    1 tun = 6 to 7 barrel | Bo
+
+    """
+  stdout = """
+    Contradiction 1:
+      line 1: 1 league = 3 to 4 mile | Ann
+        so 1 league is at most 4 mile
+      line 2: 1 mile = 8 furlong | Bo
+        so 1 mile is exactly 8 furlong
+      line 3: 1 league = 32.000000000000000000001 to 40 furlong | Cy
+        so 1 furlong is at most 1000000000000000000000/32000000000000000000001 league
+      Together, 1 league is at most 4 × 8 × 1000000000000000000000/32000000000000000000001 = 32000000000000000000000/32000000000000000000001 league.
+      That's impossible.
+
+    These groups of measures are unrelated to each other:
+      league, mile, furlong
+      tun, barrel
+
+    1 contradiction in 5 statements.
+
+    """
+  expect_output("check -", input, stdout, exit_code: 1)
+}
+
+test "each end of a range has its own chain, and a measure may be asked for in any case"
+    with scenarios {
+  input = """
+    1 tun = 5 to 6 barrel | Ann
+    3 barrel = 100 to 110 gallon | Bo
+    1 tun = 150 to 200 gallon | Cy
+    1 crown = 5 shilling | Ann
+    1 crown = 6 shilling | Bo
+
+    """
+  stdout = """
+    1 tun = 500/3 to 200 gallon (about 166.667 to 200)
+
+      line 1: 1 tun = 5 to 6 barrel | Ann
+        so 1 tun is at least 5 barrel
+      line 2: 3 barrel = 100 to 110 gallon | Bo
+        so 1 barrel is at least 100/3 gallon
+      Together, 1 tun is at least 5 × 100/3 = 500/3 gallon.
+
+      line 3: 1 tun = 150 to 200 gallon | Cy
+        so 1 tun is at most 200 gallon
+
+    """
+  expect_output("range world.txt TUN gallon", input, stdout)
+}
+
+test "a contradiction gives no range even if it's off the chain between the two measures"
+    with scenarios {
+  input = """
+    1 crown = 4 to 5 shilling | Ann
+    1 crown = 6 to 7 shilling | Bo
+    1 shilling = 12 penny | Bo
+    1 penny = 4 farthing | Cy
+
+    """
+  stdout = """
+    Contradiction:
+      line 1: 1 crown = 4 to 5 shilling | Ann
+        so 1 crown is at most 5 shilling
+      line 2: 1 crown = 6 to 7 shilling | Bo
+        so 1 shilling is at most 1/6 crown
+      Together, 1 crown is at most 5 × 1/6 = 5/6 crown.
+      That's impossible.
+
+    There's no range between penny and farthing while statements linked to them conflict.
+
+    """
+  expect_output("range - penny farthing", input, stdout, exit_code: 1)
+}
+
+test "the Turkish I and ı don't match" with scenarios {
+  input = """
+    1 Işık = 2 span | Ann
+    1 ışık = 3 ell | Bo
+
+    """
+  stdout = "Işık and ışık are unrelated: no chain of statements links them.\n"
+  expect_output("range - Işık ışık", input, stdout)
+}
+
+test "a measure that no statement names is an error on standard input too" with scenarios {
+  expect_error(
+    "range - league ell",
+    "1 league = 3 mile | Ann\n",
+    "measures: no statement names \"ell\"\n",
+  )
+}
+
+test "with --places, each piece of rounded advice is followed by its exact advice" with scenarios {
+  input = """
+    3 rod = 1 chain | Ann
+    1 rod = 1 chain | Bo
+    1 ounce = 4 to 300 grain | Ann
+    1 grain = 1 ounce | Bo
+
+    """
+  stdout = """
+    Set aside line 2:
+      line 1: 3 rod = 1 chain | Ann
+        so 1 rod is exactly 1/3 chain
+      line 2: 1 rod = 1 chain | Bo
+        so 1 chain is exactly 1 rod
+      Together, 1 rod is exactly 1/3 × 1 = 1/3 rod.
+      That's impossible.
+      It would fit as: 1 rod = 0.33 to 0.34 chain
+      Rounded outward from: 1 rod = 1/3 chain
+
+    Set aside line 4:
+      line 3: 1 ounce = 4 to 300 grain | Ann
+        so 1 ounce is at least 4 grain
+      line 4: 1 grain = 1 ounce | Bo
+        so 1 grain is exactly 1 ounce
+      Together, 1 ounce is at least 4 × 1 = 4 ounce.
+      That's impossible.
+      It would fit as: 1 grain = 0.003 to 0.25 ounce
+      Rounded outward from: 1 grain = 1/300 to 1/4 ounce
+
+    Kept 2 of 4 statements.
+
+    """
+  expect_output("settle - --places 2", input, stdout, exit_code: 1)
+}
+
+test "a hyphen ends a trusted word, and a signed line about spelling has no rank" with scenarios {
+  input = """
+    1 crown = 4 shilling | spelling (Ed)
+    1.000 crown = 6 shilling | Ann-Marie
+    1 crown = 5 shilling | Ann
+
+    """
+  stdout = """
+    1 crown = 6 shilling
+
+      line 2: 1.000 crown = 6 shilling | Ann-Marie
+        so 1 crown is exactly 6 shilling
+    Set aside: line 1, line 3.
+
+    """
+  expect_output("range - crown shilling --trust Ann", input, stdout)
+}
+
+test "settle keeps ranges that only touch, and a measure that may equal itself" with scenarios {
+  input = """
+    1 league = 3 to 4 mile | Ann
+    1 league = 4 to 5 mile | Bo
+    1 to 2 ell = 2 ell | Cy
+
+    """
+  stdout = "Kept 3 of 3 statements.\n"
+  expect_output("settle -", input, stdout)
+}
