@@ -73,7 +73,7 @@ fn find_batch(
     is_ceiling(statements, linked, left_out, batch[at], most.value())
   }
 
-  (chains, sizing) = surveyed.best_chains(statements, batch)
+  (chains, sizing) = surveyed.best_chains(batch)
   var proposed = copy agreed
   sizing.add_to(edit proposed)
   scope = Scope { groups: :only(Set.of(batch.map(pair => linked.of_measure[pair.from]))), left_out }

@@ -1,4 +1,5 @@
 import ./samples
+import ./setup
 
 fn forward(statement: Int) -> Step { Step { statement: u32(statement), is_forward: true } }
 
@@ -7,9 +8,7 @@ fn node(measure: Int) -> Node { regions.first_node + Node(measure) }
 // Looks at a tree at measure 0, made of the first `count` statements.
 fn with_tree(text: Str, count: Int, look: fn(edit Forest, Facts, Network)) {
   measures = samples.parse(text)
-  found = regions.of(measures.statements, measures.groups, [0])
-  facts = Facts { statements: measures.statements, node_of: found.node_of }
-  links = Network.new(facts, measures.sizes, found.all[0])
+  (facts, links) = setup.in_one_network(measures, [0])
   var forest = Forest.new(links.node_count())
   forest.add_root(node(0))
   for index in 0..count { forest.follow(facts, links, index) }

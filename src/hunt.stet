@@ -5,7 +5,8 @@ import ./explorer { Explorer }
 import ./groups { Group, Groups }
 import ./ledger { Ledger }
 import ./network { Facts, Network }
-import ./regions { Node, Region, Regions }
+import ./regions { Node, Region }
+import ./setup
 import ./sizes { Sizes }
 import ./sketch { Sketch }
 import ./solution { Solution }
@@ -31,15 +32,14 @@ fn Agenda.next(edit self) -> Job? {
 pub fn loops(statements: Ledger, sizes: Sizes, linked: Groups, wanted: [Group]) -> Haul {
   if wanted.is_empty() { return Haul { solution: Solution.new(sizes) } }
 
-  Regions { all, node_of } = regions.of(statements, linked, wanted)
-  facts = Facts { statements, node_of }
+  (facts, all) = setup.in_regions(statements, sizes, linked, wanted)
   parallel.work_through(
     Agenda { unstarted: all, haul: Haul { solution: Solution.new(sizes) } },
     at_once: regions.max_regions,
     next: (edit plan) => plan.next(),
     run: (take job) => {
       var hunt = match take job {
-        :unstarted(region) => Hunt.new(Network.new(facts, sizes, region))
+        :unstarted(region) => Hunt.new(Network.new(facts, region))
         :started(resumed) => resumed
       }
 

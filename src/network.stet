@@ -40,8 +40,13 @@ inline fn Edge.pack(self) -> Packed {
   @log * (1 << log_shift) + (Int(@end) << end_shift) + @traits
 }
 
-// The statements, and each measure's node in its region.
-pub data Facts { statements: read Ledger, node_of: [Node] }
+// What all the regions of a search share: the statements, and each measure's size and its node in
+// its region.
+pub data Facts { statements: read Ledger, world_sizes: read Sizes, node_of: List<Node> }
+
+pub fn Facts.is_in_a_region(self, statement: u32) -> Bool {
+  @node_of[@statements.row(statement).left] != regions.nowhere
+}
 
 pub fn Facts.start(self, step: Step) -> Node { @node_of[@statements.start(step)] }
 
@@ -131,8 +136,8 @@ fn number_of(step: Step) -> u32 { 2 * step.statement + u32(not step.is_forward) 
 
 fn step_of(number: u32) -> Step { Step { statement: number / 2, is_forward: number % 2 == 0 } }
 
-pub fn Network.new(facts: Facts, world_sizes: Sizes, region: Region) -> Network {
-  sizes = world_sizes.select(region.measures)
+pub fn Network.new(facts: Facts, region: Region) -> Network {
+  sizes = facts.world_sizes.select(region.measures)
   var starts = count_links(facts, region)
   for node in 0..sizes.count() { starts[node + 1] += starts[node] }
 
@@ -290,9 +295,18 @@ pub fn Network.find(self, start: Node, step: Step) -> Link {
 
 // Leaves a statement out of later searches.
 pub fn Network.set_aside(edit self, facts: Facts, statement: u32) {
-  for step in evidence.both_steps(statement) {
-    @edges[@find(facts.start(step), step)] = Edge { end: regions.nowhere, log: 0, traits: 0 }.pack()
+  for step in evidence.both_steps(statement) { @cut(@find(facts.start(step), step)) }
+}
+
+// Leaves out every statement that has a range.
+pub fn Network.set_aside_inexact(edit self, facts: Facts) {
+  for link in 0..Link(@steps.size) {
+    if @edge(facts, link).traits & exact == 0 { @cut(link) }
   }
+}
+
+fn Network.cut(edit self, link: Link) {
+  @edges[link] = Edge { end: regions.nowhere, log: 0, traits: 0 }.pack()
 }
 
 // Undoes `set_aside`.

@@ -20,21 +20,16 @@ pub data Region {
   statements: List<List<Position>> = [],
 }
 
-// `node_of` means nothing for a measure that's in no region.
+// `node_of` has `nowhere` for a measure that's in no region.
 pub data Regions { all: List<Region>, node_of: List<Node> }
 
-pub fn of(
-  statements: Ledger,
-  linked: Groups,
-  wanted: [Group],
-  most: Size = max_regions,
-) -> Regions {
+pub fn of(statements: Ledger, linked: Groups, wanted: [Group], most: Size) -> Regions {
   count = min(wanted.size, most)
   var region_of_group = List.filled(linked.count, u8(count))
   for at, group in wanted { region_of_group[group] = u8(at % count) }
   region_of = linked.of_measure.map(group => region_of_group[group])
 
-  var all = List.filled(count, Region {}), node_of = List.filled(region_of.size, Node(0))
+  var all = List.filled(count, Region {}), node_of = List.filled(region_of.size, nowhere)
   for measure, number in region_of {
     edit region = all.get(number) else continue
     node_of[measure] = Node(region.measures.size)

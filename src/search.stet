@@ -10,7 +10,8 @@ import ./hunt
 import ./ledger { Ledger }
 import ./network { Facts, Network }
 import ./quantity { Quantity }
-import ./regions { Node, Regions }
+import ./regions { Node }
+import ./setup
 import ./sketch { Sketch }
 import ./solution { Scope, Solution, group_holds }
 import ./statement { Measure, Statement, ratio_in, size_in }
@@ -220,14 +221,8 @@ fn best_chains(
   left_out: Set<u32>,
 ) -> (Best, Best) {
   group = measures.groups.of_measure[first]
-  Regions { all, node_of } = regions.of(measures.statements, measures.groups, [group])
-  facts = Facts { statements: measures.statements, node_of }
-  var links = Network.new(facts, measures.sizes, all[0])
-  for index in left_out {
-    if measures.is_linked(index, first) { links.set_aside(facts, index) }
-  }
-
-  (start, end) = (node_of[first], node_of[second])
+  (facts, links) = setup.in_one_network(measures, [group], left_out)
+  (start, end) = (facts.node_of[first], facts.node_of[second])
   may_conflict = measures.clearance.suspects.has(group)
   parallel.both_complete(
     () => best_chain(facts, links, start, end, may_conflict),

@@ -8,32 +8,22 @@ import ./explorer { Explorer }
 import ./forest { Forest }
 import ./groups { Groups }
 import ./network { Facts, Network }
-import ./regions { Node, Regions }
+import ./regions { Node }
+import ./setup
 import ./sketch { Sketch }
-import ./ledger { Ledger }
 import ./statement { Measure }
 import ./world { World }
 
 pub data Pair { from: Measure, to: Measure }
 
 // `exact` has a tree of exact statements for each head.
-pub type Survey { node_of: List<Node>, links: Network, exact: Forest, heads: List<Node> }
+pub type Survey { facts: Facts, links: Network, exact: Forest, heads: List<Node> }
 
 // It covers the groups that may have had a conflict, of which there has to be one.
 pub fn Survey.new(measures: World, left_out: Set<u32>) -> Survey {
-  (statements, suspects) = (measures.statements, measures.clearance.suspects)
-  Regions { all, node_of } = regions.of(statements, measures.groups, suspects, most: 1)
-  facts = Facts { statements, node_of }
-  var links = Network.new(facts, measures.sizes, all[0])
-  for index in left_out { links.set_aside(facts, index) }
-
+  (facts, links) = setup.in_one_network(measures, measures.clearance.suspects, left_out)
   var exact_links = copy links
-  for page, positions in all[0].statements {
-    for at in positions {
-      index = statements.starts[page] + at
-      if not statements.statement(index).range.is_exact() { exact_links.set_aside(facts, index) }
-    }
-  }
+  exact_links.set_aside_inexact(facts)
 
   var trees = Explorer.new(links), heads = List.filled(links.node_count(), regions.nowhere)
   for root in regions.first_node..Node(links.node_count()) {
@@ -43,14 +33,14 @@ pub fn Survey.new(measures: World, left_out: Set<u32>) -> Survey {
     for node in trees.chains.latest_tree.all() { heads[node] = root }
   }
 
-  Survey { node_of, links, exact: trees.chains, heads }
+  Survey { facts, links, exact: trees.chains, heads }
 }
 
 // Puts together the pairs that start from measures with one head. Checking a batch takes a pass
 // over the whole world, so each has a head from every group that has any left.
 pub fn Survey.batches(self, linked: Groups, pairs: [Pair]) -> List<List<Pair>> {
   var batches = List<List<Pair>>(), heads_taken = List.filled(linked.count, 0)
-  for _, same_head in pairs.group_by(pair => @heads[@node_of[pair.from]]) {
+  for _, same_head in pairs.group_by(pair => @heads[@facts.node_of[pair.from]]) {
     edit taken = heads_taken[linked.of_measure[same_head[0].from]]
     if taken == batches.size { batches.push([]) }
     batches[taken].extend(same_head)
@@ -61,14 +51,13 @@ pub fn Survey.batches(self, linked: Groups, pairs: [Pair]) -> List<List<Pair>> {
 }
 
 // A chain for each pair of a batch, and sizes that are meant to put them all at their limits.
-pub fn Survey.best_chains(self, statements: Ledger, batch: [Pair]) -> (List<List<Step>>, Sketch) {
-  facts = Facts { statements, node_of: @node_of }
+pub fn Survey.best_chains(self, batch: [Pair]) -> (List<List<Step>>, Sketch) {
   var trees = Explorer.new(@links), chains = List<List<Step>>()
   for pair in batch {
-    (start, end) = (@node_of[pair.from], @node_of[pair.to])
+    (start, end) = (@facts.node_of[pair.from], @facts.node_of[pair.to])
     head = @heads[start]
     if not trees.chains.is_reached(head) {
-      trees.explore(facts, @links, head) catch _ { panic("the kept statements agree") }
+      trees.explore(@facts, @links, head) catch _ { panic("the kept statements agree") }
     }
 
     chains.push(
@@ -80,5 +69,5 @@ pub fn Survey.best_chains(self, statements: Ledger, batch: [Pair]) -> (List<List
     )
   }
 
-  (chains, sketch.of(facts, @links, trees.chains))
+  (chains, sketch.of(@facts, @links, trees.chains))
 }

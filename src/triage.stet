@@ -12,7 +12,8 @@ import ./explorer { Explorer, ImpossibleLoop }
 import ./groups { Groups }
 import ./logarithm
 import ./network { Facts, Network }
-import ./regions { Node, Regions }
+import ./regions { Node }
+import ./setup
 import ./sketch { Sketch }
 import ./solution { Solution }
 import ./world { World }
@@ -27,13 +28,11 @@ pub data Proposal { rejections: List<Rejection>, solution: Solution }
 
 // `order` has the index of each statement. The rejections are in no fixed order.
 pub fn propose(measures: World, order: [u32]) -> Proposal {
-  Regions { all, node_of } =
-    regions.of(measures.statements, measures.groups, measures.clearance.suspects)
-  facts = Facts { statements: measures.statements, node_of }
+  linked = measures.groups
+  (facts, all) =
+    setup.in_regions(measures.statements, measures.sizes, linked, measures.clearance.suspects)
   closers = find_closers(measures, order)
-  (sizes, linked) = (measures.sizes, measures.groups)
-  outcomes =
-    parallel.map(all, region => sift(facts, Network.new(facts, sizes, region), linked, closers))
+  outcomes = parallel.map(all, region => sift(facts, Network.new(facts, region), linked, closers))
 
   var proposal = Proposal { rejections: [], solution: measures.clearance.solution }
   for (rejections, sizing) in take outcomes {
