@@ -5,9 +5,9 @@ import io
 import system
 import ./advice
 import ./canon
+import ./input { Input }
 import ./report
 import ./search
-import ./source
 import ./trust
 import ./world { World }
 import ./reader
@@ -102,7 +102,7 @@ fn run(command: Command) -> Answer {
 }
 
 fn read_world(file: cli.FileOrDash, purpose: world.Purpose) -> World {
-  input = source.open(file.path())
+  input = Input.open(file.path())
   if input.piece_count() <= 1 { cores.at_most(1) }  // Starting threads would take longer.
   world.read(input, purpose)
 }

@@ -1,11 +1,11 @@
 // Reads the input in rounds. In a round, every core reads pieces with the names and sizes that are
 // known so far. Between rounds, what was new is taken in, in the order of the input.
 import cores
+import ./input { Input }
 import ./ledger { Ledger, Page, Position }
 import ./names { Names, Strangers }
 import ./piece { BadLine, Mark, Piece }
 import ./sizes { Sizes }
-import ./source { Source }
 import ./statement { Measure }
 
 // Each later round is as long as all before it, because there's less and less that's new.
@@ -37,7 +37,7 @@ pub data Reader {
 pub data BadLines { lines: List<BadLine> }
 
 // Fails with every line that's neither a statement, a comment nor blank.
-pub fn Reader.read_all(edit self, input: Source) {
+pub fn Reader.read_all(edit self, input: Input) {
   var bad_lines = List<BadLine>()
   if input.piece_count() <= first_round { @is_keeping = true }
   while @pages.size < input.piece_count() {
@@ -76,7 +76,7 @@ data Sifted {
   thinning: Thinning?,
 }
 
-fn Reader.sift(self, input: Source, number: Size, aside: [Measure]) -> Sifted {
+fn Reader.sift(self, input: Input, number: Size, aside: [Measure]) -> Sifted {
   var part = piece.read(input.lines(number), @names)
   row_count = part.page.rows.size
   var positions = @sizes.find_doubts(part.page), thinning: Thinning? = none
@@ -151,7 +151,7 @@ pub fn Reader.take_doubts(edit self) -> Ledger {
 }
 
 // Has at least the statements of the classes that are needed. Pieces that lack any are read again.
-pub fn Reader.take_statements(edit self, input: Source, is_needed: fn(Measure) -> Bool) -> Ledger {
+pub fn Reader.take_statements(edit self, input: Input, is_needed: fn(Measure) -> Bool) -> Ledger {
   for at in 0..@pages.size {
     if @landmarks[at].thinning is some(thinned) and thinned.classes.any(class => is_needed(class)) {
       @pages[at] = none

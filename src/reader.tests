@@ -1,11 +1,10 @@
 // The claims about a world take these two things for granted.
 import ./plain/world as plain
 import ./samples
-import ./source
 import ./statement { Statement }
 import ./world
 
-fn in_pieces(text: Str) -> Source { source.of_bytes(copy text.bytes, [60, 500][text.size % 2]) }
+fn in_pieces(text: Str) -> Input { Input.of_bytes(copy text.bytes, [60, 500][text.size % 2]) }
 
 fn all_in(statements: Ledger) -> List<Statement> {
   List.filled_by(statements.count(), index => statements.statement(u32(index)))

@@ -1,10 +1,10 @@
 // Worlds for the tests.
 import random
-import ./source
+import ./input { Input }
 import ./world { World }
 
 // It has every statement, since no measure has that name.
-pub fn parse(text: [u8]) -> World { world.read(source.of_bytes(copy text), :relating("")) }
+pub fn parse(text: [u8]) -> World { world.read(Input.of_bytes(copy text), :relating("")) }
 
 // A larger world than the model can check, with common measures, ties, and slips of every size.
 // Some sizes are too varied to share a class, and some ratios too great to be packed.

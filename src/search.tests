@@ -1,11 +1,11 @@
 import big
 import ./canon
 import ./evidence { Bound }
+import ./input { Input }
 import ./model
 import ./plain/search as plain_search
 import ./plain/world as plain_world
 import ./samples
-import ./source
 
 test "each loop is impossible, no two share a statement, and the other statements agree" {
   first_seed = 200 * each(0..10)
@@ -99,7 +99,7 @@ fn is_same(measures: World, found: Finding, plain: plain_world.World, expected: 
 }
 
 fn read_in_pieces(text: Str, purpose: world.Purpose) -> World {
-  world.read(source.of_bytes(copy text.bytes, [50, 400, 100_000][text.size % 3]), purpose)
+  world.read(Input.of_bytes(copy text.bytes, [50, 400, 100_000][text.size % 3]), purpose)
 }
 
 fn expect_as_plain(text: Str) {

@@ -2,13 +2,13 @@
 import parallel
 import ./agreement { Clearance }
 import ./groups { Groups }
+import ./input { Input }
 import ./ledger { Ledger }
 import ./names { Names }
 import ./piece
 import ./plurals
 import ./reader { Landmarks, Reader }
 import ./sizes { Sizes }
-import ./source { Source }
 import ./statement { Measure, Statement }
 
 pub type Purpose = checking | relating(from: Text) | settling
@@ -24,7 +24,7 @@ pub type World {
   pub readonly statements: Ledger,
   pub readonly doubts: ProofOnly<Ledger>,  // the statements that don't fit the sizes
   plural_pairs: List<(Measure, Measure)>,
-  input: Source,
+  input: Input,
   landmarks: List<Landmarks>,
 }
   claim @groups.are_closed(@sizes, @doubts)
@@ -38,7 +38,7 @@ pub spec fn World.is_suspect(self, measure: Measure) -> Bool {
 }
 
 // Fails with every line that's neither a statement, a comment nor blank.
-pub fn read(take input: Source, purpose: Purpose) -> World {
+pub fn read(take input: Input, purpose: Purpose) -> World {
   focus: Text? = if purpose is :relating(name) { name } else { none }
   var found = Reader { is_keeping: purpose != :checking, focus }
   found.read_all(input)

@@ -88,10 +88,10 @@ test "a source or a comment is refused just if it has a character that ends a li
     }
   }
 
-  expect bad_lines_in(source.of_bytes(text.into_bytes())) == expected
+  expect bad_lines_in(Input.of_bytes(text.into_bytes())) == expected
 }
 
-fn bad_lines_in(take input: Source) -> List<BadLine> {
+fn bad_lines_in(take input: Input) -> List<BadLine> {
   _ = read(input, :checking) catch BadLines(bad) { return bad.lines }
   []
 }
@@ -102,7 +102,7 @@ fn is_refused(line: Str, edit rng: random.Rng) -> Bool {
   (usual, before) = ("1 ore = 2 ton | Ann\n", rng.below(12))
   after = ["", "\n", "\r\n", "\n{usual}", "\n1 a = 2 b | Ann = Bo\n"][rng.below(5)]
   text = "{usual.repeat(before)}{line}{after}"
-  refused = bad_lines_in(source.of_bytes(text.into_bytes(), [9, 100, 100_000][rng.below(3)]))
+  refused = bad_lines_in(Input.of_bytes(text.into_bytes(), [9, 100, 100_000][rng.below(3)]))
   expect refused.all(bad => bad.line_number == before + 1)
   not refused.is_empty()
 }
@@ -232,7 +232,7 @@ test "the notes are the plain reader's, in its order, whatever the names' length
 
     text = names.chunks(2).map(pair => "1 {pair[0]} = 1 {pair[1]} | Ann\n").join("")
     expected = plain.parse(text).likely_plurals()
-    input = source.of_bytes(copy text.bytes, [50, 100_000][rng.below(2)])
+    input = Input.of_bytes(copy text.bytes, [50, 100_000][rng.below(2)])
     purpose = if rng.below(2) == 0 { Purpose.checking } else { :relating(names[0]) }
     expect read(input, purpose).likely_plurals() == expected
     note_count += expected.size
@@ -248,7 +248,7 @@ test "no note is lost or out of order among many names" {
 }
 
 fn expect_as_plain(text: [u8], piece_size: Size) {
-  input = source.of_bytes(copy text, piece_size)
+  input = Input.of_bytes(copy text, piece_size)
   expected = plain.parse(text) catch bad {
     lines = bad.lines.map(line => BadLine { line_number: line.line_number, problem: line.problem })
     _ = read(input, :relating("")) catch BadLines(found) {
@@ -297,7 +297,7 @@ test "a file is read as the plain reader reads it, however it's cut up or damage
 
 // Each statement's passage, or each refusal, with its line number.
 fn lines_read(text: Str, piece_size: Size) -> List<(Int, Text)> {
-  world = read(source.of_bytes(copy text.bytes, piece_size), :settling) catch BadLines(bad) {
+  world = read(Input.of_bytes(copy text.bytes, piece_size), :settling) catch BadLines(bad) {
     return bad.lines.map(line => (line.line_number, "{line.problem.message}"))
   }
 
@@ -322,7 +322,7 @@ test "before the text of any line, a byte order mark is read just as a space is"
     piece_size = [2, 7, 40, 300, 100_000][rng.below(5)]
     expect lines_read(marked, piece_size) == lines_read(spaced, piece_size)
     expect_as_plain(marked, piece_size)
-    accepted += Int(bad_lines_in(source.of_bytes(marked.into_bytes())).is_empty())
+    accepted += Int(bad_lines_in(Input.of_bytes(marked.into_bytes())).is_empty())
   }
 
   expect accepted > 50
@@ -331,7 +331,7 @@ test "before the text of any line, a byte order mark is read just as a space is"
 test "a statement that fits still counts as comparing a plural" {
   text = "1 mile = 1 x | A\n1 miles = 1 x | A\n{"1 a = 2 b | A\n".repeat(40)}1 miles = 1 mile | A"
   purpose = each(Purpose.checking, :relating("a"))
-  expect read(source.of_bytes(copy text.bytes, 20), purpose).likely_plurals().is_empty()
+  expect read(Input.of_bytes(copy text.bytes, 20), purpose).likely_plurals().is_empty()
 }
 
 test "a passage has to give its statement's measures, in order, and both ends of its range" {
@@ -349,7 +349,7 @@ test "a passage is quoted from the file on disk, unless that has changed"
     with Stdin = system.FakeStdin.new("") {
   original = "1 a = 2 b | Ann\n\n1 b = 3 c | Bo"
   io.save("world", original)
-  world = read(source.open("world", piece_size: 10), :relating("a"))
+  world = read(Input.open("world", piece_size: 10), :relating("a"))
   expect world.passages([1]).values() == [Passage { line_number: 3, text: "1 b = 3 c | Bo" }]
 
   edited = each("1 a = 2 b | Ann\n\n1 b = 30 c | Bo", "# {original.replace("\n", " ")}", "")

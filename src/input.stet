@@ -1,4 +1,4 @@
-// The input. A large file is read a piece at a time, and isn't kept in memory.
+// The input. A large file is read a piece at a time, and isn't stored in memory.
 import io
 import ./piece { Lines }
 import ./scanner
@@ -11,39 +11,39 @@ const overlap = 512
 
 type Contents = in_memory(List<u8>) | on_disk(io.File, opened: io.Stat)
 
-pub type Source { contents: Contents, size: Size, pub readonly piece_size: Size }
+pub type Input { contents: Contents, size: Size, pub readonly piece_size: Size }
   where piece_size > 0
 
-pub fn of_bytes(take bytes: List<u8>, piece_size: Size = usual_piece_size) -> Source {
+pub fn Input.of_bytes(take bytes: List<u8>, piece_size: Size = usual_piece_size) -> Input {
   size = bytes.size
-  Source { contents: :in_memory(bytes), size, piece_size }
+  Input { contents: :in_memory(bytes), size, piece_size }
 }
 
 // Opens standard input if there's no path.
-pub fn open(path: Path?, piece_size: Size = usual_piece_size) -> Source {
+pub fn Input.open(path: Path?, piece_size: Size = usual_piece_size) -> Input {
   reader = io.reader_or_stdin(path)
   if path is some(named) and (reader.size() else 0) > piece_size {
     file = io.open(named)
     opened = file.stat()
-    return Source { contents: :on_disk(file, opened), size: opened.size, piece_size }
+    return Input { contents: :on_disk(file, opened), size: opened.size, piece_size }
   }
 
-  of_bytes(reader.read_all(), piece_size)
+  Input.of_bytes(reader.read_all(), piece_size)
 }
 
 // Passages are read again to be quoted, so they could be wrong if the file had been edited in
 // place.
-pub fn Source.fail_if_changed(self) {
+pub fn Input.fail_if_changed(self) {
   if @contents is :on_disk(file, opened) and file.stat() != opened { fail file.error(:changed) }
 }
 
-pub fn Source.piece_count(self) -> Size { @size.ceil_div(@piece_size) }
+pub fn Input.piece_count(self) -> Size { @size.ceil_div(@piece_size) }
 
 // Where a piece's text starts. That's a byte early, to show whether a line begins with the piece.
-pub fn Source.offset_of(self, piece: Size) -> Size { max(piece * @piece_size - 1, 0) }
+pub fn Input.offset_of(self, piece: Size) -> Size { max(piece * @piece_size - 1, 0) }
 
 // The lines that begin in a piece.
-pub fn Source.lines(self, piece: Size) -> Lines {
+pub fn Input.lines(self, piece: Size) -> Lines {
   offset = @offset_of(piece)
   end = min((piece + 1) * @piece_size, @size) - offset
   var text = @read(offset, end + overlap)
@@ -57,7 +57,7 @@ pub fn Source.lines(self, piece: Size) -> Lines {
 
 // `text` holds the input from `offset` on. This reads more until it has the LF that follows `from`,
 // or the input ends.
-pub fn Source.find_line_end(self, edit text: List<u8>, offset: Size, from: Size) -> Size {
+pub fn Input.find_line_end(self, edit text: List<u8>, offset: Size, from: Size) -> Size {
   var end = from
   loop {
     end += text[end..].find_or_end('\n')
@@ -66,7 +66,7 @@ pub fn Source.find_line_end(self, edit text: List<u8>, offset: Size, from: Size)
   }
 }
 
-fn Source.read(self, offset: Size, most: Size) -> List<u8> {
+fn Input.read(self, offset: Size, most: Size) -> List<u8> {
   size = min(most, @size - offset)
   match @contents {
     :in_memory(bytes) => copy bytes[offset..offset + size]
