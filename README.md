@@ -250,7 +250,7 @@ leaves no remainder:
 - Each amount that's accepted gets the exact value that was typed, and a statement's range is exactly
   its right side divided by its left. Storing a statement and looking it up don't change it.
 - Exact statements give the measures sizes as the file is read. A statement that fits those sizes goes
-  on fitting as more is read, so `check` needn't keep it.
+  on fitting as more is read, so `check` needn't store it.
 - The quick comparisons, by logarithms and by leading bits, are never wrong, though they may leave a
   close call open. The search's use of them is left to the checks above.
 - Each "so" sentence is true if its statement is, and each "Together" sentence if its chain is. Their

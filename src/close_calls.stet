@@ -74,11 +74,11 @@ fn Forest.estimate(edit self, facts: Facts, links: Network, end: Node) -> leadin
     @products.estimates[node] = if tip.depth == 0 {
       leading.of(ratio.one)
     } else {
-      @kept_estimate(tip.parent).times(leading.of(facts.statements.factor(links.step(tip.link))))
+      @cached_estimate(tip.parent).times(leading.of(facts.statements.factor(links.step(tip.link))))
     }
   }
 
-  @kept_estimate(end)
+  @cached_estimate(end)
 }
 
 // Gives a shortcut to every node on the chain to `end`.
@@ -113,7 +113,7 @@ fn Forest.mark_chain(edit self, end: Node, mark: u8) -> List<Node> {
   lacking
 }
 
-fn Forest.kept_estimate(self, node: Node) -> read leading.Fraction {
+fn Forest.cached_estimate(self, node: Node) -> read leading.Fraction {
   @products.estimates.get(node) else panic("a marked node has an estimate")
 }
 

@@ -17,7 +17,7 @@ pub spec fn Groups.has_together(self, first: Measure, second: Measure) -> Bool {
 }
 
 // The statements that a world was read from are among these: those that fit its sizes, and those
-// that were kept because they're in doubt.
+// that are in doubt.
 pub spec fn is_known(said: Statement, sizes: Sizes, doubts: Ledger) -> Bool {
   sizes.imply(said) or doubts.has(said)
 }

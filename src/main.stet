@@ -6,11 +6,12 @@ import system
 import ./advice
 import ./canon
 import ./input { Input }
+import ./reader
 import ./report
 import ./search
+import ./storage { Purpose }
 import ./trust
 import ./world { World }
-import ./reader
 
 // Checks that a fictional world's statements about its measures can all be true.
 //
@@ -101,7 +102,7 @@ fn run(command: Command) -> Answer {
   }
 }
 
-fn read_world(file: cli.FileOrDash, purpose: world.Purpose) -> World {
+fn read_world(file: cli.FileOrDash, purpose: Purpose) -> World {
   input = Input.open(file.path())
   if input.piece_count() <= 1 { cores.at_most(1) }  // Starting threads would take longer.
   world.read(input, purpose)

@@ -7,6 +7,7 @@ import ./names { Names, Strangers }
 import ./piece { BadLine, Mark, Piece }
 import ./sizes { Sizes }
 import ./statement { Measure }
+import ./storage { Purpose }
 
 // Each later round is as long as all before it, because there's less and less that's new.
 const first_round = 8
@@ -22,16 +23,20 @@ pub fn Landmarks.position_in_piece(self, row: Int) -> Int {
 
 // Each list has an item for each piece.
 pub data Reader {
-  // Until this is set, only the statements that are in doubt are kept.
-  is_keeping: Bool,
-  focus: Text? = none,  // the name of a measure, if only its group will be searched
+  purpose: Purpose,
+  // Until this is set, each piece's page is dropped, and only its rows that are in doubt remain.
+  is_storing: Bool,
   names: Names = Names.new(),
   sizes: Sizes = Sizes.new(),
-  pages: List<Page?> = [],
+  pages: List<Page?> = [],  // none for one that was dropped
   doubts: List<Page> = [],
   landmarks: List<Landmarks> = [],
   line_count: Size = 0,
   statement_count: Size = 0,
+}
+
+pub fn Reader.new(purpose: Purpose) -> Reader {
+  Reader { purpose, is_storing: purpose.stores_from_the_start() }
 }
 
 pub data BadLines { lines: List<BadLine> }
@@ -39,12 +44,14 @@ pub data BadLines { lines: List<BadLine> }
 // Fails with every line that's neither a statement, a comment nor blank.
 pub fn Reader.read_all(edit self, input: Input) {
   var bad_lines = List<BadLine>()
-  if input.piece_count() <= first_round { @is_keeping = true }
+
+  // A small file isn't worth the risk of reading it twice.
+  if input.piece_count() <= first_round { @is_storing = true }
   while @pages.size < input.piece_count() {
     count = min(max(@pages.size, first_round), input.piece_count() - @pages.size)
-    aside = @likely_unrelated()
+    unrelated = @likely_unrelated()
     var round =
-      on_all_cores(List.filled_by(count, at => @pages.size + at), at => @sift(input, at, aside))
+      on_all_cores(List.filled_by(count, at => @pages.size + at), at => @sift(input, at, unrelated))
     @doubts.append(learn_from(edit round, edit @names, edit @sizes))
     for sifted in take round {
       for bad in sifted.part.bad_lines {
@@ -58,12 +65,13 @@ pub fn Reader.read_all(edit self, input: Input) {
   if not bad_lines.is_empty() { fail BadLines { lines: bad_lines } }
 }
 
-// Once the focus is in a large class, the other large ones are probably in other groups.
+// The classes whose rows needn't be stored. Once the measure that a range starts from is in a large
+// class, the other large ones are probably in other groups.
 fn Reader.likely_unrelated(self) -> List<Measure> {
-  name = @focus else return []
-  home = @sizes.class_of(@names.find(name) else return [])
+  :relating(name) = @purpose else return []
+  own = @sizes.class_of(@names.find(name) else return [])
   large = @sizes.large_classes()
-  if large.has(home) { large.filter(class => class != home) } else { [] }
+  if large.has(own) { large.filter(class => class != own) } else { [] }
 }
 
 // A piece, with a copy of the rows that aren't known to fit the sizes, and their positions.
@@ -76,24 +84,24 @@ data Sifted {
   thinning: Thinning?,
 }
 
-fn Reader.sift(self, input: Input, number: Size, aside: [Measure]) -> Sifted {
+fn Reader.sift(self, input: Input, number: Size, unrelated: [Measure]) -> Sifted {
   var part = piece.read(input.lines(number), @names)
   row_count = part.page.rows.size
   var positions = @sizes.find_doubts(part.page), thinning: Thinning? = none
   doubts = part.page.select(positions)
   has_conflict = doubts.rows.any(row => @sizes.slack(doubts, row) is not none)
-  if not aside.is_empty() {
-    kept = @sizes.find_outside(aside, part.page.rows, positions)
-    part.page = part.page.select(kept)
-    positions = positions.map(at => Position(kept.partition_point(each => each < at)))
-    thinning = Thinning { classes: aside, positions: kept }
+  if not unrelated.is_empty() {
+    stored = @sizes.find_outside(unrelated, part.page.rows, positions)
+    part.page = part.page.select(stored)
+    positions = positions.map(at => Position(stored.partition_point(each => each < at)))
+    thinning = Thinning { classes: unrelated, positions: stored }
   }
 
-  if @is_keeping { part.page.rows.shrink_to_fit() } else { part.page = Page {} }
+  if @is_storing { part.page.rows.shrink_to_fit() } else { part.page = Page {} }
   Sifted { part, row_count, doubts, positions, has_conflict, thinning }
 }
 
-fn Sifted.is_kept(self) -> Bool { @part.page.rows.size == @row_count or @thinning is not none }
+fn Sifted.is_stored(self) -> Bool { @part.page.rows.size == @row_count or @thinning is not none }
 
 // One core numbers the new measures while another follows it with their sizes. Returns the rows
 // that are still in doubt.
@@ -119,10 +127,10 @@ fn learn_from(edit round: [Sifted], edit names: Names, edit sizes: Sizes) -> Lis
 fn Sifted.take_numbered_doubts(edit self, edit names: Names) -> Page {
   var doubts = replace(edit @doubts, Page {})
   piece.fill_in(edit doubts.rows, names.add_all(replace(edit @part.strangers, Strangers.new())))
-  if @is_kept() {
+  if @is_stored() {
     for turn, row in doubts.rows {
-      edit kept = @part.page.rows[@positions[turn]]
-      (kept.left, kept.right) = (row.left, row.right)
+      edit stored = @part.page.rows[@positions[turn]]
+      (stored.left, stored.right) = (row.left, row.right)
     }
   }
 
@@ -130,7 +138,7 @@ fn Sifted.take_numbered_doubts(edit self, edit names: Names) -> Page {
 }
 
 fn Reader.take_in(edit self, take sifted: Sifted) {
-  @pages.push(if sifted.is_kept() { take sifted.part.page } else { none })
+  @pages.push(if sifted.is_stored() { take sifted.part.page } else { none })
   @landmarks.push(Landmarks {
     lines_before: @line_count,
     marks: take sifted.part.marks,
@@ -139,7 +147,9 @@ fn Reader.take_in(edit self, take sifted: Sifted) {
 
   @line_count += sifted.part.line_count
   @statement_count += sifted.row_count
-  if sifted.has_conflict { @is_keeping = true }
+
+  // A conflict will need a search, so the later pieces might as well be stored now.
+  if sifted.has_conflict { @is_storing = true }
 }
 
 // The statements that don't fit the final sizes.

@@ -22,8 +22,8 @@ test "the statements in doubt are just those that don't fit the final sizes" {
   for seed in first_seed..first_seed + 40 {
     text = samples.shared_world(seed)
     expected = plain.parse(text)
-    for focus in [none, expected.names.first().map(name => "{name}")] {
-      var found = Reader { is_keeping: focus is not none, focus }
+    for purpose in [Purpose.checking, :relating(expected.names.first() else "unknown")] {
+      var found = Reader.new(purpose)
       found.read_all(in_pieces(text))
       doubts = found.take_doubts()
       expect all_in(doubts) == expected.statements.filter(said => not fits(said, found.sizes))
@@ -31,7 +31,7 @@ test "the statements in doubt are just those that don't fit the final sizes" {
   }
 }
 
-test "every statement of a group that may be searched is kept" {
+test "every statement of a group that may be searched is stored" {
   first_seed = 40 * each(0..5)
   for seed in first_seed..first_seed + 40 {
     text = samples.shared_world(seed)
@@ -42,8 +42,8 @@ test "every statement of a group that may be searched is kept" {
 
     leaders = expected.group_leaders()
     for home, name in expected.names.first_items(3) {
-      kept = all_in(world.read(in_pieces(text), :relating(name)).statements)
-      expect kept.filter(said => leaders[said.left] == leaders[home])
+      stored = all_in(world.read(in_pieces(text), :relating(name)).statements)
+      expect stored.filter(said => leaders[said.left] == leaders[home])
         == expected.statements.filter(said => leaders[said.left] == leaders[home])
     }
   }

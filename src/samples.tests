@@ -3,8 +3,8 @@ import random
 import ./input { Input }
 import ./world { World }
 
-// It has every statement, since no measure has that name.
-pub fn parse(text: [u8]) -> World { world.read(Input.of_bytes(copy text), :relating("")) }
+// It stores every statement, so it can be checked, related or settled.
+pub fn parse(text: [u8]) -> World { world.read(Input.of_bytes(copy text), :settling) }
 
 // A larger world than the model can check, with common measures, ties, and slips of every size.
 // Some sizes are too varied to share a class, and some ratios too great to be packed.

@@ -55,13 +55,14 @@ spec fn is_blamed(findings: [Finding], index: u32) -> Bool {
 }
 
 // The sizes make each statement true, unless it's in one of the findings. Where a group had to be
-// searched, that's about the statements that were kept, which should be all of them.
+// searched, that's about the statements that are stored, which should be all of them.
 pub spec fn others_hold(measures: World, findings: [Finding], sizes: [Quantity]) -> Bool {
   every said: Statement {
     every index: u32 {
       if measures.knows(said) {
-        is_kept = measures.statements.has_at(index, said) and not is_blamed(findings, index)
-        said.holds(sizes) or (measures.is_suspect(said.left) and not is_kept)
+        is_stored = measures.statements.has_at(index, said)
+        is_excused = not is_stored or is_blamed(findings, index)
+        said.holds(sizes) or (measures.is_suspect(said.left) and is_excused)
       }
     }
   }
@@ -150,10 +151,10 @@ pub fn relate(
   }
 
   group = measures.groups.of_measure[first]
-  (kept, linked, agreed) = (measures.statements, measures.groups, measures.clearance.solution)
+  (stored, linked, agreed) = (measures.statements, measures.groups, measures.clearance.solution)
   (highest, lowest) = parallel.both_complete(
-    () => confirm_reached(kept, linked, group, left_out, there.bound, out.solution(agreed)),
-    () => confirm_reached(kept, linked, group, left_out, back.bound, home.solution(agreed)),
+    () => confirm_reached(stored, linked, group, left_out, there.bound, out.solution(agreed)),
+    () => confirm_reached(stored, linked, group, left_out, back.bound, home.solution(agreed)),
   )
 
   prove every value: Quantity {

@@ -6,6 +6,7 @@ import ./model
 import ./plain/search as plain_search
 import ./plain/world as plain_world
 import ./samples
+import ./storage { Purpose }
 
 test "each loop is impossible, no two share a statement, and the other statements agree" {
   first_seed = 200 * each(0..10)
@@ -98,7 +99,7 @@ fn is_same(measures: World, found: Finding, plain: plain_world.World, expected: 
       == expected.steps.map(step => plain.passages[step.statement].line_number)
 }
 
-fn read_in_pieces(text: Str, purpose: world.Purpose) -> World {
+fn read_in_pieces(text: Str, purpose: Purpose) -> World {
   world.read(Input.of_bytes(copy text.bytes, [50, 400, 100_000][text.size % 3]), purpose)
 }
 

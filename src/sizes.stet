@@ -170,14 +170,14 @@ pub simd fn Sizes.find_outside(
   owners = rows.map(row => @members.get(row.left)?.class else row.left)
   var is_outside = List.filled(rows.size, true), positions = List.filled(rows.size, Position(0))
   for class in classes {
-    for at, edit is_kept in is_outside { is_kept = is_kept & (owners[at] != class) }
+    for at, edit is_listed in is_outside { is_listed = is_listed & (owners[at] != class) }
   }
 
   for at in doubts { is_outside[at] = true }
   var count = 0
-  for at, is_kept in is_outside {
+  for at, is_listed in is_outside {
     positions[count] = Position(at)
-    count += Int(is_kept)
+    count += Int(is_listed)
   }
 
   copy positions[..count]
@@ -189,11 +189,11 @@ pub fn Sizes.learn(edit self, edit page: Page) {
   claim page.outsize == old page.outsize
   claim every row in old page.rows { page.rows.has(row) or @imply_row(old page, row) }
 
-  var kept = 0
+  var remaining = 0
   for at in 0..page.rows.size {
-    invariant 0 <= kept <= at and page.rows[at..] == (old page.rows)[at..]
+    invariant 0 <= remaining <= at and page.rows[at..] == (old page.rows)[at..]
     invariant every row in (old page.rows)[..at] {
-      page.rows[..kept].has(row) or @imply_row(old page, row)
+      page.rows[..remaining].has(row) or @imply_row(old page, row)
     }
 
     if page.rows.get(at + lead) is some(later) {
@@ -203,11 +203,11 @@ pub fn Sizes.learn(edit self, edit page: Page) {
 
     row = page.rows[at]
     if is_plainly_exact(row) and @merge(row) { continue }
-    page.rows[kept] = row
-    kept += 1
+    page.rows[remaining] = row
+    remaining += 1
   }
 
-  page.rows.truncate(kept)
+  page.rows.truncate(remaining)
   page.rows.shrink_to_fit()
 }
 

@@ -10,8 +10,7 @@ import ./plurals
 import ./reader { Landmarks, Reader }
 import ./sizes { Sizes }
 import ./statement { Measure, Statement }
-
-pub type Purpose = checking | relating(from: Text) | settling
+import ./storage { Purpose }
 
 pub type World {
   pub readonly names: Names,
@@ -19,8 +18,8 @@ pub type World {
   pub readonly groups: Groups,
   pub readonly clearance: Clearance,
   pub readonly statement_count: Size,
-  // It has a page for each piece, or none at all if a check turned out not to need them. For a
-  // range, it may lack statements of other groups.
+  // The stored statements, which may be more than its purpose needs. If it needs any, there's a
+  // page for each piece.
   pub readonly statements: Ledger,
   pub readonly doubts: ProofOnly<Ledger>,  // the statements that don't fit the sizes
   plural_pairs: List<(Measure, Measure)>,
@@ -30,7 +29,7 @@ pub type World {
   claim @groups.are_closed(@sizes, @doubts)
   claim @clearance.is_sound(@sizes, @groups, @doubts)
 
-// Each statement in the file is known, even if it wasn't kept. That much is only tested.
+// Each statement in the file is known, even if it isn't stored. That much is only tested.
 pub spec fn World.knows(self, said: Statement) -> Bool { groups.is_known(said, @sizes, @doubts) }
 
 pub spec fn World.is_suspect(self, measure: Measure) -> Bool {
@@ -39,8 +38,7 @@ pub spec fn World.is_suspect(self, measure: Measure) -> Bool {
 
 // Fails with every line that's neither a statement, a comment nor blank.
 pub fn read(take input: Input, purpose: Purpose) -> World {
-  focus: Text? = if purpose is :relating(name) { name } else { none }
-  var found = Reader { is_keeping: purpose != :checking, focus }
+  var found = Reader.new(purpose)
   found.read_all(input)
   doubts = found.take_doubts()
   (plural_pairs, linked) = parallel.both_complete(
@@ -49,12 +47,11 @@ pub fn read(take input: Input, purpose: Purpose) -> World {
   )
 
   clearance = agreement.clear(found.sizes, linked, doubts, found.statement_count)
-  is_settled = purpose == :checking and clearance.suspects.is_empty() and plural_pairs.is_empty()
-  home = if focus is some(name) and plural_pairs.is_empty() { found.names.find(name) } else { none }
-  statements = if is_settled {
-    Ledger.new([])
-  } else {
-    found.take_statements(input, class => linked.are_related(class, home else class))
+  need = purpose.need(found.names, clearance, has_plural_pairs: not plural_pairs.is_empty())
+  statements = match need {
+    :nothing => Ledger.new([])
+    :group_of(measure) => found.take_statements(input, class => linked.are_related(class, measure))
+    :everything => found.take_statements(input, _ => true)
   }
 
   Reader { names, sizes, statement_count, landmarks, .. } = take found

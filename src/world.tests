@@ -251,7 +251,7 @@ fn expect_as_plain(text: [u8], piece_size: Size) {
   input = Input.of_bytes(copy text, piece_size)
   expected = plain.parse(text) catch bad {
     lines = bad.lines.map(line => BadLine { line_number: line.line_number, problem: line.problem })
-    _ = read(input, :relating("")) catch BadLines(found) {
+    _ = read(input, :settling) catch BadLines(found) {
       expect found.lines == lines
       return
     }
@@ -259,7 +259,7 @@ fn expect_as_plain(text: [u8], piece_size: Size) {
     panic("the plain reader refused this")
   }
 
-  world = read(input, :relating(""))
+  world = read(input, :settling)
   indexes = List.filled_by(world.statements.count(), index => u32(index))
   expect spellings(world) == expected.names
   expect indexes.map(index => world.statements.statement(index)) == expected.statements
