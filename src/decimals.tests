@@ -1,6 +1,6 @@
-import ./statement
+import ./parser
 
-fn number(text: Str) -> Ratio { statement.left_amount("{text} ell").low }
+fn number(text: Str) -> Ratio { parser.left_amount("{text} ell").low }
 
 test "an amount whose decimal ends is written as one, with no spare zeros" {
   (amount, text) = each(

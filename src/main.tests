@@ -3,9 +3,9 @@ import random
 import tasks
 import server/scenarios { CommandResult, run_command, start_command }
 import ./model
+import ./parser
 import ./samples
 import ./reader
-import ./statement
 
 const saltmarch: [u8] = embed "../examples/saltmarch.txt"
 
@@ -792,7 +792,7 @@ test "--places changes only the advice" {
 
 fn is_same_statement(first: Str, second: Str) -> Bool {
   (one, other) = (first + " | Ann", second + " | Ann")
-  (mine, theirs) = (statement.parse(one).range, statement.parse(other).range)
+  (mine, theirs) = (parser.parse(one).range, parser.parse(other).range)
   mine.low.compare(theirs.low) == 0 and mine.high.compare(theirs.high) == 0
 }
 

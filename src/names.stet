@@ -5,6 +5,7 @@
 // before is found without working out its key, and finding it shows that it's a valid name.
 import masks
 import unicode
+import ./parser
 import ./statement { Measure }
 
 // Begins each key that isn't a simple name, so that no name in a statement can match it.
@@ -172,11 +173,11 @@ inline fn pair_mask(block: [u8], first: u8, second: u8) -> u64 {
 // The key is empty for a simple name.
 fn key_if_valid(name: [u8]) -> Text? {
   if is_simple(name) {
-    return if statement.has_word_of_amount(name) { none } else { "" }
+    return if parser.has_word_of_amount(name) { none } else { "" }
   }
 
   spelling = try name.utf8()
-  if statement.is_name(spelling) { key_of(spelling) } else { none }
+  if parser.is_name(spelling) { key_of(spelling) } else { none }
 }
 
 // Enters a spelling that's new. The key is empty for a simple one.
@@ -220,7 +221,7 @@ pub fn folded(text: Str) -> Text {
 
 fn is_simple(name: [u8]) -> Bool {
   name.split(' ').all(word => {
-    word.first()?.is_letter() == true and word.skip(0, statement.ascii_in_names) == word.size
+    word.first()?.is_letter() == true and word.skip(0, parser.ascii_in_names) == word.size
   })
 }
 

@@ -3,8 +3,9 @@
 import cpu/simd512
 import ./ledger { Page, Row }
 import ./names { Names, Span, Strangers }
+import ./parser { Problem }
 import ./scanner
-import ./statement { Measure, Problem }
+import ./statement { Measure }
 
 // The piece's lines are those that begin in `start..end`. Each has an LF, and the scanner's padding
 // follows the last.
@@ -50,7 +51,7 @@ simd fn read_with(lines: Lines, known: Names, may_scan: Bool) -> Piece? {
     if text[end] != '\n' {
       unusual = end
       end += text[end..].find_or_end('\n')
-      is_text = statement.is_text(text[unusual..end].trim_end())
+      is_text = parser.is_text(text[unusual..end].trim_end())
     }
 
     piece.line_count += 1
@@ -76,7 +77,7 @@ simd fn read_with(lines: Lines, known: Names, may_scan: Bool) -> Piece? {
 
 fn Piece.parse_plainly(edit self, text: [u8], span: Span, edit mentions: List<Span>) {
   line = text[span.start..span.end]
-  said = statement.parse_line(line) catch problem {
+  said = parser.parse_line(line) catch problem {
     @bad_lines.push(BadLine { line_number: @line_count, problem })
     return
   }

@@ -6,6 +6,7 @@ import ./argument { Premise, Reading, Sentence }
 import ./canon { Canon }
 import ./finding { Finding }
 import ./names { Names }
+import ./parser
 import ./ratio { Ratio }
 import ./search { Relation }
 import ./statement { Measure, Statement }
@@ -70,7 +71,7 @@ pub fn of_settle(
 }
 
 fn add_advice(edit out: Text, known: Names, passage: Passage, mended: Statement, places: Size?) {
-  written = advice.write(mended.range, statement.left_amount(passage.text), places)
+  written = advice.write(mended.range, parser.left_amount(passage.text), places)
   out.add("  It would fit as: {equation(known, mended, written.fit)}\n")
   if written.unrounded is some(exact) {
     out.add("  Rounded outward from: {equation(known, mended, exact)}\n")

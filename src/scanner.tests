@@ -6,11 +6,11 @@ fn expect_as_plain(line: Str) -> Bool {
   scanned = scan(text, 0, line.size) else return false
   left = text[scanned.left.start..scanned.left.end]
   right = text[scanned.right.start..scanned.right.end]
-  if not statement.is_name(left) or not statement.is_name(right) { return false }
+  if not parser.is_name(left) or not parser.is_name(right) { return false }
 
   var page = Page {}
   row = scanned.pack(edit page)
-  expect statement.parse(line.trim()) == statement.Parsed { left, right, range: page.range_of(row) }
+  expect parser.parse(line.trim()) == parser.Parsed { left, right, range: page.range_of(row) }
   true
 }
 

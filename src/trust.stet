@@ -2,7 +2,7 @@
 import parallel
 import unicode
 import ./names
-import ./statement
+import ./parser
 import ./world { World }
 
 // The source that the notes on plurals advise.
@@ -34,8 +34,8 @@ fn rank_of(source: Str, trusted: [Text]) -> Size {
 // A source, unlike a name, may have format characters and spaces of any kind. The former go first,
 // since one could stand between two spaces, or between a letter and its accent.
 fn key_of(source: Str) -> Text {
-  if not source.is_ascii() and source.chars.any(c => statement.is_format(c)) {
-    return key_of(Text.from_chars(source.char_list().filter(c => not statement.is_format(c))))
+  if not source.is_ascii() and source.chars.any(c => parser.is_format(c)) {
+    return key_of(Text.from_chars(source.char_list().filter(c => not parser.is_format(c))))
   }
 
   names.folded(unicode.words(source).join(" "))

@@ -5,6 +5,7 @@ import ./groups { Groups }
 import ./input { Input }
 import ./ledger { Ledger }
 import ./names { Names }
+import ./parser
 import ./piece
 import ./plurals
 import ./reader { Landmarks, Reader }
@@ -123,7 +124,7 @@ fn says(text: Str, index: u32, statements: Ledger, known: Names) -> Bool {
 }
 
 fn restated(text: Str, known: Names) -> Statement? {
-  parsed = statement.parse(text) catch _ { return none }
+  parsed = parser.parse(text) catch _ { return none }
   Statement {
     left: try known.find_spelling(parsed.left),
     right: try known.find_spelling(parsed.right),
@@ -148,9 +149,9 @@ fn World.passages_in_order(self, indexes: [u32]) -> List<Passage> {
       while row <= wanted {
         if start > text.size { @input.fail_if_changed() }  // The lines ran out too soon.
         end = @input.find_line_end(edit text, offset, start)
-        line = statement.trim_line(text[start..end])
+        line = parser.trim_line(text[start..end])
         (start, line_number) = (end + 1, line_number + 1)
-        if statement.is_ignored(line) { continue }
+        if parser.is_ignored(line) { continue }
         if row == wanted {
           passages.push(Passage { line_number, text: line.utf8_lossy() })
         }

@@ -4,7 +4,8 @@
 // A file of statements, with its measures numbered in the order that they're first named.
 import graph
 import unicode
-import ../statement { Measure, Problem, Statement }
+import ../parser { Problem }
+import ../statement { Measure, Statement }
 
 const plain_letters = ascii_set_where(c => c is 'a'..='z' | '0'..='9' | '\'' | '-')
 
@@ -47,7 +48,7 @@ fn World.add_line(edit self, line: [u8], line_number: Int) {
   if has_line_break(text) { fail Problem.stray_line_break }
   if text.is_empty() or text.starts_with("#") { return }
 
-  parsed = statement.parse(text)
+  parsed = parser.parse(text)
   left = @intern(parsed.left)
   right = @intern(parsed.right)
   @statements.push(Statement { left, right, range: parsed.range })
