@@ -1,11 +1,10 @@
 // The measures' names, in a hash table that many cores can read at once.
 //
-// A *simple* name is in ASCII, with single spaces, and is its own key apart from case. Any other
-// name has two entries, for its key and for that very spelling. So a spelling that's been met
-// before is found without working out its key, and finding it shows that it's a valid name.
+// A simple name (naming.stet) has one entry. Any other has two, for its key and for that very
+// spelling. So a spelling that's been met before is found without working out its key, and finding
+// it shows that it's a valid name.
 import masks
-import unicode
-import ./parser
+import ./naming
 import ./statement { Measure }
 
 // Begins each key that isn't a simple name, so that no name in a statement can match it.
@@ -50,7 +49,7 @@ pub fn Names.add_spelling(self, edit out: List<u8>, measure: Measure) {
   out.extend(@text_at(@first_spellings[measure]))
 }
 
-pub fn Names.find(self, name: Str) -> Measure? { @look_up(key_of(name)) }
+pub fn Names.find(self, name: Str) -> Measure? { @look_up(marked_key(name)) }
 
 // This is quicker, but may only find a name as some statement spells it.
 pub fn Names.find_spelling(self, name: Str) -> Measure? { @look_up(name) }
@@ -96,7 +95,8 @@ pub simd fn Names.look_up_all(
     found[at] = known else unnumbered
     if known is not none { continue }
 
-    key = if is_surely_simple(text, mentions[at]) { "" } else { try key_if_valid(name) }
+    is_simple = naming.is_surely_simple(text, mentions[at].start, mentions[at].end)
+    key = if is_simple { "" } else { try key_if_valid(name) }
     strangers.text.extend(name)
     strangers.text.extend(key)
     strangers.all.push(Stranger {
@@ -146,38 +146,14 @@ inline fn Names.is_surely_at(self, place: Place, text: [u8], name: Span) -> Bool
   entry.load_le32(4) == size and differences.trailing_zeros() >= size
 }
 
-inline fn is_surely_simple(text: [u8], name: Span) -> Bool {
-  size = name.end - name.start
-  if size > 32 { return false }
-
-  block = text[name.start..name.start + 32]
-  all = (u64(1) << size) - 1
-  letters = all & masks.bitmask_x32(k => (block[k] | 0x20) -% 'a' < 26)
-  spaces = all & masks.bitmask_x32(k => block[k] == ' ')
-  others =
-    all & masks.bitmask_x32(k => (block[k] -% '0' < 10) | (block[k] == '\'') | (block[k] == '-'))
-  word_starts = (spaces << 1) | 1
-  letters | spaces | others == all and word_starts & (~letters | may_begin_amount(block)) == 0
-}
-
-// The places in a block that have the first two letters of "and", "or" or "to".
-inline fn may_begin_amount(block: [u8]) -> u64 {
-  pair_mask(block, 'a', 'n') | pair_mask(block, 'o', 'r') | pair_mask(block, 't', 'o')
-}
-
-inline fn pair_mask(block: [u8], first: u8, second: u8) -> u64 {
-  masks.bitmask_x32(k => block[k] | 0x20 == first)
-    & (masks.bitmask_x32(k => block[k] | 0x20 == second) >> 1)
-}
-
 // The key is empty for a simple name.
 fn key_if_valid(name: [u8]) -> Text? {
-  if is_simple(name) {
-    return if parser.has_word_of_amount(name) { none } else { "" }
+  if naming.is_simple(name) {
+    return if naming.has_word_of_amount(name) { none } else { "" }
   }
 
   spelling = try name.utf8()
-  if parser.is_name(spelling) { key_of(spelling) } else { none }
+  if naming.is_name(spelling) { marked_key(spelling) } else { none }
 }
 
 // Enters a spelling that's new. The key is empty for a simple one.
@@ -205,24 +181,12 @@ pub fn Names.key(self, measure: Measure) -> [u8] {
 }
 
 pub fn Names.find_key(self, key: [u8]) -> Measure? {
-  if is_simple(key) { @look_up(key) } else { @look_up(concat([key_mark, key])) }
+  if naming.is_simple(key) { @look_up(key) } else { @look_up(concat([key_mark, key])) }
 }
 
-fn key_of(name: Str) -> Text {
-  key = folded(name.words().list().join(" "))
-  if is_simple(key) { key } else { key_mark + key }
-}
-
-// It's the same for any case, and any form of an accent or apostrophe.
-pub fn folded(text: Str) -> Text {
-  // Unicode counts the second of these apostrophes as a letter, so a name may have it.
-  unicode.name_key(text).replace("’", "'").replace("\u{2bc}", "'")
-}
-
-fn is_simple(name: [u8]) -> Bool {
-  name.split(' ').all(word => {
-    word.first()?.is_letter() == true and word.skip(0, parser.ascii_in_names) == word.size
-  })
+fn marked_key(name: Str) -> Text {
+  key = naming.key_of(name)
+  if naming.is_simple(key) { key } else { key_mark + key }
 }
 
 fn Names.look_up(self, text: [u8]) -> Measure? { @probe(text, hash_of(text)) }

@@ -18,7 +18,7 @@ test "any two bytes in a name are accepted just if the plain parser accepts them
     var text = "aaa{" ".repeat(32)}".into_bytes(), strangers = Strangers.new()
     text.store_le16(at, u16(pair))
     found = names.look_up_all(text, [Span { start: 0, end: 3 }], edit strangers)
-    expect (found is not none) == (text[..3].utf8() is some(name) and parser.is_name(name))
+    expect (found is not none) == (text[..3].utf8() is some(name) and naming.is_name(name))
   }
 }
 
@@ -77,7 +77,7 @@ test "no two entries share a hash, whichever bit of a name they differ in" {
     for bit in 0..8 * name.size {
       var bytes = copy name.bytes
       bytes[bit / 8] ^= u8(1) << (bit % 8)
-      if bytes.utf8() is some(other) and parser.is_name(other) { _ = names.intern(other) }
+      if bytes.utf8() is some(other) and naming.is_name(other) { _ = names.intern(other) }
     }
   }
 

@@ -2,6 +2,7 @@
 import big { Nat }
 import system
 import unicode
+import ./naming
 import ./numeral { number_at }
 import ./ratio { Ratio }
 import ./statement { Range }
@@ -9,7 +10,6 @@ import ./statement { Range }
 const spaces = ascii_set(" \t")
 const byte_order_mark = "\u{feff}"
 const ascii_line_breaks = ascii_set("\r\u{b}\u{c}")
-pub const ascii_in_names = ascii_set_where(c => c is 'a'..='z' | 'A'..='Z' | '0'..='9' | '\'' | '-')
 
 // A statement whose measures have yet to be numbered.
 pub data Parsed { left: Str, right: Str, range: Range }
@@ -215,40 +215,8 @@ fn first_word(text: Str) -> (Str, Str) {
   (text[..end], text[end..].trim_start())
 }
 
-// Names are strict, so that "3 or 4 mile" and "1 crown >= 9 penny" can't pass for exact ratios.
 fn checked_name(name: Str) -> Str {
-  if not is_words(name) { fail Problem.bad_name }
-  if has_word_of_amount(name) { fail Problem.amount_in_name }
+  if not naming.is_words(name) { fail Problem.bad_name }
+  if naming.has_word_of_amount(name) { fail Problem.amount_in_name }
   name
-}
-
-pub fn is_name(name: Str) -> Bool { is_words(name) and not has_word_of_amount(name) }
-
-fn is_words(name: Str) -> Bool {
-  not name.is_empty() and name.trim().size == name.size and name.words().all(word => is_word(word))
-}
-
-// As in "3 and a half mile", "4 shilling or more" and "3 to4 mile".
-pub fn has_word_of_amount(name: [u8]) -> Bool {
-  name.words().any(word => {
-    if word.first_items(2).equals_no_case_ascii("to") {
-      word.size == 2 or (word.decode_char(2) is some((next, _)) and unicode.is_digit(next))
-    } else {
-      word.equals_no_case_ascii("and") or word.equals_no_case_ascii("or")
-    }
-  })
-}
-
-fn is_word(word: Str) -> Bool {
-  if word.bytes.skip(0, ascii_in_names) == word.size { return word[0].is_letter() }
-
-  chars = word.char_list()
-  unicode.is_letter(chars[0])
-    and chars.all(c => c is '\'' | '’' | '-' or is_letter_mark_or_number(c))
-}
-
-fn is_letter_mark_or_number(c: Char) -> Bool {
-  unicode.is_printable(c)
-    and not unicode.is_punctuation_or_symbol(c)
-    and not unicode.is_default_ignorable(c)
 }

@@ -1,4 +1,5 @@
 import random
+import ./naming
 
 // Returns whether the scanner took the line.
 fn expect_as_plain(line: Str) -> Bool {
@@ -6,7 +7,7 @@ fn expect_as_plain(line: Str) -> Bool {
   scanned = scan(text, 0, line.size) else return false
   left = text[scanned.left.start..scanned.left.end]
   right = text[scanned.right.start..scanned.right.end]
-  if not parser.is_name(left) or not parser.is_name(right) { return false }
+  if not naming.is_name(left) or not naming.is_name(right) { return false }
 
   var page = Page {}
   row = scanned.pack(edit page)

@@ -1,7 +1,7 @@
 // Ranks statements by their sources. A lower rank comes first.
 import parallel
 import unicode
-import ./names
+import ./naming
 import ./parser
 import ./world { World }
 
@@ -38,7 +38,7 @@ fn key_of(source: Str) -> Text {
     return key_of(Text.from_chars(source.char_list().filter(c => not parser.is_format(c))))
   }
 
-  names.folded(unicode.words(source).join(" "))
+  naming.folded(unicode.words(source).join(" "))
 }
 
 // Both are keys. A blank one matches nothing.

@@ -2,6 +2,7 @@ import io
 import random
 import system { FakeDisk }
 import unicode
+import ./naming
 import ./piece { BadLine }
 import ./plain/world as plain
 import ./reader { BadLines }
@@ -29,7 +30,7 @@ test "case, spacing and the form of an accent or an apostrophe don't make a new 
 
 // A spelling that's refused can't split a measure in two, since the editor is told of it.
 fn expect_one_measure(spellings: [Text]) {
-  accepted = spellings.filter(name => parser.is_name(name))
+  accepted = spellings.filter(name => naming.is_name(name))
   if accepted.is_empty() { return }
 
   world = parse(accepted.map(name => "1 {name} = 1 {name} | Ann\n").join(""))
