@@ -1,10 +1,10 @@
 // Reads one line, such as "2 barrel = 70 to 72 1/2 gallon | Ann, The Salt Road, ch. 2".
 import big { Nat }
 import system
-import unicode
 import ./naming
 import ./numeral { number_at }
 import ./ratio { Ratio }
+import ./sources
 import ./statement { Range }
 
 const spaces = ascii_set(" \t")
@@ -66,29 +66,19 @@ pub fn parse(line: Str) -> Parsed {
   }
 
   (equation, some(source)) = line.cut('|') else fail Problem.no_source
-  if is_blank_source(source) { fail Problem.no_source }
+  if sources.is_blank(source) { fail Problem.no_source }
   (left_side, some(right_side)) = equation.cut('=') else fail Problem.no_equals
   if right_side.has('=') { fail Problem.no_equals }
 
   (left_amount, left) = parse_side(left_side)
   (right_amount, right) = parse_side(right_side)
-  if looks_like_statement(source) { fail Problem.second_statement }
+  if sources.looks_like_statement(source) { fail Problem.second_statement }
   Parsed { left, right, range: right_amount.per(left_amount) }
 }
 
 // The amount before the first name, in a line that `parse` accepts.
 pub fn left_amount(line: Str) -> Range {
   (parse_side(line.cut('=').0) catch _ { panic("the line is a statement") }).0
-}
-
-// Pasted text can carry these unseen, as a zero-width space or a soft hyphen. Sources ignore them.
-pub fn is_format(c: Char) -> Bool { unicode.category(c) == :format }
-
-pub fn is_blank_source(source: Str) -> Bool { source.chars.all(c => c.is_space() or is_format(c)) }
-
-// A source does if the next line has been run on to it.
-pub fn looks_like_statement(source: [u8]) -> Bool {
-  source.cut('=').1 is some(rest) and rest.has('|')
 }
 
 // The side is this amount, and then this name.

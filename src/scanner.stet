@@ -4,8 +4,8 @@ import masks
 import ./ledger { Page, Row }
 import ./names { Span }
 import ./numeral { blanks, number_at }
-import ./parser
 import ./quantity { Quantity }
+import ./sources
 import ./statement { Range }
 
 // How many bytes have to follow a line's LF. They may be anything.
@@ -83,7 +83,7 @@ pub inline fn scan(text: [u8], start: Size, end: Size) -> Scanned? {
   right_amount = try scan_amount(text, after_equals)
   (right, source) = try scan_name(text, right_amount.high.end, '|', end)
   if text[source] >= 0x80 and is_no_source(text[source..end]) { return none }
-  if may_have_equals(text, source, end) and parser.looks_like_statement(text[source..end]) {
+  if may_have_equals(text, source, end) and sources.looks_like_statement(text[source..end]) {
     return none
   }
 
@@ -319,4 +319,4 @@ inline fn skip_blanks(text: [u8], start: Size) -> Size {
 
 fn is_blank(byte: u8) -> Bool { byte == ' ' or byte == '\t' }
 
-fn is_no_source(source: [u8]) -> Bool { parser.is_blank_source(source.utf8() else return true) }
+fn is_no_source(source: [u8]) -> Bool { sources.is_blank(source.utf8() else return true) }

@@ -1,5 +1,6 @@
 import random
 import ./naming
+import ./parser
 
 // Returns whether the scanner took the line.
 fn expect_as_plain(line: Str) -> Bool {
