@@ -1,7 +1,7 @@
 // Puts findings into words, with enough arithmetic for a reader to check them by hand.
 import parallel
 import printf
-import ./advice { Amounts }
+import ./amounts { Amounts }
 import ./argument { Premise, Reading, Sentence }
 import ./canon { Canon }
 import ./finding { Finding }
@@ -71,15 +71,15 @@ pub fn of_settle(
 }
 
 fn add_advice(edit out: Text, known: Names, passage: Passage, mended: Statement, places: Size?) {
-  written = advice.write(mended.range, parser.left_amount(passage.text), places)
+  written = amounts.write(mended.range, parser.left_amount(passage.text), places)
   out.add("  It would fit as: {equation(known, mended, written.fit)}\n")
   if written.unrounded is some(exact) {
     out.add("  Rounded outward from: {equation(known, mended, exact)}\n")
   }
 }
 
-fn equation(known: Names, mended: Statement, amounts: Amounts) -> Text {
-  Amounts { count, low, high } = amounts
+fn equation(known: Names, mended: Statement, written: Amounts) -> Text {
+  Amounts { count, low, high } = written
   amount = if high is some(end) { "{low} to {end}" } else { low }
   "{count} {name(known, mended.left)} = {amount} {name(known, mended.right)}"
 }
