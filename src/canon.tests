@@ -9,8 +9,7 @@ fn random_ranks(seed: Int, count: Size) -> List<Size> {
 }
 
 test "the statements that are kept are the model's, and each other has a loop of earlier ones" {
-  first_seed = 40 * each(0..10)
-  for seed in first_seed..first_seed + 40 {
+  for seed in samples.seeds(400) {
     all_said = model.random_world(seed)
     ranks = random_ranks(seed, all_said.size)
     all = List.filled_by(all_said.size, at => at)
@@ -29,8 +28,7 @@ test "the statements that are kept are the model's, and each other has a loop of
 
 // A loop for each that's set aside, and a solution for the rest, leave just one possible answer.
 test "larger worlds get past the checks, and lose a statement of each contradiction" {
-  first_seed = 40 * each(0..10)
-  for seed in first_seed..first_seed + 40 {
+  for seed in samples.seeds(400) {
     measures = samples.parse(samples.shared_world(seed))
     left_out = settle(measures, random_ranks(seed, measures.statement_count)).left_out
     for found in search.contradictions(measures) {

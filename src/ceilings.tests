@@ -3,8 +3,7 @@ import ./model
 import ./samples
 
 test "the ceilings are the model's, between any measures of a group that had a conflict" {
-  first_seed = 40 * each(0..10)
-  for seed in first_seed..first_seed + 40 {
+  for seed in samples.seeds(400) {
     all_said = model.random_world(seed)
     measures = samples.parse(model.file_of(all_said))
     left_out = canon.settle(measures, List.filled(all_said.size, 0)).left_out

@@ -400,9 +400,8 @@ test "the advice has names as first spelled, and amounts in lowest terms" {
 }
 
 test "any or all of the set-aside lines can be rewritten as advised" {
-  first_seed = 20 * each(0..10)
   places: Size? = each(none, 0, 2, 12)
-  for seed in first_seed..first_seed + 20 {
+  for seed in samples.seeds(200) {
     text = if seed % 2 == 0 {
       samples.shared_world(seed)
     } else {

@@ -4,7 +4,7 @@ import ./samples
 import ./statement { Statement }
 import ./world
 
-fn in_pieces(text: Str) -> Input { Input.of_bytes(copy text.bytes, [60, 500][text.size % 2]) }
+const piece_sizes: List<Size> = [60, 500]
 
 fn all_in(statements: Ledger) -> List<Statement> {
   List.filled_by(statements.count(), index => statements.statement(u32(index)))
@@ -18,13 +18,12 @@ fn fits(said: Statement, sizes: Sizes) -> Bool {
 }
 
 test "the statements in doubt are just those that don't fit the final sizes" {
-  first_seed = 40 * each(0..5)
-  for seed in first_seed..first_seed + 40 {
+  for seed in samples.seeds(200) {
     text = samples.shared_world(seed)
     expected = plain.parse(text)
     for purpose in [Purpose.checking, :relating(expected.names.first() else "unknown")] {
       var found = Reader.new(purpose)
-      found.read_all(in_pieces(text))
+      found.read_all(samples.in_pieces(text, piece_sizes))
       doubts = found.take_doubts()
       expect all_in(doubts) == expected.statements.filter(said => not fits(said, found.sizes))
     }
@@ -32,17 +31,16 @@ test "the statements in doubt are just those that don't fit the final sizes" {
 }
 
 test "every statement of a group that may be searched is stored" {
-  first_seed = 40 * each(0..5)
-  for seed in first_seed..first_seed + 40 {
+  for seed in samples.seeds(200) {
     text = samples.shared_world(seed)
     expected = plain.parse(text)
-    checked = world.read(in_pieces(text), :checking)
+    checked = world.read(samples.in_pieces(text, piece_sizes), :checking)
     expect checked.clearance.suspects.is_empty()
       or all_in(checked.statements) == expected.statements
 
     leaders = expected.group_leaders()
     for home, name in expected.names.first_items(3) {
-      stored = all_in(world.read(in_pieces(text), :relating(name)).statements)
+      stored = all_in(world.read(samples.in_pieces(text, piece_sizes), :relating(name)).statements)
       expect stored.filter(said => leaders[said.left] == leaders[home])
         == expected.statements.filter(said => leaders[said.left] == leaders[home])
     }

@@ -3,8 +3,24 @@ import random
 import ./input { Input }
 import ./world { World }
 
+// Each test that calls this is run this many times, so that no run is long.
+const runs = 10
+
+// This run's share of the seeds from 0 up to `count`.
+pub fn seeds(count: Size) -> List<Int> {
+  require count % runs == 0
+
+  first = each(0..runs) * count / runs
+  List.filled_by(count / runs, at => first + at)
+}
+
 // It stores every statement, so it can be checked, related or settled.
 pub fn parse(text: [u8]) -> World { world.read(Input.of_bytes(copy text), :settling) }
+
+// Cuts the text into pieces of one of these sizes. Its length decides which.
+pub fn in_pieces(text: [u8], piece_sizes: [Size]) -> Input {
+  Input.of_bytes(copy text, piece_sizes[text.size % piece_sizes.size])
+}
 
 // A larger world than the model can check, with common measures, ties, and slips of every size.
 // Some sizes are too varied to share a class, and some ratios too great to be packed.

@@ -2,8 +2,8 @@ import random
 import ./naming
 import ./parser
 
-// Returns whether the scanner took the line.
-fn expect_as_plain(line: Str) -> Bool {
+// Returns whether the scanner took the line. If it did, the parser has to find the same in it.
+fn is_scanned(line: Str) -> Bool {
   text = "{line}\n{"1 a = 2 b | Ann\n".repeat(padding / 16)}"
   scanned = scan(text, 0, line.size) else return false
   left = text[scanned.left.start..scanned.left.end]
@@ -17,7 +17,7 @@ fn expect_as_plain(line: Str) -> Bool {
 }
 
 test "the usual lines are scanned" {
-  expect expect_as_plain(
+  expect is_scanned(
     each(
       "1 league = 3 to 3 1/2 mile      | Ann",
       "\t2 to 7/3 Realm812 day's ride=0.25 ton|Bo",
@@ -27,7 +27,7 @@ test "the usual lines are scanned" {
   )
 }
 
-expect not expect_as_plain("1 a = 2 | Ann")
+expect not is_scanned("1 a = 2 | Ann")
 
 fn random_number(edit rng: random.Rng) -> Text {
   runs = List.filled_by(3, _ => {
@@ -65,7 +65,7 @@ test "a line that's scanned means just what the plain parser says, term for term
       }
     }
 
-    taken += Int(expect_as_plain(Text.from_chars(chars)))
+    taken += Int(is_scanned(Text.from_chars(chars)))
   }
 
   expect taken > 500

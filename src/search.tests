@@ -1,16 +1,13 @@
 import big
 import ./canon
 import ./evidence { Bound }
-import ./input { Input }
 import ./model
 import ./plain/search as plain_search
 import ./plain/world as plain_world
 import ./samples
-import ./storage { Purpose }
 
 test "each loop is impossible, no two share a statement, and the other statements agree" {
-  first_seed = 200 * each(0..10)
-  for seed in first_seed..first_seed + 200 {
+  for seed in samples.seeds(2000) {
     all_said = model.random_world(seed)
     text = model.file_of(all_said)
     var is_blamed = List.filled(all_said.size, false)
@@ -41,8 +38,7 @@ fn is_equal(found: Finding, expected: model.Fraction?) -> Bool {
 }
 
 test "every pair of measures is related as the model says" {
-  first_seed = 50 * each(0..10)
-  for seed in first_seed..first_seed + 50 {
+  for seed in samples.seeds(500) {
     all_said = model.random_world(seed)
     text = model.file_of(all_said)
     measures = samples.parse(text)
@@ -67,8 +63,7 @@ test "every pair of measures is related as the model says" {
 }
 
 test "once they're settled, each pair is related as the model says of the kept statements" {
-  first_seed = 20 * each(0..10)
-  for seed in first_seed..first_seed + 20 {
+  for seed in samples.seeds(200) {
     all_said = model.random_world(seed)
     measures = samples.parse(model.file_of(all_said))
     left_out = canon.settle(measures, List.filled(all_said.size, 0)).left_out
@@ -99,12 +94,12 @@ fn is_same(measures: World, found: Finding, plain: plain_world.World, expected: 
       == expected.steps.map(step => plain.passages[step.statement].line_number)
 }
 
-fn read_in_pieces(text: Str, purpose: Purpose) -> World {
-  world.read(Input.of_bytes(copy text.bytes, [50, 400, 100_000][text.size % 3]), purpose)
-}
+const piece_sizes: List<Size> = [50, 400, 100_000]
 
-fn expect_as_plain(text: Str) {
-  (checked, plain) = (read_in_pieces(text, :checking), plain_world.parse(text))
+// The groups, loops and chains are those of the plain search.
+fn expect_same_findings(text: Str) {
+  checked = world.read(samples.in_pieces(text, piece_sizes), :checking)
+  plain = plain_world.parse(text)
   (loops, plain_loops) = (contradictions(checked), plain_search.contradictions(plain))
   expect loops.size == plain_loops.size and checked.statement_count == plain.statements.size
   for at, found in loops { expect is_same(checked, found, plain, plain_loops[at]) }
@@ -115,7 +110,7 @@ fn expect_as_plain(text: Str) {
 
   for at in 0..min(plain.names.size, 3) {
     (first, second) = (Measure(at), Measure(plain.names.size - 1 - at))
-    measures = read_in_pieces(text, :relating(plain.names[at]))
+    measures = world.read(samples.in_pieces(text, piece_sizes), :relating(plain.names[at]))
     expect match (relate(measures, first, second), plain_search.relate(plain, first, second)) {
       (:unrelated, :unrelated) => true
       (:conflicting(found), :conflicting(expected)) => is_same(measures, found, plain, expected)
@@ -128,15 +123,13 @@ fn expect_as_plain(text: Str) {
 }
 
 test "the loops and chains are the very ones that the plain search finds" {
-  first_seed = 100 * each(0..10)
-  for seed in first_seed..first_seed + 100 {
-    expect_as_plain(model.file_of(model.random_world(seed)))
+  for seed in samples.seeds(1000) {
+    expect_same_findings(model.file_of(model.random_world(seed)))
   }
 }
 
 test "they're the same in larger worlds too" {
-  first_seed = 40 * each(0..10)
-  for seed in first_seed..first_seed + 40 { expect_as_plain(samples.shared_world(seed)) }
+  for seed in samples.seeds(400) { expect_same_findings(samples.shared_world(seed)) }
 }
 
 fn blamed(text: Str) -> List<List<u32>> {

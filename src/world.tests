@@ -6,7 +6,7 @@ import ./naming
 import ./piece { BadLine }
 import ./plain/world as plain
 import ./reader { BadLines }
-import ./samples { parse }
+import ./samples { in_pieces, parse }
 
 fn spellings(world: World) -> List<Str> {
   List.filled_by(world.names.count(), measure => world.names.spelling(Measure(measure)))
@@ -103,7 +103,7 @@ fn is_refused(line: Str, edit rng: random.Rng) -> Bool {
   (usual, before) = ("1 ore = 2 ton | Ann\n", rng.below(12))
   after = ["", "\n", "\r\n", "\n{usual}", "\n1 a = 2 b | Ann = Bo\n"][rng.below(5)]
   text = "{usual.repeat(before)}{line}{after}"
-  refused = bad_lines_in(Input.of_bytes(text.into_bytes(), [9, 100, 100_000][rng.below(3)]))
+  refused = bad_lines_in(in_pieces(text, [9, 100, 100_000]))
   expect refused.all(bad => bad.line_number == before + 1)
   not refused.is_empty()
 }
@@ -233,7 +233,7 @@ test "the notes are the plain reader's, in its order, whatever the names' length
 
     text = names.chunks(2).map(pair => "1 {pair[0]} = 1 {pair[1]} | Ann\n").join("")
     expected = plain.parse(text).likely_plurals()
-    input = Input.of_bytes(copy text.bytes, [50, 100_000][rng.below(2)])
+    input = in_pieces(text, [50, 100_000])
     purpose = if rng.below(2) == 0 { Purpose.checking } else { :relating(names[0]) }
     expect read(input, purpose).likely_plurals() == expected
     note_count += expected.size
@@ -248,8 +248,9 @@ test "no note is lost or out of order among many names" {
   expect notes.size == 5000 and notes == plain.parse(text).likely_plurals()
 }
 
-fn expect_as_plain(text: [u8], piece_size: Size) {
-  input = Input.of_bytes(copy text, piece_size)
+// The names, statements and passages, or else the bad lines, are those of the plain reader.
+fn expect_same_reading(text: [u8], piece_sizes: [Size]) {
+  input = in_pieces(text, piece_sizes)
   expected = plain.parse(text) catch bad {
     lines = bad.lines.map(line => BadLine { line_number: line.line_number, problem: line.problem })
     _ = read(input, :settling) catch BadLines(found) {
@@ -292,13 +293,13 @@ test "a file is read as the plain reader reads it, however it's cut up or damage
       text.insert(rng.below(text.size + 1), u8(rng.below([33, 256][rng.below(2)])))
     }
 
-    expect_as_plain(text, [1, 7, 40, 300, 100_000][rng.below(5)])
+    expect_same_reading(text, [1, 7, 40, 300, 100_000])
   }
 }
 
 // Each statement's passage, or each refusal, with its line number.
-fn lines_read(text: Str, piece_size: Size) -> List<(Int, Text)> {
-  world = read(Input.of_bytes(copy text.bytes, piece_size), :settling) catch BadLines(bad) {
+fn lines_read(text: Str, piece_sizes: [Size]) -> List<(Int, Text)> {
+  world = read(in_pieces(text, piece_sizes), :settling) catch BadLines(bad) {
     return bad.lines.map(line => (line.line_number, "{line.problem.message}"))
   }
 
@@ -320,9 +321,9 @@ test "before the text of any line, a byte order mark is read just as a space is"
       spaced.add("{margin.replace("\u{feff}", " ")}{line}\n")
     }
 
-    piece_size = [2, 7, 40, 300, 100_000][rng.below(5)]
-    expect lines_read(marked, piece_size) == lines_read(spaced, piece_size)
-    expect_as_plain(marked, piece_size)
+    piece_sizes: List<Size> = [2, 7, 40, 300, 100_000]
+    expect lines_read(marked, piece_sizes) == lines_read(spaced, piece_sizes)
+    expect_same_reading(marked, piece_sizes)
     accepted += Int(bad_lines_in(Input.of_bytes(marked.into_bytes())).is_empty())
   }
 
@@ -332,7 +333,7 @@ test "before the text of any line, a byte order mark is read just as a space is"
 test "a statement that fits still counts as comparing a plural" {
   text = "1 mile = 1 x | A\n1 miles = 1 x | A\n{"1 a = 2 b | A\n".repeat(40)}1 miles = 1 mile | A"
   purpose = each(Purpose.checking, :relating("a"))
-  expect read(Input.of_bytes(copy text.bytes, 20), purpose).likely_plurals().is_empty()
+  expect read(in_pieces(text, [20]), purpose).likely_plurals().is_empty()
 }
 
 test "a passage has to give its statement's measures, in order, and both ends of its range" {
