@@ -1,4 +1,4 @@
-// Runs the real main on a simulated machine.
+// The helpers that run the whole program, and the tests that aren't about any one subject.
 import random
 import tasks
 import server/scenarios { CommandResult, run_command, start_command }
@@ -7,12 +7,28 @@ import ./parser
 import ./samples
 import ./reader
 
-const saltmarch: [u8] = embed "../examples/saltmarch.txt"
+pub const saltmarch: [u8] = embed "../examples/saltmarch.txt"
 
-fn Answer.text(self) -> Text { @parts.join("") }
+pub data Printed { text: Text, has_contradiction: Bool }
 
-// `input` is in world.txt if the arguments name that, and otherwise on standard input.
-fn run_tool(arguments: Str, input: [u8] = []) -> CommandResult {
+fn Answer.printed(self) -> Printed {
+  Printed { text: @parts.join(""), has_contradiction: @has_contradiction }
+}
+
+// These three call a command directly, which is quicker than running the tool.
+pub fn checked(input: [u8]) -> Printed { check(samples.parse(input)).printed() }
+
+pub fn ranged(input: [u8], from: Str, to: Str, trusted: [Text]? = none) -> Printed {
+  range(samples.parse(input), from, to, trusted).printed()
+}
+
+pub fn settled(input: [u8], places: Size? = none) -> Printed {
+  settle(samples.parse(input), places: places).printed()
+}
+
+// Runs the real main on a simulated machine. `input` is in world.txt if the arguments name that,
+// and otherwise on standard input.
+pub fn run_tool(arguments: Str, input: [u8] = []) -> CommandResult {
   stdin: [u8] = if arguments.contains("world.txt") { [] } else { input }
   var outcome = CommandResult {}
   scenarios.run(main, autostart: false, files: [("world.txt", input)], () => {
@@ -22,138 +38,30 @@ fn run_tool(arguments: Str, input: [u8] = []) -> CommandResult {
   outcome
 }
 
-fn expect_output(arguments: Str, input: [u8], stdout: Str, exit_code: Int = 0) {
+pub fn expect_output(arguments: Str, input: [u8], stdout: Str, exit_code: Int = 0) {
   expect run_tool(arguments, input) == CommandResult { exit_code, stdout }
 }
 
-fn expect_error(arguments: Str, input: [u8], stderr: Str) {
+pub fn expect_error(arguments: Str, input: [u8], stderr: Str) {
   expect run_tool(arguments, input) == CommandResult { exit_code: 2, stderr }
 }
 
-test "check prints the conflicting passages and their product" with scenarios {
-  stdout = """
-    Contradiction 1:
-      line 14: 1 crown = 5 shilling | Ann, The Salt Road, ch. 3
-        so 1 crown is exactly 5 shilling
-      line 15: 1 shilling = 12 penny | Bo, Harrow Fair, p. 8
-        so 1 shilling is exactly 12 penny
-      line 16: 2 crown = 125 penny | Cy, The Courier, ch. 7
-        so 1 penny is exactly 2/125 crown
-      Together, 1 crown is exactly 5 × 12 × 2/125 = 24/25 crown.
-      That's impossible.
-
-    These groups of measures are unrelated to each other:
-      league, mile, furlong, day's ride
-      tun, barrel, gallon
-      crown, shilling, penny
-
-    1 contradiction in 9 statements.
-
-    """
-  expect_output("check world.txt", saltmarch, stdout, exit_code: 1)
-}
-
-test "a loop of ranges is read from its first line, in the direction that fails" with scenarios {
-  input = "1 a = 2 to 3 b | Ann\n1 a = 4 to 5 b | Bo\n1 c = 4 to 5 d | Cy\n1 c = 3 d | Di"
-  stdout = """
-    Contradiction 1:
-      line 1: 1 a = 2 to 3 b | Ann
-        so 1 a is at most 3 b
-      line 2: 1 a = 4 to 5 b | Bo
-        so 1 b is at most 1/4 a
-      Together, 1 a is at most 3 × 1/4 = 3/4 a.
-      That's impossible.
-
-    Contradiction 2:
-      line 3: 1 c = 4 to 5 d | Cy
-        so 1 c is at least 4 d
-      line 4: 1 c = 3 d | Di
-        so 1 d is exactly 1/3 c
-      Together, 1 c is at least 4 × 1/3 = 4/3 c.
-      That's impossible.
-
-    These groups of measures are unrelated to each other:
-      a, b
-      c, d
-
-    2 contradictions in 4 statements.
-
-    """
-  expect_output("check -", input, stdout, exit_code: 1)
-}
-
-test "statements that agree, or none at all, pass" with scenarios {
-  expect_output(
-    "check -",
-    "1 a = 2 b | Ann\n1 b = 0.5 a | Bo",
-    "No contradiction in 2 statements.\n",
-  )
-  expect_output("check -", "", "No contradiction in 0 statements.\n")
-}
-
-test "range prints both ends and their chains, despite a conflict elsewhere" with scenarios {
-  stdout = """
-    1 league = 3 to 10/3 mile (about 3 to 3.33333)
-
-      line 4: 1 league = 3 to 3 1/2 mile | Ann, The Salt Road, ch. 2
-        so 1 league is at least 3 mile
-
-      line 6: 2 day's ride = 15 to 18 league | Cy, The Courier, ch. 1
-        so 1 league is at most 2/15 day's ride
-      line 7: 1 day's ride = 200 furlong | Ann, The Salt Road, ch. 9
-        so 1 day's ride is exactly 200 furlong
-      line 5: 1 mile = 8 furlong | Bo, Harrow Fair, p. 14
-        so 1 furlong is exactly 1/8 mile
-      Together, 1 league is at most 2/15 × 200 × 1/8 = 10/3 mile.
-
-    """
-  expect_output("range world.txt League mile", saltmarch, stdout)
-}
-
-test "an exact ratio needs one chain, and a measure with itself needs none" with scenarios {
-  stdout = """
-    1 barrel = 1/6 tun (about 0.166667)
-
-      line 10: 1 tun = 6 barrel | Bo, Harrow Fair, p. 31
-        so 1 barrel is exactly 1/6 tun
-
-    """
-  expect_output("range world.txt barrel tun", saltmarch, stdout)
-  expect_output("range world.txt tun tun", saltmarch, "1 tun = 1 tun\n")
-}
-
-test "a ratio beyond a float's reach is printed exactly, with no approximation" {
-  huge = "1{"0".repeat(400)}"
-  text = "3 a = {huge} b | Ann"
-  expect range(samples.parse(text), "a", "b").text().starts_with("1 a = {huge}/3 b\n")
-  expect range(samples.parse(text), "b", "a").text().starts_with("1 b = 3/{huge} a\n")
-}
-
-test "unrelated, conflicting and unknown measures have no range" with scenarios {
-  expect_output(
-    "range world.txt league crown",
-    saltmarch,
-    "league and crown are unrelated: no chain of statements links them.\n",
-  )
-
-  expect_error("range world.txt league ell", saltmarch, "measures: no statement names \"ell\"\n")
-
-  conflict = run_tool("range world.txt penny crown", saltmarch)
-  expect conflict.exit_code == 1 and conflict.stdout.contains("5 × 12 × 2/125 = 24/25 crown")
-  expect conflict.stdout.ends_with(
-    "There's no range between penny and crown while statements linked to them conflict.\n"
-  )
+// Every command refuses the input for this one line.
+pub fn expect_refused(input: Str, line_number: Int, message: Str) {
+  command =
+    each("check -", "range - crown shilling", "settle -", "range - crown shilling --settled")
+  expect_error(command, input, "measures: line {line_number}: {message}\n")
 }
 
 test "both commands point out a plural, and the advice joins it to its singular" {
   text = "1 league = 3 miles | Ann\n1 league = 4 mile | Bo\n"
   advice = "1 miles = 1 mile | spelling\n"
   note = "Note: mile and miles were taken as two measures. If they're one, add: {advice}"
-  expect check(samples.parse(text)).text() == "No contradiction in 2 statements.\n{note}"
-  expect range(samples.parse(text), "league", "mile").text().ends_with(note)
+  expect checked(text).text == "No contradiction in 2 statements.\n{note}"
+  expect ranged(text, "league", "mile").text.ends_with(note)
 
   mended = text + advice
-  expect check(samples.parse(mended)).text().ends_with("\n1 contradiction in 3 statements.\n")
+  expect checked(mended).text.ends_with("\n1 contradiction in 3 statements.\n")
 }
 
 test "a plural before a name's last word gets a note" with scenarios {
@@ -204,7 +112,7 @@ test "range gives that note too, unless a statement compares the two names" with
 
 test "a conflict is found when one author's keyboard types the apostrophe as a letter" {
   text = "1 day's ride = 8 league | Ann\n1 day\u{2bc}s ride = 9 league | Bo"
-  expect check(samples.parse(text)).has_contradiction
+  expect checked(text).has_contradiction
 }
 
 test "input that can't be read gets no verdict" with scenarios {
@@ -222,13 +130,6 @@ test "a word processor's line break or page break can't hide a statement" with s
   input = "1 a = 2 b | Ann{each("\u{b}", "\u{c}")}1 a = 3 b | Bo"
   stderr = "measures: line 1: the line has a line break inside it: end lines with LF or CR LF\n"
   expect_error("check -", input, stderr)
-}
-
-// Every command refuses the input for this one line.
-fn expect_refused(input: Str, line_number: Int, message: Str) {
-  command =
-    each("check -", "range - crown shilling", "settle -", "range - crown shilling --settled")
-  expect_error(command, input, "measures: line {line_number}: {message}\n")
 }
 
 test "part of an amount can't become a new measure" with scenarios {
@@ -281,17 +182,14 @@ test "a source may have a \"|\" and then an \"=\", and a comment may have anythi
   expect_output("check -", input, "No contradiction in 3 statements.\n")
 }
 
-test "a source can't send commands to the terminal" with scenarios {
-  expect run_tool("check -", "1 a = 2 a |\t\u{1b}[2J").stdout.contains("| \u{fffd}[2J")
-}
-
 test "damaged input neither hangs nor crashes the program" (position: u16, new_byte: u8?) {
   var input = copy saltmarch
   index = Int(position) % input.size
   if new_byte is some(byte) { input[index] = byte } else { input.truncate(index) }
   _ = tasks.isolated(limits: tasks.Limits { cpu: :total(1s), memory: 1 << 28 }, () => {
-    measures = samples.parse(input) catch reader.BadLines(bad) { return bad.lines.size }
-    check(measures).text().size + settle(measures).text().size
+    (checked(input).text.size + settled(input).text.size) catch reader.BadLines(bad) {
+      bad.lines.size
+    }
   })
 }
 
@@ -301,46 +199,6 @@ test "a reader that goes away ends the tool with 141" with scenarios {
     process.close_output()
     expect process.wait_for_exit(1m) == 141
   })
-}
-
-const coins = """
-  1 crown = 6 shilling | Anna, The Courier, ch. 7
-  1 shilling = 12 penny | Bo, Harrow Fair, p. 8
-  2 crown = 120 penny | ANN, The Salt Road, ch. 3
-  1 penny = 4 farthing | Bo, Harrow Fair, p. 9
-
-  """
-
-const coins_loop = """
-    line 1: 1 crown = 6 shilling | Anna, The Courier, ch. 7
-      so 1 crown is exactly 6 shilling
-    line 2: 1 shilling = 12 penny | Bo, Harrow Fair, p. 8
-      so 1 shilling is exactly 12 penny
-    line 3: 2 crown = 120 penny | ANN, The Salt Road, ch. 3
-      so 1 penny is exactly 1/60 crown
-    Together, 1 crown is exactly 6 × 12 × 1/60 = 6/5 crown.
-    That's impossible.
-  """
-
-test "settle sets aside the last line of a loop" with scenarios {
-  fit = "  It would fit as: 2 crown = 144 penny"
-  stdout = "Set aside line 3:\n{coins_loop}\n{fit}\n\nKept 3 of 4 statements.\n"
-  expect_output("settle -", coins, stdout, exit_code: 1)
-}
-
-test "a trusted source stands against an earlier line" with scenarios {
-  fit = "  It would fit as: 1 crown = 5 shilling"
-  stdout = "Set aside line 1:\n{coins_loop}\n{fit}\n\nKept 3 of 4 statements.\n"
-  expect_output("settle world.txt --trust ann --trust Bo", coins, stdout, exit_code: 1)
-}
-
-test "settle gives just the count if all agree, and lists no groups" with scenarios {
-  (input, count) = each(
-    ("", "0 of 0 statements"),
-    ("1 a = 2 b | Ann", "1 of 1 statement"),
-    ("1 a = 2 b | Ann\n1 c = 2 d | Bo\n".repeat(500), "1,000 of 1,000 statements"),
-  )
-  expect_output("settle -", input, "Kept {count}.\n")
 }
 
 test "the advice goes by all the kept statements, and keeps a single left amount" with scenarios {
@@ -387,7 +245,7 @@ test "the advice goes by all the kept statements, and keeps a single left amount
 }
 
 fn advice_for(text: Str, places: Size? = none) -> List<Text> {
-  report = settle(samples.parse(text), places: places).text()
+  report = settled(text, places).text
   report.lines().filter_map(line => line.strip_prefix("  It would fit as: ").map(fit => "{fit}"))
 }
 
@@ -408,7 +266,7 @@ test "any or all of the set-aside lines can be rewritten as advised" {
       model.file_of(model.random_world(seed))
     }
 
-    numbers = settle(samples.parse(text)).text().lines().filter_map(line => {
+    numbers = settled(text).text.lines().filter_map(line => {
       (try line.strip_prefix("Set aside line ")).trim_suffix(":").to_int()
     })
 
@@ -417,7 +275,7 @@ test "any or all of the set-aside lines can be rewritten as advised" {
       lines[numbers[at] - 1] = if seed % 3 == 0 and rng.below(2) == 0 { "" } else { "{fit} | Ed" }
     }
 
-    expect not check(samples.parse(lines.join("\n"))).has_contradiction
+    expect not checked(lines.join("\n")).has_contradiction
   }
 }
 
@@ -489,71 +347,10 @@ test "a source that's blank or matches nothing is an error" with scenarios {
   expect_error("{command} --trust Bo --trust '{name}'", input, stderr)
 }
 
-test "--trust settles a range, which lists the linked lines that were set aside" with scenarios {
-  input = """
-    # Coin
-    1 crown = 6 shilling | Anna, The Courier, ch. 7
-    1 shilling = 12 penny | Bo, Harrow Fair, p. 8
-    2 crown = 120 penny | ANN, The Salt Road, ch. 3
-    1 penny = 4 farthing | Bo, Harrow Fair, p. 9
-    1 penny = 5 farthing | Cy
-    # Drink
-    1 tun = 6 barrel | Bo
-    1 tun = 7 barrel | Cy
-    1 cart = 2 tuns | Cy
-
-    """
-  stdout = """
-    1 crown = 240 farthing
-
-      line 4: 2 crown = 120 penny | ANN, The Salt Road, ch. 3
-        so 1 crown is exactly 60 penny
-      line 5: 1 penny = 4 farthing | Bo, Harrow Fair, p. 9
-        so 1 penny is exactly 4 farthing
-      Together, 1 crown is exactly 60 × 4 = 240 farthing.
-    Set aside: line 2, line 6.
-    Note: tun and tuns were taken as two measures. If they're one, add: 1 tuns = 1 tun | spelling
-
-    """
-  expect_output("range - crown farthing --trust Ann --trust Bo", input, stdout)
-}
-
-test "--settled gives a range from the kept statements" with scenarios {
-  input = """
-    1 league = 3 to 4 mile | Ann
-    1 league = 5 mile | Bo
-    2 league = 5 to 7 mile | Cy
-
-    """
-  stdout = """
-    1 league = 3 to 7/2 mile (about 3 to 3.5)
-
-      line 1: 1 league = 3 to 4 mile | Ann
-        so 1 league is at least 3 mile
-
-      line 3: 2 league = 5 to 7 mile | Cy
-        so 1 league is at most 7/2 mile
-    Set aside: line 2.
-
-    """
-  expect_output("range - league mile --settled", input, stdout)
-}
-
-test "the whole file says which measures are known, unrelated or in need of a note" with scenarios {
-  input = "2 ell = 3 ell | Ann\n1 mile = 1 miles | Bo\n1 rod = 2 rods | Cy\n1 rod = 3 rods | Di"
-  (pair, stdout) = each(
-    ("ell ell", "1 ell = 1 ell\nSet aside: line 1.\n"),
-    ("mile mile", "1 mile = 1 mile\n"),
-    ("ell rod", "ell and rod are unrelated: no chain of statements links them.\n"),
-  )
-  expect_output("range - {pair} --settled", input, stdout)
-  expect_error("range - ell yard --settled", input, "measures: no statement names \"yard\"\n")
-}
-
 test "a statement that's set aside still compares a plural with its singular" {
   text = "1 a = 1 mile | Ann\n1 a = 2 miles | Bo\n1 miles = 1 mile | Cy"
-  expect settle(samples.parse(text)).text().ends_with("Kept 2 of 3 statements.\n")
-  expect range(samples.parse(text), "a", "mile", []).text().ends_with("Set aside: line 3.\n")
+  expect settled(text).text.ends_with("Kept 2 of 3 statements.\n")
+  expect ranged(text, "a", "mile", []).text.ends_with("Set aside: line 3.\n")
 }
 
 test "--places gives the advice in decimals, and the loops keep their fractions" with scenarios {
@@ -783,9 +580,9 @@ fn without_advice(report: Str) -> List<Text> {
 
 test "--places changes only the advice" {
   (seed, places) = (each(0..40), each(0, 12))
-  measures = samples.parse(samples.shared_world(seed))
-  (plain, rounded) = (settle(measures), settle(measures, places: places))
-  expect without_advice(rounded.text()) == without_advice(plain.text())
+  text = samples.shared_world(seed)
+  (plain, rounded) = (settled(text), settled(text, places))
+  expect without_advice(rounded.text) == without_advice(plain.text)
   expect rounded.has_contradiction == plain.has_contradiction
 }
 
@@ -800,7 +597,7 @@ test "the exact advice follows just the advice that says something else" {
   var followed = 0, alone = 0
   for seed in 0..40 {
     text = samples.shared_world(seed)
-    (exact, report) = (advice_for(text), settle(samples.parse(text), places: places).text())
+    (exact, report) = (advice_for(text), settled(text, places).text)
     lines = report.lines()
     var turn = 0
     for at, line in lines {
@@ -894,87 +691,6 @@ test "a name still can't have a byte order mark" with scenarios {
   expect_refused(input, 2, "expected the name of a measure: words that each begin with a letter")
 }
 
-test "a gap of one part in 10^22 is a contradiction, and ranges that only touch aren't"
-    with scenarios {
-  input = """
-    1 league = 3 to 4 mile | Ann
-    1 mile = 8 furlong | Bo
-    1 league = 32.000000000000000000001 to 40 furlong | Cy
-    1 tun = 5 to 6 barrel | Ann
-    1 tun = 6 to 7 barrel | Bo
-
-    """
-  stdout = """
-    Contradiction 1:
-      line 1: 1 league = 3 to 4 mile | Ann
-        so 1 league is at most 4 mile
-      line 2: 1 mile = 8 furlong | Bo
-        so 1 mile is exactly 8 furlong
-      line 3: 1 league = 32.000000000000000000001 to 40 furlong | Cy
-        so 1 furlong is at most 1000000000000000000000/32000000000000000000001 league
-      Together, 1 league is at most 4 × 8 × 1000000000000000000000/32000000000000000000001 = 32000000000000000000000/32000000000000000000001 league.
-      That's impossible.
-
-    These groups of measures are unrelated to each other:
-      league, mile, furlong
-      tun, barrel
-
-    1 contradiction in 5 statements.
-
-    """
-  expect_output("check -", input, stdout, exit_code: 1)
-}
-
-test "each end of a range has its own chain, and a measure may be asked for in any case"
-    with scenarios {
-  input = """
-    1 tun = 5 to 6 barrel | Ann
-    3 barrel = 100 to 110 gallon | Bo
-    1 tun = 150 to 200 gallon | Cy
-    1 crown = 5 shilling | Ann
-    1 crown = 6 shilling | Bo
-
-    """
-  stdout = """
-    1 tun = 500/3 to 200 gallon (about 166.667 to 200)
-
-      line 1: 1 tun = 5 to 6 barrel | Ann
-        so 1 tun is at least 5 barrel
-      line 2: 3 barrel = 100 to 110 gallon | Bo
-        so 1 barrel is at least 100/3 gallon
-      Together, 1 tun is at least 5 × 100/3 = 500/3 gallon.
-
-      line 3: 1 tun = 150 to 200 gallon | Cy
-        so 1 tun is at most 200 gallon
-
-    """
-  expect_output("range world.txt TUN gallon", input, stdout)
-}
-
-test "a contradiction gives no range even if it's off the chain between the two measures"
-    with scenarios {
-  input = """
-    1 crown = 4 to 5 shilling | Ann
-    1 crown = 6 to 7 shilling | Bo
-    1 shilling = 12 penny | Bo
-    1 penny = 4 farthing | Cy
-
-    """
-  stdout = """
-    Contradiction:
-      line 1: 1 crown = 4 to 5 shilling | Ann
-        so 1 crown is at most 5 shilling
-      line 2: 1 crown = 6 to 7 shilling | Bo
-        so 1 shilling is at most 1/6 crown
-      Together, 1 crown is at most 5 × 1/6 = 5/6 crown.
-      That's impossible.
-
-    There's no range between penny and farthing while statements linked to them conflict.
-
-    """
-  expect_output("range - penny farthing", input, stdout, exit_code: 1)
-}
-
 test "the Turkish I and ı don't match" with scenarios {
   input = """
     1 Işık = 2 span | Ann
@@ -983,14 +699,6 @@ test "the Turkish I and ı don't match" with scenarios {
     """
   stdout = "Işık and ışık are unrelated: no chain of statements links them.\n"
   expect_output("range - Işık ışık", input, stdout)
-}
-
-test "a measure that no statement names is an error on standard input too" with scenarios {
-  expect_error(
-    "range - league ell",
-    "1 league = 3 mile | Ann\n",
-    "measures: no statement names \"ell\"\n",
-  )
 }
 
 test "with --places, each piece of rounded advice is followed by its exact advice" with scenarios {
@@ -1044,15 +752,4 @@ test "a hyphen ends a trusted word, and a signed line about spelling has no rank
 
     """
   expect_output("range - crown shilling --trust Ann", input, stdout)
-}
-
-test "settle keeps ranges that only touch, and a measure that may equal itself" with scenarios {
-  input = """
-    1 league = 3 to 4 mile | Ann
-    1 league = 4 to 5 mile | Bo
-    1 to 2 ell = 2 ell | Cy
-
-    """
-  stdout = "Kept 3 of 3 statements.\n"
-  expect_output("settle -", input, stdout)
 }
