@@ -52,3 +52,10 @@ pub fn shared_world(seed: Int) -> Text {
 
   text
 }
+
+pub fn random_gap(edit rng: random.Rng) -> Str { [" ", " ", " ", " ", "  ", "\t"][rng.below(6)] }
+
+// Some of these only look like words of an amount.
+pub const words_of_names = "a o t an andiron and1 band ore or2 for ton into auto4 t4 to-4 to's to-do or-else dawn-to-dusk".words()
+    .list()
+  + ["tö", "to\u{301}4", "oré", "écu", "里", "long".repeat(9)]

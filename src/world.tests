@@ -1,14 +1,16 @@
+// Reading a file: its lines, the bad ones among them, and the passages that are quoted.
 import io
 import random
 import system { FakeDisk }
 import unicode
-import ./naming
+import server/scenarios
+import ./main { expect_error, expect_output, run_tool }
 import ./piece { BadLine }
 import ./plain/world as plain
 import ./reader { BadLines }
 import ./samples { in_pieces, parse }
 
-fn spellings(world: World) -> List<Str> {
+pub fn spellings(world: World) -> List<Str> {
   List.filled_by(world.names.count(), measure => world.names.spelling(Measure(measure)))
 }
 
@@ -22,42 +24,6 @@ test "comments, blank lines, CR LF and a byte-order mark are passed over" {
   ]
 }
 
-test "case, spacing and the form of an accent or an apostrophe don't make a new measure" {
-  world = parse("1 King’s  Écu = 2 Sou | Ann\n1 king's e\u{301}cu = 2 sou | Bo")
-  expect spellings(world) == ["King’s  Écu", "Sou"]
-  expect world.find(" KING'S ÉCU") == 0 and world.find("king's ecu") is none
-}
-
-// A spelling that's refused can't split a measure in two, since the editor is told of it.
-fn expect_one_measure(spellings: [Text]) {
-  accepted = spellings.filter(name => naming.is_name(name))
-  if accepted.is_empty() { return }
-
-  world = parse(accepted.map(name => "1 {name} = 1 {name} | Ann\n").join(""))
-  expect world.names.count() == 1
-  expect accepted.all(name => world.find(name) == 0)
-}
-
-test "no form of an apostrophe makes a new measure" {
-  // Those that Unicode calls an apostrophe or a single quote, and what's typed in place of one.
-  forms = "'\u{2bc}\u{55a}\u{ff07}\u{2018}\u{2019}\u{201b}`\u{b4}\u{2032}".char_list()
-  (before, after) = each(("day", "s ride"), ("Days", " ride"), ("l", "écu"), ("м", "яра"))
-  expect_one_measure(forms.map(form => "{before}{form}{after}"))
-}
-
-test "no letter's other case or other form makes a new measure" {
-  for code in 0..0x2_0000 {
-    letter = Char.of(u32(code)) else continue
-    if letter == 'ı' { continue }  // Its capital is also that of "i", which is another letter.
-
-    own = "{letter}"
-    forms = [own, unicode.lower(own), unicode.upper(own), unicode.nfd(own)]
-    if forms.any(form => form != own) {
-      expect_one_measure(forms.flat_map(form => ["Ba{form}N", "bA{form}n"]))
-    }
-  }
-}
-
 test "every bad line is reported" {
   input = concat(["1 a = 2 b\n1 a = 2 b | Ann\n", [0xff], "\n# c\r1 a = 3 b | Bo\n# c\u{2028}d"])
   expect parse(input) fails BadLines {
@@ -68,6 +34,17 @@ test "every bad line is reported" {
       BadLine { line_number: 5, problem: :stray_line_break },
     ],
   }
+}
+
+test "input that can't be read gets no verdict" with scenarios {
+  stderr = """
+    measures: line 1: expected "|" and a source after the statement
+    measures: line 3: a number or a denominator can't be zero
+
+    """
+  expect_error("check -", "1 a = 2 b\n1 a = 2 a | Ann\n1 a = 0 b | Bo", stderr)
+  expect_error("check x", "", "measures: \"x\": no such file or folder\n")
+  expect run_tool("check").exit_code == 2
 }
 
 // White space that isn't a gap in a line ends it, by Unicode's own tables.
@@ -92,6 +69,12 @@ test "a source or a comment is refused just if it has a character that ends a li
   expect bad_lines_in(Input.of_bytes(text.into_bytes())) == expected
 }
 
+test "a word processor's line break or page break can't hide a statement" with scenarios {
+  input = "1 a = 2 b | Ann{each("\u{b}", "\u{c}")}1 a = 3 b | Bo"
+  stderr = "measures: line 1: the line has a line break inside it: end lines with LF or CR LF\n"
+  expect_error("check -", input, stderr)
+}
+
 fn bad_lines_in(take input: Input) -> List<BadLine> {
   _ = read(input, :checking) catch BadLines(bad) { return bad.lines }
   []
@@ -99,153 +82,13 @@ fn bad_lines_in(take input: Input) -> List<BadLine> {
 
 // Whether the line is refused, at some place in a file that's cut up in some way. It's the only odd
 // one there, since a bad name sends its whole piece to the plain parser.
-fn is_refused(line: Str, edit rng: random.Rng) -> Bool {
+pub fn is_refused(line: Str, edit rng: random.Rng) -> Bool {
   (usual, before) = ("1 ore = 2 ton | Ann\n", rng.below(12))
   after = ["", "\n", "\r\n", "\n{usual}", "\n1 a = 2 b | Ann = Bo\n"][rng.below(5)]
   text = "{usual.repeat(before)}{line}{after}"
   refused = bad_lines_in(in_pieces(text, [9, 100, 100_000]))
   expect refused.all(bad => bad.line_number == before + 1)
   not refused.is_empty()
-}
-
-fn random_gap(edit rng: random.Rng) -> Str { [" ", " ", " ", " ", "  ", "\t"][rng.below(6)] }
-
-const words_of_amounts = "and or to to4 to0th to9-ish to12é to٤ to４".words().list()
-
-const words_of_names = "a o t an andiron and1 band ore or2 for ton into auto4 t4 to-4 to's to-do or-else dawn-to-dusk".words()
-    .list()
-  + ["tö", "to\u{301}4", "oré", "écu", "里", "long".repeat(9)]
-
-test "a name is refused just if it has a word of an amount, however and wherever it's typed" {
-  var rng = random.new(each(u64(1), 2, 3, 4))
-  for _ in 0..1000 {
-    var words = List.filled_by(rng.below(4), _ => words_of_names[rng.below(words_of_names.size)])
-    is_bad = words.is_empty() or rng.below(2) == 0
-    if is_bad {
-      words.insert(rng.below(words.size + 1), words_of_amounts[rng.below(words_of_amounts.size)])
-    }
-
-    var side = copy ["3", "3 1/2", "2.5 to 4", "1{"0".repeat(20)}"][rng.below(4)]
-    for word in words {
-      side.add(random_gap(edit rng))
-      for c in word.chars {
-        side.add(if rng.below(3) == 0 { unicode.upper("{c}") } else { "{c}" })
-      }
-    }
-
-    line = ["{side} = 1 ton | Bo", "1 ton = {side} | Bo", "1 ton={side}|Bo"][rng.below(3)]
-    expect (line, is_refused(line, edit rng)) == (line, is_bad)
-  }
-}
-
-test "two statements that are each good are refused when they're run together" {
-  var rng = random.new(each(u64(1), 2))
-  for _ in 0..500 {
-    lines = List.filled_by(2, _ => {
-      gap = ["", " ", " ", " ", "\t", " ".repeat(70)][rng.below(6)]
-      name = words_of_names[rng.below(words_of_names.size)]
-      amount = ["3", "2.5 to 4", "1{"0".repeat(rng.below(150))}"][rng.below(3)]
-      author = ["Ann", "Zoë", "Bo | vol. 2", "coins?id=3", "# 4", "|", "="][rng.below(7)]
-      "1 {name}{gap}={gap}{amount} ton{gap}|{gap}{author}{".".repeat(rng.below(3) * rng.below(70))}"
-    })
-
-    expect not is_refused(lines[0], edit rng) and not is_refused(lines[1], edit rng)
-    expect is_refused(lines[0] + lines[1], edit rng)
-  }
-}
-
-test "a source is refused just if it has an \"=\" and a later \"|\", at any distance" {
-  (signs, is_bad) = each(
-    ("=|", true),
-    ("|=|", true),
-    ("=|=", true),
-    ("==|", true),
-    ("=", false),
-    ("|", false),
-    ("|=", false),
-    ("||=", false),
-    ("|==", false),
-  )
-  var rng = random.new(1)
-  for distance in 0..140 {
-    for padded in 0..=signs.size {
-      filler = ["x", "x", " ", "é"][rng.below(4)].repeat(distance)
-      line = "1 a = 2 b |{["", " "][rng.below(2)]}{signs[..padded]}{filler}{signs[padded..]}"
-      expect is_refused(line, edit rng) == is_bad
-    }
-  }
-}
-
-test "a source that only looks like one is refused, whichever reader meets it" {
-  source = each("\u{a0}", "\u{3000} \u{200b}", "\u{feff}")
-  expect parse("1 a = 2{each(" ", "  ")}b | {source}") fails BadLines {
-    lines: [BadLine { line_number: 1, problem: :no_source }],
-  }
-
-  expect parse("1 a = 2 b | {source}Zoë").statement_count == 1
-}
-
-test "a plural is pointed out until a statement compares it with its singular" {
-  text = "1 mile = 2 inches | Ann\n1 Miles = 2 inch | Bo\n1 penny = 1 pennies | Cy"
-  expect parse(text).likely_plurals() == [(3, 1), (0, 2)]
-}
-
-test "a word's plural gets a note wherever it stands, but not before a hyphen or with another" {
-  (one, many) = each(
-    ("barrel", "Barrels"),
-    ("box", "BOXES"),
-    ("penny", "pennies"),
-    ("day's", "days’"),
-    ("Écu", "e\u{301}cus"),
-    ("half-mark", "half-marks"),
-  )
-  around: List<Text> = ["", "old ", "King’s\tglass  ", "ells ".repeat(100)]
-  (before, after) = (each(around), " {each(around)}")
-  pairs_in = [
-    (one, many),
-    ("{one}-full", "{many}-full"),
-    ("{one} {one}", "{many} {many}"),
-    ("foot", "feet"),
-  ].map(((first, second)) => {
-    parse("1 {before}{first}{after} = 1 x | A\n1 {before}{second}{after} = 1 x | B")
-      .likely_plurals()
-  })
-
-  expect pairs_in == [[(0, 2)], [], [], []]
-}
-
-test "the notes are the plain reader's, in its order, whatever the names' length and spelling" {
-  families = [
-    "box boxe boxes Boxs",
-    "y ie ies IES s es",
-    "day day's days days' day’s DAYS\u{2bc} day'",
-    "s' \u{2bc}s \u{2bc} s",
-    "écu ÉCUS ma\u{df} mas keg \u{212a}eg\u{17f}",
-  ].map(family => family.words().list())
-  var rng = random.new(each(u64(1), 2, 3, 4)), note_count = 0
-  for _ in 0..150 {
-    slots = List.filled_by(1 + rng.below(3), _ => families[rng.below(families.size)])
-    start = "as ".repeat(rng.below(2) * rng.below(120))
-    names = List.filled_by(30, _ => {
-      words = slots.filter_map(family => if rng.below(9) > 0 { rng.choice(family) } else { none })
-      start + (if words.is_empty() { "x" } else { words.join(random_gap(edit rng)) })
-    })
-
-    text = names.chunks(2).map(pair => "1 {pair[0]} = 1 {pair[1]} | Ann\n").join("")
-    expected = plain.parse(text).likely_plurals()
-    input = in_pieces(text, [50, 100_000])
-    purpose = if rng.below(2) == 0 { Purpose.checking } else { :relating(names[0]) }
-    expect read(input, purpose).likely_plurals() == expected
-    note_count += expected.size
-  }
-
-  expect note_count > 500
-}
-
-test "no note is lost or out of order among many names" {
-  text = List.filled_by(5000, at => "1 ells of m{at} = 1 ell of m{4999 - at} | Ann\n").join("")
-  notes = parse(text).likely_plurals()
-  expect notes.size == 5000 and notes == plain.parse(text).likely_plurals()
 }
 
 // The names, statements and passages, or else the bad lines, are those of the plain reader.
@@ -330,10 +173,20 @@ test "before the text of any line, a byte order mark is read just as a space is"
   expect accepted > 50
 }
 
-test "a statement that fits still counts as comparing a plural" {
-  text = "1 mile = 1 x | A\n1 miles = 1 x | A\n{"1 a = 2 b | A\n".repeat(40)}1 miles = 1 mile | A"
-  purpose = each(Purpose.checking, :relating("a"))
-  expect read(in_pieces(text, [20]), purpose).likely_plurals().is_empty()
+test "files that each begin with a byte order mark can be joined" with scenarios {
+  first = "\u{feff}# Ann's books\n1 crown = 5 shilling | Ann\n"
+  second = "\u{feff}# Bo's books\n\u{feff}\r\n\u{feff} \u{feff}1 shilling = 12 penny | Bo\n"
+  stdout = """
+    1 crown = 60 penny
+
+      line 2: 1 crown = 5 shilling | Ann
+        so 1 crown is exactly 5 shilling
+      line 5: 1 shilling = 12 penny | Bo
+        so 1 shilling is exactly 12 penny
+      Together, 1 crown is exactly 5 × 12 = 60 penny.
+
+    """
+  expect_output("range world.txt crown penny", first + second, stdout)
 }
 
 test "a passage has to give its statement's measures, in order, and both ends of its range" {
@@ -345,10 +198,8 @@ test "a passage has to give its statement's measures, in order, and both ends of
   expect not says("{other} | Ann", 0, world.statements, world.names)
 }
 
-with Fs, Disk, FileInfo, FileControl = FakeDisk.new()
-
 test "a passage is quoted from the file on disk, unless that has changed"
-    with Stdin = system.FakeStdin.new("") {
+    with Fs, Disk, FileInfo, FileControl = FakeDisk.new(), Stdin = system.FakeStdin.new("") {
   original = "1 a = 2 b | Ann\n\n1 b = 3 c | Bo"
   io.save("world", original)
   world = read(Input.open("world", piece_size: 10), :relating("a"))
