@@ -82,10 +82,11 @@ def band(count):
 
 
 WORLDS = {
+    # README.md gives the times of these three.
     "agree": shared_world(2_000_000, 200_000, slips=0),
     "slips": shared_world(2_000_000, 200_000, slips=500),
     "loop": loop(4000),
-    # The rest aren't in the ticket's load.
+    # These are for the slower paths: long products, only ranges, and names outside ASCII.
     "ragged": ragged_loop(4000),
     "ranges": shared_world(500_000, 50_000, slips=0, exact_share=0),
     "accents": (text.replace("Realm", "Région") for text in shared_world(500_000, 50_000, slips=5)),

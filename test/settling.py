@@ -7,22 +7,34 @@ import time
 from fractions import Fraction
 
 
-def settle(title, lines):
-    """Returns how many statements are kept."""
+def write_world(title, lines):
+    print(title, flush=True)
     with open("world", "w") as file:
         file.writelines(f"{line} | Ann\n" for line in lines)
 
-    def run(*arguments):
-        start = time.monotonic()
-        done = subprocess.run([os.environ["PROGRAM"], *arguments], capture_output=True, timeout=10)
-        print(f"  {arguments[0]}: {time.monotonic() - start:.2f} s", flush=True)
-        assert done.returncode in (0, 1) and not done.stderr, done.stderr
-        return done.stdout.decode()
 
-    print(title, flush=True)
+def run(*arguments, seconds=10):
+    """Returns the exit code and the output."""
+    start = time.monotonic()
+    done = subprocess.run([os.environ["PROGRAM"], *arguments], capture_output=True, timeout=seconds)
+    print(f"  {arguments[0]}: {time.monotonic() - start:.2f} s", flush=True)
+    assert not done.stderr, done.stderr
+    return done.returncode, done.stdout.decode()
+
+
+def settle(title, lines):
+    """Returns how many statements are kept."""
+    write_world(title, lines)
     first, second = (side.split()[-1] for side in lines[0].split("="))
-    assert run("range", "world", first, second, "--settled").startswith(f"1 {first} = ")
-    return int(run("settle", "world").splitlines()[-1].split()[1].replace(",", ""))
+    code, output = run("range", "world", first, second, "--settled")
+    assert code == 0 and output.startswith(f"1 {first} = ")
+
+    code, output = run("settle", "world")
+    count = output.splitlines()[-1]
+    kept = int(count.split()[1].replace(",", ""))
+    assert count == f"Kept {kept:,} of {len(lines):,} statements.", count
+    assert code == (1 if kept < len(lines) else 0), code
+    return kept
 
 
 # A group's dispute shouldn't cost more for each other group that there is. Every one of these sets
@@ -36,10 +48,15 @@ DISPUTES = [
     ["1 a# = 1 to 9 b#", "1 b# = 1 to 9 c#", "1 a# = 50 to 60 c#", "1 b# = 2 to 3 c#"],
 ]
 
+
+def settle_disputes(title, disputes):
+    lines = [line.replace("#", str(at)) for at, dispute in enumerate(disputes) for line in dispute]
+    assert settle(title, lines) == len(lines) - len(disputes)
+
+
 rng = random.Random(1)
-disputes = [rng.choice(DISPUTES) for _ in range(150_000)]
-lines = [line.replace("#", str(at)) for at, dispute in enumerate(disputes) for line in dispute]
-assert settle("unrelated disputes", lines) == len(lines) - len(disputes)
+settle_disputes("unrelated disputes of one kind", [DISPUTES[0]] * 50_000)
+settle_disputes("unrelated disputes of all kinds", [rng.choice(DISPUTES) for _ in range(150_000)])
 
 
 # Each shape is a list of about 20,000 pairs of measures.
@@ -88,3 +105,33 @@ for slack in range(10, 0, -1):
         low, high = whole - rng.randrange(slack), whole + 1 + rng.randrange(slack)
         lines.append(f"1000 m{a} = {low} to {high} m{a - 1}")
 assert settle("a chain that narrows", lines) == len(lines)
+
+
+def tangle(exact_share, slips):
+    """20,000 statements about 2,000 measures, compared at random once each has been named."""
+    for at in range(20_000):
+        a = 1000 + (at if at < 2000 else rng.randrange(2000))
+        b = 1000 + int(rng.random() * min(at, 2000))
+        ends = f"{a - rng.randrange(20)} to {a + rng.randrange(20)}"
+        amount = 2 * a if at in slips else a if rng.random() < exact_share else ends
+        yield f"{b} m{a} = {amount} m{b}"
+
+
+# A slip that comes early is kept, and thousands are set aside for it.
+SLIPS = {
+    "spread out": range(500, 20_000, 1000),
+    "first": range(10, 30),
+    "last": range(19_980, 20_000),
+}
+
+for exact_share in [0, 0.5, 1]:
+    for place, slips in SLIPS.items():
+        lines = list(tangle(exact_share, slips))
+        kept = settle(f"tangle, 20 slips {place}, {exact_share} exact", lines)
+        assert kept == 19_980 if place == "last" else kept < 20_000
+
+zeros = "0" * 199_999
+write_world("advice with 200,000 places on each side", ["3 a = 1 b", f"0.{zeros}1 a = 1 b"])
+code, output = run("settle", "world", "--places", "2", seconds=30)
+advice = [line for line in output.splitlines() if "would fit" in line]
+assert code == 1 and advice == [f"  It would fit as: 0.{zeros}1 a = 0.{zeros}03 to 0.{zeros}04 b"]
