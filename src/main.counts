@@ -12,15 +12,16 @@
 =get_samples#00000000 00000000 33554432 000080
 =routine_is_boundary_of_row#d3adf804 5eeb9c6b 2097152 174f80b5b680fcdf7a
 @./src/advice
-=amounts#e417bd61 4a3eb50f 1024 56cc8000018043af77000080
-=count_for#bbd0e541 65965512 1024 3e8080000080000001
 =mend#668bfcde 70762b0b 1024 abc380abc3802a3280000001000001
 =mend_all#b08e9686 c09da414 2 0001801b7491c641910001801b7491bb3491585b801b7491c64191000080
-=write#2f5177eb 1b14ae0a 1024 10dd803e8001000101585b010000012a3280
 @./src/agreement
 =in_units#40e3e256 0cf8c9cf 1024 fe4580
 =number_of#81072a5f 1b2db70f 2048 e81c80
 =propose#a301d1a7 38be7929 8 d80f801b74920001921b74a00002a082519bec7aa0bb34a0bb3492585b801b74920001921b74a04de0a0405b8f00017d33928fbb34a0bb349243af801b7480233a01585b801b7489ad7a89000080
+@./src/amounts
+=count_for#20c1fdb9 65965512 1024 3e8080000080000001
+=in_fractions#a35d6a30 4a3eb50f 1024 56cc8000018043af77000080
+=write#717bc971 a353b1c4 1024 10dd802a32012a3280
 @./src/argument
 =Reading_of#b0201b80 cd5afee8 32768 0003800000802a327a000001
 =conclusion#a8eb7cf6 4b65116d 1024 0001801b748821e487a11280
@@ -66,6 +67,7 @@
 @./src/forest
 =Forest_add_root#af24d050 35dd0c14 8192 af2080000180347880
 =Forest_attach#8108fba2 28402d40 524288 695180
+=Forest_cached_estimate#3aaf239e 226fa55c 131072 abc380000080000001
 =Forest_detach#107a6dd8 7201b496 524288 0001801b7486f0808500018010dd86c40c851dcf85abc37b6e577b00017b00017b035a8559c781a3b8850937841b7486e2be86585b01000186af29863e808500018554c886bb3484440c84000185000080
 =Forest_ends_exactly#19d15016 4f99c18e 524288 2a3280
 =Forest_estimate#e1f2e67a c33e1f4a 16384 585b801b7486701785585b6f971885585b852a3280
@@ -77,7 +79,6 @@
 =Forest_is_marked#fff85cbc cfc0028b 67108864 9cac80
 =Forest_is_reached#876a101b 004df672 33554432 1f4c80
 =Forest_is_tried#0c8ba999 4f99c18e 16777216 2a3280
-=Forest_kept_estimate#da2afe22 226fa55c 131072 abc380000080000001
 =Forest_known_stretch#01d46b8b 2d7147a5 65536 3e808030fd80ece27b
 =Forest_log#a6dc3bbe b866a72b 8388608 df3780
 =Forest_mark_chain#c38b7ddf 1642ec85 262144 0001803e8083000080fb2b82c93b82000182
@@ -92,11 +93,29 @@
 @./src/groups
 =Groups_are_related#44e6d42c f0afa445 2048 3cfc80
 =find#9585ad1a eae30638 16 585b801b74900001901b749ebcc59e1b74a0af20a0dd419d00019e1b74a0af20a0dd419d10dd9e00019e085f98942c97c93b98bb349ebb3490ba8a801b749e9c219e1b749faf209fdd41989e659e00019ec93b835ac79e000080
+@./src/grove
+=Grove_has_tree_at#92f466c2 4f99c18e 8192 2a3280
+=Grove_offer#bbfeba82 740c453f 32768 43af801b74833e808200017cbb348200017f10dd8000017c00017f000080
+=Grove_plain_loop#7f0e8543 6cf8aed2 8192 9718801b7486ed07861b748000006e000080
+=Grove_take_gains_on_a_copy#befca3e3 2cc1cf78 2048 10dd8000007dabc37f00007b00007e
+=Grove_withdraw#932b2eb3 4f99c18e 32768 2a3280
+=Tree_attempt#ae22bd9d a4d0fb18 2048 000380abc3010001010001010001801b748a10dd8a000185bb348aabc38000017e00007e00017e00007e000001
+=Tree_count_steps#6b629444 ea0621ff 1024 b2a980
+=Tree_fit#84fe229a eb277b56 1024 000180abc38274787f1b7487c6418710dd7f00017f000170dbd37f000080
+=Tree_is_stale#73b44bbb 580693b2 32768 c7c680
+=Tree_plant#3b5a16f8 f956efa7 8 0001801b7498c64198abc380d26380000101000180000080000001
+=Tree_renew_if_stale#a138fe51 194b556d 1024 3e8080abc36d00016d000001000080
+=last_in_loop#4ecf7fd0 0e2f9156 1024 0001801b7487bb3486585b801b74878ef68700018000010110dd80000080000001
 @./src/hunt
 =Agenda_next#ced314cc f8e84857 128 1b7480f0807a00018010dd8000007a10dd8000017700017f1b7484000283000283cdcb017d9783000283000283bb348300017f10dd8054c87ff0807f00010110dd7f00007f000001000077
 =Hunt_grow_tree#6eb5c840 eb5b6e5d 8192 abc3800001803e808a3e808a81eb8a3f5280585b781b7481c64181ec9878
 =Hunt_is_over#59d5ce34 046188af 262144 ce3280
 =Hunt_work_a_shift#b37127be 48cfc645 128 0001801b748b3e808bc6418b000080
+@./src/input
+=Input_find_line_end#53744580 aa997a3d 65536 00018064248000018000017934508046ba7900008093a279c2db79000179000001000001
+=Input_lines#2df54083 84b059ac 4096 04c6808e3f8010dd80642480000180000101bb3480cb10800000018ef680021380725d6e000080000001000001000001
+=Input_offset_of#a4b55424 ed6c4d9c 8192 c9aa80b78280000001
+=Input_read#6412b6a5 1b404c7b 8192 871180b8e301abc38010dd8000008030fd01000001000001
 @./src/leading
 =Fraction_compare#9c765666 5589cebe 262144 55f5800000753e8080000072000080
 =Fraction_inverse#44978738 4f99c18e 262144 2a3280
@@ -154,15 +173,24 @@
 =Names_spelling#8b50e850 3a0cdd1b 32768 7a0280000080000001
 =Names_text_at#23ce63b2 bcbb3d0b 2097152 7cb880
 =Strangers_new#1afcd6db 00000000 8192 000080
-=folded#8ef07253 f8ea1c00 131072 04ab80
-=is_simple#e0fc9d97 62480d5b 131072 00018000028200017dabc381bb348100017d10dd8100018100017d00018110dd821b7481cb1081cb1080cb107fcdcb7f00017f00018100010110dd8110dd8110dd811b748157ce8100010100028146ba8134508157ce8000017f000281c64180bb347f000101253e8100010100028100017f00017d000080
 =key_if_valid#b7745884 0d8c5634 65536 3e80803e8001000001000001abc3803e80802a3280000001000001
-=key_of#c4fece32 9ad22f8a 65536 ef698000006704ba80
+=marked_key#b0651400 928a936b 65536 75c28000006704ba80
 =tag_of#d236a529 e34e1aab 16777216 897d80
+@./src/naming
+=folded#642c3778 f8ea1c00 131072 04ab80
+=has_word_of_amount#a4a4949a 9c85c3da 131072 0001800001831b748410dd8410dd8210dd8210dd82253e82000284bb348110dd8300018054c882bb34801b748410dd8410dd8310dd8310dd83253e8300028400017abb3483000180bb34818644825a6481bb347e9def8010dd0110dd0110dd01253e01000280000180bb340100017eabc37cbb347a00017a00018210dd83870582585b8200010100028210dd01abc301585b0100010100010110dd82585b7d00018200028210dd82585b01000182000182000182000282000101000180000080
+=is_letter_mark_or_number#0592596b 55071fc9 524288 3e80803e80809daa80000001
+=is_name#dda7b35a e59d4e49 65536 3e80809daa80000001
+=is_simple#440ab149 62480d5b 131072 00018000028200017dabc381bb348100017d10dd8100018100017d00018110dd821b7481cb1081cb1080cb107fcdcb7f00017f00018100010110dd8110dd8110dd811b748157ce8100010100028146ba8134508157ce8000017f000281c64180bb347f000101253e8100010100028100017f00017d000080
+=is_word#1d545918 ddb0e518 524288 10dd801b748057ce8000010100028046ba8034508057ce8000017a000280c64180bb347a00010110dd80d07880cb107ecb107ccdcb7c00017c0000805e127a2a327a000001
+=is_words#bc5d5b6c 923d9d60 131072 10dd80abc3800001800001831b748410dd8410dd8210dd8210dd82253e82000284bb348110dd8300018054c882bb34801b748410dd8410dd8310dd8310dd83253e8300028400017abb3483000180bb34818644825a6481bb347e9def8010dd0110dd0110dd01253e01000280000180bb340100017eabc37cbb347a00017a00018210dd833e8082000101000180000080000001
+=key_of#6c8074a1 f8ea1c00 65536 04ab80
 @./src/network
 =Facts_edges#13707dcd 3d1a2ed0 262144 e96a80c6ea80bb347504f480412e67db7480909d801b7480909d801b7480a3b88000017be5c87f43af6596787f00010100010110dd8000017f00017b58ff8000007e00007e
+=Facts_is_in_a_region#9a7529dd 27cf51f3 1024 e96a80c6ea80bb3473c00c80
 =Facts_start#90428de4 2e6636cb 262144 25ba80
-=Network_find#34fdfbf6 94442b65 524288 ca99801b7486f4f685377683000185f29180
+=Network_cut#08231b7f d80450f8 131072 055b80cb10801b7480306380d46d01000080
+=Network_find#34fdfbf6 94442b65 262144 ca99801b7486f4f685377684000185f29180
 =Network_is_outvoted#834ee05e f391b733 131072 ca99801b748b9cba8bbb3489bb348b2f73801b748b9cba8bbb3481bb348bc7c680
 =Network_mend_sizes#d8cd6f72 aad84b0a 32 7f11801b749aa5639a1b74a39cbaa3bb3497bb34a31b749a000194bb349a0001801b74943e8094bb348fbb3494a5f8800000011b74850001841b74983e8098585b90bb3498bb3484000080
 =Network_new#705896d3 9cd41547 32 ba8a801b749a0e979acde980cb1080cb1080baff801b7401a0d001dbd3010001801b7485dd31842b1f84c07484585b841b749043f6900001842a32012a32012a32012a3280
@@ -172,7 +200,8 @@
 =Network_resize#7d440ef4 65fc9d92 8192 2ec8801b74839cba83000180bb348200010110dd807b6680c6ea80bb347404f48075c280e8aa801b7488c641881b7489fe58899c2785a33989cb10891b7489039089d46d016c9089cb10891b7489039089d46d01bb3489000080000072000001
 =Network_restore#1e640cda a3b9733f 32768 585b801b7483712282cb10821b7482039082d46d01bb3482000080
 =Network_reverse#5fdb3cce 1a57f629 524288 37e5800001801b74883e8088bb3480bb348810dd800001801b74863e8086000180bb348500010110dd80c9b98004ab7a
-=Network_set_aside#6974b2d0 0ae5d9bc 65536 585b801b7483f12682cb10821b7482306382d46d01bb3482000080
+=Network_set_aside#6974b2d0 5e71880a 65536 585b801b7483ec8c82000080
+=Network_set_aside_inexact#80a93b94 b1635670 2 fc72801b749f69aa9f585b0100019f035a9f585b9ebb349f000080
 =Network_step#7ec36fb2 7f5dd8fb 1048576 302080
 =count_links#1fd51128 e21118d4 32 cb1080cb1080cb1080baff801b7401a0d001dbd301b9c080ee0080cb10821b7482bb3480000180a140802b1f80c07480585b801b748310dd82000001bb34821b74810c557f2b1f7fc0747f585b7f2a32012a32012a32011b748010dd800001800001010001010000802a32012a32012a3201
 =edge_pairs#082750b4 b548884d 8192 f32c801b748825c1880001801b749193a2911b74919e0e91198291412e80db7491909d911b7491909d911b7491a3b89100018ce5c89043af7496789000010100010110dd9100019000018c57aa91cb10911b7491306391d46d01e34e91cb10911b7491306391d46d01bb3491000080
@@ -183,6 +212,22 @@
 =worker#1fd51128 c71680c6 64 07ff80cb10800001801b748291a9801b748ef32c8e1b749625c19600018e1b749f93a29f1b749f9e0e9ee1679fbb348ebb34800000802a32012a3201
 =worker#1fd51128 fc6c9543 32 07ff80cb10801b748010dd8010dd800001801b749dc15e9d0001800001010001010001010000802a32012a3201
 =worker#705896d3 843070bc 8192 07ff80cb10800001801b748236bf800000802a32012a3201
+@./src/parser
+=checked_name#f798c928 57a4ec60 131072 3e80803e8080000001000080000001
+=first_word#570b5e89 610c4c56 524288 abc3800001800001012a3280
+=has_line_break#a2acf83b fef3d626 524288 abc3803e8080bb0180000180000080
+=is_ignored#c1df2c89 543a6c60 65536 10dd80253e80000080
+=is_text#8f52394d 3d6e2e11 524288 abc3809daa80000001
+=left_amount#7e034652 cbb7a634 1024 abc380bb3480000101abc380000080000001
+=parse#8da284a9 df2daaf1 65536 abc380bb348000010110dd803e8080000001abc380bb348000010110dd80abc380000001abc380abc3803e80800000012a3280000001000001000001000001
+=parse_decimal#b00a255f 029e46b9 8192 10dd8010dd80000001709080fd0980000080000001000001
+=parse_digits#106c89e1 226fa55c 65536 abc380000080000001
+=parse_line#dad65dd7 830666f8 4096 8251803e80800000013e8080000001abc380000080000001000001
+=parse_mixed#9cc8b223 51a2275e 8192 abc380bb348000010110dd80abc380abc3803e80803e8080000001d15a80000001abc380fd0980000080000001000001000001000001000001
+=parse_number#a9cf6778 f4e4b901 131072 fd0980cb1078cdcb78000101000278abc378000078000001abc380bb347b00017f10dd80abc37babc37b30fd7b000001000001abc37fbb347800017f10dd7fabc378000078000001abc37f00007f000001
+=parse_side#702cdba2 b7feceba 131072 825180ee1280abc37e00007e000001abc37d12167d000001abc37d00007d000001000001000001
+=parse_whole#6d9082e8 b0063429 131072 abc3801b747f00007fabc37b82517b00007b000001000001
+=trim_line#dfcfb8ba 7de4d8f2 65536 585b80abc380585b01000080
 @./src/piece
 =Piece_parse_plainly#dd2f1b52 3fb883fe 4096 b06a8010dd80585b801b7483abc382bb3482000101cd59823d0c82000001000080000001000001
 =fill_if_unnumbered#b7663af9 7414b44c 4194304 cb10801b7480f94b80000079
@@ -212,8 +257,9 @@
 =Reader_read_all#24d7896e 1b53a791 8 d15a8000017b000180121685df42851b74923f7e921b7485825185585b01585b8510dd8500018500010110dd8500018500010110dd850001850001010001011b7401abc30100010100010110dd0100010100010110dd01bb340100010100010110dd0100010100010110dd8516ba851b74902273900001851b7492f080921b7492eddc01c6419200018500000110dd800000802a3201
 =Reader_sift#34c213e9 7774ad1e 4096 abc380ba8a801b7492909d921b7492909d911b7491a3b890000190e5c87c43af6896787c00018c00018d10dd9200017cbb349200017f10dd8043af7b1b74880001881b748e53348e37768c00018e57258800017b000280585b7e00017e000080000001
 =Reader_take_in#8a76f8ec 1fa64da8 4096 3e808000017e00017e93a280356280cb108000017c000080000001000001
-=Reader_take_statements#42d0019e bc697d8e 8 0001801b74919e659100018d1b749110dd910001913e8091000101bb349100018d00028d000101bb34910001801b7491bb34910001801b749110dd9100018cbb34911b748082517d585b01585b7d10dd7d00017d00010110dd7d00017d00010110dd7d00017d00010100017f1b747fabc30143af0100010110dd0100010100010110dd01bb340100010100017f10dd7f00017f00010110dd80abc380dbd3801b748a22738a0001801b748c37768cdbd3801b748f22738f0001801b7491f57891bb34910000012a3280000001000001
-=Sifted_is_kept#01d51df6 543a6c60 8192 10dd80253e7e000080
+=Reader_take_statements#42d0019e f23dd52c 1 0001801b74959e65950001931b74983e8097000101bb3497000193000293000101bb34950001801b7495bb34950001801b749510dd95000101bb34951b7480825101585b01585b0110dd0100010100010110dd0100010100010110dd010001010001010001801b7480abc30143af0100010110dd0100010100010110dd01bb340100010100018010dd8000018000010110dd80abc380dbd3801b74802273010001801b7480377601dbd3801b74932273930001801b7495f57895bb34950000012a3280000001000001
+=Reader_take_statements#f5b21b0c 681d43f0 8 0001801b74909e65900001011b7401000201000101bb3401000101000201000101bb34900001801b7490bb34900001801b749010dd9000018dbb34901b748082517d585b01585b7d10dd7d00017d00010110dd7d00017d00010110dd7d00017d00010100017f1b747fabc30143af0100010110dd0100010100010110dd01bb340100010100017f10dd7f00017f00010110dd80abc380dbd3801b748b22738b0001801b748d37768ddbd3801b748e22738e0001801b7490f57890bb34900000012a3280000001000001
+=Sifted_is_stored#d19b0f51 543a6c60 8192 10dd80253e7e000080
 =Sifted_take_numbered_doubts#002537f2 00f79668 4096 ef698000017e1b7490e3e890000080
 =learn_from#a3b9fa88 370ab210 32 ac3a801b748bea158b1b748bc75e016e978b00028000018010dd8000000110dd80000001000080
 =worker#09c7547e 39bb7983 1024 07ff80cb10800001801b748321e4820000802a32012a3201
@@ -240,6 +286,8 @@
 @./src/search
 =blamed_in#3e169dca c055cc7f 4 585b801b748d00018d1b7496abc396000101bb349600018d00028d000001c6418d000080
 =contradictions#98ff2db7 14219bb5 4 10dd8000007b43af7f1b748dc6418d55f57f00007f000001
+@./src/setup
+=in_one_network#e75eda09 218e176e 2 abc380585b801b74913e8091585b91bb3491000080000001
 @./src/sizes
 =Fraction_inverse#783675df 00000000 262144 000080
 =Sizes_adopt#6162855c f7a7f5df 8192 1b748000017e585b7e9c9a80b1767300018010dd80000173e8fb80000180390f68828a801b6880000001967180b1768000016910dd8000018098d9691b68690000015e7169b1766900010100016910dd80302080000001
@@ -270,53 +318,27 @@
 =Solution_makes_true#da80e2af a2976020 524288 3e808030fd80000001
 =Solution_satisfies_page#474ec706 982cb6b6 8192 585b801b7490118b90e1a18d75c28d000001bb3490000080
 =worker#49cfb2c4 ae7b279f 4096 07ff80cb10800001801b7483949f820000802a32012a3201
-@./src/source
-=Source_find_line_end#d7fa8772 aa997a3d 65536 00018064248000018000017934508046ba7900008093a279c2db79000179000001000001
-=Source_lines#7809ff52 84b059ac 4096 04c6808e3f8010dd80642480000180000101bb3480cb10800000018ef680021380725d6e000080000001000001000001
-=Source_offset_of#74d7def2 ed6c4d9c 8192 c9aa80b78280000001
-=Source_read#d5b8d765 1b404c7b 8192 871180b8e301abc38010dd8000008030fd01000001000001
+@./src/sources
+=folded_words#1daa5a7b f8ea1c00 32768 04ab80
+=is_blank#2a36dcd7 4f99c18e 65536 2a3280
+=is_format#d0b2c188 82680986 65536 49ce80cb10801b748000018000018072c30170f60100010100010110dd01000101249a0170f60100010100010110dd0100010194a5011b7401000101000101909d801b7480000180000101fcdf80
+=key_of#2839c874 d6a11abe 32768 3e8080bb010100028030fd012a3280
+=looks_like_statement#702d3448 a8b28c57 65536 abc380bb340100018010dd801a7001000080
 @./src/statement
-=Range_is_exact#d22b3f73 2f671a1d 65536 1a7080
+=Range_is_exact#d22b3f73 2f671a1d 32768 1a7080
 =Range_per#c5ba5048 cad7507a 65536 a11280
-=checked_name#960338f7 57a4ec60 131072 3e80803e8080000001000080000001
-=first_word#272f9f19 610c4c56 524288 abc3800001800001012a3280
-=has_line_break#3038ed3f fef3d626 524288 abc3803e8080bb0180000180000080
-=has_word_of_amount#0e9c60f0 9c85c3da 131072 0001800001831b748410dd8410dd8210dd8210dd82253e82000284bb348110dd8300018054c882bb34801b748410dd8410dd8310dd8310dd83253e8300028400017abb3483000180bb34818644825a6481bb347e9def8010dd0110dd0110dd01253e01000280000180bb340100017eabc37cbb347a00017a00018210dd83870582585b8200010100028210dd01abc301585b0100010100010110dd82585b7d00018200028210dd82585b01000182000182000182000282000101000180000080
-=is_blank_source#256eeba9 4f99c18e 65536 2a3280
-=is_format#0dd3df43 82680986 65536 49ce80cb10801b748000018000018072c30170f60100010100010110dd01000101249a0170f60100010100010110dd0100010194a5011b7401000101000101909d801b7480000180000101fcdf80
-=is_ignored#9641dcbe 543a6c60 65536 10dd80253e80000080
-=is_letter_mark_or_number#854d41ff 55071fc9 524288 3e80803e80809daa80000001
-=is_name#7fc780ab e59d4e49 65536 3e80809daa80000001
-=is_text#8dfbc894 3d6e2e11 524288 abc3809daa80000001
-=is_word#80592f43 ddb0e518 524288 10dd801b748057ce8000010100028046ba8034508057ce8000017a000280c64180bb347a00010110dd80d07880cb107ecb107ccdcb7c00017c0000805e127a2a327a000001
-=is_words#2fe6af0c 923d9d60 131072 10dd80abc3800001800001831b748410dd8410dd8210dd8210dd82253e82000284bb348110dd8300018054c882bb34801b748410dd8410dd8310dd8310dd83253e8300028400017abb3483000180bb34818644825a6481bb347e9def8010dd0110dd0110dd01253e01000280000180bb340100017eabc37cbb347a00017a00018210dd833e8082000101000180000080000001
-=left_amount#6aa55ef1 cbb7a634 1024 abc380bb3480000101abc380000080000001
-=looks_like_statement#c549b277 a8b28c57 65536 abc380bb340100018010dd801a7001000080
-=parse#f009598f df2daaf1 65536 abc380bb348000010110dd803e8080000001abc380bb348000010110dd80abc380000001abc380abc3803e80800000012a3280000001000001000001000001
-=parse_decimal#59b14b3a 029e46b9 8192 10dd8010dd80000001709080fd0980000080000001000001
-=parse_digits#fe3a7ba4 226fa55c 65536 abc380000080000001
-=parse_line#0db7cd3e 830666f8 4096 8251803e80800000013e8080000001abc380000080000001000001
-=parse_mixed#4bfb7e5f 51a2275e 8192 abc380bb348000010110dd80abc380abc3803e80803e8080000001d15a80000001abc380fd0980000080000001000001000001000001000001
-=parse_number#4f191684 f4e4b901 131072 fd0980cb1078cdcb78000101000278abc378000078000001abc380bb347b00017f10dd80abc37babc37b30fd7b000001000001abc37fbb347800017f10dd7fabc378000078000001abc37f00007f000001
-=parse_side#91205c16 b7feceba 131072 825180ee1280abc37e00007e000001abc37d12167d000001abc37d00007d000001000001000001
-=parse_whole#55d2c07c b0063429 131072 abc3801b747f00007fabc37b82517b00007b000001000001
-=trim_line#f6536df7 7de4d8f2 65536 585b80abc380585b01000080
 @./src/survey
 =Survey_batches#13feb040 9f190656 2 585b801b74949b08940001801b748bc3d68b000189bc288b000080
 =Survey_best_chains#ec3dcd93 6552fbb3 32 585b801b748a19828aabc3820001826e578a585b8aba8a83bb348a0000012a3280
-=Survey_new#a0a9088b c69c3f2b 2 b232801b7492c641920001801b74880001871b749d81b89d585b9cbb349dbb34875019801b74963e8096abc394585b941b7497ccc096bb3496000001000080
+=Survey_new#a0a9088b 54e9ecff 2 bdd6801b74963e8096abc394585b941b7497ccc096bb3496000001000080
 @./src/triage
-=Sieve_is_tree_stale#09545894 580693b2 32768 c7c680
-=Sieve_next_batch#505ea8b7 3eb0b065 1024 0001801b748b3e808babc38b43af8b1b748e3e808d000187bb348c00018a10dd8b00018700018a10dd8b563787585b75bb34871b748b00018b00018b00018b000080
-=Sieve_reject#ecf2d129 7023d06c 1024 5b5780
-=Sieve_sift_group#cf0f52fa 7da333fb 8 0001801b7498c64198abc380109d8010dd8e00008057e28e3e808e00018a1b749710dd97bb3494bb349781eb8adbd38d3e808eabc37b00017b00000100018e000001
-=Sieve_take_gains#eaae4c01 91fd78c5 2048 000280abc30100010100000110dd80abc37f00017b00017e00007e00007e
-=Sieve_try_to_keep#b679e727 0fddc3ea 2048 0001801b748a10dd8a000185bb348aabc38000007e00017e1b7484bb3484585b7e1b74858ef68500017e00010110dd7e10307e1b748583928554717e10dd7eabc37d585b7d00000100016e00017400007e000001
+=Sieve_next_batch#505ea8b7 4c4aae5f 1024 0001801b748b3e808babc38babc38babc38743af75bb34871b748b00018b00018b00018b000080
+=Sieve_reject#ecf2d129 4f99c18e 1024 2a3280
+=Sieve_take_back#ea363632 9aa8ae73 1024 10dd80a3117f00017c0001801b748777b487000080
 =find_closers#15cd9d44 6b66bc54 2 43af801b749de96a9dc6ea9dbb3491cd039d1b749eaf209edd419c00019d1b749faf209edd419c10dd9d00019c085f98942c98c93b9800029db66b9cbb349d000080
-=is_plainly_impossible#fc4a7eaf 5445d22d 8192 0001801b7486ed0786c7c680
-=sift#2598c151 043b4588 8 5019801b74953e80953a9680bb34952a3280
+=sift_group#a485d417 b95ce86f 8 43af8010dd8e00008057e28e585b8e1b749910dd99bb3495bb349910dd8e81eb8adbd38d2e208e585b8e
+=sift_region#53bf24c4 901caba9 8 8dca801b74953e8095839580bb34952a3280
 @./src/trust
-=key_of#9cccd3b4 7e83a124 32768 3e8080ee1201585b011b7401ee1201000101bb340130fd0104ab80
 =rank_of#740d0f81 86cc2b61 32768 0002800000010001801b74803e8001000101bb340100018010dd80000101000180f9e580
 =ranks#548e2cfc a2e8b095 2 0001801b749d57259dabc380837f802b1f80c07480585b801b7480c641010001801b74800001011b74013e8001000101bb3401000101000201bb34012a32010001801b749dc6419d0000802a32012a32012a3201000001
 =worker#548e2cfc dca35a03 1024 07ff80cb10800001801b748bbe388babc38bbb348b00010110dd8bc6418b0000010000010000802a32012a3201
@@ -446,8 +468,8 @@
 =Bytes_utf#caf78742 65965512 1048576 3e8080000080000001
 =Bytes_utf8_lossy#c892f722 eea4e932 65536 abc3800000800001011b7401cb1001cb1001cb100146ba0110dd0110dd0100010110dd0110dd01000101183701909d011b740100010146ba0193a201cb10011b740100010146ba0193a201cb100100010100010100010100010100010100010193a2010001011b740177a8018e52010001011b7401bb3401f08001000101abc30100010100010110dd01000101000101000001
 =Char_is_space#fad1b8a0 157a1e6f 1048576 1b7480cb1080cb1080253e8000008010dd0110dd0110dd01cb1001cb100110dd0110dd0110dd0110dd01253e01000001
+=Chars_all#16bdf593 2caced57 65536 000180abc3823e8082585b80000282000080000001
 =Chars_all#75870230 0d5c1958 524288 000180abc38c10dd8c10dd8c253e8c8e528c000001000080
-=Chars_all#b852f164 2caced57 65536 000180abc3823e8082585b80000282000080000001
 =Deque_empty_slot#01cb9912 be6f706e 32768 93a280f0806e00018010dd80000001000080
 =Deque_empty_slot#1262dcd5 be6f706e 8192 93a280f0808000010110dd80000001000080
 =Deque_full_slot#0492a2af be6f706e 128 93a280f0807600018010dd80000001000080
@@ -462,37 +484,37 @@
 =List_put_le#ddc501f7 3d5c67f1 2097152 b9ee80
 =List_shrink_to_fit#7a8f365e 00000000 4096 000080
 =Map_find#23d9bd71 eb2b450b 1024 1b74800001801b748010dd80000180bb347900017200008078a57810dd78585b7843af01000178abc301585b0143af0178a501abc30100010100010100000124e778cad975c93b75000101a3b877000101000177000478000075000077825101000101000101000001000001
-=Map_find#52249df6 eb2b450b 65536 1b74800001611b746310dd63000161bb345f00010100006178a58010dd80585b8043af01000180abc301585b0143af0178a501abc30100010100010100000124e780cad980c93b80000101a3b872000172000101000480000080000001825172000172000101000072000001
-=Map_find#7c544f92 eb2b450b 1048576 1b748000016e1b747210dd7200016ebb347100010100006e78a58010dd80585b8043af01000180abc301585b0143af0178a501abc30100010100010100000124e780cad980c93b80000101a3b86e00016e00010100048000008000000182516e00016e00010100006e000001
-=Map_find#7c583b03 eb2b450b 131072 1b748000016e1b747310dd7300016ebb347200010100006e78a58010dd80585b8043af01000180abc301585b0143af0178a501abc30100010100010100000124e780cad980c93b80000101a3b86f00016f00010100048000008000000182516f00016f00010100006f000001
-=Map_find#ae6784f2 eb2b450b 65536 1b748000016c1b747010dd7000016cbb346f00016800006c78a58010dd80585b8043af01000180abc301585b0143af0178a501abc30100010100010100000124e780cad980c93b80000101a3b87000016e00016e00048000008000006e82516e00016e00016600006e000001
-=Map_find#fb2a54ad eb2b450b 4194304 1b74800001801b748210dd8200017fbb348000017c00008078a57910dd79585b7943af01000179abc301585b0143af0178a501abc30100010100010100000124e779cad970c93b70000101a3b87900016500017900047900007000007982516500015f000164000065000001
-=Map_find#ffef795b d5a099e4 2048 1b74800001011b74013e8001000101bb340100010100000178a58010dd80585b8043af01000180abc301585b0143af0178a501abc30100010100010100000124e780599b80c93b80000101a3b86e00016e00010100048000008000000182516e00016e00010100006e000001
+=Map_find#52249df6 eb2b450b 65536 1b74800001611b746310dd63000161bb345f00010100006178a58010dd80585b8043af01000180abc301585b0143af0178a501abc30100010100010100000124e780cad980c93b80000163a3b872000172000101000480000080000001825172000172000101000072000001
+=Map_find#7c544f92 eb2b450b 1048576 1b748000016e1b747210dd7200016ebb347100010100006e78a58010dd80585b8043af01000180abc301585b0143af0178a501abc30100010100010100000124e780cad980c93b80000101a3b86f00016f00010100048000008000000182516f00016f00010100006f000001
+=Map_find#7c583b03 eb2b450b 131072 1b748000016e1b747310dd7300016ebb347200010100006e78a58010dd80585b8043af01000180abc301585b0143af0178a501abc30100010100010100000124e780cad980c93b80000101a3b86e00016e00010100048000008000000182516e00016e00010100006e000001
+=Map_find#ae6784f2 eb2b450b 65536 1b748000016c1b747010dd7000016cbb346f00016800006c78a58010dd80585b8043af01000180abc301585b0143af0178a501abc30100010100010100000124e780cad980c93b80000101a3b87000016d00016e00048000008000006e82516d00016d00010100006d000001
+=Map_find#fb2a54ad eb2b450b 4194304 1b74800001801b748210dd8200017fbb348000017c00008078a57910dd79585b7943af01000179abc301585b0143af0178a501abc30100010100010100000124e779cad970c93b70000101a3b87900016400017900047900007000007982516400015c000164000064000001
+=Map_find#ffef795b d5a099e4 2048 1b74800001011b74013e8001000101bb340100010100000178a58010dd80585b8043af01000180abc301585b0143af0178a501abc30100010100010100000124e780599b80c93b80000101a3b86d00016d00010100048000008000000182516d00016d00010100006d000001
 =Map_find_room_by_probing#5a6e1c87 83fbf4f0 1024 0f7880585b7d78a580585b8043af014a6d8078a57846ba78000078abc380abc301585b0143af01585b0100048000007c00007f2a3201000001
 =Map_find_room_by_probing#636a0871 83fbf4f0 512 0f7880585b7d78a580585b8043af014a6d8078a57946ba79000079abc380abc301585b0143af01585b0100048000007d00007e2a3201000001
-=Map_find_room_by_probing#c8b92b62 83fbf4f0 512 0f7880585b7978a580585b8043af014a6d8078a57546ba75000075abc380abc301585b0143af01585b0100048000007f00007b2a3201000001
+=Map_find_room_by_probing#c8b92b62 83fbf4f0 1024 0f7880585b7978a580585b8043af014a6d8078a57446ba74000074abc380abc301585b0143af01585b0100048000007f00007b2a3201000001
 =Map_find_room_by_probing#ec339b20 83fbf4f0 512 0f7880585b7978a580585b8043af014a6d8078a57346ba73000073abc380abc301585b0143af01585b010004800000010000802a3201000001
 =Map_keys#d67c4638 320fb825 2 0001801b7494bb3494000080
 =Map_new#e3c59371 00000000 1024 000080
 =Map_position_or_insert#1f334371 3e30ce52 1024 abc380000080733c77
 =Map_position_or_insert#a01a4164 3e30ce52 2048 abc380000080733c78
-=Map_probe#1c72d0fb 0bb2b497 256 43af801b7480aad68078a5800001011030801b7480000080000001cad97a3f527a3f7e01000001
-=Map_probe#524b854e 0bb2b497 1024 43af801b7480aad68078a57f00010110307f1b747f00007f000001cad97d3f527d3f7e01000001
+=Map_probe#1c72d0fb 0bb2b497 256 43af801b7480aad68078a5800001011030801b7480000080000001cad9773f52773f7e01000001
+=Map_probe#524b854e 0bb2b497 1024 43af801b7480aad68078a57e00010110307e1b747e00007e000001cad97d3f527d3f7e6f000001
 =Map_probe#6ccfad1b 0bb2b497 4096 43af801b7480aad68078a57c00010110307c1b747c00007c000001cad97f3f527f3f7e01000001
 =Map_probe#a0255963 0bb2b497 1024 43af801b7480aad68078a57d00010110307d1b747d00007d000001cad97f3f527f3f7e01000001
-=Map_probe#d43b090d 0bb2b497 1024 43af801b7480aad68078a57b00010110307b1b747b00007b000001cad97f3f527f3f7e01000001
+=Map_probe#d43b090d 0bb2b497 1024 43af801b7480aad68078a57a00010110307a1b747a00007a000001cad9803f52803f7e01000001
 =Map_push_to_group#3f44f6e2 4f99c18e 1024 2a3280
-=Map_put#04a189dc abdf936e 2048 cb10802a32011b74800001721b74763e8076000101bb347600017210dd720001011b747200017278a58010dd80585b8043af0124e780599b78c93b78000101a3b88000016f00018010dd8000017810dd801b7480000201c45380645201000280000180a38f6f00010100016f0005800001788cf58000bd6f000180000080000001000001
-=Map_put#2bc1cd58 cbac47ef 256 cb10802a32011b74800001791b747e10dd7d000101bb347d00017910dd790001011b747900017978a58010dd80585b8043af0124e780cad901c93b01000101a3b88000017700018010dd8000010110dd801b7480000201c4538064520100028000017fa38f790001010001790005800001018cf57f00bd79000180000080000001000001
+=Map_put#04a189dc abdf936e 2048 cb10802a32011b74800001721b74763e8076000101bb347600017210dd720001011b747200017278a58010dd80585b8043af0124e780599b78c93b78000101a3b88000017100018010dd8000017810dd801b7480000201c45380645201000280000180a38f710001010001710005800001788cf58000bd71000180000080000001000001
+=Map_put#2bc1cd58 cbac47ef 256 cb10802a32011b74800001791b747e10dd7d000101bb347d00017910dd790001011b747900017978a58010dd80585b8043af0124e780cad901c93b01000101a3b88000010100018010dd8000010110dd801b7480000201c45380645201000280000180a38f770001010001770005800001018cf58000bd77000180000080000001000001
 =Map_put#3f7e1d50 cbac47ef 64 cb10802a32011b748000017b1b748010dd7f000101bb347f00017b10dd7b0001011b747b00017b78a57f10dd7f585b7f43af0124e77fcad901c93b01000101a3b87f00010100017f10dd7f00010110dd7f1b747f000201c4537f64520100027f00017fa38f770001010001770005800001018cf57f00bd77000180000080000001000001
-=Map_put#ba3e8ba1 cbac47ef 16384 cb10802a32011b748000017e1b748110dd81000179bb348000017d10dd7e0001791b747d00017d78a57e10dd7e585b7e43af0124e77ecad901c93b01000101a3b87e00017000017e10dd7e00010110dd7e1b747e000201c4537e64520100027e00017ea38f710001010001710005800001798cf57e00bd71000180000080000001000001
+=Map_put#ba3e8ba1 cbac47ef 16384 cb10802a32011b748000017e1b748110dd81000179bb348000017d10dd7e0001791b747d00017d78a57e10dd7e585b7e43af0124e77ecad901c93b01000101a3b87e00016e00017e10dd7e00010110dd7e1b747e000201c4537e64520100027e00017ea38f700001010001700005800001798cf57e00bd70000180000080000001000001
 =Map_reserve#ee7c6a70 84cc1651 2048 cb108000007d993a7fcb107b0e6f7b000201c4537b64520100027b1b747b1b747b2a327b22880100007d
 =Map_room_for#20d85dfe 5e393482 2048 e26580
-=Map_set#7dc5b3d3 cbac47ef 131072 cb10802a32011b748000016f1b747410dd73000101bb347300016f10dd6f0001011b746f00016f78a58010dd80585b8043af0124e780cad980c93b80000101a3b87a00016f00017a10dd8000018010dd7a1b747a000273c4537a64527300027a00017aa38f7000016d00016e0005800001808cf57a00bd6e00017a000080000001000001
+=Map_set#7dc5b3d3 cbac47ef 131072 cb10802a32011b748000016f1b747410dd73000101bb347300016f10dd6f0001011b746f00016f78a58010dd80585b8043af0124e780cad980c93b80000101a3b87a00016e00017a10dd8000018010dd7a1b747a000273c4537a64527300027a00017aa38f7000016d00016e0005800001808cf57a00bd6e00017a000080000001000001
 =Map_set#8e17eaff cbac47ef 262144 cb10802a32011b748000016f1b747410dd73000169bb347300016f10dd6f0001691b746f00016f78a58010dd80585b8043af0124e780cad97fc93b7f000101a3b87d00017000017d10dd8000017f10dd7d1b747d000274c4537d64527400027d00017da38f7100016d00017000058000017f8cf57d00bd7000017d000080000001000001
-=Map_set#b8e13ae8 cbac47ef 262144 cb10802a32011b748000016b1b746f10dd6e000164bb346e00016a10dd6b0001641b746a00016a78a58010dd80585b8043af0124e780cad980c93b80000101a3b87700016e00017710dd8000018010dd771b7477000201c45377645201000277000177a38f6f00016e00016a0005800001808cf57700bd6a000177000080000001000001
-=Map_set#c4a62570 cbac47ef 65536 cb10802a32011b748000016c1b747110dd70000101bb347000016c10dd6c0001011b746c00016c78a58010dd80585b8043af0124e780cad901c93b01000101a3b88000017300018010dd8000010110dd801b748000027ec4537e64527e000280000180a38f730001010001730005800001018cf58000bd73000180000080000001000001
-=Map_set#cfa747cd abdf936e 1024 cb10802a32011b74800001731b74773e8077000101bb347700017310dd730001011b747300017278a58010dd80585b8043af0124e780599b01c93b01000101a3b88000017200018010dd8000010110dd801b7480000201c45380645201000280000180a38f740001010001740005800001018cf58000bd74000180000080000001000001
+=Map_set#b8e13ae8 cbac47ef 262144 cb10802a32011b748000016b1b746f10dd6e000164bb346e00016a10dd6b0001641b746a00016a78a58010dd80585b8043af0124e780cad980c93b80000101a3b87700016f00017710dd8000018010dd771b7477000201c45377645201000277000177a38f6f00016f00016a0005800001808cf57700bd6a000177000080000001000001
+=Map_set#c4a62570 cbac47ef 65536 cb10802a32011b748000016c1b747110dd70000101bb347000016c10dd6c0001011b746c00016c78a58010dd80585b8043af0124e780cad964c93b01000164a3b88000017300018010dd8000010110dd801b748000027ec4537e64527e000280000180a38f730001010001730005800001018cf58000bd73000180000080000001000001
+=Map_set#cfa747cd abdf936e 1024 cb10802a32011b74800001731b74773e8077000101bb347700017310dd730001011b747300017278a58010dd80585b8043af0124e780599b01c93b01000101a3b88000017300018010dd8000010110dd801b7480000201c45380645201000280000180a38f740001010001740005800001018cf58000bd74000180000080000001000001
 =Set_add#9ed68e37 28170a05 524288 abc3800000802a3274
 =Set_extend#a2aef3c4 b4a98213 256 0001801b7489c64189000080
 =Set_new#b994cdb0 4f99c18e 1024 2a3280
@@ -571,7 +593,7 @@
 =build_table#423e4530 59939b62 512 43af801b748010dd8010dd8000010110dd801b7477585b801b748610dd86585b8643af01bb3486585b801b748a12e38a3f7e8a10dd80f43580bb34012a3201
 =build_table#5558a295 59939b62 128 43af801b748010dd8010dd8000010110dd801b747f585b7c1b748210dd82585b8243af01bb3482585b801b748f12e38f3f7e8f10dd80f43580bb34012a3201
 =build_table#dd445d5f 59939b62 8 43af801b748010dd8010dd8000010110dd801b7480585b7b1b748110dd81585b8143af01bb3481585b801b748f12e38f3f7e8f10dd80f43580bb34012a3201
-=cell_of_entry#2c7c7fca 3885f9b4 64 3e80803bab0120c1800002800001011030800001801b74856a558500008000028499c701fc4784bb3484345080bb34803c80750001800001847a0284000001
+=cell_of_entry#2c7c7fca 3885f9b4 64 3e80803bab0120c1800002800001011030800001801b74856a558500008000028499c701fc4784bb3484345080bb34803c80010001800001847a0284000001
 =cells_for#2e12c130 18dfdc31 1024 585b801b74831b7483000272c45383645272000283bc9382000080
 =choose_index#ecc84296 f7564351 65536 277280
 =concat#3d54d6d6 320fb825 131072 0001801b7484bb3483000080
@@ -586,7 +608,7 @@
 =first_index_in_long#f26f7ff3 7cfafb2c 16384 f080801b7485bb34841b748e74618e000284000169bb3484bb34801b748a74618a00028000010100018010dd80000080bb34691b7472af207138b96be040715f7b69d5e669f57801000001319901
 =four_digits_to_ascii#121f4ab4 35a24ced 16384 71f8801b7485719c84000080
 =needs_larger_table#a3ba8fd3 87bdb215 4096 19798000027bc4537f64527b000080
-=next_lead#27c4a160 08711906 8192 e17b8000010110308010dd800002803bab0120c180000180e76b0199c701fc4701bb3401345001bb34013c8001000101000101cb1d010001801b7485a3b885e8658500028499c701fc4784bb3483345080bb34803c806e0001800001847a02841b74804e748000028013757f000080
+=next_lead#27c4a160 08711906 8192 e17b8000010110308010dd800002803bab0120c180000180e76b6a99c701fc476abb346a345001bb34013c800100010100016acb1d6a0001801b7485a3b885e8658400028499c701fc4784bb3483345080bb34803c806e0001800001847a02841b74804e748000028013757f000080
 =plan_table#f67f095b 57e6c10a 1024 98d48000000100000178a58000018058f580253e80000080000001
 =pow_by_squaring#8b2e9ff5 36e93b64 32768 1b7480000001035a80f5be801b74859f7f8495b88400010110dd84035a849f7f8495b88400010110dd84f5be84000001000001000080
 =quick_hash_native#9060f221 575533f1 4096 a0c58055c50165e501000101331480779b80779b011c3a8055c50165e501000101331480779b80779b01aeb080cb1080c99c807c990165e5011cd301000080
